@@ -35,6 +35,9 @@ pub fn Sketch.add_node(edit self, kind: Kind, arity: Size) -> Port fails TooLarg
   main
 }
 
+// Returns how many more ports can be added.
+pub fn Sketch.spare_ports(self) -> Int { Int(u32.max_value()) - @layout.port_count() }
+
 pub fn Sketch.mention(edit self, name: Str) -> End {
   end = End.mention(@mentions.size)
   @mentions.push(name)

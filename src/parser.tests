@@ -1,0 +1,81 @@
+import ./helpers { kinds, parse, parse_net }
+
+// Returns the column and message of the error in a line that follows the usual kinds.
+fn refusal(line: Str) -> Text {
+  _ = parse(kinds + line) catch e { return "{e.column}: {e.message}" }
+  "accepted"
+}
+
+test "a rule's outside connections are the left node's ports and then the right's" {
+  board = parse(kinds + "rule S(x) >< P(a, b) \{ x ~ b  a ~ Z }")
+  expect board.find_rule(2, 4) == 0 and board.find_rule(4, 2) == 0 and board.find_rule(2, 2) is none
+  expect board.rules[0].body.peers == [2, 3, 0, 1]
+}
+
+test "nesting joins a main port to an auxiliary one" {
+  expect parse_net("net(r) \{ r ~ P(S(x), x) }").peers == [1, 0, 4, 5, 2, 3]
+}
+
+test "a power is a chain of nodes" {
+  expect parse_net("net(r) \{ r ~ P(S^3(Z), E) }") == parse_net("net(r) \{ r ~ P(S(S(S(Z))), E) }")
+  expect parse_net("net(r) \{ S^0(r) ~ T(S^0(Z())) }") == parse_net("net(r) \{ r ~ T(Z) }")
+}
+
+test "a term can be nested deeper than the stack" {
+  expect parse_net("net(r) \{ r ~ {"S(".repeat(200_000)}Z{")".repeat(200_000)} }").node_count()
+    == 200_001
+}
+
+test "names can be Greek, and comments can hold any bytes" {
+  var board = Board()
+  read(edit board, concat(["\u{feff}node δ(a, b'), ε # ", [u8(0xff), 0], "\r\nnet \{}"]))
+  expect board.find_kind("ε") == 1 and board.net is not none
+  expect read(edit board, concat(["node ", [u8(0xff)]])) fails ParseError { column: 6, .. }
+}
+
+test "a rule that loses or repeats an outside connection is refused" {
+  expect refusal("rule S(x) >< T(y) \{ x ~ Z }")
+    == "16: the outside connection y is lost: it has to be used exactly once"
+  expect refusal("rule S(x) >< T(y) \{ y ~ P(x, x) }")
+    == "8: the outside connection x is repeated: it has to be used exactly once"
+  expect refusal("rule S(x) >< T(x) \{}") == "16: two outside connections are named x"
+}
+
+type Wire = x | y | u | v
+
+test "of all small rules, just those that give each wire two ends are accepted" {
+  for code in 0..256 {
+    used = List.filled_by(4, i => Wire.all[(code >> (2 * i)) & 3].name)
+    times = Wire.all.map(wire => used.count(name => name == wire.name))
+    is_sound = times[0] == 1 and times[1] == 1 and (times[2] == 2 or times[3] == 2)
+    rule = "rule S(x) >< T(y) \{ {used[0]} ~ W({used[1]}, {used[2]}, {used[3]}) }"
+    expect (refusal(rule) == "accepted") == is_sound
+  }
+}
+
+test "other mistakes are explained" {
+  for (line, expected) in [
+    ("net \{ w ~ Z }", "7: the wire w has 1 end, and needs exactly 2"),
+    ("net \{ w ~ P(w, w) }", "7: the wire w has 3 ends, and needs exactly 2"),
+    ("net \{ Z ~ Nil }", "11: Nil isn't declared"),
+    ("net \{ Z ~ S }", "11: S has 1 auxiliary port"),
+    ("net \{ Z ~ Z(Z) }", "11: Z has 0 auxiliary ports"),
+    ("net \{ Z ~ P(Z) }", "14: expected \",\", since P has 2 auxiliary ports"),
+    ("net \{ Z ~ S(Z, Z) }", "14: expected \")\", since S has 1 auxiliary port"),
+    ("net \{ Z ~ P^2(Z, Z) }", "11: P has 2 auxiliary ports, and ^ needs 1"),
+    ("net \{ Z ~ S^(Z) }", "13: expected a number"),
+    ("net \{ Z ~ S^2147483648(Z) }", "23: this diagram has more than 2^32 - 1 ports"),
+    ("net \{ Z ~ S^99999999999999999999(Z) }", "33: this diagram has more than 2^32 - 1 ports"),
+    ("net \{ Z ~ Z", "12: expected a wire or a node"),
+    ("net \{} net \{}", "8: there can only be one net"),
+    ("rule Z >< E \{} rule E >< Z \{}", "16: E >< Z already has a rule"),
+    ("rule S >< E \{}", "6: S has 1 auxiliary port"),
+    ("rule x >< E \{}", "6: expected a node"),
+    ("rule S(Z) >< E \{}", "8: expected a wire's name, which begins with a letter from a to z"),
+    ("node Z", "6: Z is already declared"),
+    ("node zero", "6: expected a node's name, such as Add or δ"),
+    ("Z ~ Z", "1: expected node, rule or net"),
+  ] {
+    expect refusal(line) == expected
+  }
+}
