@@ -3,6 +3,7 @@ import cli
 import io
 import system
 import ./board { Board }
+import ./canonical { canonical }
 import ./parser
 import ./printer
 
@@ -39,7 +40,8 @@ fn print(write: fn(fn([u8]) fails io.Error) fails io.Error) {
 fn run(options: Options) {
   var board = read_board(options.files)
   net = board.net.take() else fail Failure.refused("there's no net to reduce")
-  print(add => printer.write_net(board, net.outside_names, net.diagram, text => add(text)))
+  form = canonical(net.diagram)
+  print(add => printer.write_net(board, net.outside_names, form, text => add(text)))
 }
 
 // Prints the message on standard error, with any control characters escaped, and returns the code.

@@ -1,0 +1,71 @@
+import random { Rng }
+import ./drawings { Cell, Drawing, Shape, draw, is_same_diagram, random_shapes }
+import ./helpers { kinds, parse_net }
+import ./printer
+
+fn canonical_form(drawing: Drawing) -> Diagram { canonical(parse_net(drawing.net_text())) }
+
+test "two drawings have the same form just when they're of the same diagram" {
+  var rng = random.new(1)
+  outside = each(0, 2)
+  shapes: List<Shape> = each([:s, :s, :t], [:p, :p], [:p, :p, :s, :z, :z], [:w, :w])
+  samples = List.filled_by(40, _ => draw(edit rng, outside, shapes))
+  forms = samples.map(canonical_form)
+  for i in 0..samples.size {
+    for j in 0..i {
+      expect (forms[i] == forms[j]) == is_same_diagram(samples[i], samples[j])
+    }
+  }
+}
+
+// Returns several copies of a drawing, with some wires crossing from each copy to another. It has
+// many nodes that look alike, and if the copies are crossed by turning them, it's symmetric.
+fn cover(edit rng: Rng, base: Drawing, copies: Size, is_symmetric: Bool) -> Drawing {
+  var cells = List<Cell>(), seen = Set<Int>()
+  for cell in base.cells {
+    var layers = List.filled(copies, Cell { shape: cell.shape, wires: [] })
+    for wire in cell.wires {
+      turn = if seen.add(wire) { 0 } else { rng.below(copies) }
+      var targets = List.filled_by(copies, layer => (layer + turn) % copies)
+      if not is_symmetric and rng.chance(0.3) { targets.swap(0, copies - 1) }
+      for layer in 0..copies { layers[layer].wires.push(wire * copies + targets[layer]) }
+    }
+
+    cells.append(layers)
+  }
+
+  Drawing { outside: [], cells }
+}
+
+test "an island's form doesn't depend on the order of its nodes" (seed: u32, is_symmetric: Bool) {
+  var rng = random.new(seed)
+  shapes = random_shapes(edit rng, rng.between(1, 4), [:s, :p, :w])
+  base = draw(edit rng, 0, shapes)
+  var drawing = cover(edit rng, base, rng.between(1, 12), is_symmetric)
+  form = canonical_form(drawing)
+  rng.shuffle(edit drawing.cells)
+  expect canonical_form(drawing) == form
+}
+
+test "a printed net reads back as the same net" (seed: u32) {
+  var rng = random.new(seed)
+  shapes = random_shapes(edit rng, rng.below(12), Shape.all)
+  drawing = Drawing { ..draw(edit rng, rng.below(4), shapes), loops: rng.below(2) }
+  form = canonical_form(drawing)
+  names = List.filled_by(drawing.outside.size, at => "w{at}")
+  var text = ""
+  printer.write_net(helpers.parse(kinds), names, form, piece => text.add(piece))
+  expect canonical(parse_net(text)) == form
+}
+
+test "large rings don't take quadratic time" {
+  for (one, other) in [
+    ("S^30000(x)", "S^30000(x)"),
+    ("S^15000(T^15000(x))", "T^5000(S^15000(T^10000(x)))"),
+    ("S^9000(T(S^9001(T(x))))", "S(T(S^9000(T(S^9000(x)))))"),
+    ("S^9000(T(S^9000(T(x))))", "S(T(S^9000(T(S^8999(x)))))"),
+  ] {
+    expect canonical(parse_net("net \{ x ~ {one} }"))
+      == canonical(parse_net("net \{ x ~ {other} }"))
+  }
+}
