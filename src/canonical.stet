@@ -26,6 +26,16 @@ pub fn canonical(net: Diagram) -> Diagram {
   renumber(net, order)
 }
 
+// Whether a diagram stays the same when the two halves of its outside connections change places.
+pub fn is_symmetric(body: Diagram) -> Bool {
+  outside = body.layout.outside
+  swapped = List.filled_by(body.peers.size, port => {
+    Port(if port < outside { (port + outside / 2) % outside } else { port })
+  })
+
+  canonical(Diagram(body.layout, rewire(body.peers, swapped), body.loops)) == canonical(body)
+}
+
 // For each node of a walk: its kind, and then where each of its wires leads, as a place in the walk
 // and a position among that node's ports. Whole walks with equal descriptions have the same shape.
 type Description = List<u32>

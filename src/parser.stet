@@ -1,6 +1,7 @@
 // Reads declarations, rules and a net onto a board. README.md describes the notation.
 import scan { ParseError, Scanner }
 import ./board { Board, Net, Rule }
+import ./canonical
 import ./diagram { Diagram, Kind, Port, TooLarge }
 import ./sketch { End, Miswired, Sketch }
 
@@ -113,6 +114,13 @@ fn read_rule(edit input: Scanner, edit board: Board, at: Size) {
   }
 
   body = read_body(edit input, board, outside)
+
+  // Nothing says which of two nodes of one kind is on the left, so the result mustn't depend on it.
+  if left == right and not canonical.is_symmetric(body) {
+    message = "the rule for {board.pair_name(left, right)} changes when its two nodes are swapped"
+    fail input.error_at(at, message)
+  }
+
   board.add_rule(Rule { left, right, body })
 }
 

@@ -1,3 +1,5 @@
+import random
+import ./drawings { Drawing, draw, is_same_diagram, random_shapes }
 import ./helpers { kinds, parse, parse_net }
 
 // Returns the column and message of the error in a line that follows the usual kinds.
@@ -51,6 +53,24 @@ test "of all small rules, just those that give each wire two ends are accepted" 
     rule = "rule S(x) >< T(y) \{ {used[0]} ~ W({used[1]}, {used[2]}, {used[3]}) }"
     expect (refusal(rule) == "accepted") == is_sound
   }
+}
+
+test "a rule for two nodes of one kind has to treat them alike" {
+  expect refusal("rule P(a, b) >< P(c, d) \{ a ~ c, b ~ d }") == "accepted"
+  expect refusal("rule P(a, b) >< P(c, d) \{ a ~ d, b ~ c }") == "accepted"
+  expect refusal("rule S(a) >< S(b) \{ a ~ P(x, y), b ~ P(y, x), Z ~ E }") == "accepted"
+  expect refusal("rule Z >< Z \{ E ~ S(Z) }") == "accepted"
+  expect refusal("rule S(a) >< S(b) \{ a ~ T(b) }")
+    == "1: the rule for S >< S changes when its two nodes are swapped"
+}
+
+test "such a rule is accepted just when swapping its nodes gives the same diagram" (seed: u32) {
+  var rng = random.new(seed)
+  shapes = random_shapes(edit rng, rng.below(3), [:z, :s, :p])
+  body = draw(edit rng, 4, shapes)
+  swapped = Drawing { ..body, outside: body.outside[2..] + body.outside[..2] }
+  rule = "rule P(o0, o1) >< P(o2, o3) {body.body_text()}"
+  expect (refusal(rule) == "accepted") == is_same_diagram(body, swapped)
 }
 
 test "other mistakes are explained" {
