@@ -53,6 +53,12 @@ pub fn Drawing.net_text(self) -> Text {
   "net({List.filled_by(@outside.size, at => "o{at}").join(", ")}) {@body_text()}"
 }
 
+pub fn rule_text(left: Shape, right: Shape, body: Drawing) -> Text {
+  names = List.filled_by(body.outside.size, at => "o{at}")
+  pair = "{node_text(left, names[..left.arity])} >< {node_text(right, names[left.arity..])}"
+  "rule {pair} {body.body_text()}"
+}
+
 // Whether two drawings are of the same diagram. It tries every way to match up their nodes.
 pub fn is_same_diagram(a: Drawing, b: Drawing) -> Bool {
   a.loops == b.loops

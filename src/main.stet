@@ -6,10 +6,12 @@ import ./board { Board }
 import ./canonical { canonical }
 import ./parser
 import ./printer
+import ./wiring
 
 // Reduces an interaction net, and prints the result with the number of times each rule was used.
 data Options {
   files: List<cli.FileOrDash>,  // the rules and one net, read in order; - or none is standard input
+  programs: Bool,               // print each rule's wiring program, and don't reduce the net
 }
 
 Options is cli.Cli { files as "FILE" }
@@ -39,6 +41,10 @@ fn print(write: fn(fn([u8]) fails io.Error) fails io.Error) {
 
 fn run(options: Options) {
   var board = read_board(options.files)
+  if options.programs {
+    return print(add => for rule in board.rules { add(wiring.listing(board, rule)) })
+  }
+
   net = board.net.take() else fail Failure.refused("there's no net to reduce")
   form = canonical(net.diagram)
   print(add => printer.write_net(board, net.outside_names, form, text => add(text)))

@@ -22,6 +22,22 @@ test "the input can be several files, or standard input" with scenarios {
   })
 }
 
+test "--programs lists the wiring programs, and needs no net" with scenarios {
+  with_tool(() => {
+    expect run_command("--programs add").stdout == """
+      Z >< Add
+        splice right.1 with right.2
+        free left
+        free right
+      S >< Add
+        move left.1 to right.0
+        move right.1 to left.0
+        join left.1 with right.1
+
+      """
+  })
+}
+
 test "a mistake in the input is reported with its place, and exits with 1" with scenarios {
   with_tool(() => {
     expect run_command("add - two", input: "\nrule S(x) >< Z \{}") == CommandResult {
