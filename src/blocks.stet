@@ -15,6 +15,10 @@ pub fn port_offset(slot: Size) -> Int {
   if slot < 3 { slot } else { slot + 1 + slot / 3 }
 }
 
+pub fn slot_at(offset: Size) -> Int {
+  if offset < quad { offset } else { offset - 1 - offset / quad }
+}
+
 // Returns the size of the block for a node with `arity` auxiliary ports.
 pub fn quads_for(arity: Size) -> Int { arity / 3 + 1 }
 
@@ -23,4 +27,5 @@ pub proof fn ports_have_their_own_cells(arity: Size, slot: Size, other: Size) {
   require other < slot <= arity
   claim 0 <= port_offset(other) < port_offset(slot) < quad * quads_for(arity)
   claim port_offset(slot) != kind_offset and port_offset(slot) % quad != 0
+  claim slot_at(port_offset(slot)) == slot
 }

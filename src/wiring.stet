@@ -4,7 +4,7 @@
 //
 // Each step keeps every wire whole, and only plugs one into a vacant port. So a program needs no
 // special case for a pair that has wires between its own auxiliary ports.
-import ./blocks { quads_for }
+import ./blocks { port_offset, quads_for, slot_at }
 import ./board { Board, Rule }
 import ./diagram { Diagram, Kind, Node, Port }
 
@@ -15,8 +15,8 @@ pub const left: Register = 0
 pub const right: Register = 1
 pub const spare: Register = 2  // Its port 1 holds a wire for a moment, while others change places.
 
-// A port of the node in a register. The main port's slot is 0.
-pub data Place { register: Register, slot: u32 }
+// A port, by its cell in the block that a register holds.
+pub data Place { register: Register, offset: u32 }
 
 // A program begins with the pair's main ports vacant.
 pub type Step =
@@ -60,7 +60,9 @@ pub fn compile(board: Board, rule: Rule) -> List<Step> {
   steps
 }
 
-fn place(register: Register, slot: Size) -> Place { Place { register, slot: u32(slot) } }
+fn place(register: Register, slot: Size) -> Place {
+  Place { register, offset: u32(port_offset(slot)) }
+}
 
 // Returns the nodes of the body that take over the left node's block and the right node's.
 fn choose_heirs(board: Board, rule: Rule) -> [Node?; 2] {
@@ -167,4 +169,4 @@ fn register_name(register: Register) -> Text {
   if register > spare { "new{register - spare}" } else { ["left", "right", "spare"][register] }
 }
 
-fn Place.name(self) -> Text { "{register_name(@register)}.{@slot}" }
+fn Place.name(self) -> Text { "{register_name(@register)}.{slot_at(@offset)}" }
