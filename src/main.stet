@@ -1,11 +1,14 @@
-// The command: reads the files onto one board, and prints its net.
+// The command: reads the files onto one board, reduces its net, and prints the result.
 import cli
 import io
 import system
 import ./board { Board }
 import ./canonical { canonical }
+import ./diagram { Diagram }
+import ./machine { Machine }
 import ./parser
 import ./printer
+import ./summary
 import ./wiring
 
 // Reduces an interaction net, and prints the result with the number of times each rule was used.
@@ -17,7 +20,7 @@ data Options {
 Options is cli.Cli { files as "FILE" }
 
 // The ways that a run can fail. Each one holds the message for the user.
-type Failure = refused(Text) | io_failed(Text)
+type Failure = refused(Text) | io_failed(Text) | unfinished(Text)
 
 fn read_file(edit board: Board, name: Str, path: Path?) {
   bytes = (io.reader_or_stdin(path).read_all()) catch e { fail Failure.io_failed("{e}") }
@@ -39,6 +42,14 @@ fn print(write: fn(fn([u8]) fails io.Error) fails io.Error) {
   }
 }
 
+data Outcome { net: Diagram, counts: List<Int> }
+
+fn reduce(board: Board, net: Diagram) -> Outcome {
+  var machine = Machine(board, net)
+  machine.reduce()
+  Outcome { net: machine.diagram(), counts: machine.counts() }
+}
+
 fn run(options: Options) {
   var board = read_board(options.files)
   if options.programs {
@@ -46,8 +57,15 @@ fn run(options: Options) {
   }
 
   net = board.net.take() else fail Failure.refused("there's no net to reduce")
-  form = canonical(net.diagram)
-  print(add => printer.write_net(board, net.outside_names, form, text => add(text)))
+  outcome = reduce(board, net.diagram) catch _ {
+    fail Failure.unfinished("the net has outgrown the 16 GiB that the machine can address")
+  }
+
+  form = canonical(outcome.net)
+  print(add => {
+    printer.write_net(board, net.outside_names, form, text => add(text))
+    add(summary.describe(board, form, outcome.counts))
+  })
 }
 
 // Prints the message on standard error, with any control characters escaped, and returns the code.
@@ -61,6 +79,7 @@ fn main() -> u8 {
     return match failure {
       :refused(message) => report_error(1, message)
       :io_failed(message) => report_error(2, message)
+      :unfinished(message) => report_error(3, message)
     }
   }
 

@@ -15,10 +15,49 @@ fn with_tool(scene: fn()) {
 
 test "the input can be several files, or standard input" with scenarios {
   with_tool(() => {
-    expected = CommandResult { stdout: "net(n) \{\n  n ~ S^2(Z)\n}\n" }
+    expected = CommandResult { stdout: "net(n) \{\n  n ~ S^2(Z)\n}\n# 0 rewrites\n" }
     expect run_command("add two") == expected
     expect run_command("add -", input: "net(n) \{ S^2(Z) ~ n }") == expected
     expect run_command("", input: "node Z, S(n) net(n) \{ S^2(Z) ~ n }") == expected
+  })
+}
+
+test "the final net is printed with the counts by rule" with scenarios {
+  with_tool(() => {
+    result = run_command("add -", input: "net(n) \{ S^12(Z) ~ Add(n, S^3(Z)) }")
+    expect result == CommandResult {
+      stdout: """
+        net(n) \{
+          n ~ S^15(Z)
+        }
+        # 13 rewrites
+        #    1  Z >< Add
+        #   12  S >< Add
+
+        """,
+    }
+  })
+}
+
+test "a pair with no rule is left in place and reported" with scenarios {
+  with_tool(() => {
+    input = "net(n, m) \{ S(Add(m, Z)) ~ Add(n, Z), S(Z) ~ Z, Z ~ S(Z) }"
+    expect run_command("add -", input: input) == CommandResult {
+      stdout: """
+        net(n, m) \{
+          n ~ S(w1)
+          Add(m, Z) ~ Add(w1, Z)
+          Z ~ S(Z)
+          Z ~ S(Z)
+        }
+        # 1 rewrite
+        #   1  S >< Add
+        # 3 pairs with no rule
+        #   2  Z >< S
+        #   1  Add >< Add
+
+        """,
+    }
   })
 }
 

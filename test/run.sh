@@ -19,7 +19,7 @@ expect_text() {
 }
 
 printf 'node Z, S(n)  net(n) { S(S(Z)) ~ n }' > in
-printf 'net(n) {\n  n ~ S^2(Z)\n}\n' > expected
+printf 'net(n) {\n  n ~ S^2(Z)\n}\n# 0 rewrites\n' > expected
 expect_exit 0 "$PROGRAM" in
 diff expected out
 

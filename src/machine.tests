@@ -1,0 +1,57 @@
+import ./canonical { canonical }
+import ./helpers { kinds, parse, parse_net }
+
+fn load(board: Board) -> Machine {
+  net = board.net else panic("the test has no net")
+  Machine(board, net.diagram)
+}
+
+fn reduces_to(text: Str, expected: Str) -> Bool {
+  board = parse(kinds + text)
+  var machine = load(board)
+  machine.reduce()
+  canonical(machine.diagram()) == canonical(parse_net(expected))
+}
+
+test "a rule applies whichever way round its pair is" {
+  rule = "rule S(a) >< P(b, c) \{ a ~ Q(c, b) }"
+  for pair in ["S(x) ~ P(y, z)", "P(y, z) ~ S(x)"] {
+    expect reduces_to("{rule} net(x, y, z) \{ {pair} }", "net(x, y, z) \{ x ~ Q(z, y) }")
+  }
+}
+
+test "a pair can have wires between its own ports" {
+  annihilate = "rule P(a, b) >< P(c, d) \{ a ~ c, b ~ d }"
+  expect reduces_to("{annihilate} net \{ P(x, y) ~ P(x, y) }", "net \{ x ~ x, y ~ y }")
+  expect reduces_to("{annihilate} net \{ P(x, y) ~ P(y, x) }", "net \{ x ~ x }")
+  expect reduces_to("{annihilate} net \{ P(x, x) ~ P(Z, E) }", "net \{ Z ~ E }")
+
+  turn = "rule Z >< W(a, b, c) \{ E ~ W(b, c, a) }"
+  expect reduces_to("{turn} net(r) \{ Z ~ W(x, x, r) }", "net(r) \{ E ~ W(x, r, x) }")
+}
+
+test "a long run of a small net makes no new blocks" {
+  board = parse(
+    kinds + """
+      rule S(n) >< T(r) \{ n ~ T(r), E ~ Z }
+      rule E >< Z \{}
+      net(r) \{ S^1000(Z) ~ T(r) }
+      """
+  )
+
+  var machine = load(board)
+  before = machine.heap.cell_count()
+  machine.reduce()
+  expect machine.counts() == [1000, 1000]
+  expect machine.heap.cell_count() <= before + 2 * 4
+}
+
+test "kinds on both sides of the table's edge have their rules" {
+  var text = "node Go(r)\n"
+  for n in 0..300 { text.add("node K{n}\n") }
+  for n in 0..298 { text.add("rule K{n} >< Go(r) \{ K{n + 1} ~ Go(r) }\n") }
+  board = parse(text + "net(r) \{ Go(r) ~ K0 }")
+  var machine = load(board)
+  machine.reduce()
+  expect machine.counts() == List.filled(298, 1)
+}

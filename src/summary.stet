@@ -1,0 +1,49 @@
+// Describes a run. Each line is a comment, so that the whole output can be read again as a net.
+import ./board { Board }
+import ./diagram { Diagram, Kind, Node }
+
+data Row { count: Int, pair: Text }
+
+// `counts` says how many times each of the board's rules was used.
+pub fn describe(board: Board, net: Diagram, counts: [Int]) -> Text {
+  var used = List<Row>()
+  for at, rule in board.rules {
+    if counts[at] > 0 {
+      used.push(Row { count: counts[at], pair: board.pair_name(rule.left, rule.right) })
+    }
+  }
+
+  var text = section("{counts.sum().with_noun("rewrite", "rewrites")}", used)
+  stuck = pairs_with_no_rule(board, net)
+  if not stuck.is_empty() {
+    text.add(
+      section("{stuck.sum(row => row.count).with_noun("pair", "pairs")} with no rule", stuck)
+    )
+  }
+
+  text
+}
+
+// The rows are in the order that the kinds were declared.
+fn pairs_with_no_rule(board: Board, net: Diagram) -> List<Row> {
+  var counts = Map<(Kind, Kind), Int>()
+  for node, kind in net.layout.kinds {
+    partner = net.partner(Node(node)) else continue
+    other = net.layout.kinds[partner]
+    if node < partner and board.find_rule(kind, other) is none {
+      counts.increment((min(kind, other), max(kind, other)))
+    }
+  }
+
+  counts.keys().sorted().map(((a, b)) => Row { count: counts[(a, b)], pair: board.pair_name(a, b) })
+}
+
+fn section(heading: Str, rows: [Row]) -> Text {
+  var text = "# {heading}\n", width = 0
+  for row in rows { width = max(width, "{row.count}".size) }
+  for row in rows {
+    text.add("#   {"{row.count}".pad_start(width)}  {row.pair}\n")
+  }
+
+  text
+}
