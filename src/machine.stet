@@ -1,5 +1,5 @@
 // Reduces a net: takes a pair, looks up the wiring program for its two kinds, and runs it.
-import ./blocks { quad }
+import random
 import ./board { Board }
 import ./diagram { Diagram, Kind }
 import ./heap { Address, Full, Heap }
@@ -44,19 +44,54 @@ pub fn Machine.new(board: Board, net: Diagram) -> Machine fails Full {
   }
 }
 
-// Rewrites pairs until there are none left that have a rule.
-pub fn Machine.reduce(edit self) fails Full {
-  while @heap.pairs.pop_back() is some(node) {
+// Which pair is rewritten next.
+pub type Order = newest | oldest | random
+
+pub data Schedule { order: Order = :newest, seed: Int = 0, limit: Size? = none }
+
+// Rewrites pairs until there are none left that have a rule, and returns true. Returns false if
+// that would take more rewrites than the limit.
+pub fn Machine.reduce(edit self, schedule: Schedule = Schedule {}) -> Bool fails Full {
+  // Each order gets its own copy of the loop.
+  match schedule.order {
+    :newest => @reduce_by(schedule.limit, (edit pairs) => pairs.pop_back())
+    :oldest => @reduce_by(schedule.limit, (edit pairs) => pairs.pop_front())
+    :random => {
+      var rng = random.new(schedule.seed)
+      @reduce_by(schedule.limit, (edit pairs) => {
+        last = try pairs.pop_back()
+        at = rng.below(pairs.size + 1)
+        if at == pairs.size { last } else { replace(edit pairs[at], last) }
+      })
+    }
+  }
+}
+
+fn Machine.reduce_by(
+  edit self,
+  limit: Size?,
+  take_pair: fn(edit Deque<Address>) -> Address?,
+) -> Bool fails Full {
+  var rewrites = 0
+  while take_pair(edit @heap.pairs) is some(node) {
     partner = @heap.peer(node)
     kind = @heap.kind(node)
     rule = @find_rule(kind, @heap.kind(partner)) else continue
+    if rewrites == limit {
+      @heap.pairs.push_back(node)
+      return false
+    }
+
     edit program = @programs[rule]
     is_left = kind == program.left
     @registers[wiring.left] = if is_left { node } else { partner }
     @registers[wiring.right] = if is_left { partner } else { node }
     run(program.steps, edit @registers, edit @heap)
     program.uses += 1
+    rewrites += 1
   }
+
+  true
 }
 
 inline fn Machine.find_rule(self, a: Kind, b: Kind) -> u32? {

@@ -9,7 +9,7 @@ fn load(board: Board) -> Machine {
 fn reduces_to(text: Str, expected: Str) -> Bool {
   board = parse(kinds + text)
   var machine = load(board)
-  machine.reduce()
+  expect machine.reduce()
   canonical(machine.diagram()) == canonical(parse_net(expected))
 }
 
@@ -41,7 +41,7 @@ test "a long run of a small net makes no new blocks" {
 
   var machine = load(board)
   before = machine.heap.cell_count()
-  machine.reduce()
+  expect machine.reduce()
   expect machine.counts() == [1000, 1000]
   expect machine.heap.cell_count() <= before + 2 * 4
 }
@@ -52,6 +52,21 @@ test "kinds on both sides of the table's edge have their rules" {
   for n in 0..298 { text.add("rule K{n} >< Go(r) \{ K{n + 1} ~ Go(r) }\n") }
   board = parse(text + "net(r) \{ Go(r) ~ K0 }")
   var machine = load(board)
-  machine.reduce()
+  expect machine.reduce()
   expect machine.counts() == List.filled(298, 1)
+}
+
+// Returns how many times each of two rules is used by a net's first rewrite.
+fn first_rewrite(schedule: Schedule) -> List<Int> {
+  board = parse(kinds + "rule Z >< Z \{} rule E >< E \{} net \{ Z ~ Z, E ~ E }")
+  var machine = load(board)
+  expect not machine.reduce(Schedule { ..schedule, limit: 1 })
+  machine.counts()
+}
+
+test "the order decides which pair is first" {
+  expect first_rewrite(Schedule { order: :oldest }) == [1, 0]
+  expect first_rewrite(Schedule { order: :newest }) == [0, 1]
+  expect Set.of(List.filled_by(20, seed => first_rewrite(Schedule { order: :random, seed }))).size
+    == 2
 }

@@ -5,7 +5,7 @@ import system
 import ./board { Board }
 import ./canonical { canonical }
 import ./diagram { Diagram }
-import ./machine { Machine }
+import ./machine { Machine, Order, Schedule }
 import ./parser
 import ./printer
 import ./summary
@@ -14,10 +14,13 @@ import ./wiring
 // Reduces an interaction net, and prints the result with the number of times each rule was used.
 data Options {
   files: List<cli.FileOrDash>,  // the rules and one net, read in order; - or none is standard input
+  order: Order = :newest,       // which pair to rewrite next
+  seed: Int = 0,                // the seed for --order random
+  limit: Size?,                 // stop after N rewrites, and print the net as it is then
   programs: Bool,               // print each rule's wiring program, and don't reduce the net
 }
 
-Options is cli.Cli { files as "FILE" }
+Options is cli.Cli { files as "FILE", order as "--order" }
 
 // The ways that a run can fail. Each one holds the message for the user.
 type Failure = refused(Text) | io_failed(Text) | unfinished(Text)
@@ -42,12 +45,12 @@ fn print(write: fn(fn([u8]) fails io.Error) fails io.Error) {
   }
 }
 
-data Outcome { net: Diagram, counts: List<Int> }
+data Outcome { net: Diagram, counts: List<Int>, is_finished: Bool }
 
-fn reduce(board: Board, net: Diagram) -> Outcome {
+fn reduce(board: Board, net: Diagram, schedule: Schedule) -> Outcome {
   var machine = Machine(board, net)
-  machine.reduce()
-  Outcome { net: machine.diagram(), counts: machine.counts() }
+  is_finished = machine.reduce(schedule)
+  Outcome { net: machine.diagram(), counts: machine.counts(), is_finished }
 }
 
 fn run(options: Options) {
@@ -57,7 +60,8 @@ fn run(options: Options) {
   }
 
   net = board.net.take() else fail Failure.refused("there's no net to reduce")
-  outcome = reduce(board, net.diagram) catch _ {
+  schedule = Schedule { order: options.order, seed: options.seed, limit: options.limit }
+  outcome = reduce(board, net.diagram, schedule) catch _ {
     fail Failure.unfinished("the net has outgrown the 16 GiB that the machine can address")
   }
 
@@ -66,6 +70,10 @@ fn run(options: Options) {
     printer.write_net(board, net.outside_names, form, text => add(text))
     add(summary.describe(board, form, outcome.counts))
   })
+
+  if not outcome.is_finished {
+    fail Failure.unfinished("the net hadn't finished at the limit")
+  }
 }
 
 // Prints the message on standard error, with any control characters escaped, and returns the code.

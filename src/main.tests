@@ -61,6 +61,27 @@ test "a pair with no rule is left in place and reported" with scenarios {
   })
 }
 
+test "--limit stops a net that needs more rewrites, and its output can be resumed" with scenarios {
+  with_tool(() => {
+    input = "net(n) \{ S^3(Z) ~ Add(n, Z), Z ~ Z }"
+    stopped = run_command("--limit 3 add -", input: input)
+    expect stopped.exit_code == 3
+      and stopped.stderr == "rewire: the net hadn't finished at the limit\n"
+    expect stopped.stdout.contains("# 3 rewrites\n#   3  S >< Add\n# 1 pair with no rule\n")
+
+    resumed = run_command("add -", input: stopped.stdout)
+    expect resumed.stdout.starts_with("net(n) \{\n  n ~ S^3(Z)\n  Z ~ Z\n}\n# 1 rewrite\n")
+
+    // The pair with no rule doesn't count as unfinished work.
+    for order in ["newest", "oldest", "random --seed 5"] {
+      expect run_command("--limit 4 --order {order} add -", input: input)
+        == run_command("add -", input: input)
+    }
+
+    expect run_command("--limit -1 add two").exit_code == 2
+  })
+}
+
 test "--programs lists the wiring programs, and needs no net" with scenarios {
   with_tool(() => {
     expect run_command("--programs add").stdout == """
