@@ -11,6 +11,8 @@ pub table Shape | label: Str | arity: Size {
   p             | "P"        | 2
   q             | "Q"        | 2
   w             | "W"        | 3
+  v             | "V"        | 5
+  x             | "X"        | 6
 }
 
 // The first wire is on the main port.

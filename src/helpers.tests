@@ -2,8 +2,9 @@ import ./board { Board }
 import ./diagram { Diagram }
 import ./parser
 
-// Kinds with 0 to 3 auxiliary ports, for tests that don't declare their own.
-pub const kinds = "node Z, E, S(n), T(n), P(a, b), Q(a, b), W(a, b, c)\n"
+// Kinds with blocks of each of three sizes, for tests that don't declare their own.
+pub const kinds =
+  "node Z, E, S(n), T(n), P(a, b), Q(a, b), W(a, b, c), V(a, b, c, d, e), X(a, b, c, d, e, f)\n"
 
 pub fn parse(text: Str) -> Board {
   var board = Board()

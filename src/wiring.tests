@@ -34,11 +34,10 @@ test "a program only creates the nodes that can't reuse a block" (seed: u32, a: 
   body = draw(edit rng, a.arity + b.arity, shapes)
   board = parse(kinds + rule_text(a, b, body))
 
-  // Only W needs more than the smallest block.
   var created = 0, freed = 0
-  for is_wide in [false, true] {
-    needed = body.cells.count(cell => (cell.shape == :w) == is_wide)
-    consumed = [a, b].count(shape => (shape == :w) == is_wide)
+  for arities in [[0, 1, 2], [3, 4, 5], [6, 7, 8]] {
+    needed = body.cells.count(cell => arities.has(cell.shape.arity))
+    consumed = [a, b].count(shape => arities.has(shape.arity))
     created += max(needed - consumed, 0)
     freed += max(consumed - needed, 0)
   }
