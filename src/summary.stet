@@ -40,9 +40,9 @@ fn pairs_with_no_rule(board: Board, net: Diagram) -> List<Row> {
 
 fn section(heading: Str, rows: [Row]) -> Text {
   var text = "# {heading}\n", width = 0
-  for row in rows { width = max(width, "{row.count}".size) }
+  for row in rows { width = max(width, row.count.with_commas().size) }
   for row in rows {
-    text.add("#   {"{row.count}".pad_start(width)}  {row.pair}\n")
+    text.add("#   {row.count.with_commas().pad_start(width)}  {row.pair}\n")
   }
 
   text
