@@ -1,0 +1,56 @@
+// Checks the rules in examples/ against ordinary arithmetic and lists.
+import ./board { Board }
+import ./canonical { canonical }
+import ./machine { Machine, Order, Schedule }
+import ./parser
+import ./printer
+
+const arithmetic: [u8] = embed "../examples/arithmetic.rules"
+const lists: [u8] = embed "../examples/lists.rules"
+
+// Returns the final net of a body whose one outside connection is r.
+fn result_of(body: Str, order: Order = :newest) -> Text {
+  var board = Board()
+  for file in [arithmetic, lists, "net(r) \{ {body} }".bytes] { parser.read(edit board, file) }
+  net = board.net else panic("the test has no net")
+  var machine = Machine(board, net.diagram), text = ""
+  expect machine.reduce(Schedule { order })
+  printer.write_net(
+    board,
+    net.outside_names,
+    canonical(machine.diagram()),
+    piece => text.add(piece),
+  )
+  text
+}
+
+type Small = Int where 0 <= it <= 9
+
+fn number(n: Int) -> Text {
+  if n == 0 { "Z" } else if n == 1 { "S(Z)" } else { "S^{n}(Z)" }
+}
+
+fn list(items: [Small]) -> Text {
+  items.map(item => "Cons({number(item)}, ").join("") + "Nil" + ")".repeat(items.size)
+}
+
+fn only(term: Str) -> Text { "net(r) \{\n  r ~ {term}\n}\n" }
+
+test "sums and products" (x: Small, y: Small, order: Order) {
+  expect result_of("{number(x)} ~ Add(r, {number(y)})", order) == only(number(x + y))
+  expect result_of("{number(x)} ~ Mul(r, {number(y)})", order) == only(number(x * y))
+}
+
+test "the Ackermann function" {
+  y = each(0..4)
+  for x, answer in [y + 1, y + 2, 2 * y + 3, (8 << y) - 3] {
+    expect result_of("{number(x)} ~ Ack(r, {number(y)})") == only(number(answer))
+  }
+}
+
+test "lists" (xs: List<Small>, ys: List<Small>, order: Order) {
+  expect result_of("{list(xs)} ~ Append(r, {list(ys)})", order) == only(list(xs + ys))
+  expect result_of("{list(xs)} ~ Reverse(r, Nil)", order) == only(list(xs.reversed()))
+  expect result_of("{list(xs)} ~ Sum(r)", order) == only(number(xs.sum()))
+  expect result_of("{list(xs)} ~ Sort(r)", order) == only(list(xs.sorted()))
+}
