@@ -1,5 +1,5 @@
 # Lafont's interaction combinators, and a net that makes a copy of itself and erases the rest.
-# It never finishes, so run it with --limit.
+# It never finishes, so run it with --limit, and with --order oldest so that the erasers keep up.
 node γ(a, b), δ(a, b), ε
 
 rule γ(a, b) >< γ(c, d) { a ~ d, b ~ c }

@@ -46,6 +46,23 @@ test "a long run of a small net makes no new blocks" {
   expect machine.heap.cell_count() <= before + 2 * 4
 }
 
+const combinators: [u8] = embed "../examples/combinators.net"
+
+test "a small net that runs forever stays small" {
+  board = parse(combinators.utf8_lossy())
+  var machine = load(board)
+  expect not machine.reduce(Schedule { order: :oldest, limit: 100_000 })
+  expect machine.heap.cell_count() < 100
+}
+
+test "a net that outgrows the heap fails" {
+  board = parse(kinds + "rule Z >< T(r) \{ r ~ S(x), Z ~ T(x) } net(r) \{ Z ~ T(r) }")
+  net = board.net else panic("the test has no net")
+  var machine = load(board)
+  machine.heap = Heap.load(board, net.diagram, 400)
+  expect machine.reduce() fails Full {}
+}
+
 test "kinds on both sides of the table's edge have their rules" {
   var text = "node Go(r)\n"
   for n in 0..300 { text.add("node K{n}\n") }

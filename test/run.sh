@@ -18,10 +18,21 @@ expect_text() {
   grep -qF -- "$2" "$1" || { echo "expected '$2' in $1, but got: $(cat "$1")"; exit 1; }
 }
 
-printf 'node Z, S(n)  net(n) { S(S(Z)) ~ n }' > in
-printf 'net(n) {\n  n ~ S^2(Z)\n}\n# 0 rewrites\n' > expected
-expect_exit 0 "$PROGRAM" in
-diff expected out
+examples=$(dirname "$0")/../examples
+
+expect_exit 0 "$PROGRAM" "$examples/arithmetic.rules" "$examples/multiply.net"
+expect_text out 'product ~ S^42(Z)'
+expect_text out '# 111 rewrites'
+
+expect_exit 0 "$PROGRAM" "$examples/arithmetic.rules" "$examples/lists.rules" "$examples/sort.net"
+expect_text out 'sorted ~ Cons(Z, Cons(S(Z), Cons(S^2(Z), Cons(S^3(Z), Cons(S^4(Z), Nil)))))'
+
+expect_exit 3 "$PROGRAM" --order oldest --limit 1000 "$examples/combinators.net"
+expect_text out '# 1,000 rewrites'
+
+echo 'node A(x), B  rule A(x) >< B {}' > lossy
+expect_exit 1 "$PROGRAM" lossy
+expect_text err 'lossy:1:22: the outside connection x is lost'
 
 expect_exit 2 "$PROGRAM" missing
 expect_text err 'no such file or folder'

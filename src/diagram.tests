@@ -1,0 +1,16 @@
+import sim
+import tasks
+
+fn is_accepted(peers: [Port]) -> Bool {
+  _ = tasks.isolated(() => Diagram(Layout(4), peers, 0).loops) catch _ { return false }
+  true
+}
+
+test "a diagram can't be made with a loose, shared or stray wire" {
+  sim.allow_panics(4)
+  expect is_accepted([1, 0, 3, 2])
+  expect not is_accepted([1, 0, 2, 3])
+  expect not is_accepted([1, 0, 3, 0])
+  expect not is_accepted([1, 0, 3, 4])
+  expect not is_accepted([1, 0])
+}
