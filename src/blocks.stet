@@ -15,7 +15,7 @@ pub fn port_offset(slot: Size) -> Int {
   if slot < 3 { slot } else { slot + 1 + slot / 3 }
 }
 
-pub fn slot_at(offset: Size) -> Int {
+pub fn slot_at(offset: Int) -> Int {
   if offset < quad { offset } else { offset - 1 - offset / quad }
 }
 
