@@ -13,3 +13,14 @@
 5. A pair with no rule is left in place and reported, and every other pair is rewritten.
 6. The printed net is the whole net, with nothing lost or added.
 7. A rewrite reuses the nodes that it consumes, so a long run of a small net needs little memory.
+
+## Other rules
+- Only the first mistake in the input is reported, as FILE:LINE:COLUMN on standard error. Standard input is named `-`.
+- The input is UTF-8, but a comment can hold any bytes, and a byte-order mark at the start is skipped.
+- The counts are in the order of the rules, and leave out any that weren't used. Pairs with no rule are in the order that their kinds were declared.
+- Parts that have no outside connection are reduced and printed like the rest. A closed wire is printed as `w1 ~ w1`, and a circle of nodes that each face the next as `w1 ~ S(w1)`.
+- Outside connections keep their names, and other wires become w1, w2 and so on, with more w's if an outside name would clash.
+- A net that needs exactly as many rewrites as `--limit` allows has finished. One that's stopped by the limit can differ from one order to another.
+- `S^0(x)` is just `x`.
+- Ports and cells have 32-bit numbers. A diagram with more than 2^32 - 1 ports is refused, and a net that outgrows 2^32 cells stops the run with nothing printed. A smaller computer runs out of memory first.
+- A node reuses a block of its own size: one size for 0 to 2 auxiliary ports, the next for 3 to 5, and so on.
