@@ -1,31 +1,46 @@
-// Where a node's ports are in the machine's memory, which is a list of 32-bit cells. A node takes a
-// block of one or more quads, of four cells each:
+// How a net is laid out in the machine's memory, which is a list of blocks. A block has two 32-bit
+// cells, and a byte in a list of its own, the tag, which says what kind of node starts there.
 //
-//   main port | port 1 | port 2 | kind      unused | port 3 | port 4 | port 5      unused | …
-//
-// A port's cell holds the address of the port at the other end of its wire. A node's address is
-// that of its main port. No other port begins a quad, so an address alone shows whether it's a main
-// port, and the machine can notice a new pair without reading either node.
+// A node has a cell for each auxiliary port, in as many blocks in a row as that takes. The cell
+// holds a link, which is the port at the other end of the wire. A main port has no cell, since the
+// machine only comes to a node through that port. So a leaf, which is a node with no other port,
+// has nothing to store, and all the leaves of one kind share a block.
+import ./diagram { Kind }
 
-pub const quad = 4
-pub const kind_offset: u32 = 3
+pub type Block = u32
 
-// The ports are numbered from 0, which is the main port.
-pub fn port_offset(slot: Size) -> Int {
-  if slot < 3 { slot } else { slot + 1 + slot / 3 }
+// A main port's link is its node's block. The links to cells come after all of those.
+pub type Link = u32
+
+// Each block needs three links.
+pub const max_blocks = (1 << 32) / 3
+
+pub inline fn is_main(link: Link) -> Bool { link < max_blocks }
+
+pub inline fn link_to(cell: Int) -> Link { Link(max_blocks + cell) }
+
+pub inline fn cell_at(link: Link) -> Int { Int(link) - max_blocks }
+
+// The auxiliary ports are numbered from 1.
+pub inline fn cell_of(node: Block, slot: Int) -> Int { 2 * Int(node) + slot - 1 }
+
+// A kind's tag is its number. The kinds from this one on all have this tag.
+pub const rare = 255
+
+// The block that a kind's leaves share has the kind's number too.
+pub inline fn is_shared_leaf(kind: Kind, arity: Size) -> Bool { arity == 0 and kind < rare }
+
+// Returns how many blocks a node has to itself.
+pub inline fn blocks_for(kind: Kind, arity: Size) -> Int {
+  if is_shared_leaf(kind, arity) { 0 } else { max((arity + 1) / 2, 1) }
 }
 
-pub fn slot_at(offset: Int) -> Int {
-  if offset < quad { offset } else { offset - 1 - offset / quad }
-}
-
-// Returns the size of the block for a node with `arity` auxiliary ports.
-pub fn quads_for(arity: Size) -> Int { arity / 3 + 1 }
-
-// No two ports share a cell, and none is on the kind or outside the block.
-pub proof fn ports_have_their_own_cells(arity: Size, slot: Size, other: Size) {
-  require other < slot <= arity
-  claim 0 <= port_offset(other) < port_offset(slot) < quad * quads_for(arity)
-  claim port_offset(slot) != kind_offset and port_offset(slot) % quad != 0
-  claim slot_at(port_offset(slot)) == slot
+// A node's auxiliary ports have different cells, inside its blocks. A link to one leads back to
+// that cell, and doesn't look like a main port's.
+pub proof fn ports_have_their_own_cells(node: Block, kind: Kind, arity: Size, slot: Size) {
+  require 1 <= slot <= arity and node + blocks_for(kind, arity) <= max_blocks
+  claim 2 * node <= cell_of(node, slot) < 2 * (node + blocks_for(kind, arity))
+  claim every other in 1..slot { cell_of(node, other) != cell_of(node, slot) }
+  claim cell_at(link_to(cell_of(node, slot))) == cell_of(node, slot)
+  claim is_main(node) and not is_main(link_to(cell_of(node, slot)))
 }

@@ -1,138 +1,158 @@
 // A net in the machine's memory, with the operations that wiring programs are made of. blocks.stet
 // shows how a node is laid out.
 //
-// The block at address 0 isn't a node. Its port 1 is the wiring programs' spare, and the ports
-// after that are the net's outside connections.
-import ./blocks { kind_offset, port_offset, quad, quads_for }
-import ./board { Board }
-import ./diagram { Diagram, Kind, Layout, Node, Port }
+// The first blocks are the shared leaves. Then come the wiring programs' spare cell, the cells of
+// the net's outside connections, and the nodes.
+import hint
+import ./blocks { Block, Link, blocks_for, cell_at, cell_of, is_main, link_to, max_blocks, rare }
+import ./diagram { Kind }
 
-pub type Address = u32
-
-// The net needs more cells than 32 bits can address.
+// The net needs more memory than 32-bit links can address.
 pub data Full {}
 
-const first_outside_slot = 2
+pub const spare_block: Block = rare
+pub const first_outside_cell = cell_of(spare_block + 1, 1)
 
-// A free block has this in its main port, where a node never does. The block's next cell has the
-// address of another free block of its size, or this again.
-const nowhere: Address = 0
+// Ends a list of free blocks, in which each one's first cell has the next.
+const nowhere: Block = 0
+
+// Single blocks are added to the heap this many at a time.
+const batch = 256
+
+// Two nodes that are joined at their main ports.
+pub data Pair { a: Block, b: Block }
 
 pub type Heap {
-  cells: List<u32>,
-  max_cells: Int,
-  outside: Size,
-  arities: List<Size>,         // By kind.
-  sizes: List<u32>,            // Each kind's block, in quads.
-  free_blocks: List<Address>,  // By size in quads.
-  loops: Int,
-  pub pairs: Deque<Address> = Deque(),  // One node of each pair that hasn't been looked at.
+  pub readonly cells: List<Link>,
+  pub readonly tags: List<u8>,
+  rare_kinds: List<Kind> = [],  // By block, as far as the last one whose tag is `rare`.
+  pub readonly outside: Size,
+  pub readonly first_node: Size,
+  pub capacity: Int = max_blocks,
+  free_single: Block = nowhere,
+  free_wide: List<Block> = [],  // By size in blocks.
+  pub loops: Int = 0,
+  pub pairs: List<Pair> = [],  // Those that haven't been looked at, oldest first.
+  pub stuck: List<Pair> = [],  // Those that have no rule.
 }
 
-pub fn Heap.load(board: Board, net: Diagram, max_cells: Int = 1 << 32) -> Heap fails Full {
-  layout = net.layout
-  sizes = board.kinds.map(kind => u32(quads_for(kind.arity)))
-  reserved = first_node(layout.outside)
-  if reserved > max_cells { fail Full {} }
-  var heap = Heap {
-    cells: List.filled(reserved, u32(0)),
-    max_cells,
-    outside: layout.outside,
-    arities: board.kinds.map(kind => kind.arity),
-    sizes,
-    free_blocks: List.filled(Int(sizes.max() else 0) + 1, nowhere),
-    loops: net.loops,
+pub fn Heap.new(outside: Size) -> Heap fails Full {
+  first_node = (first_outside_cell + outside + 1) / 2
+  if first_node > max_blocks { fail Full {} }
+  Heap {
+    cells: List.filled(2 * first_node, Link(0)),
+    tags: List.filled_by(first_node, block => u8(min(block, rare))),
+    outside,
+    first_node,
   }
-
-  var addresses = List.filled_by(layout.outside, outside_address)
-  for node, kind in layout.kinds {
-    block = heap.create(kind)
-    for slot in 0..=layout.arity(Node(node)) { addresses.push(Address(block + port_offset(slot))) }
-  }
-
-  for port, peer in net.peers {
-    if port < peer { heap.join(addresses[port], addresses[peer]) }
-  }
-
-  heap
 }
 
-fn outside_address(port: Size) -> Address { Address(port_offset(first_outside_slot + port)) }
-
-fn first_node(outside: Size) -> Int { quad * quads_for(first_outside_slot + outside - 1) }
-
-pub fn Heap.cell_count(self) -> Size { @cells.size }
-
-pub inline fn Heap.peer(self, port: Address) -> Address { @cells[port] }
-
-pub inline fn Heap.kind(self, node: Address) -> Kind { @cells[Int(node) + kind_offset] }
-
-pub inline fn Heap.relabel(edit self, node: Address, kind: Kind) {
-  @cells[Int(node) + kind_offset] = kind
+pub inline fn Heap.kind(self, node: Block) -> Kind {
+  tag = @tags[node]
+  if tag < rare { tag } else { @rare_kinds[node] }
 }
 
-pub inline fn Heap.create(edit self, kind: Kind) -> Address fails Full {
-  size = @sizes[kind]
-  var node = @free_blocks[size]
-  if node == nowhere { node = @grow(size) } else { @free_blocks[size] = @cells[Int(node) + 1] }
+pub inline fn Heap.label(edit self, node: Block, kind: Kind) {
+  if kind < rare { @tags[node] = u8(kind) } else { @label_rare(node, kind) }
+}
 
-  @relabel(node, kind)
+fn Heap.label_rare(edit self, node: Block, kind: Kind) {
+  hint.no_inline()
+  @tags[node] = rare
+  @rare_kinds.grow_to(Int(node) + 1, 0)
+  @rare_kinds[node] = kind
+}
+
+// Returns a new node, whose ports are vacant. A vacant port isn't marked, and just has a stale link
+// until it's joined again.
+pub inline fn Heap.create(edit self, kind: Kind, arity: Size) -> Block fails Full {
+  size = blocks_for(kind, arity)
+  if size == 0 { return kind }
+  node = @allocate(size)
+  @label(node, kind)
   node
 }
 
-fn Heap.grow(edit self, size: u32) -> Address fails Full {
-  start = @cells.size
-  if start + quad * Int(size) > @max_cells { fail Full {} }
-  for _ in 0..size { @cells.extend([u32(0); quad]) }
-  Address(start)
+pub inline fn Heap.allocate(edit self, size: Int) -> Block fails Full {
+  if size != 1 { return @allocate_wide(size) }
+  if @free_single == nowhere { @add_batch() }
+  node = @free_single
+  @free_single = @cells[cell_of(node, 1)]
+  node
 }
 
-// The block keeps its kind, so that its size is still known.
-pub inline fn Heap.free(edit self, node: Address, kind: Kind) {
-  size = @sizes[kind]
-  @cells[node] = nowhere
-  @cells[Int(node) + 1] = @free_blocks[size]
-  @free_blocks[size] = node
+fn Heap.add_batch(edit self) fails Full {
+  hint.no_inline()
+  size = (@capacity - @tags.size).clamp(1, batch)
+  first = @grow(size)
+  for at in 1..size { @cells[cell_of(first, 1) + 2 * (at - 1)] = Block(first + at) }
+  @free_single = first
 }
 
-// A vacant port isn't marked, and just has a stale address until it's joined again.
-pub inline fn Heap.join(edit self, a: Address, b: Address) {
-  @cells[a] = b
-  @cells[b] = a
-  if (a | b) % quad == 0 { @pairs.push_back(a) }
+inline fn Heap.allocate_wide(edit self, size: Int) -> Block fails Full {
+  if size >= @free_wide.size { @free_wide.grow_to(size + 1, nowhere) }
+  node = @free_wide[size]
+  if node == nowhere { return @grow(size) }
+  @free_wide[size] = @cells[cell_of(node, 1)]
+  node
 }
 
-pub inline fn Heap.move(edit self, from: Address, to: Address) { @join(@cells[from], to) }
-
-pub inline fn Heap.splice(edit self, a: Address, b: Address) {
-  if @cells[a] == b { @add_loop() } else { @join(@cells[a], @cells[b]) }
+fn Heap.grow(edit self, size: Int) -> Block fails Full {
+  first = @tags.size
+  if first + size > @capacity { fail Full {} }
+  @cells.grow_by(2 * size, nowhere)
+  @tags.grow_by(size, 0)
+  Block(first)
 }
 
-pub inline fn Heap.add_loop(edit self) { @loops += 1 }
-
-// Reads the net back. Making the Diagram checks that every port has exactly one wire.
-pub fn Heap.diagram(self) -> Diagram {
-  var addresses = List.filled_by(@outside, outside_address)
-  layout = {
-    var nodes = Layout(@outside), block = first_node(@outside)
-    while block < @cells.size {
-      kind = @kind(Address(block))
-      if @cells[block] != nowhere {
-        _ = nodes.add(kind, @arities[kind])
-        for slot in 0..=@arities[kind] { addresses.push(Address(block + port_offset(slot))) }
-      }
-
-      block += quad * Int(@sizes[kind])
-    }
-
-    nodes
-  } catch _ {
-    panic("there are fewer ports than cells")
+pub inline fn Heap.free(edit self, node: Block, size: Int) {
+  if size == 1 {
+    @cells[cell_of(node, 1)] = replace(edit @free_single, node)
+  } else {
+    @cells[cell_of(node, 1)] = replace(edit @free_wide[size], node)
   }
+}
 
-  // A wire that led to any other cell would get a number that no port has, and fail the check.
-  var ports = List.filled(@cells.size, Port.max_value())
-  for port, address in addresses { ports[address] = Port(port) }
-  for edit address in addresses { address = ports[@cells[address]] }
-  Diagram(layout, addresses, @loops)
+// Calls `visit` with the start and the size of everything that's free.
+pub fn Heap.each_free(self, visit: fn(Block, Int)) {
+  for size in 1..max(@free_wide.size, 2) {
+    var block = if size == 1 { @free_single } else { @free_wide[size] }
+    while block != nowhere {
+      visit(block, size)
+      block = @cells[cell_of(block, 1)]
+    }
+  }
+}
+
+// Puts a wire between two vacant ports.
+pub inline fn Heap.join(edit self, a: Link, b: Link) {
+  if is_main(b) { @join_main(a, b) } else { @join_cell(a, cell_at(b)) }
+}
+
+pub inline fn Heap.join_main(edit self, link: Link, node: Block) {
+  if is_main(link) { @pairs.push(Pair { a: link, b: node }) } else { @cells[cell_at(link)] = node }
+}
+
+pub inline fn Heap.join_cell(edit self, link: Link, cell: Int) {
+  @cells[cell] = link
+  if not is_main(link) { @cells[cell_at(link)] = link_to(cell) }
+}
+
+pub inline fn Heap.join_cells(edit self, a: Int, b: Int) {
+  @cells[a] = link_to(b)
+  @cells[b] = link_to(a)
+}
+
+// Joins a main port to an auxiliary one.
+pub inline fn Heap.hang(edit self, node: Block, cell: Int) { @cells[cell] = node }
+
+// Unplugs a cell's wire, and plugs it into another cell.
+pub inline fn Heap.move(edit self, from: Int, to: Int) { @join_cell(@cells[from], to) }
+
+// Unplugs a cell's wire, and plugs it into a node's main port.
+pub inline fn Heap.plug(edit self, from: Int, node: Block) { @join_main(@cells[from], node) }
+
+// Unplugs two cells' wires, and joins them to each other.
+pub inline fn Heap.splice(edit self, a: Int, b: Int) {
+  if @cells[a] == link_to(b) { @loops += 1 } else { @join(@cells[a], @cells[b]) }
 }

@@ -1,47 +1,45 @@
 // Reduces a net: takes a pair, looks up the wiring program for its two kinds, and runs it.
 import random
+import ./blocks { Block, cell_of, rare }
 import ./board { Board }
-import ./diagram { Diagram, Kind }
-import ./heap { Address, Full, Heap }
-import ./wiring { Place, Step }
-
-// Pairs of the first this many kinds are looked up in a table. A table of every pair would grow
-// with the square of the input, so any others go through the board's Map.
-const table_width = 256
+import ./code { Instruction, first_leaf_register, first_new_register }
+import ./diagram { Diagram, Kind, TooLarge }
+import ./heap { Full, Heap, Pair, spare_block }
+import ./transfer
+import ./wiring { Place }
 
 // A rule, with its wiring program.
-data Program { left: Kind, steps: List<Step>, uses: Int = 0 }
+data Program { left: Kind, instructions: List<Instruction>, uses: Int = 0 }
+
+// The table of rules has a row for each tag that's in use, and a column for every tag. Rare kinds
+// go through the board's Map, since a table of every pair would grow with the square of the input.
+const table_width = rare + 1
+const no_rule = u32.max_value()
 
 pub type Machine {
   board: read Board,
-  heap: Heap,
+  pub heap: Heap,
   programs: List<Program>,
-  table: List<u32?>,
-  registers: List<Address>,
+  table: List<u32>,
+  registers: List<Block>,
 }
 
 pub fn Machine.new(board: Board, net: Diagram) -> Machine fails Full {
-  var table: List<u32?> = List.filled(table_width * table_width, none), most_nodes = 0
+  var table = List.filled(min(board.kinds.size, table_width) * table_width, no_rule)
+  var programs = List<Program>(), registers = List.filled(first_new_register, Block(0))
   for at, rule in board.rules {
-    most_nodes = max(most_nodes, rule.body.node_count())
-    if max(rule.left, rule.right) < table_width {
+    encoded = code.encode(board, rule)
+    registers.grow_to(encoded.registers, 0)
+    programs.push(Program { left: rule.left, instructions: take encoded.instructions })
+    if max(rule.left, rule.right) < rare {
       table[rule.left * table_width + rule.right] = u32(at)
       table[rule.right * table_width + rule.left] = u32(at)
     }
   }
 
-  Machine {
-    board,
-    heap: Heap.load(board, net),
-    programs: board.rules.map(rule => Program {
-      left: rule.left,
-      steps: wiring.compile(board, rule),
-    }),
-    table,
-
-    // The spare register stays at 0, where the heap has its spare port.
-    registers: List.filled(wiring.spare + 1 + most_nodes, Address(0)),
-  }
+  registers[wiring.spare] = spare_block
+  for kind in 0..Kind(rare) { registers[first_leaf_register + kind] = kind }
+  Machine { board, heap: transfer.load(net), programs, table, registers }
 }
 
 // Which pair is rewritten next.
@@ -54,12 +52,17 @@ pub data Schedule { order: Order = :newest, seed: Int = 0, limit: Size? = none }
 pub fn Machine.reduce(edit self, schedule: Schedule = Schedule {}) -> Bool fails Full {
   // Each order gets its own copy of the loop.
   match schedule.order {
-    :newest => @reduce_by(schedule.limit, (edit pairs) => pairs.pop_back())
-    :oldest => @reduce_by(schedule.limit, (edit pairs) => pairs.pop_front())
+    :newest => @reduce_by(schedule.limit, (edit pairs) => pairs.pop())
+    :oldest => {
+      var taken = 0
+      is_finished = @reduce_by(schedule.limit, (edit pairs) => take_oldest(edit pairs, edit taken))
+      @heap.pairs.remove_range(0, taken)
+      is_finished
+    }
     :random => {
       var rng = random.new(schedule.seed)
       @reduce_by(schedule.limit, (edit pairs) => {
-        last = try pairs.pop_back()
+        last = try pairs.pop()
         at = rng.below(pairs.size + 1)
         if at == pairs.size { last } else { replace(edit pairs[at], last) }
       })
@@ -67,26 +70,33 @@ pub fn Machine.reduce(edit self, schedule: Schedule = Schedule {}) -> Bool fails
   }
 }
 
-fn Machine.reduce_by(
-  edit self,
-  limit: Size?,
-  take_pair: fn(edit Deque<Address>) -> Address?,
-) -> Bool fails Full {
+// The pairs that have been taken stay at the front of the list until they're half of it.
+inline fn take_oldest(edit pairs: List<Pair>, edit taken: Int) -> Pair? {
+  if taken >= 64 and 2 * taken >= pairs.size { pairs.remove_range(0, replace(edit taken, 0)) }
+  pair = copy try pairs.get(taken)
+  taken += 1
+  pair
+}
+
+fn Machine.reduce_by(edit self, limit: Size?, take_pair: fn(edit List<Pair>) -> Pair?) -> Bool
+    fails Full {
   var rewrites = 0
-  while take_pair(edit @heap.pairs) is some(node) {
-    partner = @heap.peer(node)
-    kind = @heap.kind(node)
-    rule = @find_rule(kind, @heap.kind(partner)) else continue
+  while take_pair(edit @heap.pairs) is some(pair) {
+    rule = @find_rule(pair) else {
+      @heap.stuck.push(pair)
+      continue
+    }
+
     if rewrites == limit {
-      @heap.pairs.push_back(node)
+      @heap.pairs.push(pair)
       return false
     }
 
     edit program = @programs[rule]
-    is_left = kind == program.left
-    @registers[wiring.left] = if is_left { node } else { partner }
-    @registers[wiring.right] = if is_left { partner } else { node }
-    run(program.steps, edit @registers, edit @heap)
+    is_left = @heap.kind(pair.a) == program.left
+    @registers[wiring.left] = if is_left { pair.a } else { pair.b }
+    @registers[wiring.right] = if is_left { pair.b } else { pair.a }
+    run(program.instructions, edit @registers, edit @heap)
     program.uses += 1
     rewrites += 1
   }
@@ -94,33 +104,37 @@ fn Machine.reduce_by(
   true
 }
 
-inline fn Machine.find_rule(self, a: Kind, b: Kind) -> u32? {
-  if max(a, b) < table_width {
-    @table[a * table_width + b]
-  } else {
-    u32(try @board.find_rule(a, b))
-  }
+inline fn Machine.find_rule(self, pair: Pair) -> u32? {
+  rule = @table[Int(@heap.tags[pair.a]) * table_width + @heap.tags[pair.b]]
+  if rule != no_rule { return rule }
+  u32(try @board.find_rule(@heap.kind(pair.a), @heap.kind(pair.b)))
 }
 
-inline fn run(steps: [Step], edit registers: [Address], edit heap: Heap) fails Full {
-  for step in steps {
-    match step {
-      :create(register, kind) => registers[register] = heap.create(kind)
-      :relabel(register, kind) => heap.relabel(registers[register], kind)
-      :splice(a, b) => heap.splice(locate(a, registers), locate(b, registers))
+inline fn run(instructions: [Instruction], edit registers: [Block], edit heap: Heap) fails Full {
+  for instruction in instructions {
+    match instruction {
+      :create(register, kind, size) => {
+        registers[register] = heap.allocate(size)
+        heap.label(registers[register], kind)
+      }
+      :label(register, kind) => heap.label(registers[register], kind)
+      :free(register, size) => heap.free(registers[register], size)
       :move(from, to) => heap.move(locate(from, registers), locate(to, registers))
-      :join(a, b) => heap.join(locate(a, registers), locate(b, registers))
-      :free(register, kind) => heap.free(registers[register], kind)
-      :add_loop => heap.add_loop()
+      :plug(from, register) => heap.plug(locate(from, registers), registers[register])
+      :splice(a, b) => heap.splice(locate(a, registers), locate(b, registers))
+      :join_cells(a, b) => heap.join_cells(locate(a, registers), locate(b, registers))
+      :hang(register, place) => heap.hang(registers[register], locate(place, registers))
+      :join_mains(a, b) => heap.pairs.push(Pair { a: registers[a], b: registers[b] })
+      :add_loop => heap.loops += 1
     }
   }
 }
 
-inline fn locate(place: Place, registers: [Address]) -> Address {
-  registers[place.register] + place.offset
+inline fn locate(place: Place, registers: [Block]) -> Int {
+  cell_of(registers[place.register], place.slot)
 }
 
 // Returns how many times each of the board's rules has been used.
 pub fn Machine.counts(self) -> List<Int> { @programs.map(program => program.uses) }
 
-pub fn Machine.diagram(self) -> Diagram { @heap.diagram() }
+pub fn Machine.diagram(self) -> Diagram fails TooLarge { transfer.read_back(@board, @heap) }

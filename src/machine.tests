@@ -30,6 +30,14 @@ test "a pair can have wires between its own ports" {
   expect reduces_to("{turn} net(r) \{ Z ~ W(x, x, r) }", "net(r) \{ E ~ W(x, r, x) }")
 }
 
+// Leaves the heap just this many blocks for new nodes.
+fn Machine.leave_room(edit self, blocks: Int) {
+  var free = 0
+  @heap.each_free((_, size) => { free += size })
+  for _ in 0..free { _ = @heap.allocate(1) }
+  @heap.capacity = @heap.tags.size + blocks
+}
+
 test "a long run of a small net makes no new blocks" {
   board = parse(
     kinds + """
@@ -40,10 +48,9 @@ test "a long run of a small net makes no new blocks" {
   )
 
   var machine = load(board)
-  before = machine.heap.cell_count()
+  machine.leave_room(2)
   expect machine.reduce()
   expect machine.counts() == [1000, 1000]
-  expect machine.heap.cell_count() <= before + 2 * 4
 }
 
 const combinators: [u8] = embed "../examples/combinators.net"
@@ -51,15 +58,14 @@ const combinators: [u8] = embed "../examples/combinators.net"
 test "a small net that runs forever stays small" {
   board = parse(combinators.utf8_lossy())
   var machine = load(board)
+  machine.leave_room(20)
   expect not machine.reduce(Schedule { order: :oldest, limit: 100_000 })
-  expect machine.heap.cell_count() < 100
 }
 
 test "a net that outgrows the heap fails" {
   board = parse(kinds + "rule Z >< T(r) \{ r ~ S(x), Z ~ T(x) } net(r) \{ Z ~ T(r) }")
-  net = board.net else panic("the test has no net")
   var machine = load(board)
-  machine.heap = Heap.load(board, net.diagram, 400)
+  machine.leave_room(100)
   expect machine.reduce() fails Full {}
 }
 

@@ -4,6 +4,7 @@ import ./canonical { canonical }
 import ./drawings { Cell, Drawing, Shape, draw, is_same_diagram, random_shapes, rule_text }
 import ./helpers { kinds, parse, parse_net }
 import ./machine { Machine, Order, Schedule }
+import ./plain_machine { PlainMachine }
 
 const max_rewrites = 60
 
@@ -132,5 +133,20 @@ test "after each rewrite, every port has exactly one wire" (seed: u32, order: Or
     peers = machine.diagram().peers
     for port, peer in peers { expect peer != port and peers[peer] == port }
     if is_finished { break }
+  }
+}
+
+// Declares so many kinds before the usual ones that some or all of those are rare.
+fn padding(count: Size) -> Text { List.filled_by(count, at => "node K{at}\n").join("") }
+
+test "a run stops at the limit just where the plain machine's does" (seed: u32, order: Order) {
+  board = parse(padding([0, 0, 251, 255][seed % 4]) + random_model(seed).text())
+  net = board.net else panic("the model has a net")
+  for limit in [0, 1, 2, 5, 20, 200] {
+    var machine = Machine(board, net.diagram), plain = PlainMachine(board, net.diagram)
+    schedule = Schedule { order, seed, limit }
+    expect machine.reduce(schedule) == plain.reduce(schedule)
+    expect machine.counts() == plain.counts
+    expect canonical(machine.diagram()) == canonical(plain.diagram())
   }
 }

@@ -4,7 +4,6 @@
 //
 // Each step keeps every wire whole, and only plugs one into a vacant port. So a program needs no
 // special case for a pair that has wires between its own auxiliary ports.
-import ./blocks { port_offset, quads_for, slot_at }
 import ./board { Board, Rule }
 import ./diagram { Diagram, Kind, Node, Port }
 
@@ -15,13 +14,13 @@ pub const left: Register = 0
 pub const right: Register = 1
 pub const spare: Register = 2  // Its port 1 holds a wire for a moment, while others change places.
 
-// A port, by its cell in the block that a register holds.
-pub data Place { register: Register, offset: u32 }
+// A port of the node that a register holds. Slot 0 is the main port.
+pub data Place { register: Register, slot: u32 }
 
 // A program begins with the pair's main ports vacant.
 pub type Step =
   | create(Register, Kind)   // Makes a node whose ports are vacant.
-  | relabel(Register, Kind)  // Changes a node to another kind, with a block of the same size.
+  | relabel(Register, Kind)  // Changes a node to another kind, of the same size class.
   | splice(Place, Place)     // Unplugs two wires, and joins them to each other.
   | move(Place, Place)       // Unplugs the first port's wire, and plugs it into the second.
   | join(Place, Place)       // Puts a new wire between two ports.
@@ -60,9 +59,10 @@ pub fn compile(board: Board, rule: Rule) -> List<Step> {
   steps
 }
 
-fn place(register: Register, slot: Size) -> Place {
-  Place { register, offset: u32(port_offset(slot)) }
-}
+fn place(register: Register, slot: Size) -> Place { Place { register, slot: u32(slot) } }
+
+// A node can only take over from one of its own class: 0 to 2 auxiliary ports, 3 to 5, and so on.
+fn size_class(arity: Size) -> Int { arity / 3 }
 
 // Returns the nodes of the body that take over the left node's block and the right node's.
 fn choose_heirs(board: Board, rule: Rule) -> [Node?; 2] {
@@ -87,7 +87,7 @@ fn best_heirs(board: Board, body: Diagram, kind: Kind, first_outside: Size) -> L
   arity = board.kinds[kind].arity
   var heirs = List<Heir>()
   for node in 0..Node(body.node_count()) {
-    if quads_for(body.layout.arity(node)) != quads_for(arity) { continue }
+    if size_class(body.layout.arity(node)) != size_class(arity) { continue }
     var steps_saved = Int(body.layout.kinds[node] == kind)
     for slot in 1..=min(arity, body.layout.arity(node)) {
       steps_saved += Int(body.peers[body.layout.main_port(node) + slot] == first_outside + slot - 1)
@@ -169,4 +169,4 @@ fn register_name(register: Register) -> Text {
   if register > spare { "new{register - spare}" } else { ["left", "right", "spare"][register] }
 }
 
-fn Place.name(self) -> Text { "{register_name(@register)}.{slot_at(@offset)}" }
+fn Place.name(self) -> Text { "{register_name(@register)}.{@slot}" }
