@@ -2,12 +2,12 @@
 // ports, main or auxiliary, so that the machine needn't ask which they are. The steps stay in
 // order, since that decides which new pair is the newest.
 import ./blocks { blocks_for, is_shared_leaf, rare }
-import ./board { Board, Rule }
+import ./board { Board }
 import ./diagram { Kind }
-import ./wiring { Place, Register }
+import ./wiring { Place, Register, Step }
 
-// The machine's registers begin with the wiring programs' three. Then there's one for each shared
-// leaf, which always holds its block, and the rest are for new nodes.
+// The machine's registers begin with the pair, in the order that it was joined, and the spare. Then
+// there's one for each shared leaf, which always holds its block, and the rest are for new nodes.
 pub const first_leaf_register: Register = wiring.spare + 1
 pub const first_new_register: Register = first_leaf_register + rare
 
@@ -23,21 +23,43 @@ pub type Instruction =
   | hang(Register, Place)
   | join_mains(Register, Register)
   | add_loop
+  | finish(rule: u32)
 
-pub data Code { instructions: List<Instruction>, registers: Size }
+// Every rule's instructions. A rule has two versions, so that the machine never has to turn a pair
+// around: the first is for a pair that begins with its left node, and the second with its right.
+pub data Code { instructions: List<Instruction>, starts: List<[u32; 2]>, registers: Size }
+
+pub fn Code.new(board: Board) -> Code {
+  var code = Code { instructions: [], starts: [], registers: first_new_register }
+  for rule in 0..u32(board.rules.size) {
+    steps = wiring.compile(board, board.rules[rule])
+    forward = code.add(encode(board, rule, steps, [0, 1]))
+    backward = code.add(encode(board, rule, steps, [1, 0]))
+    code.starts.push([forward, backward])
+  }
+
+  code
+}
+
+fn Code.add(edit self, encoder: Encoder) -> u32 {
+  start = u32(@instructions.size)
+  @instructions.extend(encoder.instructions)
+  @registers = max(@registers, encoder.next_register)
+  start
+}
 
 type Encoder {
   board: read Board,
-  homes: Map<Register, Register>,  // The machine's register for each of the program's.
+  sides: [Register; 2],            // Where the rule's left and right nodes are.
+  homes: Map<Register, Register>,  // Where each node of the body is, by the program's register.
   instructions: List<Instruction> = [],
   next_register: Register = first_new_register,
 }
 
-pub fn encode(board: Board, rule: Rule) -> Code {
-  steps = wiring.compile(board, rule)
-  var encoder = Encoder { board, homes: Map.of_pairs([(wiring.spare, wiring.spare)]) }
-  var pair = [rule.left, rule.right], heirs: [Kind?; 2] = [rule.left, rule.right]
-  var unplugged = Set<Place>()
+fn encode(board: Board, rule: u32, steps: [Step], sides: [Register; 2]) -> Encoder {
+  pair = [board.rules[rule].left, board.rules[rule].right]
+  var encoder = Encoder { board, sides, homes: Map.of_pairs([(wiring.spare, wiring.spare)]) }
+  var heirs: [Kind?; 2] = [pair[0], pair[1]], unplugged = Set<Place>()
   for step in steps {
     match step {
       :create(register, kind) => encoder.create(register, kind)
@@ -55,20 +77,22 @@ pub fn encode(board: Board, rule: Rule) -> Code {
 
   for step in steps {
     match step {
-      :splice(a, b) => encoder.instructions.push(:splice(a, b))
-      :move(from, to) => encoder.move(from, encoder.home(to))
+      :splice(a, b) => encoder.instructions.push(:splice(encoder.source(a), encoder.source(b)))
+      :move(from, to) => encoder.move(from, to)
       :join(a, b) => encoder.join(encoder.home(a), encoder.home(b))
       :add_loop => encoder.instructions.push(:add_loop)
       :create(_, _) | :relabel(_, _) | :free(_, _) => {}
     }
   }
 
-  for side in [wiring.left, wiring.right] {
+  for side, register in sides {
     size = encoder.size(pair[side])
-    if size > 0 and encoder.homes.get(side) != side { encoder.instructions.push(:free(side, size)) }
+    is_reused = encoder.homes.get(Register(side)) == register
+    if size > 0 and not is_reused { encoder.instructions.push(:free(register, size)) }
   }
 
-  Code { instructions: take encoder.instructions, registers: encoder.next_register }
+  encoder.instructions.push(:finish(rule))
+  encoder
 }
 
 fn Encoder.size(self, kind: Kind) -> u32 { u32(blocks_for(kind, @board.kinds[kind].arity)) }
@@ -87,15 +111,24 @@ fn Encoder.create(edit self, register: Register, kind: Kind) {
 // wires that the program leaves alone have to move there too.
 fn Encoder.inherit(edit self, side: Register, kind: Kind, heir: Kind, unplugged: Set<Place>) {
   if @size(heir) == @size(kind) and @size(kind) > 0 {
-    @homes[side] = side
-    if heir != kind { @instructions.push(:label(side, heir)) }
+    @homes[side] = @sides[side]
+    if heir != kind { @instructions.push(:label(@sides[side], heir)) }
     return
   }
 
   @create(side, heir)
   for slot in 1..=u32(@board.kinds[kind].arity) {
     place = Place { register: side, slot }
-    if not unplugged.has(place) { @move(place, @home(place)) }
+    if not unplugged.has(place) { @move(place, place) }
+  }
+}
+
+// Returns where a port of the pair is, or the spare.
+fn Encoder.source(self, place: Place) -> Place {
+  if place.register == wiring.spare {
+    place
+  } else {
+    Place { ..place, register: @sides[place.register] }
   }
 }
 
@@ -103,7 +136,8 @@ fn Encoder.inherit(edit self, side: Register, kind: Kind, heir: Kind, unplugged:
 fn Encoder.home(self, place: Place) -> Place { Place { ..place, register: @homes[place.register] } }
 
 fn Encoder.move(edit self, from: Place, to: Place) {
-  @instructions.push(if to.slot == 0 { :plug(from, to.register) } else { :move(from, to) })
+  (source, home) = (@source(from), @home(to))
+  @instructions.push(if to.slot == 0 { :plug(source, home.register) } else { :move(source, home) })
 }
 
 fn Encoder.join(edit self, a: Place, b: Place) {

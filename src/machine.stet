@@ -1,45 +1,43 @@
 // Reduces a net: takes a pair, looks up the wiring program for its two kinds, and runs it.
+import hint
 import random
 import ./blocks { Block, cell_of, rare }
 import ./board { Board }
-import ./code { Instruction, first_leaf_register, first_new_register }
+import ./code { Code, first_leaf_register }
 import ./diagram { Diagram, Kind, TooLarge }
 import ./heap { Full, Heap, Pair, spare_block }
 import ./transfer
 import ./wiring { Place }
 
-// A rule, with its wiring program.
-data Program { left: Kind, instructions: List<Instruction>, uses: Int = 0 }
-
-// The table of rules has a row for each tag that's in use, and a column for every tag. Rare kinds
-// go through the board's Map, since a table of every pair would grow with the square of the input.
+// The table has a row for each tag that's in use, and a column for every tag. Rare kinds go through
+// the board's Map, since a table of every pair would grow with the square of the input.
 const table_width = rare + 1
-const no_rule = u32.max_value()
+const not_in_table = u32.max_value()
 
 pub type Machine {
   board: read Board,
   pub heap: Heap,
-  programs: List<Program>,
-  table: List<u32>,
+  code: Code,
+  table: List<u32>,  // Where the instructions for each pair of tags begin.
   registers: List<Block>,
+  uses: List<Int>,  // By rule.
 }
 
 pub fn Machine.new(board: Board, net: Diagram) -> Machine fails Full {
-  var table = List.filled(min(board.kinds.size, table_width) * table_width, no_rule)
-  var programs = List<Program>(), registers = List.filled(first_new_register, Block(0))
+  code = Code(board)
+  var table = List.filled(min(board.kinds.size, table_width) * table_width, not_in_table)
   for at, rule in board.rules {
-    encoded = code.encode(board, rule)
-    registers.grow_to(encoded.registers, 0)
-    programs.push(Program { left: rule.left, instructions: take encoded.instructions })
     if max(rule.left, rule.right) < rare {
-      table[rule.left * table_width + rule.right] = u32(at)
-      table[rule.right * table_width + rule.left] = u32(at)
+      table[rule.right * table_width + rule.left] = code.starts[at][1]
+      table[rule.left * table_width + rule.right] = code.starts[at][0]
     }
   }
 
+  var registers = List.filled(code.registers, Block(0))
   registers[wiring.spare] = spare_block
   for kind in 0..Kind(rare) { registers[first_leaf_register + kind] = kind }
-  Machine { board, heap: transfer.load(net), programs, table, registers }
+  uses = List.filled(board.rules.size, 0)
+  Machine { board, heap: transfer.load(net), code, table, registers, uses }
 }
 
 // Which pair is rewritten next.
@@ -82,9 +80,12 @@ fn Machine.reduce_by(edit self, limit: Size?, take_pair: fn(edit List<Pair>) -> 
     fails Full {
   var rewrites = 0
   while take_pair(edit @heap.pairs) is some(pair) {
-    rule = @find_rule(pair) else {
-      @heap.stuck.push(pair)
-      continue
+    var start = @table[Int(@heap.tags[pair.a]) * table_width + @heap.tags[pair.b]]
+    if start == not_in_table {
+      start = find_start(@board, @code, @heap.kind(pair.a), @heap.kind(pair.b)) else {
+        @heap.stuck.push(pair)
+        continue
+      }
     }
 
     if rewrites == limit {
@@ -92,27 +93,27 @@ fn Machine.reduce_by(edit self, limit: Size?, take_pair: fn(edit List<Pair>) -> 
       return false
     }
 
-    edit program = @programs[rule]
-    is_left = @heap.kind(pair.a) == program.left
-    @registers[wiring.left] = if is_left { pair.a } else { pair.b }
-    @registers[wiring.right] = if is_left { pair.b } else { pair.a }
-    run(program.instructions, edit @registers, edit @heap)
-    program.uses += 1
     rewrites += 1
+    @run(start, pair)
   }
 
   true
 }
 
-inline fn Machine.find_rule(self, pair: Pair) -> u32? {
-  rule = @table[Int(@heap.tags[pair.a]) * table_width + @heap.tags[pair.b]]
-  if rule != no_rule { return rule }
-  u32(try @board.find_rule(@heap.kind(pair.a), @heap.kind(pair.b)))
+fn find_start(board: Board, code: Code, a: Kind, b: Kind) -> u32? {
+  hint.no_inline()
+  rule = try board.find_rule(a, b)
+  code.starts[rule][Int(board.rules[rule].left != a)]
 }
 
-inline fn run(instructions: [Instruction], edit registers: [Block], edit heap: Heap) fails Full {
-  for instruction in instructions {
-    match instruction {
+inline fn Machine.run(edit self, start: u32, pair: Pair) fails Full {
+  edit heap = @heap
+  edit registers = @registers[..]
+  registers[1] = pair.b
+  registers[0] = pair.a
+  var at = Int(start)
+  loop {
+    match @code.instructions[at] {
       :create(register, kind, size) => {
         registers[register] = heap.allocate(size)
         heap.label(registers[register], kind)
@@ -126,7 +127,13 @@ inline fn run(instructions: [Instruction], edit registers: [Block], edit heap: H
       :hang(register, place) => heap.hang(registers[register], locate(place, registers))
       :join_mains(a, b) => heap.pairs.push(Pair { a: registers[a], b: registers[b] })
       :add_loop => heap.loops += 1
+      :finish(rule) => {
+        @uses[rule] += 1
+        return
+      }
     }
+
+    at += 1
   }
 }
 
@@ -135,6 +142,6 @@ inline fn locate(place: Place, registers: [Block]) -> Int {
 }
 
 // Returns how many times each of the board's rules has been used.
-pub fn Machine.counts(self) -> List<Int> { @programs.map(program => program.uses) }
+pub fn Machine.counts(self) -> List<Int> { @uses }
 
 pub fn Machine.diagram(self) -> Diagram fails TooLarge { transfer.read_back(@board, @heap) }
