@@ -5,6 +5,9 @@
 // holds a link, which is the port at the other end of the wire. A main port has no cell, since the
 // machine only comes to a node through that port. So a leaf, which is a node with no other port,
 // has nothing to store, and all the leaves of one kind share a block.
+//
+// A node with one auxiliary port has a cell to spare, which holds a length. The block stands for a
+// run of that many nodes, each facing the one before, as `S^3(x)` does in the notation.
 import ./diagram { Kind }
 
 pub type Block = u32
@@ -23,6 +26,8 @@ pub inline fn cell_at(link: Link) -> Int { Int(link) - max_blocks }
 
 // The auxiliary ports are numbered from 1.
 pub inline fn cell_of(node: Block, slot: Int) -> Int { 2 * Int(node) + slot - 1 }
+
+pub inline fn length_cell(run: Block) -> Int { cell_of(run, 2) }
 
 // A kind's tag is its number. The kinds from this one on all have this tag.
 pub const rare = 255

@@ -1,17 +1,18 @@
 // Encodes a wiring program for the machine. Each step becomes the instruction for its sort of
 // ports, main or auxiliary, so that the machine needn't ask which they are. The steps stay in
 // order, since that decides which new pair is the newest.
-import ./blocks { blocks_for, is_shared_leaf, rare }
+import ./blocks { Block, blocks_for, is_shared_leaf, rare }
 import ./board { Board }
 import ./diagram { Kind }
+import ./heap { spare_block }
 import ./wiring { Place, Register, Step }
 
 // The machine's registers begin with the pair, in the order that it was joined, and the spare. Then
 // there's one for each shared leaf, which always holds its block, and the rest are for new nodes.
-pub const first_leaf_register: Register = wiring.spare + 1
-pub const first_new_register: Register = first_leaf_register + rare
+const first_leaf_register: Register = wiring.spare + 1
+const first_new_register: Register = first_leaf_register + rare
 
-// heap.stet says what most of these do. A size is in blocks.
+// heap.stet says what most of these do. A size is in blocks, and a site is one side of a rule.
 pub type Instruction =
   | create(Register, Kind, size: u32)
   | label(Register, Kind)
@@ -23,11 +24,18 @@ pub type Instruction =
   | hang(Register, Place)
   | join_mains(Register, Register)
   | add_loop
+  | peel(Register)
+  | start_run(Register)
+  | repeat(chain: Register, site: u32)
   | finish(rule: u32)
 
 // Every rule's instructions. A rule has two versions, so that the machine never has to turn a pair
 // around: the first is for a pair that begins with its left node, and the second with its right.
-pub data Code { instructions: List<Instruction>, starts: List<[u32; 2]>, registers: Size }
+pub data Code { instructions: List<Instruction>, starts: List<[Start; 2]>, registers: Size }
+
+// A version begins with its shortcuts, each of which can do this rewrite and many more in place of
+// the rest. Starting at `plain` skips them.
+pub data Start { shortcuts: u32, plain: u32 }
 
 pub fn Code.new(board: Board) -> Code {
   var code = Code { instructions: [], starts: [], registers: first_new_register }
@@ -41,8 +49,20 @@ pub fn Code.new(board: Board) -> Code {
   code
 }
 
-fn Code.add(edit self, encoder: Encoder) -> u32 {
-  start = u32(@instructions.size)
+pub fn Code.new_registers(self) -> List<Block> {
+  var registers = List.filled(@registers, Block(0))
+  registers[wiring.spare] = spare_block
+  for kind in 0..Kind(rare) { registers[first_leaf_register + kind] = kind }
+  registers
+}
+
+fn Code.add(edit self, encoder: Encoder) -> Start {
+  start = Start {
+    shortcuts: u32(@instructions.size),
+    plain: u32(@instructions.size + encoder.shortcuts.size),
+  }
+
+  @instructions.extend(encoder.shortcuts)
   @instructions.extend(encoder.instructions)
   @registers = max(@registers, encoder.next_register)
   start
@@ -52,6 +72,7 @@ type Encoder {
   board: read Board,
   sides: [Register; 2],            // Where the rule's left and right nodes are.
   homes: Map<Register, Register>,  // Where each node of the body is, by the program's register.
+  shortcuts: List<Instruction> = [],
   instructions: List<Instruction> = [],
   next_register: Register = first_new_register,
 }
@@ -59,6 +80,14 @@ type Encoder {
 fn encode(board: Board, rule: u32, steps: [Step], sides: [Register; 2]) -> Encoder {
   pair = [board.rules[rule].left, board.rules[rule].right]
   var encoder = Encoder { board, sides, homes: Map.of_pairs([(wiring.spare, wiring.spare)]) }
+  for side, kind in pair {
+    if board.kinds[kind].arity != 1 { continue }
+    encoder.instructions.push(:peel(sides[side]))
+    if kind < rare {
+      encoder.shortcuts.push(:repeat(sides[side], 2 * rule + u32(side)))
+    }
+  }
+
   var heirs: [Kind?; 2] = [pair[0], pair[1]], unplugged = Set<Place>()
   for step in steps {
     match step {
@@ -89,6 +118,14 @@ fn encode(board: Board, rule: u32, steps: [Step], sides: [Register; 2]) -> Encod
     size = encoder.size(pair[side])
     is_reused = encoder.homes.get(Register(side)) == register
     if size > 0 and not is_reused { encoder.instructions.push(:free(register, size)) }
+
+    // A node that has become a run still has a link where its length belongs.
+    if is_reused
+        and heirs[side] is some(heir)
+        and board.kinds[heir].arity == 1
+        and board.kinds[pair[side]].arity != 1 {
+      encoder.instructions.push(:start_run(register))
+    }
   }
 
   encoder.instructions.push(:finish(rule))

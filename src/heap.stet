@@ -4,7 +4,9 @@
 // The first blocks are the shared leaves. Then come the wiring programs' spare cell, the cells of
 // the net's outside connections, and the nodes.
 import hint
-import ./blocks { Block, Link, blocks_for, cell_at, cell_of, is_main, link_to, max_blocks, rare }
+import ./blocks {
+  Block, Link, blocks_for, cell_at, cell_of, is_main, length_cell, link_to, max_blocks, rare,
+}
 import ./diagram { Kind }
 
 // The net needs more memory than 32-bit links can address.
@@ -19,6 +21,8 @@ const nowhere: Block = 0
 // Single blocks are added to the heap this many at a time.
 const batch = 256
 
+pub const max_run = u32.max_value()
+
 // Two nodes that are joined at their main ports.
 pub data Pair { a: Block, b: Block }
 
@@ -29,6 +33,7 @@ pub type Heap {
   pub readonly outside: Size,
   pub readonly first_node: Size,
   pub capacity: Int = max_blocks,
+  pub readonly used: Int = 0,  // How many blocks hold nodes.
   free_single: Block = nowhere,
   free_wide: List<Block> = [],  // By size in blocks.
   pub loops: Int = 0,
@@ -68,12 +73,26 @@ fn Heap.label_rare(edit self, node: Block, kind: Kind) {
 pub inline fn Heap.create(edit self, kind: Kind, arity: Size) -> Block fails Full {
   size = blocks_for(kind, arity)
   if size == 0 { return kind }
+  @create_sized(kind, size)
+}
+
+// If the node is a run, it has the length 1.
+pub inline fn Heap.create_sized(edit self, kind: Kind, size: Int) -> Block fails Full {
   node = @allocate(size)
   @label(node, kind)
+  @set_run_length(node, 1)
   node
 }
 
+pub inline fn Heap.create_run(edit self, kind: Kind, length: u32) -> Block fails Full {
+  run = @allocate(1)
+  @label(run, kind)
+  @set_run_length(run, length)
+  run
+}
+
 pub inline fn Heap.allocate(edit self, size: Int) -> Block fails Full {
+  @used += size
   if size != 1 { return @allocate_wide(size) }
   if @free_single == nowhere { @add_batch() }
   node = @free_single
@@ -106,6 +125,7 @@ fn Heap.grow(edit self, size: Int) -> Block fails Full {
 }
 
 pub inline fn Heap.free(edit self, node: Block, size: Int) {
+  @used -= size
   if size == 1 {
     @cells[cell_of(node, 1)] = replace(edit @free_single, node)
   } else {
@@ -155,4 +175,43 @@ pub inline fn Heap.plug(edit self, from: Int, node: Block) { @join_main(@cells[f
 // Unplugs two cells' wires, and joins them to each other.
 pub inline fn Heap.splice(edit self, a: Int, b: Int) {
   if @cells[a] == link_to(b) { @loops += 1 } else { @join(@cells[a], @cells[b]) }
+}
+
+pub inline fn Heap.run_length(self, run: Block) -> u32 { @cells[length_cell(run)] }
+
+pub inline fn Heap.set_run_length(edit self, run: Block, length: u32) {
+  @cells[length_cell(run)] = length
+}
+
+// Takes nodes off a run, and returns whether any are left.
+pub inline fn Heap.shorten(edit self, run: Block, length: u32) -> Bool {
+  @cells[length_cell(run)] -= length
+  @run_length(run) > 0
+}
+
+// Splits the first node off a run whose main port is vacant, and returns that node.
+pub inline fn Heap.peel(edit self, run: Block) -> Block fails Full {
+  if @run_length(run) == 1 { return run }
+  _ = @shorten(run, 1)
+  first = @create_run(@kind(run), 1)
+  @hang(run, cell_of(first, 1))
+  first
+}
+
+// Whether a run goes on in another block.
+pub inline fn Heap.is_continued(self, run: Block) -> Bool {
+  next = @cells[cell_of(run, 1)]
+  is_main(next) and @tags[next] == @tags[run] and @tags[run] != rare
+}
+
+// Merges into a run the ones that continue it. Nothing does that as they're made, since a link to a
+// cell doesn't say whose cell it is.
+pub inline fn Heap.gather(edit self, run: Block) {
+  while @is_continued(run) {
+    next = @cells[cell_of(run, 1)]
+    length = @run_length(run).checked_add(@run_length(next)) else return
+    @set_run_length(run, length)
+    @move(cell_of(next, 1), cell_of(run, 1))
+    @free(next, 1)
+  }
 }

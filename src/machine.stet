@@ -1,11 +1,13 @@
 // Reduces a net: takes a pair, looks up the wiring program for its two kinds, and runs it.
+import arrays
 import hint
 import random
 import ./blocks { Block, cell_of, rare }
 import ./board { Board }
-import ./code { Code, first_leaf_register }
+import ./code { Code }
+import ./cycles { Cycles }
 import ./diagram { Diagram, Kind, TooLarge }
-import ./heap { Full, Heap, Pair, spare_block }
+import ./heap { Full, Heap, Pair }
 import ./transfer
 import ./wiring { Place }
 
@@ -18,26 +20,39 @@ pub type Machine {
   board: read Board,
   pub heap: Heap,
   code: Code,
-  table: List<u32>,  // Where the instructions for each pair of tags begin.
   registers: List<Block>,
-  uses: List<Int>,  // By rule.
+  uses: List<Int>,       // By rule, apart from the uses in cycles.
+  cycles: List<Cycles>,  // By site.
 }
 
 pub fn Machine.new(board: Board, net: Diagram) -> Machine fails Full {
   code = Code(board)
-  var table = List.filled(min(board.kinds.size, table_width) * table_width, not_in_table)
-  for at, rule in board.rules {
-    if max(rule.left, rule.right) < rare {
-      table[rule.right * table_width + rule.left] = code.starts[at][1]
-      table[rule.left * table_width + rule.right] = code.starts[at][0]
-    }
+  Machine {
+    board,
+    heap: transfer.load(net),
+    registers: code.new_registers(),
+    code,
+    uses: List.filled(board.rules.size, 0),
+    cycles: List.filled(2 * board.rules.size, Cycles()),
+  }
+}
+
+// Returns where the instructions for each pair of tags begin.
+fn Machine.make_table(self, with_shortcuts: Bool) -> List<u32> {
+  var table = List.filled(min(@board.kinds.size, table_width) * table_width, not_in_table)
+  for at, rule in @board.rules {
+    if max(rule.left, rule.right) >= rare { continue }
+    starts = arrays.map(@code.starts[at], start => if with_shortcuts {
+      start.shortcuts
+    } else {
+      start.plain
+    })
+
+    table[rule.right * table_width + rule.left] = starts[1]
+    table[rule.left * table_width + rule.right] = starts[0]
   }
 
-  var registers = List.filled(code.registers, Block(0))
-  registers[wiring.spare] = spare_block
-  for kind in 0..Kind(rare) { registers[first_leaf_register + kind] = kind }
-  uses = List.filled(board.rules.size, 0)
-  Machine { board, heap: transfer.load(net), code, table, registers, uses }
+  table
 }
 
 // Which pair is rewritten next.
@@ -48,18 +63,22 @@ pub data Schedule { order: Order = :newest, seed: Int = 0, limit: Size? = none }
 // Rewrites pairs until there are none left that have a rule, and returns true. Returns false if
 // that would take more rewrites than the limit.
 pub fn Machine.reduce(edit self, schedule: Schedule = Schedule {}) -> Bool fails Full {
+  // Shortcuts do rewrites out of turn, which would show in a net that's stopped by a limit.
+  table = @make_table(schedule.order == :newest and schedule.limit is none)
+
   // Each order gets its own copy of the loop.
   match schedule.order {
-    :newest => @reduce_by(schedule.limit, (edit pairs) => pairs.pop())
+    :newest => @reduce_by(table, schedule.limit, (edit pairs) => pairs.pop())
     :oldest => {
       var taken = 0
-      is_finished = @reduce_by(schedule.limit, (edit pairs) => take_oldest(edit pairs, edit taken))
+      is_finished =
+        @reduce_by(table, schedule.limit, (edit pairs) => take_oldest(edit pairs, edit taken))
       @heap.pairs.remove_range(0, taken)
       is_finished
     }
     :random => {
       var rng = random.new(schedule.seed)
-      @reduce_by(schedule.limit, (edit pairs) => {
+      @reduce_by(table, schedule.limit, (edit pairs) => {
         last = try pairs.pop()
         at = rng.below(pairs.size + 1)
         if at == pairs.size { last } else { replace(edit pairs[at], last) }
@@ -76,11 +95,15 @@ inline fn take_oldest(edit pairs: List<Pair>, edit taken: Int) -> Pair? {
   pair
 }
 
-fn Machine.reduce_by(edit self, limit: Size?, take_pair: fn(edit List<Pair>) -> Pair?) -> Bool
-    fails Full {
+fn Machine.reduce_by(
+  edit self,
+  table: [u32],
+  limit: Size?,
+  take_pair: fn(edit List<Pair>) -> Pair?,
+) -> Bool fails Full {
   var rewrites = 0
   while take_pair(edit @heap.pairs) is some(pair) {
-    var start = @table[Int(@heap.tags[pair.a]) * table_width + @heap.tags[pair.b]]
+    var start = table[Int(@heap.tags[pair.a]) * table_width + @heap.tags[pair.b]]
     if start == not_in_table {
       start = find_start(@board, @code, @heap.kind(pair.a), @heap.kind(pair.b)) else {
         @heap.stuck.push(pair)
@@ -94,7 +117,12 @@ fn Machine.reduce_by(edit self, limit: Size?, take_pair: fn(edit List<Pair>) -> 
     }
 
     rewrites += 1
-    @run(start, pair)
+    rule = run(@code, edit @registers, edit @heap, start, pair, (edit heap, chain, agent, site) => {
+      (heap.run_length(chain) > 1 or heap.is_continued(chain))
+        and repeat(@board, @code, edit @cycles[site], edit heap, chain, agent)
+    })
+
+    if rule is some(used) { @uses[used] += 1 }
   }
 
   true
@@ -103,21 +131,50 @@ fn Machine.reduce_by(edit self, limit: Size?, take_pair: fn(edit List<Pair>) -> 
 fn find_start(board: Board, code: Code, a: Kind, b: Kind) -> u32? {
   hint.no_inline()
   rule = try board.find_rule(a, b)
-  code.starts[rule][Int(board.rules[rule].left != a)]
+  code.starts[rule][Int(board.rules[rule].left != a)].plain
 }
 
-inline fn Machine.run(edit self, start: u32, pair: Pair) fails Full {
-  edit heap = @heap
-  edit registers = @registers[..]
+// Takes a shortcut along a chain if it can, and returns whether it did.
+fn repeat(
+  board: Board,
+  code: Code,
+  edit cycles: Cycles,
+  edit heap: Heap,
+  chain: Block,
+  agent: Block,
+) -> Bool fails Full {
+  hint.no_inline()
+
+  // A run of agents has to be taken apart one at a time.
+  if board.kinds[heap.kind(agent)].arity == 1 and heap.run_length(agent) > 1 { return false }
+  heap.gather(chain)
+  if cycles.repeat(edit heap, chain, agent) { return true }
+  if not cycles.miss() { return false }
+
+  var registers = code.new_registers()
+  cycles.search(board, heap, chain, agent, (edit scrap, pair) => {
+    start = try find_start(board, code, scrap.kind(pair.a), scrap.kind(pair.b))
+    run(code, edit registers, edit scrap, start, pair, (edit _, _, _, _) => false)
+  })
+
+  cycles.repeat(edit heap, chain, agent)
+}
+
+// Rewrites a pair and returns the rule, or returns none if it took a shortcut.
+inline fn run(
+  code: Code,
+  edit registers: [Block],
+  edit heap: Heap,
+  start: u32,
+  pair: Pair,
+  try_cycles: fn(edit Heap, Block, Block, u32) -> Bool fails Full,
+) -> u32? fails Full {
   registers[1] = pair.b
   registers[0] = pair.a
   var at = Int(start)
   loop {
-    match @code.instructions[at] {
-      :create(register, kind, size) => {
-        registers[register] = heap.allocate(size)
-        heap.label(registers[register], kind)
-      }
+    match code.instructions[at] {
+      :create(register, kind, size) => registers[register] = heap.create_sized(kind, size)
       :label(register, kind) => heap.label(registers[register], kind)
       :free(register, size) => heap.free(registers[register], size)
       :move(from, to) => heap.move(locate(from, registers), locate(to, registers))
@@ -127,10 +184,17 @@ inline fn Machine.run(edit self, start: u32, pair: Pair) fails Full {
       :hang(register, place) => heap.hang(registers[register], locate(place, registers))
       :join_mains(a, b) => heap.pairs.push(Pair { a: registers[a], b: registers[b] })
       :add_loop => heap.loops += 1
-      :finish(rule) => {
-        @uses[rule] += 1
-        return
+      :peel(register) => registers[register] = heap.peel(registers[register])
+      :start_run(register) => heap.set_run_length(registers[register], 1)
+      :repeat(chain, site) => if try_cycles(
+        edit heap,
+        registers[chain],
+        registers[1 - chain],
+        site,
+      ) {
+        return none
       }
+      :finish(rule) => return rule
     }
 
     at += 1
@@ -142,6 +206,10 @@ inline fn locate(place: Place, registers: [Block]) -> Int {
 }
 
 // Returns how many times each of the board's rules has been used.
-pub fn Machine.counts(self) -> List<Int> { @uses }
+pub fn Machine.counts(self) -> List<i128> {
+  var counts = @uses.map(uses => i128(uses))
+  for cycles in @cycles { cycles.add_uses(edit counts) }
+  counts
+}
 
 pub fn Machine.diagram(self) -> Diagram fails TooLarge { transfer.read_back(@board, @heap) }

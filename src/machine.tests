@@ -76,11 +76,11 @@ test "kinds on both sides of the table's edge have their rules" {
   board = parse(text + "net(r) \{ Go(r) ~ K0 }")
   var machine = load(board)
   expect machine.reduce()
-  expect machine.counts() == List.filled(298, 1)
+  expect machine.counts() == List.filled(298, i128(1))
 }
 
 // Returns how many times each of two rules is used by a net's first rewrite.
-fn first_rewrite(schedule: Schedule) -> List<Int> {
+fn first_rewrite(schedule: Schedule) -> List<i128> {
   board = parse(kinds + "rule Z >< Z \{} rule E >< E \{} net \{ Z ~ Z, E ~ E }")
   var machine = load(board)
   expect not machine.reduce(Schedule { ..schedule, limit: 1 })

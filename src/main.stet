@@ -45,7 +45,7 @@ fn print(write: fn(fn([u8]) fails io.Error) fails io.Error) {
   }
 }
 
-data Outcome { net: Diagram, counts: List<Int>, is_finished: Bool }
+data Outcome { net: Diagram, counts: List<i128>, is_finished: Bool }
 
 fn reduce(board: Board, net: Diagram, schedule: Schedule) -> Outcome {
   var machine = Machine(board, net)
@@ -62,7 +62,7 @@ fn run(options: Options) {
   net = board.net.take() else fail Failure.refused("there's no net to reduce")
   schedule = Schedule { order: options.order, seed: options.seed, limit: options.limit }
   outcome = reduce(board, net.diagram, schedule) catch _ {
-    fail Failure.unfinished("the net has outgrown the 16 GiB that the machine can address")
+    fail Failure.unfinished("the net has outgrown the machine's 32-bit addresses")
   }
 
   form = canonical(outcome.net)

@@ -109,7 +109,7 @@ fn compare(seed: Int) -> Int {
     var machine = Machine(board, net.diagram)
     expect machine.reduce(Schedule { order, seed, limit: max_rewrites }) == finishes
     if finishes {
-      expect machine.counts() == model.counts
+      expect machine.counts() == model.counts.map(count => i128(count))
       expect canonical(machine.diagram()) == canonical(parse_net(model.net.net_text()))
     }
   }

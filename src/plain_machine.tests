@@ -18,7 +18,7 @@ pub type PlainMachine {
   peers: Map<Address, Address> = Map(),
   pairs: Deque<Address> = Deque(),
   loops: Int,
-  pub readonly counts: List<Int>,
+  pub readonly counts: List<i128>,
 }
 
 pub fn PlainMachine.new(board: Board, net: Diagram) -> PlainMachine {
@@ -27,7 +27,7 @@ pub fn PlainMachine.new(board: Board, net: Diagram) -> PlainMachine {
     programs: board.rules.map(rule => wiring.compile(board, rule)),
     outside: net.layout.outside,
     loops: net.loops,
-    counts: List.filled(board.rules.size, 0),
+    counts: List.filled(board.rules.size, i128(0)),
   }
 
   for kind in net.layout.kinds { machine.kinds.push(kind) }

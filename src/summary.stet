@@ -2,10 +2,10 @@
 import ./board { Board }
 import ./diagram { Diagram, Kind, Node }
 
-data Row { count: Int, pair: Text }
+data Row { count: i128, pair: Text }
 
 // `counts` says how many times each of the board's rules was used.
-pub fn describe(board: Board, net: Diagram, counts: [Int]) -> Text {
+pub fn describe(board: Board, net: Diagram, counts: [i128]) -> Text {
   var used = List<Row>()
   for at, rule in board.rules {
     if counts[at] > 0 {
@@ -13,12 +13,10 @@ pub fn describe(board: Board, net: Diagram, counts: [Int]) -> Text {
     }
   }
 
-  var text = section("{counts.sum().with_noun("rewrite", "rewrites")}", used)
+  var text = section(total(used, "rewrite"), used)
   stuck = pairs_with_no_rule(board, net)
   if not stuck.is_empty() {
-    text.add(
-      section("{stuck.sum(row => row.count).with_noun("pair", "pairs")} with no rule", stuck)
-    )
+    text.add(section("{total(stuck, "pair")} with no rule", stuck))
   }
 
   text
@@ -38,11 +36,17 @@ fn pairs_with_no_rule(board: Board, net: Diagram) -> List<Row> {
   counts.keys().sorted().map(((a, b)) => Row { count: counts[(a, b)], pair: board.pair_name(a, b) })
 }
 
+fn total(rows: [Row], noun: Str) -> Text {
+  var sum: i128 = 0
+  for row in rows { sum += row.count }
+  "{sum.text().with_commas()} {noun}{if sum == 1 { "" } else { "s" }}"
+}
+
 fn section(heading: Str, rows: [Row]) -> Text {
   var text = "# {heading}\n", width = 0
-  for row in rows { width = max(width, row.count.with_commas().size) }
+  for row in rows { width = max(width, row.count.text().with_commas().size) }
   for row in rows {
-    text.add("#   {row.count.with_commas().pad_start(width)}  {row.pair}\n")
+    text.add("#   {row.count.text().with_commas().pad_start(width)}  {row.pair}\n")
   }
 
   text

@@ -85,15 +85,26 @@ fn Reader.add_nodes(edit self) fails TooLarge {
     arity = @board.kinds[kind].arity
     main = @add_node(node)
     @main_ports[node] = main
-    for slot in 1..=arity { @cell_ports[cell_of(node, slot)] = Port(main + slot) }
+    last = if arity == 1 { @peers.size - 2 } else { Int(main) }
+    for slot in 1..=arity { @cell_ports[cell_of(node, slot)] = Port(last + slot) }
     block += max(blocks_for(kind, arity), 1)
   }
 }
 
+// Adds a node, or all the nodes of a run, and returns the first main port.
 fn Reader.add_node(edit self, node: Block) -> Port fails TooLarge {
   kind = @heap.kind(node)
-  main = @layout.add(kind, @board.kinds[kind].arity)
-  @peers.grow_to(@layout.port_count(), no_port)
+  arity = @board.kinds[kind].arity
+  main = @layout.add(kind, arity)
+  @peers.grow_by(arity + 1, no_port)
+  if arity != 1 { return main }
+
+  for _ in 1..@heap.run_length(node) {
+    next = @layout.add(kind, 1)
+    @peers.grow_by(2, no_port)
+    @join(next - 1, next)
+  }
+
   main
 }
 

@@ -1,0 +1,248 @@
+// Shortcuts along chains. Rules often come back to where they started: an adder that has passed one
+// S of a number faces the next S, and only the lengths of some chains have changed. Such a cycle
+// can be repeated along a whole run at once, by changing those lengths.
+//
+// Cycles are found by running the rules' own programs on a scrap of net, so no kind is special. A
+// shortcut only does rewrites that the net could have done next, which can't change the outcome.
+import hint
+import ./blocks { Block, Link, blocks_for, cell_of, is_main, is_shared_leaf, link_to, rare }
+import ./board { Board }
+import ./diagram { Kind }
+import ./heap { Full, Heap, Pair, first_outside_cell, max_run }
+
+// What one pass of a cycle does at an auxiliary port of the agent, the node that moves on the
+// chain.
+type Role =
+  | keep                // Nothing.
+  | hold(Block)         // It needs this leaf there, and leaves another.
+  | consume(Kind, u32)  // It uses up so many nodes of a chain that faces the agent.
+  | wrap(Kind, u32)     // It adds so many nodes that face the agent.
+  | emit(Kind, u32)     // It adds so many nodes that face away.
+
+data Cycle {
+  stride: u32,  // How many nodes of the main chain a pass uses up.
+  roles: List<Role>,
+  rules: List<u32>,  // Those that a pass uses, once for each use.
+}
+
+// The cycles that start with one rule. They can differ by what's on the agent's ports.
+pub type Cycles {
+  known: List<Cycle> = [],
+  passes: List<i128> = [],  // By cycle. A long run of passes can outgrow 64 bits.
+  misses: Int = 0,
+  next_search: Int = 0,
+}
+
+pub fn Cycles.new() -> Cycles { Cycles {} }
+
+const max_known = 8
+const max_rewrites = 16
+
+// Takes as many passes of a known cycle as the chains allow. Returns false if none applies.
+pub inline fn Cycles.repeat(edit self, edit heap: Heap, chain: Block, agent: Block) -> Bool
+    fails Full {
+  for at, cycle in @known {
+    passes = cycle.count_passes(edit heap, chain, agent)
+    if passes > 0 {
+      cycle.apply(edit heap, chain, agent, passes)
+      @passes[at] += passes
+      return true
+    }
+  }
+
+  false
+}
+
+inline fn Cycle.count_passes(self, edit heap: Heap, chain: Block, agent: Block) -> u32 {
+  var passes = divide(heap.run_length(chain), @stride)
+  for at, role in @roles {
+    link = heap.cells[cell_of(agent, at + 1)]
+    match role {
+      :keep => {}
+      :hold(leaf) => if link != leaf { return 0 }
+      :consume(kind, stride) => {
+        if not is_main(link) or heap.tags[link] != kind { return 0 }
+        heap.gather(link)
+        passes = min(passes, divide(heap.run_length(link), stride))
+      }
+      :wrap(_, stride) | :emit(_, stride) => passes = min(passes, divide(max_run, stride))
+    }
+  }
+
+  passes
+}
+
+inline fn divide(length: u32, stride: u32) -> u32 {
+  if stride == 1 { length } else { length / stride }
+}
+
+// The agent's own pair is the newest afterward, so that it finishes a chain before another node
+// starts on it. Otherwise chains would reach that node in short pieces.
+inline fn Cycle.apply(self, edit heap: Heap, chain: Block, agent: Block, passes: u32) fails Full {
+  for at, role in @roles {
+    cell = cell_of(agent, at + 1)
+    match role {
+      :keep | :hold(_) => {}
+      :consume(_, stride) => {
+        run = heap.cells[cell]
+        if not heap.shorten(run, passes * stride) {
+          heap.move(cell_of(run, 1), cell)
+          heap.free(run, 1)
+        }
+      }
+      :wrap(kind, stride) => {
+        run = heap.create_run(kind, passes * stride)
+        heap.move(cell, cell_of(run, 1))
+        heap.hang(run, cell)
+      }
+      :emit(kind, stride) => {
+        run = heap.create_run(kind, passes * stride)
+        heap.plug(cell, run)
+        heap.join_cells(cell_of(run, 1), cell)
+      }
+    }
+  }
+
+  if heap.shorten(chain, passes * @stride) {
+    heap.pairs.push(Pair { a: chain, b: agent })
+  } else {
+    heap.plug(cell_of(chain, 1), agent)
+    heap.free(chain, 1)
+  }
+}
+
+// Notes that no known cycle applied, and returns whether to search for one. The searches get
+// steadily rarer, so a rule that has no cycle spends little time on them.
+pub inline fn Cycles.miss(edit self) -> Bool {
+  @misses += 1
+  if @misses < @next_search { return false }
+  @next_search = @misses + @misses / 4
+  @known.size < max_known
+}
+
+pub fn Cycles.add_uses(self, edit counts: [i128]) {
+  for at, cycle in @known {
+    for rule in cycle.rules { counts[rule] += @passes[at] }
+  }
+}
+
+// What's beyond one of the agent's ports, as far as a search has looked.
+data Feed {
+  kind: Kind?,  // The leaf or the chain that's there in the real net, if either is.
+  taken: u32 = 0,
+}
+
+// A copy of the agent, alone in a net whose outside connections are its ports.
+type Scrap { board: read Board, agent: Kind, heap: Heap, feeds: List<Feed> }
+
+// Looks for a cycle that starts with this pair. `rewrite` does one rewrite in a heap and returns
+// its rule, or returns none if the pair has no rule.
+pub fn Cycles.search(
+  edit self,
+  board: Board,
+  heap: Heap,
+  chain: Block,
+  agent: Block,
+  rewrite: fn(edit Heap, Pair) -> u32? fails Full,
+) fails Full {
+  hint.no_inline()
+  kind = heap.kind(agent)
+  arity = board.kinds[kind].arity
+  var scrap = Scrap { board, agent: kind, heap: Heap(arity + 1), feeds: [feed(board, heap, chain)] }
+  stand_in = scrap.heap.create(kind, arity)
+  scrap.heap.hang(stand_in, first_outside_cell)
+  for slot in 1..=arity {
+    scrap.heap.join_cells(cell_of(stand_in, slot), first_outside_cell + slot)
+    scrap.feeds.push(feed(board, heap, heap.cells[cell_of(agent, slot)]))
+  }
+
+  var rules = List<u32>()
+  while rules.size < max_rewrites and (not scrap.heap.pairs.is_empty() or scrap.supply()) {
+    pair = scrap.heap.pairs.pop() else panic("a node that's supplied makes a pair")
+    rules.push(rewrite(edit scrap.heap, pair) else return)
+    roles = scrap.roles() else continue
+    cycle = Cycle { stride: scrap.feeds[0].taken, roles, rules }
+    if not @known.has(cycle) {
+      @known.push(cycle)
+      @passes.push(0)
+    }
+
+    return
+  }
+}
+
+fn feed(board: Board, heap: Heap, link: Link) -> Feed {
+  if not is_main(link) { return Feed { kind: none } }
+  kind = heap.kind(link)
+  Feed { kind: if kind < rare and board.kinds[kind].arity <= 1 { kind } else { none } }
+}
+
+// Brings in the next node from beyond a port where something is waiting for it. The main chain is
+// the last choice. Returns false if there's no such port.
+fn Scrap.supply(edit self) -> Bool fails Full {
+  for port in reverse 0..@feeds.size {
+    cell = first_outside_cell + port
+    waiting = @heap.cells[cell]
+    kind = @feeds[port].kind else continue
+    arity = @board.kinds[kind].arity
+    if arity == 0 and @feeds[port].taken > 0 { continue }
+    if not is_main(waiting) or @board.find_rule(kind, @heap.kind(waiting)) is none { continue }
+
+    node = @heap.create(kind, arity)
+    @heap.plug(cell, node)
+    if arity == 1 { @heap.join_cells(cell_of(node, 1), cell) }
+    @feeds[port].taken += 1
+    return true
+  }
+
+  false
+}
+
+// Returns the roles of the agent's ports, if the scrap is back where it started but for chains.
+fn Scrap.roles(self) -> List<Role>? {
+  agent = @heap.cells[first_outside_cell]
+  if not @heap.pairs.is_empty() or @heap.loops > 0 { return none }
+  if not is_main(agent) or @heap.kind(agent) != @agent { return none }
+
+  var roles = List<Role>(), blocks = blocks_for(@agent, @feeds.size - 1)
+  for slot in 1..@feeds.size {
+    role = try @role(slot, cell_of(agent, slot))
+    if role is :wrap(_, length) | :emit(_, length) { blocks += length }
+    roles.push(role)
+  }
+
+  // Any other block would belong to an island, which a pass would leave behind.
+  if blocks == @heap.used { roles } else { none }
+}
+
+fn Scrap.role(self, slot: Size, cell: Int) -> Role? {
+  beyond = first_outside_cell + slot
+  is_direct = @heap.cells[cell] == link_to(beyond)
+  Feed { kind: fed, taken } = @feeds[slot]
+  if taken > 0 and fed is some(kind) {
+    if is_shared_leaf(kind, @board.kinds[kind].arity) {
+      return if @heap.cells[cell] == kind { :hold(kind) } else { none }
+    }
+
+    return if is_direct { :consume(kind, taken) } else { none }
+  }
+
+  if is_direct { return :keep }
+  if @chain_between(cell, beyond) is some((kind, length)) { return :wrap(kind, length) }
+  (kind, length) = try @chain_between(beyond, cell)
+  :emit(kind, length)
+}
+
+// Returns the kind and length of a chain that faces one cell and ends at another.
+fn Scrap.chain_between(self, first: Int, last: Int) -> (Kind, u32)? {
+  var link = @heap.cells[first], length: u32 = 0
+  if not is_main(link) { return none }
+  kind = @heap.kind(link)
+  if @board.kinds[kind].arity != 1 { return none }
+  while is_main(link) and @heap.kind(link) == kind {
+    link = @heap.cells[cell_of(link, 1)]
+    length += 1
+  }
+
+  if link == link_to(last) { (kind, length) } else { none }
+}

@@ -1,0 +1,116 @@
+// Compares the machine's shortcuts with the plain machine, on rules that are made to have them.
+import random { Rng }
+import ./canonical { canonical }
+import ./drawings { Shape, draw, node_text, random_shapes, rule_text }
+import ./helpers { kinds, parse }
+import ./machine { Machine, Schedule }
+import ./plain_machine { PlainMachine }
+
+// Returns how many rewrites were compared, which is 0 if the net takes too long.
+fn compare(text: Str) -> i128 {
+  board = parse(kinds + text)
+  net = board.net else panic("the test has no net")
+  var plain = PlainMachine(board, net.diagram)
+  if not plain.reduce(Schedule { limit: 1500 }) { return 0 }
+
+  var machine = Machine(board, net.diagram), rewrites: i128 = 0
+  expect machine.reduce()
+  expect machine.counts() == plain.counts
+  expect canonical(machine.diagram()) == canonical(plain.diagram())
+  for count in plain.counts { rewrites += count }
+  rewrites
+}
+
+fn pick<T: Copy>(edit rng: Rng, choices: [T]) -> T { choices[rng.below(choices.size)] }
+
+fn names(prefix: Str, count: Size) -> List<Text> { List.filled_by(count, at => "{prefix}{at}") }
+
+// A rule that moves an agent on, usually to the chain's next node, and may add to its other ports.
+fn stepping_rule(edit rng: Rng, chain: Shape, agent: Shape) -> Text {
+  var ports = ["next"] + names("a", agent.arity), body = ""
+  if rng.chance(0.3) { rng.shuffle(edit ports) }
+  for at, edit port in ports[1..] {
+    nodes = "{pick(edit rng, ["S", "S", "T"])}^{rng.between(1, 2)}"
+    match rng.below(8) {
+      0 => port = "{nodes}({port})"
+      1 | 2 => {
+        body.add("{port} ~ {nodes}(b{at}), ")
+        port = "b{at}"
+      }
+      3 => {
+        body.add("{port} ~ E, ")
+        port = "Z"
+      }
+      else => {}
+    }
+  }
+
+  heir = pick(edit rng, Shape.all.filter(shape => shape.arity == agent.arity and shape != :s))
+  body.add("{ports[0]} ~ {node_text(if rng.chance(0.6) { agent } else { heir }, ports[1..])}")
+  if rng.chance(0.1) {
+    body.add(pick(edit rng, [", x ~ x", ", x ~ S(x)", ", Z ~ E", ", Z ~ Z"]))
+  }
+
+  "rule {chain.label}(next) >< {node_text(agent, names("a", agent.arity))} \{ {body} }\n"
+}
+
+fn any_rule(edit rng: Rng, left: Shape, right: Shape) -> Text {
+  nodes = random_shapes(edit rng, rng.below(3), [:z, :e, :s, :p])
+  rule_text(left, right, draw(edit rng, left.arity + right.arity, nodes))
+}
+
+// A random net, in which most wires have a chain on them, and some end at a leaf.
+fn net_of_chains(edit rng: Rng, shapes: [Shape]) -> Text {
+  nodes = random_shapes(edit rng, rng.between(1, 8), shapes)
+  drawing = draw(edit rng, rng.below(3), nodes)
+  var text = "net({names("o", drawing.outside.size).join(", ")}) \{\n"
+  for at, wire in drawing.outside { text.add("o{at} ~ x{wire}\n") }
+  for cell in drawing.cells {
+    ports = cell.wires.map(wire => {
+      if rng.chance(0.3) { return "x{wire}" }
+      "{pick(edit rng, ["S", "S", "S", "T"])}^{rng.between(1, 12)}(x{wire})"
+    })
+
+    text.add("{ports[0]} ~ {node_text(cell.shape, ports[1..])}\n")
+  }
+
+  text + "}\n"
+}
+
+fn random_chains(seed: Int) -> Text {
+  var rng = random.new(seed), text = "rule Z >< E \{}\n"
+  for agent in [Shape.e, :t, :p, :q, :w] {
+    text.add(stepping_rule(edit rng, :s, agent))
+    if agent != :t and rng.chance(0.5) { text.add(stepping_rule(edit rng, :t, agent)) }
+    if agent != :e and rng.chance(0.5) { text.add(any_rule(edit rng, :z, agent)) }
+  }
+
+  text + net_of_chains(edit rng, [:z, :z, :z, :e, :t, :p, :q, :w])
+}
+
+test "shortcuts along chains give the plain machine's net and counts" (seed: u32) {
+  _ = compare(random_chains(seed))
+}
+
+test "the random chains do enough rewriting to be worth comparing" {
+  expect List.filled_by(200, seed => compare(random_chains(seed))).count(count => count >= 10)
+    >= 100
+}
+
+// Each net here would take a plain machine over 100 million rewrites.
+test "each sort of cycle is repeated along a whole run at once" {
+  for (rules, start, rewrites) in [
+    ("rule S(x) >< P(r, y) \{ r ~ S(n), x ~ P(n, y) }", "P(a, b)", 1),
+    ("rule S(x) >< P(r, y) \{ x ~ P(r, T^2(y)) }", "P(a, b)", 1),
+    ("rule S(x) >< P(r, y) \{ x ~ Q(y, r) } rule S(x) >< Q(r, y) \{ x ~ P(y, r) }", "P(a, b)", 1),
+    ("rule S(x) >< W(r, s, y) \{ y ~ E, x ~ W(r, s, Z) } rule Z >< E \{}", "W(a, b, Z)", 2),
+  ] {
+    board = parse("{kinds} {rules} net(a, b) \{ S(Z) ~ {start} }")
+    net = board.net else panic("the test has no net")
+    var machine = Machine(board, net.diagram), total: i128 = 0
+    machine.heap.set_run_length(machine.heap.pairs[0].a, 1_000_000_000)
+    expect machine.reduce()
+    for count in machine.counts() { total += count }
+    expect total == rewrites * 1_000_000_000
+  }
+}
