@@ -30,7 +30,10 @@ pub inline fn cell_of(node: Block, slot: Int) -> Int { 2 * Int(node) + slot - 1 
 pub inline fn length_cell(run: Block) -> Int { cell_of(run, 2) }
 
 // A kind's tag is its number. The kinds from this one on all have this tag.
-pub const rare = 255
+pub const rare = 254
+
+// The tag of a block that stands for a shared tree. See sharing.stet.
+pub const box = 255
 
 // The block that a kind's leaves share has the kind's number too.
 pub inline fn is_shared_leaf(kind: Kind, arity: Size) -> Bool { arity == 0 and kind < rare }

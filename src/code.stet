@@ -5,6 +5,7 @@ import ./blocks { Block, blocks_for, is_shared_leaf, rare }
 import ./board { Board }
 import ./diagram { Kind }
 import ./heap { spare_block }
+import ./sweeps
 import ./wiring { Place, Register, Step }
 
 // The machine's registers begin with the pair, in the order that it was joined, and the spare. Then
@@ -27,6 +28,7 @@ pub type Instruction =
   | peel(Register)
   | start_run(Register)
   | repeat(chain: Register, site: u32)
+  | share(root: Register, site: u32)
   | finish(rule: u32)
 
 // Every rule's instructions. A rule has two versions, so that the machine never has to turn a pair
@@ -37,8 +39,13 @@ pub data Code { instructions: List<Instruction>, starts: List<[Start; 2]>, regis
 // the rest. Starting at `plain` skips them.
 pub data Start { shortcuts: u32, plain: u32 }
 
+pub fn Start.choose(self, with_shortcuts: Bool) -> u32 {
+  if with_shortcuts { @shortcuts } else { @plain }
+}
+
 pub fn Code.new(board: Board) -> Code {
-  var code = Code { instructions: [], starts: [], registers: first_new_register }
+  // No rule starts at 0, so the machine's table can use that for a pair that it lacks.
+  var code = Code { instructions: [:add_loop], starts: [], registers: first_new_register }
   for rule in 0..u32(board.rules.size) {
     steps = wiring.compile(board, board.rules[rule])
     forward = code.add(encode(board, rule, steps, [0, 1]))
@@ -85,6 +92,12 @@ fn encode(board: Board, rule: u32, steps: [Step], sides: [Register; 2]) -> Encod
     encoder.instructions.push(:peel(sides[side]))
     if kind < rare {
       encoder.shortcuts.push(:repeat(sides[side], 2 * rule + u32(side)))
+    }
+  }
+
+  for side, kind in pair {
+    if board.kinds[kind].arity > 0 and sweeps.is_sweep(board, board.rules[rule], 1 - side) {
+      encoder.shortcuts.push(:share(sides[side], 2 * rule + u32(side)))
     }
   }
 

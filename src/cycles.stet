@@ -172,9 +172,9 @@ pub fn Cycles.search(
 }
 
 fn feed(board: Board, heap: Heap, link: Link) -> Feed {
-  if not is_main(link) { return Feed { kind: none } }
+  if not is_main(link) or heap.tags[link] >= rare { return Feed { kind: none } }
   kind = heap.kind(link)
-  Feed { kind: if kind < rare and board.kinds[kind].arity <= 1 { kind } else { none } }
+  Feed { kind: if board.kinds[kind].arity <= 1 { kind } else { none } }
 }
 
 // Brings in the next node from beyond a port where something is waiting for it. The main chain is

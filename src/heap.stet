@@ -8,6 +8,7 @@ import ./blocks {
   Block, Link, blocks_for, cell_at, cell_of, is_main, length_cell, link_to, max_blocks, rare,
 }
 import ./diagram { Kind }
+import ./sharing { Census }
 
 // The net needs more memory than 32-bit links can address.
 pub data Full {}
@@ -27,15 +28,16 @@ pub const max_run = u32.max_value()
 pub data Pair { a: Block, b: Block }
 
 pub type Heap {
-  pub readonly cells: List<Link>,
-  pub readonly tags: List<u8>,
+  pub cells: List<Link>,
+  pub tags: List<u8>,
   rare_kinds: List<Kind> = [],  // By block, as far as the last one whose tag is `rare`.
   pub readonly outside: Size,
   pub readonly first_node: Size,
   pub capacity: Int = max_blocks,
   pub readonly used: Int = 0,  // How many blocks hold nodes.
   free_single: Block = nowhere,
-  free_wide: List<Block> = [],  // By size in blocks.
+  free_wide: List<Block> = [],               // By size in blocks.
+  pub censuses: Map<Block, Census> = Map(),  // By box.
   pub loops: Int = 0,
   pub pairs: List<Pair> = [],  // Those that haven't been looked at, oldest first.
   pub stuck: List<Pair> = [],  // Those that have no rule.

@@ -1,28 +1,30 @@
 // Reduces a net: takes a pair, looks up the wiring program for its two kinds, and runs it.
-import arrays
 import hint
 import random
 import ./blocks { Block, cell_of, rare }
 import ./board { Board }
-import ./code { Code }
+import ./code { Code, Start }
 import ./cycles { Cycles }
 import ./diagram { Diagram, Kind, TooLarge }
 import ./heap { Full, Heap, Pair }
+import ./sharing { is_box }
+import ./sweeps { Sweeps }
 import ./transfer
 import ./wiring { Place }
 
-// The table has a row for each tag that's in use, and a column for every tag. Rare kinds go through
-// the board's Map, since a table of every pair would grow with the square of the input.
-const table_width = rare + 1
-const not_in_table = u32.max_value()
+// The table has an entry for every pair of tags. Rare kinds go through the board's Map, since a
+// table of every pair of kinds would grow with the square of the input.
+const table_width = 256
+const not_in_table: u32 = 0
 
 pub type Machine {
   board: read Board,
   pub heap: Heap,
   code: Code,
   registers: List<Block>,
-  uses: List<Int>,       // By rule, apart from the uses in cycles.
+  uses: List<Int>,       // By rule, apart from the uses in shortcuts.
   cycles: List<Cycles>,  // By site.
+  sweeps: Sweeps,
 }
 
 pub fn Machine.new(board: Board, net: Diagram) -> Machine fails Full {
@@ -34,22 +36,17 @@ pub fn Machine.new(board: Board, net: Diagram) -> Machine fails Full {
     code,
     uses: List.filled(board.rules.size, 0),
     cycles: List.filled(2 * board.rules.size, Cycles()),
+    sweeps: Sweeps(board),
   }
 }
 
 // Returns where the instructions for each pair of tags begin.
 fn Machine.make_table(self, with_shortcuts: Bool) -> List<u32> {
-  var table = List.filled(min(@board.kinds.size, table_width) * table_width, not_in_table)
+  var table = List.filled(table_width * table_width, not_in_table)
   for at, rule in @board.rules {
     if max(rule.left, rule.right) >= rare { continue }
-    starts = arrays.map(@code.starts[at], start => if with_shortcuts {
-      start.shortcuts
-    } else {
-      start.plain
-    })
-
-    table[rule.right * table_width + rule.left] = starts[1]
-    table[rule.left * table_width + rule.right] = starts[0]
+    table[rule.right * table_width + rule.left] = @code.starts[at][1].choose(with_shortcuts)
+    table[rule.left * table_width + rule.right] = @code.starts[at][0].choose(with_shortcuts)
   }
 
   table
@@ -63,22 +60,18 @@ pub data Schedule { order: Order = :newest, seed: Int = 0, limit: Size? = none }
 // Rewrites pairs until there are none left that have a rule, and returns true. Returns false if
 // that would take more rewrites than the limit.
 pub fn Machine.reduce(edit self, schedule: Schedule = Schedule {}) -> Bool fails Full {
-  // Shortcuts do rewrites out of turn, which would show in a net that's stopped by a limit.
-  table = @make_table(schedule.order == :newest and schedule.limit is none)
-
   // Each order gets its own copy of the loop.
   match schedule.order {
-    :newest => @reduce_by(table, schedule.limit, (edit pairs) => pairs.pop())
+    :newest => @reduce_by(schedule, (edit pairs) => pairs.pop())
     :oldest => {
       var taken = 0
-      is_finished =
-        @reduce_by(table, schedule.limit, (edit pairs) => take_oldest(edit pairs, edit taken))
+      is_finished = @reduce_by(schedule, (edit pairs) => take_oldest(edit pairs, edit taken))
       @heap.pairs.remove_range(0, taken)
       is_finished
     }
     :random => {
       var rng = random.new(schedule.seed)
-      @reduce_by(table, schedule.limit, (edit pairs) => {
+      @reduce_by(schedule, (edit pairs) => {
         last = try pairs.pop()
         at = rng.below(pairs.size + 1)
         if at == pairs.size { last } else { replace(edit pairs[at], last) }
@@ -95,32 +88,45 @@ inline fn take_oldest(edit pairs: List<Pair>, edit taken: Int) -> Pair? {
   pair
 }
 
-fn Machine.reduce_by(
-  edit self,
-  table: [u32],
-  limit: Size?,
-  take_pair: fn(edit List<Pair>) -> Pair?,
-) -> Bool fails Full {
+fn Machine.reduce_by(edit self, schedule: Schedule, take_pair: fn(edit List<Pair>) -> Pair?) -> Bool
+    fails Full {
+  // Shortcuts do rewrites out of turn, which would show in a net that's stopped by a limit.
+  with_shortcuts = schedule.order == :newest and schedule.limit is none
+  table = @make_table(with_shortcuts)
   var rewrites = 0
-  while take_pair(edit @heap.pairs) is some(pair) {
+  while take_pair(edit @heap.pairs) is some(taken) {
+    var pair = taken
     var start = table[Int(@heap.tags[pair.a]) * table_width + @heap.tags[pair.b]]
     if start == not_in_table {
-      start = find_start(@board, @code, @heap.kind(pair.a), @heap.kind(pair.b)) else {
+      if with_shortcuts and @sweep(pair) { continue }
+      pair.a = @open(pair.a)
+      pair.b = @open(pair.b)
+      found = find_start(@board, @code, @heap.kind(pair.a), @heap.kind(pair.b)) else {
         @heap.stuck.push(pair)
         continue
       }
+
+      start = found.choose(with_shortcuts)
     }
 
-    if rewrites == limit {
+    if rewrites == schedule.limit {
       @heap.pairs.push(pair)
       return false
     }
 
     rewrites += 1
-    rule = run(@code, edit @registers, edit @heap, start, pair, (edit heap, chain, agent, site) => {
-      (heap.run_length(chain) > 1 or heap.is_continued(chain))
-        and repeat(@board, @code, edit @cycles[site], edit heap, chain, agent)
-    })
+    rule = run(
+      @code,
+      edit @registers,
+      edit @heap,
+      start,
+      pair,
+      (edit heap, chain, agent, site) => {
+        (heap.run_length(chain) > 1 or heap.is_continued(chain))
+          and repeat(@board, @code, edit @cycles[site], edit heap, chain, agent)
+      },
+      (edit heap, root, agent, site) => @sweeps.share(@board, edit heap, site, root, agent),
+    )
 
     if rule is some(used) { @uses[used] += 1 }
   }
@@ -128,10 +134,21 @@ fn Machine.reduce_by(
   true
 }
 
-fn find_start(board: Board, code: Code, a: Kind, b: Kind) -> u32? {
+fn Machine.sweep(edit self, pair: Pair) -> Bool {
+  hint.no_inline()
+  (tree, agent) = if is_box(@heap, pair.a) { (pair.a, pair.b) } else { (pair.b, pair.a) }
+  is_box(@heap, tree) and @sweeps.sweep(@board, edit @heap, tree, agent)
+}
+
+fn Machine.open(edit self, node: Block) -> Block fails Full {
+  hint.no_inline()
+  if is_box(@heap, node) { sharing.open(@board, edit @heap, node) } else { node }
+}
+
+fn find_start(board: Board, code: Code, a: Kind, b: Kind) -> Start? {
   hint.no_inline()
   rule = try board.find_rule(a, b)
-  code.starts[rule][Int(board.rules[rule].left != a)].plain
+  code.starts[rule][Int(board.rules[rule].left != a)]
 }
 
 // Takes a shortcut along a chain if it can, and returns whether it did.
@@ -154,7 +171,15 @@ fn repeat(
   var registers = code.new_registers()
   cycles.search(board, heap, chain, agent, (edit scrap, pair) => {
     start = try find_start(board, code, scrap.kind(pair.a), scrap.kind(pair.b))
-    run(code, edit registers, edit scrap, start, pair, (edit _, _, _, _) => false)
+    run(
+      code,
+      edit registers,
+      edit scrap,
+      start.plain,
+      pair,
+      (edit _, _, _, _) => false,
+      (edit _, _, _, _) => false,
+    )
   })
 
   cycles.repeat(edit heap, chain, agent)
@@ -168,6 +193,7 @@ inline fn run(
   start: u32,
   pair: Pair,
   try_cycles: fn(edit Heap, Block, Block, u32) -> Bool fails Full,
+  try_sharing: fn(edit Heap, Block, Block, u32) -> Bool fails Full,
 ) -> u32? fails Full {
   registers[1] = pair.b
   registers[0] = pair.a
@@ -194,6 +220,9 @@ inline fn run(
       ) {
         return none
       }
+      :share(root, site) => if try_sharing(edit heap, registers[root], registers[1 - root], site) {
+        return none
+      }
       :finish(rule) => return rule
     }
 
@@ -207,7 +236,7 @@ inline fn locate(place: Place, registers: [Block]) -> Int {
 
 // Returns how many times each of the board's rules has been used.
 pub fn Machine.counts(self) -> List<i128> {
-  var counts = @uses.map(uses => i128(uses))
+  var counts = List.filled_by(@uses.size, rule => @sweeps.uses[rule] + @uses[rule])
   for cycles in @cycles { cycles.add_uses(edit counts) }
   counts
 }

@@ -140,7 +140,7 @@ test "after each rewrite, every port has exactly one wire" (seed: u32, order: Or
 fn padding(count: Size) -> Text { List.filled_by(count, at => "node K{at}\n").join("") }
 
 test "a run stops at the limit just where the plain machine's does" (seed: u32, order: Order) {
-  board = parse(padding([0, 0, 251, 255][seed % 4]) + random_model(seed).text())
+  board = parse(padding([0, 0, 250, 254][seed % 4]) + random_model(seed).text())
   net = board.net else panic("the model has a net")
   for limit in [0, 1, 2, 5, 20, 200] {
     var machine = Machine(board, net.diagram), plain = PlainMachine(board, net.diagram)

@@ -114,3 +114,101 @@ test "each sort of cycle is repeated along a whole run at once" {
     expect total == rewrites * 1_000_000_000
   }
 }
+
+// The rule by which an agent erases or copies a node. Now and then it has two wires swapped, so
+// that it only looks like one.
+fn sweeping_rule(edit rng: Rng, agent: Shape, other: Shape) -> Text {
+  ports = names("a", other.arity)
+  var firsts = names("p", other.arity), seconds = names("q", other.arity)
+  var body = ""
+  for at, port in ports {
+    body.add("{port} ~ {node_text(agent, [firsts[at], seconds[at]][..agent.arity])}, ")
+  }
+
+  if agent.arity == 2 {
+    if agent != other and other.arity > 0 and rng.chance(0.1) {
+      swap(edit firsts[0], edit seconds[0])
+    }
+
+    body.add("x ~ {node_text(other, firsts)}, y ~ {node_text(other, seconds)}")
+  }
+
+  var pair = [
+    node_text(agent, ["x", "y"].map(name => copy name)[..agent.arity]),
+    node_text(other, ports),
+  ]
+  rng.shuffle(edit pair)
+  "rule {pair[0]} >< {pair[1]} \{ {body} }\n"
+}
+
+// Writes a term with about `size` nodes, and adds the name of each wire that it leaves open.
+fn any_term(edit rng: Rng, shapes: [Shape], size: Int, edit wires: List<Text>) -> Text {
+  if size <= 1 {
+    if not rng.chance(0.04) { return pick(edit rng, ["Z", "Z", "E", "S(Z)", "S^3(Z)"]) }
+    wires.push("w{wires.size}")
+    return "w{wires.size - 1}"
+  }
+
+  shape = pick(edit rng, shapes)
+  var ports = List<Text>()
+  for _ in 0..shape.arity {
+    ports.push(any_term(edit rng, shapes, (size - 1) / shape.arity, edit wires))
+  }
+
+  node_text(shape, ports)
+}
+
+// Trees of data meet trees of copiers, whose leaves may erase, keep, open or nest the copies.
+fn random_sweeps(seed: Int) -> Text {
+  var rng = random.new(seed)
+  var text = "rule E >< E \{}\nrule T(r) >< W(a, b, c) \{ b ~ T(r), a ~ E, c ~ E }\n"
+  for (agent, others) in [(Shape.e, [Shape.z, :s, :p, :q, :w]), (:p, [:z, :s, :p, :q, :w])] {
+    for other in others {
+      if rng.chance(0.93) { text.add(sweeping_rule(edit rng, agent, other)) }
+    }
+  }
+
+  var wires = List<Text>(), body = ""
+  for _ in 0..rng.between(1, 3) {
+    tree = any_term(edit rng, [:s, :q, :q, :w], rng.between(5, 40), edit wires)
+    var first = "x{wires.size}", second = "y{wires.size}"
+    wires.extend([first, second])
+    match rng.below(4) {
+      0 => first = "T({first})"
+      1 => first = "P(E, {first})"
+      2 => {
+        // The two copies go into one tree, which is copied in turn.
+        inner = "i{wires.size}"
+        body.add("W(Q({inner}, S(Z)), {inner}', Q(Q(Z, E), Z)) ~ P({first}, P(E, {second})), ")
+        (first, second) = (inner, "{inner}'")
+      }
+      else => second = "P({second}, {any_term(edit rng, [:p], rng.below(9), edit wires)})"
+    }
+
+    body.add("{tree} ~ P({first}, {second}), ")
+  }
+
+  // The loose wires are joined to each other, or go to the outside.
+  rng.shuffle(edit wires)
+  while wires.size >= 2 and rng.chance(0.5) { body.add("{wires.remove(0)} ~ {wires.remove(0)}, ") }
+
+  text + "net({wires.join(", ")}) \{ {body} }"
+}
+
+test "sweeps give the plain machine's net and counts" (seed: u32) {
+  _ = compare(random_sweeps(seed))
+}
+
+test "the random sweeps share enough trees to be worth comparing" {
+  var shared = 0
+  for seed in 0..100 {
+    board = parse(kinds + random_sweeps(seed))
+    net = board.net else panic("the test has no net")
+    if compare(random_sweeps(seed)) == 0 { continue }
+    var machine = Machine(board, net.diagram)
+    expect machine.reduce()
+    shared += Int(machine.heap.censuses.size > 0)
+  }
+
+  expect shared >= 20
+}

@@ -3,6 +3,7 @@ import ./blocks { Block, Link, blocks_for, cell_at, cell_of, is_main, link_to }
 import ./board { Board }
 import ./diagram { Diagram, Layout, Node, Port, TooLarge }
 import ./heap { Full, Heap, first_outside_cell }
+import ./sharing { is_box, root_of }
 
 pub fn load(net: Diagram) -> Heap fails Full {
   layout = net.layout
@@ -68,27 +69,40 @@ pub fn read_back(board: Board, heap: Heap) -> Diagram fails TooLarge {
   Diagram(take reader.layout, take reader.peers, heap.loops)
 }
 
-// Adds the nodes that have blocks of their own.
+// Adds the nodes that aren't shared.
 fn Reader.add_nodes(edit self) fails TooLarge {
-  var is_free = List.filled(@heap.tags.size, false)
-  @heap.each_free((first, size) => is_free[first..first + size].fill(true))
+  var is_skipped = List.filled(@heap.tags.size, false)
+  @heap.each_free((first, size) => is_skipped[first..first + size].fill(true))
+  for tree, _ in @heap.censuses {
+    is_skipped[tree] = true
+    _ = sharing.walk(@board, @heap, root_of(@heap, tree), node => {
+      size = if is_box(@heap, node) { 1 } else { @size(node) }
+      is_skipped[node..node + size].fill(true)
+      true
+    })
+  }
 
   var block = @heap.first_node
-  while block < is_free.size {
-    if is_free[block] {
+  while block < is_skipped.size {
+    if is_skipped[block] {
       block += 1
       continue
     }
 
     node = Block(block)
-    kind = @heap.kind(node)
-    arity = @board.kinds[kind].arity
-    main = @add_node(node)
-    @main_ports[node] = main
-    last = if arity == 1 { @peers.size - 2 } else { Int(main) }
-    for slot in 1..=arity { @cell_ports[cell_of(node, slot)] = Port(last + slot) }
-    block += max(blocks_for(kind, arity), 1)
+    @main_ports[node] = @add_node(node)
+    for slot in 1..=@arity(node) { @cell_ports[cell_of(node, slot)] = @newest_port(node, slot) }
+    block += max(@size(node), 1)
   }
+}
+
+fn Reader.arity(self, node: Block) -> Size { @board.kinds[@heap.kind(node)].arity }
+
+fn Reader.size(self, node: Block) -> Int { blocks_for(@heap.kind(node), @arity(node)) }
+
+// Returns an auxiliary port of the node that was just added.
+fn Reader.newest_port(self, node: Block, slot: Size) -> Port {
+  Port(@peers.size - 1 - @arity(node) + slot)
 }
 
 // Adds a node, or all the nodes of a run, and returns the first main port.
@@ -108,9 +122,23 @@ fn Reader.add_node(edit self, node: Block) -> Port fails TooLarge {
   main
 }
 
-// Each link to a shared block stands for a node of its own.
+// Each link to a leaf or a box stands for nodes of its own, which this adds.
 fn Reader.main_port(edit self, link: Link) -> Port fails TooLarge {
-  if link < @heap.first_node { @add_node(link) } else { @main_ports[link] }
+  if link < @heap.first_node { return @add_node(link) }
+  if not is_box(@heap, link) { return @main_ports[link] }
+
+  root = Port(@peers.size)
+  var pending: List<(Block, Port?)> = [(link, none)]
+  while pending.pop() is some((child, parent)) {
+    node = if is_box(@heap, child) { root_of(@heap, child) } else { child }
+    main = @add_node(node)
+    if parent is some(port) { @join(port, main) }
+    for slot in 1..=@arity(node) {
+      pending.push((@heap.cells[cell_of(node, slot)], @newest_port(node, slot)))
+    }
+  }
+
+  root
 }
 
 fn Reader.join(edit self, a: Port, b: Port) {

@@ -1,0 +1,140 @@
+// Shared trees. A tree is closed if every auxiliary port in it has a main port on its wire. No
+// rewrite can touch it but through its root, so all its copies can be one tree in the heap.
+//
+// Links to such a tree go to its box, which is a block with the tag `box`. The box's cells hold the
+// root and the number of those links. A copy is opened when it meets a node that takes it apart.
+import ./blocks { Block, Link, blocks_for, box, cell_of, is_main, rare }
+import ./board { Board }
+import ./diagram { Kind }
+import ./heap { Full, Heap }
+
+// How many nodes of each kind a tree has, counting those in the boxes inside it.
+pub data Census { nodes: List<(Kind, Int)> = [], ports: Int = 0 }
+
+fn Census.add(edit self, board: Board, kind: Kind, count: Int) {
+  @ports += count * (board.kinds[kind].arity + 1)
+  for edit (known, total) in @nodes {
+    if known == kind {
+      total += count
+      return
+    }
+  }
+
+  @nodes.push((kind, count))
+}
+
+pub inline fn is_box(heap: Heap, node: Block) -> Bool { heap.tags[node] == box }
+
+pub inline fn root_of(heap: Heap, tree: Block) -> Block { heap.cells[cell_of(tree, 1)] }
+
+pub inline fn copy_count(heap: Heap, tree: Block) -> u32 { heap.cells[cell_of(tree, 2)] }
+
+pub inline fn add_copy(edit heap: Heap, tree: Block) { heap.cells[cell_of(tree, 2)] += 1 }
+
+// Passes `visit` each node of a tree, and each box in it, but nothing that's inside a box. It stops
+// and returns false if the tree isn't closed, or if `visit` returns false.
+pub inline fn walk(board: Board, heap: Heap, root: Block, visit: fn(Block) -> Bool) -> Bool {
+  var pending: List<Link> = [root]
+  while pending.pop() is some(node) {
+    if not is_main(node) or not visit(node) { return false }
+    if is_box(heap, node) { continue }
+    for slot in reverse 1..=board.kinds[heap.kind(node)].arity {
+      pending.push(heap.cells[cell_of(node, slot)])
+    }
+  }
+
+  true
+}
+
+// `census` is none unless the tree can be shared. `steps` is how much of it was looked at.
+pub data Survey { census: Census?, steps: Int }
+
+// A tree can be shared if it's closed, `accepts` all its kinds, and isn't larger than a net can be.
+pub fn survey(board: Board, heap: Heap, root: Block, accepts: fn(Kind) -> Bool) -> Survey {
+  var census = Census {}, steps = 0
+  can_share = walk(board, heap, root, node => {
+    steps += 1
+    if is_box(heap, node) {
+      for (kind, count) in heap.censuses[node].nodes {
+        if not accepts(kind) { return false }
+        census.add(board, kind, count)
+      }
+    } else {
+      kind = heap.kind(node)
+      if kind >= rare or not accepts(kind) { return false }
+      census.add(board, kind, if board.kinds[kind].arity == 1 { heap.run_length(node) } else { 1 })
+    }
+
+    census.ports <= u32.max_value()
+  })
+
+  Survey { census: if can_share { census } else { none }, steps }
+}
+
+// Puts a tree whose root is vacant in a box, as its only copy.
+pub fn share(edit heap: Heap, root: Block, take census: Census) -> Block fails Full {
+  tree = heap.allocate(1)
+  heap.tags[tree] = box
+  heap.cells[cell_of(tree, 1)] = root
+  heap.cells[cell_of(tree, 2)] = 1
+  heap.censuses[tree] = census
+  tree
+}
+
+// Gives up one copy. If it was the last, this frees the box and returns the root.
+fn remove_copy(edit heap: Heap, tree: Block) -> Block? {
+  heap.cells[cell_of(tree, 2)] -= 1
+  if copy_count(heap, tree) > 0 { return none }
+  root = root_of(heap, tree)
+  _ = heap.censuses.swap_remove(tree)
+  heap.free(tree, 1)
+  root
+}
+
+// Erases one copy.
+pub fn release(board: Board, edit heap: Heap, tree: Block) {
+  var pending: List<Block> = [remove_copy(edit heap, tree) else return]
+  while pending.pop() is some(node) {
+    if is_box(heap, node) {
+      if remove_copy(edit heap, node) is some(root) { pending.push(root) }
+    } else if node >= rare {
+      kind = heap.kind(node)
+      arity = board.kinds[kind].arity
+      for slot in 1..=arity { pending.push(heap.cells[cell_of(node, slot)]) }
+      heap.free(node, blocks_for(kind, arity))
+    }
+  }
+}
+
+// Turns one copy into nodes of its own, and returns their root. The boxes inside it stay shut.
+pub fn open(board: Board, edit heap: Heap, tree: Block) -> Block fails Full {
+  if remove_copy(edit heap, tree) is some(root) { return root }
+  var unfinished = List<Int>()
+  root = duplicate(board, edit heap, root_of(heap, tree), edit unfinished)
+  while unfinished.pop() is some(cell) {
+    heap.hang(duplicate(board, edit heap, heap.cells[cell], edit unfinished), cell)
+  }
+
+  root
+}
+
+// Copies one node, and lists those of its cells that still lead to nodes of the original.
+inline fn duplicate(board: Board, edit heap: Heap, node: Block, edit unfinished: List<Int>) -> Block
+    fails Full {
+  if is_box(heap, node) {
+    add_copy(edit heap, node)
+    return node
+  }
+
+  kind = heap.kind(node)
+  arity = board.kinds[kind].arity
+  twin = heap.create(kind, arity)
+  if arity == 1 { heap.set_run_length(twin, heap.run_length(node)) }
+  for slot in 1..=arity {
+    child = heap.cells[cell_of(node, slot)]
+    heap.hang(child, cell_of(twin, slot))
+    if child >= rare { unfinished.push(cell_of(twin, slot)) }
+  }
+
+  twin
+}
