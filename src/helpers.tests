@@ -1,6 +1,11 @@
 import ./board { Board }
+import ./canonical { canonical }
 import ./diagram { Diagram }
+import ./heap { Heap }
 import ./parser
+import ./printer
+import ./transfer
+import ./tree_printer
 
 // Kinds with blocks of each of three sizes, for tests that don't declare their own.
 pub const kinds =
@@ -15,4 +20,14 @@ pub fn parse(text: Str) -> Board {
 pub fn parse_net(text: Str) -> Diagram {
   net = parse(kinds + text).net else panic("the test has no net")
   net.diagram
+}
+
+// Checks that the tree printer writes a heap just as the plain printer does.
+pub fn expect_same_text(board: Board, heap: Heap) {
+  names = List.filled_by(heap.outside, port => "w{port}")
+  var fast = List<u8>(), plain = ""
+  tree_printer.write_net(board, names, heap, piece => fast.extend(piece))
+  form = canonical(transfer.read_back(board, heap))
+  printer.write_net(board, names, form, piece => plain.add(piece))
+  expect fast.utf8() == plain
 }

@@ -2,13 +2,17 @@
 import cli
 import io
 import system
+import ./audit
 import ./board { Board }
 import ./canonical { canonical }
 import ./diagram { Diagram }
+import ./heap { Heap }
 import ./machine { Machine, Order, Schedule }
 import ./parser
 import ./printer
 import ./summary
+import ./transfer
+import ./tree_printer
 import ./wiring
 
 // Reduces an interaction net, and prints the result with the number of times each rule was used.
@@ -45,12 +49,23 @@ fn print(write: fn(fn([u8]) fails io.Error) fails io.Error) {
   }
 }
 
-data Outcome { net: Diagram, counts: List<i128>, is_finished: Bool }
+// The final net. Most can be printed as they are, and the rest have to be numbered first.
+type Form = trees(Heap) | numbered(Diagram)
+
+data Outcome { form: Form, summary: Text, is_finished: Bool }
 
 fn reduce(board: Board, net: Diagram, schedule: Schedule) -> Outcome {
   var machine = Machine(board, net)
   is_finished = machine.reduce(schedule)
-  Outcome { net: machine.diagram(), counts: machine.counts(), is_finished }
+  text = summary.describe(board, machine.heap, machine.counts())
+  Outcome { form: form_of(board, take machine.heap), summary: text, is_finished }
+}
+
+fn form_of(board: Board, take heap: Heap) -> Form {
+  if audit.check(board, heap) == :outside { return :trees(heap) }
+  net = transfer.read_back(board, heap)
+  heap = Heap(0)  // Numbering a large net needs the memory.
+  :numbered(canonical(net))
 }
 
 fn run(options: Options) {
@@ -65,10 +80,13 @@ fn run(options: Options) {
     fail Failure.unfinished("the net has outgrown the machine's 32-bit addresses")
   }
 
-  form = canonical(outcome.net)
   print(add => {
-    printer.write_net(board, net.outside_names, form, text => add(text))
-    add(summary.describe(board, form, outcome.counts))
+    match outcome.form {
+      :trees(heap) => tree_printer.write_net(board, net.outside_names, heap, add)
+      :numbered(form) => printer.write_net(board, net.outside_names, form, text => add(text))
+    }
+
+    add(outcome.summary)
   })
 
   if not outcome.is_finished {

@@ -27,7 +27,7 @@ pub fn write_net<E>(board: Board, outside_names: [Text], net: Diagram, add: fn(S
     wire_prefix: unused_prefix(outside_names),
   }
 
-  add(if outside_names.is_empty() { "net \{\n" } else { "net({outside_names.join(", ")}) \{\n" })
+  add(heading(outside_names))
   for port in 0..Port(net.layout.outside) {
     peer = net.peers[port]
     if port < peer < net.layout.outside or net.layout.node_headed_by(peer) is not none {
@@ -65,8 +65,12 @@ pub fn write_net<E>(board: Board, outside_names: [Text], net: Diagram, add: fn(S
   add("}\n")
 }
 
+pub fn heading(outside_names: [Text]) -> Text {
+  if outside_names.is_empty() { "net \{\n" } else { "net({outside_names.join(", ")}) \{\n" }
+}
+
 // Returns a prefix that doesn't spell any of the names when a number follows it.
-fn unused_prefix(names: [Text]) -> Text {
+pub fn unused_prefix(names: [Text]) -> Text {
   var prefix = "w"
   while names.any(name => name.strip_prefix(prefix) is some(rest) and rest.to_u64() is not none) {
     prefix.add("w")

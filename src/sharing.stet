@@ -27,6 +27,10 @@ pub inline fn is_box(heap: Heap, node: Block) -> Bool { heap.tags[node] == box }
 
 pub inline fn root_of(heap: Heap, tree: Block) -> Block { heap.cells[cell_of(tree, 1)] }
 
+pub inline fn unboxed(heap: Heap, node: Block) -> Block {
+  if is_box(heap, node) { root_of(heap, node) } else { node }
+}
+
 pub inline fn copy_count(heap: Heap, tree: Block) -> u32 { heap.cells[cell_of(tree, 2)] }
 
 pub inline fn add_copy(edit heap: Heap, tree: Block) { heap.cells[cell_of(tree, 2)] += 1 }

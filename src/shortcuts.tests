@@ -1,8 +1,9 @@
 // Compares the machine's shortcuts with the plain machine, on rules that are made to have them.
 import random { Rng }
+import ./audit
 import ./canonical { canonical }
 import ./drawings { Shape, draw, node_text, random_shapes, rule_text }
-import ./helpers { kinds, parse }
+import ./helpers { expect_same_text, kinds, parse }
 import ./machine { Machine, Schedule }
 import ./plain_machine { PlainMachine }
 
@@ -17,6 +18,7 @@ fn compare(text: Str) -> i128 {
   expect machine.reduce()
   expect machine.counts() == plain.counts
   expect canonical(machine.diagram()) == canonical(plain.diagram())
+  if audit.check(board, machine.heap) == :outside { expect_same_text(board, machine.heap) }
   for count in plain.counts { rewrites += count }
   rewrites
 }

@@ -1,11 +1,13 @@
 // Describes a run. Each line is a comment, so that the whole output can be read again as a net.
 import ./board { Board }
-import ./diagram { Diagram, Kind, Node }
+import ./diagram { Kind }
+import ./heap { Heap }
+import ./sharing { unboxed }
 
 data Row { count: i128, pair: Text }
 
 // `counts` says how many times each of the board's rules was used.
-pub fn describe(board: Board, net: Diagram, counts: [i128]) -> Text {
+pub fn describe(board: Board, heap: Heap, counts: [i128]) -> Text {
   var used = List<Row>()
   for at, rule in board.rules {
     if counts[at] > 0 {
@@ -14,7 +16,7 @@ pub fn describe(board: Board, net: Diagram, counts: [i128]) -> Text {
   }
 
   var text = section(total(used, "rewrite"), used)
-  stuck = pairs_with_no_rule(board, net)
+  stuck = pairs_with_no_rule(board, heap)
   if not stuck.is_empty() {
     text.add(section("{total(stuck, "pair")} with no rule", stuck))
   }
@@ -23,13 +25,12 @@ pub fn describe(board: Board, net: Diagram, counts: [i128]) -> Text {
 }
 
 // The rows are in the order that the kinds were declared.
-fn pairs_with_no_rule(board: Board, net: Diagram) -> List<Row> {
+fn pairs_with_no_rule(board: Board, heap: Heap) -> List<Row> {
   var counts = Map<(Kind, Kind), Int>()
-  for node, kind in net.layout.kinds {
-    partner = net.partner(Node(node)) else continue
-    other = net.layout.kinds[partner]
-    if node < partner and board.find_rule(kind, other) is none {
-      counts.increment((min(kind, other), max(kind, other)))
+  for pairs in [heap.stuck[..], heap.pairs[..]] {
+    for pair in pairs {
+      (a, b) = (heap.kind(unboxed(heap, pair.a)), heap.kind(unboxed(heap, pair.b)))
+      if board.find_rule(a, b) is none { counts.increment((min(a, b), max(a, b))) }
     }
   }
 

@@ -3,7 +3,7 @@ import ./blocks { Block, Link, blocks_for, cell_at, cell_of, is_main, link_to }
 import ./board { Board }
 import ./diagram { Diagram, Layout, Node, Port, TooLarge }
 import ./heap { Full, Heap, first_outside_cell }
-import ./sharing { is_box, root_of }
+import ./sharing { is_box, root_of, unboxed }
 
 pub fn load(net: Diagram) -> Heap fails Full {
   layout = net.layout
@@ -130,7 +130,7 @@ fn Reader.main_port(edit self, link: Link) -> Port fails TooLarge {
   root = Port(@peers.size)
   var pending: List<(Block, Port?)> = [(link, none)]
   while pending.pop() is some((child, parent)) {
-    node = if is_box(@heap, child) { root_of(@heap, child) } else { child }
+    node = unboxed(@heap, child)
     main = @add_node(node)
     if parent is some(port) { @join(port, main) }
     for slot in 1..=@arity(node) {
