@@ -1,6 +1,7 @@
 // Checks the rules in examples/ against ordinary arithmetic and lists.
 import ./board { Board }
 import ./canonical { canonical }
+import ./helpers { in_chunks }
 import ./machine { Machine, Order, Schedule }
 import ./parser
 import ./printer
@@ -11,7 +12,10 @@ const lists: [u8] = embed "../examples/lists.rules"
 // Returns the final net of a body whose one outside connection is r.
 fn result_of(body: Str, order: Order = :newest) -> Text {
   var board = Board()
-  for file in [arithmetic, lists, "net(r) \{ {body} }".bytes] { parser.read(edit board, file) }
+  for file in [arithmetic, lists, "net(r) \{ {body} }".bytes] {
+    parser.read(edit board, in_chunks(file))
+  }
+
   net = board.net else panic("the test has no net")
   var machine = Machine(board, net.diagram), text = ""
   expect machine.reduce(Schedule { order })

@@ -11,9 +11,22 @@ import ./tree_printer
 pub const kinds =
   "node Z, E, S(n), T(n), P(a, b), Q(a, b), W(a, b, c), V(a, b, c, d, e), X(a, b, c, d, e, f)\n"
 
+pub type Chunks { rest: [u8], size: Size }
+
+pub Chunks is Iterator {
+  fn next(edit self) -> List<u8>? {
+    if @rest.is_empty() { return none }
+    chunk = copy @rest.first_items(@size)
+    @rest = @rest[chunk.size..]
+    chunk
+  }
+}
+
+pub fn in_chunks(bytes: [u8], size: Size = 4096) -> Chunks { Chunks { rest: bytes, size } }
+
 pub fn parse(text: Str) -> Board {
   var board = Board()
-  parser.read(edit board, text)
+  parser.read(edit board, in_chunks(text))
   board
 }
 

@@ -7,6 +7,7 @@ import ./board { Board }
 import ./canonical { canonical }
 import ./diagram { Diagram }
 import ./heap { Heap }
+import ./input { ParseError }
 import ./machine { Machine, Order, Schedule }
 import ./parser
 import ./printer
@@ -30,9 +31,11 @@ Options is cli.Cli { files as "FILE", order as "--order" }
 type Failure = refused(Text) | io_failed(Text) | unfinished(Text)
 
 fn read_file(edit board: Board, name: Str, path: Path?) {
-  bytes = (io.reader_or_stdin(path).read_all()) catch e { fail Failure.io_failed("{e}") }
-  parser.read(edit board, bytes) catch e {
-    fail Failure.refused("{name}:{e.line}:{e.column}: {e.message}")
+  parser.read(edit board, io.reader_or_stdin(path)) catch failure {
+    fail match failure {
+      io.Error(e) => Failure.io_failed("{e}")
+      ParseError(e) => Failure.refused("{name}:{e.line}:{e.column}: {e.message}")
+    }
   }
 }
 

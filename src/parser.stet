@@ -1,58 +1,53 @@
 // Reads declarations, rules and a net onto a board. README.md describes the notation.
-import scan { ParseError, Scanner }
 import ./board { Board, Net, Rule }
 import ./canonical
 import ./diagram { Diagram, Kind, Port, TooLarge }
+import ./input { Input, ParseError, Position, error_at }
 import ./sketch { End, Miswired, Sketch }
 
-const name_bytes = ascii_set_where(c => c is 'a'..='z' | 'A'..='Z' | '0'..='9' | '_' | '\'')
-const digits = ascii_set("0123456789")
-
-// A name, and its offset in the input.
-data Name { text: Str, at: Size }
+data Name { text: Text, at: Position }
 
 // Adds one file to the board. It can use the kinds that earlier files declared.
-pub fn read(edit board: Board, bytes: [u8]) fails ParseError {
-  // Bytes that aren't UTF-8 become U+FFFD, which only a comment can hold.
-  text = bytes.utf8_lossy()
-  var input = scan.new(text.trim_prefix("\u{feff}"), scan.Comments { line: "#" })
+pub fn read<S: Iterator of List<u8>>(edit board: Board, take chunks: S) {
+  var input = Input(chunks)
+  read_statements(edit input, edit board) catch ParseError(error) {
+    input.drain()
+    fail error
+  }
+}
+
+fn read_statements<S: Iterator of List<u8>>(edit input: Input<S>, edit board: Board) {
   while input.skip_to_token() is not none {
     keyword = read_name(edit input)
     match keyword.text {
       "node" => read_declarations(edit input, edit board)
       "rule" => read_rule(edit input, edit board, keyword.at)
       "net" => read_net(edit input, edit board, keyword.at)
-      else => fail input.error_at(keyword.at, "expected node, rule or net")
+      else => fail error_at(keyword.at, "expected node, rule or net")
     } catch TooLarge(_) {
       fail input.error("this diagram has more than 2^32 - 1 ports")
     }
   }
 }
 
-fn is_name_char(c: Char) -> Bool {
-  if Int(c) < 128 { return name_bytes.has(u8(Int(c))) }
-  not (c.is_space() or c.is_unsafe_to_print() or c == '\u{fffd}')
+fn read_name<S: Iterator of List<u8>>(edit input: Input<S>) -> Name {
+  input.read_name()
+  text = copy input.name()
+  Name { text, at: input.position_of_name() }
 }
 
-// The name is empty if there's none here.
-fn read_name(edit input: Scanner) -> Name {
-  _ = input.skip_to_token()
-  at = input.offset()
-  Name { text: input.eat_chars_while(is_name_char), at }
-}
+fn is_wire(name: Str) -> Bool { name.get(0) is some('a'..='z') }
 
-fn Name.is_wire(self) -> Bool { @text.get(0) is some('a'..='z') }
-
-fn Name.is_kind(self) -> Bool { @text.get(0) is some('A'..='Z' | 128..=255) }
+fn is_kind(name: Str) -> Bool { name.get(0) is some('A'..='Z' | 128..=255) }
 
 // Reads a list such as `(x, y)`, which may be left out if it's empty.
-fn read_wire_names(edit input: Scanner) -> List<Name> {
+fn read_wire_names<S: Iterator of List<u8>>(edit input: Input<S>) -> List<Name> {
   var names = List<Name>()
   if not input.eat_token("(") or input.eat_token(")") { return names }
   loop {
     name = read_name(edit input)
-    if not name.is_wire() {
-      fail input.error_at(name.at, "expected a wire's name, which begins with a letter from a to z")
+    if not is_wire(name.text) {
+      fail error_at(name.at, "expected a wire's name, which begins with a letter from a to z")
     }
 
     names.push(name)
@@ -64,15 +59,15 @@ fn read_wire_names(edit input: Scanner) -> List<Name> {
 }
 
 // node Z, S(n)
-fn read_declarations(edit input: Scanner, edit board: Board) {
+fn read_declarations<S: Iterator of List<u8>>(edit input: Input<S>, edit board: Board) {
   loop {
     name = read_name(edit input)
-    if not name.is_kind() {
-      fail input.error_at(name.at, "expected a node's name, such as Add or δ")
+    if not is_kind(name.text) {
+      fail error_at(name.at, "expected a node's name, such as Add or δ")
     }
 
     if board.find_kind(name.text) is not none {
-      fail input.error_at(name.at, "{name.text} is already declared")
+      fail error_at(name.at, "{name.text} is already declared")
     }
 
     board.declare(name.text, read_wire_names(edit input).size)
@@ -80,9 +75,9 @@ fn read_declarations(edit input: Scanner, edit board: Board) {
   }
 }
 
-fn kind_named(input: Scanner, board: Board, name: Name) -> Kind {
-  if not name.is_kind() { fail input.error_at(name.at, "expected a node") }
-  board.find_kind(name.text) else fail input.error_at(name.at, "{name.text} isn't declared")
+fn kind_named(board: Board, name: Name) -> Kind {
+  if not is_kind(name.text) { fail error_at(name.at, "expected a node") }
+  board.find_kind(name.text) else fail error_at(name.at, "{name.text} isn't declared")
 }
 
 fn describe_arity(board: Board, kind: Kind) -> Text {
@@ -91,26 +86,28 @@ fn describe_arity(board: Board, kind: Kind) -> Text {
 }
 
 // Reads one side of a rule's pair, and adds the names of its ports to `outside`.
-fn read_pattern(edit input: Scanner, board: Board, edit outside: List<Name>) -> Kind {
+fn read_pattern<S: Iterator of List<u8>>(
+  edit input: Input<S>,
+  board: Board,
+  edit outside: List<Name>,
+) -> Kind {
   name = read_name(edit input)
-  kind = kind_named(input, board, name)
+  kind = kind_named(board, name)
   ports = read_wire_names(edit input)
-  if ports.size != board.kinds[kind].arity {
-    fail input.error_at(name.at, describe_arity(board, kind))
-  }
+  if ports.size != board.kinds[kind].arity { fail error_at(name.at, describe_arity(board, kind)) }
 
   outside.append(ports)
   kind
 }
 
 // rule S(x) >< Add(sum, y) { … }
-fn read_rule(edit input: Scanner, edit board: Board, at: Size) {
+fn read_rule<S: Iterator of List<u8>>(edit input: Input<S>, edit board: Board, at: Position) {
   var outside = List<Name>()
   left = read_pattern(edit input, board, edit outside)
   input.expect_token("><")
   right = read_pattern(edit input, board, edit outside)
   if board.find_rule(left, right) is not none {
-    fail input.error_at(at, "{board.pair_name(left, right)} already has a rule")
+    fail error_at(at, "{board.pair_name(left, right)} already has a rule")
   }
 
   body = read_body(edit input, board, outside)
@@ -118,35 +115,39 @@ fn read_rule(edit input: Scanner, edit board: Board, at: Size) {
   // Nothing says which of two nodes of one kind is on the left, so the result mustn't depend on it.
   if left == right and not canonical.is_symmetric(body) {
     message = "the rule for {board.pair_name(left, right)} changes when its two nodes are swapped"
-    fail input.error_at(at, message)
+    fail error_at(at, message)
   }
 
   board.add_rule(Rule { left, right, body })
 }
 
 // net(answer) { … }
-fn read_net(edit input: Scanner, edit board: Board, at: Size) {
-  if board.net is not none { fail input.error_at(at, "there can only be one net") }
+fn read_net<S: Iterator of List<u8>>(edit input: Input<S>, edit board: Board, at: Position) {
+  if board.net is not none { fail error_at(at, "there can only be one net") }
   outside = read_wire_names(edit input)
   diagram = read_body(edit input, board, outside)
-  board.net = Net { outside_names: outside.map(name => copy name.text), diagram }
+  board.net = Net { outside_names: outside.map(name => name.text), diagram }
 }
 
-// A body that's being read, with the offset of each of the sketch's mentions.
-type Body { sketch: Sketch, offsets: List<Size> }
+// A body that's being read, with the position of each of the sketch's mentions.
+type Body { sketch: Sketch, positions: List<Position> }
 
 // { a ~ b, c ~ d }
-fn read_body(edit input: Scanner, board: Board, outside: [Name]) -> Diagram {
+fn read_body<S: Iterator of List<u8>>(
+  edit input: Input<S>,
+  board: Board,
+  outside: [Name],
+) -> Diagram {
   var seen = Set<Text>()
   for name in outside {
     if seen.has(name.text) {
-      fail input.error_at(name.at, "two outside connections are named {name.text}")
+      fail error_at(name.at, "two outside connections are named {name.text}")
     }
 
     seen.add(name.text)
   }
 
-  var body = Body { sketch: Sketch(seen.keys()), offsets: outside.map(name => name.at) }
+  var body = Body { sketch: Sketch(seen.keys()), positions: outside.map(name => name.at) }
   input.expect_token("\{")
   while not input.eat_token("}") {
     left = read_term(edit input, board, edit body)
@@ -159,7 +160,7 @@ fn read_body(edit input: Scanner, board: Board, outside: [Name]) -> Diagram {
   body.sketch.finish() catch wire {
     name = body.sketch.mentions[wire.mention]
     message = describe_miswired(wire, name, wire.mention < outside.size)
-    fail input.error_at(body.offsets[wire.mention], message)
+    fail error_at(body.positions[wire.mention], message)
   }
 }
 
@@ -186,18 +187,22 @@ fn Term.attach(edit self, edit sketch: Sketch, end: End) {
 
 // Reads a wire, or a node with a term for each auxiliary port. It doesn't recurse, since a list of
 // a million items is nested a million deep.
-fn read_term(edit input: Scanner, board: Board, edit body: Body) -> End {
+fn read_term<S: Iterator of List<u8>>(edit input: Input<S>, board: Board, edit body: Body) -> End {
   var term = Term {}
   loop {
-    name = read_name(edit input)
-    if name.is_wire() {
-      body.offsets.push(name.at)
-      end = body.sketch.mention(name.text)
+    input.read_name()
+    name = input.name()
+    if is_wire(name) {
+      end = body.sketch.mention(name)
+      body.positions.push(input.position_of_name())
       term.attach(edit body.sketch, end)
-    } else if not name.is_kind() {
-      fail input.error_at(name.at, "expected a wire or a node")
-    } else if read_node(edit input, board, name, edit body.sketch, edit term) {
-      continue
+    } else {
+      kind = board.find_kind(name) else {
+        message = if is_kind(name) { "{name} isn't declared" } else { "expected a wire or a node" }
+        fail error_at(input.position_of_name(), message)
+      }
+
+      if read_node(edit input, board, kind, edit body.sketch, edit term) { continue }
     }
 
     if not find_next_hole(edit input, board, edit term) {
@@ -207,29 +212,30 @@ fn read_term(edit input: Scanner, board: Board, edit body: Body) -> End {
 }
 
 // Reads what follows a node's name, up to its `(`. Returns whether it has ports to fill.
-fn read_node(
-  edit input: Scanner,
+fn read_node<S: Iterator of List<u8>>(
+  edit input: Input<S>,
   board: Board,
-  name: Name,
+  kind: Kind,
   edit sketch: Sketch,
   edit term: Term,
 ) -> Bool {
-  kind = kind_named(input, board, name)
   arity = board.kinds[kind].arity
   var copies = 1
   if input.eat_token("^") {
     if arity != 1 {
-      fail input.error_at(name.at, "{describe_arity(board, kind)}, and ^ needs 1")
+      fail error_at(input.position_of_name(), "{describe_arity(board, kind)}, and ^ needs 1")
     }
 
-    count = input.eat_word(digits)
+    count = input.read_digits()
     if count.is_empty() { fail input.error("expected a number") }
     copies = count.to_int() else fail TooLarge {}
     if copies > sketch.spare_ports() / 2 { fail TooLarge {} }
   }
 
   has_ports = input.eat_token("(") and not input.eat_token(")")
-  if has_ports != (arity > 0) { fail input.error_at(name.at, describe_arity(board, kind)) }
+  if has_ports != (arity > 0) {
+    fail error_at(input.position_of_name(), describe_arity(board, kind))
+  }
 
   var open = Open { kind, next: 0, end: 0 }
   for _ in 0..copies {
@@ -246,7 +252,11 @@ fn read_node(
 }
 
 // Closes the nodes that are complete. Returns false if that ends the term.
-fn find_next_hole(edit input: Scanner, board: Board, edit term: Term) -> Bool {
+fn find_next_hole<S: Iterator of List<u8>>(
+  edit input: Input<S>,
+  board: Board,
+  edit term: Term,
+) -> Bool {
   loop {
     open = term.open.pop() else return false
     token = if open.next < open.end { "," } else { ")" }

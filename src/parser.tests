@@ -1,6 +1,7 @@
-import random
+import random { Rng }
 import ./drawings { Drawing, draw, is_same_diagram, random_shapes }
-import ./helpers { kinds, parse, parse_net }
+import ./helpers { in_chunks, kinds, parse, parse_net }
+import ./plain_parser
 
 // Returns the column and message of the error in a line that follows the usual kinds.
 fn refusal(line: Str) -> Text {
@@ -30,9 +31,12 @@ test "a term can be nested deeper than the stack" {
 
 test "names can be Greek, and comments can hold any bytes" {
   var board = Board()
-  read(edit board, concat(["\u{feff}node δ(a, b'), ε # ", [u8(0xff), 0], "\r\nnet \{}"]))
+  read(edit board, in_chunks(concat(["\u{feff}node δ(a, b'), ε # ", [u8(0xff), 0], "\r\nnet \{}"])))
   expect board.find_kind("ε") == 1 and board.net is not none
-  expect read(edit board, concat(["node ", [u8(0xff)]])) fails ParseError { column: 6, .. }
+  expect read(edit board, in_chunks(concat(["node ", [u8(0xff)]]))) fails ParseError {
+    column: 6,
+    ..,
+  }
 }
 
 test "a rule that loses or repeats an outside connection is refused" {
@@ -97,5 +101,84 @@ test "other mistakes are explained" {
     ("Z ~ Z", "1: expected node, rule or net"),
   ] {
     expect refusal(line) == expected
+  }
+}
+
+// Reads a file in chunks of this size, and compares the outcome with the plain parser's. Returns
+// whether the file was accepted.
+fn compare(file: [u8], chunk_size: Size) -> Bool {
+  var board = Board(), plain = Board(), error = "", plain_error = ""
+  read(edit board, in_chunks(file, chunk_size)) catch e {
+    error = "{e.line}:{e.column}: {e.message}"
+  }
+
+  plain_parser.read(edit plain, file) catch e { plain_error = "{e.line}:{e.column}: {e.message}" }
+  expect error == plain_error
+  expect board == plain
+  error.is_empty()
+}
+
+const sample = """
+  \u{feff}# A comment, with (punctuation), δ and ><.
+  node Z, S(n), δ(a, b'), Cons(x, xs), W(a,b,c)
+  rule S(x)><δ(a, b) \{ a ~ S^2(p), b ~ S ^ 0 (q)  x ~ δ(p, q) }\r
+  net(r, s) \{
+  \tr ~ Cons(Z, Cons(S(Z), Cons(S(Z), Cons(S(S(Z)), Cons(S^2(Z), Cons(S(Z), Cons(Z(), x)))))))
+    δ(Z, S^0(δ(Z, δ(Z, S^0(δ(Z, y)))))) ~ S(S(W(x, y, δ(S(Z), # a, b
+    δ(S(Z), δ(S(Z), δ(S(Z), s))))))), Z ~ Z
+  } # the end
+  """
+
+fn damage(edit rng: Rng, edit file: List<u8>) {
+  at = rng.below(file.size)
+  match rng.below(5) {
+    0 => _ = file.remove(at)
+    1 => file.truncate(at + 1)
+    2 => file.insert(at, u8(rng.below(256)))
+    else => {
+      pieces = [
+        " ",
+        "\n",
+        "#",
+        ",",
+        "(",
+        ")",
+        "^",
+        "0",
+        "Z",
+        "x",
+        "~",
+        "\u{b}",
+        "\u{c}",
+        "\u{a0}",
+        "é",
+      ]
+      file.replace_range(at, at, copy pieces[rng.below(pieces.size)].bytes)
+    }
+  }
+}
+
+test "a file reads the same however it's cut into chunks" {
+  for size in 1..=sample.size { expect compare(sample, size) }
+}
+
+test "a damaged file gets the plain parser's board or its error" (seed: u32) {
+  var rng = random.new(seed)
+  for _ in 0..10 {
+    var file = copy sample.bytes
+    for _ in 0..rng.between(1, 3) {
+      if not file.is_empty() { damage(edit rng, edit file) }
+    }
+
+    _ = compare(file, [1, 7, 50, 4096][rng.below(4)])
+  }
+}
+
+test "any byte is a blank, a name or a mistake just as it is for the plain parser" {
+  for byte in 0..256 {
+    _ = compare(
+      concat(["node", [u8(byte)], "A", [u8(byte)], " #", [u8(byte)], "\nnet \{ #", [u8(byte)]]),
+      3,
+    )
   }
 }
