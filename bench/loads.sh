@@ -39,7 +39,7 @@ echo 'net(r) { S^5000(Z) ~ Mul(r, S^5000(Z)) }' | with_rules product
 { printf 'net(r) { '; list 3000000 4 in_full; echo ' ~ Reverse(r, Nil) }'; } | with_rules reverse
 
 # The others: a tiny net, one made of named wires, one that leaves pairs with no rule, and a binary
-# counter, which has no long chain and copies nothing.
+# counter, whose rules allow no shortcut.
 with_rules tiny < "$examples/multiply.net"
 awk 'BEGIN {
   print "net(r) { x0 ~ Reverse(r, Nil)"
@@ -48,11 +48,12 @@ awk 'BEGIN {
 }' | with_rules wires
 { echo 'net { x ~ S^1000000(x)'; yes 'Z ~ Nil' | head -n 500000; echo '}'; } | with_rules islands
 with_rules counter <<'END'
-node O(rest), I(rest), Up(r), Count(r, total)
-rule Nil   >< Up(r)           { r ~ I(Nil) }
-rule O(x)  >< Up(r)           { r ~ I(x) }
-rule I(x)  >< Up(r)           { r ~ O(rest), x ~ Up(rest) }
-rule Z     >< Count(r, total) { r ~ total }
-rule S(n)  >< Count(r, total) { n ~ Count(r, next), total ~ Up(next) }
+node O(rest), I(rest), Up(r, carry), Count(r, total)
+rule Nil  >< Up(r, carry)    { r ~ I(carry) }
+rule O(x) >< Up(r, carry)    { r ~ I(x), carry ~ Erase }
+rule I(x) >< Up(r, carry)    { r ~ O(rest), x ~ Up(rest, carry) }
+rule Nil  >< Erase           {}
+rule Z    >< Count(r, total) { r ~ total }
+rule S(n) >< Count(r, total) { n ~ Count(r, next), total ~ Up(next, Nil) }
 net(r) { S^20000000(Z) ~ Count(r, Nil) }
 END

@@ -1,12 +1,11 @@
 import sim
 import tasks
-import ./helpers { kinds, parse }
+import ./helpers { kinds, parse_heap }
 import ./transfer
 
 fn check_net(text: Str) -> Roots {
-  board = parse(kinds + text)
-  net = board.net else panic("the test has no net")
-  check(board, transfer.load(net.diagram))
+  (board, heap) = parse_heap(kinds + text)
+  check(board, heap)
 }
 
 test "pairs and vicious circles are noticed" {
@@ -17,9 +16,7 @@ test "pairs and vicious circles are noticed" {
 
 // Makes a sound heap, overwrites one cell of its root, and returns whether the check passes.
 fn accepts_change(slot: Int, choose: pure fn(Heap, Block) -> Link) -> Bool {
-  board = parse(kinds + "net(r) \{ r ~ W(S(x), x, T(Z)) }")
-  net = board.net else panic("the test has no net")
-  var heap = transfer.load(net.diagram)
+  var (board, heap) = parse_heap(kinds + "net(r) \{ r ~ W(S(x), x, T(Z)) }")
   root = heap.cells[first_outside_cell]
   heap.cells[cell_of(root, slot)] = choose(heap, root)
   tasks.isolated(() => {
@@ -42,9 +39,7 @@ test "a loose, shared or stray wire is caught" {
 }
 
 test "a net is too large if it has more ports than 32 bits can number" {
-  board = parse(kinds + "net(r) \{ r ~ S(Z) }")
-  net = board.net else panic("the test has no net")
-  var heap = transfer.load(net.diagram)
+  var (board, heap) = parse_heap(kinds + "net(r) \{ r ~ S(Z) }")
   heap.set_run_length(heap.cells[first_outside_cell], (1 << 31) - 2)
   expect check(board, heap) == :outside
   heap.set_run_length(heap.cells[first_outside_cell], (1 << 31) - 1)

@@ -1,5 +1,6 @@
 // Everything that the input defines: the kinds of node, the rules and the net.
 import ./diagram { Diagram, Kind }
+import ./heap { Heap }
 
 // `arity` counts the auxiliary ports, which are all but the main one.
 pub data Declaration { name: Text, arity: Size }
@@ -7,7 +8,7 @@ pub data Declaration { name: Text, arity: Size }
 // The body's outside connections are the left node's auxiliary ports, and then the right node's.
 pub data Rule { left: Kind, right: Kind, body: Diagram }
 
-pub data Net { outside_names: List<Text>, diagram: Diagram }
+pub data Net { outside_names: List<Text>, heap: Heap }
 
 pub type Board {
   pub readonly kinds: List<Declaration> = [],

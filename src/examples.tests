@@ -17,7 +17,7 @@ fn result_of(body: Str, order: Order = :newest) -> Text {
   }
 
   net = board.net else panic("the test has no net")
-  var machine = Machine(board, net.diagram), text = ""
+  var machine = Machine(board, net.heap), text = ""
   expect machine.reduce(Schedule { order })
   printer.write_net(
     board,

@@ -3,6 +3,7 @@ import ./canonical { canonical }
 import ./diagram { Diagram }
 import ./heap { Heap }
 import ./parser
+import ./plain_parser { PlainNet }
 import ./printer
 import ./transfer
 import ./tree_printer
@@ -30,9 +31,23 @@ pub fn parse(text: Str) -> Board {
   board
 }
 
+// Returns the board with no net, and the net's heap.
+pub fn parse_heap(text: Str) -> (Board, Heap) {
+  var board = parse(text)
+  net = board.net.take() else panic("the test has no net")
+  (board, net.heap)
+}
+
+// Returns the net as the plain parser reads it, with its nodes in the order of the text.
+pub fn plain_net(text: Str) -> PlainNet {
+  var board = Board(), net: PlainNet? = none
+  plain_parser.read(edit board, edit net, text)
+  net else panic("the test has no net")
+}
+
 pub fn parse_net(text: Str) -> Diagram {
-  net = parse(kinds + text).net else panic("the test has no net")
-  net.diagram
+  (board, heap) = parse_heap(kinds + text)
+  transfer.read_back(board, heap)
 }
 
 // Checks that the tree printer writes a heap just as the plain printer does.

@@ -137,6 +137,15 @@ pub inline fn Input.eat_token(edit self, token: Str) -> Bool {
   true
 }
 
+// Consumes up to `most` of a one-byte token, if they come in a row, and returns how many.
+pub inline fn Input.eat_repeated(edit self, token: u8, most: Int) -> Int {
+  if @skip_to_token() != token { return 0 }
+  rest = @piece.bytes[@at..].first_items(most)
+  count = rest.find_where(byte => byte != token) else rest.size
+  @at += count
+  count
+}
+
 pub fn Input.expect_token(edit self, token: Str) {
   if not @eat_token(token) { fail @error("expected `{token}`") }
 }

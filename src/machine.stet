@@ -27,11 +27,11 @@ pub type Machine {
   sweeps: Sweeps,
 }
 
-pub fn Machine.new(board: Board, net: Diagram) -> Machine fails Full {
+pub fn Machine.new(board: Board, take heap: Heap) -> Machine {
   code = Code(board)
   Machine {
     board,
-    heap: transfer.load(net),
+    heap,
     registers: code.new_registers(),
     code,
     uses: List.filled(board.rules.size, 0),

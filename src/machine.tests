@@ -3,7 +3,7 @@ import ./helpers { kinds, parse, parse_net }
 
 fn load(board: Board) -> Machine {
   net = board.net else panic("the test has no net")
-  Machine(board, net.diagram)
+  Machine(board, net.heap)
 }
 
 fn reduces_to(text: Str, expected: Str) -> Bool {

@@ -6,7 +6,7 @@ import ./audit
 import ./board { Board }
 import ./canonical { canonical }
 import ./diagram { Diagram }
-import ./heap { Heap }
+import ./heap { Full, Heap }
 import ./input { ParseError }
 import ./machine { Machine, Order, Schedule }
 import ./parser
@@ -30,10 +30,15 @@ Options is cli.Cli { files as "FILE", order as "--order" }
 // The ways that a run can fail. Each one holds the message for the user.
 type Failure = refused(Text) | io_failed(Text) | unfinished(Text)
 
+fn outgrown() -> Failure {
+  :unfinished("the net has outgrown the machine's 32-bit addresses")
+}
+
 fn read_file(edit board: Board, name: Str, path: Path?) {
   parser.read(edit board, io.reader_or_stdin(path)) catch failure {
     fail match failure {
       io.Error(e) => Failure.io_failed("{e}")
+      Full(_) => outgrown()
       ParseError(e) => Failure.refused("{name}:{e.line}:{e.column}: {e.message}")
     }
   }
@@ -57,8 +62,8 @@ type Form = trees(Heap) | numbered(Diagram)
 
 data Outcome { form: Form, summary: Text, is_finished: Bool }
 
-fn reduce(board: Board, net: Diagram, schedule: Schedule) -> Outcome {
-  var machine = Machine(board, net)
+fn reduce(board: Board, take heap: Heap, schedule: Schedule) -> Outcome {
+  var machine = Machine(board, heap)
   is_finished = machine.reduce(schedule)
   text = summary.describe(board, machine.heap, machine.counts())
   Outcome { form: form_of(board, take machine.heap), summary: text, is_finished }
@@ -77,11 +82,9 @@ fn run(options: Options) {
     return print(add => for rule in board.rules { add(wiring.listing(board, rule)) })
   }
 
-  net = board.net.take() else fail Failure.refused("there's no net to reduce")
+  var net = board.net.take() else fail Failure.refused("there's no net to reduce")
   schedule = Schedule { order: options.order, seed: options.seed, limit: options.limit }
-  outcome = reduce(board, net.diagram, schedule) catch _ {
-    fail Failure.unfinished("the net has outgrown the machine's 32-bit addresses")
-  }
+  outcome = reduce(board, take net.heap, schedule) catch _ { fail outgrown() }
 
   print(add => {
     match outcome.form {

@@ -2,7 +2,7 @@
 import random { Rng }
 import ./canonical { canonical }
 import ./drawings { Cell, Drawing, Shape, draw, is_same_diagram, random_shapes, rule_text }
-import ./helpers { kinds, parse, parse_net }
+import ./helpers { kinds, parse, parse_net, plain_net }
 import ./machine { Machine, Order, Schedule }
 import ./plain_machine { PlainMachine }
 
@@ -106,7 +106,7 @@ fn compare(seed: Int) -> Int {
   net = board.net else panic("the model has a net")
   finishes = model.reduce()
   for order in Order.all {
-    var machine = Machine(board, net.diagram)
+    var machine = Machine(board, net.heap)
     expect machine.reduce(Schedule { order, seed, limit: max_rewrites }) == finishes
     if finishes {
       expect machine.counts() == model.counts.map(count => i128(count))
@@ -127,7 +127,7 @@ test "the random nets do enough rewriting to be worth comparing" {
 test "after each rewrite, every port has exactly one wire" (seed: u32, order: Order) {
   board = parse(random_model(seed).text())
   net = board.net else panic("the model has a net")
-  var machine = Machine(board, net.diagram)
+  var machine = Machine(board, net.heap)
   for _ in 0..max_rewrites {
     is_finished = machine.reduce(Schedule { order, seed, limit: 1 })
     peers = machine.diagram().peers
@@ -140,10 +140,12 @@ test "after each rewrite, every port has exactly one wire" (seed: u32, order: Or
 fn padding(count: Size) -> Text { List.filled_by(count, at => "node K{at}\n").join("") }
 
 test "a run stops at the limit just where the plain machine's does" (seed: u32, order: Order) {
-  board = parse(padding([0, 0, 250, 254][seed % 4]) + random_model(seed).text())
+  text = padding([0, 0, 250, 254][seed % 4]) + random_model(seed).text()
+  board = parse(text)
+  diagram = plain_net(text).diagram
   net = board.net else panic("the model has a net")
   for limit in [0, 1, 2, 5, 20, 200] {
-    var machine = Machine(board, net.diagram), plain = PlainMachine(board, net.diagram)
+    var machine = Machine(board, net.heap), plain = PlainMachine(board, diagram)
     schedule = Schedule { order, seed, limit }
     expect machine.reduce(schedule) == plain.reduce(schedule)
     expect machine.counts() == plain.counts

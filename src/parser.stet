@@ -1,9 +1,13 @@
 // Reads declarations, rules and a net onto a board. README.md describes the notation.
+import ./audit
 import ./board { Board, Net, Rule }
+import ./body { Body }
 import ./canonical
-import ./diagram { Diagram, Kind, Port, TooLarge }
+import ./diagram { Diagram, Kind, TooLarge }
+import ./heap { Heap }
 import ./input { Input, ParseError, Position, error_at }
-import ./sketch { End, Miswired, Sketch }
+import ./sketch { End, Miswired }
+import ./transfer
 
 data Name { text: Text, at: Position }
 
@@ -110,7 +114,7 @@ fn read_rule<S: Iterator of List<u8>>(edit input: Input<S>, edit board: Board, a
     fail error_at(at, "{board.pair_name(left, right)} already has a rule")
   }
 
-  body = read_body(edit input, board, outside)
+  (_, body) = read_body(edit input, board, outside, none)
 
   // Nothing says which of two nodes of one kind is on the left, so the result mustn't depend on it.
   if left == right and not canonical.is_symmetric(body) {
@@ -125,19 +129,23 @@ fn read_rule<S: Iterator of List<u8>>(edit input: Input<S>, edit board: Board, a
 fn read_net<S: Iterator of List<u8>>(edit input: Input<S>, edit board: Board, at: Position) {
   if board.net is not none { fail error_at(at, "there can only be one net") }
   outside = read_wire_names(edit input)
-  diagram = read_body(edit input, board, outside)
-  board.net = Net { outside_names: outside.map(name => name.text), diagram }
+  var (body, wires) = read_body(edit input, board, outside, Heap(outside.size))
+  heap = body.finish_net(wires)
+
+  // The audit leaves vicious circles to a Diagram's own check.
+  if audit.check(board, heap) == :circles { _ = transfer.read_back(board, heap) }
+  board.net = Net { outside_names: outside.map(name => name.text), heap }
 }
 
-// A body that's being read, with the position of each of the sketch's mentions.
-type Body { sketch: Sketch, positions: List<Position> }
-
 // { a ~ b, c ~ d }
+//
+// It's read into the heap, if there is one.
 fn read_body<S: Iterator of List<u8>>(
   edit input: Input<S>,
   board: Board,
   outside: [Name],
-) -> Diagram {
+  take heap: Heap?,
+) -> (Body, Diagram) {
   var seen = Set<Text>()
   for name in outside {
     if seen.has(name.text) {
@@ -147,7 +155,7 @@ fn read_body<S: Iterator of List<u8>>(
     seen.add(name.text)
   }
 
-  var body = Body { sketch: Sketch(seen.keys()), positions: outside.map(name => name.at) }
+  var body = Body(seen.keys(), outside.map(name => name.at), heap)
   input.expect_token("\{")
   while not input.eat_token("}") {
     left = read_term(edit input, board, edit body)
@@ -157,11 +165,13 @@ fn read_body<S: Iterator of List<u8>>(
     _ = input.eat_token(",")
   }
 
-  body.sketch.finish() catch wire {
+  wires = body.sketch.finish() catch wire {
     name = body.sketch.mentions[wire.mention]
     message = describe_miswired(wire, name, wire.mention < outside.size)
     fail error_at(body.positions[wire.mention], message)
   }
+
+  (body, wires)
 }
 
 fn describe_miswired(wire: Miswired, name: Str, is_outside: Bool) -> Text {
@@ -174,53 +184,36 @@ fn describe_miswired(wire: Miswired, name: Str, is_outside: Bool) -> Text {
   }
 }
 
-// A node whose `)` is still to come. Its ports from `next` up to `end` are yet to be read.
-data Open { kind: Kind, next: Port, end: Port }
-
-// A term that's being read. `hole` is the port that its next part is connected to, or none if that
-// part is the root.
-type Term { root: End? = none, hole: Port? = none, open: List<Open> = [] }
-
-fn Term.attach(edit self, edit sketch: Sketch, end: End) {
-  if @hole is some(port) { sketch.connect(:port(port), end) } else { @root = end }
-}
-
 // Reads a wire, or a node with a term for each auxiliary port. It doesn't recurse, since a list of
 // a million items is nested a million deep.
 fn read_term<S: Iterator of List<u8>>(edit input: Input<S>, board: Board, edit body: Body) -> End {
-  var term = Term {}
   loop {
     input.read_name()
-    name = input.name()
-    if is_wire(name) {
-      end = body.sketch.mention(name)
-      body.positions.push(input.position_of_name())
-      term.attach(edit body.sketch, end)
-    } else {
-      kind = board.find_kind(name) else {
-        message = if is_kind(name) { "{name} isn't declared" } else { "expected a wire or a node" }
-        fail error_at(input.position_of_name(), message)
-      }
-
-      if read_node(edit input, board, kind, edit body.sketch, edit term) { continue }
+    if is_wire(input.name()) {
+      at = input.position_of_name()
+      body.add_wire(input.name(), at)
+    } else if read_node(edit input, board, edit body) {
+      continue
     }
 
-    if not find_next_hole(edit input, board, edit term) {
-      return term.root else panic("a term's first part is its root")
-    }
+    if not find_next_hole(edit input, board, edit body) { return body.finish_term() }
   }
 }
 
-// Reads what follows a node's name, up to its `(`. Returns whether it has ports to fill.
-fn read_node<S: Iterator of List<u8>>(
+// Reads from a node's name up to its `(`. Returns whether it has ports to fill.
+inline fn read_node<S: Iterator of List<u8>>(
   edit input: Input<S>,
   board: Board,
-  kind: Kind,
-  edit sketch: Sketch,
-  edit term: Term,
+  edit body: Body,
 ) -> Bool {
+  kind = board.find_kind(input.name()) else {
+    name = copy input.name()
+    message = if is_kind(name) { "{name} isn't declared" } else { "expected a wire or a node" }
+    fail error_at(input.position_of_name(), message)
+  }
+
   arity = board.kinds[kind].arity
-  var copies = 1
+  var copies: Size = 1
   if input.eat_token("^") {
     if arity != 1 {
       fail error_at(input.position_of_name(), "{describe_arity(board, kind)}, and ^ needs 1")
@@ -228,8 +221,9 @@ fn read_node<S: Iterator of List<u8>>(
 
     count = input.read_digits()
     if count.is_empty() { fail input.error("expected a number") }
-    copies = count.to_int() else fail TooLarge {}
-    if copies > sketch.spare_ports() / 2 { fail TooLarge {} }
+    number = count.to_int() else fail TooLarge {}
+    if number > body.spare_ports() / 2 { fail TooLarge {} }
+    copies = number
   }
 
   has_ports = input.eat_token("(") and not input.eat_token(")")
@@ -237,37 +231,29 @@ fn read_node<S: Iterator of List<u8>>(
     fail error_at(input.position_of_name(), describe_arity(board, kind))
   }
 
-  var open = Open { kind, next: 0, end: 0 }
-  for _ in 0..copies {
-    main = sketch.add_node(kind, arity)
-    term.attach(edit sketch, :port(main))
-    if has_ports {
-      term.hole = main + 1
-      open = Open { kind, next: main + 2, end: Port(main + arity + 1) }
-    }
-  }
-
-  if has_ports { term.open.push(open) }
+  body.add_nodes(kind, arity, copies)
   has_ports
 }
 
 // Closes the nodes that are complete. Returns false if that ends the term.
-fn find_next_hole<S: Iterator of List<u8>>(
+inline fn find_next_hole<S: Iterator of List<u8>>(
   edit input: Input<S>,
   board: Board,
-  edit term: Term,
+  edit body: Body,
 ) -> Bool {
   loop {
-    open = term.open.pop() else return false
-    token = if open.next < open.end { "," } else { ")" }
-    if not input.eat_token(token) {
-      fail input.error("expected \"{token}\", since {describe_arity(board, open.kind)}")
+    open = copy body.open.last() else return false
+    token: u8 = if open.ports_left > 0 { ',' } else { ')' }
+    count = input.eat_repeated(token, open.count)
+    if count == 0 {
+      fail input.error("expected \"{Char(token)}\", since {describe_arity(board, open.kind)}")
     }
 
-    if open.next < open.end {
-      term.hole = open.next
-      term.open.push(Open { ..open, next: open.next + 1 })
+    if open.ports_left > 0 {
+      body.next_port()
       return true
     }
+
+    body.close(count)
   }
 }

@@ -1,11 +1,11 @@
 import random { Rng }
 import ./drawings { Drawing, draw, is_same_diagram, random_shapes }
 import ./helpers { in_chunks, kinds, parse, parse_net }
-import ./plain_parser
+import ./plain_parser { PlainNet }
 
 // Returns the column and message of the error in a line that follows the usual kinds.
 fn refusal(line: Str) -> Text {
-  _ = parse(kinds + line) catch e { return "{e.column}: {e.message}" }
+  _ = parse(kinds + line) catch ParseError(e) { return "{e.column}: {e.message}" }
   "accepted"
 }
 
@@ -107,14 +107,23 @@ test "other mistakes are explained" {
 // Reads a file in chunks of this size, and compares the outcome with the plain parser's. Returns
 // whether the file was accepted.
 fn compare(file: [u8], chunk_size: Size) -> Bool {
-  var board = Board(), plain = Board(), error = "", plain_error = ""
-  read(edit board, in_chunks(file, chunk_size)) catch e {
+  var board = Board(), plain = Board(), error = "", plain_error = "", plain_net: PlainNet? = none
+  read(edit board, in_chunks(file, chunk_size)) catch ParseError(e) {
     error = "{e.line}:{e.column}: {e.message}"
   }
 
-  plain_parser.read(edit plain, file) catch e { plain_error = "{e.line}:{e.column}: {e.message}" }
+  plain_parser.read(edit plain, edit plain_net, file) catch e {
+    plain_error = "{e.line}:{e.column}: {e.message}"
+  }
+
   expect error == plain_error
-  expect board == plain
+  net = board.net.take()
+  expect board == plain and net?.outside_names == plain_net?.outside_names
+  if net is some(fast) and plain_net is some(slow) {
+    expect canonical.canonical(transfer.read_back(board, fast.heap))
+      == canonical.canonical(slow.diagram)
+  }
+
   error.is_empty()
 }
 

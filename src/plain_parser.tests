@@ -1,6 +1,6 @@
 // The parser as it was before it was tuned, for tests to compare with. It reads a whole file.
 import scan { ParseError, Scanner }
-import ./board { Board, Net, Rule }
+import ./board { Board, Rule }
 import ./canonical
 import ./diagram { Diagram, Kind, Port, TooLarge }
 import ./sketch { End, Miswired, Sketch }
@@ -11,8 +11,10 @@ const digits = ascii_set("0123456789")
 // A name, and its offset in the input.
 data Name { text: Str, at: Size }
 
+pub data PlainNet { outside_names: List<Text>, diagram: Diagram }
+
 // Adds one file to the board. It can use the kinds that earlier files declared.
-pub fn read(edit board: Board, bytes: [u8]) fails ParseError {
+pub fn read(edit board: Board, edit net: PlainNet?, bytes: [u8]) fails ParseError {
   // Bytes that aren't UTF-8 become U+FFFD, which only a comment can hold.
   text = bytes.utf8_lossy()
   var input = scan.new(text.trim_prefix("\u{feff}"), scan.Comments { line: "#" })
@@ -21,7 +23,7 @@ pub fn read(edit board: Board, bytes: [u8]) fails ParseError {
     match keyword.text {
       "node" => read_declarations(edit input, edit board)
       "rule" => read_rule(edit input, edit board, keyword.at)
-      "net" => read_net(edit input, edit board, keyword.at)
+      "net" => read_net(edit input, board, edit net, keyword.at)
       else => fail input.error_at(keyword.at, "expected node, rule or net")
     } catch TooLarge(_) {
       fail input.error("this diagram has more than 2^32 - 1 ports")
@@ -125,11 +127,11 @@ fn read_rule(edit input: Scanner, edit board: Board, at: Size) {
 }
 
 // net(answer) { … }
-fn read_net(edit input: Scanner, edit board: Board, at: Size) {
-  if board.net is not none { fail input.error_at(at, "there can only be one net") }
+fn read_net(edit input: Scanner, board: Board, edit net: PlainNet?, at: Size) {
+  if net is not none { fail input.error_at(at, "there can only be one net") }
   outside = read_wire_names(edit input)
   diagram = read_body(edit input, board, outside)
-  board.net = Net { outside_names: outside.map(name => copy name.text), diagram }
+  net = PlainNet { outside_names: outside.map(name => copy name.text), diagram }
 }
 
 // A body that's being read, with the offset of each of the sketch's mentions.
@@ -225,7 +227,7 @@ fn read_node(
     count = input.eat_word(digits)
     if count.is_empty() { fail input.error("expected a number") }
     copies = count.to_int() else fail TooLarge {}
-    if copies > sketch.spare_ports() / 2 { fail TooLarge {} }
+    if copies > (Int(u32.max_value()) - sketch.layout.port_count()) / 2 { fail TooLarge {} }
   }
 
   has_ports = input.eat_token("(") and not input.eat_token(")")

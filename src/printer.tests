@@ -1,9 +1,9 @@
-import ./helpers { kinds, parse }
+import ./helpers { kinds, parse, plain_net }
 
 // Returns the net as it's printed, on one line.
 fn reprint(text: Str) -> Text {
   board = parse(kinds + text)
-  net = board.net else panic("the test has no net")
+  net = plain_net(kinds + text)
   var output = ""
   write_net(board, net.outside_names, net.diagram, piece => output.add(piece))
   output.words().list().join(" ")

@@ -3,7 +3,7 @@ import random { Rng }
 import ./audit
 import ./canonical { canonical }
 import ./drawings { Shape, draw, node_text, random_shapes, rule_text }
-import ./helpers { expect_same_text, kinds, parse }
+import ./helpers { expect_same_text, kinds, parse, plain_net }
 import ./machine { Machine, Schedule }
 import ./plain_machine { PlainMachine }
 
@@ -11,10 +11,10 @@ import ./plain_machine { PlainMachine }
 fn compare(text: Str) -> i128 {
   board = parse(kinds + text)
   net = board.net else panic("the test has no net")
-  var plain = PlainMachine(board, net.diagram)
+  var plain = PlainMachine(board, plain_net(kinds + text).diagram)
   if not plain.reduce(Schedule { limit: 1500 }) { return 0 }
 
-  var machine = Machine(board, net.diagram), rewrites: i128 = 0
+  var machine = Machine(board, net.heap), rewrites: i128 = 0
   expect machine.reduce()
   expect machine.counts() == plain.counts
   expect canonical(machine.diagram()) == canonical(plain.diagram())
@@ -109,7 +109,7 @@ test "each sort of cycle is repeated along a whole run at once" {
   ] {
     board = parse("{kinds} {rules} net(a, b) \{ S(Z) ~ {start} }")
     net = board.net else panic("the test has no net")
-    var machine = Machine(board, net.diagram), total: i128 = 0
+    var machine = Machine(board, net.heap), total: i128 = 0
     machine.heap.set_run_length(machine.heap.pairs[0].a, 1_000_000_000)
     expect machine.reduce()
     for count in machine.counts() { total += count }
@@ -207,7 +207,7 @@ test "the random sweeps share enough trees to be worth comparing" {
     board = parse(kinds + random_sweeps(seed))
     net = board.net else panic("the test has no net")
     if compare(random_sweeps(seed)) == 0 { continue }
-    var machine = Machine(board, net.diagram)
+    var machine = Machine(board, net.heap)
     expect machine.reduce()
     shared += Int(machine.heap.censuses.size > 0)
   }

@@ -9,7 +9,7 @@ pub type End = port(Port) | mention(Size)
 pub data Miswired { mention: Size, ends: Int }
 
 pub type Sketch {
-  layout: Layout,
+  pub readonly layout: Layout,
   peers: List<Port>,
   pub readonly mentions: List<Text>,
   neighbors: List<End>,  // What each mention is connected to.
@@ -34,9 +34,6 @@ pub fn Sketch.add_node(edit self, kind: Kind, arity: Size) -> Port fails TooLarg
   for port in main..@layout.port_count() { @peers.push(Port(port)) }
   main
 }
-
-// Returns how many more ports can be added.
-pub fn Sketch.spare_ports(self) -> Int { Int(u32.max_value()) - @layout.port_count() }
 
 pub fn Sketch.mention(edit self, name: Str) -> End {
   end = End.mention(@mentions.size)

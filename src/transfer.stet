@@ -1,27 +1,9 @@
-// Turns a diagram into a heap, and back.
+// Turns a heap into a diagram, with a node of its own for everything that the heap shares.
 import ./blocks { Block, Link, blocks_for, cell_at, cell_of, is_main, link_to }
 import ./board { Board }
 import ./diagram { Diagram, Layout, Node, Port, TooLarge }
 import ./heap { Full, Heap, first_outside_cell }
 import ./sharing { is_box, root_of, unboxed }
-
-pub fn load(net: Diagram) -> Heap fails Full {
-  layout = net.layout
-  var heap = Heap(layout.outside)
-  var links = List.filled_by(layout.outside, port => link_to(first_outside_cell + port))
-  for node, kind in layout.kinds {
-    block = heap.create(kind, layout.arity(Node(node)))
-    links.push(block)
-    for slot in 1..=layout.arity(Node(node)) { links.push(link_to(cell_of(block, slot))) }
-  }
-
-  for port, peer in net.peers {
-    if port < peer { heap.join(links[port], links[peer]) }
-  }
-
-  heap.loops = net.loops
-  heap
-}
 
 // A wire that led to anything but a port would get this number, and fail the Diagram's check.
 const no_port = Port.max_value()

@@ -1,15 +1,15 @@
 import random
 import ./canonical { canonical }
 import ./drawings { Drawing, Shape, draw, random_shapes }
-import ./helpers { kinds, parse, parse_net }
+import ./helpers { kinds, parse_heap, plain_net }
 
-test "a net is read back as it was loaded, and its pairs are found" (seed: u32) {
+test "a net is read back as it was written, and its pairs are found" (seed: u32) {
   var rng = random.new(seed)
   shapes = random_shapes(edit rng, rng.below(12), Shape.all)
   drawing = Drawing { ..draw(edit rng, rng.below(9), shapes), loops: rng.below(2) }
-  net = parse_net(drawing.net_text())
-  heap = load(net)
-  expect canonical(read_back(parse(kinds), heap)) == canonical(net)
+  text = kinds + drawing.net_text()
+  (board, heap) = parse_heap(text)
+  expect canonical(read_back(board, heap)) == canonical(plain_net(text).diagram)
 
   main_wires = drawing.cells.map(cell => cell.wires[0])
   expect heap.pairs.size == main_wires.size - Set.of(main_wires).size

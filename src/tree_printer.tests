@@ -1,14 +1,11 @@
 import random
 import ./audit
 import ./drawings { Drawing, Shape, draw, random_shapes }
-import ./helpers { expect_same_text, kinds, parse }
-import ./transfer
+import ./helpers { expect_same_text, kinds, parse_heap }
 
 // Returns false if the net isn't one for this printer.
 fn compare(text: Str) -> Bool {
-  board = parse(text)
-  net = board.net else panic("the test has no net")
-  heap = transfer.load(net.diagram)
+  (board, heap) = parse_heap(text)
   if audit.check(board, heap) != :outside { return false }
   expect_same_text(board, heap)
   true

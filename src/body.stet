@@ -1,0 +1,144 @@
+// Builds what's between a rule's or a net's braces, a term at a time.
+//
+// A rule's body is built in a Sketch. A net can be large, so its nodes go straight into a heap, and
+// the Sketch only joins its terms and named wires. There it has a stub for each port that's on such
+// a wire: a node with no auxiliary port, whose kind is that port's link.
+import ./blocks { Block, cell_at, cell_of, link_to }
+import ./diagram { Diagram, Kind, Port, TooLarge }
+import ./heap { Full, Heap, first_outside_cell }
+import ./input { Position }
+import ./sketch { End, Sketch }
+
+// A port's number in a rule, or its link in a net. Either way a node's auxiliary ports are in a
+// row.
+type Plug = u32
+
+// Nodes whose `)` is still to come. If `ports_left` is 0, there are `count` of them in a row, so
+// that a long list takes no memory here. Otherwise there's one, which is to go on at `next`.
+pub data Open { kind: Kind, ports_left: u32, next: Plug = 0, count: Int = 1 }
+
+pub type Body {
+  pub sketch: Sketch,
+  pub readonly positions: List<Position>,  // Those of the sketch's mentions.
+  heap: Heap?,
+  ports: Int,
+
+  // The term that's being read. Its next part goes in the hole, or is the root if there's none.
+  root: End? = none,
+  hole: Plug? = none,
+  pub readonly open: List<Open> = [],
+  open_run: (Block, Kind)? = none,  // The run that the hole belongs to, if any.
+}
+
+pub fn Body.new(outside: [Text], take positions: List<Position>, take heap: Heap?) -> Body
+    fails TooLarge {
+  Body { sketch: Sketch(outside), positions, heap, ports: outside.size }
+}
+
+// Returns how many more ports can be added.
+pub fn Body.spare_ports(self) -> Int { Int(u32.max_value()) - @ports }
+
+fn Body.end_at(edit self, plug: Plug) -> End fails TooLarge {
+  :port(if @heap is none { plug } else { @sketch.add_node(plug, 0) })
+}
+
+pub fn Body.add_wire(edit self, name: Str, at: Position) fails TooLarge {
+  end = @sketch.mention(name)
+  @positions.push(at)
+  if @hole is some(hole) { @sketch.connect(@end_at(hole), end) } else { @root = end }
+}
+
+// Adds a node, or a chain of any length if it has one auxiliary port.
+pub inline fn Body.add_nodes(edit self, kind: Kind, arity: Size, copies: Size)
+    fails TooLarge | Full {
+  if copies * (arity + 1) > @spare_ports() { fail TooLarge {} }
+  @ports += copies * (arity + 1)
+  if @heap is none {
+    for _ in 0..copies {
+      main = @sketch.add_node(kind, arity)
+      if @hole is some(hole) {
+        @sketch.connect(:port(hole), :port(main))
+      } else {
+        @root = :port(main)
+      }
+
+      if arity > 0 { @hole = main + 1 }
+    }
+  } else if copies > 0 {
+    @add_to_heap(kind, arity, u32(copies))
+  }
+
+  if arity == 1 {
+    @expect_closers(kind, 1)
+  } else if arity > 1 and @hole is some(hole) {
+    @open.push(Open { kind, ports_left: u32(arity - 1), next: hole + 1 })
+  }
+}
+
+inline fn Body.add_to_heap(edit self, kind: Kind, arity: Size, copies: u32) fails TooLarge | Full {
+  edit heap = @heap else panic("a net has a heap")
+  if @open_run is some((run, run_kind)) and run_kind == kind {
+    return heap.set_run_length(run, heap.run_length(run) + copies)
+  }
+
+  node = if arity == 1 { heap.create_run(kind, copies) } else { heap.create(kind, arity) }
+  if @hole is some(hole) {
+    heap.hang(node, cell_at(hole))
+  } else {
+    @root = :port(@sketch.add_node(node, 0))
+  }
+
+  if arity > 0 { @hole = link_to(cell_of(node, 1)) }
+  @open_run = if arity == 1 { (node, kind) } else { none }
+}
+
+inline fn Body.expect_closers(edit self, kind: Kind, count: Int) {
+  if edit @open.last() is some(last) and last.kind == kind and last.ports_left == 0 {
+    last.count += count
+  } else {
+    @open.push(Open { kind, ports_left: 0, count })
+  }
+}
+
+// Moves the hole to the next port of the innermost open node.
+pub inline fn Body.next_port(edit self) {
+  open = @open.pop() else panic("a node is open")
+  (@hole, @open_run) = (open.next, none)
+  if open.ports_left == 1 {
+    @expect_closers(open.kind, 1)
+  } else {
+    @open.push(Open { ..open, ports_left: open.ports_left - 1, next: open.next + 1 })
+  }
+}
+
+// Closes the innermost open nodes, which have to be of one kind.
+pub inline fn Body.close(edit self, count: Int) {
+  edit open = @open.last() else panic("a node is open")
+  open.count -= count
+  if open.count == 0 { @open.pop() }
+}
+
+// Returns the root of the term that has just been read.
+pub fn Body.finish_term(edit self) -> End {
+  (@hole, @open_run) = (none, none)
+  @root.take() else panic("a term's first part is its root")
+}
+
+// Joins a net's stubs as the finished sketch says. That's in the order of the text, which decides
+// which pair is the oldest.
+pub fn Body.finish_net(edit self, wires: Diagram) -> Heap {
+  var heap = @heap.take() else panic("a net has a heap")
+  for port, peer in wires.peers {
+    if port < peer {
+      heap.join(stub_link(wires, Port(port)), stub_link(wires, peer))
+    }
+  }
+
+  heap.loops = wires.loops
+  heap
+}
+
+fn stub_link(wires: Diagram, port: Port) -> Plug {
+  stub = wires.layout.owner(port) else return link_to(first_outside_cell + port)
+  wires.layout.kinds[stub]
+}
