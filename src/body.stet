@@ -3,10 +3,13 @@
 // A rule's body is built in a Sketch. A net can be large, so its nodes go straight into a heap, and
 // the Sketch only joins its terms and named wires. There it has a stub for each port that's on such
 // a wire: a node with no auxiliary port, whose kind is that port's link.
-import ./blocks { Block, cell_at, cell_of, link_to }
+import ./blocks { Block, cell_at, cell_of, is_main, link_to, rare }
+import ./board { Board }
 import ./diagram { Diagram, Kind, Port, TooLarge }
 import ./heap { Full, Heap, first_outside_cell }
 import ./input { Position }
+import ./phrases { Phrase, key_of, max_phrase, phrase_size, slot_count, slot_of, window }
+import ./sharing
 import ./sketch { End, Sketch }
 
 // A port's number in a rule, or its link in a net. Either way a node's auxiliary ports are in a
@@ -28,7 +31,14 @@ pub type Body {
   hole: Plug? = none,
   pub readonly open: List<Open> = [],
   open_run: (Block, Kind)? = none,  // The run that the hole belongs to, if any.
+
+  phrases: List<Phrase> = [],  // By slot. It's empty until there's a phrase.
+  phrase_start: PhraseStart? = none,
 }
+
+// How things stood at the last comma, unless a wire has come since. `offset` is from the start of
+// the file.
+data PhraseStart { offset: Size, hole: Plug, ports: Int }
 
 pub fn Body.new(outside: [Text], take positions: List<Position>, take heap: Heap?) -> Body
     fails TooLarge {
@@ -38,12 +48,15 @@ pub fn Body.new(outside: [Text], take positions: List<Position>, take heap: Heap
 // Returns how many more ports can be added.
 pub fn Body.spare_ports(self) -> Int { Int(u32.max_value()) - @ports }
 
+fn Body.current_hole(self) -> Plug { @hole else panic("a node is open") }
+
 fn Body.end_at(edit self, plug: Plug) -> End fails TooLarge {
   :port(if @heap is none { plug } else { @sketch.add_node(plug, 0) })
 }
 
 pub fn Body.add_wire(edit self, name: Str, at: Position) fails TooLarge {
   end = @sketch.mention(name)
+  @phrase_start = none
   @positions.push(at)
   if @hole is some(hole) { @sketch.connect(@end_at(hole), end) } else { @root = end }
 }
@@ -66,6 +79,9 @@ pub inline fn Body.add_nodes(edit self, kind: Kind, arity: Size, copies: Size)
     }
   } else if copies > 0 {
     @add_to_heap(kind, arity, u32(copies))
+  } else {
+    // `S^0(` leaves no node, so a phrase couldn't tell that it needs a `)`.
+    @phrase_start = none
   }
 
   if arity == 1 {
@@ -118,9 +134,89 @@ pub inline fn Body.close(edit self, count: Int) {
   if open.count == 0 { @open.pop() }
 }
 
+// Goes on from the comma in a node with two auxiliary ports, which may be in a list. It reads any
+// known phrases that follow, and returns where they end. `piece` begins at `piece_offset` in the
+// file.
+pub inline fn Body.read_phrases(
+  edit self,
+  board: Board,
+  piece: [u8],
+  piece_offset: Size,
+  at: Size,
+) -> Size fails Full {
+  if @heap is none { return at }
+  if @phrase_start is some(start)
+      and 0 <= start.offset - piece_offset
+      and piece_offset + at - start.offset <= max_phrase {
+    @learn(board, piece[start.offset - piece_offset..], piece_offset + at - start.offset, start)
+  }
+
+  end = if @phrases.is_empty() { at } else { @read_known(piece, at) }
+  @phrase_start = PhraseStart { offset: piece_offset + end, hole: @current_hole(), ports: @ports }
+  end
+}
+
+// Remembers the first `size` bytes of the text, if they made one node of a list, and its item is a
+// leaf or a number: a chain that ends in a leaf.
+fn Body.learn(edit self, board: Board, text: [u8], size: Int, start: PhraseStart) fails Full {
+  edit heap = @heap else panic("a net has a heap")
+  if text.size < window or phrase_size(text[..window]) != size { return }
+  node = heap.cells[cell_at(start.hole)]
+  if @hole != link_to(cell_of(node, 2)) or heap.tags[node] >= rare { return }
+
+  key = key_of(text[..window], size)
+  @phrases.grow_to(slot_count, Phrase {})
+  if not @phrases[slot_of(key)].is_unused() { return }
+  var item = heap.cells[cell_of(node, 1)]
+  if item >= rare {
+    census =
+      sharing.survey(board, heap, item, kind => board.kinds[kind].arity <= 1).census else return
+    item = sharing.share(edit heap, item, census)
+    heap.hang(item, cell_of(node, 1))
+  }
+
+  @phrases[slot_of(key)] = Phrase {
+    key,
+    tag: heap.tags[node],
+    item,
+    ports: u32(@ports - start.ports),
+  }
+}
+
+// Returns where the known phrases of one kind of node end.
+simd fn Body.read_known(edit self, piece: [u8], start: Size) -> Size fails Full {
+  kind = (@open.last() else panic("a node is open")).kind
+  var at = start, cell = cell_at(@current_hole()), spare_ports = @spare_ports(), count = 0
+  edit heap = @heap else panic("a net has a heap")
+  edit phrases = @phrases[..slot_count]
+  while at + window <= piece.size {
+    text = piece[at..at + window]
+    size = phrase_size(text)
+    if size > max_phrase { break }
+    key = key_of(text, size)
+    edit phrase = phrases[slot_of(key)]
+    if not phrase.matches(key) or phrase.tag != kind or phrase.ports > spare_ports { break }
+
+    node = heap.allocate(1)
+    heap.tags[node] = phrase.tag
+    heap.hang(node, cell)
+    heap.hang(phrase.item, cell_of(node, 1))
+    cell = cell_of(node, 2)
+    phrase.uses += 1
+    spare_ports -= phrase.ports
+    count += 1
+    at += size
+  }
+
+  @hole = link_to(cell)
+  @ports = u32.max_value() - spare_ports
+  @expect_closers(kind, count)
+  at
+}
+
 // Returns the root of the term that has just been read.
 pub fn Body.finish_term(edit self) -> End {
-  (@hole, @open_run) = (none, none)
+  (@hole, @open_run, @phrase_start) = (none, none, none)
   @root.take() else panic("a term's first part is its root")
 }
 
@@ -132,6 +228,10 @@ pub fn Body.finish_net(edit self, wires: Diagram) -> Heap {
     if port < peer {
       heap.join(stub_link(wires, Port(port)), stub_link(wires, peer))
     }
+  }
+
+  for phrase in @phrases {
+    if phrase.item >= rare { sharing.add_copies(edit heap, phrase.item, phrase.uses) }
   }
 
   heap.loops = wires.loops

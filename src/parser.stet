@@ -251,6 +251,10 @@ inline fn find_next_hole<S: Iterator of List<u8>>(
 
     if open.ports_left > 0 {
       body.next_port()
+      if board.kinds[open.kind].arity == 2 {
+        input.at = body.read_phrases(board, input.piece, input.piece_offset, input.at)
+      }
+
       return true
     }
 

@@ -132,6 +132,8 @@ const sample = """
   node Z, S(n), δ(a, b'), Cons(x, xs), W(a,b,c)
   rule S(x)><δ(a, b) \{ a ~ S^2(p), b ~ S ^ 0 (q)  x ~ δ(p, q) }\r
   net(r, s) \{
+    S(Cons(Z, Cons(Z, Cons(u, Cons(u, Cons(S(v), Cons(S(v), Cons(Z, δ(Z, δ(Z, δ(Z, Z)))))))))))
+      ~ Cons(Cons(Cons(Z, Z), Z), Cons(Cons(Z, Z), Z))
   \tr ~ Cons(Z, Cons(S(Z), Cons(S(Z), Cons(S(S(Z)), Cons(S^2(Z), Cons(S(Z), Cons(Z(), x)))))))
     δ(Z, S^0(δ(Z, δ(Z, S^0(δ(Z, y)))))) ~ S(S(W(x, y, δ(S(Z), # a, b
     δ(S(Z), δ(S(Z), δ(S(Z), s))))))), Z ~ Z
@@ -190,4 +192,32 @@ test "any byte is a blank, a name or a mistake just as it is for the plain parse
       3,
     )
   }
+}
+
+test "a long list reads as it does for the plain parser" (seed: u32) {
+  var rng = random.new(seed), list = "", size = rng.below(300)
+  items = [
+    "Z", "E", "S(Z)", "S(S(Z))", "S^2(Z)", "S(T(E))", "S^0(Z)", "P(Z, Z)", "Z # ,\n", "S( Z )",
+  ]
+  for _ in 0..size {
+    item = if rng.chance(0.1) {
+      "S^{rng.below(30)}(Z)"
+    } else {
+      items[rng.below(rng.between(1, items.size))]
+    }
+
+    list.add(
+      "{if rng.chance(0.9) { "P" } else { "Q" }}({item},{["", " ", " ", " ", "\n"][rng.below(5)]}"
+    )
+  }
+
+  closers = size + [0, 0, 0, 1, -1][rng.below(5)]
+  file = "{kinds} net(r) \{ r ~ {list}Z{")".repeat(max(closers, 0))} }"
+  expect compare(file, each(40, 4096)) == (max(closers, 0) == size)
+}
+
+test "a list's phrases count toward the limit on ports" {
+  list = "P(S^500000000(Z), ".repeat(5)
+  expect refusal("net(r) \{ r ~ {list}Z))))) }{" ".repeat(40)}")
+    == "99: this diagram has more than 2^32 - 1 ports"
 }

@@ -33,7 +33,9 @@ pub inline fn unboxed(heap: Heap, node: Block) -> Block {
 
 pub inline fn copy_count(heap: Heap, tree: Block) -> u32 { heap.cells[cell_of(tree, 2)] }
 
-pub inline fn add_copy(edit heap: Heap, tree: Block) { heap.cells[cell_of(tree, 2)] += 1 }
+pub inline fn add_copies(edit heap: Heap, tree: Block, count: u32) {
+  heap.cells[cell_of(tree, 2)] += count
+}
 
 // Passes `visit` each node of a tree, and each box in it, but nothing that's inside a box. It stops
 // and returns false if the tree isn't closed, or if `visit` returns false.
@@ -126,7 +128,7 @@ pub fn open(board: Board, edit heap: Heap, tree: Block) -> Block fails Full {
 inline fn duplicate(board: Board, edit heap: Heap, node: Block, edit unfinished: List<Int>) -> Block
     fails Full {
   if is_box(heap, node) {
-    add_copy(edit heap, node)
+    add_copies(edit heap, node, 1)
     return node
   }
 

@@ -3,8 +3,8 @@ import random { Rng }
 import ./audit
 import ./canonical { canonical }
 import ./drawings { Shape, draw, node_text, random_shapes, rule_text }
-import ./helpers { expect_same_text, kinds, parse, plain_net }
-import ./machine { Machine, Schedule }
+import ./helpers { expect_same_text, kinds, parse, parse_heap, plain_net }
+import ./machine { Machine, Order, Schedule }
 import ./plain_machine { PlainMachine }
 
 // Returns how many rewrites were compared, which is 0 if the net takes too long.
@@ -213,4 +213,25 @@ test "the random sweeps share enough trees to be worth comparing" {
   }
 
   expect shared >= 20
+}
+
+test "a list whose items are shared is reduced as a plain one is" (seed: u32, order: Order) {
+  var rng = random.new(seed), rules = "rule Z >< T(r) \{ r ~ E } rule S(x) >< T(r) \{ x ~ T(r) }\n"
+  rules.add("rule Q(x, xs) >< T(r) \{ r ~ W(y, Z, ys), x ~ T(y), xs ~ T(ys) }\n")
+  for agent in [Shape.e, :p] {
+    for other in [Shape.z, :s, :q] { rules.add(sweeping_rule(edit rng, agent, other)) }
+  }
+
+  items = List.filled_by(30, _ => "Q({pick(edit rng, ["Z", "S(Z)", "S^3(Z)"])}, ")
+  agent = pick(edit rng, ["P(a, T(b))", "T(P(a, b))", "P(E, P(a, b))"])
+  text = "{rules} net(a, b) \{ {items.join("")}Z{")".repeat(30)} ~ {agent} }"
+  expect compare(text) > 0
+
+  // A limit leaves some items in their boxes, and some pairs waiting to open one.
+  (board, heap) = parse_heap(kinds + text)
+  expect heap.censuses.size > 0
+  schedule = Schedule { order, seed, limit: rng.below(100) }
+  var machine = Machine(board, heap), plain = PlainMachine(board, plain_net(kinds + text).diagram)
+  expect machine.reduce(schedule) == plain.reduce(schedule)
+  expect canonical(machine.diagram()) == canonical(plain.diagram())
 }

@@ -131,7 +131,7 @@ pub fn Sweeps.sweep(edit self, board: Board, edit heap: Heap, tree: Block, agent
   if board.kinds[kind].arity == 0 {
     sharing.release(board, edit heap, tree)
   } else {
-    sharing.add_copy(edit heap, tree)
+    sharing.add_copies(edit heap, tree, 1)
     heap.plug(cell_of(agent, 1), tree)
     heap.plug(cell_of(agent, 2), tree)
     heap.free(agent, 1)
