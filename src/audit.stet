@@ -6,7 +6,7 @@ import ./blocks { Block, Link, blocks_for, box, cell_at, cell_of, is_main, link_
 import ./board { Board }
 import ./diagram { TooLarge }
 import ./heap { Heap, first_outside_cell }
-import ./sharing { copy_count, root_of }
+import ./sharing { copy_count, is_box, root_of }
 
 // A set of numbers below a bound, in which nothing can be put twice.
 type Marks { words: List<u64> }
@@ -23,8 +23,9 @@ type Audit {
   board: read Board,
   heap: read Heap,
   blocks: Marks,
-  wire_ends: Marks,    // The cells that a link leads to.
-  wire_starts: Marks,  // The cells that have a link to a cell.
+  wire_ends: Marks,                           // The cells that a link leads to.
+  wire_starts: Marks,                         // The cells that have a link to a cell.
+  has_two_ports: [Bool; 256] = [false; 256],  // By tag, whether there are two auxiliary ports.
   pending: List<Block> = [],
   block_count: Int = 0,
   box_links: Int = 0,
@@ -46,6 +47,7 @@ pub fn check(board: Board, heap: Heap) -> Roots fails TooLarge {
     ports: heap.outside,
   }
 
+  for tag, kind in board.kinds.first_items(rare) { audit.has_two_ports[tag] = kind.arity == 2 }
   heap.each_free((first, size) => for block in first..first + size { audit.blocks.add(block) })
   for port in 0..heap.outside { audit.follow(first_outside_cell + port) }
   for pairs in [heap.pairs[..], heap.stuck[..]] {
@@ -92,33 +94,51 @@ fn Audit.check_wire(edit self, cell: Int, link: Link) {
 
 // Checks a node and all that hangs from it.
 fn Audit.reach(edit self, root: Block) {
+  @pending.push(root)
+  while @pending.pop() is some(first) {
+    node = @pass_items(first)
+    if node < rare {
+      @ports += 1
+    } else if is_box(@heap, node) {
+      @box_links += 1
+    } else {
+      @check_node(node)
+    }
+  }
+}
+
+inline fn Audit.check_node(edit self, node: Block) {
+  kind = @heap.kind(node)
+  arity = @board.kinds[kind].arity
+  size = blocks_for(kind, arity)
+  for block in Int(node)..node + size { @blocks.add(block) }
+  @block_count += size
+  @ports += if arity == 1 { 2 * Int(@heap.run_length(node)) } else { arity + 1 }
+  for slot in reverse 1..=arity {
+    link = @heap.cells[cell_of(node, slot)]
+    if is_main(link) { @pending.push(link) } else { @check_wire(cell_of(node, slot), link) }
+  }
+}
+
+// Checks the nodes of a list for as long as each item is a leaf or a box, and returns the rest.
+inline fn Audit.pass_items(edit self, first: Block) -> Block {
   (cells, tags) = (@heap.cells[..], @heap.tags[..])
-  var node = root, ports = 0, block_count = 0, box_links = 0
-  loop {
-    // Which of these two a link is can be hard to predict, so they're told apart without a branch.
-    tag = tags[node]
-    if (node < rare) | (tag == box) {
-      ports += Int(node < rare)
-      box_links += Int(tag == box)
-      node = @pending.pop() else break
-      continue
-    }
+  var node = first, count = 0, boxes = 0
+  while @has_two_ports[tags[node]] {
+    (item, rest) = (cells[cell_of(node, 1)], cells[cell_of(node, 2)])
+    if not is_main(item) or not is_main(rest) { break }
 
-    kind = @heap.kind(node)
-    arity = @board.kinds[kind].arity
-    size = blocks_for(kind, arity)
-    for block in Int(node)..node + size { @blocks.add(block) }
-    block_count += size
-    ports += if arity == 1 { 2 * Int(@heap.run_length(node)) } else { arity + 1 }
-    for slot in reverse 1..=arity {
-      link = cells[cell_of(node, slot)]
-      if is_main(link) { @pending.push(link) } else { @check_wire(cell_of(node, slot), link) }
-    }
-
-    node = @pending.pop() else break
+    // Which of the two an item is can be hard to predict, so they're told apart without a branch.
+    is_boxed = Int(tags[item] == box)
+    if is_boxed + Int(item < rare) == 0 { break }
+    @blocks.add(node)
+    count += 1
+    boxes += is_boxed
+    node = rest
   }
 
-  @ports += ports
-  @block_count += block_count
-  @box_links += box_links
+  @block_count += count
+  @box_links += boxes
+  @ports += 4 * count - boxes
+  node
 }

@@ -1,6 +1,7 @@
 // Encodes a wiring program for the machine. Each step becomes the instruction for its sort of
-// ports, main or auxiliary, so that the machine needn't ask which they are. The steps stay in
-// order, since that decides which new pair is the newest.
+// ports, main or auxiliary, so that the machine needn't ask which they are. Without shortcuts the
+// steps stay in order, since that decides which new pair is the newest.
+import hint
 import ./blocks { Block, blocks_for, is_shared_leaf, rare }
 import ./board { Board }
 import ./diagram { Kind }
@@ -31,29 +32,47 @@ pub type Instruction =
   | share(root: Register, site: u32)
   | finish(rule: u32)
 
+// The table has an entry for every pair of tags. Rare kinds go through the board's Map, since a
+// table of every pair of kinds would grow with the square of the input.
+pub const table_width = 256
+pub const not_in_table: u32 = 0
+
 // Every rule's instructions. A rule has two versions, so that the machine never has to turn a pair
 // around: the first is for a pair that begins with its left node, and the second with its right.
-pub data Code { instructions: List<Instruction>, starts: List<[Start; 2]>, registers: Size }
-
-// A version begins with its shortcuts, each of which can do this rewrite and many more in place of
-// the rest. Starting at `plain` skips them.
-pub data Start { shortcuts: u32, plain: u32 }
-
-pub fn Start.choose(self, with_shortcuts: Bool) -> u32 {
-  if with_shortcuts { @shortcuts } else { @plain }
+pub data Code {
+  instructions: List<Instruction>,
+  starts: List<[u32; 2]>,  // By rule.
+  table: List<u32>,        // The same, by the pair's tags.
+  registers: Size,
 }
 
-pub fn Code.new(board: Board) -> Code {
-  // No rule starts at 0, so the machine's table can use that for a pair that it lacks.
-  var code = Code { instructions: [:add_loop], starts: [], registers: first_new_register }
-  for rule in 0..u32(board.rules.size) {
-    steps = wiring.compile(board, board.rules[rule])
-    forward = code.add(encode(board, rule, steps, [0, 1]))
-    backward = code.add(encode(board, rule, steps, [1, 0]))
+pub fn Code.new(board: Board, with_shortcuts: Bool) -> Code {
+  var code = Code {
+    instructions: [:add_loop],  // This only keeps a rule from starting at `not_in_table`.
+    starts: [],
+    table: List.filled(table_width * table_width, not_in_table),
+    registers: first_new_register,
+  }
+
+  for at, rule in board.rules {
+    steps = wiring.compile(board, rule)
+    forward = code.add(encode(board, u32(at), steps, [0, 1], with_shortcuts))
+    backward = code.add(encode(board, u32(at), steps, [1, 0], with_shortcuts))
     code.starts.push([forward, backward])
+    if max(rule.left, rule.right) < rare {
+      code.table[rule.right * table_width + rule.left] = backward
+      code.table[rule.left * table_width + rule.right] = forward
+    }
   }
 
   code
+}
+
+// Returns where the instructions for two kinds begin, if they have a rule.
+pub fn Code.find_start(self, board: Board, a: Kind, b: Kind) -> u32? {
+  hint.no_inline()
+  rule = try board.find_rule(a, b)
+  @starts[rule][Int(board.rules[rule].left != a)]
 }
 
 pub fn Code.new_registers(self) -> List<Block> {
@@ -63,13 +82,8 @@ pub fn Code.new_registers(self) -> List<Block> {
   registers
 }
 
-fn Code.add(edit self, encoder: Encoder) -> Start {
-  start = Start {
-    shortcuts: u32(@instructions.size),
-    plain: u32(@instructions.size + encoder.shortcuts.size),
-  }
-
-  @instructions.extend(encoder.shortcuts)
+fn Code.add(edit self, encoder: Encoder) -> u32 {
+  start = u32(@instructions.size)
   @instructions.extend(encoder.instructions)
   @registers = max(@registers, encoder.next_register)
   start
@@ -79,70 +93,96 @@ type Encoder {
   board: read Board,
   sides: [Register; 2],            // Where the rule's left and right nodes are.
   homes: Map<Register, Register>,  // Where each node of the body is, by the program's register.
-  shortcuts: List<Instruction> = [],
   instructions: List<Instruction> = [],
   next_register: Register = first_new_register,
 }
 
-fn encode(board: Board, rule: u32, steps: [Step], sides: [Register; 2]) -> Encoder {
+fn encode(
+  board: Board,
+  rule: u32,
+  steps: [Step],
+  sides: [Register; 2],
+  with_shortcuts: Bool,
+) -> Encoder {
   pair = [board.rules[rule].left, board.rules[rule].right]
   var encoder = Encoder { board, sides, homes: Map.of_pairs([(wiring.spare, wiring.spare)]) }
+  if with_shortcuts { encoder.add_shortcuts(rule, pair) }
   for side, kind in pair {
-    if board.kinds[kind].arity != 1 { continue }
-    encoder.instructions.push(:peel(sides[side]))
-    if kind < rare {
-      encoder.shortcuts.push(:repeat(sides[side], 2 * rule + u32(side)))
-    }
+    if board.kinds[kind].arity == 1 { encoder.instructions.push(:peel(sides[side])) }
   }
 
-  for side, kind in pair {
-    if board.kinds[kind].arity > 0 and sweeps.is_sweep(board, board.rules[rule], 1 - side) {
-      encoder.shortcuts.push(:share(sides[side], 2 * rule + u32(side)))
-    }
-  }
-
-  var heirs: [Kind?; 2] = [pair[0], pair[1]], unplugged = Set<Place>()
+  // This is the kind of each node of the body, by the program's register.
+  var kinds = Map.of_pairs([(wiring.left, pair[0]), (wiring.right, pair[1])])
+  var unplugged = Set<Place>()
   for step in steps {
     match step {
-      :create(register, kind) => encoder.create(register, kind)
-      :relabel(register, kind) => heirs[register] = kind
-      :free(register, _) => heirs[register] = none
+      :create(register, kind) => {
+        kinds[register] = kind
+        encoder.create(register, kind)
+      }
+      :relabel(register, kind) => kinds[register] = kind
+      :free(register, _) => _ = kinds.swap_remove(register)
       :splice(a, b) => unplugged.extend([a, b])
       :move(from, _) => _ = unplugged.add(from)
       :join(_, _) | :add_loop => {}
     }
   }
 
-  for side, heir in heirs {
-    if heir is some(kind) { encoder.inherit(Register(side), pair[side], kind, unplugged) }
+  for side, kind in pair {
+    heir = kinds.get(Register(side)) else continue
+    encoder.inherit(Register(side), kind, heir, unplugged)
   }
 
-  for step in steps {
-    match step {
-      :splice(a, b) => encoder.instructions.push(:splice(encoder.source(a), encoder.source(b)))
-      :move(from, to) => encoder.move(from, to)
-      :join(a, b) => encoder.join(encoder.home(a), encoder.home(b))
-      :add_loop => encoder.instructions.push(:add_loop)
-      :create(_, _) | :relabel(_, _) | :free(_, _) => {}
-    }
-  }
+  // A rule that loops makes its own next pair first, so that its other pairs are newer and don't
+  // pile up. A move to a main port can always go first, since it needs no cell to be vacant.
+  encoder.add_wiring(steps.sorted_by(step => {
+    not (with_shortcuts and step is :move(_, to) and to.slot == 0 and pair.has(kinds[to.register]))
+  }))
 
-  for side, register in sides {
-    size = encoder.size(pair[side])
-    is_reused = encoder.homes.get(Register(side)) == register
-    if size > 0 and not is_reused { encoder.instructions.push(:free(register, size)) }
-
-    // A node that has become a run still has a link where its length belongs.
-    if is_reused
-        and heirs[side] is some(heir)
-        and board.kinds[heir].arity == 1
-        and board.kinds[pair[side]].arity != 1 {
-      encoder.instructions.push(:start_run(register))
-    }
+  for side, kind in pair {
+    encoder.settle(Register(side), kind, kinds.get(Register(side)))
   }
 
   encoder.instructions.push(:finish(rule))
   encoder
+}
+
+// Each shortcut can do this rewrite and many more, in place of the instructions that follow.
+fn Encoder.add_shortcuts(edit self, rule: u32, pair: [Kind; 2]) {
+  if max(pair[0], pair[1]) >= rare { return }
+  for side, kind in pair {
+    if @board.kinds[kind].arity == 1 {
+      @instructions.push(:repeat(@sides[side], 2 * rule + u32(side)))
+    }
+  }
+
+  for side, kind in pair {
+    if @board.kinds[kind].arity > 0 and sweeps.is_sweep(@board, @board.rules[rule], 1 - side) {
+      @instructions.push(:share(@sides[side], 2 * rule + u32(side)))
+    }
+  }
+}
+
+fn Encoder.add_wiring(edit self, steps: [Step]) {
+  for step in steps {
+    match step {
+      :splice(a, b) => @instructions.push(:splice(@source(a), @source(b)))
+      :move(from, to) => @move(from, to)
+      :join(a, b) => @join(@home(a), @home(b))
+      :add_loop => @instructions.push(:add_loop)
+      :create(_, _) | :relabel(_, _) | :free(_, _) => {}
+    }
+  }
+}
+
+// Deals with the blocks of one of the pair, once its old wires have gone.
+fn Encoder.settle(edit self, side: Register, kind: Kind, heir: Kind?) {
+  if @homes.get(side) != @sides[side] {
+    if @size(kind) > 0 { @instructions.push(:free(@sides[side], @size(kind))) }
+  } else if heir is some(next) and @board.kinds[next].arity == 1 and @board.kinds[kind].arity != 1 {
+    // It still has a link where a run's length belongs.
+    @instructions.push(:start_run(@sides[side]))
+  }
 }
 
 fn Encoder.size(self, kind: Kind) -> u32 { u32(blocks_for(kind, @board.kinds[kind].arity)) }

@@ -3,7 +3,7 @@ import hint
 import random
 import ./blocks { Block, cell_of, rare }
 import ./board { Board }
-import ./code { Code, Start }
+import ./code { Code, not_in_table, table_width }
 import ./cycles { Cycles }
 import ./diagram { Diagram, Kind, TooLarge }
 import ./heap { Full, Heap, Pair }
@@ -12,44 +12,22 @@ import ./sweeps { Sweeps }
 import ./transfer
 import ./wiring { Place }
 
-// The table has an entry for every pair of tags. Rare kinds go through the board's Map, since a
-// table of every pair of kinds would grow with the square of the input.
-const table_width = 256
-const not_in_table: u32 = 0
-
 pub type Machine {
   board: read Board,
   pub heap: Heap,
-  code: Code,
-  registers: List<Block>,
   uses: List<Int>,       // By rule, apart from the uses in shortcuts.
   cycles: List<Cycles>,  // By site.
   sweeps: Sweeps,
 }
 
 pub fn Machine.new(board: Board, take heap: Heap) -> Machine {
-  code = Code(board)
   Machine {
     board,
     heap,
-    registers: code.new_registers(),
-    code,
     uses: List.filled(board.rules.size, 0),
     cycles: List.filled(2 * board.rules.size, Cycles()),
     sweeps: Sweeps(board),
   }
-}
-
-// Returns where the instructions for each pair of tags begin.
-fn Machine.make_table(self, with_shortcuts: Bool) -> List<u32> {
-  var table = List.filled(table_width * table_width, not_in_table)
-  for at, rule in @board.rules {
-    if max(rule.left, rule.right) >= rare { continue }
-    table[rule.right * table_width + rule.left] = @code.starts[at][1].choose(with_shortcuts)
-    table[rule.left * table_width + rule.right] = @code.starts[at][0].choose(with_shortcuts)
-  }
-
-  table
 }
 
 // Which pair is rewritten next.
@@ -92,8 +70,9 @@ fn Machine.reduce_by(edit self, schedule: Schedule, take_pair: fn(edit List<Pair
     fails Full {
   // Shortcuts do rewrites out of turn, which would show in a net that's stopped by a limit.
   with_shortcuts = schedule.order == :newest and schedule.limit is none
-  table = @make_table(with_shortcuts)
-  var rewrites = 0
+  code = Code(@board, with_shortcuts)
+  table = code.table[..table_width * table_width]
+  var registers = code.new_registers(), rewrites = 0
   while take_pair(edit @heap.pairs) is some(taken) {
     var pair = taken
     var start = table[Int(@heap.tags[pair.a]) * table_width + @heap.tags[pair.b]]
@@ -101,12 +80,10 @@ fn Machine.reduce_by(edit self, schedule: Schedule, take_pair: fn(edit List<Pair
       if with_shortcuts and @sweep(pair) { continue }
       pair.a = @open(pair.a)
       pair.b = @open(pair.b)
-      found = find_start(@board, @code, @heap.kind(pair.a), @heap.kind(pair.b)) else {
+      start = code.find_start(@board, @heap.kind(pair.a), @heap.kind(pair.b)) else {
         @heap.stuck.push(pair)
         continue
       }
-
-      start = found.choose(with_shortcuts)
     }
 
     if rewrites == schedule.limit {
@@ -116,14 +93,14 @@ fn Machine.reduce_by(edit self, schedule: Schedule, take_pair: fn(edit List<Pair
 
     rewrites += 1
     rule = run(
-      @code,
-      edit @registers,
+      code,
+      edit registers,
       edit @heap,
       start,
       pair,
       (edit heap, chain, agent, site) => {
         (heap.run_length(chain) > 1 or heap.is_continued(chain))
-          and repeat(@board, @code, edit @cycles[site], edit heap, chain, agent)
+          and repeat(@board, code, edit @cycles[site], edit heap, chain, agent)
       },
       (edit heap, root, agent, site) => @sweeps.share(@board, edit heap, site, root, agent),
     )
@@ -145,12 +122,6 @@ fn Machine.open(edit self, node: Block) -> Block fails Full {
   if is_box(@heap, node) { sharing.open(@board, edit @heap, node) } else { node }
 }
 
-fn find_start(board: Board, code: Code, a: Kind, b: Kind) -> Start? {
-  hint.no_inline()
-  rule = try board.find_rule(a, b)
-  code.starts[rule][Int(board.rules[rule].left != a)]
-}
-
 // Takes a shortcut along a chain if it can, and returns whether it did.
 fn repeat(
   board: Board,
@@ -170,12 +141,12 @@ fn repeat(
 
   var registers = code.new_registers()
   cycles.search(board, heap, chain, agent, (edit scrap, pair) => {
-    start = try find_start(board, code, scrap.kind(pair.a), scrap.kind(pair.b))
+    start = try code.find_start(board, scrap.kind(pair.a), scrap.kind(pair.b))
     run(
       code,
       edit registers,
       edit scrap,
-      start.plain,
+      start,
       pair,
       (edit _, _, _, _) => false,
       (edit _, _, _, _) => false,
