@@ -14,9 +14,13 @@ type Marks { words: List<u64> }
 fn Marks.new(bound: Size) -> Marks { Marks { words: List.filled(bound / 64 + 1, u64(0)) } }
 
 inline fn Marks.add(edit self, number: Size) {
+  @words[number / 64] = with_mark(@words[number / 64], number)
+}
+
+inline fn with_mark(word: u64, number: Size) -> u64 {
   bit = u64(1) << (number % 64)
-  if @words[number / 64] & bit != 0 { panic("a port has two wires") }
-  @words[number / 64] |= bit
+  if word & bit != 0 { panic("a port has two wires") }
+  word | bit
 }
 
 type Audit {
@@ -123,7 +127,11 @@ inline fn Audit.check_node(edit self, node: Block) {
 // Checks the nodes of a list for as long as each item is a leaf or a box, and returns the rest.
 inline fn Audit.pass_items(edit self, first: Block) -> Block {
   (cells, tags) = (@heap.cells[..], @heap.tags[..])
+  edit words = @blocks.words[..]
   var node = first, count = 0, boxes = 0
+
+  // A list's nodes are mostly neighbors, so the word with their marks is kept out of memory.
+  var place = node / 64, word = words[place]
   while @has_two_ports[tags[node]] {
     (item, rest) = (cells[cell_of(node, 1)], cells[cell_of(node, 2)])
     if not is_main(item) or not is_main(rest) { break }
@@ -131,12 +139,19 @@ inline fn Audit.pass_items(edit self, first: Block) -> Block {
     // Which of the two an item is can be hard to predict, so they're told apart without a branch.
     is_boxed = Int(tags[item] == box)
     if is_boxed + Int(item < rare) == 0 { break }
-    @blocks.add(node)
+    if node / 64 != place {
+      words[place] = word
+      place = node / 64
+      word = words[place]
+    }
+
+    word = with_mark(word, node)
     count += 1
     boxes += is_boxed
     node = rest
   }
 
+  words[place] = word
   @block_count += count
   @box_links += boxes
   @ports += 4 * count - boxes

@@ -8,7 +8,7 @@ import ./board { Board }
 import ./diagram { Diagram, Kind, Port, TooLarge }
 import ./heap { Full, Heap, first_outside_cell }
 import ./input { Position }
-import ./phrases { Phrase, key_of, max_phrase, phrase_size, slot_count, slot_of, window }
+import ./phrases { Phrase, find_commas, key_of, max_phrase, slot_count, slot_of, window }
 import ./sharing
 import ./sketch { End, Sketch }
 
@@ -160,7 +160,7 @@ pub inline fn Body.read_phrases(
 // leaf or a number: a chain that ends in a leaf.
 fn Body.learn(edit self, board: Board, text: [u8], size: Int, start: PhraseStart) fails Full {
   edit heap = @heap else panic("a net has a heap")
-  if text.size < window or phrase_size(text[..window]) != size { return }
+  if text.size < window or text.find(',') != size - 1 { return }
   node = heap.cells[cell_at(start.hole)]
   if @hole != link_to(cell_of(node, 2)) or heap.tags[node] >= rare { return }
 
@@ -189,11 +189,17 @@ simd fn Body.read_known(edit self, piece: [u8], start: Size) -> Size fails Full 
   var at = start, cell = cell_at(@current_hole()), spare_ports = @spare_ports(), count = 0
   edit heap = @heap else panic("a net has a heap")
   edit phrases = @phrases[..slot_count]
+  var commas: u64 = 0, searched = at
   while at + window <= piece.size {
-    text = piece[at..at + window]
-    size = phrase_size(text)
+    // One search for commas serves two phrases, so the second needn't wait for it.
+    if count % 2 == 0 {
+      (commas, searched) = (find_commas(piece[at..at + window]), at)
+    }
+
+    size = searched + commas.trailing_zeros() + 1 - at
     if size > max_phrase { break }
-    key = key_of(text, size)
+    commas &= commas - 1
+    key = key_of(piece[at..at + window], size)
     edit phrase = phrases[slot_of(key)]
     if not phrase.matches(key) or phrase.tag != kind or phrase.ports > spare_ports { break }
 

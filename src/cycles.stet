@@ -38,6 +38,13 @@ pub fn Cycles.new() -> Cycles { Cycles {} }
 const max_known = 8
 const max_rewrites = 16
 
+// A rule that has no known cycle only has to be looked at when a search is due.
+pub inline fn Cycles.is_worth_trying(edit self) -> Bool {
+  if not @known.is_empty() or @misses >= @next_search { return true }
+  @misses += 1
+  false
+}
+
 // Takes as many passes of a known cycle as the chains allow. Returns false if none applies.
 pub inline fn Cycles.repeat(edit self, edit heap: Heap, chain: Block, agent: Block) -> Bool
     fails Full {

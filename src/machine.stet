@@ -66,6 +66,10 @@ inline fn take_oldest(edit pairs: List<Pair>, edit taken: Int) -> Pair? {
   pair
 }
 
+// The table's entry for the pair that came after a program the last time. If it's the same again,
+// the processor can start on the instructions before it has loaded the pair's tags.
+data Guess { entry: u16, start: u32 }
+
 fn Machine.reduce_by(edit self, schedule: Schedule, take_pair: fn(edit List<Pair>) -> Pair?) -> Bool
     fails Full {
   // Shortcuts do rewrites out of turn, which would show in a net that's stopped by a limit.
@@ -73,9 +77,13 @@ fn Machine.reduce_by(edit self, schedule: Schedule, take_pair: fn(edit List<Pair
   code = Code(@board, with_shortcuts)
   table = code.table[..table_width * table_width]
   var registers = code.new_registers(), rewrites = 0
+  var guesses = List.filled(code.instructions.size, Guess { entry: 0, start: table[0] })
+  var start = not_in_table
   while take_pair(edit @heap.pairs) is some(taken) {
     var pair = taken
-    var start = table[Int(@heap.tags[pair.a]) * table_width + @heap.tags[pair.b]]
+    entry = u16(Int(@heap.tags[pair.a]) * table_width + @heap.tags[pair.b])
+    if guesses[start].entry != entry { guesses[start] = Guess { entry, start: table[entry] } }
+    start = guesses[start].start
     if start == not_in_table {
       if with_shortcuts and @sweep(pair) { continue }
       pair.a = @open(pair.a)
@@ -100,6 +108,7 @@ fn Machine.reduce_by(edit self, schedule: Schedule, take_pair: fn(edit List<Pair
       pair,
       (edit heap, chain, agent, site) => {
         (heap.run_length(chain) > 1 or heap.is_continued(chain))
+          and @cycles[site].is_worth_trying()
           and repeat(@board, code, edit @cycles[site], edit heap, chain, agent)
       },
       (edit heap, root, agent, site) => @sweeps.share(@board, edit heap, site, root, agent),

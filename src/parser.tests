@@ -218,6 +218,6 @@ test "a long list reads as it does for the plain parser" (seed: u32) {
 
 test "a list's phrases count toward the limit on ports" {
   list = "P(S^500000000(Z), ".repeat(5)
-  expect refusal("net(r) \{ r ~ {list}Z))))) }{" ".repeat(40)}")
+  expect refusal("net(r) \{ r ~ {list}Z))))) }{" ".repeat(80)}")
     == "99: this diagram has more than 2^32 - 1 ports"
 }

@@ -10,7 +10,7 @@ pub const max_phrase = 8 * key_words
 type Key = [u64; key_words]
 
 // How many bytes have to follow the start of a phrase for it to be looked up.
-pub const window = 32
+pub const window = 64
 
 // `uses` counts the lookups, which the item's box doesn't know about until the net has been read.
 pub data Phrase {
@@ -36,16 +36,16 @@ fn make_masks() -> [Key; max_phrase + 1] {
   all
 }
 
-// Returns the size of the text up to and including its first comma, or more than `max_phrase`.
-pub inline fn phrase_size(text: [u8]) -> Int {
+// Returns a bit for each byte, which is set if it's a comma.
+pub inline fn find_commas(text: [u8]) -> u64 {
   require text.size == window
 
-  var commas: u32 = 0
+  var commas: u64 = 0
   for at in 0..window {
-    commas |= if text[at] == ',' { u32(1) << at } else { 0 }
+    commas |= if text[at] == ',' { u64(1) << at } else { 0 }
   }
 
-  commas.trailing_zeros() + 1
+  commas
 }
 
 pub inline fn key_of(text: [u8], size: Int) -> Key {
