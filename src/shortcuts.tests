@@ -235,3 +235,30 @@ test "a list whose items are shared is reduced as a plain one is" (seed: u32, or
   expect machine.reduce(schedule) == plain.reduce(schedule)
   expect canonical(machine.diagram()) == canonical(plain.diagram())
 }
+
+test "a chain can be longer than one run holds" {
+  (board, heap) = parse_heap(
+    kinds + """
+      rule S(x) >< P(r, y) \{ r ~ S^5(n), x ~ P(n, y) }
+      rule Z >< P(r, y) \{ r ~ y }
+      rule S(x) >< E \{ x ~ E }
+      rule Z >< E \{}
+      net \{ S^2000000000(Z) ~ P(P(E, Z), Z) }
+      """
+  )
+
+  var machine = Machine(board, heap)
+  expect machine.reduce()
+  expect machine.counts() == [12_000_000_000, 2, 50_000_000_000, 1]
+  expect machine.heap.used == 0
+}
+
+test "a list with an open end isn't surveyed again at every node" {
+  var rng = random.new(0), rules = ""
+  for other in [Shape.z, :q] { rules.add(sweeping_rule(edit rng, :e, other)) }
+  list = "{"Q(Z, ".repeat(100_000)}r{")".repeat(100_000)}"
+  (board, heap) = parse_heap("{kinds} {rules} net(r) \{ E ~ {list} }")
+  var machine = Machine(board, heap)
+  expect machine.reduce()
+  expect machine.counts() == [100_000, 100_000]
+}
