@@ -1,7 +1,6 @@
 // Encodes a wiring program for the machine. Each step becomes the instruction for its sort of
 // ports, main or auxiliary, so that the machine needn't ask which they are. Without shortcuts the
 // steps stay in order, since that decides which new pair is the newest.
-import hint
 import ./blocks { Block, blocks_for, is_shared_leaf, rare }
 import ./board { Board }
 import ./diagram { Kind }
@@ -70,7 +69,6 @@ pub fn Code.new(board: Board, with_shortcuts: Bool) -> Code {
 
 // Returns where the instructions for two kinds begin, if they have a rule.
 pub fn Code.find_start(self, board: Board, a: Kind, b: Kind) -> u32? {
-  hint.no_inline()
   rule = try board.find_rule(a, b)
   @starts[rule][Int(board.rules[rule].left != a)]
 }

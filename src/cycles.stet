@@ -4,7 +4,6 @@
 //
 // Cycles are found by running the rules' own programs on a scrap of net, so no kind is special. A
 // shortcut only does rewrites that the net could have done next, which can't change the outcome.
-import hint
 import ./blocks { Block, Link, blocks_for, cell_of, is_main, is_shared_leaf, link_to, rare }
 import ./board { Board }
 import ./diagram { Kind }
@@ -152,7 +151,6 @@ pub fn Cycles.search(
   agent: Block,
   rewrite: fn(edit Heap, Pair) -> u32? fails Full,
 ) fails Full {
-  hint.no_inline()
   kind = heap.kind(agent)
   arity = board.kinds[kind].arity
   var scrap = Scrap { board, agent: kind, heap: Heap(arity + 1), feeds: [feed(board, heap, chain)] }

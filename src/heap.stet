@@ -3,7 +3,6 @@
 //
 // The first blocks are the shared leaves. Then come the wiring programs' spare cell, the cells of
 // the net's outside connections, and the nodes.
-import hint
 import ./blocks {
   Block, Link, blocks_for, cell_at, cell_of, is_main, length_cell, link_to, max_blocks, rare,
 }
@@ -64,7 +63,6 @@ pub inline fn Heap.label(edit self, node: Block, kind: Kind) {
 }
 
 fn Heap.label_rare(edit self, node: Block, kind: Kind) {
-  hint.no_inline()
   @tags[node] = rare
   @rare_kinds.grow_to(Int(node) + 1, 0)
   @rare_kinds[node] = kind
@@ -103,7 +101,6 @@ pub inline fn Heap.allocate(edit self, size: Int) -> Block fails Full {
 }
 
 fn Heap.add_batch(edit self) fails Full {
-  hint.no_inline()
   size = (@capacity - @tags.size).clamp(1, batch)
   first = @grow(size)
   for at in 1..size { @cells[cell_of(first, 1) + 2 * (at - 1)] = Block(first + at) }

@@ -1,5 +1,4 @@
 // Reads tokens from a file that arrives in chunks, and only keeps the piece that it's reading.
-import hint
 
 const name_bytes = ascii_set_where(c => c is 'a'..='z' | 'A'..='Z' | '0'..='9' | '_' | '\'')
 const digits = ascii_set("0123456789")
@@ -36,7 +35,6 @@ pub fn Input.new<S: Iterator of List<u8>>(take source: S) -> Input<S> {
 
 // Returns false at the end of the file.
 fn Input.next_piece(edit self) -> Bool {
-  hint.no_inline()
   if @has_ended { return false }
   _ = @position_of_name()
   @count_to(@piece.size)

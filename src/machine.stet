@@ -1,5 +1,4 @@
 // Reduces a net: takes a pair, looks up the wiring program for its two kinds, and runs it.
-import hint
 import random
 import ./blocks { Block, cell_of, rare }
 import ./board { Board }
@@ -121,13 +120,11 @@ fn Machine.reduce_by(edit self, schedule: Schedule, take_pair: fn(edit List<Pair
 }
 
 fn Machine.sweep(edit self, pair: Pair) -> Bool {
-  hint.no_inline()
   (tree, agent) = if is_box(@heap, pair.a) { (pair.a, pair.b) } else { (pair.b, pair.a) }
   is_box(@heap, tree) and @sweeps.sweep(@board, edit @heap, tree, agent)
 }
 
 fn Machine.open(edit self, node: Block) -> Block fails Full {
-  hint.no_inline()
   if is_box(@heap, node) { sharing.open(@board, edit @heap, node) } else { node }
 }
 
@@ -140,8 +137,6 @@ fn repeat(
   chain: Block,
   agent: Block,
 ) -> Bool fails Full {
-  hint.no_inline()
-
   // A run of agents has to be taken apart one at a time.
   if board.kinds[heap.kind(agent)].arity == 1 and heap.run_length(agent) > 1 { return false }
   heap.gather(chain)

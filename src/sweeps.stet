@@ -3,7 +3,6 @@
 // has to change the number of copies, and count the rewrites from the tree's census.
 //
 // Erasers and copiers are known by the shape of their rules.
-import hint
 import ./blocks { Block, cell_of, rare }
 import ./board { Board, Rule }
 import ./diagram { Diagram, Kind, Port }
@@ -102,7 +101,6 @@ fn Sweeps.try_sharing(
   root: Block,
   agent: Block,
 ) -> Bool fails Full {
-  hint.no_inline()
   rules = @rules[heap.kind(agent)]
   survey = sharing.survey(board, heap, root, kind => rules[kind] is not none)
   edit patience = @patience[site]
