@@ -43,12 +43,16 @@ pub inline fn blocks_for(kind: Kind, arity: Size) -> Int {
   if is_shared_leaf(kind, arity) { 0 } else { max((arity + 1) / 2, 1) }
 }
 
-// A node's auxiliary ports have different cells, inside its blocks. A link to one leads back to
-// that cell, and doesn't look like a main port's.
+// A node's auxiliary ports and a run's length have different cells, inside its blocks. A link to
+// one leads back to that cell, and doesn't look like a main port's.
 pub proof fn ports_have_their_own_cells(node: Block, kind: Kind, arity: Size, slot: Size) {
   require 1 <= slot <= arity and node + blocks_for(kind, arity) <= max_blocks
   claim 2 * node <= cell_of(node, slot) < 2 * (node + blocks_for(kind, arity))
   claim every other in 1..slot { cell_of(node, other) != cell_of(node, slot) }
   claim cell_at(link_to(cell_of(node, slot))) == cell_of(node, slot)
+  claim if arity == 1 {
+    cell_of(node, slot) < length_cell(node) < 2 * (node + blocks_for(kind, arity))
+  }
+
   claim is_main(node) and not is_main(link_to(cell_of(node, slot)))
 }

@@ -13,7 +13,10 @@ import ./wiring { Place, Register, Step }
 const first_leaf_register: Register = wiring.spare + 1
 const first_new_register: Register = first_leaf_register + rare
 
-// heap.stet says what most of these do. A size is in blocks, and a site is one side of a rule.
+// cycles.stet and sweeps.stet explain these. A site is one side of one rule.
+pub type Shortcut = repeat(site: u32) | share(site: u32)
+
+// heap.stet says what most of these do. A size is in blocks.
 pub type Instruction =
   | create(Register, Kind, size: u32)
   | label(Register, Kind)
@@ -27,8 +30,7 @@ pub type Instruction =
   | add_loop
   | peel(Register)
   | start_run(Register)
-  | repeat(chain: Register, site: u32)
-  | share(root: Register, site: u32)
+  | try_shortcut(Shortcut, Register)
   | finish(rule: u32)
 
 // The table has an entry for every pair of tags. Rare kinds go through the board's Map, since a
@@ -150,13 +152,13 @@ fn Encoder.add_shortcuts(edit self, rule: u32, pair: [Kind; 2]) {
   if max(pair[0], pair[1]) >= rare { return }
   for side, kind in pair {
     if @board.kinds[kind].arity == 1 {
-      @instructions.push(:repeat(@sides[side], 2 * rule + u32(side)))
+      @instructions.push(:try_shortcut(:repeat(2 * rule + u32(side)), @sides[side]))
     }
   }
 
   for side, kind in pair {
     if @board.kinds[kind].arity > 0 and sweeps.is_sweep(@board, @board.rules[rule], 1 - side) {
-      @instructions.push(:share(@sides[side], 2 * rule + u32(side)))
+      @instructions.push(:try_shortcut(:share(2 * rule + u32(side)), @sides[side]))
     }
   }
 }

@@ -2,7 +2,7 @@
 import random
 import ./blocks { Block, cell_of, rare }
 import ./board { Board }
-import ./code { Code, not_in_table, table_width }
+import ./code { Code, Shortcut, not_in_table, table_width }
 import ./cycles { Cycles }
 import ./diagram { Diagram, Kind, TooLarge }
 import ./heap { Full, Heap, Pair }
@@ -105,12 +105,16 @@ fn Machine.reduce_by(edit self, schedule: Schedule, take_pair: fn(edit List<Pair
       edit @heap,
       start,
       pair,
-      (edit heap, chain, agent, site) => {
-        (heap.run_length(chain) > 1 or heap.is_continued(chain))
-          and @cycles[site].is_worth_trying()
-          and repeat(@board, code, edit @cycles[site], edit heap, chain, agent)
+      (edit heap, shortcut, node, agent) => {
+        match shortcut {
+          :repeat(site) => {
+            (heap.run_length(node) > 1 or heap.is_continued(node))
+              and @cycles[site].is_worth_trying()
+              and repeat(@board, code, edit @cycles[site], edit heap, node, agent)
+          }
+          :share(site) => @sweeps.share(@board, edit heap, site, node, agent)
+        }
       },
-      (edit heap, root, agent, site) => @sweeps.share(@board, edit heap, site, root, agent),
     )
 
     if rule is some(used) { @uses[used] += 1 }
@@ -146,29 +150,21 @@ fn repeat(
   var registers = code.new_registers()
   cycles.search(board, heap, chain, agent, (edit scrap, pair) => {
     start = try code.find_start(board, scrap.kind(pair.a), scrap.kind(pair.b))
-    run(
-      code,
-      edit registers,
-      edit scrap,
-      start,
-      pair,
-      (edit _, _, _, _) => false,
-      (edit _, _, _, _) => false,
-    )
+    run(code, edit registers, edit scrap, start, pair, (edit _, _, _, _) => false)
   })
 
   cycles.repeat(edit heap, chain, agent)
 }
 
-// Rewrites a pair and returns the rule, or returns none if it took a shortcut.
+// Rewrites a pair and returns the rule, or returns none if it took a shortcut. `try_shortcut` is
+// given the chain or the tree, and then the agent that faces it.
 inline fn run(
   code: Code,
   edit registers: [Block],
   edit heap: Heap,
   start: u32,
   pair: Pair,
-  try_cycles: fn(edit Heap, Block, Block, u32) -> Bool fails Full,
-  try_sharing: fn(edit Heap, Block, Block, u32) -> Bool fails Full,
+  try_shortcut: fn(edit Heap, Shortcut, Block, Block) -> Bool fails Full,
 ) -> u32? fails Full {
   registers[1] = pair.b
   registers[0] = pair.a
@@ -187,16 +183,8 @@ inline fn run(
       :add_loop => heap.loops += 1
       :peel(register) => registers[register] = heap.peel(registers[register])
       :start_run(register) => heap.set_run_length(registers[register], 1)
-      :repeat(chain, site) => if try_cycles(
-        edit heap,
-        registers[chain],
-        registers[1 - chain],
-        site,
-      ) {
-        return none
-      }
-      :share(root, site) => if try_sharing(edit heap, registers[root], registers[1 - root], site) {
-        return none
+      :try_shortcut(shortcut, side) => {
+        if try_shortcut(edit heap, shortcut, registers[side], registers[1 - side]) { return none }
       }
       :finish(rule) => return rule
     }
