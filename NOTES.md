@@ -4,6 +4,7 @@
 - The spec doesn't say what happens to a rule for two nodes of the same kind that treats them differently. Its result would depend on which node came first, which breaks rule 3 below, so it's refused.
 - The spec doesn't say whether a pair with no rule is an error. Here it isn't: the pair is reported with the counts, and the exit code is 0.
 - The spec doesn't say what to do with a net that never finishes. It runs until it's interrupted or memory runs out, unless the user gives a limit on rewrites.
+- The spec calls for wiring programs, and doesn't say whether each rewrite has to run one. In the default order with no limit, a shortcut can do many rewrites in one step, with the same net and counts (README.md). `--limit` or another order runs a program for every rewrite.
 
 ## Rules that must always hold
 1. Every port always has exactly one wire.
@@ -22,5 +23,6 @@
 - Outside connections keep their names, and other wires become w1, w2 and so on, with more w's if an outside name would clash.
 - A net that needs exactly as many rewrites as `--limit` allows has finished. One that's stopped by the limit can differ from one order to another.
 - `S^0(x)` is just `x`.
-- Ports and cells have 32-bit numbers. A diagram with more than 2^32 - 1 ports is refused, and a net that outgrows 2^32 cells stops the run with nothing printed. A smaller computer runs out of memory first.
-- A node reuses a block of its own size: one size for 0 to 2 auxiliary ports, the next for 3 to 5, and so on.
+- With shortcuts, rewrites aren't done strictly newest first, which only shows in time and memory. A growing chain or a shared tree takes little memory, so a net that never finishes may run for much longer before memory runs out.
+- Ports and links have 32-bit numbers. A diagram in the input with more than 2^32 - 1 ports is refused. A result with more than that, or a net that outgrows 2^32 / 3 blocks (12 GiB), stops the run with nothing printed. A smaller computer runs out of memory first.
+- In a wiring program, a node takes over from one of its own class: 0 to 2 auxiliary ports, 3 to 5, and so on. In the heap it keeps the same blocks if it needs as many, and otherwise takes freed ones of its size first.

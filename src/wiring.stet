@@ -1,5 +1,5 @@
 // Compiles a rule into a wiring program: a few steps that turn the pair into the rule's body, in
-// place. The pair's two blocks become nodes of the body where they can, and a wire that's already
+// place. The pair's two nodes become nodes of the body where they can, and a wire that's already
 // where the body wants it isn't touched.
 //
 // Each step keeps every wire whole, and only plugs one into a vacant port. So a program needs no
