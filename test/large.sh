@@ -11,18 +11,30 @@ expect_line() {
   grep -qxF -- "$2" "$1" || { echo "expected '$2' in $1, but got: $(head -c 500 "$1")"; exit 1; }
 }
 
-# 67 million rewrites in 30 seconds is over 2 million a second. With shortcuts it takes a few
-# milliseconds, and the other orders, which have none, take a few seconds.
-start=$(date +%s)
-reduce "$examples/ackermann.net" > newest
-seconds=$(($(date +%s) - start))
-[ "$seconds" -le 30 ] || { echo "the Ackermann example took $seconds seconds"; exit 1; }
+# Runs a command with its output in the file $1, and checks that it did at least two million
+# rewrites a second, by the count that it printed.
+expect_speed() {
+  output=$1
+  shift
+  start=$(date +%s)
+  "$@" > "$output"
+  seconds=$(($(date +%s) - start))
+  rewrites=$(sed -n 's/^# \([0-9,]*\) rewrites$/\1/p' "$output" | tr -d ,)
+  [ "$rewrites" -ge $((seconds * 2000000)) ] || {
+    echo "$output: $rewrites rewrites took $seconds seconds"
+    exit 1
+  }
+}
+
+expect_speed newest reduce "$examples/ackermann.net"
 expect_line newest '  answer ~ S^8189(Z)'
 expect_line newest '# 67,059,751 rewrites'
 
-for order in oldest random; do
-  reduce --order $order "$examples/ackermann.net" | cmp - newest
-done
+# A limit or another order turns the shortcuts off, so these time single rewrites.
+expect_speed limited reduce --limit 1000000000 "$examples/ackermann.net"
+expect_speed oldest reduce --order oldest "$examples/ackermann.net"
+expect_speed random reduce --order random "$examples/ackermann.net"
+for name in limited oldest random; do cmp $name newest; done
 
 # A result of four million nodes.
 echo 'net(r) { S^2000(Z) ~ Mul(r, S^2000(Z)) }' | reduce - > product
@@ -50,6 +62,10 @@ expect_line trees '#   67,092,481  γ >< δ'
 expect_line product '  r ~ S^25000000(Z)'
 expect_line product '# 50,020,002 rewrites'
 expect_line reverse '# 3,000,001 rewrites'
+
+# The counter's rules allow no shortcut, so this times single rewrites with the default options.
+expect_speed counter "$PROGRAM" loads/counter.net
+expect_line counter '# 79,999,968 rewrites'
 
 # A limit turns the shortcuts off.
 for name in sort reverse; do "$PROGRAM" --limit 1000000000 loads/$name.net | cmp - $name; done
