@@ -117,6 +117,39 @@ test "each sort of cycle is repeated along a whole run at once" {
   }
 }
 
+// What a cycle may find on an agent's port: each leaf, each kind of chain, chains that are too
+// short or change kind, a wider node and a wire.
+const feeds: List<Text> = [
+  "Z", "E", "S^5(Z)", "T^5(Z)", "S(E)", "S^2(T^3(Z))", "S^9(E)", "P(Z, Z)", "S^3(c)", "c",
+]
+
+// Has two P's pass along chains, so that the second meets the cycle that the first one found.
+fn compare_every_two_feeds(rules: Str) {
+  for first in feeds {
+    for second in feeds {
+      pairs = "S^5(Z) ~ P(a, {first}), S^5(Z) ~ P(b, {second.replace("c", "d")})"
+      outside = ["a", "b", "c", "d"].filter(name => pairs.contains(name))
+      expect compare("{rules} net({outside.join(", ")}) \{ {pairs} }") > 0
+    }
+  }
+}
+
+test "a cycle that needs a leaf isn't repeated with anything else there" {
+  rules = """
+    rule S(x) >< P(r, y) \{ y ~ Erase, x ~ P(r, Z) }
+    rule Z >< Erase \{}
+    rule E >< Erase \{}
+    """
+  compare_every_two_feeds("node Erase {rules}")
+}
+
+test "a cycle that uses up a second chain isn't repeated with anything else there" {
+  rules = "rule S(x) >< P(r, y) \{ y ~ Q(r, x) } rule S(y) >< Q(r, x) \{ x ~ P(r, y) }"
+  compare_every_two_feeds(rules)
+  compare_every_two_feeds("{rules} rule T(y) >< Q(r, x) \{ x ~ P(r, y) }")
+  compare_every_two_feeds(rules.replace("S(y)", "T(y)"))
+}
+
 // The rule by which an agent erases or copies a node. Now and then it has two wires swapped, so
 // that it only looks like one.
 fn sweeping_rule(edit rng: Rng, agent: Shape, other: Shape) -> Text {
@@ -213,6 +246,53 @@ test "the random sweeps share enough trees to be worth comparing" {
   }
 
   expect shared >= 20
+}
+
+// The rules by which E erases and P copies a tree of Q and Z, each without its closing brace.
+const true_sweeps: List<Text> = [
+  "rule Z >< E \{",
+  "rule E >< Q(a, b) \{ a ~ E, b ~ E",
+  "rule Z >< P(x, y) \{ x ~ Z, y ~ Z",
+  "rule P(x, y) >< Q(a, b) \{ x ~ Q(p, q), y ~ Q(r, s), a ~ P(p, r), b ~ P(q, s)",
+]
+
+// Has both agents meet a closed tree of 15 nodes, with one of those rules replaced.
+fn compare_with_rule(at: Size, rule: Str) {
+  var rules = copy true_sweeps, tree = "Z"
+  rules[at] = rule
+  for _ in 0..3 { tree = "Q({tree}, {tree})" }
+  net = "net(a, b) \{ {tree} ~ E, {tree} ~ P(a, b) }"
+  expect compare("node Nil, R(a, b) {rules.join(" }\n")} }\n{net}") > 0
+}
+
+test "a rule that erases or copies, and leaves something else too, isn't taken for a sweep" {
+  for at, rule in true_sweeps {
+    for extra in ["", "l ~ l", "Nil ~ Nil", "l ~ S(l)", "Z ~ Nil", "E ~ E"] {
+      compare_with_rule(at, "{rule} {extra}")
+    }
+  }
+}
+
+test "a rule with one wrong node or wire isn't taken for a sweep" {
+  for (at, right, wrong) in [
+    (1, "a ~ E", "a ~ Nil"),
+    (1, "b ~ E", "b ~ Nil"),
+    (1, "a ~ E, b ~ E", "a ~ b, E ~ E"),
+    (2, "x ~ Z", "x ~ Nil"),
+    (2, "y ~ Z", "y ~ Nil"),
+    (2, "x ~ Z, y ~ Z", "x ~ y, Z ~ Z"),
+    (3, "x ~ Q", "x ~ R"),
+    (3, "y ~ Q", "y ~ R"),
+    (3, "a ~ P", "a ~ R"),
+    (3, "b ~ P", "b ~ R"),
+    (3, "Q(p, q)", "Q(q, p)"),
+    (3, "Q(r, s)", "Q(s, r)"),
+    (3, "x ~ Q(p, q)", "p ~ Q(x, q)"),
+    (3, "y ~ Q(r, s)", "s ~ Q(r, y)"),
+  ] {
+    expect true_sweeps[at].contains(right)
+    compare_with_rule(at, true_sweeps[at].replace(right, wrong))
+  }
 }
 
 test "a list whose items are shared is reduced as a plain one is" (seed: u32, order: Order) {
