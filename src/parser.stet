@@ -7,7 +7,6 @@ import ./diagram { Diagram, Kind, TooLarge }
 import ./heap { Heap }
 import ./input { Input, ParseError, Position, error_at }
 import ./sketch { End, Miswired }
-import ./transfer
 
 data Name { text: Text, at: Position }
 
@@ -131,9 +130,7 @@ fn read_net<S: Iterator of List<u8>>(edit input: Input<S>, edit board: Board, at
   outside = read_wire_names(edit input)
   var (body, wires) = read_body(edit input, board, outside, Heap(outside.size))
   heap = body.finish_net(wires)
-
-  // The audit leaves vicious circles to a Diagram's own check.
-  if audit.check(board, heap) == :circles { _ = transfer.read_back(board, heap) }
+  _ = audit.check(board, heap)
   board.net = Net { outside_names: outside.map(name => name.text), heap }
 }
 

@@ -2,6 +2,7 @@ import random { Rng }
 import ./drawings { Drawing, draw, is_same_diagram, random_shapes }
 import ./helpers { in_chunks, kinds, parse, parse_net }
 import ./plain_parser { PlainNet }
+import ./transfer
 
 // Returns the column and message of the error in a line that follows the usual kinds.
 fn refusal(line: Str) -> Text {
