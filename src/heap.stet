@@ -58,6 +58,13 @@ pub inline fn Heap.kind(self, node: Block) -> Kind {
   if tag < rare { tag } else { @rare_kinds[node] }
 }
 
+// The same for claims, which need an answer for any block. It's -1 if there's no kind.
+pub spec fn Heap.kind_at(self, block: Int) -> Int {
+  tag = @tags.get(block) else return -1
+  if tag < rare { return tag }
+  if @rare_kinds.get(block) is some(kind) { kind } else { -1 }
+}
+
 pub inline fn Heap.label(edit self, node: Block, kind: Kind) {
   if kind < rare { @tags[node] = u8(kind) } else { @label_rare(node, kind) }
 }
