@@ -160,6 +160,7 @@ pub type Roots = outside | pairs | circles
 // Panics if the wires are unsound, which only a bug can cause.
 pub fn check(board: Board, heap: Heap) -> Roots fails TooLarge {
   claim if succeeds { is_sound(board.kinds, heap) }
+  claim if succeeds and result == :outside { heap.pairs.is_empty() and heap.stuck.is_empty() }
 
   check_sizes(heap)
   var audit = Audit(board, heap)

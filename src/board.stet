@@ -1,6 +1,7 @@
 // Everything that the input defines: the kinds of node, the rules and the net.
 import ./diagram { Diagram, Kind }
 import ./heap { Heap }
+import ./soundness { is_sound }
 
 // `arity` counts the auxiliary ports, which are all but the main one.
 pub data Declaration { name: Text, arity: Size }
@@ -13,7 +14,7 @@ pub data Net { outside_names: List<Text>, heap: Heap }
 pub type Board {
   pub readonly kinds: List<Declaration> = [],
   pub readonly rules: List<Rule> = [],
-  pub net: Net? = none,
+  pub readonly net: Net? = none,
   kinds_by_name: Map<Text, Kind> = Map(),
   rules_by_pair: Map<(Kind, Kind), Size> = Map(),
 }
@@ -40,5 +41,14 @@ pub fn Board.add_rule(edit self, take rule: Rule) {
   @rules_by_pair[(min(rule.left, rule.right), max(rule.left, rule.right))] = @rules.size
   @rules.push(rule)
 }
+
+// This is the only way to give a board a net, so none is read without the audit.
+pub fn Board.set_net(edit self, take net: Net) {
+  proved require is_sound(@kinds, net.heap)
+
+  @net = net
+}
+
+pub fn Board.take_net(edit self) -> Net? { @net.take() }
 
 pub fn Board.pair_name(self, a: Kind, b: Kind) -> Text { "{@kinds[a].name} >< {@kinds[b].name}" }

@@ -34,7 +34,7 @@ pub fn parse(text: Str) -> Board {
 // Returns the board with no net, and the net's heap.
 pub fn parse_heap(text: Str) -> (Board, Heap) {
   var board = parse(text)
-  net = board.net.take() else panic("the test has no net")
+  net = board.take_net() else panic("the test has no net")
   (board, net.heap)
 }
 

@@ -11,6 +11,7 @@ import ./input { ParseError }
 import ./machine { Machine, Order, Schedule }
 import ./parser
 import ./printer
+import ./soundness { is_sound }
 import ./summary
 import ./transfer
 import ./tree_printer
@@ -60,9 +61,15 @@ fn print(write: fn(fn([u8]) fails io.Error) fails io.Error) {
 // The final net. Most can be printed as they are, and the rest have to be numbered first.
 type Form = trees(Heap) | numbered(Diagram)
 
+spec fn Form.is_printable(self, board: Board) -> Bool {
+  if self is :trees(heap) { tree_printer.can_print(board, heap) } else { true }
+}
+
 data Outcome { form: Form, summary: Text, is_finished: Bool }
 
 fn reduce(board: Board, take heap: Heap, schedule: Schedule) -> Outcome {
+  claim if succeeds { result.form.is_printable(board) }
+
   var machine = Machine(board, heap)
   is_finished = machine.reduce(schedule)
   text = summary.describe(board, machine.heap, machine.counts())
@@ -70,6 +77,11 @@ fn reduce(board: Board, take heap: Heap, schedule: Schedule) -> Outcome {
 }
 
 fn form_of(board: Board, take heap: Heap) -> Form {
+  // A net that's numbered gets the audit too, as well as a Diagram's own check.
+  claim if succeeds {
+    is_sound(board.kinds, old heap) and result.is_printable(board)
+  }
+
   if audit.check(board, heap) == :outside { return :trees(heap) }
   net = transfer.read_back(board, heap)
   heap = Heap(0)  // Numbering a large net needs the memory.
@@ -82,7 +94,7 @@ fn run(options: Options) {
     return print(add => for rule in board.rules { add(wiring.listing(board, rule)) })
   }
 
-  var net = board.net.take() else fail Failure.refused("there's no net to reduce")
+  var net = board.take_net() else fail Failure.refused("there's no net to reduce")
   schedule = Schedule { order: options.order, seed: options.seed, limit: options.limit }
   outcome = reduce(board, take net.heap, schedule) catch _ { fail outgrown() }
 

@@ -1,5 +1,6 @@
 // Compares the program with a plain reducer, on random rules and nets.
 import random { Rng }
+import ./audit
 import ./canonical { canonical }
 import ./drawings { Cell, Drawing, Shape, draw, is_same_diagram, random_shapes, rule_text }
 import ./helpers { kinds, parse, parse_net, plain_net }
@@ -130,6 +131,7 @@ test "after each rewrite, every port has exactly one wire" (seed: u32, order: Or
   var machine = Machine(board, net.heap)
   for _ in 0..max_rewrites {
     is_finished = machine.reduce(Schedule { order, seed, limit: 1 })
+    _ = audit.check(board, machine.heap)
     peers = machine.diagram().peers
     for port, peer in peers { expect peer != port and peers[peer] == port }
     if is_finished { break }

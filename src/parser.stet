@@ -131,7 +131,7 @@ fn read_net<S: Iterator of List<u8>>(edit input: Input<S>, edit board: Board, at
   var (body, wires) = read_body(edit input, board, outside, Heap(outside.size))
   heap = body.finish_net(wires)
   _ = audit.check(board, heap)
-  board.net = Net { outside_names: outside.map(name => name.text), heap }
+  board.set_net(Net { outside_names: outside.map(name => name.text), heap })
 }
 
 // { a ~ b, c ~ d }

@@ -118,7 +118,7 @@ fn compare(file: [u8], chunk_size: Size) -> Bool {
   }
 
   expect error == plain_error
-  net = board.net.take()
+  net = board.take_net()
   expect board == plain and net?.outside_names == plain_net?.outside_names
   if net is some(fast) and plain_net is some(slow) {
     expect canonical.canonical(transfer.read_back(board, fast.heap))

@@ -6,6 +6,7 @@ import ./board { Board }
 import ./heap { Heap, first_outside_cell }
 import ./printer
 import ./sharing { is_box, unboxed }
+import ./soundness { is_sound }
 
 const buffer_size = 1 << 16
 
@@ -44,9 +45,16 @@ type Printer {
   open_wires: Map<Link, Int> = Map(),  // The number of the wire at each end that's still to come.
 }
 
+// No net is printed without the audit, and none that has a pair for this printer to leave out.
+pub spec fn can_print(board: Board, heap: Heap) -> Bool {
+  is_sound(board.kinds, heap) and heap.pairs.is_empty() and heap.stuck.is_empty()
+}
+
 // Passes the text to `add`, a piece at a time.
 pub fn write_net<E>(board: Board, outside_names: [Text], heap: Heap, add: fn([u8]) fails E)
     fails E {
+  proved require can_print(board, heap)
+
   var out = Printer {
     board,
     outside_names,
