@@ -7,6 +7,7 @@ import ./blocks {
   Block, Link, blocks_for, cell_at, cell_of, is_main, length_cell, link_to, max_blocks, rare,
 }
 import ./diagram { Kind }
+import ./netlist { Netlist, adds_wire, moves_wire, splices_wires }
 import ./sharing { Census }
 
 // The net needs more memory than 32-bit links can address.
@@ -43,6 +44,16 @@ pub type Heap {
 }
 
 pub fn Heap.new(outside: Size) -> Heap fails Full {
+  // Any net can be built from here, a wire at a time.
+  claim if succeeds {
+    every net: Netlist {
+      is_empty = net.links.size == net.peers.size
+        and net.loops == 0
+        and every link in net.links { link is none }
+      if is_empty { net.is_in(result) }
+    }
+  }
+
   first_node = (first_outside_cell + outside + 1) / 2
   if first_node > max_blocks { fail Full {} }
   Heap {
@@ -152,35 +163,66 @@ pub fn Heap.each_free(self, visit: fn(Block, Int)) {
 
 // Puts a wire between two vacant ports.
 pub inline fn Heap.join(edit self, a: Link, b: Link) {
+  claim adds_wire(old self, self, a, b)
+
   if is_main(b) { @join_main(a, b) } else { @join_cell(a, cell_at(b)) }
+  proof netlist.joining_adds_a_wire(old self, self, a, b)
 }
 
-pub inline fn Heap.join_main(edit self, link: Link, node: Block) {
+inline fn Heap.join_main(edit self, link: Link, node: Block) {
   if is_main(link) { @pairs.push(Pair { a: link, b: node }) } else { @cells[cell_at(link)] = node }
 }
 
-pub inline fn Heap.join_cell(edit self, link: Link, cell: Int) {
+inline fn Heap.join_cell(edit self, link: Link, cell: Int) {
   @cells[cell] = link
   if not is_main(link) { @cells[cell_at(link)] = link_to(cell) }
 }
 
 pub inline fn Heap.join_cells(edit self, a: Int, b: Int) {
+  claim adds_wire(old self, self, max_blocks + a, max_blocks + b)
+
   @cells[a] = link_to(b)
   @cells[b] = link_to(a)
+  proof netlist.joining_adds_a_wire(old self, self, max_blocks + a, max_blocks + b)
+}
+
+pub inline fn Heap.join_mains(edit self, a: Block, b: Block) {
+  claim if is_main(a) and is_main(b) { adds_wire(old self, self, a, b) }
+
+  @pairs.push(Pair { a, b })
+  proof netlist.joining_adds_a_wire(old self, self, a, b)
 }
 
 // Joins a main port to an auxiliary one.
-pub inline fn Heap.hang(edit self, node: Block, cell: Int) { @cells[cell] = node }
+pub inline fn Heap.hang(edit self, node: Block, cell: Int) {
+  claim if is_main(node) { adds_wire(old self, self, node, max_blocks + cell) }
+
+  @cells[cell] = node
+  proof netlist.joining_adds_a_wire(old self, self, node, max_blocks + cell)
+}
 
 // Unplugs a cell's wire, and plugs it into another cell.
-pub inline fn Heap.move(edit self, from: Int, to: Int) { @join_cell(@cells[from], to) }
+pub inline fn Heap.move(edit self, from: Int, to: Int) {
+  claim moves_wire(old self, self, from, max_blocks + to)
+
+  @join_cell(@cells[from], to)
+  proof netlist.joining_moves_a_wire(old self, self, from, max_blocks + to)
+}
 
 // Unplugs a cell's wire, and plugs it into a node's main port.
-pub inline fn Heap.plug(edit self, from: Int, node: Block) { @join_main(@cells[from], node) }
+pub inline fn Heap.plug(edit self, from: Int, node: Block) {
+  claim if is_main(node) { moves_wire(old self, self, from, node) }
+
+  @join_main(@cells[from], node)
+  proof netlist.joining_moves_a_wire(old self, self, from, node)
+}
 
 // Unplugs two cells' wires, and joins them to each other.
 pub inline fn Heap.splice(edit self, a: Int, b: Int) {
+  claim splices_wires(old self, self, a, b)
+
   if @cells[a] == link_to(b) { @loops += 1 } else { @join(@cells[a], @cells[b]) }
+  proof netlist.joining_splices_wires(old self, self, a, b)
 }
 
 pub inline fn Heap.run_length(self, run: Block) -> u32 { @cells[length_cell(run)] }

@@ -179,7 +179,7 @@ inline fn run(
       :splice(a, b) => heap.splice(locate(a, registers), locate(b, registers))
       :join_cells(a, b) => heap.join_cells(locate(a, registers), locate(b, registers))
       :hang(register, place) => heap.hang(registers[register], locate(place, registers))
-      :join_mains(a, b) => heap.pairs.push(Pair { a: registers[a], b: registers[b] })
+      :join_mains(a, b) => heap.join_mains(registers[a], registers[b])
       :add_loop => heap.loops += 1
       :peel(register) => registers[register] = heap.peel(registers[register])
       :start_run(register) => heap.set_run_length(registers[register], 1)
