@@ -76,7 +76,27 @@ pub spec fn Heap.kind_at(self, block: Int) -> Int {
   if @rare_kinds.get(block) is some(kind) { kind } else { -1 }
 }
 
+// Whether every block that had a kind still has it, but for this one.
+pub spec fn Heap.keeps_kinds(self, before: Heap, changed: Int) -> Bool {
+  every block in 0..before.tags.size {
+    block == changed or before.kind_at(block) < 0 or @kind_at(block) == before.kind_at(block)
+  }
+}
+
+// Whether the pairs, the closed wires and all the cells but this one are as they were.
+pub spec fn Heap.keeps_wires(self, before: Heap, changed: Int) -> Bool {
+  @pairs == before.pairs
+    and @stuck == before.stuck
+    and @loops == before.loops
+    and @cells.size >= before.cells.size
+    and every cell, link in before.cells { cell == changed or @cells[cell] == link }
+}
+
+pub spec fn Heap.has_cells_for_blocks(self) -> Bool { @cells.size == 2 * @tags.size }
+
 pub inline fn Heap.label(edit self, node: Block, kind: Kind) {
+  claim @kind_at(node) == kind and @keeps_kinds(old self, node) and @tags.size == old @tags.size
+
   if kind < rare { @tags[node] = u8(kind) } else { @label_rare(node, kind) }
 }
 
@@ -94,8 +114,20 @@ pub inline fn Heap.create(edit self, kind: Kind, arity: Size) -> Block fails Ful
   @create_sized(kind, size)
 }
 
+// Whether a node has been given a kind and a length, and nothing else in the net has changed.
+pub spec fn Heap.is_given(self, before: Heap, node: Block, kind: Kind, length: u32) -> Bool {
+  @kind_at(node) == kind
+    and @cells.get(2 * node + 1) == length
+    and @keeps_kinds(before, node)
+    and @keeps_wires(before, 2 * node + 1)
+    and @has_cells_for_blocks()
+}
+
 // If the node is a run, it has the length 1.
 pub inline fn Heap.create_sized(edit self, kind: Kind, size: Int) -> Block fails Full {
+  claim if succeeds and (old self).has_cells_for_blocks() { @is_given(old self, result, kind, 1) }
+  claim if succeeds { @used == old @used + size }
+
   node = @allocate(size)
   @label(node, kind)
   @set_run_length(node, 1)
@@ -103,6 +135,12 @@ pub inline fn Heap.create_sized(edit self, kind: Kind, size: Int) -> Block fails
 }
 
 pub inline fn Heap.create_run(edit self, kind: Kind, length: u32) -> Block fails Full {
+  claim if succeeds and (old self).has_cells_for_blocks() {
+    @is_given(old self, result, kind, length)
+  }
+
+  claim if succeeds { @used == old @used + 1 }
+
   run = @allocate(1)
   @label(run, kind)
   @set_run_length(run, length)
@@ -110,6 +148,12 @@ pub inline fn Heap.create_run(edit self, kind: Kind, length: u32) -> Block fails
 }
 
 pub inline fn Heap.allocate(edit self, size: Int) -> Block fails Full {
+  claim if succeeds and (old self).has_cells_for_blocks() {
+    @keeps_kinds(old self, -1) and @keeps_wires(old self, -1) and @has_cells_for_blocks()
+  }
+
+  claim @used == old @used + size
+
   @used += size
   if size != 1 { return @allocate_wide(size) }
   if @free_single == nowhere { @add_batch() }
@@ -119,6 +163,10 @@ pub inline fn Heap.allocate(edit self, size: Int) -> Block fails Full {
 }
 
 fn Heap.add_batch(edit self) fails Full {
+  claim if succeeds and (old self).has_cells_for_blocks() {
+    @keeps_kinds(old self, -1) and @keeps_wires(old self, -1) and @has_cells_for_blocks()
+  }
+
   size = (@capacity - @tags.size).clamp(1, batch)
   first = @grow(size)
   for at in 1..size { @cells[cell_of(first, 1) + 2 * (at - 1)] = Block(first + at) }
@@ -142,6 +190,8 @@ fn Heap.grow(edit self, size: Int) -> Block fails Full {
 }
 
 pub inline fn Heap.free(edit self, node: Block, size: Int) {
+  claim @keeps_wires(old self, 2 * node) and @used == old @used - size
+
   @used -= size
   if size == 1 {
     @cells[cell_of(node, 1)] = replace(edit @free_single, node)
@@ -239,6 +289,22 @@ pub inline fn Heap.shorten(edit self, run: Block, length: u32) -> Bool {
 
 // Splits the first node off a run whose main port is vacant, and returns that node.
 pub inline fn Heap.peel(edit self, run: Block) -> Block fails Full {
+  claim if old @cells.get(2 * run + 1) == 1 {
+    succeeds and result == run and identical(self, old self)
+  }
+
+  // One node of the run's kind faces the rest, if it was given a block that wasn't the run's.
+  claim if succeeds and result != run and (old self).has_cells_for_blocks() {
+    @kind_at(result) == (old self).kind_at(run)
+      and @kind_at(run) == @kind_at(result)
+      and @run_length(result) == 1
+      and @run_length(run) == (old self).run_length(run) - 1
+      and @cells[2 * result] == run
+      and every cell, link in old @cells {
+        cell == 2 * run + 1 or cell / 2 == result or @cells[cell] == link
+      }
+  }
+
   if @run_length(run) == 1 { return run }
   _ = @shorten(run, 1)
   first = @create_run(@kind(run), 1)
@@ -255,11 +321,33 @@ pub inline fn Heap.is_continued(self, run: Block) -> Bool {
 // Merges into a run the ones that continue it. Nothing does that as they're made, since a link to a
 // cell doesn't say whose cell it is.
 pub inline fn Heap.gather(edit self, run: Block) {
-  while @is_continued(run) {
-    next = @cells[cell_of(run, 1)]
-    length = @run_length(run).checked_add(@run_length(next)) else return
-    @set_run_length(run, length)
-    @move(cell_of(next, 1), cell_of(run, 1))
-    @free(next, 1)
+  while @absorb_next(run) {}
+}
+
+// Returns false if the run doesn't go on, or if the two are too long to be one.
+inline fn Heap.absorb_next(edit self, run: Block) -> Bool {
+  spec absorbed = old @cells.get(2 * run) else 0
+  spec far = old @cells.get(2 * absorbed) else 0
+  claim if result {
+    is_main(absorbed) and @tags[absorbed] == @tags[run] and @tags[run] != rare
+  } else {
+    identical(self, old self)
   }
+
+  // The run has the nodes of both, and ends on the wire that the second ended on.
+  claim if result
+      and absorbed != run
+      and (is_main(far) or (cell_at(far) / 2 != run and cell_at(far) / 2 != absorbed)) {
+    @run_length(run) == (old self).run_length(run) + (old self).run_length(absorbed)
+      and @cells[2 * run] == far
+      and (is_main(far) or @cells[cell_at(far)] == link_to(2 * run))
+  }
+
+  if not @is_continued(run) { return false }
+  next = @cells[cell_of(run, 1)]
+  length = @run_length(run).checked_add(@run_length(next)) else return false
+  @set_run_length(run, length)
+  @move(cell_of(next, 1), cell_of(run, 1))
+  @free(next, 1)
+  true
 }
