@@ -4,10 +4,13 @@
 //
 // Cycles are found by running the rules' own programs on a scrap of net, so no kind is special. A
 // shortcut only does rewrites that the net could have done next, which can't change the outcome.
-import ./blocks { Block, Link, blocks_for, cell_of, is_main, is_shared_leaf, link_to, rare }
+import ./blocks {
+  Block, Link, blocks_for, cell_of, is_main, is_shared_leaf, link_to, max_blocks, rare,
+}
 import ./board { Board }
 import ./diagram { Kind }
 import ./heap { Full, Heap, Pair, first_outside_cell, max_run }
+import ./soundness { length_at, link_in }
 
 // What one pass of a cycle does at an auxiliary port of the agent, the node that moves on the
 // chain.
@@ -48,7 +51,8 @@ pub inline fn Cycles.is_worth_trying(edit self) -> Bool {
 pub inline fn Cycles.repeat(edit self, edit heap: Heap, chain: Block, agent: Block) -> Bool
     fails Full {
   for at, cycle in @known {
-    passes = cycle.count_passes(edit heap, chain, agent)
+    cycle.gather_feeds(edit heap, agent)
+    passes = cycle.count_passes(heap, chain, agent)
     if passes > 0 {
       cycle.apply(edit heap, chain, agent, passes)
       @passes[at] += passes
@@ -59,16 +63,53 @@ pub inline fn Cycles.repeat(edit self, edit heap: Heap, chain: Block, agent: Blo
   false
 }
 
-inline fn Cycle.count_passes(self, edit heap: Heap, chain: Block, agent: Block) -> u32 {
+inline fn Cycle.gather_feeds(self, edit heap: Heap, agent: Block) {
+  for at, role in @roles {
+    :consume(kind, _) = role else continue
+    link = heap.cells[cell_of(agent, at + 1)]
+    if is_main(link) and heap.tags[link] == kind { heap.gather(link) }
+  }
+}
+
+// Whether each of so many passes would find what the search found, and no run would overflow.
+spec fn Cycle.allows(self, heap: Heap, chain: Block, agent: Block, passes: Int) -> Bool {
+  passes * @stride <= length_at(heap, chain)
+    and every at, role in @roles { role.allows(heap, link_in(heap, 2 * agent + at), passes) }
+}
+
+spec fn Role.allows(self, heap: Heap, link: Int, passes: Int) -> Bool {
+  match self {
+    :keep => true
+    :hold(leaf) => link == leaf
+    :consume(kind, stride) => {
+      link < max_blocks
+        and heap.tags.get(link) is some(tag)
+        and tag == kind
+        and passes * stride <= length_at(heap, link)
+    }
+    :wrap(_, stride) | :emit(_, stride) => passes * stride <= max_run
+  }
+}
+
+inline fn Cycle.count_passes(self, heap: Heap, chain: Block, agent: Block) -> u32 {
+  claim result == 0 or @allows(heap, chain, agent, result)
+  claim not @allows(heap, chain, agent, result + 1)
+
   var passes = divide(heap.run_length(chain), @stride)
   for at, role in @roles {
+    invariant passes * @stride <= length_at(heap, chain)
+    invariant every done in 0..at {
+      @roles[done].allows(heap, link_in(heap, 2 * agent + done), passes)
+    }
+
+    invariant not @allows(heap, chain, agent, passes + 1)
+
     link = heap.cells[cell_of(agent, at + 1)]
     match role {
       :keep => {}
       :hold(leaf) => if link != leaf { return 0 }
       :consume(kind, stride) => {
         if not is_main(link) or heap.tags[link] != kind { return 0 }
-        heap.gather(link)
         passes = min(passes, divide(heap.run_length(link), stride))
       }
       :wrap(_, stride) | :emit(_, stride) => passes = min(passes, divide(max_run, stride))
@@ -85,36 +126,123 @@ inline fn divide(length: u32, stride: u32) -> u32 {
 // The agent's own pair is the newest afterward, so that it finishes a chain before another node
 // starts on it. Otherwise chains would reach that node in short pieces.
 inline fn Cycle.apply(self, edit heap: Heap, chain: Block, agent: Block, passes: u32) fails Full {
+  proved require @allows(heap, chain, agent, passes)
+
   for at, role in @roles {
     cell = cell_of(agent, at + 1)
     match role {
       :keep | :hold(_) => {}
-      :consume(_, stride) => {
-        run = heap.cells[cell]
-        if not heap.shorten(run, passes * stride) {
-          heap.move(cell_of(run, 1), cell)
-          heap.free(run, 1)
-        }
-      }
-      :wrap(kind, stride) => {
-        run = heap.create_run(kind, passes * stride)
-        heap.move(cell, cell_of(run, 1))
-        heap.hang(run, cell)
-      }
-      :emit(kind, stride) => {
-        run = heap.create_run(kind, passes * stride)
-        heap.plug(cell, run)
-        heap.join_cells(cell_of(run, 1), cell)
-      }
+      :consume(_, stride) => consume(edit heap, cell, passes * stride)
+      :wrap(kind, stride) => _ = wrap(edit heap, cell, kind, passes * stride)
+      :emit(kind, stride) => _ = emit(edit heap, cell, kind, passes * stride)
     }
   }
 
-  if heap.shorten(chain, passes * @stride) {
-    heap.pairs.push(Pair { a: chain, b: agent })
+  advance(edit heap, chain, agent, passes * @stride)
+}
+
+// The claims below are about a wire that leads out of the blocks that are changed. That's so in a
+// sound heap, as long as a new run gets a block that was free.
+spec fn avoids(link: Int, block: Int) -> Bool {
+  link < max_blocks or (link - max_blocks) / 2 != block
+}
+
+spec fn can_insert(heap: Heap, cell: Int, run: Block) -> Bool {
+  far = link_in(heap, cell)
+  heap.has_cells_for_blocks()
+    and cell < heap.cells.size
+    and far != max_blocks + cell
+    and run < max_blocks
+    and cell / 2 != run
+    and avoids(far, run)
+}
+
+// Takes nodes off the run that hangs from a cell.
+inline fn consume(edit heap: Heap, cell: Int, count: u32) {
+  spec run = link_in(old heap, cell)
+  spec rest = link_in(old heap, 2 * run)
+  claim if count < length_at(old heap, run) {
+    length_at(heap, run) == length_at(old heap, run) - count
+      and heap.keeps_wires(old heap, 2 * run + 1)
+  } else {
+    count == length_at(old heap, run)
+      and if cell / 2 != run and avoids(rest, run) {
+        has_wire(heap, max_blocks + cell, rest)
+      } else {
+        true
+      }
+  }
+
+  first = heap.cells[cell]
+  if not heap.shorten(first, count) {
+    heap.move(cell_of(first, 1), cell)
+    heap.free(first, 1)
+  }
+}
+
+// Puts a run on a cell's wire, facing the cell, and returns it.
+inline fn wrap(edit heap: Heap, cell: Int, kind: Kind, count: u32) -> Block fails Full {
+  spec far = link_in(old heap, cell)
+  claim if succeeds and can_insert(old heap, cell, result) {
+    is_run(heap, result, kind, count)
+      and link_in(heap, cell) == result
+      and has_wire(heap, max_blocks + 2 * result, far)
+  }
+
+  run = heap.create_run(kind, count)
+  heap.move(cell, cell_of(run, 1))
+  heap.hang(run, cell)
+  run
+}
+
+// Puts a run on a cell's wire, facing away from the cell, and returns it.
+inline fn emit(edit heap: Heap, cell: Int, kind: Kind, count: u32) -> Block fails Full {
+  spec far = link_in(old heap, cell)
+  claim if succeeds and can_insert(old heap, cell, result) {
+    is_run(heap, result, kind, count)
+      and has_wire(heap, far, result)
+      and has_wire(heap, max_blocks + 2 * result, max_blocks + cell)
+  }
+
+  run = heap.create_run(kind, count)
+  heap.plug(cell, run)
+  heap.join_cells(cell_of(run, 1), cell)
+  run
+}
+
+// Takes nodes off the main chain, and has the agent face what's left.
+inline fn advance(edit heap: Heap, chain: Block, agent: Block, count: u32) {
+  spec rest = link_in(old heap, 2 * chain)
+  claim if count < length_at(old heap, chain) {
+    length_at(heap, chain) == length_at(old heap, chain) - count
+      and heap.pairs == old heap.pairs + [Pair { a: chain, b: agent }]
+  } else {
+    count == length_at(old heap, chain)
+      and if agent < max_blocks and avoids(rest, chain) {
+        has_wire(heap, rest, agent)
+      } else {
+        true
+      }
+  }
+
+  if heap.shorten(chain, count) {
+    heap.join_mains(chain, agent)
   } else {
     heap.plug(cell_of(chain, 1), agent)
     heap.free(chain, 1)
   }
+}
+
+spec fn is_run(heap: Heap, run: Int, kind: Kind, length: Int) -> Bool {
+  heap.kind_at(run) == kind and length_at(heap, run) == length
+}
+
+spec fn has_wire(heap: Heap, a: Int, b: Int) -> Bool {
+  (a < max_blocks or link_in(heap, a - max_blocks) == b)
+    and (b < max_blocks or link_in(heap, b - max_blocks) == a)
+    and (a >= max_blocks
+      or b >= max_blocks
+      or heap.pairs.last() is some(pair) and pair.a == a and pair.b == b)
 }
 
 // Notes that no known cycle applied, and returns whether to search for one. The searches get
@@ -126,9 +254,33 @@ pub inline fn Cycles.miss(edit self) -> Bool {
   @known.size < max_known
 }
 
+// How many times the passes of the first cycles have used a rule.
+spec fn Cycles.uses(self, rule: Int, cycles: Int) -> Int {
+  cycle = @known.get(cycles - 1) else return 0
+  @uses(rule, cycles - 1)
+    + (@passes.get(cycles - 1) else 0) * cycle.rules.count(each => each == rule)
+}
+
 pub fn Cycles.add_uses(self, edit counts: [i128]) {
+  // Each pass is counted once for each use that it makes of a rule.
+  claim counts.size == old counts.size
+  claim every rule in 0..counts.size {
+    counts[rule] == (old counts)[rule] + @uses(rule, @known.size)
+  }
+
   for at, cycle in @known {
-    for rule in cycle.rules { counts[rule] += @passes[at] }
+    invariant every rule in 0..counts.size { counts[rule] == (old counts)[rule] + @uses(rule, at) }
+
+    for done, used in cycle.rules {
+      invariant every rule in 0..counts.size {
+        counts[rule]
+          == (old counts)[rule]
+            + @uses(rule, at)
+            + (@passes.get(at) else 0) * cycle.rules[..done].count(each => each == rule)
+      }
+
+      counts[used] += @passes[at]
+    }
   }
 }
 

@@ -9,6 +9,7 @@ import ./blocks {
 import ./diagram { Kind }
 import ./netlist { Netlist, adds_wire, moves_wire, splices_wires }
 import ./sharing { Census }
+import ./soundness { length_at }
 
 // The net needs more memory than 32-bit links can address.
 pub data Full {}
@@ -297,8 +298,8 @@ pub inline fn Heap.peel(edit self, run: Block) -> Block fails Full {
   claim if succeeds and result != run and (old self).has_cells_for_blocks() {
     @kind_at(result) == (old self).kind_at(run)
       and @kind_at(run) == @kind_at(result)
-      and @run_length(result) == 1
-      and @run_length(run) == (old self).run_length(run) - 1
+      and length_at(self, result) == 1
+      and length_at(self, run) == length_at(old self, run) - 1
       and @cells[2 * result] == run
       and every cell, link in old @cells {
         cell == 2 * run + 1 or cell / 2 == result or @cells[cell] == link
@@ -338,9 +339,9 @@ inline fn Heap.absorb_next(edit self, run: Block) -> Bool {
   claim if result
       and absorbed != run
       and (is_main(far) or (cell_at(far) / 2 != run and cell_at(far) / 2 != absorbed)) {
-    @run_length(run) == (old self).run_length(run) + (old self).run_length(absorbed)
+    length_at(self, run) == length_at(old self, run) + length_at(old self, absorbed)
       and @cells[2 * run] == far
-      and (is_main(far) or @cells[cell_at(far)] == link_to(2 * run))
+      and (is_main(far) or @cells[cell_at(far)] == max_blocks + 2 * run)
   }
 
   if not @is_continued(run) { return false }

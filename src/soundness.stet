@@ -75,6 +75,8 @@ pub spec fn boxes_are_closed(kinds: [Declaration], heap: Heap, boxed: [Block]) -
 
 pub spec fn link_in(heap: Heap, cell: Int) -> Int { heap.cells.get(cell) else 0 }
 
+pub spec fn length_at(heap: Heap, run: Int) -> Int { link_in(heap, 2 * run + 1) }
+
 pub spec fn has_wire_to_cell(heap: Heap, cell: Int) -> Bool { link_in(heap, cell) >= max_blocks }
 
 pub spec fn far_cell(heap: Heap, cell: Int) -> Int { link_in(heap, cell) - max_blocks }
@@ -107,7 +109,7 @@ pub spec fn is_node(kinds: [Declaration], heap: Heap, node: Int) -> Bool {
   arity >= 0
     and not is_shared(heap, node)
     and node + size_at(kinds, heap, node) <= heap.tags.size
-    and (arity != 1 or link_in(heap, 2 * node + 1) > 0)
+    and (arity != 1 or length_at(heap, node) > 0)
 }
 
 pub spec fn total_size(kinds: [Declaration], heap: Heap, nodes: [Block]) -> Int {
