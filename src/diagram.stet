@@ -55,6 +55,11 @@ pub fn Layout.node_headed_by(self, port: Port) -> Node? {
   if @main_port(node) == port { node } else { none }
 }
 
+// The same as `main_port`, for claims. It's -1 if there's no such node.
+pub spec fn Layout.head_of(self, node: Int) -> Int {
+  if @starts.get(node) is some(port) { port } else { -1 }
+}
+
 pub type Diagram {
   pub readonly layout: Layout,
   pub readonly peers: List<Port>,  // The port at the other end of each port's wire.
@@ -71,6 +76,11 @@ pub fn Diagram.new(take layout: Layout, take peers: List<Port>, loops: Int) -> D
   require every port, peer in peers { peer < peers.size and peer != port and peers[peer] == port }
 
   Diagram { layout, peers, loops }
+}
+
+// It's -1 if there's no such port.
+pub spec fn Diagram.peer_of(self, port: Int) -> Int {
+  if @peers.get(port) is some(peer) { peer } else { -1 }
 }
 
 pub fn Diagram.node_count(self) -> Size { @layout.kinds.size }

@@ -262,3 +262,8 @@ pub proof fn joining_splices_wires(before: Heap, after: Heap, a: Int, b: Int) {
     }
   }
 }
+
+pub proof fn vacant_cell_is_ignored(before: Heap, after: Heap, net: Netlist, cell: Int) {
+  require net.is_in(before) and after.keeps_wires(before, cell) and net.is_vacant(max_blocks + cell)
+  claim net.is_in(after)
+}
