@@ -5,13 +5,14 @@ import ./blocks { Block, blocks_for, is_shared_leaf, rare }
 import ./board { Board }
 import ./diagram { Kind }
 import ./heap { spare_block }
+import ./rehearsal { Program }
 import ./sweeps
 import ./wiring { Place, Register, Step }
 
 // The machine's registers begin with the pair, in the order that it was joined, and the spare. Then
 // there's one for each shared leaf, which always holds its block, and the rest are for new nodes.
-const first_leaf_register: Register = wiring.spare + 1
-const first_new_register: Register = first_leaf_register + rare
+pub const first_leaf_register: Register = wiring.spare + 1
+pub const first_new_register: Register = first_leaf_register + rare
 
 // cycles.stet and sweeps.stet explain these. A site is one side of one rule.
 pub type Shortcut = repeat(site: u32) | share(site: u32)
@@ -40,10 +41,10 @@ pub const not_in_table: u32 = 0
 
 // Every rule's instructions. A rule has two versions, so that the machine never has to turn a pair
 // around: the first is for a pair that begins with its left node, and the second with its right.
-pub data Code {
-  instructions: List<Instruction>,
-  starts: List<[u32; 2]>,  // By rule.
-  table: List<u32>,        // The same, by the pair's tags.
+pub type Code {
+  pub readonly instructions: List<Instruction>,
+  starts: List<[u32; 2]>,         // By rule.
+  pub readonly table: List<u32>,  // The same, by the pair's tags.
   registers: Size,
 }
 
@@ -57,8 +58,8 @@ pub fn Code.new(board: Board, with_shortcuts: Bool) -> Code {
 
   for at, rule in board.rules {
     steps = wiring.compile(board, rule)
-    forward = code.add(encode(board, u32(at), steps, [0, 1], with_shortcuts))
-    backward = code.add(encode(board, u32(at), steps, [1, 0], with_shortcuts))
+    forward = code.add(board, u32(at), encode(board, u32(at), steps, [0, 1], with_shortcuts))
+    backward = code.add(board, u32(at), encode(board, u32(at), steps, [1, 0], with_shortcuts))
     code.starts.push([forward, backward])
     if max(rule.left, rule.right) < rare {
       code.table[rule.right * table_width + rule.left] = backward
@@ -82,10 +83,17 @@ pub fn Code.new_registers(self) -> List<Block> {
   registers
 }
 
-fn Code.add(edit self, encoder: Encoder) -> u32 {
+// Returns where the program's instructions begin. It panics if they don't do what the rule says,
+// which only a bug can cause.
+fn Code.add(edit self, board: Board, rule: u32, program: Program) -> u32 {
+  if not rehearsal.is_right(board, board.rules[rule], program) {
+    panic("a wiring program doesn't do what its rule says")
+  }
+
   start = u32(@instructions.size)
-  @instructions.extend(encoder.instructions)
-  @registers = max(@registers, encoder.next_register)
+  @instructions.extend(program.instructions)
+  @instructions.push(:finish(rule))
+  for home in program.homes { @registers = max(@registers, Int(home) + 1) }
   start
 }
 
@@ -97,13 +105,13 @@ type Encoder {
   next_register: Register = first_new_register,
 }
 
-fn encode(
+pub fn encode(
   board: Board,
   rule: u32,
   steps: [Step],
   sides: [Register; 2],
   with_shortcuts: Bool,
-) -> Encoder {
+) -> Program {
   pair = [board.rules[rule].left, board.rules[rule].right]
   var encoder = Encoder { board, sides, homes: Map.of_pairs([(wiring.spare, wiring.spare)]) }
   if with_shortcuts { encoder.add_shortcuts(rule, pair) }
@@ -143,8 +151,8 @@ fn encode(
     encoder.settle(Register(side), kind, kinds.get(Register(side)))
   }
 
-  encoder.instructions.push(:finish(rule))
-  encoder
+  homes = wiring.registers_for(board, board.rules[rule]).map(register => encoder.homes[register])
+  Program { sides, homes, instructions: take encoder.instructions }
 }
 
 // Each shortcut can do this rewrite and many more, in place of the instructions that follow.

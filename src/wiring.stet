@@ -30,22 +30,20 @@ pub type Step =
 pub fn compile(board: Board, rule: Rule) -> List<Step> {
   body = rule.body
   pair = [rule.left, rule.right]
-  heirs = choose_heirs(board, rule)
+  registers = registers_for(board, rule)
 
   // This is where each of the body's ports is. An outside connection is where its wire is now.
-  var places = List<Place>(), steps = List<Step>(), next_register = spare + 1
+  var places = List<Place>(), steps = List<Step>()
   for side, kind in pair {
     for slot in 1..=board.kinds[kind].arity { places.push(place(Register(side), slot)) }
   }
 
   for node, kind in body.layout.kinds {
-    var register = next_register
-    if heirs.find(Node(node)) is some(side) {
-      register = Register(side)
-      if kind != pair[side] { steps.push(:relabel(register, kind)) }
-    } else {
+    register = registers[node]
+    if register > spare {
       steps.push(:create(register, kind))
-      next_register += 1
+    } else if kind != pair[register] {
+      steps.push(:relabel(register, kind))
     }
 
     for slot in 0..=body.layout.arity(Node(node)) { places.push(place(register, slot)) }
@@ -53,10 +51,26 @@ pub fn compile(board: Board, rule: Rule) -> List<Step> {
 
   add_wiring(body, places, edit steps)
   for side, kind in pair {
-    if heirs[side] is none { steps.push(:free(Register(side), kind)) }
+    if not registers.has(Register(side)) { steps.push(:free(Register(side), kind)) }
   }
 
   steps
+}
+
+// Returns the register of each node of the rule's body.
+pub fn registers_for(board: Board, rule: Rule) -> List<Register> {
+  heirs = choose_heirs(board, rule)
+  var registers = List<Register>(), next_register = spare + 1
+  for node in 0..Node(rule.body.node_count()) {
+    if heirs.find(node) is some(side) {
+      registers.push(Register(side))
+    } else {
+      registers.push(next_register)
+      next_register += 1
+    }
+  }
+
+  registers
 }
 
 fn place(register: Register, slot: Size) -> Place { Place { register, slot: u32(slot) } }
