@@ -1,10 +1,10 @@
 // Encodes a wiring program for the machine. Each step becomes the instruction for its sort of
 // ports, main or auxiliary, so that the machine needn't ask which they are. Without shortcuts the
 // steps stay in order, since that decides which new pair is the newest.
-import ./blocks { Block, blocks_for, is_shared_leaf, rare }
+import ./blocks { Block, blocks_for, cell_of, is_shared_leaf, rare }
 import ./board { Board }
 import ./diagram { Kind }
-import ./heap { spare_block }
+import ./heap { Full, Heap, spare_block }
 import ./rehearsal { Program }
 import ./sweeps
 import ./wiring { Place, Register, Step }
@@ -33,6 +33,33 @@ pub type Instruction =
   | start_run(Register)
   | try_shortcut(Shortcut, Register)
   | finish(rule: u32)
+
+// The machine itself sees to the shortcuts and to `finish`.
+pub inline fn Instruction.execute(self, edit heap: Heap, edit registers: [Block]) fails Full {
+  claim if succeeds {
+    rehearsal.is_effect(self, old heap, heap, old registers, registers)
+  }
+
+  match self {
+    :create(register, kind, size) => registers[register] = heap.create_sized(kind, size)
+    :label(register, kind) => heap.label(registers[register], kind)
+    :free(register, size) => heap.free(registers[register], size)
+    :move(from, to) => heap.move(locate(from, registers), locate(to, registers))
+    :plug(from, register) => heap.plug(locate(from, registers), registers[register])
+    :splice(a, b) => heap.splice(locate(a, registers), locate(b, registers))
+    :join_cells(a, b) => heap.join_cells(locate(a, registers), locate(b, registers))
+    :hang(register, place) => heap.hang(registers[register], locate(place, registers))
+    :join_mains(a, b) => heap.join_mains(registers[a], registers[b])
+    :add_loop => heap.loops += 1
+    :peel(register) => registers[register] = heap.peel(registers[register])
+    :start_run(register) => heap.set_run_length(registers[register], 1)
+    :try_shortcut(_, _) | :finish(_) => {}
+  }
+}
+
+inline fn locate(place: Place, registers: [Block]) -> Int {
+  cell_of(registers[place.register], place.slot)
+}
 
 // The table has an entry for every pair of tags. Rare kinds go through the board's Map, since a
 // table of every pair of kinds would grow with the square of the input.
@@ -86,6 +113,10 @@ pub fn Code.new_registers(self) -> List<Block> {
 // Returns where the program's instructions begin. It panics if they don't do what the rule says,
 // which only a bug can cause.
 fn Code.add(edit self, board: Board, rule: u32, program: Program) -> u32 {
+  claim rehearsal.is_right(board, board.rules[rule], program)
+  claim result == old @instructions.size
+  claim @instructions == old @instructions + program.instructions + [:finish(rule)]
+
   if not rehearsal.is_right(board, board.rules[rule], program) {
     panic("a wiring program doesn't do what its rule says")
   }

@@ -60,6 +60,11 @@ pub spec fn Layout.head_of(self, node: Int) -> Int {
   if @starts.get(node) is some(port) { port } else { -1 }
 }
 
+// The same as `owner`, for claims. It's -1 for an outside connection.
+pub spec fn Layout.owner_of(self, port: Int) -> Int {
+  if @owners.get(port - @outside) is some(node) { node } else { -1 }
+}
+
 pub type Diagram {
   pub readonly layout: Layout,
   pub readonly peers: List<Port>,  // The port at the other end of each port's wire.

@@ -1,6 +1,6 @@
 // Reduces a net: takes a pair, looks up the wiring program for its two kinds, and runs it.
 import random
-import ./blocks { Block, cell_of, rare }
+import ./blocks { Block, rare }
 import ./board { Board }
 import ./code { Code, Shortcut, not_in_table, table_width }
 import ./cycles { Cycles }
@@ -9,7 +9,6 @@ import ./heap { Full, Heap, Pair }
 import ./sharing { is_box }
 import ./sweeps { Sweeps }
 import ./transfer
-import ./wiring { Place }
 
 pub type Machine {
   board: read Board,
@@ -170,31 +169,17 @@ inline fn run(
   registers[0] = pair.a
   var at = Int(start)
   loop {
-    match code.instructions[at] {
-      :create(register, kind, size) => registers[register] = heap.create_sized(kind, size)
-      :label(register, kind) => heap.label(registers[register], kind)
-      :free(register, size) => heap.free(registers[register], size)
-      :move(from, to) => heap.move(locate(from, registers), locate(to, registers))
-      :plug(from, register) => heap.plug(locate(from, registers), registers[register])
-      :splice(a, b) => heap.splice(locate(a, registers), locate(b, registers))
-      :join_cells(a, b) => heap.join_cells(locate(a, registers), locate(b, registers))
-      :hang(register, place) => heap.hang(registers[register], locate(place, registers))
-      :join_mains(a, b) => heap.join_mains(registers[a], registers[b])
-      :add_loop => heap.loops += 1
-      :peel(register) => registers[register] = heap.peel(registers[register])
-      :start_run(register) => heap.set_run_length(registers[register], 1)
+    instruction = code.instructions[at]
+    match instruction {
       :try_shortcut(shortcut, side) => {
         if try_shortcut(edit heap, shortcut, registers[side], registers[1 - side]) { return none }
       }
       :finish(rule) => return rule
+      else => instruction.execute(edit heap, edit registers)
     }
 
     at += 1
   }
-}
-
-inline fn locate(place: Place, registers: [Block]) -> Int {
-  cell_of(registers[place.register], place.slot)
 }
 
 // Returns how many times each of the board's rules has been used.

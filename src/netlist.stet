@@ -121,11 +121,26 @@ pub spec fn Netlist.added(self, port: Int, a: Int, b: Int) -> Netlist {
   @moved(port, a).moved(@peer(port), b)
 }
 
+// The heap now has this net, and no kind or vacant cell has changed.
+pub spec fn Netlist.is_made(self, before: Heap, after: Heap) -> Bool {
+  @is_in(after) and has_same_blocks(before, after) and every cell, link in before.cells {
+    not @is_vacant(max_blocks + cell) or after.cells[cell] == link
+  }
+}
+
+pub spec fn has_same_blocks(before: Heap, after: Heap) -> Bool {
+  after.cells.size == before.cells.size
+    and after.tags == before.tags
+    and every block in 0..before.tags.size { after.kind_at(block) == before.kind_at(block) }
+}
+
 // Whatever net the heap held, it now has one more wire, if both these ports were vacant.
 pub spec fn adds_wire(before: Heap, after: Heap, a: Int, b: Int) -> Bool {
   every net: Netlist {
     every port in 0..net.links.size {
-      if net.is_in(before) and net.can_add(port, a, b) { net.added(port, a, b).is_in(after) }
+      if net.is_in(before) and net.can_add(port, a, b) {
+        net.added(port, a, b).is_made(before, after)
+      }
     }
   }
 }
@@ -135,7 +150,7 @@ pub spec fn moves_wire(before: Heap, after: Heap, from: Int, to: Int) -> Bool {
   every net: Netlist {
     every port in 0..net.links.size {
       if net.is_in(before) and net.is_at(port, from) and to >= 0 and net.is_vacant(to) {
-        net.moved(port, to).is_in(after)
+        net.moved(port, to).is_made(before, after)
       }
     }
   }
@@ -147,7 +162,7 @@ pub spec fn splices_wires(before: Heap, after: Heap, a: Int, b: Int) -> Bool {
     every first in 0..net.links.size {
       every second in 0..net.links.size {
         if net.is_in(before) and net.is_at(first, a) and net.is_at(second, b) and a != b {
-          net.spliced(first, second).is_in(after)
+          net.spliced(first, second).is_made(before, after)
         }
       }
     }
@@ -157,7 +172,7 @@ pub spec fn splices_wires(before: Heap, after: Heap, a: Int, b: Int) -> Bool {
 // What each of the heap's operations comes down to: it has put a wire between two links, and has
 // changed no other cell.
 pub spec fn is_joined(before: Heap, after: Heap, a: Int, b: Int) -> Bool {
-  after.cells.size == before.cells.size
+  has_same_blocks(before, after)
     and a - max_blocks < after.cells.size
     and b - max_blocks < after.cells.size
     and (every cell, link in after.cells {
@@ -195,7 +210,7 @@ proof fn shows_new_wire(before: Heap, after: Heap, net: Netlist, next: Netlist, 
       or (not next.has(other) and net.pair_at(other) is none)
   }
 
-  claim next.is_in(after)
+  claim next.is_made(before, after)
 
   spec peer = next.peer(port)
   prove next.pair_ends()
@@ -208,7 +223,9 @@ pub proof fn joining_adds_a_wire(before: Heap, after: Heap, a: Int, b: Int) {
   if not is_joined(before, after, a, b) { return }
   prove every net: Netlist {
     every port in 0..net.links.size {
-      if net.is_in(before) and net.can_add(port, a, b) { net.added(port, a, b).is_in(after) }
+      if net.is_in(before) and net.can_add(port, a, b) {
+        net.added(port, a, b).is_made(before, after)
+      }
     }
   } by {
     shows_new_wire(before, after, net, net.added(port, a, b), port)
@@ -223,7 +240,7 @@ pub proof fn joining_moves_a_wire(before: Heap, after: Heap, from: Int, to: Int)
   prove every net: Netlist {
     every port in 0..net.links.size {
       if net.is_in(before) and net.is_at(port, from) and to >= 0 and net.is_vacant(to) {
-        net.moved(port, to).is_in(after)
+        net.moved(port, to).is_made(before, after)
       }
     }
   } by {
@@ -234,7 +251,8 @@ pub proof fn joining_moves_a_wire(before: Heap, after: Heap, from: Int, to: Int)
 pub proof fn joining_splices_wires(before: Heap, after: Heap, a: Int, b: Int) {
   require 0 <= a < before.cells.size
   require if before.cells[a] == max_blocks + b {
-    after.cells == before.cells
+    has_same_blocks(before, after)
+      and after.cells == before.cells
       and after.pairs == before.pairs
       and after.stuck == before.stuck
       and after.loops == before.loops + 1
@@ -248,7 +266,7 @@ pub proof fn joining_splices_wires(before: Heap, after: Heap, a: Int, b: Int) {
     every first in 0..net.links.size {
       every second in 0..net.links.size {
         if net.is_in(before) and net.is_at(first, a) and net.is_at(second, b) and a != b {
-          net.spliced(first, second).is_in(after)
+          net.spliced(first, second).is_made(before, after)
         }
       }
     }
@@ -264,6 +282,8 @@ pub proof fn joining_splices_wires(before: Heap, after: Heap, a: Int, b: Int) {
 }
 
 pub proof fn vacant_cell_is_ignored(before: Heap, after: Heap, net: Netlist, cell: Int) {
-  require net.is_in(before) and after.keeps_wires(before, cell) and net.is_vacant(max_blocks + cell)
+  require net.is_in(before)
+    and after.keeps_wires(before, cell)
+    and (cell < 0 or net.is_vacant(max_blocks + cell))
   claim net.is_in(after)
 }

@@ -1,10 +1,15 @@
 // Checks a rule's instructions before the machine may run them. It follows them on paper, noting
 // where each wire is, and they have to end with just the rule's body. So nothing has to be taken on
-// trust from the compiler or the encoder.
-import ./blocks { blocks_for, is_shared_leaf }
+// trust from the compiler or the encoder. rewriting.stet proves that this check is enough.
+part rewriting, proofs/rehearsal
+
+import ./blocks { Block, blocks_for, is_shared_leaf, max_blocks, rare }
 import ./board { Board, Rule }
 import ./code { Instruction, first_leaf_register, first_new_register }
 import ./diagram { Diagram, Kind, Port }
+import ./heap { Full, Heap }
+import ./netlist { Netlist, adds_wire, moves_wire, splices_wires }
+import ./soundness { length_at }
 import ./wiring { Place, Register, spare }
 
 // `sides` has the registers of the rule's left and right nodes, and `homes` has the register that
@@ -44,6 +49,10 @@ type Rehearsal {
 
 // Returns none unless the body has an outside connection for each of the pair's auxiliary ports.
 fn Rehearsal.new(board: Board, rule: Rule, sides: [Register; 2]) -> Rehearsal? {
+  claim if result is some(start) {
+    start.is_tidy(rule.body) and start.is_start(board, rule, sides)
+  }
+
   (left, right) = (board.kinds[rule.left].arity, board.kinds[rule.right].arity)
   if sides[0] + sides[1] != 1 or rule.body.layout.outside != left + right { return none }
 
@@ -55,6 +64,15 @@ fn Rehearsal.new(board: Board, rule: Rule, sides: [Register; 2]) -> Rehearsal? {
   rehearsal.hold(sides[0], rule.left, left)
   rehearsal.hold(sides[1], rule.right, right)
   for port in 0..left + right {
+    invariant rehearsal.is_tidy(rule.body)
+    invariant every other, spot in rehearsal.spots {
+      if other < port {
+        spot is some(place) and is_pair_port(place, other, left, sides)
+      } else {
+        spot is none
+      }
+    }
+
     place = if port < left {
       Place { register: sides[0], slot: u32(port + 1) }
     } else {
@@ -77,6 +95,10 @@ fn Rehearsal.hold(edit self, register: Register, kind: Kind, arity: Size) {
 
 // Returns false if the instruction can't be right.
 fn Rehearsal.follow(edit self, body: Diagram, homes: [Register], instruction: Instruction) -> Bool {
+  claim if result and (old self).is_tidy(body) {
+    @is_tidy(body) and @follows(old self, body, instruction)
+  }
+
   match instruction {
     :create(register, kind, size) => @create(register, kind, size)
     :label(register, kind) => @label(register, kind)
@@ -133,8 +155,11 @@ fn Rehearsal.start_run(edit self, register: Register) -> Bool {
 
 // A main port that has two wires is only caught at the end, when each has to be at its own port.
 fn Rehearsal.is_vacant(self, place: Place) -> Bool {
+  claim result == @is_open(place)
+
+  if @holders.has(place) { return false }
   node = @nodes.get(place.register) else return place.slot == 0 and is_leaf_register(place.register)
-  place.slot <= 2 * Int(node.size) and not @holders.has(place)
+  place.slot <= 2 * Int(node.size)
 }
 
 fn Rehearsal.put(edit self, port: Port, place: Place) {
@@ -144,6 +169,10 @@ fn Rehearsal.put(edit self, port: Port, place: Place) {
 }
 
 fn Rehearsal.move(edit self, from: Place, to: Place) -> Bool {
+  claim every body: Diagram {
+    if result and (old self).is_tidy(body) { @is_tidy(body) and @has_moved(old self, from, to) }
+  }
+
   if not @is_vacant(to) { return false }
   port = @holders.swap_remove(from) else return false
   @put(port, to)
@@ -151,6 +180,10 @@ fn Rehearsal.move(edit self, from: Place, to: Place) -> Bool {
 }
 
 fn Rehearsal.splice(edit self, body: Diagram, a: Place, b: Place) -> Bool {
+  claim if result and (old self).is_tidy(body) {
+    @is_tidy(body) and @has_spliced(old self, body, a, b)
+  }
+
   first = @holders.swap_remove(a) else return false
   second = @holders.swap_remove(b) else return false
   if not is_splice(body, first) or body.peers[first] != second { return false }
@@ -169,6 +202,10 @@ fn is_inner_wire(body: Diagram, port: Size) -> Bool {
 
 // The wires have to be joined in the order of their ports, since two leaves can't be told apart.
 fn Rehearsal.join(edit self, body: Diagram, homes: [Register], a: Place, b: Place) -> Bool {
+  claim if result and (old self).is_tidy(body) {
+    @is_tidy(body) and @has_joined(old self, body, a, b)
+  }
+
   port = @next_inner_wire(body) else return false
   first = if home(body, homes, port) == a { port } else { body.peers[port] }
   second = body.peers[first]
@@ -179,6 +216,8 @@ fn Rehearsal.join(edit self, body: Diagram, homes: [Register], a: Place, b: Plac
 }
 
 fn Rehearsal.next_inner_wire(edit self, body: Diagram) -> Port? {
+  claim if result is some(port) { @can_join(body, port) }
+
   while body.peers.get(@next_join) is some(peer) {
     port = Port(@next_join)
     @next_join += 1
@@ -195,8 +234,13 @@ fn home(body: Diagram, homes: [Register], port: Port) -> Place? {
 }
 
 fn Rehearsal.has_the_wires(self, body: Diagram, homes: [Register]) -> Bool {
+  claim if result { @has_all_wires(body, homes) }
+
   var splices = List<Port>()
   for port, peer in body.peers {
+    invariant splices.map(each => Int(each)) == splices_below(body, port)
+    invariant every done in 0..port { @is_at_its_end(body, homes, done) }
+
     if is_splice(body, port) { splices.push(Port(port)) }
 
     // An outside connection's wire has taken the place of the port that the rule joins it to.
@@ -215,6 +259,8 @@ fn Rehearsal.has_the_wires(self, body: Diagram, homes: [Register]) -> Bool {
 }
 
 fn Rehearsal.has_the_nodes(self, board: Board, body: Diagram, homes: [Register]) -> Bool {
+  claim if result { @has_all_nodes(board, body, homes) }
+
   for node, kind in body.layout.kinds {
     (register, arity) = (homes[node], board.kinds[kind].arity)
     if is_shared_leaf(kind, arity) {
