@@ -27,6 +27,7 @@ pub fn does_what_the_rule_says(
     invariant rehearsal.is_tidy(rule.body)
     invariant if has_the_pair and are_apart {
       rehearsal.is_in_step(rule.body, heap, registers, net)
+        and rehearsal.leaves_the_rest(old heap, heap, registers, net)
     }
 
     spec earlier = rehearsal
@@ -41,12 +42,25 @@ pub fn does_what_the_rule_says(
       earlier, rehearsal, rule.body, earlier_heap, heap, earlier_registers, registers, net,
       instruction,
     )
+    proof rest_stays_alone(
+      earlier,
+      rehearsal,
+      rule.body,
+      old heap,
+      earlier_heap,
+      heap,
+      earlier_registers,
+      registers,
+      net,
+      instruction,
+    )
   }
 
   proof ends_rewritten(rehearsal, board, rule.body, program.homes, heap, registers, net)
   proof_only(
     not (has_the_pair and are_apart)
-      or is_rewritten(board, rule.body, program.homes, heap, registers, net)
+      or (is_rewritten(board, rule.body, program.homes, heap, registers, net)
+        and rehearsal.leaves_the_rest(old heap, heap, registers, net))
   )
 }
 
@@ -152,6 +166,36 @@ spec fn is_one_node(board: Board, heap: Heap, block: Int, kind: Kind) -> Bool {
     block == kind
   } else {
     heap.kind_at(block) == kind and (arity != 1 or length_at(heap, block) == 1)
+  }
+}
+
+// Outside the rule's nodes no kind has changed, and no cell but those of the net's ports. So the
+// other runs keep their lengths, and the boxes their copies.
+spec fn Rehearsal.leaves_the_rest(
+  self,
+  before: Heap,
+  after: Heap,
+  registers: [Block],
+  net: Netlist,
+) -> Bool {
+  after.cells.size >= before.cells.size
+    and after.tags.size >= before.tags.size
+    and (every block in 0..before.tags.size {
+      @covers(registers, block)
+        or before.kind_at(block) < 0
+        or after.kind_at(block) == before.kind_at(block)
+    })
+    and every cell, link in before.cells {
+      @covers(registers, cell / 2)
+        or not net.is_vacant(max_blocks + cell)
+        or after.cells[cell] == link
+    }
+}
+
+// Whether a block is part of the pair, the spare or a new node.
+spec fn Rehearsal.covers(self, registers: [Block], block: Int) -> Bool {
+  any register, node in @nodes {
+    block_in(registers, register) <= block < block_in(registers, register) + node.size
   }
 }
 

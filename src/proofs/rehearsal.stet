@@ -341,6 +341,19 @@ proof fn rewiring_stays_in_step(
   require next.netlist(body, registers, net).is_made(before, after)
   require next.keeps_inner_wires(body, next.netlist(body, registers, net))
   claim next.is_in_step(body, after, registers, net)
+  claim next.leaves_the_rest(before, after, registers, net)
+
+  prove every cell in 0..before.cells.size {
+    next.covers(registers, cell / 2)
+      or not net.is_vacant(max_blocks + cell)
+      or next.netlist(body, registers, net).is_vacant(max_blocks + cell)
+  } by {
+    prove every spot in next.spots {
+      if spot is some(place) {
+        link_at(registers, place) != max_blocks + cell or next.covers(registers, cell / 2)
+      }
+    }
+  }
 
   prove every register in next.singles { length_at(after, block_in(registers, register)) == 1 } by {
     open_is_vacant(next, body, registers, net, Place { register, slot: 2 })
@@ -365,6 +378,7 @@ proof fn move_stays_in_step(
   }
 
   claim next.is_in_step(body, after, registers, net)
+  claim next.leaves_the_rest(before, after, registers, net)
 
   spec now = notes.netlist(body, registers, net)
   spec port = notes.holders[from]
@@ -395,6 +409,7 @@ proof fn splice_stays_in_step(
     link_at(registers, b) - max_blocks,
   )
   claim next.is_in_step(body, after, registers, net)
+  claim next.leaves_the_rest(before, after, registers, net)
 
   spec now = notes.netlist(body, registers, net)
   spec first = notes.holders[a]
@@ -430,6 +445,7 @@ proof fn join_stays_in_step(
   }
 
   claim next.is_in_step(body, after, registers, net)
+  claim next.leaves_the_rest(before, after, registers, net)
 
   spec now = notes.netlist(body, registers, net)
   spec port = range_list(0, next.spots.size)
@@ -580,7 +596,7 @@ proof fn create_stays_in_step(
   require next.is_tidy(body) and next.follows(notes, body, :create(register, kind, size))
   require is_effect(:create(register, kind, size), before, after, registers, later)
   require next.nodes_are_apart(body, later, net)
-  claim next.is_in_step(body, after, later, net)
+  claim next.is_in_step(body, after, later, net) and next.leaves_the_rest(before, after, later, net)
 
   prove next.has_room(body, later, net)
   prove next.netlist(body, later, net) == notes.netlist(body, registers, net)
@@ -605,7 +621,7 @@ proof fn stays_in_step(
   require is_effect(instruction, before, after, registers, later)
   claim if notes.is_in_step(body, before, registers, net)
       and (instruction is not :create(_, _, _) or next.nodes_are_apart(body, later, net)) {
-    next.is_in_step(body, after, later, net)
+    next.is_in_step(body, after, later, net) and next.leaves_the_rest(before, after, later, net)
   }
 
   if not notes.is_in_step(body, before, registers, net) { return }
@@ -673,5 +689,37 @@ proof fn stays_in_step(
       prove next.netlist(body, registers, net) == Netlist { ..now, loops: now.loops + 1 }
     }
     :peel(_) | :try_shortcut(_, _) | :finish(_) => {}
+  }
+}
+
+proof fn rest_stays_alone(
+  notes: Rehearsal,
+  next: Rehearsal,
+  body: Diagram,
+  start: Heap,
+  before: Heap,
+  after: Heap,
+  registers: [Block],
+  later: [Block],
+  net: Netlist,
+  instruction: Instruction,
+) {
+  require next.follows(notes, body, instruction)
+  require is_effect(instruction, before, after, registers, later)
+  claim if notes.is_in_step(body, before, registers, net)
+      and notes.leaves_the_rest(start, before, registers, net)
+      and next.leaves_the_rest(before, after, later, net) {
+    next.leaves_the_rest(start, after, later, net)
+  }
+
+  if not notes.is_in_step(body, before, registers, net) { return }
+  prove every register, node in notes.nodes {
+    next.nodes.get(register) is some(held)
+      and held.size == node.size
+      and block_in(later, register) == block_in(registers, register)
+  }
+
+  prove every block in 0..before.tags.size {
+    if notes.covers(registers, block) { next.covers(later, block) }
   }
 }
