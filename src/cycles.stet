@@ -128,6 +128,34 @@ inline fn divide(length: u32, stride: u32) -> u32 {
 inline fn Cycle.apply(self, edit heap: Heap, chain: Block, agent: Block, passes: u32) fails Full {
   proved require @allows(heap, chain, agent, passes)
 
+  // Each chain changes by as many nodes as that many single passes would change it.
+  claim before consume(_, cell, count) {
+    @roles.get(cell - 2 * agent) is some(:consume(_, stride)) and count == passes * stride
+  }
+
+  claim before wrap(_, cell, kind, count) {
+    @roles.get(cell - 2 * agent) is some(:wrap(added, stride))
+      and kind == added
+      and count == passes * stride
+  }
+
+  claim before emit(_, cell, kind, count) {
+    @roles.get(cell - 2 * agent) is some(:emit(added, stride))
+      and kind == added
+      and count == passes * stride
+  }
+
+  claim before advance(_, run, node, count) {
+    run == chain and node == agent and count == passes * @stride
+  }
+
+  claim if succeeds {
+    advance.calls.size == 1
+      and consume.calls.size == @roles.count(role => role is :consume(_, _))
+      and wrap.calls.size == @roles.count(role => role is :wrap(_, _))
+      and emit.calls.size == @roles.count(role => role is :emit(_, _))
+  }
+
   for at, role in @roles {
     cell = cell_of(agent, at + 1)
     match role {

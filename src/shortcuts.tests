@@ -150,6 +150,15 @@ test "a cycle that uses up a second chain isn't repeated with anything else ther
   compare_every_two_feeds(rules.replace("S(y)", "T(y)"))
 }
 
+test "a pass can use up two nodes of the second chain" {
+  compare_every_two_feeds("""
+    node R(r, x)
+    rule S(x) >< P(r, y) \{ y ~ Q(r, x) }
+    rule S(y) >< Q(r, x) \{ y ~ R(r, x) }
+    rule S(y) >< R(r, x) \{ x ~ P(r, y) }
+    """)
+}
+
 // The rule by which an agent erases or copies a node. Now and then it has two wires swapped, so
 // that it only looks like one.
 fn sweeping_rule(edit rng: Rng, agent: Shape, other: Shape) -> Text {
