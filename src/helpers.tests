@@ -5,12 +5,16 @@ import ./heap { Heap }
 import ./parser
 import ./plain_parser { PlainNet }
 import ./printer
+import ./summary
 import ./transfer
 import ./tree_printer
 
 // Kinds with blocks of each of three sizes, for tests that don't declare their own.
 pub const kinds =
   "node Z, E, S(n), T(n), P(a, b), Q(a, b), W(a, b, c), V(a, b, c, d, e), X(a, b, c, d, e, f)\n"
+
+// Declares so many kinds before the usual ones that some or all of those are rare.
+pub fn padding(count: Size) -> Text { List.filled_by(count, at => "node K{at}\n").join("") }
 
 pub type Chunks { rest: [u8], size: Size }
 
@@ -58,4 +62,29 @@ pub fn expect_same_text(board: Board, heap: Heap) {
   form = canonical(transfer.read_back(board, heap))
   printer.write_net(board, names, form, piece => plain.add(piece))
   expect fast.utf8() == plain
+}
+
+// Checks that a heap's summary reports just the pairs of a diagram that have no rule.
+pub fn expect_same_stuck_pairs(board: Board, heap: Heap, net: Diagram) {
+  var pairs = List<(u32, u32)>()
+  for node, kind in net.layout.kinds {
+    partner = net.partner(u32(node)) else continue
+    other = net.layout.kinds[partner]
+    if node < partner and board.find_rule(kind, other) is none {
+      pairs.push((min(kind, other), max(kind, other)))
+    }
+  }
+
+  pairs.sort()
+  var rows = List<Text>()
+  for pair in pairs {
+    rows.push_unique("# {pairs.count(each => each == pair)} {board.pair_name(pair.0, pair.1)}")
+  }
+
+  if not pairs.is_empty() {
+    rows.insert(0, "# {pairs.size.with_noun("pair", "pairs")} with no rule")
+  }
+
+  text = summary.describe(board, heap, List.filled(board.rules.size, i128(0)))
+  expect text.lines()[1..].map(line => line.words().list().join(" ")) == rows
 }

@@ -3,7 +3,7 @@ import random { Rng }
 import ./audit
 import ./canonical { canonical }
 import ./drawings { Cell, Drawing, Shape, draw, is_same_diagram, random_shapes, rule_text }
-import ./helpers { kinds, parse, parse_net, plain_net }
+import ./helpers { expect_same_stuck_pairs, kinds, padding, parse, parse_net, plain_net }
 import ./machine { Machine, Order, Schedule }
 import ./plain_machine { PlainMachine }
 
@@ -138,9 +138,6 @@ test "after each rewrite, every port has exactly one wire" (seed: u32, order: Or
   }
 }
 
-// Declares so many kinds before the usual ones that some or all of those are rare.
-fn padding(count: Size) -> Text { List.filled_by(count, at => "node K{at}\n").join("") }
-
 test "a run stops at the limit just where the plain machine's does" (seed: u32, order: Order) {
   text = padding([0, 0, 250, 254][seed % 4]) + random_model(seed).text()
   board = parse(text)
@@ -152,5 +149,6 @@ test "a run stops at the limit just where the plain machine's does" (seed: u32, 
     expect machine.reduce(schedule) == plain.reduce(schedule)
     expect machine.counts() == plain.counts
     expect canonical(machine.diagram()) == canonical(plain.diagram())
+    expect_same_stuck_pairs(board, machine.heap, plain.diagram())
   }
 }

@@ -1,7 +1,7 @@
 import random
 import ./code
 import ./drawings { Drawing, Shape, draw, random_shapes, rule_text }
-import ./helpers { kinds, parse }
+import ./helpers { kinds, padding, parse }
 
 fn program_of(board: Board, sides: [Register; 2], with_shortcuts: Bool) -> Program {
   code.encode(board, 0, wiring.compile(board, board.rules[0]), sides, with_shortcuts)
@@ -15,8 +15,7 @@ fn random_rule(seed: u32, a: Shape, b: Shape) -> Text {
 
 test "every rule's instructions are accepted" (seed: u32, a: Shape, b: Shape) {
   if a == b { return }
-  padding = List.filled_by([0, 0, 250, 254][seed % 4], at => "node K{at}\n").join("")
-  board = parse(padding + kinds + random_rule(seed, a, b))
+  board = parse(padding([0, 0, 250, 254][seed % 4]) + kinds + random_rule(seed, a, b))
   for sides in [[Register(0), 1], [1, 0]] {
     for with_shortcuts in [false, true] {
       expect is_right(board, board.rules[0], program_of(board, sides, with_shortcuts))

@@ -3,21 +3,24 @@ import random { Rng }
 import ./audit
 import ./canonical { canonical }
 import ./drawings { Shape, draw, node_text, random_shapes, rule_text }
-import ./helpers { expect_same_text, kinds, parse, parse_heap, plain_net }
+import ./helpers {
+  expect_same_stuck_pairs, expect_same_text, kinds, padding, parse, parse_heap, plain_net,
+}
 import ./machine { Machine, Order, Schedule }
 import ./plain_machine { PlainMachine }
 
 // Returns how many rewrites were compared, which is 0 if the net takes too long.
-fn compare(text: Str) -> i128 {
-  board = parse(kinds + text)
+fn compare(text: Str, declarations: Str = kinds) -> i128 {
+  board = parse(declarations + text)
   net = board.net else panic("the test has no net")
-  var plain = PlainMachine(board, plain_net(kinds + text).diagram)
+  var plain = PlainMachine(board, plain_net(declarations + text).diagram)
   if not plain.reduce(Schedule { limit: 1500 }) { return 0 }
 
   var machine = Machine(board, net.heap), rewrites: i128 = 0
   expect machine.reduce()
   expect machine.counts() == plain.counts
   expect canonical(machine.diagram()) == canonical(plain.diagram())
+  expect_same_stuck_pairs(board, machine.heap, plain.diagram())
   if audit.check(board, machine.heap) == :outside { expect_same_text(board, machine.heap) }
   for count in plain.counts { rewrites += count }
   rewrites
@@ -255,6 +258,41 @@ test "the random sweeps share enough trees to be worth comparing" {
   }
 
   expect shared >= 20
+}
+
+test "shortcuts are right when some of the kinds are rare" {
+  // Each count puts the table's edge before another of the usual kinds.
+  declarations = padding(each(247..255)) + kinds
+  for seed in 0..12 {
+    _ = compare(random_chains(seed), declarations)
+    _ = compare(random_sweeps(seed), declarations)
+  }
+}
+
+test "a chain or a tree can have rare kinds in it, which all have one tag" {
+  rules = """
+    node A(n), B(n), Leaf
+    rule S(x) >< E \{ x ~ E }
+    rule A(x) >< E \{ x ~ E }
+    rule B(x) >< E \{ x ~ E }
+    rule Z >< E \{}
+    rule Leaf >< E \{}
+    rule Q(a, b) >< E \{ a ~ E, b ~ E }
+    """
+  var tree = each("Leaf", "A^3(B^2(Z))", "S^3(A^2(B(Z)))")
+  for _ in 0..3 { tree = "Q({tree}, {tree})" }
+  expect compare("{rules} net \{ {tree} ~ E }", kinds + padding(each(243..247))) > 0
+}
+
+test "a pair with no rule is reported by its kinds, even while one of them is in a box" {
+  list = "{"Q(S(Z), ".repeat(30)}Z{")".repeat(30)}"
+  rule = "rule {each("Q(x, xs) >< T(y)", "T(y) >< Q(x, xs)")} \{ x ~ y, xs ~ T(E) }"
+  (board, heap) = parse_heap("{kinds} {rule} net \{ {list} ~ T(E) }")
+  for order in Order.all {
+    var machine = Machine(board, heap)
+    expect not machine.reduce(Schedule { order, limit: 10 })
+    expect_same_stuck_pairs(board, machine.heap, machine.diagram())
+  }
 }
 
 // The rules by which E erases and P copies a tree of Q and Z, each without its closing brace.
