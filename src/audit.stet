@@ -279,10 +279,6 @@ inline fn Audit.follow(edit self, first: Int, end: Int) {
 
   for at in reverse first..end {
     invariant @wires.are_checked(@heap) and (at == end or (0 <= at and end <= @heap.cells.size))
-    invariant every cell: Int {
-      @wires.starts.count(cell)
-        == (old @wires).starts.count(cell) + Int(at <= cell < end and has_wire_to_cell(@heap, cell))
-    }
 
     invariant every block: Block {
       block >= max_blocks
@@ -302,11 +298,7 @@ fn Audit.add_pairs(edit self, pairs: [Pair]) {
 
   claim every pair in pairs { is_main(pair.a) and is_main(pair.b) }
 
-  for done, pair in pairs {
-    invariant every block: Block {
-      @pending.count_of(block) == (old @pending).count_of(block) + pair_links(pairs[..done], block)
-    }
-
+  for pair in pairs {
     @add_root(pair.a)
     @add_root(pair.b)
   }
@@ -392,19 +384,12 @@ fn Audit.check_circles(edit self) {
 
   var nodes = List<Block>(), faced = List<Block>()
   for block in @heap.first_node..@heap.tags.size {
-    invariant @is_in_order() and @keeps_blocks(old self) and @keeps_wires(old self)
-    invariant every other: Block {
-      other >= max_blocks
-        or @link_balance(other) == (old self).link_balance(other) + nodes.count_of(other)
-    }
-
     if @blocks.has(block) { continue }
     nodes.push(Block(block))
     @check_node(Block(block))
   }
 
   while @pending.pop() is some(link) {
-    invariant @is_in_order() and @keeps_blocks(old self) and @keeps_wires(old self)
     invariant every other: Block {
       other >= max_blocks
         or @link_balance(other) + faced.count_of(other)
@@ -470,10 +455,7 @@ inline fn Audit.pass_items(edit self, first: Block) -> Block {
   var place = node / 64, word = words[place]
   spec var nodes = @nodes
   while node >= rare and @has_two_ports[tags[node]] {
-    invariant 0 <= place < words.size
-    invariant every other in nodes { is_node(@board.kinds, @heap, other) }
     invariant total_size(@board.kinds, @heap, nodes) == @block_count + count
-    invariant every block, links in shared_links { links == 0 or is_shared(@heap, block) }
     invariant every block: Int {
       Int(is_marked(words.with_item_at(place, word), block))
           - owners(@board.kinds, @heap, nodes, block)

@@ -97,13 +97,6 @@ inline fn Cycle.count_passes(self, heap: Heap, chain: Block, agent: Block) -> u3
 
   var passes = divide(heap.run_length(chain), @stride)
   for at, role in @roles {
-    invariant passes * @stride <= length_at(heap, chain)
-    invariant every done in 0..at {
-      @roles[done].allows(heap, link_in(heap, 2 * agent + done), passes)
-    }
-
-    invariant not @allows(heap, chain, agent, passes + 1)
-
     link = heap.cells[cell_of(agent, at + 1)]
     match role {
       :keep => {}
@@ -299,16 +292,7 @@ pub fn Cycles.add_uses(self, edit counts: [i128]) {
   for at, cycle in @known {
     invariant every rule in 0..counts.size { counts[rule] == (old counts)[rule] + @uses(rule, at) }
 
-    for done, used in cycle.rules {
-      invariant every rule in 0..counts.size {
-        counts[rule]
-          == (old counts)[rule]
-            + @uses(rule, at)
-            + (@passes.get(at) else 0) * cycle.rules[..done].count(each => each == rule)
-      }
-
-      counts[used] += @passes[at]
-    }
+    for used in cycle.rules { counts[used] += @passes[at] }
   }
 }
 

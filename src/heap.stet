@@ -234,7 +234,6 @@ pub inline fn Heap.join_cells(edit self, a: Int, b: Int) {
 
   @cells[a] = link_to(b)
   @cells[b] = link_to(a)
-  proof netlist.joining_adds_a_wire(old self, self, max_blocks + a, max_blocks + b)
 }
 
 pub inline fn Heap.join_mains(edit self, a: Block, b: Block) {
@@ -249,7 +248,6 @@ pub inline fn Heap.hang(edit self, node: Block, cell: Int) {
   claim if is_main(node) { adds_wire(old self, self, node, max_blocks + cell) }
 
   @cells[cell] = node
-  proof netlist.joining_adds_a_wire(old self, self, node, max_blocks + cell)
 }
 
 // Unplugs a cell's wire, and plugs it into another cell.
@@ -257,7 +255,6 @@ pub inline fn Heap.move(edit self, from: Int, to: Int) {
   claim moves_wire(old self, self, from, max_blocks + to)
 
   @join_cell(@cells[from], to)
-  proof netlist.joining_moves_a_wire(old self, self, from, max_blocks + to)
 }
 
 // Unplugs a cell's wire, and plugs it into a node's main port.

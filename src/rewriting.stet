@@ -24,7 +24,6 @@ pub fn does_what_the_rule_says(
   proof starts_in_step(rehearsal, board, rule, program.sides, heap, registers, net)
   for at, instruction in program.instructions {
     invariant identical(rehearsal, is_right.given(board, rule, program).after(at).rehearsal)
-    invariant rehearsal.is_tidy(rule.body)
     invariant if has_the_pair and are_apart {
       rehearsal.is_in_step(rule.body, heap, registers, net)
         and rehearsal.leaves_the_rest(old heap, heap, registers, net)

@@ -176,6 +176,4 @@ pub proof fn sound_by(kinds: [Declaration], heap: Heap, inventory: Inventory) {
 pub proof fn nodes_are_listed_once(kinds: [Declaration], heap: Heap, nodes: [Block]) {
   require are_the_nodes(kinds, heap, nodes)
   claim every block: Block { nodes.count_of(block) == Int(nodes.has(block)) }
-
-  prove every block: Block { nodes.count_of(block) <= owners(kinds, heap, nodes, block) }
 }

@@ -81,7 +81,6 @@ pub fn is_sweep(board: Board, rule: Rule, side: Size) -> Bool {
   body = rule.body
   match board.kinds[agent].arity {
     0 => {
-      proof no_other_nodes(body, arity)
       body.node_count() == arity and body.peers[..arity].all(port => heads(body, port, agent))
     }
     2 => {
@@ -172,13 +171,8 @@ pub fn Sweeps.new(board: Board) -> Sweeps {
   kinds = min(board.kinds.size, rare)
   var rules = List.filled(kinds, List<u32?>())
   for at, rule in board.rules {
-    invariant lists_sweeps(board, rules)
-
     for side, (agent, other) in [(rule.left, rule.right), (rule.right, rule.left)] {
-      invariant lists_sweeps(board, rules)
-
       if not is_sweep(board, rule, side) { continue }
-      prove is_sweep_by(board, rule, agent, other)
       rules[agent].grow_to(kinds, none)
       rules[agent][other] = u32(at)
     }
@@ -290,7 +284,6 @@ inline fn hand_out_copies(edit heap: Heap, tree: Block, copier: Block) {
   }
 
   sharing.add_copies(edit heap, tree, 1)
-  spec counted = heap
   heap.plug(cell_of(copier, 1), tree)
   spec half_done = heap
   heap.plug(cell_of(copier, 2), tree)
@@ -311,9 +304,7 @@ inline fn hand_out_copies(edit heap: Heap, tree: Block, copier: Block) {
       }
     }
   } by {
-    netlist.vacant_cell_is_ignored(old heap, counted, net, 2 * tree + 1)
     prove net.moved(first, tree).is_in(half_done)
-    prove net.moved(first, tree).moved(second, tree).is_in(done)
     netlist.vacant_cell_is_ignored(
       done,
       heap,

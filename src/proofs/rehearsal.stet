@@ -266,10 +266,6 @@ proof fn starts_in_step(
       and start.nodes_are_apart(rule.body, registers, net) {
     start.is_in_step(rule.body, heap, registers, net)
   }
-
-  if is_ready(board, rule, sides, heap, registers, net) {
-    prove start.netlist(rule.body, registers, net) == net
-  }
 }
 
 proof fn ends_rewritten(
@@ -302,29 +298,6 @@ proof fn open_is_vacant(
   require notes.has_room(body, registers, net) and notes.is_open(place)
   claim notes.netlist(body, registers, net).is_vacant(link_at(registers, place))
   claim (link_at(registers, place) < max_blocks) == (place.slot == 0)
-
-  prove every spot in notes.spots {
-    if spot is some(other) {
-      place.slot == 0 or link_at(registers, other) != link_at(registers, place)
-    }
-  } by {
-    if spot is some(other) { places_differ(notes, body, registers, net, place, other) }
-  }
-}
-
-proof fn places_differ(
-  notes: Rehearsal,
-  body: Diagram,
-  registers: [Block],
-  net: Netlist,
-  a: Place,
-  b: Place,
-) {
-  require notes.has_room(body, registers, net) and notes.knows(a) and notes.knows(b)
-  claim a == b or a.slot == 0 or link_at(registers, a) != link_at(registers, b)
-  claim (link_at(registers, a) < max_blocks) == (a.slot == 0)
-
-  prove (link_at(registers, b) < max_blocks) == (b.slot == 0)
 }
 
 proof fn rewiring_stays_in_step(
@@ -342,18 +315,6 @@ proof fn rewiring_stays_in_step(
   require next.keeps_inner_wires(body, next.netlist(body, registers, net))
   claim next.is_in_step(body, after, registers, net)
   claim next.leaves_the_rest(before, after, registers, net)
-
-  prove every cell in 0..before.cells.size {
-    next.covers(registers, cell / 2)
-      or not net.is_vacant(max_blocks + cell)
-      or next.netlist(body, registers, net).is_vacant(max_blocks + cell)
-  } by {
-    prove every spot in next.spots {
-      if spot is some(place) {
-        link_at(registers, place) != max_blocks + cell or next.covers(registers, cell / 2)
-      }
-    }
-  }
 
   prove every register in next.singles { length_at(after, block_in(registers, register)) == 1 } by {
     open_is_vacant(next, body, registers, net, Place { register, slot: 2 })
@@ -383,9 +344,7 @@ proof fn move_stays_in_step(
   spec now = notes.netlist(body, registers, net)
   spec port = notes.holders[from]
   open_is_vacant(notes, body, registers, net, to)
-  prove now.is_at(port, link_at(registers, from) - max_blocks)
   prove now.moved(port, link_at(registers, to)).is_made(before, after)
-  prove next.netlist(body, registers, net) == now.moved(port, link_at(registers, to))
   rewiring_stays_in_step(notes, next, body, before, after, registers, net)
 }
 
@@ -454,9 +413,7 @@ proof fn join_stays_in_step(
   prove next.has_joined_at(notes, body, port, a, b)
   open_is_vacant(notes, body, registers, net, a)
   open_is_vacant(notes, body, registers, net, b)
-  places_differ(notes, body, registers, net, a, b)
   prove now.can_add(port, link_at(registers, a), link_at(registers, b))
-  prove now.added(port, link_at(registers, a), link_at(registers, b)).is_made(before, after)
   prove next.netlist(body, registers, net)
     == now.added(port, link_at(registers, a), link_at(registers, b))
   rewiring_stays_in_step(notes, next, body, before, after, registers, net)
@@ -481,20 +438,6 @@ proof fn write_keeps_wires(
     place == Place { register, slot: 2 }
       or length_at(before, block) != 1
       or length_at(after, block) == 1
-  }
-
-  open_is_vacant(notes, body, registers, net, place)
-  netlist.vacant_cell_is_ignored(
-    before,
-    after,
-    notes.netlist(body, registers, net),
-    link_at(registers, place) - max_blocks,
-  )
-  prove every register in notes.singles {
-    place == Place { register, slot: 2 }
-      or link_at(registers, place) != link_at(registers, Place { register, slot: 2 })
-  } by {
-    places_differ(notes, body, registers, net, place, Place { register, slot: 2 })
   }
 }
 
@@ -598,12 +541,9 @@ proof fn create_stays_in_step(
   require next.nodes_are_apart(body, later, net)
   claim next.is_in_step(body, after, later, net) and next.leaves_the_rest(before, after, later, net)
 
-  prove next.has_room(body, later, net)
   prove next.netlist(body, later, net) == notes.netlist(body, registers, net)
-  prove next.is_open(Place { register, slot: 2 })
 
   write_keeps_wires(next, body, before, after, later, net, Place { register, slot: 2 })
-  prove next.knows_the_nodes(after, later)
 }
 
 proof fn stays_in_step(
@@ -717,9 +657,5 @@ proof fn rest_stays_alone(
     next.nodes.get(register) is some(held)
       and held.size == node.size
       and block_in(later, register) == block_in(registers, register)
-  }
-
-  prove every block in 0..before.tags.size {
-    if notes.covers(registers, block) { next.covers(later, block) }
   }
 }
