@@ -287,6 +287,7 @@ pub inline fn Heap.shorten(edit self, run: Block, length: u32) -> Bool {
 
 // Splits the first node off a run whose main port is vacant, and returns that node.
 pub inline fn Heap.peel(edit self, run: Block) -> Block fails Full {
+  claim if succeeds and (old self).has_cells_for_blocks() { length_at(self, result) == 1 }
   claim if old @cells.get(2 * run + 1) == 1 {
     succeeds and result == run and identical(self, old self)
   }

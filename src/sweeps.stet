@@ -245,6 +245,15 @@ pub fn Sweeps.sweep(edit self, board: Board, edit heap: Heap, tree: Block, agent
     }
   }
 
+  // An eraser gives up the tree's copy, and a copier hands out two.
+  claim before sharing.release(_, _, erased) { erased == tree }
+  claim before hand_out_copies(_, copied, copier) { copied == tree and copier == agent }
+  claim if result {
+    is_eraser = board.kinds[(old heap).tags[agent]].arity == 0
+    sharing.release.calls.size == Int(is_eraser)
+      and hand_out_copies.calls.size == Int(not is_eraser)
+  }
+
   kind = heap.tags[agent]
   if kind >= rare or @rules[kind].is_empty() { return false }
   nodes = heap.censuses[tree].nodes
