@@ -1,4 +1,5 @@
 // These tests run the real main on a simulated machine.
+import tasks
 import server/scenarios { CommandResult, run_command, start_command }
 
 const add_rules = """
@@ -124,5 +125,30 @@ test "a reader that goes away ends the tool with 141" with scenarios {
     process = start_command("add two")
     process.close_output()
     expect process.wait_for_exit(1m) == 141
+  })
+}
+
+// Exits with 102, as it would on a computer that has run out of memory, if it needs over 16 MB.
+fn main_in_little_memory() -> u8 {
+  tasks.isolated(limits: tasks.Limits { memory: 16 << 20 }, main) catch _ { 102 }
+}
+
+test "a pair with no rule is reported beside a large number" with scenarios {
+  scenarios.run(main_in_little_memory, autostart: false, () => {
+    input = "{add_rules} net(n) \{ S^20000000(Z) ~ Add(n, Z), Z ~ Z }"
+    expect run_command("", input: input) == CommandResult {
+      stdout: """
+        net(n) \{
+          n ~ S^20000000(Z)
+          Z ~ Z
+        }
+        # 20,000,001 rewrites
+        #            1  Z >< Add
+        #   20,000,000  S >< Add
+        # 1 pair with no rule
+        #   1  Z >< Z
+
+        """,
+    }
   })
 }
