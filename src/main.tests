@@ -1,6 +1,9 @@
 // These tests run the real main on a simulated machine.
+import random
 import tasks
 import server/scenarios { CommandResult, run_command, start_command }
+import ./drawings { draw, node_text, random_shapes }
+import ./helpers { kinds }
 
 const add_rules = """
   node Z, S(n), Add(sum, y)
@@ -150,5 +153,41 @@ test "a pair with no rule is reported beside a large number" with scenarios {
 
         """,
     }
+  })
+}
+
+// A random net with chains on most of its wires, and in rings. Each length is followed by `zeros`.
+fn net_of_chains(seed: Int, zeros: Str) -> Text {
+  var rng = random.new(seed)
+  nodes = random_shapes(edit rng, rng.below(5), [:z, :e, :p, :w])
+  drawing = draw(edit rng, rng.below(3), nodes)
+  var text = "net({List.filled_by(drawing.outside.size, at => "o{at}").join(", ")}) \{\n"
+  for at, wire in drawing.outside { text.add("o{at} ~ {chains(edit rng, wire, zeros)}\n") }
+  for cell in drawing.cells {
+    ports = cell.wires.map(wire => chains(edit rng, wire, zeros))
+    text.add("{ports[0]} ~ {node_text(cell.shape, ports[1..])}\n")
+  }
+
+  for ring in 100..100 + rng.below(3) { text.add("x{ring} ~ {chains(edit rng, ring, zeros)}\n") }
+  text + "}\n"
+}
+
+fn chains(edit rng: random.Rng, wire: Int, zeros: Str) -> Text {
+  var term = "x{wire}"
+  for _ in 0..rng.below(4) {
+    term = "{["S", "T"][rng.below(2)]}^{rng.between(2, 4)}{zeros}({term})"
+  }
+
+  term
+}
+
+test "longer chains only change the numbers in a printed net" (seed: u32) with scenarios {
+  scenarios.run(main_in_little_memory, autostart: false, () => {
+    // The limit leaves both sorts of pair in the net: those with a rule and those with none.
+    rules = "{kinds} rule S(x) >< E \{ x ~ E } rule S(x) >< S(y) \{ x ~ y }"
+    short = run_command("--limit 0", input: rules + net_of_chains(seed, ""))
+    long = run_command("--limit 0", input: rules + net_of_chains(seed, "000000"))
+    expect short.stdout.starts_with("net")
+    expect CommandResult { ..long, stdout: long.stdout.replace("000000(", "(") } == short
   })
 }
