@@ -1,6 +1,6 @@
 import random { Rng }
 import ./drawings { Cell, Drawing, Shape, draw, is_same_diagram, random_shapes }
-import ./helpers { kinds, parse_net }
+import ./helpers { folded, kinds, parse_net }
 import ./printer
 
 fn canonical_form(drawing: Drawing) -> Diagram { canonical(parse_net(drawing.net_text())) }
@@ -54,7 +54,7 @@ test "a printed net reads back as the same net" (seed: u32) {
   form = canonical_form(drawing)
   names = List.filled_by(drawing.outside.size, at => "w{at}")
   var text = ""
-  printer.write_net(helpers.parse(kinds), names, form, piece => text.add(piece))
+  printer.write_net(helpers.parse(kinds), names, folded(form).numbered(), piece => text.add(piece))
   expect canonical(parse_net(text)) == form
 }
 

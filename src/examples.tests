@@ -1,10 +1,11 @@
 // Checks the rules in examples/ against ordinary arithmetic and lists.
 import ./board { Board }
-import ./canonical { canonical }
+import ./chains
 import ./helpers { in_chunks }
 import ./machine { Machine, Order, Schedule }
 import ./parser
 import ./printer
+import ./transfer
 
 const arithmetic: [u8] = embed "../examples/arithmetic.rules"
 const lists: [u8] = embed "../examples/lists.rules"
@@ -19,12 +20,8 @@ fn result_of(body: Str, order: Order = :newest) -> Text {
   net = board.net else panic("the test has no net")
   var machine = Machine(board, net.heap), text = ""
   expect machine.reduce(Schedule { order })
-  printer.write_net(
-    board,
-    net.outside_names,
-    canonical(machine.diagram()),
-    piece => text.add(piece),
-  )
+  form = chains.fold(transfer.read_back(board, machine.heap)).numbered()
+  printer.write_net(board, net.outside_names, form, piece => text.add(piece))
   text
 }
 

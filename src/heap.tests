@@ -1,5 +1,4 @@
-import ./helpers { kinds, parse, parse_net }
-import ./transfer
+import ./helpers { diagram_of, kinds, parse, parse_net }
 
 test "a freed block is used again, by a node of its size" {
   (s, p, w) = (Kind(2), Kind(4), Kind(6))
@@ -8,7 +7,7 @@ test "a freed block is used again, by a node of its size" {
   wide = heap.create(w, 3)
   heap.free(narrow, 1)
   heap.free(wide, 2)
-  expect transfer.read_back(parse(kinds), heap) == parse_net("net \{}")
+  expect diagram_of(parse(kinds), heap) == parse_net("net \{}")
   expect heap.create(p, 2) == narrow
   expect heap.create(p, 2) == narrow + 1
   expect heap.create(w, 3) == wide

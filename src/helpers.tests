@@ -1,6 +1,6 @@
 import ./board { Board }
-import ./canonical { canonical }
-import ./diagram { Diagram }
+import ./chains { Folded, Runs }
+import ./diagram { Diagram, Layout, Node, Port }
 import ./heap { Heap }
 import ./parser
 import ./plain_parser { PlainNet }
@@ -51,7 +51,44 @@ pub fn plain_net(text: Str) -> PlainNet {
 
 pub fn parse_net(text: Str) -> Diagram {
   (board, heap) = parse_heap(kinds + text)
-  transfer.read_back(board, heap)
+  diagram_of(board, heap)
+}
+
+// Returns a heap's net as the printer gets it, but with each chain unfolded again.
+pub fn diagram_of(board: Board, heap: Heap) -> Diagram {
+  unfold(chains.fold(transfer.read_back(board, heap)))
+}
+
+// It also checks that no chain goes on in another node.
+fn unfold(form: Folded) -> Diagram {
+  net = form.diagram
+  var layout = Layout(net.layout.outside), links = List<Port>()
+  var new_ports = List.filled_by(net.layout.outside, port => Port(port))
+  for node in 0..Node(net.node_count()) {
+    (chain, arity) = (form.chains[net.layout.kinds[node]], net.layout.arity(node))
+    var main = layout.add(chain.kind, arity)
+    new_ports.push(main)
+    for _ in 1..chain.length {
+      main = layout.add(chain.kind, arity)
+      links.push(main)
+    }
+
+    for slot in 1..=arity { new_ports.push(Port(main + slot)) }
+    if arity == 1
+        and net.layout.node_headed_by(net.peers[net.layout.main_port(node) + 1]) is some(next) {
+      expect next == node or form.chains[net.layout.kinds[next]].kind != chain.kind
+    }
+  }
+
+  var peers = List.filled(layout.port_count(), Port(0))
+  for port, peer in net.peers { peers[new_ports[port]] = new_ports[peer] }
+  for main in links { (peers[main], peers[main - 1]) = (main - 1, main) }
+  Diagram(layout, peers, net.loops)
+}
+
+// Folds a diagram that has a node for each node of the net.
+pub fn folded(diagram: Diagram) -> Folded {
+  chains.fold(Runs { diagram, lengths: List.filled(diagram.node_count(), u32(1)) })
 }
 
 // Checks that the tree printer writes a heap just as the plain printer does.
@@ -59,7 +96,7 @@ pub fn expect_same_text(board: Board, heap: Heap) {
   names = List.filled_by(heap.outside, port => "w{port}")
   var fast = List<u8>(), plain = ""
   tree_printer.write_net(board, names, heap, piece => fast.extend(piece))
-  form = canonical(transfer.read_back(board, heap))
+  form = chains.fold(transfer.read_back(board, heap)).numbered()
   printer.write_net(board, names, form, piece => plain.add(piece))
   expect fast.utf8() == plain
 }

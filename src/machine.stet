@@ -4,11 +4,9 @@ import ./blocks { Block, rare }
 import ./board { Board }
 import ./code { Code, Shortcut, not_in_table, table_width }
 import ./cycles { Cycles }
-import ./diagram { Diagram, Kind, TooLarge }
 import ./heap { Full, Heap, Pair }
 import ./sharing { is_box }
 import ./sweeps { Sweeps }
-import ./transfer
 
 pub type Machine {
   board: read Board,
@@ -188,5 +186,3 @@ pub fn Machine.counts(self) -> List<i128> {
   for cycles in @cycles { cycles.add_uses(edit counts) }
   counts
 }
-
-pub fn Machine.diagram(self) -> Diagram fails TooLarge { transfer.read_back(@board, @heap) }

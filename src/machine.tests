@@ -1,5 +1,5 @@
 import ./canonical { canonical }
-import ./helpers { kinds, parse, parse_net }
+import ./helpers { diagram_of, kinds, parse, parse_net }
 
 fn load(board: Board) -> Machine {
   net = board.net else panic("the test has no net")
@@ -10,7 +10,7 @@ fn reduces_to(text: Str, expected: Str) -> Bool {
   board = parse(kinds + text)
   var machine = load(board)
   expect machine.reduce()
-  canonical(machine.diagram()) == canonical(parse_net(expected))
+  canonical(diagram_of(board, machine.heap)) == canonical(parse_net(expected))
 }
 
 test "a rule applies whichever way round its pair is" {

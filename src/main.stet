@@ -4,8 +4,7 @@ import io
 import system
 import ./audit
 import ./board { Board }
-import ./canonical { canonical }
-import ./diagram { Diagram }
+import ./chains { Folded }
 import ./heap { Full, Heap }
 import ./input { ParseError }
 import ./machine { Machine, Order, Schedule }
@@ -59,7 +58,7 @@ fn print(write: fn(fn([u8]) fails io.Error) fails io.Error) {
 }
 
 // The final net. Most can be printed as they are, and the rest have to be numbered first.
-type Form = trees(Heap) | numbered(Diagram)
+type Form = trees(Heap) | numbered(Folded)
 
 spec fn Form.is_printable(self, board: Board) -> Bool {
   if self is :trees(heap) { tree_printer.can_print(board, heap) } else { true }
@@ -83,9 +82,9 @@ fn form_of(board: Board, take heap: Heap) -> Form {
   }
 
   if audit.check(board, heap) == :outside { return :trees(heap) }
-  net = transfer.read_back(board, heap)
+  runs = transfer.read_back(board, heap)
   heap = Heap(0)  // Numbering a large net needs the memory.
-  :numbered(canonical(net))
+  :numbered(chains.fold(runs).numbered())
 }
 
 fn run(options: Options) {

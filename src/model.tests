@@ -3,7 +3,9 @@ import random { Rng }
 import ./audit
 import ./canonical { canonical }
 import ./drawings { Cell, Drawing, Shape, draw, is_same_diagram, random_shapes, rule_text }
-import ./helpers { expect_same_stuck_pairs, kinds, padding, parse, parse_net, plain_net }
+import ./helpers {
+  diagram_of, expect_same_stuck_pairs, kinds, padding, parse, parse_net, plain_net,
+}
 import ./machine { Machine, Order, Schedule }
 import ./plain_machine { PlainMachine }
 
@@ -111,7 +113,8 @@ fn compare(seed: Int) -> Int {
     expect machine.reduce(Schedule { order, seed, limit: max_rewrites }) == finishes
     if finishes {
       expect machine.counts() == model.counts.map(count => i128(count))
-      expect canonical(machine.diagram()) == canonical(parse_net(model.net.net_text()))
+      expect canonical(diagram_of(board, machine.heap))
+        == canonical(parse_net(model.net.net_text()))
     }
   }
 
@@ -132,7 +135,7 @@ test "after each rewrite, every port has exactly one wire" (seed: u32, order: Or
   for _ in 0..max_rewrites {
     is_finished = machine.reduce(Schedule { order, seed, limit: 1 })
     _ = audit.check(board, machine.heap)
-    peers = machine.diagram().peers
+    peers = diagram_of(board, machine.heap).peers
     for port, peer in peers { expect peer != port and peers[peer] == port }
     if is_finished { break }
   }
@@ -148,7 +151,7 @@ test "a run stops at the limit just where the plain machine's does" (seed: u32, 
     schedule = Schedule { order, seed, limit }
     expect machine.reduce(schedule) == plain.reduce(schedule)
     expect machine.counts() == plain.counts
-    expect canonical(machine.diagram()) == canonical(plain.diagram())
+    expect canonical(diagram_of(board, machine.heap)) == canonical(plain.diagram())
     expect_same_stuck_pairs(board, machine.heap, plain.diagram())
   }
 }

@@ -1,8 +1,7 @@
 import random { Rng }
 import ./drawings { Drawing, draw, is_same_diagram, random_shapes }
-import ./helpers { in_chunks, kinds, parse, parse_net }
+import ./helpers { diagram_of, in_chunks, kinds, parse, parse_net }
 import ./plain_parser { PlainNet }
-import ./transfer
 
 // Returns the column and message of the error in a line that follows the usual kinds.
 fn refusal(line: Str) -> Text {
@@ -121,8 +120,7 @@ fn compare(file: [u8], chunk_size: Size) -> Bool {
   net = board.take_net()
   expect board == plain and net?.outside_names == plain_net?.outside_names
   if net is some(fast) and plain_net is some(slow) {
-    expect canonical.canonical(transfer.read_back(board, fast.heap))
-      == canonical.canonical(slow.diagram)
+    expect canonical.canonical(diagram_of(board, fast.heap)) == canonical.canonical(slow.diagram)
   }
 
   error.is_empty()

@@ -1,6 +1,7 @@
 // Prints a net in the notation that the parser reads. A node is written inside the node that its
 // main port faces, so only the other wires need names.
 import ./board { Board }
+import ./chains { Chain, Folded }
 import ./diagram { Diagram, Node, Port }
 
 // What's left to write of a term. A port stands for whatever is there: a node, or a wire's name.
@@ -10,6 +11,7 @@ type Printer {
   board: read Board,
   outside_names: [Text],
   net: read Diagram,
+  chains: [Chain],  // By the kinds in `net`.
   is_written: List<Bool>,
   wire_prefix: Text,
   wire_count: Int = 0,
@@ -17,12 +19,14 @@ type Printer {
 }
 
 // Passes the text to `add`, a piece at a time.
-pub fn write_net<E>(board: Board, outside_names: [Text], net: Diagram, add: fn(Str) fails E)
+pub fn write_net<E>(board: Board, outside_names: [Text], form: Folded, add: fn(Str) fails E)
     fails E {
+  net = form.diagram
   var printer = Printer {
     board,
     outside_names,
     net,
+    chains: form.chains,
     is_written: List.filled(net.node_count(), false),
     wire_prefix: unused_prefix(outside_names),
   }
@@ -125,27 +129,19 @@ fn Printer.write_term<E>(edit self, root: Port, add: fn(Str) fails E) fails E {
   }
 }
 
-// Writes a node up to its `(`, and leaves the rest in `pieces`.
+// Writes a node or a chain up to its `(`, and leaves the rest in `pieces`.
 fn Printer.write_node<E>(edit self, node: Node, edit pieces: List<Piece>, add: fn(Str) fails E)
     fails E {
   layout = @net.layout
+  chain = @chains[layout.kinds[node]]
   @is_written[node] = true
-  add(@board.kinds[layout.kinds[node]].name)
+  add(@board.kinds[chain.kind].name)
   if layout.arity(node) == 0 { return }
 
-  var last = node, copies = 1
-  while layout.arity(node) == 1
-      and @unwritten_node_at(@net.peers[layout.main_port(last) + 1]) is some(next)
-      and layout.kinds[next] == layout.kinds[node] {
-    @is_written[next] = true
-    last = next
-    copies += 1
-  }
-
-  if copies > 1 { add("^{copies}") }
+  if chain.length > 1 { add("^{chain.length}") }
   add("(")
-  for port in reverse layout.main_port(last) + 1..layout.end_port(last) {
-    pieces.push(if port + 1 == layout.end_port(last) { :close } else { :comma })
+  for port in reverse layout.main_port(node) + 1..layout.end_port(node) {
+    pieces.push(if port + 1 == layout.end_port(node) { :close } else { :comma })
     pieces.push(:port(@net.peers[port]))
   }
 }

@@ -1,11 +1,11 @@
-import ./helpers { kinds, parse, plain_net }
+import ./helpers { folded, kinds, parse, plain_net }
 
 // Returns the net as it's printed, on one line.
 fn reprint(text: Str) -> Text {
   board = parse(kinds + text)
   net = plain_net(kinds + text)
   var output = ""
-  write_net(board, net.outside_names, net.diagram, piece => output.add(piece))
+  write_net(board, net.outside_names, folded(net.diagram), piece => output.add(piece))
   output.words().list().join(" ")
 }
 

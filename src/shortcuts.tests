@@ -4,7 +4,8 @@ import ./audit
 import ./canonical { canonical }
 import ./drawings { Shape, draw, node_text, random_shapes, rule_text }
 import ./helpers {
-  expect_same_stuck_pairs, expect_same_text, kinds, padding, parse, parse_heap, plain_net,
+  diagram_of, expect_same_stuck_pairs, expect_same_text, kinds, padding, parse, parse_heap,
+  plain_net,
 }
 import ./machine { Machine, Order, Schedule }
 import ./plain_machine { PlainMachine }
@@ -19,7 +20,7 @@ fn compare(text: Str, declarations: Str = kinds) -> i128 {
   var machine = Machine(board, net.heap), rewrites: i128 = 0
   expect machine.reduce()
   expect machine.counts() == plain.counts
-  expect canonical(machine.diagram()) == canonical(plain.diagram())
+  expect canonical(diagram_of(board, machine.heap)) == canonical(plain.diagram())
   expect_same_stuck_pairs(board, machine.heap, plain.diagram())
   if audit.check(board, machine.heap) == :outside { expect_same_text(board, machine.heap) }
   for count in plain.counts { rewrites += count }
@@ -291,7 +292,7 @@ test "a pair with no rule is reported by its kinds, even while one of them is in
   for order in Order.all {
     var machine = Machine(board, heap)
     expect not machine.reduce(Schedule { order, limit: 10 })
-    expect_same_stuck_pairs(board, machine.heap, machine.diagram())
+    expect_same_stuck_pairs(board, machine.heap, diagram_of(board, machine.heap))
   }
 }
 
@@ -360,7 +361,7 @@ test "a list whose items are shared is reduced as a plain one is" (seed: u32, or
   schedule = Schedule { order, seed, limit: rng.below(100) }
   var machine = Machine(board, heap), plain = PlainMachine(board, plain_net(kinds + text).diagram)
   expect machine.reduce(schedule) == plain.reduce(schedule)
-  expect canonical(machine.diagram()) == canonical(plain.diagram())
+  expect canonical(diagram_of(board, machine.heap)) == canonical(plain.diagram())
 }
 
 test "a chain can be longer than one run holds" {

@@ -1,6 +1,8 @@
-// Turns a heap into a diagram, with a node of its own for everything that the heap shares.
+// Turns a heap into a diagram, with a node of its own for everything that the heap shares. A run
+// stays one node.
 import ./blocks { Block, Link, blocks_for, cell_at, cell_of, is_main, link_to }
 import ./board { Board }
+import ./chains { Runs }
 import ./diagram { Diagram, Layout, Node, Port, TooLarge }
 import ./heap { Full, Heap, first_outside_cell }
 import ./sharing { is_box, root_of, unboxed }
@@ -13,12 +15,13 @@ type Reader {
   heap: read Heap,
   layout: Layout,
   peers: List<Port>,
-  main_ports: List<Port>,  // By block.
-  cell_ports: List<Port>,  // By cell.
+  lengths: List<u32> = [],  // By node.
+  main_ports: List<Port>,   // By block.
+  cell_ports: List<Port>,   // By cell.
 }
 
 // Reads the net back. Making the Diagram checks that every port has exactly one wire.
-pub fn read_back(board: Board, heap: Heap) -> Diagram fails TooLarge {
+pub fn read_back(board: Board, heap: Heap) -> Runs fails TooLarge {
   var reader = Reader {
     board,
     heap,
@@ -48,7 +51,8 @@ pub fn read_back(board: Board, heap: Heap) -> Diagram fails TooLarge {
     }
   }
 
-  Diagram(take reader.layout, take reader.peers, heap.loops)
+  diagram = Diagram(take reader.layout, take reader.peers, heap.loops)
+  Runs { diagram, lengths: take reader.lengths }
 }
 
 // Adds the nodes that aren't shared.
@@ -87,20 +91,13 @@ fn Reader.newest_port(self, node: Block, slot: Size) -> Port {
   Port(@peers.size - 1 - @arity(node) + slot)
 }
 
-// Adds a node, or all the nodes of a run, and returns the first main port.
+// Adds a node or a run, and returns its main port.
 fn Reader.add_node(edit self, node: Block) -> Port fails TooLarge {
   kind = @heap.kind(node)
   arity = @board.kinds[kind].arity
   main = @layout.add(kind, arity)
   @peers.grow_by(arity + 1, no_port)
-  if arity != 1 { return main }
-
-  for _ in 1..@heap.run_length(node) {
-    next = @layout.add(kind, 1)
-    @peers.grow_by(2, no_port)
-    @join(next - 1, next)
-  }
-
+  @lengths.push(if arity == 1 { @heap.run_length(node) } else { 1 })
   main
 }
 

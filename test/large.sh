@@ -51,6 +51,11 @@ list() { repeat "Cons($1, Cons($2, " 500000; printf Nil; repeat ')' 1000000; }
 expect_line islands '  w1 ~ S^1000000(w1)'
 expect_line islands '# 500,000 pairs with no rule'
 
+# The longest chain that a net can have, beside a pair with no rule.
+echo 'net(r) { r ~ S^2147483645(Z), Z ~ Nil }' | reduce - > longest
+expect_line longest '  r ~ S^2147483645(Z)'
+expect_line longest '# 1 pair with no rule'
+
 # The loads that the program is tuned on. The counts are those that it gave before it had shortcuts.
 "$(dirname "$0")/../bench/loads.sh" loads
 for name in ackermann sort trees product reverse; do "$PROGRAM" loads/$name.net > $name; done
