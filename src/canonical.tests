@@ -69,3 +69,24 @@ test "large rings don't take quadratic time" {
       == canonical(parse_net("net \{ x ~ {other} }"))
   }
 }
+
+// A closed grid of W's, whose even and odd columns are mirror images. Its top edge is joined to its
+// bottom edge the other way round, so its nodes all look alike until a walk has gone round it.
+fn klein_bottle(width: Size, height: Size) -> Drawing {
+  var cells = List<Cell>()
+  for y in 0..height {
+    for x in 0..width {
+      above = if y > 0 { (y - 1) * width + x } else { height * width - 1 - x }
+      (here, left) = (y * width + x, y * width + (x + width - 1) % width)
+      var wires: List<Int> = [2 * here + 1, 2 * here, 2 * left + 1, 2 * above]
+      if x % 2 == 1 { wires.swap(0, 2) }
+      cells.push(Cell { shape: :w, wires })
+    }
+  }
+
+  Drawing { outside: [], cells }
+}
+
+test "a grid on a Klein bottle doesn't take quadratic time" {
+  expect canonical_form(klein_bottle(160, 160)).node_count() == 160 * 160
+}
