@@ -70,23 +70,39 @@ test "large rings don't take quadratic time" {
   }
 }
 
-// A closed grid of W's, whose even and odd columns are mirror images. Its top edge is joined to its
-// bottom edge the other way round, so its nodes all look alike until a walk has gone round it.
-fn klein_bottle(width: Size, height: Size) -> Drawing {
+// How a grid's nodes are turned: all alike, as mirror images in every other column, or by quarter
+// turns around each square of four.
+type Tiling = plain | mirrored | pinwheel
+
+// A closed grid of W's, whose sides have to be even. Its nodes can all look alike until a walk has
+// gone round it. If it's flipped, it's on a Klein bottle, and otherwise on a torus.
+fn closed_grid(width: Size, height: Size, tiling: Tiling, is_flipped: Bool) -> Drawing {
   var cells = List<Cell>()
   for y in 0..height {
     for x in 0..width {
-      above = if y > 0 { (y - 1) * width + x } else { height * width - 1 - x }
+      wrapped = (height - 1) * width + if is_flipped { width - 1 - x } else { x }
+      above = if y > 0 { (y - 1) * width + x } else { wrapped }
       (here, left) = (y * width + x, y * width + (x + width - 1) % width)
       var wires: List<Int> = [2 * here + 1, 2 * here, 2 * left + 1, 2 * above]
-      if x % 2 == 1 { wires.swap(0, 2) }
-      cells.push(Cell { shape: :w, wires })
+      if tiling == :mirrored and x % 2 == 1 { wires.swap(0, 2) }
+      turns = if tiling == :pinwheel { [[0, 3], [1, 2]][y % 2][x % 2] } else { 0 }
+      cells.push(Cell { shape: :w, wires: wires[turns..] + wires[..turns] })
     }
   }
 
   Drawing { outside: [], cells }
 }
 
-test "a grid on a Klein bottle doesn't take quadratic time" {
-  expect canonical_form(klein_bottle(160, 160)).node_count() == 160 * 160
+test "a closed grid doesn't take quadratic time, however it's tiled and joined" {
+  (width, height) = each((160, 160), (120, 180), (2000, 10))
+  grid = closed_grid(width, height, each(Tiling.all), each(true, false))
+  expect canonical_form(grid).node_count() == width * height
+}
+
+test "a closed grid's form doesn't depend on the order of its nodes" (seed: u32, tiling: Tiling) {
+  var rng = random.new(seed)
+  var grid = closed_grid(2 * rng.between(1, 6), 2 * rng.between(1, 6), tiling, rng.chance(0.5))
+  form = canonical_form(grid)
+  rng.shuffle(edit grid.cells)
+  expect canonical_form(grid) == form
 }
