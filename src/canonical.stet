@@ -107,8 +107,11 @@ fn Walker.choose_root(edit self, island: [Node]) -> Node {
     rarest =
       views.min_by(view => (view.value.size, view.key[..])) else panic("an island has a node")
     candidates = copy rarest.value
-    @drop_symmetric(edit candidates)
-    if candidates.size == 1 or limit >= island.size { return candidates[0] }
+    if limit >= island.size { return candidates[0] }
+
+    // Each try walks the whole island, so the tries take a small part of the next round's time.
+    @drop_symmetric(edit candidates, tries: 1 + candidates.size * limit / (4 * island.size))
+    if candidates.size == 1 { return candidates[0] }
     limit *= 2
   }
 }
@@ -116,13 +119,21 @@ fn Walker.choose_root(edit self, island: [Node]) -> Node {
 // No view can tell apart the nodes of a symmetric island such as a ring, so this finds symmetries
 // and keeps one candidate for each set that they interchange. A symmetry moves every node of an
 // island, so those sets are all of one size, and dropping them doesn't change which view is rarest.
-fn Walker.drop_symmetric(edit self, edit candidates: List<Node>) {
-  while candidates.size > 1 {
-    first = @walk(candidates[0])
-    second = @walk(candidates[1])
-    if first.description != second.description { return }
-    for place, node in first.nodes { _ = @symmetric.union(node, second.nodes[place]) }
+//
+// Candidates can look alike without being symmetric, as on a Klein bottle. So it goes on until
+// `tries` of them have turned out to differ from the first.
+fn Walker.drop_symmetric(edit self, edit candidates: List<Node>, tries: Int) {
+  if candidates.size == 1 { return }
+  first = @walk(candidates[0])
+  var at = 1
+  while at <= tries and at < candidates.size {
+    other = @walk(candidates[at])
+    if other.description != first.description {
+      at += 1
+      continue
+    }
 
+    for place, node in first.nodes { _ = @symmetric.union(node, other.nodes[place]) }
     var kept = Set<Size>()
     candidates.retain(node => kept.add(@symmetric.find(node)))
   }
