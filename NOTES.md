@@ -5,6 +5,8 @@
 - The spec doesn't say whether a pair with no rule is an error. Here it isn't: the pair is reported with the counts, and the exit code is 0.
 - The spec doesn't say what to do with a net that never finishes. It runs until it's interrupted or memory runs out, unless the user gives a limit on rewrites.
 - The spec calls for wiring programs, and doesn't say whether each rewrite has to run one. In the default order with no limit, a shortcut can do many rewrites in one step, with the same net and counts (README.md). `--limit` or another order runs a program for every rewrite.
+- The spec doesn't say how large a rule can be. A wiring program has steps for each node of the rule's body, so `S^4000000(Z)` in a rule takes about 12 s and 1 GB before the first rewrite, and a far longer chain runs out of memory. In the net it costs nothing. Should a wiring program have a step that makes a whole run?
+- The spec doesn't say how large a result can be. One with more than 2^32 - 1 ports, such as 100,000 times 100,000, prints nothing, not even its counts. It could be printed as `S^10000000000(Z)`, but couldn't be read back. Should it be?
 
 ## Rules that must always hold
 1. Every port always has exactly one wire.
