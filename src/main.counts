@@ -1,6 +1,7 @@
 @
 =equal#0138adac 3cb6f584 8192 10dd8000027f10dd7e00007e00007c00007d
 =equal#3c815c8f 5af7ea35 524288 10dd8000020110dd0100000110dd01000001000001000080
+=equal#3cd2853d d84f7ce0 4194304 10dd8010dd7f00007f00006300007c
 =equal#6ca9feff 4228e6a5 512 3e808010dd80000080000001000001
 =equal#92e75643 d84f7ce0 16384 10dd8010dd7e00007c00007c00007e
 =equal#bc8cd49d 35949ac9 256 10dd80000e8010dd0110dd0110dd0100000100000100000110dd0110dd0100000100000110dd0110dd010000010000013e80013e80010000010000013e800110dd010000010000013e80013e80010000010000013e80013e800100000100000110dd013e800100000100000110dd0110dd0100000100000110dd8000000110dd010000013e800110dd0100000100000110dd01000080000001000001
@@ -33,14 +34,19 @@
 =Body_spare_ports#2ee4c911 8abad8f6 2097152 ed6d80
 =stub_link#bb4bf93e f17df2cf 2097152 abc38032118082215c
 @./src/canonical
-=Walker_choose_root#247fc1d5 d6d21c08 262144 000180585b801b748521e484abc3800001010001801b748200028010dd800001807d970110dd80000101585b80000280000280000101bb348000018010dd80abc380cb1001cacd8095b801000001
-=Walker_drop_symmetric#4a04dc70 fbfb3537 262144 0001801b748075c25a00015a1b7482fc6e821b7483af2083dd41800001821b7483af2083dd418010dd8200015a085f82942c5ac93b82bb3482585b5a1b7482c93b821b7484af2084dd41823e80821b745a000101bb345abb348200015a000001000080
-=Walker_reach#6a4c052f a2acebb9 16777216 6e578000007d0cec7e
-=Walker_walk#27376a21 82c32cfb 2097152 585b80821884a905831b7486abc38461ff84000001bb34830001801b7484ccc084000080
-=Walker_walk_from_outside#bdc9e618 e87f0eef 8 fc72800001a21b74a74de0a6585ba6bb34a610dda200008021e4a2
-=canonical#79e0140a 7bfb7519 8 412e801b74a2ccc0a27f11801b74a5d260a5585b9f1b74a4ccc0a343af9fbb34a5585b801b749fc6419f2a3280
-=renumber#7417dea8 4beb40c4 8 0001801b74a75725a7abc3800001801b74a57a02a5585ba5cb10a7d0e6a7bb34a6bb34a5000101cccf80000101000001
-=rewire#9e11769c 97e46e95 8 0001801b74a67e8fa6000080
+=Walker_choose_root#247fc1d5 9056af6e 262144 000180585b801b748321e482abc3800001010001801b748200028010dd800001807d970110dd80000101585b80000280000280000101bb348000018010dd80cb1080cacd5aa05e8000008095b801000001
+=Walker_drop_symmetric#4a04dc70 df2374c7 262144 10dd80000080a31101cb10011b74013e80010001011b7401fc6e011b7401af2001dd41010001011b7401af2001dd410110dd01000101085f01942c01c93b01bb3401585b011b7401c93b011b7401af2001dd41013e80011b7401000101bb3401bb3401000101bb3401000101000001
+=Walker_reach#6a4c052f a2acebb9 8388608 6e578000007e0cec7e
+=Walker_walk#27376a21 82c32cfb 2097152 585b80821883a905811b7483abc38161ff81000001bb34810001801b7483ccc082000080
+=Walker_walk_from_outside#bdc9e618 e87f0eef 8 fc72800001a21b74a64de0a5585ba5bb34a510dda200008021e4a2
+=canonical#79e0140a 7bfb7519 8 412e801b74a2ccc0a27f11801b74a3d260a3585b9f1b74a2ccc0a143af9fbb34a3585b801b749fc6419f2a3280
+=renumber#7417dea8 4beb40c4 8 0001801b74a65725a6abc3800001801b74a37a02a3585ba3cb10a6d0e6a6bb34a5bb34a3000101cccf80000101000001
+=rewire#9e11769c 97e46e95 8 0001801b74a57e8fa5000080
+@./src/chains
+=Runs_find_spans#c954adeb f5a9ada7 4 8dca801b74a6abc3a6c93b9abb34a68321801b74a6d260a6585ba6bb34a6d782801b74a6d260a6585b7cbb34a6000080
+=Runs_next_run#93c0427d 28f2addb 4194304 cd49800000800a3e77c0d47400007400006d000075
+=Runs_span_from#fe77138c f026407d 2097152 b66b80abc380a3b874e01374321180
+=fold#886975e3 5a9b5b86 4 43af801b74a6c641a61216800001801b748f00028f000101bb348f00018000018043af801b748fdead8fabc3800001801b748257257f0001801b74a6abc3a60001a6efc4a67e7aa61b74a9bb34a7bb34a60000010001801b74a962f1a90001801b74a91f83a92b9c80000001
 @./src/code
 =Code_add#6c414fb2 1f6d85da 512 dbb580fc72801b7483f36781000080000001
 =Code_find_start#6c427f34 aeac690e 262144 abc380d02473000080
@@ -73,8 +79,8 @@
 =Layout_end_port#e0627cf1 e6bab17d 16777216 1db480
 =Layout_main_port#a6c182a9 d46542e1 33554432 321180
 =Layout_new#f798cc5f b89b89f8 256 cb1080cb108000018000010110dd80c93b8000010110dd80000080000001
-=Layout_node_headed_by#6bfcecf6 50246c2c 8388608 abc380abc38000007e00007e000054
-=Layout_owner#2555e5d5 a274f1de 33554432 af208000005edefd80
+=Layout_node_headed_by#6bfcecf6 50246c2c 4194304 abc380abc38000007e00007e000055
+=Layout_owner#2555e5d5 a274f1de 16777216 af208000005fdefd80
 =Layout_port_count#1f8f100d ddb0f0f7 8388608 f9e580
 @./src/heap
 =Heap_add_batch#dfdbf081 bfeca09e 16384 9de3800001801b7490fc4b90000080000001
@@ -117,12 +123,12 @@
 @./src/printer
 =Printer_name_wire#2720eea7 05aab16f 2097152 abc3802a327e58bd7e
 =Printer_new_wire#003c2e54 ea0621ff 1048576 b2a980
-=Printer_unwritten_node_at#5c62cf25 ade1d37b 4194304 abc3805c3f7f00005500007f00007d
+=Printer_unwritten_node_at#5c62cf25 ade1d37b 4194304 abc3805c3f7e00005400007e00007e
 =Printer_wire_name#3535a697 0ecc3e7a 2097152 e21580
-=Printer_write_connection#f06bcaec dc6ef88d 524288 93a280abc35f00015f000101c6418010dd8000018000010110dd8000018000010110dd80abc38093a280abc36d00016d000101c6418010dd8000018000010110dd8000018000010110dd80abc38093a280abc360000160000101c6418010dd8000018000010110dd8000018000010110dd80000080000001000001000001000001000001
-=Printer_write_node#14571a2a b85207c1 2097152 167480abc369000169000101c6418010dd8000018000010110dd8000018000010110dd80abc38000007eabc38056287faf297f594e7f1b747e7e346fabc359000159000101c6416f10dd6f00016f00010110dd6f00016f00010110dd6f00016f00000193a27eabc364000164000101c6417e10dd7e00017e00010110dd7e00017e00010110dd7ed65a7e1b74828c298100017e00018040398100007e000001000001
+=Printer_write_connection#f06bcaec dc6ef88d 524288 93a280abc35e00015e000101c6418010dd8000018000010110dd8000018000010110dd80abc38093a280abc36c00016c000101c6418010dd8000018000010110dd8000018000010110dd80abc38093a280abc360000160000101c6418010dd8000018000010110dd8000018000010110dd80000080000001000001000001000001000001
+=Printer_write_node#14571a2a e5756424 2097152 600e80abc369000169000101c6418010dd8000018000010110dd8000018000010110dd80abc38000007e1b747e7e346fabc356000156000101c6416f10dd6f00016f00010110dd6f00016f00010110dd6f00016f00000193a27eabc364000164000101c6417e10dd7e00017e00010110dd7e00017e00010110dd7e5faa7e1b74828c298100017e00018040398100007e000001000001
 =Printer_write_term#469ee430 93910511 1048576 0001801b7486f0808600018010dd8600048693a282abc369000169000101c6418210dd8200018200010110dd8200018200010110dd8200018200000193a280abc366000166000101c6418010dd8000018000010110dd8000018000010110dd80000180000001af208493d65babc301000101000101c6415b10dd5b00015b00010110dd5b00015b00010110dd5b00015b000001abc384abc3820001820000017e3482abc36e00016e000101c6418210dd8200018200010110dd8200018200010110dd82000182000184000184000186000001000001000080
-=write_net#ab6aea73 1602dc9c 4 abb480abc301000101000101c6418010dd8000018000010110dd8000018000010110dd80fc72801b74825de07faf207fabc37fabc37e00017e000001bb347f7f11801b74a7abc3a71b74a4fd09a20001a2000001bb34a78321801b74a7d260a75c3fa40db47c00017cbb34a70000012204a40001a40000010001801b74804c1a01abc301000101000101c6410110dd0100010100010110dd0100010100010110dd01bb340100000193a280abc301000101000101c6418010dd8000018000010110dd8000018000010110dd80000080000001000001
+=write_net#ab6aea73 1602dc9c 4 abb480abc301000101000101c6418010dd8000018000010110dd8000018000010110dd80fc72801b74825de07faf207fabc37fabc37e00017e000001bb347f7f11801b74a6abc3a61b74a4fd09a20001a2000001bb34a68321801b74a6d260a65c3f7e0db47c00017cbb34a600000122047c00017c0000010001801b74804c1a01abc301000101000101c6410110dd0100010100010110dd0100010100010110dd01bb340100000193a280abc301000101000101c6418010dd8000018000010110dd8000018000010110dd80000080000001000001
 @./src/rehearsal
 =Rehearsal_follow#e5685e83 563116e9 2048 000f802a32782a32792a32791b74792a327900000130fd7c2a32761b747a1b747a2a327a0000011b747830fd7800000104ab01b2a9011a70792a3272000079000001000001
 =Rehearsal_free#222251bb b794d036 256 a3b880abc38000018000010110dd8010dd803e80802a3280000001
@@ -168,10 +174,10 @@
 =Sweeps_try_sharing#ffe0a648 cfc64854 512 5de080c93b804039017d338010dd6eabc36e00006e000001c96b80
 =is_sweep#bcb8866b 2ae1a0ff 1024 10dd8000017e00017e6f4e801b74800000016e578010dd8040397e000680abc37d0baa7b00007b23e37d00007c3e80793e8077bb34771b7478e15776821b76821b76000001bb347600000100007700007800007c
 @./src/transfer
-=Reader_add_node#8bd12c4d c086c0d3 2097152 5de080c93b804039014de080561f800000803848771b747fabc37e19f27e000001000077000001
+=Reader_add_node#8bd12c4d 63119186 2097152 5de080c93b804039014de080058880384877000080000001
 =Reader_add_nodes#66267606 c80c9e1c 4 585b801b748eb1318e1b7491f0809000018e10dd911b74906e5790585b907f3890cad990af2090c93b90c93b01c93b90cb109041988ef0800100019000019000010100018ebb348e0001801b74a40002a4bb349dffbda4585ba4cb10a74949a7bb34a68da7a40001a4000001000080
 =Reader_arity#5ee1a1dc c4e56de8 4194304 5de080c93b80403901321180
-=Reader_join#3c5f9058 d2b89530 2097152 a0fd80
+=Reader_join#3c5f9058 d2b89530 1048576 a0fd80
 =Reader_main_port#f04d30cd 33e624d5 2097152 af2080abc37e00007e0000016e577efc726c1b746ff0806e00016c10dd6f6e576e38486c00016cabc36e10dd6e585b6c585b6ecb106e49496cbb340100016e00000100006c32117e
 =Reader_newest_port#20a5b3f4 8ceab317 2097152 405380
 =Reader_size#11900251 0fb698da 1048576 5de080c93b80403901abc3807d976a00018000028000016a3bc780000080
@@ -277,19 +283,20 @@
 =List_into_text_lossy#3314b12c 9f56ef05 1024 abc3802a3201000080
 =LogLine_formed#bec5dee6 22255968 2 000180abc38a00028a10dd01422501cb108acb10019e0e01cb108acb108acb108acb100110dd8a10dd8a10dd8acb108acb1001cb108acb1001cb108acdcb0100018a00018a00018a00028aa3b801758801585b8a00018a00018a00018a000080
 =Map_entry_list#c55e49a8 320fb825 262144 0001801b7483bb3482000080
-=Map_find#05755d7e eb2b450b 16384 1b74800001801b748010dd80000180bb346900010100008078a57810dd78585b7843af01000178abc301585b0143af0178a501abc30100010100010100000124e778cad978c93b78000101a3b864000164000101000478000078000001825164000164000101000064000001
+=Map_find#05755d7e eb2b450b 16384 1b74800001801b748010dd80000180bb346900010100008078a57810dd78585b7843af01000178abc301585b0143af0178a501abc30100010100010100000124e778cad978c93b78000101a3b866000166000101000478000078000001825166000166000101000066000001
 =Map_find#45acec47 8c3a0502 1024 1b74800001801b7482000280000101bb348000018000008078a50110dd01585b0143af01000101abc301585b0143af0178a501abc30100010100010100000124e701d26001c93b01000101a3b801000101000101000401000001000001825101000101000101000001000001
 =Map_find#4ed204b7 8c3a0502 2097152 1b74800001721b7475000275000172bb347300016200007278a58010dd80585b8043af01000180abc301585b0143af0178a501abc30100010100010100000124e780d26080c93b80000101a3b862000101000162000480000080000062825101000101000101000001000001
+=Map_find#6842e01f d5a099e4 2097152 1b748000017e1b74803e808000017ebb347e00010100007e78a57e10dd7e585b7e43af0100017eabc301585b0143af0178a501abc30100010100010100000124e77e599b7ec93b7e000101a3b80100010100010100047e00007e000001825101000101000101000001000001
 =Map_find#6e7a0adb d5a099e4 1024 1b74800001801b74823e8081000179bb348000018000008078a50110dd01585b0143af01000101abc301585b0143af0178a501abc30100010100010100000124e701599b01c93b01000101a3b801000101000101000401000001000001825101000101000101000001000001
 =Map_find#6efe60ea d5a099e4 262144 1b74800001801b74803e8080000180bb340100015a00008078a50110dd01585b0143af01000101abc301585b0143af0178a501abc30100010100010100000124e701599b01c93b01000101a3b801000101000101000401000001000001825101000101000101000001000001
+=Map_find#7d26a097 d5a099e4 2097152 1b748000017e1b747f3e807f00017ebb347c00016000007e78a57e10dd7e585b7e43af0100017eabc301585b0143af0178a501abc30100010100010100000124e77e599b7ec93b7e000101a3b86800015800016800047e00007e000068825158000156000156000058000001
 =Map_find#7d886f47 eb2b450b 2048 1b74800001801b748310dd83000180bb348200017a00008078a50110dd01585b0143af01000101abc301585b0143af0178a501abc30100010100010100000124e701cad901c93b01000101a3b801000101000101000401000001000001825101000101000101000001000001
 =Map_find#83756879 d5a099e4 2048 1b74800001801b74833e8082000101bb348200018000008078a50110dd01585b0143af01000101abc301585b0143af0178a501abc30100010100010100000124e701599b01c93b01000101a3b801000101000101000401000001000001825101000101000101000001000001
-=Map_find#921b3737 d5a099e4 524288 1b74800001651b746a3e8069000101bb346900016500006578a58010dd80585b8043af01000180abc301585b0143af0178a501abc30100010100010100000124e780599b77c93b77000101a3b880000158000180000480000077000080825158000101000158000058000001
-=Map_find#985ab35b 8c3a0502 1048576 1b74800001801b748100027f00017ebb347c00017e00008078a50110dd01585b0143af01000101abc301585b0143af0178a501abc30100010100010100000124e701d26001c93b01000101a3b801000101000101000401000001000001825101000101000101000001000001
+=Map_find#921b3737 d5a099e4 524288 1b74800001651b746a3e8069000101bb346900016500006578a58010dd80585b8043af01000180abc301585b0143af0178a501abc30100010100010100000124e780599b77c93b77000101a3b88000016c00018000048000007700008082516c00016c00015c00006c000001
+=Map_find#985ab35b 8c3a0502 524288 1b74800001801b748100027e000101bb347e00018000008078a50110dd01585b0143af01000101abc301585b0143af0178a501abc30100010100010100000124e701d26001c93b01000101a3b801000101000101000401000001000001825101000101000101000001000001
 =Map_find#ae6784f2 eb2b450b 4096 1b74800001801b748210dd82000180bb348000017a00008078a50110dd01585b0143af01000101abc301585b0143af0178a501abc30100010100010100000124e701cad901c93b01000101a3b801000101000101000401000001000001825101000101000101000001000001
 =Map_find#b965e8a3 8c3a0502 1048576 1b748000016c1b746f00026e00016abb346d00016a00006c78a58010dd80585b8043af01000180abc301585b0143af0178a501abc30100010100010100000124e780d2607ec93b7e00016aa3b87e00017800017e00048000007e00007e825178000176000176000078000001
 =Map_find#d7c2cc5b 8c3a0502 2097152 1b748000016c1b746e00026e00016bbb346d00016800006c78a58010dd80585b8043af01000180abc301585b0143af0178a501abc30100010100010100000124e780d2607fc93b7f00016aa3b87c00017800017c00048000007f00007c825178000176000174000078000001
-=Map_find#eaa892bd eb2b450b 524288 1b74800001801b748010dd80000180bb340100015800008078a50110dd01585b0143af01000101abc301585b0143af0178a501abc30100010100010100000124e701cad901c93b01000101a3b801000101000101000401000001000001825101000101000101000001000001
 =Map_find#fb2a54ad eb2b450b 1024 1b74800001801b748010dd7e00017dbb347a00017f00008078a50110dd01585b0143af01000101abc301585b0143af0178a501abc30100010100010100000124e701cad901c93b01000101a3b801000101000101000401000001000001825101000101000101000001000001
 =Map_find_room_by_probing#7290ad0c 83fbf4f0 65536 0f7880585b6878a580585b8043af014a6d8078a56046ba60000060abc380abc301585b0143af01585b010004800000010000802a3201000001
 =Map_find_room_by_probing#b99a86ee 83fbf4f0 2048 0f7880585b7278a580585b8043af014a6d8078a56c46ba6c00006cabc380abc301585b0143af01585b010004800000010000802a3201000001
@@ -301,16 +308,18 @@
 =Map_keys#624cd608 320fb825 512 0001801b7481bb347e000080
 =Map_keys#66a36b92 320fb825 16 0001801b748bbb348b000080
 =Map_keys#c0a96657 320fb825 256 0001801b7483bb3482000080
+=Map_keys#e5f55d5f 320fb825 4 0001801b748fbb348f000080
 =Map_new#3785b8c4 00000000 262144 000080
 =Map_new#4f080b16 00000000 1024 000080
 =Map_new#e3c59371 00000000 1024 000080
 =Map_of_pairs#c86773a7 9e421d6a 1024 e70d801b748122737e0001801b748336e381000080
 =Map_of_pairs#cfbe6dcb 9e421d6a 512 e70d801b74802273010001801b748236e380000080
-=Map_position_or_insert#72668f84 3e30ce52 1048576 abc38000007e733c7e
+=Map_position_or_insert#72668f84 3e30ce52 524288 abc380000001733c80
 =Map_position_or_insert#9ceb58ed 3e30ce52 1048576 abc38000007e733c7e
-=Map_probe#2dfe5ca3 0bb2b497 4096 43af801b7480aad68078a5800001011030801b7480000080000001cad9783f52783f7e66000001
+=Map_probe#2dfe5ca3 0bb2b497 4096 43af801b7480aad68078a5800001011030801b7480000080000001cad9783f52783f7e69000001
+=Map_probe#6a8386b4 ecea4d65 512 43af801b7480aad68078a5750001011030751b7475000075000001599b803f52803f7e01000001
 =Map_probe#8bd1ed74 ff391fb3 131072 43af801b7480aad68078a57f00010110307f1b747f00007f000001d2607d3f527d3f7e71000001
-=Map_probe#c19300c3 ff391fb3 262144 43af801b7480aad68078a57e00010110307e1b747e00007e000001d2607e3f527e3f7e71000001
+=Map_probe#c19300c3 ff391fb3 262144 43af801b7480aad68078a57e00010110307e1b747e00007e000001d2607e3f527e3f7e70000001
 =Map_put#2bc1cd58 cbac47ef 1024 cb10802a32011b74800001801b748110dd7d000101bb347d00018010dd800001011b748000018078a50110dd01585b0143af0124e701cad901c93b01000101a3b80100010100010110dd0100010110dd011b7401000201c45301645201000201000101a38f010001010001010005800001018cf50100bd01000180000080000001000001
 =Map_put#76697af4 ab9f33e2 524288 cb10802a32011b748000016c1b746f00026d000101bb346d00016c10dd6c0001011b746c00016c78a58010dd80585b8043af0124e780d2606ac93b0100016aa3b88000017800018010dd8000010110dd801b7480000280c45372645280000280000180a38f780001010001780005800001018cf58000bd78000180000080000001000001
 =Map_put#a234bf4c abdf936e 1024 cb10802a32011b74800001801b74823e807f000101bb347f00018010dd800001011b748000018078a50110dd01585b0143af0124e701599b01c93b01000101a3b80100010100010110dd0100010110dd011b7401000201c45301645201000201000101a38f010001010001010005800001018cf50100bd01000180000080000001000001
@@ -318,17 +327,19 @@
 =Map_put#dc4cb197 cbac47ef 512 cb10802a32011b74800001801b748010dd01000101bb340100018010dd800001011b748000018078a50110dd01585b0143af0124e701cad901c93b01000101a3b80100010100010110dd0100010110dd011b7401000201c45301645201000201000101a38f010001010001010005800001018cf50100bd01000180000080000001000001
 =Map_put#ee1985cb ab9f33e2 524288 cb10802a32011b74800001801b748100027e000101bb347e00018010dd800001011b748000018078a50110dd01585b0143af0124e701d26001c93b01000101a3b80100010100010110dd0100010110dd011b7401000201c45301645201000201000101a38f010001010001010005800001018cf50100bd01000180000080000001000001
 =Map_put#f6a83158 ab9f33e2 512 cb10802a32011b74800001801b7482000280000101bb348000018010dd800001011b748000018078a50110dd01585b0143af0124e701d26001c93b01000101a3b80100010100010110dd0100010110dd011b7401000201c45301645201000201000101a38f010001010001010005800001018cf50100bd01000180000080000001000001
-=Map_remove_from_table#405e3cbc 9d651ab8 2097152 78a580585b8043af0178a58000010124e780cad97ec93b7e000156a3b87e00016e00017e00018010dd8043af6e10dd806d977e43af0135987efe527e46ba7e46ba7e00017e5faa7200017e1b747eb98e7ebb346446ba7ebb346910dd7ea3b87e82516d00016d000101aeb57e43af0100017e00017e00017e1b747ef0807e00010110dd7e1b747e00017e00007e00000100007e
-=Map_remove_from_table#c6a9c6b6 9d651ab8 128 78a580585b8043af0178a58000010124e780cad980c93b80000101a3b87100017100010100018010dd8043af7110dd806d978043af01359880fe528046ba8046ba800001805faa750001801b7480b98e01bb340146ba01bb340110dd01a3b801825101000101000101aeb50143af010001010001010001011b7480f0808000010110dd801b7480000101000080000001000001
+=Map_put#fcbb8149 abdf936e 512 cb10802a32011b74800001771b747c3e807b000101bb347b00017710dd770001011b747700017778a58010dd80585b8043af0124e780599b01c93b01000101a3b88000016d00018010dd8000010110dd801b7480000201c45380645201000280000180a38f750001010001750005800001018cf58000bd75000180000080000001000001
+=Map_remove_from_table#405e3cbc 9d651ab8 2097152 78a580585b8043af0178a58000010124e780cad97ec93b7e000158a3b87e00016d00017e00018010dd8043af6d10dd806d977e43af0135987efe527e46ba7e46ba7e00017e5faa7200017e1b747eb98e7ebb346346ba7ebb346a10dd7ea3b87e82516d00016d000101aeb57e43af0100017e00017e00017e1b747ef0807e00010110dd7e1b747e00017e00007e00000100007e
+=Map_remove_from_table#c6a9c6b6 9d651ab8 128 78a580585b8043af0178a58000010124e780cad980c93b80000101a3b80100010100010100018010dd8043af0110dd806d978043af01359880fe528046ba8046ba800001805faa730001801b7480b98e01bb340146ba01bb340110dd01a3b801825101000101000101aeb50143af010001010001010001011b7480f0808000010110dd801b7480000101000080000001000001
 =Map_reserve#9319847e 84cc1651 1024 cb1080000001993a80cb10010e6f01000201c453016452010002011b74011b74012a3201228801000080
 =Map_reserve#a8b15461 84cc1651 512 cb108000007e993a7ecb10010e6f01000201c453016452010002011b74011b74012a320122880100007e
 =Map_reserve#cfb33ca7 84cc1651 512 cb1080000001993a80cb10010e6f01000201c453016452010002011b74011b74012a3201228801000080
-=Map_set#2bf03eac cbac47ef 512 cb10802a32011b74800001781b747c10dd7b000101bb347b00017810dd780001011b747800017778a58010dd80585b8043af0124e780cad901c93b01000101a3b88000017300018010dd8000010110dd801b7480000201c45380645201000280000180a38f770001010001770005800001018cf58000bd77000180000080000001000001
+=Map_set#2bf03eac cbac47ef 512 cb10802a32011b74800001781b747c10dd7b000101bb347b00017810dd780001011b747800017778a58010dd80585b8043af0124e780cad901c93b01000101a3b88000017100018010dd8000010110dd801b7480000201c45380645201000280000180a38f760001010001760005800001018cf58000bd76000180000080000001000001
 =Map_set#3af24c9c ab9f33e2 128 cb10802a32011b748000017e1b7483000282000101bb348200017e10dd7e0001011b747e00017e78a57e10dd7e585b7e43af0124e77ed26001c93b01000101a3b87e00010100017e10dd7e00010110dd7e1b747e000201c4537e64520100027e00017da38f7a00010100017a0005800001018cf57d00bd7a000180000080000001000001
 =Map_set#5006a091 ab9f33e2 524288 cb10802a32011b748000016c1b746f00026d000101bb346d00016c10dd6c0001011b746c00016c78a58010dd80585b8043af0124e780d2606ac93b0100016aa3b88000017800018010dd8000010110dd801b7480000280c45372645280000280000180a38f780001010001780005800001018cf58000bd78000180000080000001000001
-=Map_set#7b4d0e8d cbac47ef 1048576 cb10802a32011b74800001621b746610dd66000101bb346600016210dd620001011b746200016278a58010dd80585b8043af0124e780cad958c93b01000158a3b88000016f00018010dd8000010110dd801b7480000201c45380645201000280000180a38f6f00010100016f0005800001018cf58000bd6f000180000080000001000001
+=Map_set#6c210e88 abdf936e 512 cb10802a32011b74800001771b747c3e807b000101bb347b00017710dd770001011b747700017778a58010dd80585b8043af0124e780599b01c93b01000101a3b88000016d00018010dd8000010110dd801b7480000201c45380645201000280000180a38f750001010001750005800001018cf58000bd75000180000080000001000001
+=Map_set#7b4d0e8d cbac47ef 1048576 cb10802a32011b74800001621b746610dd66000101bb346600016210dd620001011b746200016278a58010dd80585b8043af0124e780cad95ac93b0100015aa3b88000016f00018010dd8000010110dd801b7480000201c45380645201000280000180a38f6f00010100016f0005800001018cf58000bd6f000180000080000001000001
 =Map_set#7b92a754 cbac47ef 1024 cb10802a32011b74800001801b748310dd8200017bbb348100017f10dd8000017b1b747f00017f78a50110dd01585b0143af0124e701cad901c93b01000101a3b80100010100010110dd0100010110dd011b7401000201c45301645201000201000101a38f0100010100010100058000017b8cf50100bd0100017f000080000001000001
-=Map_set#7c9688f4 abdf936e 256 cb10802a32011b748000017d1b74823e8081000101bb348100017d10dd7d0001011b747d00017d78a57f10dd7f585b7f43af0124e77f599b01c93b01000101a3b87f00017000017f10dd7f00010110dd7f1b747f000201c4537f64520100027f00017fa38f790001010001790005800001018cf57f00bd79000180000080000001000001
+=Map_set#7c9688f4 abdf936e 256 cb10802a32011b748000017d1b74823e8081000101bb348100017d10dd7d0001011b747d00017d78a57f10dd7f585b7f43af0124e77f599b01c93b01000101a3b87f00017400017f10dd7f00010110dd7f1b747f000201c4537f64520100027f00017fa38f790001010001790005800001018cf57f00bd79000180000080000001000001
 =Map_set#b8e13ae8 cbac47ef 1024 cb10802a32011b74800001801b748310dd8100017cbb348100017f10dd8000017c1b747f00017f78a50110dd01585b0143af0124e701cad901c93b01000101a3b80100010100010110dd0100010110dd011b7401000201c45301645201000201000101a38f0100010100010100058000017c8cf50100bd0100017f000080000001000001
 =Map_set#ca86327c abdf936e 2048 cb10802a32011b74800001801b74833e8081000101bb348100018010dd800001011b748000018078a50110dd01585b0143af0124e701599b01c93b01000101a3b80100010100010110dd0100010110dd011b7401000201c45301645201000201000101a38f010001010001010005800001018cf50100bd01000180000080000001000001
 =Map_set#ea907f2e abdf936e 512 cb10802a32011b74800001801b74823e807f000101bb347f00018010dd800001011b748000018078a50110dd01585b0143af0124e701599b01c93b01000101a3b80100010100010110dd0100010110dd011b7401000201c45301645201000201000101a38f010001010001010005800001018cf50100bd01000180000080000001000001
@@ -340,8 +351,8 @@
 =Map_values#5df5fb3c 320fb825 256 0001801b7483bb3482000080
 =Parts_list#ed1352f8 ebdb8ffd 256 000280000001abc383bb348100018010dd83000181000080
 =Set_add#404708cd 28170a05 1024 abc3800000012a3280
+=Set_add#928153a1 28170a05 2097152 abc3800000802a3269
 =Set_add#9ed68e37 28170a05 512 abc3800000012a3280
-=Set_add#a586527b 28170a05 524288 abc3800000802a3258
 =Set_add#a946ac48 28170a05 512 abc3800000012a3280
 =Set_new#b994cdb0 4f99c18e 1024 2a3280
 =Set_of#918ebb3f da261cfa 256 43af801b74833e808210dd82c8c47fbb3482000080
@@ -349,18 +360,14 @@
 =Slice_all#21b0953b 5d486a3b 128 0001801b74823e8080bb347f00007d00007e
 =Slice_all#7f562c6d 38b55e9b 16 0001801b749b10dd9bbb349b000001000080
 =Slice_any#02dfc39b bbc53896 1024 0001801b748210dd8100007fbb348000007d
-=Slice_before#c426076c 070e6cd8 2097152 1030801b7484a3b88400027ecdcb017d977e00007ebb34831b747e00027e253e7c00017e00007e
-=Slice_copy_each_from#f74a54c2 47e387cb 32 585b801b749cbb349c000080
+=Slice_before#c426076c 070e6cd8 1048576 1030801b7485a3b88400027dcdcb017d977d00007dbb34841b747f00027f253e7d00017f00007f
 =Slice_insertion_sort_by_shifts#01e44e43 075538cd 1024 585b801b7483b1e582f080801b7480b1e57ef0807a000180bb3482000080
-=Slice_insertion_sort_by_shifts#10e107c1 faac5927 1024 585b801b7488c06d88f080721b7472c06d72f08001000172bb3488000080
 =Slice_insertion_sort_by_shifts#dddf3b58 f9a80409 1024 585b801b7482204b7fcdcb017d977f00027ff0807b1b747c5d8e79cdcb017d9779000279f0807700017bbb347f000080
-=Slice_is_item_before#c35b0ff7 c8d01e9e 1048576 cb10801b7480cb10801b74803e808000017e3e807e00017e00010110dd8000017e00027ecdcb017d977e00017e0000802a3201
-=Slice_leading_run#bdde5383 91e6aad4 2 1216800000010001801b74a39761a300017dbb34a300017f1b748000007f00017d1b747d97617d00017dbb340100010100007d
-=Slice_merge#ee5e46f8 28e906f6 8 585b80000280ecbf011c09011b7401354d0154c80154c80130fd01c5ef801b749f00019f1b749f3e809f3f7e993f7e9f171680585b80000080
-=Slice_merge_sort#6fa1f17f 03e5bf4e 1 585b801b748817d888d710800001801b74964e669654ab01585b960001960001801b74840001831b748e74218e54c896cc559600018300018e00028e00018e1b7486f0738500018300018e95b883000080
-=Slice_permute_in_place#f2fad37a 51bf0d26 1 0001801b74a62790a61b74a6e716a6000080
-=Slice_prefetch#a34b1c59 00000000 262144 000080
-=Slice_prefetch#b33a342c 00000000 524288 000080
+=Slice_leading_run#c5f5c1ba 9569745c 1 1216800000010001801b74a6c06da60001013e80a60001a600018010dda60001800002a6cdcb017d97a60001a6a3b8a6000101bb34a60001801b74800000800001011b7401c06d010001013e800100010100010110dd01000101000201cdcb017d9701000101a3b801000101bb3401000101000001
+=Slice_leading_run#cc08feef d59cf346 16 1216800000010001801b7487f578870001867d977d10dd8700017d000286cdcb017d9786000186a3b887000180bb34860001781b748000007f00017d1b7481f578810001817d977810dd81000178000281cdcb017d9781000181a3b88100017dbb348100010100007d
+=Slice_merge#2ee0bc00 8c6a5cc4 16 585b80000283ecbf831c09821b748b82dd8a00018a7d977d10dd8a00017d00028acdcb017d978a00018a6fa28a00018a7d978210dd8a00018200028acdcb017d978a00018abc1c8a54c88254c88230fd01c5ef801b74820001811b748510dd850001857d977910dd85000179000285cdcb017d97850001850002853f7e853f7e81171680585b7c000080
+=Slice_merge_pass#6a8b13db f28704c7 32 585b801b7483821f82cb1082f5787e00017b7d977d10dd7e00017d00027bcdcb017d977b00017b74797e0001820002821b7482585b7e000182000282d7108295b881000282585b7ad71082585b7e95b8811b74870b3a860001867d977a10dd8600017a000286cdcb017d97860001866fa2860001867d977e10dd8600017e000286cdcb017d97860001867448860001867d977b10dd8600017b000286cdcb017d97860001866fa2860001867d977e10dd8600017e000286cdcb017d978600018667a98646ba812a7e81000101000281000181585b01000181000182bb3482000080
+=Slice_merge_sort#9ff4f6ab 21db7318 4 585b801b7487aa46870001877d978110dd87000181000287cdcb017d9787000187c3c787d710800001801b748a4e668a10dd8a00018a7d978210dd8a00018200028acdcb017d978a00018a82518a00018a7d978010dd8a00018000028acdcb017d978a00018a82518a00018a7d978310dd8a00018300028acdcb017d978a00018a82518a00018a7d978110dd8a00018100028acdcb017d978a00018a82518a00018a7d978310dd8a00018300028acdcb017d978a00018a82518a00018a7d977f10dd8a00017f00028acdcb017d978a00018a43af8a585b7e00018a0001801b74830001811b748474218354c88369d9830001817d978110dd83000181000281cdcb017d97810001810002830001830001010002830001011b7486f0738500018300018395b881000080
 =Slice_sort_by_saved_keys#7c323ba9 39dca017 512 cb10800001801b74841b7484e76b8410dd8310dd81abc381000181447981585b815c25010001818e528410dd8310dd80abc37f00017f44797f585b7f5c250100017f876384cdcb017d97840002845ac883cdcb837d97010002830001835ac87fcdcb7f7d970100017f000284f0807fbb3483000080abc3010000010001011b740100020110dd0110dd01abc301000101447901585b015c25010001015b7501585b011b7401bb340130fd01
 =Slice_sort_up_integer#44dcb9b5 71a52160 1024 22a9804e760110dd800001011b74803e8001000101585b8010dd8000018010dd0110dd01000101ba8a01000101000080
 =Slice_sort_values#4669ff9a 49a2f236 1024 cb1080585b80e5a6011b74011216010001011030011b740183b301585b0110dd011b74016d17017d970147800193a2011b74011b740110dd0110dd01000201000101cb0801204b01cdcb017d970100020100010192a301674c010002010002010001010001011b740100010143af0100010100010110dd01585b010001011b7401345001ca7701af4a01000201585b01bb340100010100010146ba010001010001010001011b7401585b011b7401df920110dd01000101ba8a01bb3401000101000101000080
@@ -374,15 +381,18 @@
 =add_cell#e222fd5b f94887c0 1048576 00bd8046ba801886808251702a3270000001
 =all_places#f16a97bd 56122ad3 256 0001801b74a0cb10a01b74a0af20a05f7ba043b2a00001010001a00002a0bb34a0000001000080
 =ascii_prefix_size#0c0b6378 aeaa3175 1024 cb108030fd801b74791b747810dd73000173ee00017fbb770001771b747fcb107f38b901e0407fcad977000177a8bc0171fc01ae9201000178bb34771b747fcb107f38b901e0407f5f7b77310501f57877000175bc7f7570270100010100010110dd79000101000179000079
+=build_table#09ba7dcf 59939b62 8 43af801b748010dd8010dd8000010110dd801b747f585b7b1b748210dd81585b8143af01bb3481585b801b748b12e38b3f7e8b10dd80f43580bb34012a3201
 =build_table#1e2fcf0d 59939b62 16 43af801b748010dd8010dd8000010110dd801b7480585b781b747e10dd7e585b7e43af01bb347e585b801b74a012e3a03f7ea010dd80f43580bb34012a3201
 =build_table#46de6622 59939b62 16 43af801b748010dd8010dd8000010110dd801b747e585b7e1b748410dd84585b8443af01bb3484585b801b748712e3873f7e8710dd80f43580bb34012a3201
 =build_table#85d8703b 59939b62 16 43af801b748010dd8010dd8000010110dd801b747e585b7e1b748410dd84585b8443af01bb3484585b801b748712e3873f7e8710dd80f43580bb34012a3201
 =build_table#88cccfaa 59939b62 16 43af801b748010dd8010dd8000010110dd801b747f585b7b1b748210dd81585b8143af01bb3481585b801b748b12e38b3f7e8b10dd80f43580bb34012a3201
 =build_table#c2e43f49 59939b62 16 43af801b748010dd8010dd8000010110dd801b7480585b7a1b748010dd80585b8043af01bb3480585b801b749012e3903f7e9010dd80f43580bb34012a3201
 =build_table#c4df3f67 59939b62 16 43af801b748010dd8010dd8000010110dd801b7480585b781b747e10dd7e585b7e43af01bb347e585b801b74a012e3a03f7ea010dd80f43580bb34012a3201
-=cell_of_entry#2c7c7fca 3885f9b4 8192 3e80803bab0120c1800002800001011030800001801b74856a558500008000028499c701fc4784bb3484345080bb34803c806d0001800001847a0284000001
-=cells_for#2e12c130 18dfdc31 64 585b801b74841b748400027dc4538464527d000284bc9383000080
-=close_gap#dc22724b 3c1327fd 16384 585b801b748200028299c701fc4782bb347f345080bb34803c806f000180000182d22f82cb1080cb108094de80dbd37ef4d380dbd37ded3180dbd37ef4d380dbd37dba2a8000017cbb3480000080
+=build_table#dcbd6b18 59939b62 8 43af801b748010dd8010dd8000010110dd801b747f585b7b1b748210dd81585b8143af01bb3481585b801b748b12e38b3f7e8b10dd80f43580bb34012a3201
+=cell_of_entry#2c7c7fca 3885f9b4 8192 3e80803bab0120c1800002800001011030800001801b74856a558500008000028599c701fc4785bb3484345080bb34803c80650001800001857a0285000001
+=cells_for#2e12c130 18dfdc31 128 585b801b74841b748400027cc4538464527c000284bc9383000080
+=choose_index#ecc84296 f7564351 4096 277280
+=close_gap#dc22724b 3c1327fd 16384 585b801b748200028299c701fc4782bb347f345080bb34803c806c000180000182d22f82cb107fcb107f94de7fdbd37df4d37fdbd37ded317fdbd37df4d37fdbd37dba2a7f00017cbb347f000080
 =count_first_bytes#ed483580 6053d2a7 64 0001801b7486909d85bb3485bb3485000080
 =digits_to_ascii#dd655fda 268d4c75 2097152 e8a1801b7486719c86000080
 =eight_digits#3a62d901 e686137c 2097152 0e9c80
@@ -390,11 +400,11 @@
 =fill_cell#cae1a22a 3f90226a 131072 3e808000000115bd80
 =first_candidates#16b904da 85d58736 8 312a803450849c27841b749092fc9038b980e04090a3b884000180bb3483000101a3b880000080ae92011b740192fc0138b901e04001f080011b740192fc0138b901e04001520401
 =first_index_in_long#f26f7ff3 7cfafb2c 1024 f080801b7492bb34921b749c74619c000292000170bb3492bb34801b748a74618a00028000010100018010dd80000080bb34721b747aaf207a38b976e0407a5f7b72d5e670f57870000001319970
-=first_indexes#04ec782a 47e387cb 1 585b801b74a6bb34a6000080
 =four_digits_to_ascii#121f4ab4 35a24ced 65536 71f8801b7485719c84000080
 =needs_larger_table#a3ba8fd3 87bdb215 131072 197980000280c45375645280000080
-=next_lead#27c4a160 08711906 262144 e17b8000010110308010dd800002803bab0120c180000180e76b7199c701fc4771bb347134506abb346a3c800100016a000171cb1d710001801b7486a3b886e8658500028599c701fc4785bb3484345081bb34813c80650001810001857a02851b74804e748000028013757e000080
+=next_lead#27c4a160 08711906 262144 e17b8000010110308010dd800002803bab0120c180000180e76b7199c701fc4771bb347034506abb346a3c800100016a000171cb1d710001801b7486a3b886e8658500028599c701fc4785bb3484345081bb34813c80650001810001857a02851b74804e748000028013757e000080
 =quick_hash_native#2ff74346 575533f1 524288 a0c58055c50165e501000101331480779b80779b011c3a8055c50165e501000101331480779b80779b01aeb080cb1080c99c807c990165e5011cd301000080
+=quick_hash_native#458c09a7 0bdad5f6 2097152 a0c58055c50165e501000101331480779b80779b01689e8055c50165e501000101331480779b01779b80aeb080cb1080c99c017c998065e5801cd380000080
 =quick_hash_native#52bdaf92 941ad7cc 8388608 b3148065e501320d80ee00571b7457a47c0165e501bb34016d3f5765e557000157cb1080d2e87f65e57f00017f1b747bd5ee7b65e57b00017b55c50165e50100010100017b000180df6680cb1001c99c017c998065e5011cd380000080
 =quick_hash_native#942c3ba1 dfc4f138 2097152 a0c58055c50165e501000101331480779b80779b01aeb080cb1080c99c807c990165e5011cd301000080
 =rest_is_utf#0082ef52 8ac8f84f 4 cb1080cb1080bc817fbc817ff2b77f00017f54c88054c8802e168000028000028044e7801b7494ae92941b749ee8c19e000294bb34941b749e77a89e8e5294bb340110dd94680801000194000101000180000101000080cb1001cb1001bc8101bc8101f2b70100010154c80154c8012e160100020100020144e7011b7401ae92011b7401e8c101000201bb34011b740177a8018e5201bb340110dd016808010001010001010001010001010000010001011b74011b7401cb1001cb100146ba0110dd0110dd0100010110dd0110dd01000101183701909d011b740100010146ba0193a201cb10011b740100010146ba0193a201cb10010001010001010001010001010001010001011b7401000101bb3401000101000001
