@@ -1,12 +1,7 @@
 # Notes
 
 ## Open questions about the spec
-- The spec doesn't say what happens to a rule for two nodes of the same kind that treats them differently. Its result would depend on which node came first, which breaks rule 3 below, so it's refused.
-- The spec doesn't say whether a pair with no rule is an error. Here it isn't: the pair is reported with the counts, and the exit code is 0.
-- The spec doesn't say what to do with a net that never finishes. It runs until it's interrupted or memory runs out, unless the user gives a limit on rewrites.
-- The spec calls for wiring programs, and doesn't say whether each rewrite has to run one. In the default order with no limit, a shortcut can do many rewrites in one step, with the same net and counts (README.md). `--limit` or another order runs a program for every rewrite.
-- The spec doesn't say how large a rule can be. A wiring program has steps for each node of the rule's body, so `S^4000000(Z)` in a rule takes about 12 s and 1 GB before the first rewrite, and a far longer chain runs out of memory. In the net it costs nothing. Should a wiring program have a step that makes a whole run?
-- The spec doesn't say how large a result can be. One with more than 2^32 - 1 ports, such as 100,000 times 100,000, prints nothing, not even its counts. It could be printed as `S^10000000000(Z)`, but couldn't be read back. Should it be?
+None. The owner has settled the six that were here, as the program behaved.
 
 ## Rules that must always hold
 1. Every port always has exactly one wire.
@@ -16,6 +11,10 @@
 5. A pair with no rule is left in place and reported, and every other pair is rewritten.
 6. The printed net is the whole net, with nothing lost or added.
 7. A rewrite reuses the nodes that it consumes, so a long run of a small net needs little memory.
+8. Using a diagram gives the same result and counts as writing its body out by hand.
+9. An equation holds just when both sides finish as the same net, in any order.
+10. Input that was accepted before diagrams and equations gives the same output, as fast.
+11. An unused diagram costs no more than its text, and a body that's too large is refused without filling memory.
 
 ## Other rules
 - Only the first mistake in the input is reported, as FILE:LINE:COLUMN on standard error. Standard input is named `-`.
@@ -24,7 +23,12 @@
 - Parts that have no outside connection are reduced and printed like the rest. A closed wire is printed as `w1 ~ w1`, and a circle of nodes that each face the next as `w1 ~ S(w1)`.
 - Outside connections keep their names, and other wires become w1, w2 and so on, with more w's if an outside name would clash.
 - A net that needs exactly as many rewrites as `--limit` allows has finished. One that's stopped by the limit can differ from one order to another.
-- `S^0(x)` is just `x`.
+- There's no default limit. A net that never finishes runs until it's interrupted or memory runs out, and so does a side of an equation.
+- `S^0(x)` is just `x`, and so is `Double^0(x)`, however large the diagram is. A diagram that's only a wire can have any power.
+- A diagram's nodes come where its use does, before its arguments. That decides which pair is the oldest, and how `--programs` numbers new nodes, though a diagram that's just one chain is written from its main port on.
+- A wiring program has steps for each node and closed wire of the rule's body, with its diagrams written out. So `S^4000000(Z)` in a rule takes about 12 s and 1 GB before the first rewrite, and a far larger body runs out of memory.
 - With shortcuts, rewrites aren't done strictly newest first, which only shows in time and memory. A growing chain or a shared tree takes little memory, so a net that never finishes may run for much longer before memory runs out.
-- Ports and links have 32-bit numbers. A diagram in the input with more than 2^32 - 1 ports is refused. A result with more than that, or a net that outgrows 2^32 / 3 blocks (12 GiB), stops the run with nothing printed. A smaller computer runs out of memory first.
+- Ports and links have 32-bit numbers. A body's ports include its outside connections, and its ports and its closed wires each have the limit of 2^32 - 1 to themselves. Too many ports are reported at the node or the use that passes the limit, and too many closed wires at the body's `}`.
+- A result with more than 2^32 - 1 ports, or a net that outgrows 2^32 / 3 blocks (12 GiB), stops the run with nothing printed, not even the counts. In a side of an equation, either makes it undecided, unless the nodes that are typed out in the input fill those blocks by themselves, which stops the run. A smaller computer runs out of memory first.
+- `--check` prints each equation's answer as soon as it has it, and nothing on standard error for one that fails or is undecided. If the left side is undecided, the right isn't reduced.
 - In a wiring program, a node takes over from one of its own class: 0 to 2 auxiliary ports, 3 to 5, and so on. In the heap it keeps the same blocks if it needs as many, and otherwise takes freed ones of its size first.
