@@ -1,7 +1,6 @@
 // Everything that the input defines: the kinds of node, the rules and the net.
 import ./diagram { Diagram, Kind }
-import ./heap { Heap }
-import ./soundness { is_sound }
+import ./outline { Draft }
 
 // `arity` counts the auxiliary ports, which are all but the main one.
 pub data Declaration { name: Text, arity: Size }
@@ -9,7 +8,7 @@ pub data Declaration { name: Text, arity: Size }
 // The body's outside connections are the left node's auxiliary ports, and then the right node's.
 pub data Rule { left: Kind, right: Kind, body: Diagram }
 
-pub data Net { outside_names: List<Text>, heap: Heap }
+pub data Net { outside_names: List<Text>, draft: Draft }
 
 pub type Board {
   pub readonly kinds: List<Declaration> = [],
@@ -42,12 +41,7 @@ pub fn Board.add_rule(edit self, take rule: Rule) {
   @rules.push(rule)
 }
 
-// This is the only way to give a board a net, so none is read without the audit.
-pub fn Board.set_net(edit self, take net: Net) {
-  proved require is_sound(@kinds, net.heap)
-
-  @net = net
-}
+pub fn Board.set_net(edit self, take net: Net) { @net = net }
 
 pub fn Board.take_net(edit self) -> Net? { @net.take() }
 

@@ -1,13 +1,14 @@
 // Builds what's between a rule's or a net's braces, a term at a time.
 //
-// A rule's body is built in a Sketch. A net can be large, so its nodes go straight into a heap, and
-// the Sketch only joins its terms and named wires. There it has a stub for each port that's on such
-// a wire: a node with no auxiliary port, whose kind is that port's link.
+// It's built in a Sketch, which has a node for each part of its Outline. A net can be large, so its
+// nodes go straight into a heap, and the Sketch only joins its terms and named wires. There it has
+// a stub for each port that's on such a wire.
 import ./blocks { Block, cell_at, cell_of, is_main, link_to, rare }
 import ./board { Board }
 import ./diagram { Diagram, Kind, Port, TooLarge }
 import ./heap { Full, Heap, first_outside_cell }
 import ./input { Position }
+import ./outline { Draft, Outline, Part }
 import ./phrases { Phrase, find_commas, key_of, max_phrase, slot_count, slot_of, window }
 import ./sharing
 import ./sketch { End, Sketch }
@@ -23,6 +24,7 @@ pub data Open { kind: Kind, ports_left: u32, next: Plug = 0, count: Int = 1 }
 pub type Body {
   pub sketch: Sketch,
   pub readonly positions: List<Position>,  // Those of the sketch's mentions.
+  parts: List<Part> = [],                  // By the sketch's node.
   heap: Heap?,
   ports: Int,
 
@@ -50,14 +52,25 @@ pub fn Body.spare_ports(self) -> Int { Int(u32.max_value()) - @ports }
 
 fn Body.current_hole(self) -> Plug { @hole else panic("a node is open") }
 
+// Returns the part's first port in the sketch.
+fn Body.add_part(edit self, part: Part, arity: Size) -> Port fails TooLarge {
+  main = @sketch.add_node(Kind(@parts.size), arity)
+  @parts.push(part)
+  main
+}
+
 fn Body.end_at(edit self, plug: Plug) -> End fails TooLarge {
-  :port(if @heap is none { plug } else { @sketch.add_node(plug, 0) })
+  :port(if @heap is none { plug } else { @add_part(:stub(plug), 0) })
 }
 
 pub fn Body.add_wire(edit self, name: Str, at: Position) fails TooLarge {
   end = @sketch.mention(name)
   @phrase_start = none
   @positions.push(at)
+  @attach(end)
+}
+
+fn Body.attach(edit self, end: End) fails TooLarge {
   if @hole is some(hole) { @sketch.connect(@end_at(hole), end) } else { @root = end }
 }
 
@@ -66,22 +79,15 @@ pub inline fn Body.add_nodes(edit self, kind: Kind, arity: Size, copies: Size)
     fails TooLarge | Full {
   if copies * (arity + 1) > @spare_ports() { fail TooLarge {} }
   @ports += copies * (arity + 1)
-  if @heap is none {
-    for _ in 0..copies {
-      main = @sketch.add_node(kind, arity)
-      if @hole is some(hole) {
-        @sketch.connect(:port(hole), :port(main))
-      } else {
-        @root = :port(main)
-      }
-
-      if arity > 0 { @hole = main + 1 }
-    }
-  } else if copies > 0 {
-    @add_to_heap(kind, arity, u32(copies))
-  } else {
+  if copies == 0 {
     // `S^0(` leaves no node, so a phrase couldn't tell that it needs a `)`.
     @phrase_start = none
+  } else if @heap is none {
+    main = @add_part(:nodes(kind, u32(copies)), arity)
+    @attach(:port(main))
+    if arity > 0 { @hole = main + 1 }
+  } else {
+    @add_to_heap(kind, arity, u32(copies))
   }
 
   if arity == 1 {
@@ -101,7 +107,7 @@ inline fn Body.add_to_heap(edit self, kind: Kind, arity: Size, copies: u32) fail
   if @hole is some(hole) {
     heap.hang(node, cell_at(hole))
   } else {
-    @root = :port(@sketch.add_node(node, 0))
+    @root = :port(@add_part(:stub(node), 0))
   }
 
   if arity > 0 { @hole = link_to(cell_of(node, 1)) }
@@ -226,25 +232,14 @@ pub fn Body.finish_term(edit self) -> End {
   @root.take() else panic("a term's first part is its root")
 }
 
-// Joins a net's stubs as the finished sketch says. That's in the order of the text, which decides
-// which pair is the oldest.
-pub fn Body.finish_net(edit self, wires: Diagram) -> Heap {
-  var heap = @heap.take() else panic("a net has a heap")
-  for port, peer in wires.peers {
-    if port < peer {
-      heap.join(stub_link(wires, Port(port)), stub_link(wires, peer))
-    }
-  }
+// `wires` is the finished sketch.
+pub fn Body.finish(edit self, wires: Diagram) -> Outline { Outline(wires, @parts.take()) }
 
+pub fn Body.finish_net(edit self, wires: Diagram) -> Draft {
+  var heap = @heap.take() else panic("a net has a heap")
   for phrase in @phrases {
     if phrase.item >= rare { sharing.add_copies(edit heap, phrase.item, phrase.uses) }
   }
 
-  heap.loops = wires.loops
-  heap
-}
-
-fn stub_link(wires: Diagram, port: Port) -> Plug {
-  stub = wires.layout.owner(port) else return link_to(first_outside_cell + port)
-  wires.layout.kinds[stub]
+  Draft(heap, @finish(wires))
 }

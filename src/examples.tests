@@ -18,7 +18,7 @@ fn result_of(body: Str, order: Order = :newest) -> Text {
   }
 
   net = board.net else panic("the test has no net")
-  var machine = Machine(board, net.heap), text = ""
+  var machine = Machine(board, net.draft.to_heap(board)), text = ""
   expect machine.reduce(Schedule { order })
   form = chains.fold(transfer.read_back(board, machine.heap)).numbered()
   printer.write_net(board, net.outside_names, form, piece => text.add(piece))

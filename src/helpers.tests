@@ -39,7 +39,7 @@ pub fn parse(text: Str) -> Board {
 pub fn parse_heap(text: Str) -> (Board, Heap) {
   var board = parse(text)
   net = board.take_net() else panic("the test has no net")
-  (board, net.heap)
+  (board, net.draft.to_heap(board))
 }
 
 // Returns the net as the plain parser reads it, with its nodes in the order of the text.

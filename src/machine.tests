@@ -3,7 +3,7 @@ import ./helpers { diagram_of, kinds, parse, parse_net }
 
 fn load(board: Board) -> Machine {
   net = board.net else panic("the test has no net")
-  Machine(board, net.heap)
+  Machine(board, net.draft.to_heap(board))
 }
 
 fn reduces_to(text: Str, expected: Str) -> Bool {

@@ -8,6 +8,7 @@ import ./chains { Folded }
 import ./heap { Full, Heap }
 import ./input { ParseError }
 import ./machine { Machine, Order, Schedule }
+import ./outline { Draft }
 import ./parser
 import ./printer
 import ./soundness { is_sound }
@@ -66,10 +67,10 @@ spec fn Form.is_printable(self, board: Board) -> Bool {
 
 data Outcome { form: Form, summary: Text, is_finished: Bool }
 
-fn reduce(board: Board, take heap: Heap, schedule: Schedule) -> Outcome {
+fn reduce(board: Board, take draft: Draft, schedule: Schedule) -> Outcome {
   claim if succeeds { result.form.is_printable(board) }
 
-  var machine = Machine(board, heap)
+  var machine = Machine(board, draft.to_heap(board))
   is_finished = machine.reduce(schedule)
   text = summary.describe(board, machine.heap, machine.counts())
   Outcome { form: form_of(board, take machine.heap), summary: text, is_finished }
@@ -95,7 +96,7 @@ fn run(options: Options) {
 
   var net = board.take_net() else fail Failure.refused("there's no net to reduce")
   schedule = Schedule { order: options.order, seed: options.seed, limit: options.limit }
-  outcome = reduce(board, take net.heap, schedule) catch _ { fail outgrown() }
+  outcome = reduce(board, take net.draft, schedule) catch _ { fail outgrown() }
 
   print(add => {
     match outcome.form {

@@ -156,6 +156,16 @@ test "a pair with no rule is reported beside a large number" with scenarios {
   })
 }
 
+test "a rule that's too large is refused without filling memory" with scenarios {
+  scenarios.run(main_in_little_memory, autostart: false, () => {
+    input = "node Z, S(n)\nrule Z >< Z \{ S^2000000000(Z) ~ S^2000000000(Z) }"
+    expect run_command("", input: input) == CommandResult {
+      exit_code: 1,
+      stderr: "rewire: -:2:45: this diagram has more than 2^32 - 1 ports\n",
+    }
+  })
+}
+
 // A random net with chains on most of its wires, and in rings. Each length is followed by `zeros`.
 fn net_of_chains(seed: Int, zeros: Str) -> Text {
   var rng = random.new(seed)

@@ -109,7 +109,7 @@ fn compare(seed: Int) -> Int {
   net = board.net else panic("the model has a net")
   finishes = model.reduce()
   for order in Order.all {
-    var machine = Machine(board, net.heap)
+    var machine = Machine(board, net.draft.to_heap(board))
     expect machine.reduce(Schedule { order, seed, limit: max_rewrites }) == finishes
     if finishes {
       expect machine.counts() == model.counts.map(count => i128(count))
@@ -131,7 +131,7 @@ test "the random nets do enough rewriting to be worth comparing" {
 test "after each rewrite, every port has exactly one wire" (seed: u32, order: Order) {
   board = parse(random_model(seed).text())
   net = board.net else panic("the model has a net")
-  var machine = Machine(board, net.heap)
+  var machine = Machine(board, net.draft.to_heap(board))
   for _ in 0..max_rewrites {
     is_finished = machine.reduce(Schedule { order, seed, limit: 1 })
     _ = audit.check(board, machine.heap)
@@ -147,7 +147,7 @@ test "a run stops at the limit just where the plain machine's does" (seed: u32, 
   diagram = plain_net(text).diagram
   net = board.net else panic("the model has a net")
   for limit in [0, 1, 2, 5, 20, 200] {
-    var machine = Machine(board, net.heap), plain = PlainMachine(board, diagram)
+    var machine = Machine(board, net.draft.to_heap(board)), plain = PlainMachine(board, diagram)
     schedule = Schedule { order, seed, limit }
     expect machine.reduce(schedule) == plain.reduce(schedule)
     expect machine.counts() == plain.counts

@@ -1,5 +1,4 @@
 // Reads declarations, rules and a net onto a board. README.md describes the notation.
-import ./audit
 import ./board { Board, Net, Rule }
 import ./body { Body }
 import ./canonical
@@ -113,7 +112,8 @@ fn read_rule<S: Iterator of List<u8>>(edit input: Input<S>, edit board: Board, a
     fail error_at(at, "{board.pair_name(left, right)} already has a rule")
   }
 
-  (_, body) = read_body(edit input, board, outside, none)
+  var (typed, wires) = read_body(edit input, board, outside, none)
+  body = typed.finish(wires).to_diagram(board)
 
   // Nothing says which of two nodes of one kind is on the left, so the result mustn't depend on it.
   if left == right and not canonical.is_symmetric(body) {
@@ -129,9 +129,8 @@ fn read_net<S: Iterator of List<u8>>(edit input: Input<S>, edit board: Board, at
   if board.net is not none { fail error_at(at, "there can only be one net") }
   outside = read_wire_names(edit input)
   var (body, wires) = read_body(edit input, board, outside, Heap(outside.size))
-  heap = body.finish_net(wires)
-  _ = audit.check(board, heap)
-  board.set_net(Net { outside_names: outside.map(name => name.text), heap })
+  draft = body.finish_net(wires)
+  board.set_net(Net { outside_names: outside.map(name => name.text), draft })
 }
 
 // { a ~ b, c ~ d }

@@ -120,7 +120,8 @@ fn compare(file: [u8], chunk_size: Size) -> Bool {
   net = board.take_net()
   expect board == plain and net?.outside_names == plain_net?.outside_names
   if net is some(fast) and plain_net is some(slow) {
-    expect canonical.canonical(diagram_of(board, fast.heap)) == canonical.canonical(slow.diagram)
+    expect canonical.canonical(diagram_of(board, fast.draft.to_heap(board)))
+      == canonical.canonical(slow.diagram)
   }
 
   error.is_empty()

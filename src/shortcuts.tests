@@ -17,7 +17,7 @@ fn compare(text: Str, declarations: Str = kinds) -> i128 {
   var plain = PlainMachine(board, plain_net(declarations + text).diagram)
   if not plain.reduce(Schedule { limit: 1500 }) { return 0 }
 
-  var machine = Machine(board, net.heap), rewrites: i128 = 0
+  var machine = Machine(board, net.draft.to_heap(board)), rewrites: i128 = 0
   expect machine.reduce()
   expect machine.counts() == plain.counts
   expect canonical(diagram_of(board, machine.heap)) == canonical(plain.diagram())
@@ -113,7 +113,7 @@ test "each sort of cycle is repeated along a whole run at once" {
   ] {
     board = parse("{kinds} {rules} net(a, b) \{ S(Z) ~ {start} }")
     net = board.net else panic("the test has no net")
-    var machine = Machine(board, net.heap), total: i128 = 0
+    var machine = Machine(board, net.draft.to_heap(board)), total: i128 = 0
     machine.heap.set_run_length(machine.heap.pairs[0].a, 1_000_000_000)
     expect machine.reduce()
     for count in machine.counts() { total += count }
@@ -253,7 +253,7 @@ test "the random sweeps share enough trees to be worth comparing" {
     board = parse(kinds + random_sweeps(seed))
     net = board.net else panic("the test has no net")
     if compare(random_sweeps(seed)) == 0 { continue }
-    var machine = Machine(board, net.heap)
+    var machine = Machine(board, net.draft.to_heap(board))
     expect machine.reduce()
     shared += Int(machine.heap.censuses.size > 0)
   }
