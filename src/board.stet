@@ -1,9 +1,17 @@
-// Everything that the input defines: the kinds of node, the rules and the net.
+// Everything that the input defines: the kinds of node, the named diagrams, the rules and the net.
 import ./diagram { Diagram, Kind }
-import ./outline { Draft }
+import ./outline { Draft, Outline }
 
 // `arity` counts the auxiliary ports, which are all but the main one.
 pub data Declaration { name: Text, arity: Size }
+
+// A named diagram. The outline's outside connections are the one that a use stands for, and then
+// `arity` more for its arguments. It only uses the definitions that come before it.
+pub data Definition { name: Text, arity: Size, outline: Outline }
+
+// What a name such as `Add` stands for. Diagrams aren't numbered among the kinds, since the machine
+// is only fast for the first kinds.
+pub type Symbol = node(Kind) | diagram(definition: u32)
 
 // The body's outside connections are the left node's auxiliary ports, and then the right node's.
 pub data Rule { left: Kind, right: Kind, body: Diagram }
@@ -12,21 +20,37 @@ pub data Net { outside_names: List<Text>, draft: Draft }
 
 pub type Board {
   pub readonly kinds: List<Declaration> = [],
+  pub readonly definitions: List<Definition> = [],
   pub readonly rules: List<Rule> = [],
   pub readonly net: Net? = none,
-  kinds_by_name: Map<Text, Kind> = Map(),
+  symbols: Map<Text, Symbol> = Map(),
   rules_by_pair: Map<(Kind, Kind), Size> = Map(),
 }
 
 pub fn Board.new() -> Board { Board {} }
 
-pub fn Board.find_kind(self, name: Str) -> Kind? { try @kinds_by_name.get(name) }
+pub fn Board.find_symbol(self, name: Str) -> Symbol? { try @symbols.get(name) }
 
 pub fn Board.declare(edit self, name: Str, arity: Size) {
-  require @find_kind(name) is none
+  require @find_symbol(name) is none
 
-  @kinds_by_name[name] = Kind(@kinds.size)
+  @symbols[name] = :node(Kind(@kinds.size))
   @kinds.push(Declaration { name, arity })
+}
+
+pub fn Board.define(edit self, take definition: Definition) {
+  require @find_symbol(definition.name) is none
+
+  @symbols[definition.name] = :diagram(u32(@definitions.size))
+  @definitions.push(definition)
+}
+
+// Returns how many terms go in the parentheses after a name.
+pub inline fn Board.arity(self, symbol: Symbol) -> Size {
+  match symbol {
+    :node(kind) => @kinds[kind].arity
+    :diagram(definition) => @definitions[definition].arity
+  }
 }
 
 // Returns the position of the rule for two kinds, in either order.

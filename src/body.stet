@@ -3,23 +3,27 @@
 // It's built in a Sketch, which has a node for each part of its Outline. A net can be large, so its
 // nodes go straight into a heap, and the Sketch only joins its terms and named wires. There it has
 // a stub for each port that's on such a wire.
-import ./blocks { Block, cell_at, cell_of, is_main, link_to, rare }
-import ./board { Board }
+import ./blocks { Block, Link, cell_at, cell_of, is_main, link_to, rare }
+import ./board { Board, Definition, Symbol }
 import ./diagram { Diagram, Kind, Port, TooLarge }
 import ./heap { Full, Heap, first_outside_cell }
 import ./input { Position }
-import ./outline { Draft, Outline, Part }
+import ./outline { Draft, Outline, Part, TooManyLoops }
 import ./phrases { Phrase, find_commas, key_of, max_phrase, slot_count, slot_of, window }
 import ./sharing
 import ./sketch { End, Sketch }
 
-// A port's number in a rule, or its link in a net. Either way a node's auxiliary ports are in a
-// row.
+// A port's number in the sketch, or its link in the heap. Either way a node's auxiliary ports are
+// in a row.
 type Plug = u32
 
-// Nodes whose `)` is still to come. If `ports_left` is 0, there are `count` of them in a row, so
-// that a long list takes no memory here. Otherwise there's one, which is to go on at `next`.
-pub data Open { kind: Kind, ports_left: u32, next: Plug = 0, count: Int = 1 }
+// Where the next part of a term goes.
+type Hole = root | port(Port) | cell(Link)
+
+// Nodes or uses whose `)` is still to come. If `ports_left` is 0, there are `count` of them in a
+// row, so that a long list takes no memory here. Otherwise there's one, which is to go on at
+// `next`.
+pub data Open { symbol: Symbol, ports_left: u32, next: Plug = 0, count: Int = 1 }
 
 pub type Body {
   pub sketch: Sketch,
@@ -28,9 +32,9 @@ pub type Body {
   heap: Heap?,
   ports: Int,
 
-  // The term that's being read. Its next part goes in the hole, or is the root if there's none.
+  // The term that's being read.
   root: End? = none,
-  hole: Plug? = none,
+  hole: Hole = :root,
   pub readonly open: List<Open> = [],
   open_run: (Block, Kind)? = none,  // The run that the hole belongs to, if any.
 
@@ -38,9 +42,9 @@ pub type Body {
   phrase_start: PhraseStart? = none,
 }
 
-// How things stood at the last comma, unless a wire has come since. `offset` is from the start of
-// the file.
-data PhraseStart { offset: Size, hole: Plug, ports: Int }
+// How things stood at the last comma, unless a wire or a use has come since. `offset` is from the
+// start of the file.
+data PhraseStart { offset: Size, hole: Link, ports: Int }
 
 pub fn Body.new(outside: [Text], take positions: List<Position>, take heap: Heap?) -> Body
     fails TooLarge {
@@ -50,17 +54,16 @@ pub fn Body.new(outside: [Text], take positions: List<Position>, take heap: Heap
 // Returns how many more ports can be added.
 pub fn Body.spare_ports(self) -> Int { Int(u32.max_value()) - @ports }
 
-fn Body.current_hole(self) -> Plug { @hole else panic("a node is open") }
+fn Body.current_hole(self) -> Link {
+  :cell(link) = @hole else panic("a node in the heap is open")
+  link
+}
 
 // Returns the part's first port in the sketch.
 fn Body.add_part(edit self, part: Part, arity: Size) -> Port fails TooLarge {
   main = @sketch.add_node(Kind(@parts.size), arity)
   @parts.push(part)
   main
-}
-
-fn Body.end_at(edit self, plug: Plug) -> End fails TooLarge {
-  :port(if @heap is none { plug } else { @add_part(:stub(plug), 0) })
 }
 
 pub fn Body.add_wire(edit self, name: Str, at: Position) fails TooLarge {
@@ -71,7 +74,32 @@ pub fn Body.add_wire(edit self, name: Str, at: Position) fails TooLarge {
 }
 
 fn Body.attach(edit self, end: End) fails TooLarge {
-  if @hole is some(hole) { @sketch.connect(@end_at(hole), end) } else { @root = end }
+  match @hole {
+    :root => @root = end
+    :port(port) => @sketch.connect(:port(port), end)
+    :cell(link) => @sketch.connect(:port(@add_part(:stub(link), 0)), end)
+  }
+}
+
+// Adds a part to the term, and moves the hole to its first auxiliary port.
+fn Body.add_to_sketch(edit self, part: Part, arity: Size) fails TooLarge {
+  main = @add_part(part, arity)
+  @attach(:port(main))
+  if arity > 0 { @hole = :port(main + 1) }
+}
+
+// Adds a use of a named diagram, or any number of them if it takes one argument.
+pub fn Body.add_uses(edit self, board: Board, definition: u32, copies: Size) fails TooLarge {
+  Definition { arity, outline, .. } = board.definitions[definition]
+  if i128(copies) * outline.node_ports > @spare_ports() { fail TooLarge {} }
+  @ports += copies * outline.node_ports
+  @phrase_start = none
+  if copies > 0 {
+    @add_to_sketch(:uses(definition, copies), arity)
+    @open_run = none
+  }
+
+  @expect_ports(:diagram(definition), arity)
 }
 
 // Adds a node, or a chain of any length if it has one auxiliary port.
@@ -83,17 +111,20 @@ pub inline fn Body.add_nodes(edit self, kind: Kind, arity: Size, copies: Size)
     // `S^0(` leaves no node, so a phrase couldn't tell that it needs a `)`.
     @phrase_start = none
   } else if @heap is none {
-    main = @add_part(:nodes(kind, u32(copies)), arity)
-    @attach(:port(main))
-    if arity > 0 { @hole = main + 1 }
+    @add_to_sketch(:nodes(kind, u32(copies)), arity)
   } else {
     @add_to_heap(kind, arity, u32(copies))
   }
 
+  @expect_ports(:node(kind), arity)
+}
+
+// The hole has to be at the first of them.
+inline fn Body.expect_ports(edit self, symbol: Symbol, arity: Size) {
   if arity == 1 {
-    @expect_closers(kind, 1)
-  } else if arity > 1 and @hole is some(hole) {
-    @open.push(Open { kind, ports_left: u32(arity - 1), next: hole + 1 })
+    @expect_closers(symbol, 1)
+  } else if arity > 1 and @hole is :port(plug) | :cell(plug) {
+    @open.push(Open { symbol, ports_left: u32(arity - 1), next: plug + 1 })
   }
 }
 
@@ -104,30 +135,32 @@ inline fn Body.add_to_heap(edit self, kind: Kind, arity: Size, copies: u32) fail
   }
 
   node = if arity == 1 { heap.create_run(kind, copies) } else { heap.create(kind, arity) }
-  if @hole is some(hole) {
-    heap.hang(node, cell_at(hole))
+  if @hole is :cell(link) {
+    heap.hang(node, cell_at(link))
   } else {
-    @root = :port(@add_part(:stub(node), 0))
+    @attach(:port(@add_part(:stub(node), 0)))
   }
 
-  if arity > 0 { @hole = link_to(cell_of(node, 1)) }
+  if arity > 0 { @hole = :cell(link_to(cell_of(node, 1))) }
   @open_run = if arity == 1 { (node, kind) } else { none }
 }
 
-inline fn Body.expect_closers(edit self, kind: Kind, count: Int) {
-  if edit @open.last() is some(last) and last.kind == kind and last.ports_left == 0 {
+inline fn Body.expect_closers(edit self, symbol: Symbol, count: Int) {
+  if edit @open.last() is some(last) and last.symbol == symbol and last.ports_left == 0 {
     last.count += count
   } else {
-    @open.push(Open { kind, ports_left: 0, count })
+    @open.push(Open { symbol, ports_left: 0, count })
   }
 }
 
 // Moves the hole to the next port of the innermost open node.
 pub inline fn Body.next_port(edit self) {
   open = @open.pop() else panic("a node is open")
-  (@hole, @open_run) = (open.next, none)
+  is_in_heap = @heap is not none and open.symbol is :node(_)
+  @hole = if is_in_heap { :cell(open.next) } else { :port(open.next) }
+  @open_run = none
   if open.ports_left == 1 {
-    @expect_closers(open.kind, 1)
+    @expect_closers(open.symbol, 1)
   } else {
     @open.push(Open { ..open, ports_left: open.ports_left - 1, next: open.next + 1 })
   }
@@ -168,7 +201,7 @@ fn Body.learn(edit self, board: Board, text: [u8], size: Int, start: PhraseStart
   edit heap = @heap else panic("a net has a heap")
   if text.size < window or text.find(',') != size - 1 { return }
   node = heap.cells[cell_at(start.hole)]
-  if @hole != link_to(cell_of(node, 2)) or heap.tags[node] >= rare { return }
+  if @hole != :cell(link_to(cell_of(node, 2))) or heap.tags[node] >= rare { return }
 
   key = key_of(text[..window], size)
   @phrases.grow_to(slot_count, Phrase {})
@@ -191,7 +224,7 @@ fn Body.learn(edit self, board: Board, text: [u8], size: Int, start: PhraseStart
 
 // Returns where the known phrases of one kind of node end.
 simd fn Body.read_known(edit self, piece: [u8], start: Size) -> Size fails Full {
-  kind = (@open.last() else panic("a node is open")).kind
+  some(:node(kind)) = @open.last()?.symbol else panic("a node is open")
   var at = start, cell = cell_at(@current_hole()), spare_ports = @spare_ports(), count = 0
   edit heap = @heap else panic("a net has a heap")
   edit phrases = @phrases[..slot_count]
@@ -220,26 +253,28 @@ simd fn Body.read_known(edit self, piece: [u8], start: Size) -> Size fails Full 
     at += size
   }
 
-  @hole = link_to(cell)
+  @hole = :cell(link_to(cell))
   @ports = u32.max_value() - spare_ports
-  @expect_closers(kind, count)
+  @expect_closers(:node(kind), count)
   at
 }
 
 // Returns the root of the term that has just been read.
 pub fn Body.finish_term(edit self) -> End {
-  (@hole, @open_run, @phrase_start) = (none, none, none)
+  (@hole, @open_run, @phrase_start) = (:root, none, none)
   @root.take() else panic("a term's first part is its root")
 }
 
 // `wires` is the finished sketch.
-pub fn Body.finish(edit self, wires: Diagram) -> Outline { Outline(wires, @parts.take()) }
+pub fn Body.finish(edit self, board: Board, wires: Diagram) -> Outline fails TooManyLoops {
+  Outline(board, wires, @parts.take(), u32(@ports - wires.layout.outside))
+}
 
-pub fn Body.finish_net(edit self, wires: Diagram) -> Draft {
+pub fn Body.finish_net(edit self, board: Board, wires: Diagram) -> Draft fails TooManyLoops {
   var heap = @heap.take() else panic("a net has a heap")
   for phrase in @phrases {
     if phrase.item >= rare { sharing.add_copies(edit heap, phrase.item, phrase.uses) }
   }
 
-  Draft(heap, @finish(wires))
+  Draft(heap, @finish(board, wires))
 }

@@ -1,43 +1,98 @@
-// A body as it was typed, in which a chain is still one part. It takes no more memory than its
-// text, so it can be checked and measured before it's written out.
+// A body as it was typed, in which a chain or a use of a named diagram is still one part. It takes
+// no more memory than its text, so it can be checked and measured before it's written out.
 import ./audit
 import ./blocks { Link, cell_of, is_main, link_to }
 import ./board { Board }
-import ./diagram { Diagram, Kind, Layout, Port, TooLarge }
+import ./diagram { Diagram, Kind, Layout, Node, Port, TooLarge }
 import ./heap { Full, Heap, first_outside_cell }
 import ./soundness { is_sound }
 
+// Several copies are nested, each in the one auxiliary port of the one before.
 pub type Part =
-  | nodes(Kind, copies: u32)  // One node, or a chain of them if it has one auxiliary port.
-  | stub(Link)                // A port of a node that's already in the heap.
+  | nodes(Kind, copies: u32)
+  | uses(definition: u32, copies: Int)
+  | stub(Link)  // A port of a node that's already in the heap.
+
+// There are more than 2^32 - 1 closed wires.
+pub data TooManyLoops {}
 
 // An outline's ports are its ends, and then each part's ports. The ends are the outside connections
-// that lead to a part.
+// that lead to a part, and they're the only ports that a use of it has. So a wire that just passes
+// through a diagram costs nothing to write out, and nor does a diagram that's only wires.
 pub type Outline {
   through: List<Port?>,  // By outside connection, the other one that it leads straight to.
   ends: Size,
   parts: List<Part>,
   peers: List<Port>,
-  loops: Int,
+
+  // These are for the body as it's written out.
+  pub readonly node_ports: u32,
+  loops: u32,
 }
 
-// `wires` has a node for each part.
-pub fn Outline.new(wires: Diagram, take parts: List<Part>) -> Outline {
+// `wires` has a node for each part. A use has a port there for each of its outside connections.
+pub fn Outline.new(board: Board, wires: Diagram, take parts: List<Part>, node_ports: u32) -> Outline
+    fails TooManyLoops {
   layout = wires.layout
-  through =
-    wires.peers[..layout.outside].map(peer => if peer < layout.outside { peer } else { none })
-  var old_ports = List<Port>()
-  for port, other in through {
-    if other is none { old_ports.push(Port(port)) }
+  var spliced = copy wires.peers, loops = i128(wires.loops)
+  for node, part in parts {
+    :uses(definition, copies) = part else continue
+    inner = board.definitions[definition].outline
+    loops += i128(copies) * inner.loops
+    loops += inner.splice_through(edit spliced, layout.main_port(Node(node)))
   }
 
+  through = spliced[..layout.outside].map(peer => if peer < layout.outside { peer } else { none })
+  var old_ports = ends_at(through, 0)
   ends = old_ports.size
-  for port in layout.outside..layout.port_count() { old_ports.push(Port(port)) }
+  for node, part in parts {
+    main = layout.main_port(Node(node))
+    if part is :uses(definition, _) {
+      old_ports.append(ends_at(board.definitions[definition].outline.through, main))
+    } else {
+      for port in main..layout.end_port(Node(node)) { old_ports.push(port) }
+    }
+  }
 
-  var new_ports = List.filled(wires.peers.size, Port.max_value())
+  parts.retain(part => {
+    not (part is :uses(definition, _) and board.definitions[definition].outline.parts.is_empty())
+  })
+
+  var new_ports = List.filled(spliced.size, Port.max_value())
   for port, old_port in old_ports { new_ports[old_port] = Port(port) }
-  peers = old_ports.map(port => new_ports[wires.peers[port]])
-  Outline { through, ends, parts, peers, loops: wires.loops }
+  peers = old_ports.map(port => new_ports[spliced[port]])
+  Outline {
+    through,
+    ends,
+    parts,
+    peers,
+    node_ports,
+    loops: u32.of(loops) else fail TooManyLoops {},
+  }
+}
+
+// Returns the outside connections that lead to a part, if they're numbered from `first`.
+fn ends_at(through: [Port?], first: Port) -> List<Port> {
+  var ends = List<Port>()
+  for port, other in through {
+    if other is none { ends.push(Port(first + port)) }
+  }
+
+  ends
+}
+
+// Joins up the wires that pass through a use, whose ports begin at `first`. Returns how many closed
+// wires that makes.
+fn Outline.splice_through(self, edit peers: [Port], first: Port) -> Int {
+  var loops = 0
+  for port, through in @through {
+    other = through else continue
+    if other < port { continue }
+    (a, b) = (peers[first + port], peers[first + other])
+    if a == first + other { loops += 1 } else { (peers[a], peers[b]) = (b, a) }
+  }
+
+  loops
 }
 
 // A port that has been made and has no wire yet. `at` is its number in a diagram, or its link in a
@@ -51,22 +106,62 @@ trait Canvas {
   join(edit self, earlier: Plug, later: Plug)
 }
 
-// `outside` is where the first outside connection is on the canvas.
-fn Outline.write_out<C: Canvas>(self, board: Board, edit canvas: C, outside: u32) fails Full {
-  var plugs = List<Plug>()
-  for rank, part in @parts {
+// An outline that's being written out. `done` counts the parts of its current copy, whose plugs
+// begin at `first`.
+data Frame { outline: read Outline, copies_left: Int, first: Size, done: Size = 0, is_nested: Bool }
+
+// Makes the nodes and the wires between them, and returns a plug for each end. It doesn't recurse,
+// since each of a million diagrams can use the one before.
+fn Outline.write_parts<C: Canvas + Owned>(self, board: Board, edit canvas: C) -> List<Plug>
+    fails Full {
+  var plugs = List<Plug>(), outer = List<Frame>(), rank: u32 = 0
+  var frame = Frame { outline: self, copies_left: 1, first: 0, is_nested: false }
+  loop {
+    part = frame.outline.parts.get(frame.done) else {
+      frame.finish_copy(edit canvas, edit plugs)
+      if frame.copies_left == 0 { frame = outer.pop() else return plugs }
+      continue
+    }
+
+    frame.done += 1
     match part {
-      :stub(link) => plugs.push(Plug { at: link, rank: u32(rank) })
       :nodes(kind, copies) => {
         arity = board.kinds[kind].arity
         (main, first) = canvas.add(kind, arity, copies)
-        plugs.push(Plug { at: main, rank: u32(rank) })
-        for at in first..first + arity { plugs.push(Plug { at: u32(at), rank: u32(rank) }) }
+        plugs.push(Plug { at: main, rank })
+        for at in first..first + arity { plugs.push(Plug { at: u32(at), rank }) }
+        rank += 1
+      }
+      :uses(definition, copies) => {
+        outer.push(frame)
+        outline = board.definitions[definition].outline
+        frame = Frame { outline, copies_left: copies, first: plugs.size, is_nested: false }
+      }
+      :stub(link) => {
+        plugs.push(Plug { at: link, rank })
+        rank += 1
       }
     }
   }
+}
 
-  @wire_up(edit canvas, edit plugs, 0)
+fn Frame.finish_copy<C: Canvas>(edit self, edit canvas: C, edit plugs: List<Plug>) {
+  @outline.wire_up(edit canvas, edit plugs, @first)
+
+  // A diagram that's nested has two ends, or else none, if its one wire passes through.
+  if @is_nested and @outline.ends > 0 {
+    canvas.join(plugs[@first - 1], plugs[@first])
+    plugs.remove_range(@first - 1, @first + 1)
+  }
+
+  @copies_left -= 1
+  (@first, @done, @is_nested) = (plugs.size, 0, true)
+}
+
+// `outside` is where the first outside connection is on the canvas.
+fn Outline.write_out<C: Canvas + Owned>(self, board: Board, edit canvas: C, outside: u32)
+    fails Full {
+  plugs = @write_parts(board, edit canvas)
   var end = 0
   for port, through in @through {
     near = Plug { at: outside + u32(port), rank: 0 }
@@ -126,7 +221,8 @@ pub fn Outline.to_diagram(self, board: Board) -> Diagram fails TooLarge | Full {
   Diagram(take canvas.layout, take canvas.peers, @loops)
 }
 
-type HeapCanvas { heap: Heap }
+// The pairs are held back, so that they can be put in the order of the text.
+type HeapCanvas { heap: Heap, pairs: List<(Plug, Link)> = [] }
 
 HeapCanvas is Canvas {
   fn add(edit self, kind: Kind, arity: Size, copies: u32) -> (u32, Int) fails Full {
@@ -134,11 +230,17 @@ HeapCanvas is Canvas {
     (node, link_to(cell_of(node, 1)))
   }
 
-  fn join(edit self, earlier: Plug, later: Plug) { @heap.join(earlier.at, later.at) }
+  fn join(edit self, earlier: Plug, later: Plug) {
+    if is_main(earlier.at) and is_main(later.at) {
+      @pairs.push((earlier, later.at))
+    } else {
+      @heap.join(earlier.at, later.at)
+    }
+  }
 }
 
 // A net that has been read. The nodes that were typed out are in the heap, and the outline has the
-// wires between its terms.
+// wires between its terms, and its uses of diagrams.
 pub type Draft { heap: Heap, outline: Outline }
 
 pub fn Draft.new(take heap: Heap, take outline: Outline) -> Draft { Draft { heap, outline } }
@@ -150,7 +252,9 @@ pub fn Draft.to_heap(take self, board: Board) -> Heap fails TooLarge | Full {
 
   var canvas = HeapCanvas { heap: take @heap }
   @outline.write_out(board, edit canvas, link_to(first_outside_cell))
+  canvas.pairs.sort_by_int(pair => pair.0.rank)
   var heap = take canvas.heap
+  for (earlier, later) in take canvas.pairs { heap.join_mains(earlier.at, later) }
   heap.loops = @outline.loops
   _ = audit.check(board, heap)
   heap

@@ -1,15 +1,18 @@
-// Reads declarations, rules and a net onto a board. README.md describes the notation.
-import ./board { Board, Net, Rule }
+// Reads declarations, diagrams, rules and a net onto a board. README.md describes the notation.
+import ./board { Board, Definition, Net, Rule, Symbol }
 import ./body { Body }
 import ./canonical
 import ./diagram { Diagram, Kind, TooLarge }
 import ./heap { Heap }
 import ./input { Input, ParseError, Position, error_at }
+import ./outline { TooManyLoops }
 import ./sketch { End, Miswired }
+
+const too_many_ports = "this diagram has more than 2^32 - 1 ports"
 
 data Name { text: Text, at: Position }
 
-// Adds one file to the board. It can use the kinds that earlier files declared.
+// Adds one file to the board. It can use the kinds and diagrams that earlier files declared.
 pub fn read<S: Iterator of List<u8>>(edit board: Board, take chunks: S) {
   var input = Input(chunks)
   read_statements(edit input, edit board) catch ParseError(error) {
@@ -23,11 +26,16 @@ fn read_statements<S: Iterator of List<u8>>(edit input: Input<S>, edit board: Bo
     keyword = read_name(edit input)
     match keyword.text {
       "node" => read_declarations(edit input, edit board)
+      "diagram" => read_definition(edit input, edit board)
       "rule" => read_rule(edit input, edit board, keyword.at)
       "net" => read_net(edit input, edit board, keyword.at)
-      else => fail error_at(keyword.at, "expected node, rule or net")
-    } catch TooLarge(_) {
-      fail input.error("this diagram has more than 2^32 - 1 ports")
+      else => fail error_at(keyword.at, "expected node, diagram, rule or net")
+    } catch failure {
+      match failure {
+        TooLarge(_) => fail input.error(too_many_ports)
+        TooManyLoops(_) => fail input.error("this diagram has more than 2^32 - 1 closed wires")
+        else => fail failure
+      }
     }
   }
 }
@@ -42,17 +50,35 @@ fn is_wire(name: Str) -> Bool { name.get(0) is some('a'..='z') }
 
 fn is_kind(name: Str) -> Bool { name.get(0) is some('A'..='Z' | 128..=255) }
 
+fn read_wire_name<S: Iterator of List<u8>>(edit input: Input<S>) -> Name {
+  name = read_name(edit input)
+  if not is_wire(name.text) {
+    fail error_at(name.at, "expected a wire's name, which begins with a letter from a to z")
+  }
+
+  name
+}
+
+// Reads the name of a new node or diagram.
+fn read_new_name<S: Iterator of List<u8>>(edit input: Input<S>, board: Board) -> Text {
+  name = read_name(edit input)
+  if not is_kind(name.text) {
+    fail error_at(name.at, "expected a node's name, such as Add or δ")
+  }
+
+  if board.find_symbol(name.text) is not none {
+    fail error_at(name.at, "{name.text} is already declared")
+  }
+
+  name.text
+}
+
 // Reads a list such as `(x, y)`, which may be left out if it's empty.
 fn read_wire_names<S: Iterator of List<u8>>(edit input: Input<S>) -> List<Name> {
   var names = List<Name>()
   if not input.eat_token("(") or input.eat_token(")") { return names }
   loop {
-    name = read_name(edit input)
-    if not is_wire(name.text) {
-      fail error_at(name.at, "expected a wire's name, which begins with a letter from a to z")
-    }
-
-    names.push(name)
+    names.push(read_wire_name(edit input))
     if not input.eat_token(",") { break }
   }
 
@@ -63,28 +89,40 @@ fn read_wire_names<S: Iterator of List<u8>>(edit input: Input<S>) -> List<Name> 
 // node Z, S(n)
 fn read_declarations<S: Iterator of List<u8>>(edit input: Input<S>, edit board: Board) {
   loop {
-    name = read_name(edit input)
-    if not is_kind(name.text) {
-      fail error_at(name.at, "expected a node's name, such as Add or δ")
-    }
-
-    if board.find_kind(name.text) is not none {
-      fail error_at(name.at, "{name.text} is already declared")
-    }
-
-    board.declare(name.text, read_wire_names(edit input).size)
+    name = read_new_name(edit input, board)
+    board.declare(name, read_wire_names(edit input).size)
     if not input.eat_token(",") { break }
   }
 }
 
-fn kind_named(board: Board, name: Name) -> Kind {
-  if not is_kind(name.text) { fail error_at(name.at, "expected a node") }
-  board.find_kind(name.text) else fail error_at(name.at, "{name.text} isn't declared")
+// diagram x ~ Double(r) { … }
+fn read_definition<S: Iterator of List<u8>>(edit input: Input<S>, edit board: Board) {
+  var outside: List<Name> = [read_wire_name(edit input)]
+  input.expect_token("~")
+  name = read_new_name(edit input, board)
+  outside.append(read_wire_names(edit input))
+
+  // The name is only declared after the body, so a diagram can't use itself.
+  var (body, wires) = read_body(edit input, board, outside, none)
+  outline = body.finish(board, wires)
+  board.define(Definition { name, arity: outside.size - 1, outline })
 }
 
-fn describe_arity(board: Board, kind: Kind) -> Text {
-  declaration = board.kinds[kind]
-  "{declaration.name} has {declaration.arity.with_noun("auxiliary port", "auxiliary ports")}"
+fn kind_named(board: Board, name: Name) -> Kind {
+  if not is_kind(name.text) { fail error_at(name.at, "expected a node") }
+  symbol = board.find_symbol(name.text) else fail error_at(name.at, "{name.text} isn't declared")
+  :node(kind) =
+    symbol else fail error_at(name.at, "{name.text} is a diagram, and can't have a rule")
+  kind
+}
+
+fn describe_arity(board: Board, symbol: Symbol) -> Text {
+  arity = board.arity(symbol)
+  match symbol {
+    :node(kind) =>
+      "{board.kinds[kind].name} has {arity.with_noun("auxiliary port", "auxiliary ports")}"
+    :diagram(at) => "{board.definitions[at].name} takes {arity.with_noun("argument", "arguments")}"
+  }
 }
 
 // Reads one side of a rule's pair, and adds the names of its ports to `outside`.
@@ -96,7 +134,9 @@ fn read_pattern<S: Iterator of List<u8>>(
   name = read_name(edit input)
   kind = kind_named(board, name)
   ports = read_wire_names(edit input)
-  if ports.size != board.kinds[kind].arity { fail error_at(name.at, describe_arity(board, kind)) }
+  if ports.size != board.kinds[kind].arity {
+    fail error_at(name.at, describe_arity(board, :node(kind)))
+  }
 
   outside.append(ports)
   kind
@@ -113,7 +153,7 @@ fn read_rule<S: Iterator of List<u8>>(edit input: Input<S>, edit board: Board, a
   }
 
   var (typed, wires) = read_body(edit input, board, outside, none)
-  body = typed.finish(wires).to_diagram(board)
+  body = typed.finish(board, wires).to_diagram(board)
 
   // Nothing says which of two nodes of one kind is on the left, so the result mustn't depend on it.
   if left == right and not canonical.is_symmetric(body) {
@@ -129,7 +169,7 @@ fn read_net<S: Iterator of List<u8>>(edit input: Input<S>, edit board: Board, at
   if board.net is not none { fail error_at(at, "there can only be one net") }
   outside = read_wire_names(edit input)
   var (body, wires) = read_body(edit input, board, outside, Heap(outside.size))
-  draft = body.finish_net(wires)
+  draft = body.finish_net(board, wires)
   board.set_net(Net { outside_names: outside.map(name => name.text), draft })
 }
 
@@ -180,8 +220,8 @@ fn describe_miswired(wire: Miswired, name: Str, is_outside: Bool) -> Text {
   }
 }
 
-// Reads a wire, or a node with a term for each auxiliary port. It doesn't recurse, since a list of
-// a million items is nested a million deep.
+// Reads a wire, or a node or a use with a term for each argument. It doesn't recurse, since a list
+// of a million items is nested a million deep.
 fn read_term<S: Iterator of List<u8>>(edit input: Input<S>, board: Board, edit body: Body) -> End {
   loop {
     input.read_name()
@@ -196,39 +236,52 @@ fn read_term<S: Iterator of List<u8>>(edit input: Input<S>, board: Board, edit b
   }
 }
 
-// Reads from a node's name up to its `(`. Returns whether it has ports to fill.
+// Reads from a node's or a diagram's name up to its `(`. Returns whether it has ports to fill.
 inline fn read_node<S: Iterator of List<u8>>(
   edit input: Input<S>,
   board: Board,
   edit body: Body,
 ) -> Bool {
-  kind = board.find_kind(input.name()) else {
+  symbol = board.find_symbol(input.name()) else {
     name = copy input.name()
     message = if is_kind(name) { "{name} isn't declared" } else { "expected a wire or a node" }
     fail error_at(input.position_of_name(), message)
   }
 
-  arity = board.kinds[kind].arity
+  arity = board.arity(symbol)
   var copies: Size = 1
   if input.eat_token("^") {
     if arity != 1 {
-      fail error_at(input.position_of_name(), "{describe_arity(board, kind)}, and ^ needs 1")
+      fail error_at(input.position_of_name(), "{describe_arity(board, symbol)}, and ^ needs 1")
     }
 
-    count = input.read_digits()
-    if count.is_empty() { fail input.error("expected a number") }
-    number = count.to_int() else fail TooLarge {}
-    if number > body.spare_ports() / 2 { fail TooLarge {} }
-    copies = number
+    copies = read_power(edit input)
+    if symbol is :node(_) and copies > body.spare_ports() / 2 { fail TooLarge {} }
   }
 
   has_ports = input.eat_token("(") and not input.eat_token(")")
   if has_ports != (arity > 0) {
-    fail error_at(input.position_of_name(), describe_arity(board, kind))
+    fail error_at(input.position_of_name(), describe_arity(board, symbol))
   }
 
-  body.add_nodes(kind, arity, copies)
+  match symbol {
+    :node(kind) => body.add_nodes(kind, arity, copies)
+    :diagram(definition) => body.add_uses(board, definition, copies) catch _ {
+      fail error_at(input.position_of_name(), too_many_ports)
+    }
+  }
+
   has_ports
+}
+
+// The powers from this one on all come to the same thing. They're too large if there's a port or a
+// closed wire to repeat, and otherwise they're one wire.
+const huge_power = 1 << 32
+
+fn read_power<S: Iterator of List<u8>>(edit input: Input<S>) -> Size {
+  digits = input.read_digits()
+  if digits.is_empty() { fail input.error("expected a number") }
+  if digits.to_int() is some(power) and power < huge_power { power } else { huge_power }
 }
 
 // Closes the nodes that are complete. Returns false if that ends the term.
@@ -242,12 +295,12 @@ inline fn find_next_hole<S: Iterator of List<u8>>(
     token: u8 = if open.ports_left > 0 { ',' } else { ')' }
     count = input.eat_repeated(token, open.count)
     if count == 0 {
-      fail input.error("expected \"{Char(token)}\", since {describe_arity(board, open.kind)}")
+      fail input.error("expected \"{Char(token)}\", since {describe_arity(board, open.symbol)}")
     }
 
     if open.ports_left > 0 {
       body.next_port()
-      if board.kinds[open.kind].arity == 2 {
+      if open.symbol is :node(kind) and board.kinds[kind].arity == 2 {
         input.at = body.read_phrases(board, input.piece, input.piece_offset, input.at)
       }
 

@@ -32,7 +32,7 @@ test "a term can be nested deeper than the stack" {
 test "names can be Greek, and comments can hold any bytes" {
   var board = Board()
   read(edit board, in_chunks(concat(["\u{feff}node δ(a, b'), ε # ", [u8(0xff), 0], "\r\nnet \{}"])))
-  expect board.find_kind("ε") == 1 and board.net is not none
+  expect board.find_symbol("ε") == :node(1) and board.net is not none
   expect read(edit board, in_chunks(concat(["node ", [u8(0xff)]]))) fails ParseError {
     column: 6,
     ..,
@@ -98,7 +98,7 @@ test "other mistakes are explained" {
     ("rule S(Z) >< E \{}", "8: expected a wire's name, which begins with a letter from a to z"),
     ("node Z", "6: Z is already declared"),
     ("node zero", "6: expected a node's name, such as Add or δ"),
-    ("Z ~ Z", "1: expected node, rule or net"),
+    ("Z ~ Z", "1: expected node, diagram, rule or net"),
   ] {
     expect refusal(line) == expected
   }

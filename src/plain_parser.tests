@@ -24,7 +24,7 @@ pub fn read(edit board: Board, edit net: PlainNet?, bytes: [u8]) fails ParseErro
       "node" => read_declarations(edit input, edit board)
       "rule" => read_rule(edit input, edit board, keyword.at)
       "net" => read_net(edit input, board, edit net, keyword.at)
-      else => fail input.error_at(keyword.at, "expected node, rule or net")
+      else => fail input.error_at(keyword.at, "expected node, diagram, rule or net")
     } catch TooLarge(_) {
       fail input.error("this diagram has more than 2^32 - 1 ports")
     }
@@ -73,7 +73,7 @@ fn read_declarations(edit input: Scanner, edit board: Board) {
       fail input.error_at(name.at, "expected a node's name, such as Add or δ")
     }
 
-    if board.find_kind(name.text) is not none {
+    if board.find_symbol(name.text) is not none {
       fail input.error_at(name.at, "{name.text} is already declared")
     }
 
@@ -84,7 +84,9 @@ fn read_declarations(edit input: Scanner, edit board: Board) {
 
 fn kind_named(input: Scanner, board: Board, name: Name) -> Kind {
   if not name.is_kind() { fail input.error_at(name.at, "expected a node") }
-  board.find_kind(name.text) else fail input.error_at(name.at, "{name.text} isn't declared")
+  some(:node(kind)) =
+    board.find_symbol(name.text) else fail input.error_at(name.at, "{name.text} isn't declared")
+  kind
 }
 
 fn describe_arity(board: Board, kind: Kind) -> Text {
