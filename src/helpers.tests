@@ -3,7 +3,7 @@ import ./chains { Folded, Runs }
 import ./diagram { Diagram, Layout, Node, Port }
 import ./heap { Heap }
 import ./parser
-import ./plain_parser { PlainNet }
+import ./plain_parser { PlainBoard, PlainNet }
 import ./printer
 import ./summary
 import ./transfer
@@ -44,9 +44,9 @@ pub fn parse_heap(text: Str) -> (Board, Heap) {
 
 // Returns the net as the plain parser reads it, with its nodes in the order of the text.
 pub fn plain_net(text: Str) -> PlainNet {
-  var board = Board(), net: PlainNet? = none
-  plain_parser.read(edit board, edit net, text)
-  net else panic("the test has no net")
+  var plain = PlainBoard {}
+  plain_parser.read(edit plain, text)
+  plain.net else panic("the test has no net")
 }
 
 pub fn parse_net(text: Str) -> Diagram {

@@ -1,6 +1,10 @@
+import random { Rng }
 import ./canonical { canonical }
-import ./helpers { kinds, parse, parse_net }
+import ./helpers { diagram_of, kinds, padding, parse_heap, parse, parse_net }
 import ./input { ParseError }
+import ./machine { Machine, Order, Schedule }
+import ./plain_machine { PlainMachine }
+import ./plain_parser { PlainBoard }
 
 const library = """
   diagram a ~ Id(b) \{ a ~ b }
@@ -91,5 +95,78 @@ test "a body can have just 2^32 - 1 ports, and as many closed wires" {
     ("r ~ Ring^99999999999999999999(Z)", "51: {loops}"),
   ] {
     expect refusal("{start}\{ {body} }") == expected
+  }
+}
+
+// A node or a diagram that a random body can use.
+data Choice { name: Text, arity: Size }
+
+// Each wire in the term is left as a `?`.
+fn random_term(edit rng: Rng, choices: [Choice], depth: Int) -> Text {
+  if depth == 0 or rng.chance(0.3) { return "?" }
+  Choice { name, arity } = choices[rng.below(choices.size)]
+  if arity == 0 { return name }
+  power = if arity == 1 and rng.chance(0.4) { "^{rng.below(4)}" } else { "" }
+  arguments = List.filled_by(arity, _ => random_term(edit rng, choices, depth - 1))
+  "{name}{power}({arguments.join(", ")})"
+}
+
+// It's often only wires, or only one node or use. The outside connections are o0, o1 and so on.
+fn random_body(edit rng: Rng, choices: [Choice], outside: Size, lines: Size) -> Text {
+  var text = ""
+  for _ in 0..lines {
+    left = random_term(edit rng, choices, rng.below(3))
+    text.add("{left} ~ {random_term(edit rng, choices, rng.between(1, 2))}\n")
+  }
+
+  while text.count("?") < outside { text.add("? ~ ?\n") }
+  if (text.count("?") - outside) % 2 == 1 { text.add("? ~ Z\n") }
+  var wires = List.filled_by(text.count("?"), at => {
+    if at < outside { "o{at}" } else { "x{(at - outside) / 2}" }
+  })
+
+  rng.shuffle(edit wires)
+  var body = "\{\n"
+  for piece in text.split('?') { body.add(piece + (wires.pop() else "}\n")) }
+  body
+}
+
+fn outside_names(first: Int, end: Int) -> Text {
+  List.filled_by(end - first, at => "o{first + at}").join(", ")
+}
+
+// Diagrams that use each other, and rules and a net that use them.
+fn random_file(seed: Int) -> Text {
+  var rng = random.new(seed), text = padding([0, 0, 0, 251][seed % 4]) + kinds
+  nodes = [("S", 1), ("Z", 0), ("P", 2), ("T", 1), ("W", 3)]
+  var choices = nodes[..rng.between(1, 5)].map(((name, arity)) => Choice { name, arity })
+  for at in 0..rng.between(1, 5) {
+    arity = [0, 1, 1, 1, 2, 3][rng.below(6)]
+    body = random_body(edit rng, choices, arity + 1, rng.between(1, 2))
+    text.add("diagram o0 ~ D{at}({outside_names(1, arity + 1)}) {body}")
+    choices.push(Choice { name: "D{at}", arity })
+  }
+
+  text.add("rule Z >< S(o0) {random_body(edit rng, choices, 1, 1)}")
+  text.add("rule S(o0) >< P(o1, o2) {random_body(edit rng, choices, 3, 1)}")
+  text.add("rule S(a) >< S(b) \{ a ~ b } rule Z >< Z \{}\n")
+  text + "net(o0, o1) {random_body(edit rng, choices, 2, rng.below(6))}"
+}
+
+test "diagrams give the net and counts that writing them out does" (seed: u32, order: Order) {
+  text = random_file(seed)
+  (board, heap) = parse_heap(text)
+  var plain = PlainBoard {}
+  plain_parser.read(edit plain, text)
+  expect board.rules == plain.board.rules
+  net = plain.net else panic("the file has a net")
+
+  // A net that's stopped also shows whether its pairs were in the order of the text.
+  for limit in [0, 1, 3, 20] {
+    var machine = Machine(board, heap), by_hand = PlainMachine(board, net.diagram)
+    schedule = Schedule { order, seed, limit }
+    expect machine.reduce(schedule) == by_hand.reduce(schedule)
+    expect machine.counts() == by_hand.counts
+    expect canonical(diagram_of(board, machine.heap)) == canonical(by_hand.diagram())
   }
 }

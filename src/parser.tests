@@ -1,7 +1,7 @@
 import random { Rng }
 import ./drawings { Drawing, draw, is_same_diagram, random_shapes }
 import ./helpers { diagram_of, in_chunks, kinds, parse, parse_net }
-import ./plain_parser { PlainNet }
+import ./plain_parser { PlainBoard }
 
 // Returns the column and message of the error in a line that follows the usual kinds.
 fn refusal(line: Str) -> Text {
@@ -107,19 +107,24 @@ test "other mistakes are explained" {
 // Reads a file in chunks of this size, and compares the outcome with the plain parser's. Returns
 // whether the file was accepted.
 fn compare(file: [u8], chunk_size: Size) -> Bool {
-  var board = Board(), plain = Board(), error = "", plain_error = "", plain_net: PlainNet? = none
+  var board = Board(), plain = PlainBoard {}, error = "", plain_error = ""
   read(edit board, in_chunks(file, chunk_size)) catch ParseError(e) {
     error = "{e.line}:{e.column}: {e.message}"
   }
 
-  plain_parser.read(edit plain, edit plain_net, file) catch e {
-    plain_error = "{e.line}:{e.column}: {e.message}"
-  }
+  plain_parser.read(edit plain, file) catch e { plain_error = "{e.line}:{e.column}: {e.message}" }
 
   expect error == plain_error
   net = board.take_net()
-  expect board == plain and net?.outside_names == plain_net?.outside_names
-  if net is some(fast) and plain_net is some(slow) {
+  expect net?.outside_names == plain.net?.outside_names
+  if plain.diagrams.is_empty() {
+    expect board == plain.board
+  } else {
+    expect board.kinds == plain.board.kinds and board.rules == plain.board.rules
+    expect board.definitions.map(definition => definition.name) == plain.diagrams.keys()
+  }
+
+  if net is some(fast) and plain.net is some(slow) {
     expect canonical.canonical(diagram_of(board, fast.draft.to_heap(board)))
       == canonical.canonical(slow.diagram)
   }
@@ -138,6 +143,17 @@ const sample = """
     δ(Z, S^0(δ(Z, δ(Z, S^0(δ(Z, y)))))) ~ S(S(W(x, y, δ(S(Z), # a, b
     δ(S(Z), δ(S(Z), δ(S(Z), s))))))), Z ~ Z
   } # the end
+  """
+
+const sample_with_diagrams = """
+  node Z, S(n), δ(a, b')
+  diagram x ~ Id(y) \{ x ~ y } diagram n~One() \{ n ~ Id(S(Z)) }
+  diagram x ~ Tie(y, diagram) \{ x ~ δ(w, Id^2(y)), w ~ diagram, z ~ Id(z) }
+  rule S(x) >< S(y) \{ x ~ Tie(One, p), y ~ Tie(Id ^ 0 (One), q), p ~ q }
+  net(r, s) \{
+    r ~ δ(One, δ(One, δ(Z, δ(Z, Id(δ(Z, Id(δ(Z, Id^0(δ(Z, Id^0(δ(Z, Tie(Z, Tie(Z, x))))))))))))))
+    S(Id(S(One))) ~ δ(Z, δ(Z, Tie(δ(Z, δ(Z, δ(Z, s))), δ(Z, δ(Z, x)))))
+  } # The comment lets the phrases before it be looked up, since they need bytes after them.
   """
 
 fn damage(edit rng: Rng, edit file: List<u8>) {
@@ -170,13 +186,15 @@ fn damage(edit rng: Rng, edit file: List<u8>) {
 }
 
 test "a file reads the same however it's cut into chunks" {
-  for size in 1..=sample.size { expect compare(sample, size) }
+  file = each(sample, sample_with_diagrams)
+  for size in 1..=file.size { expect compare(file, size) }
 }
 
 test "a damaged file gets the plain parser's board or its error" (seed: u32) {
   var rng = random.new(seed)
+  original = each(sample, sample_with_diagrams)
   for _ in 0..10 {
-    var file = copy sample.bytes
+    var file = copy original.bytes
     for _ in 0..rng.between(1, 3) {
       if not file.is_empty() { damage(edit rng, edit file) }
     }

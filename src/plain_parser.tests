@@ -1,8 +1,9 @@
-// The parser as it was before it was tuned, for tests to compare with. It reads a whole file.
+// The parser as it was before it was tuned, for tests to compare with. It reads a whole file, and
+// writes out each use of a diagram as it comes to it.
 import scan { ParseError, Scanner }
 import ./board { Board, Rule }
 import ./canonical
-import ./diagram { Diagram, Kind, Port, TooLarge }
+import ./diagram { Diagram, Kind, Node, Port, TooLarge }
 import ./sketch { End, Miswired, Sketch }
 
 const name_bytes = ascii_set_where(c => c is 'a'..='z' | 'A'..='Z' | '0'..='9' | '_' | '\'')
@@ -13,17 +14,25 @@ data Name { text: Str, at: Size }
 
 pub data PlainNet { outside_names: List<Text>, diagram: Diagram }
 
+// The board only has the kinds and the rules.
+pub data PlainBoard {
+  board: Board = Board(),
+  diagrams: Map<Text, Diagram> = Map(),
+  net: PlainNet? = none,
+}
+
 // Adds one file to the board. It can use the kinds that earlier files declared.
-pub fn read(edit board: Board, edit net: PlainNet?, bytes: [u8]) fails ParseError {
+pub fn read(edit plain: PlainBoard, bytes: [u8]) fails ParseError {
   // Bytes that aren't UTF-8 become U+FFFD, which only a comment can hold.
   text = bytes.utf8_lossy()
   var input = scan.new(text.trim_prefix("\u{feff}"), scan.Comments { line: "#" })
   while input.skip_to_token() is not none {
     keyword = read_name(edit input)
     match keyword.text {
-      "node" => read_declarations(edit input, edit board)
-      "rule" => read_rule(edit input, edit board, keyword.at)
-      "net" => read_net(edit input, board, edit net, keyword.at)
+      "node" => read_declarations(edit input, edit plain)
+      "diagram" => read_diagram(edit input, edit plain)
+      "rule" => read_rule(edit input, edit plain, keyword.at)
+      "net" => read_net(edit input, edit plain, keyword.at)
       else => fail input.error_at(keyword.at, "expected node, diagram, rule or net")
     } catch TooLarge(_) {
       fail input.error("this diagram has more than 2^32 - 1 ports")
@@ -47,17 +56,34 @@ fn Name.is_wire(self) -> Bool { @text.get(0) is some('a'..='z') }
 
 fn Name.is_kind(self) -> Bool { @text.get(0) is some('A'..='Z' | 128..=255) }
 
+fn read_wire_name(edit input: Scanner) -> Name {
+  name = read_name(edit input)
+  if not name.is_wire() {
+    fail input.error_at(name.at, "expected a wire's name, which begins with a letter from a to z")
+  }
+
+  name
+}
+
+fn read_new_name(edit input: Scanner, plain: PlainBoard) -> Text {
+  name = read_name(edit input)
+  if not name.is_kind() {
+    fail input.error_at(name.at, "expected a node's name, such as Add or δ")
+  }
+
+  if plain.board.find_symbol(name.text) is not none or plain.diagrams.has(name.text) {
+    fail input.error_at(name.at, "{name.text} is already declared")
+  }
+
+  name.text
+}
+
 // Reads a list such as `(x, y)`, which may be left out if it's empty.
 fn read_wire_names(edit input: Scanner) -> List<Name> {
   var names = List<Name>()
   if not input.eat_token("(") or input.eat_token(")") { return names }
   loop {
-    name = read_name(edit input)
-    if not name.is_wire() {
-      fail input.error_at(name.at, "expected a wire's name, which begins with a letter from a to z")
-    }
-
-    names.push(name)
+    names.push(read_wire_name(edit input))
     if not input.eat_token(",") { break }
   }
 
@@ -66,20 +92,21 @@ fn read_wire_names(edit input: Scanner) -> List<Name> {
 }
 
 // node Z, S(n)
-fn read_declarations(edit input: Scanner, edit board: Board) {
+fn read_declarations(edit input: Scanner, edit plain: PlainBoard) {
   loop {
-    name = read_name(edit input)
-    if not name.is_kind() {
-      fail input.error_at(name.at, "expected a node's name, such as Add or δ")
-    }
-
-    if board.find_symbol(name.text) is not none {
-      fail input.error_at(name.at, "{name.text} is already declared")
-    }
-
-    board.declare(name.text, read_wire_names(edit input).size)
+    name = read_new_name(edit input, plain)
+    plain.board.declare(name, read_wire_names(edit input).size)
     if not input.eat_token(",") { break }
   }
+}
+
+// diagram x ~ Double(r) { … }
+fn read_diagram(edit input: Scanner, edit plain: PlainBoard) {
+  var outside: List<Name> = [read_wire_name(edit input)]
+  input.expect_token("~")
+  name = read_new_name(edit input, plain)
+  outside.append(read_wire_names(edit input))
+  plain.diagrams[name] = read_body(edit input, plain, outside)
 }
 
 fn kind_named(input: Scanner, board: Board, name: Name) -> Kind {
@@ -95,8 +122,13 @@ fn describe_arity(board: Board, kind: Kind) -> Text {
 }
 
 // Reads one side of a rule's pair, and adds the names of its ports to `outside`.
-fn read_pattern(edit input: Scanner, board: Board, edit outside: List<Name>) -> Kind {
+fn read_pattern(edit input: Scanner, plain: PlainBoard, edit outside: List<Name>) -> Kind {
+  board = plain.board
   name = read_name(edit input)
+  if plain.diagrams.has(name.text) {
+    fail input.error_at(name.at, "{name.text} is a diagram, and can't have a rule")
+  }
+
   kind = kind_named(input, board, name)
   ports = read_wire_names(edit input)
   if ports.size != board.kinds[kind].arity {
@@ -108,16 +140,17 @@ fn read_pattern(edit input: Scanner, board: Board, edit outside: List<Name>) -> 
 }
 
 // rule S(x) >< Add(sum, y) { … }
-fn read_rule(edit input: Scanner, edit board: Board, at: Size) {
+fn read_rule(edit input: Scanner, edit plain: PlainBoard, at: Size) {
   var outside = List<Name>()
-  left = read_pattern(edit input, board, edit outside)
+  left = read_pattern(edit input, plain, edit outside)
   input.expect_token("><")
-  right = read_pattern(edit input, board, edit outside)
+  right = read_pattern(edit input, plain, edit outside)
+  board = plain.board
   if board.find_rule(left, right) is not none {
     fail input.error_at(at, "{board.pair_name(left, right)} already has a rule")
   }
 
-  body = read_body(edit input, board, outside)
+  body = read_body(edit input, plain, outside)
 
   // Nothing says which of two nodes of one kind is on the left, so the result mustn't depend on it.
   if left == right and not canonical.is_symmetric(body) {
@@ -125,22 +158,61 @@ fn read_rule(edit input: Scanner, edit board: Board, at: Size) {
     fail input.error_at(at, message)
   }
 
-  board.add_rule(Rule { left, right, body })
+  plain.board.add_rule(Rule { left, right, body })
 }
 
 // net(answer) { … }
-fn read_net(edit input: Scanner, board: Board, edit net: PlainNet?, at: Size) {
-  if net is not none { fail input.error_at(at, "there can only be one net") }
+fn read_net(edit input: Scanner, edit plain: PlainBoard, at: Size) {
+  if plain.net is not none { fail input.error_at(at, "there can only be one net") }
   outside = read_wire_names(edit input)
-  diagram = read_body(edit input, board, outside)
-  net = PlainNet { outside_names: outside.map(name => copy name.text), diagram }
+  diagram = read_body(edit input, plain, outside)
+  plain.net = PlainNet { outside_names: outside.map(name => copy name.text), diagram }
 }
 
 // A body that's being read, with the offset of each of the sketch's mentions.
 type Body { sketch: Sketch, offsets: List<Size> }
 
+// Returns the two ends of a wire whose name can't be typed.
+fn Body.fresh_wire(edit self) -> (End, End) {
+  name = "#{@offsets.size}"
+  @offsets.extend([0, 0])
+  first = @sketch.mention(name)
+  (first, @sketch.mention(name))
+}
+
+// Adds a copy of a diagram, and returns its outside connections.
+fn Body.add_copy(edit self, diagram: Diagram) -> List<End> {
+  var ports = List<End>(), outside = List<End>()
+  for _ in 0..diagram.layout.outside {
+    (inner, outer) = @fresh_wire()
+    ports.push(inner)
+    outside.push(outer)
+  }
+
+  for node, kind in diagram.layout.kinds {
+    ports.append(@add_node(kind, diagram.layout.arity(Node(node))))
+  }
+
+  for port, peer in diagram.peers {
+    if port < peer { @sketch.connect(ports[port], ports[peer]) }
+  }
+
+  for _ in 0..diagram.loops {
+    (first, second) = @fresh_wire()
+    @sketch.connect(first, second)
+  }
+
+  outside
+}
+
+// Adds a node, and returns its ports.
+fn Body.add_node(edit self, kind: Kind, arity: Size) -> List<End> {
+  main = @sketch.add_node(kind, arity)
+  List.filled_by(arity + 1, slot => End.port(Port(main + slot)))
+}
+
 // { a ~ b, c ~ d }
-fn read_body(edit input: Scanner, board: Board, outside: [Name]) -> Diagram {
+fn read_body(edit input: Scanner, plain: PlainBoard, outside: [Name]) -> Diagram {
   var seen = Set<Text>()
   for name in outside {
     if seen.has(name.text) {
@@ -153,9 +225,9 @@ fn read_body(edit input: Scanner, board: Board, outside: [Name]) -> Diagram {
   var body = Body { sketch: Sketch(seen.keys()), offsets: outside.map(name => name.at) }
   input.expect_token("\{")
   while not input.eat_token("}") {
-    left = read_term(edit input, board, edit body)
+    left = read_term(edit input, plain, edit body)
     input.expect_token("~")
-    right = read_term(edit input, board, edit body)
+    right = read_term(edit input, plain, edit body)
     body.sketch.connect(left, right)
     _ = input.eat_token(",")
   }
@@ -177,20 +249,21 @@ fn describe_miswired(wire: Miswired, name: Str, is_outside: Bool) -> Text {
   }
 }
 
-// A node whose `)` is still to come. Its ports from `next` up to `end` are yet to be read.
-data Open { kind: Kind, next: Port, end: Port }
+// A node or a use whose `)` is still to come. `holes` are its ports that are yet to be read, last
+// first.
+data Open { description: Text, holes: List<End> }
 
-// A term that's being read. `hole` is the port that its next part is connected to, or none if that
-// part is the root.
-type Term { root: End? = none, hole: Port? = none, open: List<Open> = [] }
+// A term that's being read. `hole` is what its next part is connected to, or none if that part is
+// the root.
+type Term { root: End? = none, hole: End? = none, open: List<Open> = [] }
 
 fn Term.attach(edit self, edit sketch: Sketch, end: End) {
-  if @hole is some(port) { sketch.connect(:port(port), end) } else { @root = end }
+  if @hole is some(hole) { sketch.connect(hole, end) } else { @root = end }
 }
 
 // Reads a wire, or a node with a term for each auxiliary port. It doesn't recurse, since a list of
 // a million items is nested a million deep.
-fn read_term(edit input: Scanner, board: Board, edit body: Body) -> End {
+fn read_term(edit input: Scanner, plain: PlainBoard, edit body: Body) -> End {
   var term = Term {}
   loop {
     name = read_name(edit input)
@@ -200,67 +273,75 @@ fn read_term(edit input: Scanner, board: Board, edit body: Body) -> End {
       term.attach(edit body.sketch, end)
     } else if not name.is_kind() {
       fail input.error_at(name.at, "expected a wire or a node")
-    } else if read_node(edit input, board, name, edit body.sketch, edit term) {
+    } else if read_node(edit input, plain, name, edit body, edit term) {
       continue
     }
 
-    if not find_next_hole(edit input, board, edit term) {
+    if not find_next_hole(edit input, edit term) {
       return term.root else panic("a term's first part is its root")
     }
   }
 }
 
-// Reads what follows a node's name, up to its `(`. Returns whether it has ports to fill.
+// Reads what follows a node's or a diagram's name, up to its `(`. Returns whether it has ports to
+// fill.
 fn read_node(
   edit input: Scanner,
-  board: Board,
+  plain: PlainBoard,
   name: Name,
-  edit sketch: Sketch,
+  edit body: Body,
   edit term: Term,
 ) -> Bool {
-  kind = kind_named(input, board, name)
-  arity = board.kinds[kind].arity
+  diagram = plain.diagrams.get(name.text)
+  (arity, description) = if diagram is some(used) {
+    count = used.layout.outside - 1
+    (count, "{name.text} takes {count.with_noun("argument", "arguments")}")
+  } else {
+    kind = kind_named(input, plain.board, name)
+    (plain.board.kinds[kind].arity, describe_arity(plain.board, kind))
+  }
+
   var copies = 1
   if input.eat_token("^") {
-    if arity != 1 {
-      fail input.error_at(name.at, "{describe_arity(board, kind)}, and ^ needs 1")
-    }
-
+    if arity != 1 { fail input.error_at(name.at, "{description}, and ^ needs 1") }
     count = input.eat_word(digits)
     if count.is_empty() { fail input.error("expected a number") }
     copies = count.to_int() else fail TooLarge {}
-    if copies > (Int(u32.max_value()) - sketch.layout.port_count()) / 2 { fail TooLarge {} }
+    if copies > (Int(u32.max_value()) - body.sketch.layout.port_count()) / 2 { fail TooLarge {} }
   }
 
   has_ports = input.eat_token("(") and not input.eat_token(")")
-  if has_ports != (arity > 0) { fail input.error_at(name.at, describe_arity(board, kind)) }
+  if has_ports != (arity > 0) { fail input.error_at(name.at, description) }
 
-  var open = Open { kind, next: 0, end: 0 }
+  var holes = List<End>()
   for _ in 0..copies {
-    main = sketch.add_node(kind, arity)
-    term.attach(edit sketch, :port(main))
-    if has_ports {
-      term.hole = main + 1
-      open = Open { kind, next: main + 2, end: Port(main + arity + 1) }
+    ports = if diagram is some(used) {
+      body.add_copy(used)
+    } else {
+      body.add_node(kind_named(input, plain.board, name), arity)
     }
+
+    term.attach(edit body.sketch, ports[0])
+    holes = ports[1..].reversed()
+    if has_ports { term.hole = holes.pop() }
   }
 
-  if has_ports { term.open.push(open) }
+  if has_ports { term.open.push(Open { description, holes }) }
   has_ports
 }
 
 // Closes the nodes that are complete. Returns false if that ends the term.
-fn find_next_hole(edit input: Scanner, board: Board, edit term: Term) -> Bool {
+fn find_next_hole(edit input: Scanner, edit term: Term) -> Bool {
   loop {
-    open = term.open.pop() else return false
-    token = if open.next < open.end { "," } else { ")" }
+    var open = term.open.pop() else return false
+    token = if open.holes.is_empty() { ")" } else { "," }
     if not input.eat_token(token) {
-      fail input.error("expected \"{token}\", since {describe_arity(board, open.kind)}")
+      fail input.error("expected \"{token}\", since {open.description}")
     }
 
-    if open.next < open.end {
-      term.hole = open.next
-      term.open.push(Open { ..open, next: open.next + 1 })
+    if open.holes.pop() is some(hole) {
+      term.hole = hole
+      term.open.push(open)
       return true
     }
   }
