@@ -266,8 +266,8 @@ pub fn Body.finish_term(edit self) -> End {
 }
 
 // `wires` is the finished sketch.
-pub fn Body.finish(edit self, board: Board, wires: Diagram) -> Outline fails TooManyLoops {
-  Outline(board, wires, @parts.take(), u32(@ports - wires.layout.outside))
+pub fn Body.finish(self, board: Board, wires: Diagram) -> Outline fails TooManyLoops {
+  Outline(board, wires, @parts, u32(@ports - wires.layout.outside))
 }
 
 pub fn Body.finish_net(edit self, board: Board, wires: Diagram) -> Draft fails TooManyLoops {

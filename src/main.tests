@@ -166,6 +166,39 @@ test "a rule that's too large is refused without filling memory" with scenarios 
   })
 }
 
+// Diagrams with one argument, from {name}0 up to {name}{last}. Each uses the one before twice.
+fn doublings(name: Str, first_body: Str, last: Int) -> Text {
+  var text = "diagram a ~ {name}0(b) \{ {first_body} }\n"
+  for at in 0..last {
+    text.add("diagram a ~ {name}{at + 1}(b) \{ a ~ {name}{at}({name}{at}(b)) }\n")
+  }
+
+  text
+}
+
+test "large diagrams cost nothing if they're unused, or only chains or wires" with scenarios {
+  scenarios.run(main_in_little_memory, autostart: false, () => {
+    library = "node Z, S(n), P(a, b)\n"
+      + doublings("Unused", "a ~ P(Z, b)", 29)
+      + doublings("Up", "b ~ S(a)", 29)
+      + doublings("Wire", "a ~ b", 200)
+    input = library + "net(r) \{ Wire200(Unused29^0(Z)) ~ Up29^3(r) }"
+    expect run_command("", input: input)
+      == CommandResult { stdout: "net(r) \{\n  r ~ S^1610612736(Z)\n}\n# 0 rewrites\n" }
+  })
+}
+
+test "a body whose diagrams are too large together is refused in little memory" with scenarios {
+  scenarios.run(main_in_little_memory, autostart: false, () => {
+    library = "node Z, P(a, b)\n" + doublings("D", "a ~ P(Z, b)", 29)
+    heading = each("net", "rule Z >< Z", "diagram x ~ Unused")
+    expect run_command("", input: "{library}{heading} \{\nZ ~ D29(D29(Z))\n}") == CommandResult {
+      exit_code: 1,
+      stderr: "rewire: -:33:9: this diagram has more than 2^32 - 1 ports\n",
+    }
+  })
+}
+
 // A random net with chains on most of its wires, and in rings. Each length is followed by `zeros`.
 fn net_of_chains(seed: Int, zeros: Str) -> Text {
   var rng = random.new(seed)

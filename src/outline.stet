@@ -31,7 +31,7 @@ pub type Outline {
 }
 
 // `wires` has a node for each part. A use has a port there for each of its outside connections.
-pub fn Outline.new(board: Board, wires: Diagram, take parts: List<Part>, node_ports: u32) -> Outline
+pub fn Outline.new(board: Board, wires: Diagram, parts: [Part], node_ports: u32) -> Outline
     fails TooManyLoops {
   layout = wires.layout
   var spliced = copy wires.peers, loops = i128(wires.loops)
@@ -45,18 +45,25 @@ pub fn Outline.new(board: Board, wires: Diagram, take parts: List<Part>, node_po
   through = spliced[..layout.outside].map(peer => if peer < layout.outside { peer } else { none })
   var old_ports = ends_at(through, 0)
   ends = old_ports.size
+  var kept = List<Part>()
   for node, part in parts {
     main = layout.main_port(Node(node))
-    if part is :uses(definition, _) {
-      old_ports.append(ends_at(board.definitions[definition].outline.through, main))
-    } else {
+    :uses(definition, copies) = part else {
+      kept.push(part)
       for port in main..layout.end_port(Node(node)) { old_ports.push(port) }
+      continue
+    }
+
+    inner = board.definitions[definition].outline
+    ports = ends_at(inner.through, main)
+    if inner.as_one_part(copies) is some(only) {
+      kept.push(only)
+      for end in inner.peers[inner.ends..] { old_ports.push(ports[end]) }
+    } else if not inner.parts.is_empty() {
+      kept.push(part)
+      old_ports.append(ports)
     }
   }
-
-  parts.retain(part => {
-    not (part is :uses(definition, _) and board.definitions[definition].outline.parts.is_empty())
-  })
 
   var new_ports = List.filled(spliced.size, Port.max_value())
   for port, old_port in old_ports { new_ports[old_port] = Port(port) }
@@ -64,7 +71,7 @@ pub fn Outline.new(board: Board, wires: Diagram, take parts: List<Part>, node_po
   Outline {
     through,
     ends,
-    parts,
+    parts: kept,
     peers,
     node_ports,
     loops: u32.of(loops) else fail TooManyLoops {},
@@ -93,6 +100,33 @@ fn Outline.splice_through(self, edit peers: [Port], first: Port) -> Int {
   }
 
   loops
+}
+
+// Returns a part that can stand for so many uses, if the outline is only that part, with an end on
+// each port. So the power of a chain is a chain, and wrapping a use again and again adds no work.
+fn Outline.as_one_part(self, uses: Int) -> Part? {
+  if @parts.size != 1 or @peers.size != 2 * @ends { return none }
+  if @parts[0] is :nodes(kind, copies) { return :nodes(kind, u32(copies * uses)) }
+  if uses == 1 { @parts[0] } else { none }
+}
+
+// Makes one part of an outline that's just a chain of one kind.
+pub fn Outline.merge_chain(edit self, board: Board) {
+  some(:nodes(kind, _)) = @parts.first() else return
+  if @ends != 2 or board.kinds[kind].arity != 1 { return }
+  if not @parts.all(part => part is :nodes(other, _) and other == kind) { return }
+
+  // The parts have two ports each, so their main ports are the even ones.
+  head = Port(@peers[0] % 2)
+  var port = @peers[head], passed = 0
+  while port >= @ends and port % 2 == 0 {
+    port = @peers[port + 1]
+    passed += 1
+  }
+
+  if passed < @parts.size { return }
+  @parts = [:nodes(kind, @node_ports / 2)]
+  @peers = if head == 0 { [2, 3, 0, 1] } else { [3, 2, 1, 0] }
 }
 
 // A port that has been made and has no wire yet. `at` is its number in a diagram, or its link in a

@@ -36,6 +36,33 @@ test "a use stands for a fresh copy of the diagram's body" {
   }
 }
 
+test "a diagram is only merged if it's one whole chain of one kind" {
+  for (body, cubed) in [
+    ("a ~ S(x), y ~ S(b), x ~ S^2(y)", "a ~ S^12(b)"),
+    ("x ~ S(a), b ~ S(x)", "b ~ S^6(a)"),
+    ("a ~ S(T(b))", "a ~ S(T(S(T(S(T(b))))))"),
+    ("a ~ S(b), x ~ S(x)", "a ~ S^3(b), x ~ S(x), y ~ S(y), z ~ S(z)"),
+    ("a ~ S(b), x ~ x", "a ~ S^3(b), x ~ x, y ~ y, z ~ z"),
+    ("a ~ S(x), b ~ S(x)", "a ~ S(x), S(x) ~ S(y), S(y) ~ S(z), S(z) ~ b"),
+    ("S(a) ~ S(b)", "S(a) ~ S(x), S(x) ~ S(y), S(y) ~ S(b)"),
+  ] {
+    expect canonical(parse_net("diagram a ~ D(b) \{ {body} } net(a, b) \{ a ~ D^3(b) }"))
+      == canonical(parse_net("net(a, b) \{ {cubed} }"))
+  }
+}
+
+test "wrapping a use many times adds no work to each copy" {
+  var text = "diagram a ~ D0(b) \{ a ~ P(Z, b) }\n"
+  for at in 0..20_000 { text.add("diagram a ~ D{at + 1}(b) \{ b ~ D{at}(a) }\n") }
+  expect parse_net(text + "net(r) \{ r ~ D20000^200000(Z) }").node_count() == 400_001
+}
+
+test "diagrams can be nested deeper than the stack" {
+  var text = "diagram a ~ D0 \{ a ~ Z }\n"
+  for at in 0..100_000 { text.add("diagram a ~ D{at + 1} \{ a ~ P(D{at}, Z) }\n") }
+  expect parse_net(text + "net(r) \{ r ~ D100000 }").node_count() == 200_001
+}
+
 test "a rule's body has a diagram's nodes where the use is" {
   used = parse("{kinds}{library} rule S(x) >< T(y) \{ x ~ W(E, Knot(y), Two) }")
   by_hand = parse("{kinds} rule S(x) >< T(y) \{ x ~ W(E, P(w, Q(w, y)), S^2(Z)) }")
@@ -158,7 +185,15 @@ test "diagrams give the net and counts that writing them out does" (seed: u32, o
   (board, heap) = parse_heap(text)
   var plain = PlainBoard {}
   plain_parser.read(edit plain, text)
-  expect board.rules == plain.board.rules
+  expect board.rules.map(rule => canonical(rule.body))
+    == plain.board.rules.map(rule => canonical(rule.body))
+
+  // Only a diagram that's just a chain can have its nodes in another order.
+  has_chain = board.definitions.any(definition => {
+    definition.outline.ends == 2 and definition.outline.parts is [:nodes(_, _)]
+  })
+
+  expect has_chain or board.rules == plain.board.rules
   net = plain.net else panic("the file has a net")
 
   // A net that's stopped also shows whether its pairs were in the order of the text.
