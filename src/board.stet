@@ -1,4 +1,5 @@
-// Everything that the input defines: the kinds of node, the named diagrams, the rules and the net.
+// Everything that the input defines: the kinds of node, named diagrams, rules, equations and the
+// net.
 import ./diagram { Diagram, Kind }
 import ./outline { Draft, Outline }
 
@@ -18,11 +19,14 @@ pub data Rule { left: Kind, right: Kind, body: Diagram }
 
 pub data Net { outside_names: List<Text>, draft: Draft }
 
+pub data Equation { outside_names: List<Text>, left: Draft, right: Draft }
+
 pub type Board {
   pub readonly kinds: List<Declaration> = [],
   pub readonly definitions: List<Definition> = [],
   pub readonly rules: List<Rule> = [],
   pub readonly net: Net? = none,
+  pub readonly equations: Map<Text, Equation> = Map(),  // By name, in the order of the input.
   symbols: Map<Text, Symbol> = Map(),
   rules_by_pair: Map<(Kind, Kind), Size> = Map(),
 }
@@ -68,5 +72,11 @@ pub fn Board.add_rule(edit self, take rule: Rule) {
 pub fn Board.set_net(edit self, take net: Net) { @net = net }
 
 pub fn Board.take_net(edit self) -> Net? { @net.take() }
+
+pub fn Board.add_equation(edit self, name: Str, take equation: Equation) {
+  require not @equations.has(name)
+
+  @equations[name] = equation
+}
 
 pub fn Board.pair_name(self, a: Kind, b: Kind) -> Text { "{@kinds[a].name} >< {@kinds[b].name}" }

@@ -188,10 +188,19 @@ test "large diagrams cost nothing if they're unused, or only chains or wires" wi
   })
 }
 
+test "an ordinary run neither reduces an equation nor writes it out" with scenarios {
+  scenarios.run(main_in_little_memory, autostart: false, () => {
+    input = "node Z, P(a, b) rule Z >< Z \{ Z ~ Z }\n"
+      + doublings("D", "a ~ P(Z, b)", 29)
+      + "equation e \{ Z ~ Z } = \{ x ~ D29(x) } net \{}"
+    expect run_command("", input: input) == CommandResult { stdout: "net \{\n}\n# 0 rewrites\n" }
+  })
+}
+
 test "a body whose diagrams are too large together is refused in little memory" with scenarios {
   scenarios.run(main_in_little_memory, autostart: false, () => {
     library = "node Z, P(a, b)\n" + doublings("D", "a ~ P(Z, b)", 29)
-    heading = each("net", "rule Z >< Z", "diagram x ~ Unused")
+    heading = each("net", "rule Z >< Z", "equation e \{} =", "diagram x ~ Unused")
     expect run_command("", input: "{library}{heading} \{\nZ ~ D29(D29(Z))\n}") == CommandResult {
       exit_code: 1,
       stderr: "rewire: -:33:9: this diagram has more than 2^32 - 1 ports\n",

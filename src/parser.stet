@@ -1,11 +1,12 @@
-// Reads declarations, diagrams, rules and a net onto a board. README.md describes the notation.
-import ./board { Board, Definition, Net, Rule, Symbol }
+// Reads declarations, diagrams, rules, equations and a net onto a board. README.md has the
+// notation.
+import ./board { Board, Definition, Equation, Net, Rule, Symbol }
 import ./body { Body }
 import ./canonical
 import ./diagram { Diagram, Kind, TooLarge }
 import ./heap { Heap }
 import ./input { Input, ParseError, Position, error_at }
-import ./outline { TooManyLoops }
+import ./outline { Draft, TooManyLoops }
 import ./sketch { End, Miswired }
 
 const too_many_ports = "this diagram has more than 2^32 - 1 ports"
@@ -28,8 +29,9 @@ fn read_statements<S: Iterator of List<u8>>(edit input: Input<S>, edit board: Bo
       "node" => read_declarations(edit input, edit board)
       "diagram" => read_definition(edit input, edit board)
       "rule" => read_rule(edit input, edit board, keyword.at)
+      "equation" => read_equation(edit input, edit board)
       "net" => read_net(edit input, edit board, keyword.at)
-      else => fail error_at(keyword.at, "expected node, diagram, rule or net")
+      else => fail error_at(keyword.at, "expected node, diagram, rule, equation or net")
     } catch failure {
       match failure {
         TooLarge(_) => fail input.error(too_many_ports)
@@ -169,9 +171,40 @@ fn read_rule<S: Iterator of List<u8>>(edit input: Input<S>, edit board: Board, a
 fn read_net<S: Iterator of List<u8>>(edit input: Input<S>, edit board: Board, at: Position) {
   if board.net is not none { fail error_at(at, "there can only be one net") }
   outside = read_wire_names(edit input)
-  var (body, wires) = read_body(edit input, board, outside, Heap(outside.size))
-  draft = body.finish_net(board, wires)
+  draft = read_draft(edit input, board, outside)
   board.set_net(Net { outside_names: outside.map(name => name.text), draft })
+}
+
+// equation twice(r) { … } = { … }
+fn read_equation<S: Iterator of List<u8>>(edit input: Input<S>, edit board: Board) {
+  name = read_name(edit input)
+  if not is_wire(name.text) {
+    fail error_at(name.at, "expected an equation's name, which begins with a letter from a to z")
+  }
+
+  if board.equations.has(name.text) {
+    fail error_at(name.at, "two equations are named {name.text}")
+  }
+
+  outside = read_wire_names(edit input)
+  left = read_draft(edit input, board, outside)
+  input.expect_token("=")
+  right = read_draft(edit input, board, outside)
+  board.add_equation(name.text, Equation {
+    outside_names: outside.map(wire => wire.text),
+    left,
+    right,
+  })
+}
+
+// Reads the body of a net, or one side of an equation.
+fn read_draft<S: Iterator of List<u8>>(
+  edit input: Input<S>,
+  board: Board,
+  outside: [Name],
+) -> Draft {
+  var (body, wires) = read_body(edit input, board, outside, Heap(outside.size))
+  body.finish_net(board, wires)
 }
 
 // { a ~ b, c ~ d }

@@ -1,7 +1,7 @@
 import random { Rng }
 import ./drawings { Drawing, draw, is_same_diagram, random_shapes }
 import ./helpers { diagram_of, in_chunks, kinds, parse, parse_net }
-import ./plain_parser { PlainBoard }
+import ./plain_parser { PlainBoard, PlainNet }
 
 // Returns the column and message of the error in a line that follows the usual kinds.
 fn refusal(line: Str) -> Text {
@@ -98,10 +98,26 @@ test "other mistakes are explained" {
     ("rule S(Z) >< E \{}", "8: expected a wire's name, which begins with a letter from a to z"),
     ("node Z", "6: Z is already declared"),
     ("node zero", "6: expected a node's name, such as Add or δ"),
-    ("Z ~ Z", "1: expected node, diagram, rule or net"),
+    (
+      "equation Law \{} = \{}",
+      "10: expected an equation's name, which begins with a letter from a to z",
+    ),
+    ("equation e \{} = \{} equation e \{} = \{}", "29: two equations are named e"),
+    ("equation e \{} \{}", "15: expected `=`"),
+    (
+      "equation e(r) \{ r ~ Z } = \{}",
+      "12: the outside connection r is lost: it has to be used exactly once",
+    ),
+    ("equation e \{ w ~ Z } = \{ w ~ Z }", "14: the wire w has 1 end, and needs exactly 2"),
+    ("Z ~ Z", "1: expected node, diagram, rule, equation or net"),
   ] {
     expect refusal(line) == expected
   }
+}
+
+fn expect_same_net(board: Board, fast: Draft, slow: PlainNet) {
+  expect canonical.canonical(diagram_of(board, fast.to_heap(board)))
+    == canonical.canonical(slow.diagram)
 }
 
 // Reads a file in chunks of this size, and compares the outcome with the plain parser's. Returns
@@ -117,16 +133,20 @@ fn compare(file: [u8], chunk_size: Size) -> Bool {
   expect error == plain_error
   net = board.take_net()
   expect net?.outside_names == plain.net?.outside_names
-  if plain.diagrams.is_empty() {
+  if plain.diagrams.is_empty() and plain.equations.is_empty() {
     expect board == plain.board
   } else {
     expect board.kinds == plain.board.kinds and board.rules == plain.board.rules
     expect board.definitions.map(definition => definition.name) == plain.diagrams.keys()
   }
 
-  if net is some(fast) and plain.net is some(slow) {
-    expect canonical.canonical(diagram_of(board, fast.draft.to_heap(board)))
-      == canonical.canonical(slow.diagram)
+  if net is some(fast) and plain.net is some(slow) { expect_same_net(board, fast.draft, slow) }
+  expect board.equations.keys() == plain.equations.keys()
+  for name, equation in board.equations {
+    sides = plain.equations[name]
+    expect equation.outside_names == sides[0].outside_names
+    expect_same_net(board, equation.left, sides[0])
+    expect_same_net(board, equation.right, sides[1])
   }
 
   error.is_empty()
@@ -150,6 +170,7 @@ const sample_with_diagrams = """
   diagram x ~ Id(y) \{ x ~ y } diagram n~One() \{ n ~ Id(S(Z)) }
   diagram x ~ Tie(y, diagram) \{ x ~ δ(w, Id^2(y)), w ~ diagram, z ~ Id(z) }
   rule S(x) >< S(y) \{ x ~ Tie(One, p), y ~ Tie(Id ^ 0 (One), q), p ~ q }
+  equation e(equation) \{ One ~ Id(equation) }=\{ equation ~ S(Z) } equation e0 \{} = \{ Z ~ One }
   net(r, s) \{
     r ~ δ(One, δ(One, δ(Z, δ(Z, Id(δ(Z, Id(δ(Z, Id^0(δ(Z, Id^0(δ(Z, Tie(Z, Tie(Z, x))))))))))))))
     S(Id(S(One))) ~ δ(Z, δ(Z, Tie(δ(Z, δ(Z, δ(Z, s))), δ(Z, δ(Z, x)))))

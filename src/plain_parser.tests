@@ -18,6 +18,7 @@ pub data PlainNet { outside_names: List<Text>, diagram: Diagram }
 pub data PlainBoard {
   board: Board = Board(),
   diagrams: Map<Text, Diagram> = Map(),
+  equations: Map<Text, List<PlainNet>> = Map(),
   net: PlainNet? = none,
 }
 
@@ -32,8 +33,9 @@ pub fn read(edit plain: PlainBoard, bytes: [u8]) fails ParseError {
       "node" => read_declarations(edit input, edit plain)
       "diagram" => read_diagram(edit input, edit plain)
       "rule" => read_rule(edit input, edit plain, keyword.at)
+      "equation" => read_equation(edit input, edit plain)
       "net" => read_net(edit input, edit plain, keyword.at)
-      else => fail input.error_at(keyword.at, "expected node, diagram, rule or net")
+      else => fail input.error_at(keyword.at, "expected node, diagram, rule, equation or net")
     } catch TooLarge(_) {
       fail input.error("this diagram has more than 2^32 - 1 ports")
     }
@@ -167,6 +169,28 @@ fn read_net(edit input: Scanner, edit plain: PlainBoard, at: Size) {
   outside = read_wire_names(edit input)
   diagram = read_body(edit input, plain, outside)
   plain.net = PlainNet { outside_names: outside.map(name => copy name.text), diagram }
+}
+
+// equation twice(r) { … } = { … }
+fn read_equation(edit input: Scanner, edit plain: PlainBoard) {
+  name = read_name(edit input)
+  if not name.is_wire() {
+    fail input.error_at(
+      name.at,
+      "expected an equation's name, which begins with a letter from a to z",
+    )
+  }
+
+  if plain.equations.has(name.text) {
+    fail input.error_at(name.at, "two equations are named {name.text}")
+  }
+
+  outside = read_wire_names(edit input)
+  outside_names = outside.map(wire => copy wire.text)
+  left = PlainNet { outside_names, diagram: read_body(edit input, plain, outside) }
+  input.expect_token("=")
+  right = PlainNet { outside_names, diagram: read_body(edit input, plain, outside) }
+  plain.equations[name.text] = [left, right]
 }
 
 // A body that's being read, with the offset of each of the sketch's mentions.
