@@ -122,6 +122,6 @@ pub fn expect_same_stuck_pairs(board: Board, heap: Heap, net: Diagram) {
     rows.insert(0, "# {pairs.size.with_noun("pair", "pairs")} with no rule")
   }
 
-  text = summary.describe(board, heap, List.filled(board.rules.size, i128(0)))
-  expect text.lines()[1..].map(line => line.words().list().join(" ")) == rows
+  text = summary.describe_pairs(board, heap)
+  expect text.lines().map(line => line.words().list().join(" ")) == rows
 }

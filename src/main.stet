@@ -2,19 +2,13 @@
 import cli
 import io
 import system
-import ./audit
 import ./board { Board }
-import ./chains { Folded }
-import ./heap { Full, Heap }
+import ./heap { Full }
 import ./input { ParseError }
 import ./machine { Machine, Order, Schedule }
+import ./outcome { Outcome }
 import ./outline { Draft }
 import ./parser
-import ./printer
-import ./soundness { is_sound }
-import ./summary
-import ./transfer
-import ./tree_printer
 import ./wiring
 
 // Reduces an interaction net, and prints the result with the number of times each rule was used.
@@ -58,34 +52,13 @@ fn print(write: fn(fn([u8]) fails io.Error) fails io.Error) {
   }
 }
 
-// The final net. Most can be printed as they are, and the rest have to be numbered first.
-type Form = trees(Heap) | numbered(Folded)
-
-spec fn Form.is_printable(self, board: Board) -> Bool {
-  if self is :trees(heap) { tree_printer.can_print(board, heap) } else { true }
-}
-
-data Outcome { form: Form, summary: Text, is_finished: Bool }
-
-fn reduce(board: Board, take draft: Draft, schedule: Schedule) -> Outcome {
-  claim if succeeds { result.form.is_printable(board) }
+// Also returns whether the net finished.
+fn reduce(board: Board, take draft: Draft, schedule: Schedule) -> (Outcome, Bool) {
+  claim if succeeds { result.0.is_printable(board) }
 
   var machine = Machine(board, draft.to_heap(board))
   is_finished = machine.reduce(schedule)
-  text = summary.describe(board, machine.heap, machine.counts())
-  Outcome { form: form_of(board, take machine.heap), summary: text, is_finished }
-}
-
-fn form_of(board: Board, take heap: Heap) -> Form {
-  // A net that's numbered gets the audit too, as well as a Diagram's own check.
-  claim if succeeds {
-    is_sound(board.kinds, old heap) and result.is_printable(board)
-  }
-
-  if audit.check(board, heap) == :outside { return :trees(heap) }
-  runs = transfer.read_back(board, heap)
-  heap = Heap(0)  // Numbering a large net needs the memory.
-  :numbered(chains.fold(runs).numbered())
+  (Outcome(board, machine), is_finished)
 }
 
 fn run(options: Options) {
@@ -96,18 +69,9 @@ fn run(options: Options) {
 
   var net = board.take_net() else fail Failure.refused("there's no net to reduce")
   schedule = Schedule { order: options.order, seed: options.seed, limit: options.limit }
-  outcome = reduce(board, take net.draft, schedule) catch _ { fail outgrown() }
-
-  print(add => {
-    match outcome.form {
-      :trees(heap) => tree_printer.write_net(board, net.outside_names, heap, add)
-      :numbered(form) => printer.write_net(board, net.outside_names, form, text => add(text))
-    }
-
-    add(outcome.summary)
-  })
-
-  if not outcome.is_finished {
+  (outcome, is_finished) = reduce(board, take net.draft, schedule) catch _ { fail outgrown() }
+  print(add => outcome.write(board, net.outside_names, add))
+  if not is_finished {
     fail Failure.unfinished("the net hadn't finished at the limit")
   }
 }

@@ -37,6 +37,20 @@ pub inline fn add_copies(edit heap: Heap, tree: Block, count: u32) {
   heap.cells[cell_of(tree, 2)] += count
 }
 
+// Returns the last run of a chain of one kind, and the number of nodes in the chain.
+pub fn follow_chain(heap: Heap, first: Block) -> (Block, Int) {
+  var last = first, length = Int(heap.run_length(first))
+  loop {
+    link = heap.cells[cell_of(last, 1)]
+    if not is_main(link) or heap.kind(unboxed(heap, link)) != heap.kind(first) {
+      return (last, length)
+    }
+
+    last = unboxed(heap, link)
+    length += heap.run_length(last)
+  }
+}
+
 // Passes `visit` each node of a tree, and each box in it, but nothing that's inside a box. It stops
 // and returns false if the tree isn't closed, or if `visit` returns false.
 pub inline fn walk(board: Board, heap: Heap, root: Block, visit: fn(Block) -> Bool) -> Bool {

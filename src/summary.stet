@@ -7,7 +7,7 @@ import ./sharing { unboxed }
 data Row { count: i128, pair: Text }
 
 // `counts` says how many times each of the board's rules was used.
-pub fn describe(board: Board, heap: Heap, counts: [i128]) -> Text {
+pub fn describe_rewrites(board: Board, counts: [i128]) -> Text {
   var used = List<Row>()
   for at, rule in board.rules {
     if counts[at] > 0 {
@@ -15,13 +15,13 @@ pub fn describe(board: Board, heap: Heap, counts: [i128]) -> Text {
     }
   }
 
-  var text = section(total(used, "rewrite"), used)
-  stuck = pairs_with_no_rule(board, heap)
-  if not stuck.is_empty() {
-    text.add(section("{total(stuck, "pair")} with no rule", stuck))
-  }
+  section(total(used, "rewrite"), used)
+}
 
-  text
+// It's empty if every pair has a rule.
+pub fn describe_pairs(board: Board, heap: Heap) -> Text {
+  stuck = pairs_with_no_rule(board, heap)
+  if stuck.is_empty() { "" } else { section("{total(stuck, "pair")} with no rule", stuck) }
 }
 
 // The rows are in the order that the kinds were declared.

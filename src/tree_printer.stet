@@ -5,7 +5,7 @@ import ./blocks { Block, Link, box, cell_at, cell_of, is_main, link_to, rare }
 import ./board { Board }
 import ./heap { Heap, first_outside_cell }
 import ./printer
-import ./sharing { is_box, unboxed }
+import ./sharing { follow_chain, is_box, unboxed }
 import ./soundness { is_sound }
 
 const buffer_size = 1 << 16
@@ -129,7 +129,7 @@ fn Printer.write_term<E>(edit self, root: Int, add: fn([u8]) fails E) fails E {
       declaration = @board.kinds[@heap.kind(node)]
       @write(declaration.name, add)
       if declaration.arity == 1 {
-        (last, length) = @follow_chain(node)
+        (last, length) = follow_chain(@heap, node)
         if length > 1 { @write("^{length}", add) }
         cell = cell_of(last, 1)
       } else {
@@ -209,20 +209,6 @@ fn Printer.short_text(self, node: Block) -> Text? {
   if declaration.arity > 1 or leaf >= rare { return none }
   length = @heap.run_length(node)
   "{declaration.name}{if length > 1 { "^{length}" } else { "" }}({@board.kinds[leaf].name})"
-}
-
-// Returns the last run of a chain of one kind, and the number of nodes in the chain.
-fn Printer.follow_chain(self, first: Block) -> (Block, Int) {
-  var last = first, length = Int(@heap.run_length(first))
-  loop {
-    link = @heap.cells[cell_of(last, 1)]
-    if not is_main(link) or @heap.kind(unboxed(@heap, link)) != @heap.kind(first) {
-      return (last, length)
-    }
-
-    last = unboxed(@heap, link)
-    length += @heap.run_length(last)
-  }
 }
 
 // Writes the name of the wire from a cell. It's called once for each end.
