@@ -79,4 +79,6 @@ pub fn Board.add_equation(edit self, name: Str, take equation: Equation) {
   @equations[name] = equation
 }
 
+pub fn Board.take_equations(edit self) -> Map<Text, Equation> { replace(edit @equations, Map()) }
+
 pub fn Board.pair_name(self, a: Kind, b: Kind) -> Text { "{@kinds[a].name} >< {@kinds[b].name}" }

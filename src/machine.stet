@@ -31,21 +31,31 @@ pub type Order = newest | oldest | random
 
 pub data Schedule { order: Order = :newest, seed: Int = 0, limit: Size? = none }
 
+// Shortcuts do rewrites out of turn, which would show in a net that's stopped by a limit.
+fn Schedule.takes_shortcuts(self) -> Bool { @order == :newest and @limit is none }
+
+pub fn compile(board: Board, schedule: Schedule) -> Code { Code(board, schedule.takes_shortcuts()) }
+
 // Rewrites pairs until there are none left that have a rule, and returns true. Returns false if
 // that would take more rewrites than the limit.
 pub fn Machine.reduce(edit self, schedule: Schedule = Schedule {}) -> Bool fails Full {
+  @reduce_with(compile(@board, schedule), schedule)
+}
+
+// The same, with rules that have already been compiled for this schedule.
+pub fn Machine.reduce_with(edit self, code: Code, schedule: Schedule) -> Bool fails Full {
   // Each order gets its own copy of the loop.
   match schedule.order {
-    :newest => @reduce_by(schedule, (edit pairs) => pairs.pop())
+    :newest => @reduce_by(code, schedule, (edit pairs) => pairs.pop())
     :oldest => {
       var taken = 0
-      is_finished = @reduce_by(schedule, (edit pairs) => take_oldest(edit pairs, edit taken))
+      is_finished = @reduce_by(code, schedule, (edit pairs) => take_oldest(edit pairs, edit taken))
       @heap.pairs.remove_range(0, taken)
       is_finished
     }
     :random => {
       var rng = random.new(schedule.seed)
-      @reduce_by(schedule, (edit pairs) => {
+      @reduce_by(code, schedule, (edit pairs) => {
         last = try pairs.pop()
         at = rng.below(pairs.size + 1)
         if at == pairs.size { last } else { replace(edit pairs[at], last) }
@@ -66,11 +76,13 @@ inline fn take_oldest(edit pairs: List<Pair>, edit taken: Int) -> Pair? {
 // the processor can start on the instructions before it has loaded the pair's tags.
 data Guess { entry: u16, start: u32 }
 
-fn Machine.reduce_by(edit self, schedule: Schedule, take_pair: fn(edit List<Pair>) -> Pair?) -> Bool
-    fails Full {
-  // Shortcuts do rewrites out of turn, which would show in a net that's stopped by a limit.
-  with_shortcuts = schedule.order == :newest and schedule.limit is none
-  code = Code(@board, with_shortcuts)
+fn Machine.reduce_by(
+  edit self,
+  code: Code,
+  schedule: Schedule,
+  take_pair: fn(edit List<Pair>) -> Pair?,
+) -> Bool fails Full {
+  with_shortcuts = schedule.takes_shortcuts()
   table = code.table[..table_width * table_width]
   var registers = code.new_registers(), rewrites = 0
   var guesses = List.filled(code.instructions.size, Guess { entry: 0, start: table[0] })

@@ -1,8 +1,9 @@
-// The command: reads the files onto one board, reduces its net, and prints the result.
+// The command: reads the files onto one board, and reduces its net or checks its equations.
 import cli
 import io
 import system
-import ./board { Board }
+import ./board { Board, Equation }
+import ./equations
 import ./heap { Full }
 import ./input { ParseError }
 import ./machine { Machine, Order, Schedule }
@@ -18,7 +19,8 @@ data Options {
   seed: Int = 0,                // the seed for --order random
   limit: Size?,                 // stop after N rewrites, and print the net as it is then
   programs: Bool,               // print each rule's wiring program, and don't reduce the net
-}
+  check: Bool,                  // check each equation, and don't reduce the net
+} where not (check and programs), "--check and --programs can't be used together"
 
 Options is cli.Cli { files as "FILE", order as "--order" }
 
@@ -61,19 +63,49 @@ fn reduce(board: Board, take draft: Draft, schedule: Schedule) -> (Outcome, Bool
   (Outcome(board, machine), is_finished)
 }
 
-fn run(options: Options) {
-  var board = read_board(options.files)
-  if options.programs {
-    return print(add => for rule in board.rules { add(wiring.listing(board, rule)) })
-  }
-
+fn reduce_net(take board: Board, schedule: Schedule) {
   var net = board.take_net() else fail Failure.refused("there's no net to reduce")
-  schedule = Schedule { order: options.order, seed: options.seed, limit: options.limit }
   (outcome, is_finished) = reduce(board, take net.draft, schedule) catch _ { fail outgrown() }
   print(add => outcome.write(board, net.outside_names, add))
   if not is_finished {
     fail Failure.unfinished("the net hadn't finished at the limit")
   }
+}
+
+// Returns the exit code. Each answer is printed at once, since the next may never come.
+fn check_equations(take board: Board, schedule: Schedule) -> u8 {
+  all = board.take_equations()
+  if all.is_empty() { fail Failure.refused("there's no equation to check") }
+  code = machine.compile(board, schedule)
+  var exit_code: u8 = 0
+  for name, equation in take all {
+    Equation { outside_names, left, right } = take equation
+    verdict = equations.decide(board, code, schedule, left, right)
+    print(add => verdict.write(board, name, outside_names, add))
+    exit_code = max(exit_code, verdict.exit_code())
+  }
+
+  exit_code
+}
+
+// Returns the exit code.
+fn run(options: Options) -> u8 {
+  // Equations are only reduced with --check, and the net only without it.
+  claim if options.check { reduce never called } else { equations.decide never called }
+
+  // A mistake anywhere in the input is found before anything is printed.
+  claim before print(_) { read_board returned _ }
+
+  board = read_board(options.files)
+  schedule = Schedule { order: options.order, seed: options.seed, limit: options.limit }
+  if options.check { return check_equations(board, schedule) }
+  if options.programs {
+    print(add => for rule in board.rules { add(wiring.listing(board, rule)) })
+  } else {
+    reduce_net(board, schedule)
+  }
+
+  0
 }
 
 // Prints the message on standard error, with any control characters escaped, and returns the code.
@@ -84,12 +116,10 @@ fn report_error(exit_code: u8, message: Str) -> u8 {
 fn main() -> u8 {
   options = cli.read<Options>("rewire") catch e { return cli.report(e) }
   run(options) catch failure {
-    return match failure {
+    match failure {
       :refused(message) => report_error(1, message)
       :io_failed(message) => report_error(2, message)
       :unfinished(message) => report_error(3, message)
     }
   }
-
-  0
 }

@@ -1,0 +1,79 @@
+// Checks an equation, by reducing both of its sides and comparing what's left.
+import ./board { Board }
+import ./code { Code }
+import ./machine { Machine, Schedule }
+import ./outcome { Outcome }
+import ./outline { Draft }
+
+pub type Verdict = holds(Outcome) | differs(left: Outcome, right: Outcome) | undecided
+
+spec fn Verdict.is_printable(self, board: Board) -> Bool {
+  if self is :differs(left, right) {
+    left.is_printable(board) and right.is_printable(board)
+  } else {
+    true
+  }
+}
+
+// `code` is the board's rules, compiled for the schedule.
+pub fn decide(
+  board: Board,
+  code: Code,
+  schedule: Schedule,
+  take left: Draft,
+  take right: Draft,
+) -> Verdict {
+  claim result.is_printable(board)
+  claim if result is :holds(_) { Outcome.has_same_net returned true }
+  claim if result is :differs(_, _) { Outcome.has_same_net returned false }
+  claim if result is :undecided { finish returned none }
+
+  left_outcome = finish(board, code, schedule, left) else return :undecided
+  right_outcome = finish(board, code, schedule, right) else return :undecided
+  if left_outcome.has_same_net(board, right_outcome) {
+    :holds(left_outcome)
+  } else {
+    :differs(left_outcome, right_outcome)
+  }
+}
+
+// Returns none if the side is stopped by the limit, or outgrows the machine's addresses.
+fn finish(board: Board, code: Code, schedule: Schedule, take side: Draft) -> Outcome? {
+  claim if result is some(outcome) { outcome.is_printable(board) }
+
+  // A net that was stopped is never compared.
+  claim if result is not none { Machine.reduce_with returned true }
+
+  {
+    var machine = Machine(board, side.to_heap(board))
+    if not machine.reduce_with(code, schedule) { return none }
+    Outcome(board, machine)
+  } catch _ {
+    return none
+  }
+}
+
+// Passes the text to `add`, a piece at a time.
+pub fn Verdict.write<E>(self, board: Board, name: Str, outside_names: [Text], add: fn([u8]) fails E)
+    fails E {
+  proved require @is_printable(board)
+
+  match self {
+    :holds(outcome) => add("{name} holds\n{outcome.pairs_with_no_rule}")
+    :differs(left, right) => {
+      add("{name} fails\n")
+      left.write(board, outside_names, add)
+      right.write(board, outside_names, add)
+    }
+    :undecided => add("{name} is undecided\n")
+  }
+}
+
+// A run exits with the highest of its equations' codes.
+pub fn Verdict.exit_code(self) -> u8 {
+  match self {
+    :holds(_) => 0
+    :undecided => 3
+    :differs(_, _) => 4
+  }
+}
