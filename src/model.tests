@@ -2,7 +2,9 @@
 import random { Rng }
 import ./audit
 import ./canonical { canonical }
+import ./diagram { Diagram }
 import ./drawings { Cell, Drawing, Shape, draw, is_same_diagram, random_shapes, rule_text }
+import ./equations
 import ./helpers {
   diagram_of, expect_same_stuck_pairs, kinds, padding, parse, parse_net, plain_net,
 }
@@ -154,4 +156,54 @@ test "a run stops at the limit just where the plain machine's does" (seed: u32, 
     expect canonical(diagram_of(board, machine.heap)) == canonical(plain.diagram())
     expect_same_stuck_pairs(board, machine.heap, plain.diagram())
   }
+}
+
+// Returns what the plain reducer makes of the net, if it finishes.
+fn Model.final_net(self) -> Diagram? {
+  var model = copy self
+  if model.reduce() { canonical(parse_net(model.net.net_text())) } else { none }
+}
+
+// Sets a net equal to itself a few rewrites later, perhaps with two wires exchanged. Returns the
+// exit code.
+fn compare_equation(seed: Int) -> u8 {
+  model = random_model(seed)
+  var rng = random.new(seed), later = copy model
+  for _ in 0..rng.below(10) {
+    if later.find_pair() is some((rule, left, right)) { later.rewrite(rule, left, right) }
+  }
+
+  edit cells = later.net.cells
+  if cells.size >= 2 and rng.chance(0.5) {
+    cells.edit_two(0, 1, (a, b) => swap(edit a.wires[0], edit b.wires[0]))
+  }
+
+  rng.shuffle(edit cells)
+  other = later.net
+  expected: u8 = match (model.final_net(), later.final_net()) {
+    (some(left), some(right)) => if left == right { 0 } else { 4 }
+    else => 3
+  }
+
+  names = List.filled_by(other.outside.size, at => "o{at}").join(", ")
+  board = parse("{model.text()} equation e({names}) {model.net.body_text()} = {other.body_text()}")
+  equation = board.equations["e"]
+  var schedules = Order.all.map(order => Schedule { order, seed, limit: max_rewrites })
+  if expected != 3 { schedules.push(Schedule {}) }
+  for schedule in schedules {
+    code = machine.compile(board, schedule)
+    verdict = equations.decide(board, code, schedule, equation.left, equation.right)
+    expect verdict.exit_code() == expected
+  }
+
+  expected
+}
+
+test "an equation holds just when the plain reducer gives one net, in any order" (seed: u32) {
+  _ = compare_equation(seed)
+}
+
+test "the random equations get every answer" {
+  codes = List.filled_by(100, compare_equation)
+  for code in [0, 3, 4] { expect codes.count(each => each == code) >= 5 }
 }
