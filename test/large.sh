@@ -80,3 +80,27 @@ code=0
 echo 'net(r) { S^100000(Z) ~ Mul(r, S^100000(Z)) }' | reduce - > huge 2> error || code=$?
 [ "$code" = 3 ] && [ ! -s huge ] || { echo "the huge product exited with $code"; exit 1; }
 expect_line error "rewire: the net has outgrown the machine's 32-bit addresses"
+
+# Three million items from two small diagrams.
+"$PROGRAM" loads/diagrams.net > diagrams
+expect_line diagrams '  r ~ S^1000000(Z)'
+expect_line diagrams '# 7,000,001 rewrites'
+
+# Equations with two billion nodes, the most closed wires that a side can have, and long lists.
+cat > laws <<'END'
+diagram a ~ Ring(b) { a ~ b, x ~ x }
+diagram xs ~ Items(rest) { xs ~ Cons(Z, Cons(S(Z), rest)) }
+diagram xs ~ Reversed(rest) { xs ~ Cons(S(Z), Cons(Z, rest)) }
+equation commutes(r) { S^50000(Z) ~ Mul(r, S^40000(Z)) } = { S^40000(Z) ~ Mul(r, S^50000(Z)) }
+equation rings { Z ~ Ring^4294967295(Erase) } = { x ~ Ring^4294967294(x) }
+equation reverses(r) { Items^1000000(Nil) ~ Reverse(r, Nil) } = { r ~ Reversed^1000000(Nil) }
+END
+reduce --check laws > answers
+printf '%s holds\n' commutes rings reverses | cmp - answers
+
+# The rules are compiled once, and not for each side. This one takes about 0.1 s.
+awk 'BEGIN {
+  print "rule Nil >< Erase { S^50000(Z) ~ Erase }"
+  for (i = 0; i < 5000; i++) print "equation e" i "(r) { S^" i "(Z) ~ Add(r, Z) } = { r ~ S^" i "(Z) }"
+}' | reduce --check - > answers
+[ "$(grep -c ' holds$' answers)" = 5000 ] || { echo "not every equation held"; exit 1; }

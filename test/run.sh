@@ -30,6 +30,16 @@ expect_text out 'sorted ~ Cons(Z, Cons(S(Z), Cons(S^2(Z), Cons(S^3(Z), Cons(S^4(
 expect_exit 3 "$PROGRAM" --order oldest --limit 1000 "$examples/combinators.net"
 expect_text out '# 1,000 rewrites'
 
+expect_exit 0 "$PROGRAM" "$examples/arithmetic.rules" "$examples/laws.net"
+expect_text out 'answer ~ S^576(Z)'
+
+expect_exit 0 "$PROGRAM" --check "$examples/arithmetic.rules" "$examples/laws.net"
+printf '%s holds\n' twice scaling zero discard | cmp - out
+
+echo 'node A, B  equation same(r) { r ~ A } = { r ~ B }' > unequal
+expect_exit 4 "$PROGRAM" --check unequal
+expect_text out 'same fails'
+
 echo 'node A(x), B  rule A(x) >< B {}' > lossy
 expect_exit 1 "$PROGRAM" lossy
 expect_text err 'lossy:1:22: the outside connection x is lost'
