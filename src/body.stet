@@ -1,8 +1,8 @@
-// Builds what's between a rule's or a net's braces, a term at a time.
+// Builds what's between a body's braces, a term at a time.
 //
-// It's built in a Sketch, which has a node for each part of its Outline. A net can be large, so its
-// nodes go straight into a heap, and the Sketch only joins its terms and named wires. There it has
-// a stub for each port that's on such a wire.
+// It's built in a Sketch, which has a node for each part of its Outline. A net or a side of an
+// equation can be large, so its nodes go straight into a heap, and the Sketch only joins its terms
+// and named wires. There it has a stub for each port that's on such a wire.
 import ./blocks { Block, Link, cell_at, cell_of, is_main, link_to, rare }
 import ./board { Board, Definition, Symbol }
 import ./diagram { Diagram, Kind, Port, TooLarge }

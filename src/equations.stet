@@ -26,7 +26,10 @@ pub fn decide(
   claim result.is_printable(board)
   claim if result is :holds(_) { Outcome.has_same_net returned true }
   claim if result is :differs(_, _) { Outcome.has_same_net returned false }
-  claim if result is :undecided { finish returned none }
+
+  // There's an answer just when both sides have finished.
+  claim (result is :undecided) == (finish returned none)
+  claim result is :undecided or (finish(side: left) called and finish(side: right) called)
 
   left_outcome = finish(board, code, schedule, left) else return :undecided
   right_outcome = finish(board, code, schedule, right) else return :undecided

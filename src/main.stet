@@ -95,6 +95,7 @@ fn run(options: Options) -> u8 {
 
   // A mistake anywhere in the input is found before anything is printed.
   claim before print(_) { read_board returned _ }
+  claim never uses Stdout except [print]
 
   board = read_board(options.files)
   schedule = Schedule { order: options.order, seed: options.seed, limit: options.limit }
