@@ -2,7 +2,8 @@
 //
 // It's built in a Sketch, which has a node for each part of its Outline. A net or a side of an
 // equation can be large, so its nodes go straight into a heap, and the Sketch only joins its terms
-// and named wires. There it has a stub for each port that's on such a wire.
+// and named wires. There it has a stub for each port that's on such a wire, whose kind is that
+// port's link.
 import ./blocks { Block, Link, cell_at, cell_of, is_main, link_to, rare }
 import ./board { Board, Definition, Symbol }
 import ./diagram { Diagram, Kind, Port, TooLarge }
@@ -28,7 +29,7 @@ pub data Open { symbol: Symbol, ports_left: u32, next: Plug = 0, count: Int = 1 
 pub type Body {
   pub sketch: Sketch,
   pub readonly positions: List<Position>,  // Those of the sketch's mentions.
-  parts: List<Part> = [],                  // By the sketch's node.
+  parts: List<Part> = [],                  // By the sketch's node, but for the latest stubs.
   heap: Heap?,
   ports: Int,
 
@@ -59,11 +60,11 @@ fn Body.current_hole(self) -> Link {
   link
 }
 
-// Returns the part's first port in the sketch.
-fn Body.add_part(edit self, part: Part, arity: Size) -> Port fails TooLarge {
-  main = @sketch.add_node(Kind(@parts.size), arity)
-  @parts.push(part)
-  main
+fn Body.add_stub(edit self, link: Link) -> End fails TooLarge { :port(@sketch.add_node(link, 0)) }
+
+// Lists the stubs that have come since the last of the other parts.
+fn Body.list_stubs(edit self) {
+  for link in @sketch.layout.kinds[@parts.size..] { @parts.push(:stub(link)) }
 }
 
 pub fn Body.add_wire(edit self, name: Str, at: Position) fails TooLarge {
@@ -77,13 +78,15 @@ fn Body.attach(edit self, end: End) fails TooLarge {
   match @hole {
     :root => @root = end
     :port(port) => @sketch.connect(:port(port), end)
-    :cell(link) => @sketch.connect(:port(@add_part(:stub(link), 0)), end)
+    :cell(link) => @sketch.connect(@add_stub(link), end)
   }
 }
 
 // Adds a part to the term, and moves the hole to its first auxiliary port.
 fn Body.add_to_sketch(edit self, part: Part, arity: Size) fails TooLarge {
-  main = @add_part(part, arity)
+  @list_stubs()
+  main = @sketch.add_node(Kind(@parts.size), arity)
+  @parts.push(part)
   @attach(:port(main))
   if arity > 0 { @hole = :port(main + 1) }
 }
@@ -135,11 +138,7 @@ inline fn Body.add_to_heap(edit self, kind: Kind, arity: Size, copies: u32) fail
   }
 
   node = if arity == 1 { heap.create_run(kind, copies) } else { heap.create(kind, arity) }
-  if @hole is :cell(link) {
-    heap.hang(node, cell_at(link))
-  } else {
-    @attach(:port(@add_part(:stub(node), 0)))
-  }
+  if @hole is :cell(link) { heap.hang(node, cell_at(link)) } else { @attach(@add_stub(node)) }
 
   if arity > 0 { @hole = :cell(link_to(cell_of(node, 1))) }
   @open_run = if arity == 1 { (node, kind) } else { none }
@@ -266,7 +265,8 @@ pub fn Body.finish_term(edit self) -> End {
 }
 
 // `wires` is the finished sketch.
-pub fn Body.finish(self, board: Board, wires: Diagram) -> Outline fails TooManyLoops {
+pub fn Body.finish(edit self, board: Board, wires: Diagram) -> Outline fails TooManyLoops {
+  @list_stubs()
   Outline(board, wires, @parts, u32(@ports - wires.layout.outside))
 }
 
@@ -276,5 +276,21 @@ pub fn Body.finish_net(edit self, board: Board, wires: Diagram) -> Draft fails T
     if phrase.item >= rare { sharing.add_copies(edit heap, phrase.item, phrase.uses) }
   }
 
-  Draft(heap, @finish(board, wires))
+  if not @parts.is_empty() { return Draft(heap, @finish(board, wires)) }
+
+  // With no diagram to write out, it's quicker to join the stubs now. That's in the order of the
+  // text, which decides which pair is the oldest.
+  for port, peer in wires.peers {
+    if port < peer {
+      heap.join(stub_link(wires, Port(port)), stub_link(wires, peer))
+    }
+  }
+
+  heap.loops = wires.loops
+  Draft(heap, none)
+}
+
+fn stub_link(wires: Diagram, port: Port) -> Link {
+  stub = wires.layout.owner(port) else return link_to(first_outside_cell + port)
+  wires.layout.kinds[stub]
 }

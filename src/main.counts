@@ -26,16 +26,18 @@
 =Board_find_rule#0b70cacc 0b827a6f 524288 4c7d80000077000080
 =Board_find_symbol#889a961e 226fa55c 2097152 abc380000080000066
 @./src/body
-=Body_add_part#216652f2 6df81453 2097152 deaf80000080000001
-=Body_add_to_sketch#01caffea a82e114a 512 abc380abc3801b748081eb7f000080000001000001
+=Body_add_stub#293088af 226fa55c 2097152 abc380000080000001
+=Body_add_to_sketch#01caffea fc5d0235 512 04ea80abc3801b748081eb7f000080000001000001
 =Body_add_wire#c3035504 c59aae2e 1048576 825180000080000001
 =Body_attach#d4d0ac4c 369463d5 2097152 00048000017f585b67abc37c585b7c000080000001000001
 =Body_current_hole#1c40d1a4 59304aae 524288 10dd80000080000001
-=Body_finish_net#cc19770b 8d2ac6b3 8 10dd800001801b7492cb10928f1f8cbb3492abc3802a3280000001000001
+=Body_finish_net#cc19770b c3813e65 8 10dd800001801b7492cb10928f1f8cbb349210dd800001801b74a4af20a47d71a21b74a200019ecfcea00001a2561f80d7337f0001800001a2bb34a42a3280abc3792a3279000001000001
 =Body_finish_term#a9378479 59304aae 2097152 10dd80000080000001
 =Body_learn#33f27fe1 55634490 8192 10dd801b7480c42e8010dd80d2a380e66079303e79105279725d6998a37918be77abc377abc3777f0f770000010000010d3d7700007600000100007f00007b000001
+=Body_list_stubs#89782dcd a4fa2f1f 512 f368801b7480bb3470000080
 =Body_read_known#377971f5 468221f0 16384 1b7480f0808000010110dd8010dd80ffd280f3688093a28fe8fb8fbb348d1b749910dd99d0e392e0409900018d694a8fab3c8f148d8f5f7b8faf208f7a378fcb1001345001725d0100010110dd01abc3010001010001017f0f0110dd0100010100010110dd8fabc37f00017f00010138488f10dd8f451b8f0000010000018fd480c06d8010dd8081eb80000101000080000001000001
 =Body_spare_ports#2ee4c911 8abad8f6 2097152 ed6d80
+=stub_link#bb4bf93e f17df2cf 2097152 abc38032118082215c
 @./src/canonical
 =Walker_choose_root#247fc1d5 9056af6e 262144 000180585b801b748321e482abc3800001010001801b748200028010dd800001807d970110dd80000101585b80000280000280000101bb348000018010dd80cb1080cacd5aa05e8000008095b801000001
 =Walker_drop_symmetric#4a04dc70 df2374c7 262144 10dd80000080a31101cb10011b74013e80010001011b7401fc6e011b7401af2001dd41010001011b7401af2001dd410110dd01000101085f01942c01c93b01bb3401585b011b7401c93b011b7401af2001dd41013e80011b7401000101bb3401bb3401000101bb3401000101000001
@@ -83,7 +85,7 @@
 =Layout_main_port#a6c182a9 d46542e1 33554432 321180
 =Layout_new#f798cc5f b89b89f8 512 cb1080cb108000018000010110dd80c93b8000010110dd80000080000001
 =Layout_node_headed_by#6bfcecf6 50246c2c 4194304 abc380abc38000007e00007e000055
-=Layout_owner#2555e5d5 a274f1de 8388608 af2080000060defd80
+=Layout_owner#2555e5d5 a274f1de 16777216 af2080000060defd80
 =Layout_port_count#1f8f100d ddb0f0f7 8388608 f9e580
 @./src/heap
 =Heap_add_batch#dfdbf081 bfeca09e 16384 9de3800001801b7490fc4b90000080000001
@@ -112,17 +114,16 @@
 @./src/outline
 =DiagramCanvas_add_for_Canvas#318a3ce7 19bca5e3 512 fc72801b7482abc3809e0e801b74835725821b7480d9050115d7017d9701000001000001bb348000000142c980
 =DiagramCanvas_join_for_Canvas#b90fd8e9 d2b89530 1024 a0fd80
-=Draft_to_heap#e45747e3 88667e31 8 5b2280585b801b749ebb349e514c80000080000001000001
 =Frame_finish_copy#4ced2803 60b5a161 2097152 3e80801b747f3c437f00017f00017f871c80
 =HeapCanvas_add_for_Canvas#a528f455 2486b49a 4194304 10dd807a377acb1001345001725d0100010110dd01abc3010001010001017f0f0110dd0100010100010110dd7aabc36e00016e00010138487a10dd7a1b747afc6e7a585b0138487a00010110dd7a00017a00000110dd807d977e00017e00028000017e3bc77e10dd8000017e7a377ecb1001345001725d0100010110dd01abc30100010100010138480110dd0100010100010110dd7eabc30100010100010138487e10dd7e1b747efc6e7e585b0138487e00010110dd7e00017e00010110dd80000180d9b580000001
-=HeapCanvas_join_for_Canvas#d140b3da fecae1e3 8388608 1b74801b74780001781b74801b7480000101cfce80000180561f59d73359000159000180000080
-=Outline_new#8731a034 3ae88088 256 c93b801b749a10dd9a33ca71bb349af368801b7484af208300017d000182bb3483585b801b749adeaf9a7a0271f368011b7401ccc00100010110dd710001010001710001710001719e0e9a1b749cbb349abb349a0001801b749a62f19a0001801b749a1f839aabc380cb1080cb108000018000010110dd80c93b8000010100018000010110dd80000080000001
+=HeapCanvas_join_for_Canvas#d140b3da fecae1e3 4194304 1b74801b74530001531b74801b7480000101cfce80000180561f53d73353000153000180000080
+=Outline_new#8731a034 3ae88088 256 c93b801b748310dd8133ca71bb3481f368801b7484af208300017d000182bb3483585b801b7483deaf817a0271f368011b7401ccc00100010110dd710001010001710001710001719e0e811b7485bb3484bb34810001801b748662f1850001801b74861f8385abc380cb1080cb108000018000010110dd80c93b8000010100018000010110dd80000080000001
 =Outline_to_diagram#b5d969d3 05062c1e 256 abc3800001801b7484572583abc380296e80000001000001
 =Outline_wire_up#bc6845d8 e3620986 256 0001801b7485af208495a97fbb3484f368801b748322fe82cb1080cb108075698000017f000080000001000001
-=Outline_wire_up#bd2fd378 e3620986 2097152 0001801b7486af208595a982bb3485f368801b748322fe82cb1080cb1080756980000180000080000001000001
+=Outline_wire_up#bd2fd378 e3620986 2097152 0001801b7485af208595a981bb3485f368801b748322fe82cb1080cb1080756980000180000080000001000001
 =Outline_write_out#1e5894ee 2eee4846 256 abc3800001801b7484b61683af207d15837b00017d10df82bb3483000080000001
 =Outline_write_parts#69277466 2317cf47 256 000180cb10831b74839e09814de08181eb811b748457258281eb8100000140390181eb01000181000001abc3801b7480f0800100018010dd80000101000080000101000181
-=Outline_write_parts#bea164b7 2317cf47 8 000180cb10a81b74a89e09a74de0a681eba61b74a85725a681eba60000014039a081eba40001a7000001abc3a41b74a0f080a000018010dda00001a00000800001a40001a8
+=Outline_write_parts#bea164b7 2317cf47 1 000180cb10af1b74af9e09ae4de0ad81ebad1b74af5725ad81ebad0000014039a881eb830001ae000001abc3ab1b74a8f080a800018010dda80001a80000800001ab0001af
 =ends_at#e9948500 c90298e7 256 0001801b748410dd83957e82bb3483000080
 @./src/parser
 =is_kind#d9ca3a96 dc1fe0c5 512 cb10801b748000018000010110dd80cb1080cb1080cb1074cdcb74000174000180000080
@@ -306,12 +307,12 @@
 =List_into_text_lossy#3314b12c 9f56ef05 1024 abc3802a3201000080
 =LogLine_formed#bec5dee6 22255968 2 000180abc38a00028a10dd01422501cb108acb10019e0e01cb108acb108acb108acb100110dd8a10dd8a10dd8acb108acb1001cb108acb1001cb108acdcb0100018a00018a00018a00028aa3b801758801585b8a00018a00018a00018a000080
 =Map_entry_list#c55e49a8 320fb825 262144 0001801b7483bb3482000080
-=Map_find#05755d7e eb2b450b 16384 1b74800001801b748010dd80000180bb346900010100008078a57810dd78585b7843af01000178abc301585b0143af0178a501abc30100010100010100000124e778cad978c93b78000101a3b801000101000101000478000078000001825101000101000101000001000001
+=Map_find#05755d7e eb2b450b 16384 1b74800001801b748010dd80000180bb346900010100008078a57810dd78585b7843af01000178abc301585b0143af0178a501abc30100010100010100000124e778cad978c93b78000101a3b866000166000101000478000078000001825166000166000101000066000001
 =Map_find#45acec47 8c3a0502 1024 1b74800001801b7482000280000101bb348000018000008078a50110dd01585b0143af01000101abc301585b0143af0178a501abc30100010100010100000124e701d26001c93b01000101a3b801000101000101000401000001000001825101000101000101000001000001
 =Map_find#6842e01f d5a099e4 2097152 1b748000017e1b74803e808000017ebb347e00010100007e78a57e10dd7e585b7e43af0100017eabc301585b0143af0178a501abc30100010100010100000124e77e599b7ec93b7e000101a3b80100010100010100047e00007e000001825101000101000101000001000001
 =Map_find#6e7a0adb d5a099e4 1024 1b74800001801b74823e8081000179bb348000018000008078a50110dd01585b0143af01000101abc301585b0143af0178a501abc30100010100010100000124e701599b01c93b01000101a3b801000101000101000401000001000001825101000101000101000001000001
 =Map_find#6efe60ea d5a099e4 262144 1b74800001801b74803e8080000180bb340100015a00008078a50110dd01585b0143af01000101abc301585b0143af0178a501abc30100010100010100000124e701599b01c93b01000101a3b801000101000101000401000001000001825101000101000101000001000001
-=Map_find#7d26a097 d5a099e4 2097152 1b748000017e1b747f3e807f00017ebb347c00016000007e78a57e10dd7e585b7e43af0100017eabc301585b0143af0178a501abc30100010100010100000124e77e599b7ec93b7e000101a3b86800015b00016800047e00007e00006882515b00010100015b00005b000001
+=Map_find#7d26a097 d5a099e4 2097152 1b748000017e1b747f3e807f00017ebb347c00016000007e78a57e10dd7e585b7e43af0100017eabc301585b0143af0178a501abc30100010100010100000124e77e599b7ec93b7e000101a3b86900016300016800047e00007e000068825163000162000159000063000001
 =Map_find#7d886f47 eb2b450b 4096 1b74800001801b748310dd83000180bb348200017a00008078a50110dd01585b0143af01000101abc301585b0143af0178a501abc30100010100010100000124e701cad901c93b01000101a3b801000101000101000401000001000001825101000101000101000001000001
 =Map_find#83756879 d5a099e4 2048 1b74800001801b74833e8082000101bb348200018000008078a50110dd01585b0143af01000101abc301585b0143af0178a501abc30100010100010100000124e701599b01c93b01000101a3b801000101000101000401000001000001825101000101000101000001000001
 =Map_find#921b3737 d5a099e4 524288 1b74800001661b746a3e806a000101bb346a00016600006678a58010dd80585b8043af01000180abc301585b0143af0178a501abc30100010100010100000124e780599b77c93b77000101a3b880000101000180000480000077000080825101000101000101000001000001
@@ -339,9 +340,9 @@
 =Map_of_pairs#cfbe6dcb 9e421d6a 512 e70d801b74802273010001801b748236e380000080
 =Map_position_or_insert#72668f84 3e30ce52 524288 abc380000001733c80
 =Map_position_or_insert#9ceb58ed 3e30ce52 1048576 abc38000007e733c7e
-=Map_probe#2dfe5ca3 0bb2b497 4096 43af801b7480aad68078a5800001011030801b7480000080000001cad9783f52783f7e66000001
+=Map_probe#2dfe5ca3 0bb2b497 4096 43af801b7480aad68078a5800001011030801b7480000080000001cad9793f52793f7e68000001
 =Map_probe#8bd1ed74 ff391fb3 131072 43af801b7480aad68078a57f00010110307f1b747f00007f000001d2607d3f527d3f7e71000001
-=Map_probe#c19300c3 ff391fb3 262144 43af801b7480aad68078a57e00010110307e1b747e00007e000001d2607e3f527e3f7e71000001
+=Map_probe#c19300c3 ff391fb3 262144 43af801b7480aad68078a57e00010110307e1b747e00007e000001d2607e3f527e3f7e70000001
 =Map_put#2bc1cd58 cbac47ef 1024 cb10802a32011b74800001801b748110dd7d000101bb347d00018010dd800001011b748000018078a50110dd01585b0143af0124e701cad901c93b01000101a3b80100010100010110dd0100010110dd011b7401000201c45301645201000201000101a38f010001010001010005800001018cf50100bd01000180000080000001000001
 =Map_put#76697af4 ab9f33e2 524288 cb10802a32011b748000016c1b746f00026d000101bb346d00016c10dd6c0001011b746c00016c78a58010dd80585b8043af0124e780d2606ac93b0100016aa3b88000017800018010dd8000010110dd801b7480000280c45372645280000280000180a38f780001010001780005800001018cf58000bd78000180000080000001000001
 =Map_put#a234bf4c abdf936e 1024 cb10802a32011b74800001801b74823e807f000101bb347f00018010dd800001011b748000018078a50110dd01585b0143af0124e701599b01c93b01000101a3b80100010100010110dd0100010110dd011b7401000201c45301645201000201000101a38f010001010001010005800001018cf50100bd01000180000080000001000001
@@ -349,17 +350,17 @@
 =Map_put#dc4cb197 cbac47ef 512 cb10802a32011b74800001801b748010dd01000101bb340100018010dd800001011b748000018078a50110dd01585b0143af0124e701cad901c93b01000101a3b80100010100010110dd0100010110dd011b7401000201c45301645201000201000101a38f010001010001010005800001018cf50100bd01000180000080000001000001
 =Map_put#ee1985cb ab9f33e2 524288 cb10802a32011b74800001801b748100027e000101bb347e00018010dd800001011b748000018078a50110dd01585b0143af0124e701d26001c93b01000101a3b80100010100010110dd0100010110dd011b7401000201c45301645201000201000101a38f010001010001010005800001018cf50100bd01000180000080000001000001
 =Map_put#f6a83158 ab9f33e2 512 cb10802a32011b74800001801b7482000280000101bb348000018010dd800001011b748000018078a50110dd01585b0143af0124e701d26001c93b01000101a3b80100010100010110dd0100010110dd011b7401000201c45301645201000201000101a38f010001010001010005800001018cf50100bd01000180000080000001000001
-=Map_put#fcbb8149 abdf936e 512 cb10802a32011b74800001771b747c3e807b000101bb347b00017710dd770001011b747700017778a58010dd80585b8043af0124e780599b01c93b01000101a3b88000017200018010dd8000010110dd801b7480000201c45380645201000280000180a38f760001010001760005800001018cf58000bd76000180000080000001000001
+=Map_put#fcbb8149 abdf936e 512 cb10802a32011b74800001771b747c3e807b000101bb347b00017710dd770001011b747700017778a58010dd80585b8043af0124e780599b01c93b01000101a3b88000017100018010dd8000010110dd801b7480000201c45380645201000280000180a38f760001010001760005800001018cf58000bd76000180000080000001000001
 =Map_remove_from_table#405e3cbc 9d651ab8 2097152 78a580585b8043af0178a58000010124e780cad97ec93b7e000156a3b87e00016e00017e00018010dd8043af6e10dd806d977e43af0135987efe527e46ba7e46ba7e00017e5faa7200017e1b747eb98e7ebb346346ba7ebb346a10dd7ea3b87e82516d00016d000101aeb57e43af0100017e00017e00017e1b747ef0807e00010110dd7e1b747e00017e00007e00000100007e
-=Map_remove_from_table#c6a9c6b6 9d651ab8 128 78a580585b8043af0178a58000010124e780cad980c93b80000101a3b80100010100010100018010dd8043af0110dd806d978043af01359880fe528046ba8046ba800001805faa710001801b7480b98e01bb340146ba01bb340110dd01a3b801825101000101000101aeb50143af010001010001010001011b7480f0808000010110dd801b7480000101000080000001000001
+=Map_remove_from_table#c6a9c6b6 9d651ab8 128 78a580585b8043af0178a58000010124e780cad980c93b80000101a3b80100010100010100018010dd8043af0110dd806d978043af01359880fe528046ba8046ba800001805faa730001801b7480b98e01bb340146ba01bb340110dd01a3b801825101000101000101aeb50143af010001010001010001011b7480f0808000010110dd801b7480000101000080000001000001
 =Map_reserve#9319847e 84cc1651 1024 cb1080000001993a80cb10010e6f01000201c453016452010002011b74011b74012a3201228801000080
 =Map_reserve#a8b15461 84cc1651 512 cb108000007e993a7ecb10010e6f01000201c453016452010002011b74011b74012a320122880100007e
 =Map_reserve#cfb33ca7 84cc1651 512 cb1080000001993a80cb10010e6f01000201c453016452010002011b74011b74012a3201228801000080
 =Map_set#13597c63 ab9f33e2 128 cb10802a32011b748000017e1b7483000282000101bb348200017e10dd7e0001011b747e00017e78a57e10dd7e585b7e43af0124e77ed26001c93b01000101a3b87e00010100017e10dd7e00010110dd7e1b747e000201c4537e64520100027e00017ea38f7a00010100017a0005800001018cf57e00bd7a000180000080000001000001
-=Map_set#2bf03eac cbac47ef 512 cb10802a32011b74800001781b747c10dd7b000101bb347b00017810dd780001011b747800017778a58010dd80585b8043af0124e780cad901c93b01000101a3b88000017000018010dd8000010110dd801b7480000201c45380645201000280000180a38f760001010001760005800001018cf58000bd76000180000080000001000001
+=Map_set#2bf03eac cbac47ef 512 cb10802a32011b74800001781b747c10dd7b000101bb347b00017810dd780001011b747800017778a58010dd80585b8043af0124e780cad901c93b01000101a3b88000017200018010dd8000010110dd801b7480000201c45380645201000280000180a38f760001010001760005800001018cf58000bd76000180000080000001000001
 =Map_set#5006a091 ab9f33e2 524288 cb10802a32011b748000016c1b746f00026d000101bb346d00016c10dd6c0001011b746c00016c78a58010dd80585b8043af0124e780d2606ac93b0100016aa3b88000017800018010dd8000010110dd801b7480000280c45372645280000280000180a38f780001010001780005800001018cf58000bd78000180000080000001000001
-=Map_set#6c210e88 abdf936e 512 cb10802a32011b74800001771b747c3e807b000101bb347b00017710dd770001011b747700017778a58010dd80585b8043af0124e780599b01c93b01000101a3b88000017100018010dd8000010110dd801b7480000201c45380645201000280000180a38f760001010001760005800001018cf58000bd76000180000080000001000001
-=Map_set#7b4d0e8d cbac47ef 1048576 cb10802a32011b74800001621b746610dd66000101bb346600016210dd620001011b746200016278a58010dd80585b8043af0124e780cad901c93b01000101a3b88000016f00018010dd8000010110dd801b7480000201c45380645201000280000180a38f6f00010100016f0005800001018cf58000bd6f000180000080000001000001
+=Map_set#6c210e88 abdf936e 512 cb10802a32011b74800001771b747c3e807b000101bb347b00017710dd770001011b747700017778a58010dd80585b8043af0124e780599b01c93b01000101a3b88000010100018010dd8000010110dd801b7480000201c45380645201000280000180a38f750001010001750005800001018cf58000bd75000180000080000001000001
+=Map_set#7b4d0e8d cbac47ef 1048576 cb10802a32011b74800001621b746610dd66000101bb346600016210dd620001011b746200016278a58010dd80585b8043af0124e780cad958c93b01000158a3b88000016f00018010dd8000010110dd801b7480000201c45380645201000280000180a38f6f00010100016f0005800001018cf58000bd6f000180000080000001000001
 =Map_set#7b92a754 cbac47ef 1024 cb10802a32011b74800001801b748310dd8200017bbb348100017f10dd8000017b1b747f00017f78a50110dd01585b0143af0124e701cad901c93b01000101a3b80100010100010110dd0100010110dd011b7401000201c45301645201000201000101a38f0100010100010100058000017b8cf50100bd0100017f000080000001000001
 =Map_set#7c9688f4 abdf936e 256 cb10802a32011b748000017d1b74823e8081000101bb348100017d10dd7d0001011b747d00017d78a57f10dd7f585b7f43af0124e77f599b01c93b01000101a3b87f00010100017f10dd7f00010110dd7f1b747f000201c4537f64520100027f00017fa38f780001010001780005800001018cf57f00bd78000180000080000001000001
 =Map_set#b8e13ae8 cbac47ef 1024 cb10802a32011b74800001801b748310dd8100017cbb348100017f10dd8000017c1b747f00017f78a50110dd01585b0143af0124e701cad901c93b01000101a3b80100010100010110dd0100010110dd011b7401000201c45301645201000201000101a38f0100010100010100058000017c8cf50100bd0100017f000080000001000001
@@ -385,7 +386,6 @@
 =Slice_before#c426076c 070e6cd8 1048576 1030801b7485a3b88400027dcdcb017d977d00007dbb34841b747f00027f253e7d00017f00007f
 =Slice_insertion_sort_by_shifts#01e44e43 075538cd 1024 585b801b7483b1e582f080801b7480b1e57ef0807a000180bb3482000080
 =Slice_insertion_sort_by_shifts#dddf3b58 f9a80409 1024 585b801b7482204b7fcdcb017d977f00027ff0807b1b747c5d8e79cdcb017d9779000279f0807700017bbb347f000080
-=Slice_leading_run#bdf8d807 beaf50ac 1 1216800000010001801b74a63d44a6000101bb34a60001801b74800000800001011b74013d4401000101bb3401000101000001
 =Slice_leading_run#c5f5c1ba 9569745c 1 1216800000010001801b74a6c06da60001013e80a60001a600018010dda60001800002a6cdcb017d97a60001a6a3b8a6000101bb34a60001801b74800000800001011b7401c06d010001013e800100010100010110dd01000101000201cdcb017d9701000101a3b801000101bb3401000101000001
 =Slice_leading_run#cc08feef d59cf346 16 1216800000010001801b7487f578870001867d977d10dd8700017d000286cdcb017d9786000186a3b887000180bb34860001781b748000007f00017d1b7481f578810001817d977810dd81000178000281cdcb017d9781000181a3b88100017dbb348100010100007d
 =Slice_merge#2ee0bc00 8c6a5cc4 16 585b80000283ecbf831c09821b748b82dd8a00018a7d977d10dd8a00017d00028acdcb017d978a00018a6fa28a00018a7d978210dd8a00018200028acdcb017d978a00018abc1c8a54c88254c88230fd01c5ef801b74820001811b748510dd850001857d977910dd85000179000285cdcb017d97850001850002853f7e853f7e81171680585b7c000080
@@ -413,10 +413,10 @@
 =build_table#c2e43f49 59939b62 16 43af801b748010dd8010dd8000010110dd801b7480585b7a1b748010dd80585b8043af01bb3480585b801b749012e3903f7e9010dd80f43580bb34012a3201
 =build_table#c4df3f67 59939b62 16 43af801b748010dd8010dd8000010110dd801b7480585b781b747e10dd7e585b7e43af01bb347e585b801b74a012e3a03f7ea010dd80f43580bb34012a3201
 =build_table#dcbd6b18 59939b62 8 43af801b748010dd8010dd8000010110dd801b747f585b7b1b748210dd81585b8143af01bb3481585b801b748b12e38b3f7e8b10dd80f43580bb34012a3201
-=cell_of_entry#2c7c7fca 3885f9b4 8192 3e80803bab0120c1800002800001011030800001801b74856a558500008000028599c701fc4785bb3484345080bb34803c80680001800001857a0285000001
+=cell_of_entry#2c7c7fca 3885f9b4 8192 3e80803bab0120c1800002800001011030800001801b74856a558500008000028499c701fc4784bb3484345080bb34803c80650001800001847a0284000001
 =cells_for#2e12c130 18dfdc31 128 585b801b74841b748400027cc4538464527c000284bc9383000080
 =choose_index#ecc84296 f7564351 4096 277280
-=close_gap#dc22724b 3c1327fd 16384 585b801b748200028299c701fc4782bb347f345080bb34803c806d000180000182d22f82cb107fcb107f94de7fdbd37df4d37fdbd37eed317fdbd37df4d37fdbd37eba2a7f00017cbb347f000080
+=close_gap#dc22724b 3c1327fd 16384 585b801b748200028299c701fc4782bb347f345080bb34803c806c000180000182d22f82cb107fcb107f94de7fdbd37df4d37fdbd37ded317fdbd37df4d37fdbd37dba2a7f00017cbb347f000080
 =count_first_bytes#ed483580 6053d2a7 64 0001801b7486909d85bb3485bb3485000080
 =digits_to_ascii#dd655fda 268d4c75 2097152 e8a1801b7486719c86000080
 =eight_digits#3a62d901 e686137c 2097152 0e9c80
@@ -426,7 +426,7 @@
 =first_index_in_long#f26f7ff3 7cfafb2c 1024 f080801b7492bb34921b749c74619c000292000170bb3492bb34801b748a74618a00028000010100018010dd80000080bb34721b747aaf207a38b976e0407a5f7b72d5e670f57870000001319970
 =four_digits_to_ascii#121f4ab4 35a24ced 65536 71f8801b7485719c84000080
 =needs_larger_table#a3ba8fd3 87bdb215 131072 197980000280c45375645280000080
-=next_lead#27c4a160 08711906 262144 e17b8000010110308010dd800002803bab0120c180000180e76b7199c701fc4771bb347134506abb346a3c800100016a000171cb1d710001801b7486a3b886e8658500028599c701fc4785bb3484345081bb34813c80620001810001857a02851b74804e748000028013757e000080
+=next_lead#27c4a160 08711906 262144 e17b8000010110308010dd800002803bab0120c180000180e76b7099c701fc4770bb3470345069bb34693c8001000169000170cb1d700001801b7486a3b886e8658500028599c701fc4785bb3484345081bb34813c805f0001810001857a02851b74804e748000028013757e000080
 =quick_hash_native#2ff74346 575533f1 524288 a0c58055c50165e501000101331480779b80779b011c3a8055c50165e501000101331480779b80779b01aeb080cb1080c99c807c990165e5011cd301000080
 =quick_hash_native#458c09a7 0bdad5f6 2097152 a0c58055c50165e501000101331480779b80779b01689e8055c50165e501000101331480779b01779b80aeb080cb1080c99c017c998065e5801cd380000080
 =quick_hash_native#52bdaf92 941ad7cc 8388608 b3148065e501320d80ee00571b7457a47c0165e501bb34016d3f5765e557000157cb1080d2e87f65e57f00017f1b747bd5ee7b65e57b00017b55c50165e50100010100017b000180df6680cb1001c99c017c998065e5011cd380000080

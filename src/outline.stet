@@ -273,23 +273,29 @@ HeapCanvas is Canvas {
   }
 }
 
-// A net that has been read. The nodes that were typed out are in the heap, and the outline has the
-// wires between its terms, and its uses of diagrams.
-pub type Draft { heap: Heap, outline: Outline }
+// Writes out the rest of a net, whose stubs lead into the heap.
+fn Outline.complete(self, board: Board, take heap: Heap) -> Heap fails Full {
+  var canvas = HeapCanvas { heap }
+  @write_out(board, edit canvas, link_to(first_outside_cell))
+  canvas.pairs.sort_by_int(pair => pair.0.rank)
+  for (earlier, later) in canvas.pairs { canvas.heap.join_mains(earlier.at, later) }
+  canvas.heap.loops = @loops
+  take canvas.heap
+}
 
-pub fn Draft.new(take heap: Heap, take outline: Outline) -> Draft { Draft { heap, outline } }
+// A net that has been read. The nodes that were typed out are in the heap. If it uses diagrams, the
+// outline has those uses and the wires between its terms.
+pub type Draft { heap: Heap, outline: Outline? }
+
+pub fn Draft.new(take heap: Heap, take outline: Outline?) -> Draft { Draft { heap, outline } }
 
 // Writes out the net.
 pub fn Draft.to_heap(take self, board: Board) -> Heap fails TooLarge | Full {
   // This is the only way to get a net's heap, so none is read without the audit.
   claim if succeeds { is_sound(board.kinds, result) }
 
-  var canvas = HeapCanvas { heap: take @heap }
-  @outline.write_out(board, edit canvas, link_to(first_outside_cell))
-  canvas.pairs.sort_by_int(pair => pair.0.rank)
-  var heap = take canvas.heap
-  for (earlier, later) in take canvas.pairs { heap.join_mains(earlier.at, later) }
-  heap.loops = @outline.loops
+  var heap = take @heap
+  if @outline is some(outline) { heap = outline.complete(board, heap) }
   _ = audit.check(board, heap)
   heap
 }

@@ -105,7 +105,7 @@ fn read_definition<S: Iterator of List<u8>>(edit input: Input<S>, edit board: Bo
   outside.append(read_wire_names(edit input))
 
   // The name is only declared after the body, so a diagram can't use itself.
-  (body, wires) = read_body(edit input, board, outside, none)
+  var (body, wires) = read_body(edit input, board, outside, none)
   var outline = body.finish(board, wires)
   outline.merge_chain(board)
   board.define(Definition { name, arity: outside.size - 1, outline })
@@ -155,7 +155,7 @@ fn read_rule<S: Iterator of List<u8>>(edit input: Input<S>, edit board: Board, a
     fail error_at(at, "{board.pair_name(left, right)} already has a rule")
   }
 
-  (typed, wires) = read_body(edit input, board, outside, none)
+  var (typed, wires) = read_body(edit input, board, outside, none)
   body = typed.finish(board, wires).to_diagram(board)
 
   // Nothing says which of two nodes of one kind is on the left, so the result mustn't depend on it.
