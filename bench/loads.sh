@@ -38,8 +38,8 @@ echo "net(r) { $(list 1200 200) ~ Sort(r) }" | with_rules sort
 echo 'net(r) { S^5000(Z) ~ Mul(r, S^5000(Z)) }' | with_rules product
 { printf 'net(r) { '; list 3000000 4 in_full; echo ' ~ Reverse(r, Nil) }'; } | with_rules reverse
 
-# The others: a tiny net, one made of named wires, one that leaves pairs with no rule, a long list
-# that's made by diagrams, and a binary counter, whose rules allow no shortcut.
+# The others: a tiny net, one made of named wires, one that leaves pairs with no rule, a large
+# tree, a long list that's made by diagrams, and a binary counter, whose rules allow no shortcut.
 with_rules tiny < "$examples/multiply.net"
 awk 'BEGIN {
   print "net(r) { x0 ~ Reverse(r, Nil)"
@@ -47,6 +47,11 @@ awk 'BEGIN {
   print "x1000000 ~ Nil }"
 }' | with_rules wires
 { echo 'net { x ~ S^1000000(x)'; yes 'Z ~ Nil' | head -n 500000; echo '}'; } | with_rules islands
+awk 'BEGIN {
+  term = "Z"
+  for (depth = 0; depth < 20; depth++) term = "Cons(" term ", S(" term "))"
+  print "net(r) { r ~ " term " }"
+}' | with_rules branches
 with_rules diagrams <<'END'
 diagram xs ~ Item(rest) { xs ~ Cons(Z, rest) }
 diagram xs ~ Items(rest) { xs ~ Item^2(Cons(S(Z), rest)) }

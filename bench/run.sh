@@ -4,7 +4,7 @@
 set -eu
 program=$1 folder=$2
 shift 2
-[ $# -gt 0 ] || set -- ackermann sort trees product reverse tiny wires islands diagrams counter
+[ $# -gt 0 ] || set -- ackermann sort trees product reverse tiny wires islands branches diagrams counter
 
 TIMEFORMAT=%R
 for name; do
