@@ -1,7 +1,7 @@
 # Notes
 
 ## Open questions about the spec
-None. The owner has settled the six that were here, as the program behaved.
+1. What should a rule with `_` do when `_` fits the rule's own named kind, and the result changes if the two nodes are swapped? `rule IsZero(r) >< _(x) { r ~ False, x ~ Erase }` fits `IsZero >< IsZero`, but nothing says which of them gets `False`, so applying it would break rule 3 below. For now it doesn't apply to that one pair, which is left and reported unless it has its own rule. Refusing the input instead would rule out most tests of this sort.
 
 ## Rules that must always hold
 1. Every port always has exactly one wire.
@@ -15,11 +15,13 @@ None. The owner has settled the six that were here, as the program behaved.
 9. An equation holds just when both sides finish as the same net, in any order.
 10. Input that was accepted before diagrams and equations gives the same output, as fast.
 11. An unused diagram costs no more than its text, and a body that's too large is refused without filling memory.
+12. A pair's own rule always wins over a rule with `_`.
+13. A rule with `_` rewrites as fast as the same rule typed out for that kind.
 
 ## Other rules
 - Only the first mistake in the input is reported, as FILE:LINE:COLUMN on standard error. Standard input is named `-`.
 - The input is UTF-8, but a comment can hold any bytes, and a byte-order mark at the start is skipped.
-- The counts are in the order of the rules, and leave out any that weren't used. Pairs with no rule are in the order that their kinds were declared.
+- The counts are in the order of the rules, and leave out any that weren't used. A rule with `_` has a line for each kind, in the order that they were declared, and so does `--programs`. Pairs with no rule are in the order that their kinds were declared.
 - Parts that have no outside connection are reduced and printed like the rest. A closed wire is printed as `w1 ~ w1`, and a circle of nodes that each face the next as `w1 ~ S(w1)`.
 - Outside connections keep their names, and other wires become w1, w2 and so on, with more w's if an outside name would clash.
 - A net that needs exactly as many rewrites as `--limit` allows has finished. One that's stopped by the limit can differ from one order to another.
@@ -27,6 +29,8 @@ None. The owner has settled the six that were here, as the program behaved.
 - `S^0(x)` is just `x`, and so is `Double^0(x)`, however large the diagram is. A diagram that's only a wire can have any power.
 - A diagram's nodes come where its use does, before its arguments. That decides which pair is the oldest, and how `--programs` numbers new nodes, though a diagram that's just one chain is written from its main port on.
 - A wiring program has steps for each node and closed wire of the rule's body, with its diagrams written out. So `S^4000000(Z)` in a rule takes about 12 s and 1 GB before the first rewrite, and a far larger body runs out of memory.
+- `_` only fits kinds of node, and never a diagram. A diagram's body can't have `_`, even if a rule with `_` uses it.
+- A rule with `_` costs the time and memory of typing it out for each kind that it applies to, whether or not those pairs meet. One that fits no kind costs no more than its text.
 - With shortcuts, rewrites aren't done strictly newest first, which only shows in time and memory. A growing chain or a shared tree takes little memory, so a net that never finishes may run for much longer before memory runs out.
 - Ports and links have 32-bit numbers. A body's ports include its outside connections, and its ports and its closed wires each have the limit of 2^32 - 1 to themselves. Too many ports are reported at the node or the use that passes the limit, and too many closed wires at the body's `}`.
 - A result with more than 2^32 - 1 ports, or a net that outgrows 2^32 / 3 blocks (12 GiB), stops the run with nothing printed, not even the counts. In a side of an equation, either makes it undecided, unless the nodes that are typed out in the input fill those blocks by themselves, which stops the run. A smaller computer runs out of memory first.
