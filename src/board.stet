@@ -2,6 +2,7 @@
 // net.
 import ./diagram { Diagram, Kind }
 import ./outline { Draft, Outline }
+import ./wildcard { Wildcard }
 
 // `arity` counts the auxiliary ports, which are all but the main one.
 pub data Declaration { name: Text, arity: Size }
@@ -27,6 +28,11 @@ pub type Board {
   pub readonly rules: List<Rule> = [],
   pub readonly net: Net? = none,
   pub readonly equations: Map<Text, Equation> = Map(),  // By name, in the order of the input.
+
+  // The rules with `_` that have yet to be expanded, by their named kind and the arity of their
+  // `_`, in the order of the input.
+  pub readonly wildcards: Map<(Kind, Size), Wildcard> = Map(),
+
   symbols: Map<Text, Symbol> = Map(),
   rules_by_pair: Map<(Kind, Kind), Size> = Map(),
 }
@@ -57,16 +63,46 @@ pub inline fn Board.arity(self, symbol: Symbol) -> Size {
   }
 }
 
+fn pair_key(a: Kind, b: Kind) -> (Kind, Kind) { (min(a, b), max(a, b)) }
+
 // Returns the position of the rule for two kinds, in either order.
-pub fn Board.find_rule(self, a: Kind, b: Kind) -> Size? {
-  try @rules_by_pair.get((min(a, b), max(a, b)))
-}
+pub fn Board.find_rule(self, a: Kind, b: Kind) -> Size? { try @rules_by_pair.get(pair_key(a, b)) }
 
 pub fn Board.add_rule(edit self, take rule: Rule) {
   require @find_rule(rule.left, rule.right) is none
 
-  @rules_by_pair[(min(rule.left, rule.right), max(rule.left, rule.right))] = @rules.size
+  @rules_by_pair[pair_key(rule.left, rule.right)] = @rules.size
   @rules.push(rule)
+}
+
+pub fn Board.add_wildcard(edit self, take wildcard: Wildcard) {
+  require not @wildcards.has((wildcard.named, wildcard.arity))
+
+  key = (wildcard.named, wildcard.arity)
+  @wildcards[key] = wildcard
+}
+
+// Replaces each rule with `_` by a rule for each kind that it applies to. This has to wait for the
+// end of the input, which can still bring more kinds, or a pair's own rule.
+pub fn Board.expand_wildcards(edit self) {
+  if @wildcards.is_empty() { return }
+  wildcards = replace(edit @wildcards, Map())
+  own_rules = replace(edit @rules, [])
+  own_pairs = replace(edit @rules_by_pair, Map())
+  kinds_by_arity = List.filled_by(@kinds.size, at => Kind(at)).group_by(kind => @kinds[kind].arity)
+  var done: Size = 0
+  for _, wildcard in wildcards {
+    for rule in own_rules[done..wildcard.rules_before] { @add_rule(rule) }
+    done = wildcard.rules_before
+    kinds = kinds_by_arity.get(wildcard.arity) else continue
+    for kind in kinds {
+      if own_pairs.has(pair_key(kind, wildcard.named)) { continue }
+      if @find_rule(kind, wildcard.named) is not none { continue }
+      if wildcard.fit(self, kind) is some(rule) { @add_rule(rule) }
+    }
+  }
+
+  for rule in own_rules[done..] { @add_rule(rule) }
 }
 
 pub fn Board.set_net(edit self, take net: Net) { @net = net }

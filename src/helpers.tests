@@ -32,6 +32,7 @@ pub fn in_chunks(bytes: [u8], size: Size = 4096) -> Chunks { Chunks { rest: byte
 pub fn parse(text: Str) -> Board {
   var board = Board()
   parser.read(edit board, in_chunks(text))
+  board.expand_wildcards()
   board
 }
 

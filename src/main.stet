@@ -45,6 +45,7 @@ fn read_board(files: [cli.FileOrDash]) -> Board {
   var board = Board()
   if files.is_empty() { read_file(edit board, "-", none) }
   for file in files { read_file(edit board, file.text(), file.path()) }
+  board.expand_wildcards()
   board
 }
 

@@ -8,6 +8,7 @@ import ./heap { Heap }
 import ./input { Input, ParseError, Position, error_at }
 import ./outline { Draft, TooManyLoops }
 import ./sketch { End, Miswired }
+import ./wildcard { Wildcard }
 
 const too_many_ports = "this diagram has more than 2^32 - 1 ports"
 
@@ -128,13 +129,23 @@ fn describe_arity(board: Board, symbol: Symbol) -> Text {
   }
 }
 
+// One side of a rule's pair.
+type Pattern = node(Kind) | wildcard(arity: u32)
+
 // Reads one side of a rule's pair, and adds the names of its ports to `outside`.
 fn read_pattern<S: Iterator of List<u8>>(
   edit input: Input<S>,
   board: Board,
   edit outside: List<Name>,
-) -> Kind {
+) -> Pattern {
   name = read_name(edit input)
+  if name.text == "_" {
+    ports = read_wire_names(edit input)
+    arity = u32.of(ports.size) else fail TooLarge {}
+    outside.append(ports)
+    return :wildcard(arity)
+  }
+
   kind = kind_named(board, name)
   ports = read_wire_names(edit input)
   if ports.size != board.kinds[kind].arity {
@@ -142,7 +153,7 @@ fn read_pattern<S: Iterator of List<u8>>(
   }
 
   outside.append(ports)
-  kind
+  :node(kind)
 }
 
 // rule S(x) >< Add(sum, y) { … }
@@ -151,6 +162,36 @@ fn read_rule<S: Iterator of List<u8>>(edit input: Input<S>, edit board: Board, a
   left = read_pattern(edit input, board, edit outside)
   input.expect_token("><")
   right = read_pattern(edit input, board, edit outside)
+  match (left, right) {
+    (:node(a), :node(b)) => read_own_rule(edit input, edit board, at, outside, a, b)
+    (:wildcard(arity), :node(named)) | (:node(named), :wildcard(arity)) => {
+      if board.wildcards.has((named, arity)) {
+        ports = Int(arity).with_noun("auxiliary port", "auxiliary ports")
+        fail error_at(at, "{board.kinds[named].name} already has a rule for _ with {ports}")
+      }
+
+      var (body, wires) = read_body(edit input, board, outside, none)
+      board.add_wildcard(Wildcard {
+        named,
+        arity,
+        is_on_left: left is :wildcard(_),
+        body: body.finish(board, wires),
+        rules_before: board.rules.size,
+      })
+    }
+    (:wildcard(_), :wildcard(_)) => fail error_at(at, "only one node of a rule's pair can be _")
+  }
+}
+
+// Reads the body of a rule whose pair has no `_`.
+fn read_own_rule<S: Iterator of List<u8>>(
+  edit input: Input<S>,
+  edit board: Board,
+  at: Position,
+  outside: [Name],
+  left: Kind,
+  right: Kind,
+) {
   if board.find_rule(left, right) is not none {
     fail error_at(at, "{board.pair_name(left, right)} already has a rule")
   }
