@@ -32,6 +32,7 @@ pub type Body {
   parts: List<Part> = [],                  // By the sketch's node, but for the latest stubs.
   heap: Heap?,
   ports: Int,
+  pub readonly wildcard: Symbol?,  // What `_` stands for, if the body can use it.
 
   // The term that's being read.
   root: End? = none,
@@ -47,9 +48,13 @@ pub type Body {
 // start of the file.
 data PhraseStart { offset: Size, hole: Link, ports: Int }
 
-pub fn Body.new(outside: [Text], take positions: List<Position>, take heap: Heap?) -> Body
-    fails TooLarge {
-  Body { sketch: Sketch(outside), positions, heap, ports: outside.size }
+pub fn Body.new(
+  outside: [Text],
+  take positions: List<Position>,
+  take heap: Heap?,
+  wildcard: Symbol?,
+) -> Body fails TooLarge {
+  Body { sketch: Sketch(outside), positions, heap, ports: outside.size, wildcard }
 }
 
 // Returns how many more ports can be added.
@@ -120,6 +125,14 @@ pub inline fn Body.add_nodes(edit self, kind: Kind, arity: Size, copies: Size)
   }
 
   @expect_ports(:node(kind), arity)
+}
+
+// The same for a rule's `_`.
+pub fn Body.add_wildcards(edit self, arity: u32, copies: Size) fails TooLarge {
+  if copies * (Int(arity) + 1) > @spare_ports() { fail TooLarge {} }
+  @ports += copies * (Int(arity) + 1)
+  if copies > 0 { @add_to_sketch(:wildcards(u32(copies)), arity) }
+  @expect_ports(:wildcard(arity), arity)
 }
 
 // The hole has to be at the first of them.

@@ -11,7 +11,8 @@ import ./soundness { is_sound }
 pub type Part =
   | nodes(Kind, copies: u32)
   | uses(definition: u32, copies: Int)
-  | stub(Link)  // A port of a node that's already in the heap.
+  | wildcards(copies: u32)  // Nodes of the kind that a rule's `_` fits.
+  | stub(Link)              // A port of a node that's already in the heap.
 
 // There are more than 2^32 - 1 closed wires.
 pub data TooManyLoops {}
@@ -129,6 +130,13 @@ pub fn Outline.merge_chain(edit self, board: Board) {
   @peers = if head == 0 { [2, 3, 0, 1] } else { [3, 2, 1, 0] }
 }
 
+// Returns the outline with nodes of this kind in the place of `_`.
+pub fn Outline.fill_wildcards(self, kind: Kind) -> Outline {
+  parts =
+    @parts.map(part => if part is :wildcards(copies) { Part.nodes(kind, copies) } else { part })
+  Outline { ..self, parts }
+}
+
 // A port that has been made and has no wire yet. `at` is its number in a diagram, or its link in a
 // heap, and `rank` is its part's place in the body.
 data Plug { at: u32, rank: u32 }
@@ -175,6 +183,7 @@ fn Outline.write_parts<C: Canvas + Owned>(self, board: Board, edit canvas: C) ->
         plugs.push(Plug { at: link, rank })
         rank += 1
       }
+      :wildcards(_) => panic("a rule's _ is given a kind before its body is written out")
     }
   }
 }

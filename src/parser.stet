@@ -122,9 +122,10 @@ fn kind_named(board: Board, name: Name) -> Kind {
 
 fn describe_arity(board: Board, symbol: Symbol) -> Text {
   arity = board.arity(symbol)
+  ports = arity.with_noun("auxiliary port", "auxiliary ports")
   match symbol {
-    :node(kind) =>
-      "{board.kinds[kind].name} has {arity.with_noun("auxiliary port", "auxiliary ports")}"
+    :node(kind) => "{board.kinds[kind].name} has {ports}"
+    :wildcard(_) => "_ has {ports}"
     :diagram(at) => "{board.definitions[at].name} takes {arity.with_noun("argument", "arguments")}"
   }
 }
@@ -170,7 +171,7 @@ fn read_rule<S: Iterator of List<u8>>(edit input: Input<S>, edit board: Board, a
         fail error_at(at, "{board.kinds[named].name} already has a rule for _ with {ports}")
       }
 
-      var (body, wires) = read_body(edit input, board, outside, none)
+      var (body, wires) = read_body(edit input, board, outside, none, :wildcard(arity))
       board.add_wildcard(Wildcard {
         named,
         arity,
@@ -250,12 +251,13 @@ fn read_draft<S: Iterator of List<u8>>(
 
 // { a ~ b, c ~ d }
 //
-// It's read into the heap, if there is one.
+// It's read into the heap, if there is one. It can only use `_` if there's a symbol for that.
 fn read_body<S: Iterator of List<u8>>(
   edit input: Input<S>,
   board: Board,
   outside: [Name],
   take heap: Heap?,
+  wildcard: Symbol? = none,
 ) -> (Body, Diagram) {
   var seen = Set<Text>()
   for name in outside {
@@ -266,7 +268,7 @@ fn read_body<S: Iterator of List<u8>>(
     seen.add(name.text)
   }
 
-  var body = Body(seen.keys(), outside.map(name => name.at), heap)
+  var body = Body(seen.keys(), outside.map(name => name.at), heap, wildcard)
   input.expect_token("\{")
   while not input.eat_token("}") {
     left = read_term(edit input, board, edit body)
@@ -317,12 +319,7 @@ inline fn read_node<S: Iterator of List<u8>>(
   board: Board,
   edit body: Body,
 ) -> Bool {
-  symbol = board.find_symbol(input.name()) else {
-    name = copy input.name()
-    message = if is_kind(name) { "{name} isn't declared" } else { "expected a wire or a node" }
-    fail error_at(input.position_of_name(), message)
-  }
-
+  symbol = board.find_symbol(input.name()) else expect_wildcard(edit input, body)
   arity = board.arity(symbol)
   var copies: Size = 1
   if input.eat_token("^") {
@@ -331,7 +328,7 @@ inline fn read_node<S: Iterator of List<u8>>(
     }
 
     copies = read_power(edit input)
-    if symbol is :node(_) and copies > body.spare_ports() / 2 { fail TooLarge {} }
+    if symbol is not :diagram(_) and copies > body.spare_ports() / 2 { fail TooLarge {} }
   }
 
   has_ports = input.eat_token("(") and not input.eat_token(")")
@@ -341,12 +338,21 @@ inline fn read_node<S: Iterator of List<u8>>(
 
   match symbol {
     :node(kind) => body.add_nodes(kind, arity, copies)
+    :wildcard(ports) => body.add_wildcards(ports, copies)
     :diagram(definition) => body.add_uses(board, definition, copies) catch _ {
       fail error_at(input.position_of_name(), too_many_ports)
     }
   }
 
   has_ports
+}
+
+// A name that isn't a wire's and isn't declared has to be `_`, in a body that can use that.
+fn expect_wildcard<S: Iterator of List<u8>>(edit input: Input<S>, body: Body) -> Symbol {
+  name = copy input.name()
+  if name == "_" and body.wildcard is some(symbol) { return symbol }
+  message = if is_kind(name) { "{name} isn't declared" } else { "expected a wire or a node" }
+  fail error_at(input.position_of_name(), message)
 }
 
 // The powers from this one on all come to the same thing. They're too large if there's a port or a

@@ -20,7 +20,10 @@ pub data Wildcard {
 pub fn Wildcard.fit(self, board: Board, kind: Kind) -> Rule? {
   require board.kinds[kind].arity == @arity
 
-  body = @body.to_diagram(board) catch _ { panic("the body's ports have been counted") }
+  body = @body.fill_wildcards(kind).to_diagram(board) catch _ {
+    panic("the body's ports have been counted")
+  }
+
   if kind == @named and not canonical.is_symmetric(body) { return none }
   (left, right) = if @is_on_left { (kind, @named) } else { (@named, kind) }
   Rule { left, right, body }

@@ -3,11 +3,49 @@ import ./helpers { kinds, parse }
 import ./input { ParseError }
 import ./main
 
-// Runs the command on this input, and compares all that it does.
+const general = """
+  node Erase, Copy(a, b)
+  rule _ >< Erase \{}
+  rule _(x) >< Erase \{ x ~ Erase }
+  rule _(x, y) >< Erase \{ x ~ Erase, y ~ Erase }
+  rule _ >< Copy(a, b) \{ a ~ _, b ~ _ }
+  rule _(x) >< Copy(a, b) \{ a ~ _(x1), b ~ _(x2), x ~ Copy(x1, x2) }
+  rule _(x, y) >< Copy(a, b) \{ a ~ _(x1, y1), b ~ _(x2, y2), x ~ Copy(x1, x2), y ~ Copy(y1, y2) }
+
+  """
+
+// Runs the command on this input, and compares all that it does. The options can name the file
+// general.
 fn expect_run(options: Str, input: Str, expected: CommandResult) {
-  scenarios.run(main.main, autostart: false, () => {
+  scenarios.run(main.main, autostart: false, files: [("general", general.bytes)], () => {
     expect run_command("{options} -", input: input) == expected
   })
+}
+
+test "one set of rules erases and copies kinds that a later file declares" with scenarios {
+  input = """
+    node Z, S(n), Nil, Cons(head, tail)
+    net(a, b) \{ Cons(S^2(Z), Cons(Z, Nil)) ~ Copy(a, b), Cons(S(Z), Nil) ~ Erase }
+    """
+
+  stdout = """
+    net(a, b) \{
+      a ~ Cons(S^2(Z), Cons(Z, Nil))
+      b ~ Cons(S^2(Z), Cons(Z, Nil))
+    }
+    # 11 rewrites
+    #   1  Z >< Erase
+    #   1  Nil >< Erase
+    #   1  S >< Erase
+    #   1  Cons >< Erase
+    #   2  Z >< Copy
+    #   1  Nil >< Copy
+    #   2  S >< Copy
+    #   2  Cons >< Copy
+
+    """
+
+  expect_run("general", input, CommandResult { stdout })
 }
 
 test "a pair's own rule wins, and _ only fits kinds with as many ports" with scenarios {
@@ -35,6 +73,97 @@ test "a pair's own rule wins, and _ only fits kinds with as many ports" with sce
     """
 
   expect_run("", input, CommandResult { stdout })
+}
+
+test "of two rules with _ that fit a pair, the first applies" with scenarios {
+  input = """
+    node Ask(r), Yes, No, Top
+    rule _(x) >< Top \{ x ~ _^2(Yes) }
+    rule _ >< Ask(r) \{ r ~ No }
+    net(a, b) \{ Top ~ Ask(a), Yes ~ Ask(b) }
+    """
+
+  stdout = """
+    net(a, b) \{
+      a ~ Ask^2(Yes)
+      b ~ No
+    }
+    # 2 rewrites
+    #   1  Ask >< Top
+    #   1  Yes >< Ask
+
+    """
+
+  expect_run("", input, CommandResult { stdout })
+}
+
+test "rules with _ take the shortcuts that typed rules do" with scenarios {
+  input = """
+    node Z, S(n), Add(r, y), Mul(r, y)
+    rule Z >< Add(r, y) \{ r ~ y }
+    rule S(x) >< Add(r, y) \{ r ~ S(rest), x ~ Add(rest, y) }
+    rule Z >< Mul(r, y) \{ r ~ Z, y ~ Erase }
+    rule S(x) >< Mul(r, y) \{ y ~ Copy(Add(r, rest), y2), x ~ Mul(rest, y2) }
+    net(r) \{ S^40000(Z) ~ Mul(r, S^50000(Z)) }
+    """
+
+  stdout = """
+    net(r) \{
+      r ~ S^2000000000(Z)
+    }
+    # 4,000,170,002 rewrites
+    #               1  Z >< Erase
+    #          50,000  S >< Erase
+    #          40,000  Z >< Copy
+    #   2,000,000,000  S >< Copy
+    #          40,000  Z >< Add
+    #   2,000,000,000  S >< Add
+    #               1  Z >< Mul
+    #          40,000  S >< Mul
+
+    """
+
+  expect_run("general", input, CommandResult { stdout })
+}
+
+test "rules with _ serve --check" with scenarios {
+  input = """
+    node Z, S(n), Leaf
+    equation counit(r) \{ Leaf ~ Copy(r, Erase) } = \{ r ~ Leaf }
+    equation far(r) \{ Z ~ Copy(x, Erase), r ~ S^2000(x) } = \{ r ~ S^2001(Z) }
+    equation rings \{ Z ~ Erase, x ~ x } = \{ x ~ x, y ~ y }
+    equation long \{ S^100(Z) ~ Erase } = \{}
+    """
+
+  stdout = """
+    counit holds
+    far fails
+    net(r) \{
+      r ~ S^2000(Z)
+    }
+    # 2 rewrites
+    #   1  Z >< Erase
+    #   1  Z >< Copy
+    net(r) \{
+      r ~ S^2001(Z)
+    }
+    # 0 rewrites
+    rings fails
+    net \{
+      w1 ~ w1
+    }
+    # 1 rewrite
+    #   1  Z >< Erase
+    net \{
+      w1 ~ w1
+      w2 ~ w2
+    }
+    # 0 rewrites
+    long is undecided
+
+    """
+
+  expect_run("--check --limit 100 general", input, CommandResult { exit_code: 4, stdout })
 }
 
 test "--programs lists a rule with _ once for each kind that it applies to" with scenarios {
@@ -104,6 +233,11 @@ test "_ doesn't fit a diagram, and may fit nothing" {
   expect pairs("node A  diagram a ~ D(b) \{ a ~ b }  rule _(x) >< A \{ x ~ A }").is_empty()
 }
 
+test "whether a rule treats two nodes alike is judged with the kind in the place of _" {
+  expect pairs("node S(n)  rule _(x) >< S(y) \{ x ~ _(w), y ~ S(w) }") == ["S >< S"]
+  expect pairs("node S(n), T(n)  rule _(x) >< S(y) \{ x ~ _(w), y ~ T(w) }") == ["T >< S"]
+}
+
 test "a rule with _ is refused if it loses a wire, or repeats another" with scenarios {
   for (input, message) in [
     (
@@ -137,4 +271,39 @@ test "mistakes in a pair with _ are explained" {
   ] {
     expect refusal(line) == expected
   }
+}
+
+test "in a body, _ is checked like a node with those ports" {
+  ports = "this diagram has more than 2^32 - 1 ports"
+  for (line, expected) in [
+    ("rule _(x) >< Z \{ x ~ _ }", "22: _ has 1 auxiliary port"),
+    ("rule _ >< S(x) \{ x ~ _(Z) }", "22: _ has 0 auxiliary ports"),
+    ("rule _(x) >< Z \{ x ~ _(Z, Z) }", "25: expected \")\", since _ has 1 auxiliary port"),
+    ("rule _(x, y) >< Z \{ x ~ _^2(y, Z) }", "25: _ has 2 auxiliary ports, and ^ needs 1"),
+    ("rule _(x) >< Z \{ x ~ _^2147483648(Z) }", "34: {ports}"),
+    ("rule _(x) >< Z \{ x ~ __(Z) }", "22: expected a wire or a node"),
+    ("rule _(x) >< Z \{ x ~ _^0(Z) }", "accepted"),
+  ] {
+    expect refusal(line) == expected
+  }
+}
+
+test "_ is refused in any other body" {
+  for start in [
+    "rule S(r) >< Z",
+    "diagram r ~ D",
+    "net(r)",
+    "equation e(r)",
+    "equation e(r) \{ r ~ Z } =",
+  ] {
+    before = "rule _ >< S(r) \{ r ~ _ } {start} \{ r ~ "
+    expect refusal("{before}_ }") == "{before.size + 1}: expected a wire or a node"
+  }
+}
+
+test "a body that no kind fits is measured, but never written out" {
+  start = "node A  diagram a ~ Ring(b) \{ a ~ b, x ~ x }  rule _(x) >< A"
+  expect pairs("{start} \{ x ~ _^2147483646(Ring^4294967295(A)) }").is_empty()
+  expect parse("{start} \{ x ~ _^2147483647(A) }") fails ParseError { .. }
+  expect parse("{start} \{ x ~ _(Ring^4294967296(A)) }") fails ParseError { .. }
 }
