@@ -131,12 +131,14 @@ fn compare(file: [u8], chunk_size: Size) -> Bool {
   plain_parser.read(edit plain, file) catch e { plain_error = "{e.line}:{e.column}: {e.message}" }
 
   expect error == plain_error
+  board.expand_wildcards()
+  typed_out = plain.typed_out()
   net = board.take_net()
   expect net?.outside_names == plain.net?.outside_names
   if plain.diagrams.is_empty() and plain.equations.is_empty() {
-    expect board == plain.board
+    expect board == typed_out
   } else {
-    expect board.kinds == plain.board.kinds and board.rules == plain.board.rules
+    expect board.kinds == typed_out.kinds and board.rules == typed_out.rules
     expect board.definitions.map(definition => definition.name) == plain.diagrams.keys()
   }
 
@@ -177,6 +179,16 @@ const sample_with_diagrams = """
   } # The comment lets the phrases before it be looked up, since they need bytes after them.
   """
 
+const sample_with_wildcards = """
+  node Z, S(n), δ(a, b')
+  diagram x ~ Twice(y) \{ x ~ δ(S(y), Z) }
+  rule _><Z\{} rule _(x) >< Z \{ x ~ _^2(_ ^ 0 (Twice(_(Z)))) }
+  rule δ(a, b) >< _(x, y) \{ a ~ _(x1, y1), b ~ _(x2, y2), x ~ δ(x1, x2), y ~ δ(y1, y2) }
+  rule S(x) >< _() \{ x ~ _ } rule S(x) >< _(y) \{ x ~ _(y) } rule δ(a, b) >< Z \{ a ~ b }
+  node E, T(n), P(a, b) rule Z >< T(x) \{ x ~ E }
+  net(r) \{ T(r) ~ Z }
+  """
+
 fn damage(edit rng: Rng, edit file: List<u8>) {
   at = rng.below(file.size)
   match rng.below(5) {
@@ -195,6 +207,7 @@ fn damage(edit rng: Rng, edit file: List<u8>) {
         "0",
         "Z",
         "x",
+        "_",
         "~",
         "\u{b}",
         "\u{c}",
@@ -207,13 +220,13 @@ fn damage(edit rng: Rng, edit file: List<u8>) {
 }
 
 test "a file reads the same however it's cut into chunks" {
-  file = each(sample, sample_with_diagrams)
+  file = each(sample, sample_with_diagrams, sample_with_wildcards)
   for size in 1..=file.size { expect compare(file, size) }
 }
 
 test "a damaged file gets the plain parser's board or its error" (seed: u32) {
   var rng = random.new(seed)
-  original = each(sample, sample_with_diagrams)
+  original = each(sample, sample_with_diagrams, sample_with_wildcards)
   for _ in 0..10 {
     var file = copy original.bytes
     for _ in 0..rng.between(1, 3) {

@@ -3,7 +3,7 @@
 import scan { ParseError, Scanner }
 import ./board { Board, Rule }
 import ./canonical
-import ./diagram { Diagram, Kind, Node, Port, TooLarge }
+import ./diagram { Diagram, Kind, Layout, Node, Port, TooLarge }
 import ./sketch { End, Miswired, Sketch }
 
 const name_bytes = ascii_set_where(c => c is 'a'..='z' | 'A'..='Z' | '0'..='9' | '_' | '\'')
@@ -14,12 +14,64 @@ data Name { text: Str, at: Size }
 
 pub data PlainNet { outside_names: List<Text>, diagram: Diagram }
 
-// The board only has the kinds and the rules.
+// Stands for `_`, until a kind is put in its place.
+const blank = Kind.max_value()
+
+// A rule as it was written. `blank_arity` counts the ports on its `_`, if it has one.
+pub data Written { rule: Rule, blank_arity: Size? }
+
+// The board only has the kinds and the rules with no `_`.
 pub data PlainBoard {
   board: Board = Board(),
   diagrams: Map<Text, Diagram> = Map(),
   equations: Map<Text, List<PlainNet>> = Map(),
   net: PlainNet? = none,
+  written: List<Written> = [],
+}
+
+// Returns the board that typing out each rule with `_` would give.
+pub fn PlainBoard.typed_out(self) -> Board {
+  var board = Board()
+  for kind in @board.kinds { board.declare(kind.name, kind.arity) }
+  for at, written in @written {
+    if written.blank_arity is none {
+      board.add_rule(written.rule)
+      continue
+    }
+
+    for kind in 0..Kind(board.kinds.size) {
+      if written.blank_arity != board.kinds[kind].arity { continue }
+      rule = with_kind(written.rule, kind)
+      if @board.find_rule(rule.left, rule.right) is not none { continue }
+      if @written.find_where(other => @fits(other, rule.left, rule.right)) != at { continue }
+      if rule.left != rule.right or canonical.is_symmetric(rule.body) { board.add_rule(rule) }
+    }
+  }
+
+  board
+}
+
+// Whether a rule has a `_`, and fits a pair either way round.
+fn PlainBoard.fits(self, written: Written, a: Kind, b: Kind) -> Bool {
+  [(a, b), (b, a)].any(((named, other)) => {
+    written.names(named) and written.blank_arity == @board.kinds[other].arity
+  })
+}
+
+fn Written.names(self, kind: Kind) -> Bool { @rule.left == kind or @rule.right == kind }
+
+fn with_kind(rule: Rule, kind: Kind) -> Rule {
+  layout = rule.body.layout
+  var filled = Layout(layout.outside)
+  for node, found in layout.kinds {
+    _ = filled.add(if found == blank { kind } else { found }, layout.arity(Node(node)))
+  }
+
+  Rule {
+    left: if rule.left == blank { kind } else { rule.left },
+    right: if rule.right == blank { kind } else { rule.right },
+    body: Diagram(filled, rule.body.peers, rule.body.loops),
+  }
 }
 
 // Adds one file to the board. It can use the kinds that earlier files declared.
@@ -127,6 +179,11 @@ fn describe_arity(board: Board, kind: Kind) -> Text {
 fn read_pattern(edit input: Scanner, plain: PlainBoard, edit outside: List<Name>) -> Kind {
   board = plain.board
   name = read_name(edit input)
+  if name.text == "_" {
+    outside.append(read_wire_names(edit input))
+    return blank
+  }
+
   if plain.diagrams.has(name.text) {
     fail input.error_at(name.at, "{name.text} is a diagram, and can't have a rule")
   }
@@ -148,6 +205,22 @@ fn read_rule(edit input: Scanner, edit plain: PlainBoard, at: Size) {
   input.expect_token("><")
   right = read_pattern(edit input, plain, edit outside)
   board = plain.board
+  if left == blank and right == blank {
+    fail input.error_at(at, "only one node of a rule's pair can be _")
+  }
+
+  if left == blank or right == blank {
+    named = min(left, right)
+    arity = outside.size - board.kinds[named].arity
+    if plain.written.any(other => other.names(named) and other.blank_arity == arity) {
+      ports = arity.with_noun("auxiliary port", "auxiliary ports")
+      fail input.error_at(at, "{board.kinds[named].name} already has a rule for _ with {ports}")
+    }
+
+    rule = Rule { left, right, body: read_body(edit input, plain, outside, arity) }
+    return plain.written.push(Written { rule, blank_arity: arity })
+  }
+
   if board.find_rule(left, right) is not none {
     fail input.error_at(at, "{board.pair_name(left, right)} already has a rule")
   }
@@ -161,6 +234,7 @@ fn read_rule(edit input: Scanner, edit plain: PlainBoard, at: Size) {
   }
 
   plain.board.add_rule(Rule { left, right, body })
+  plain.written.push(Written { rule: Rule { left, right, body }, blank_arity: none })
 }
 
 // net(answer) { … }
@@ -194,7 +268,7 @@ fn read_equation(edit input: Scanner, edit plain: PlainBoard) {
 }
 
 // A body that's being read, with the offset of each of the sketch's mentions.
-type Body { sketch: Sketch, offsets: List<Size> }
+type Body { sketch: Sketch, offsets: List<Size>, blank_arity: Size? }
 
 // Returns the two ends of a wire whose name can't be typed.
 fn Body.fresh_wire(edit self) -> (End, End) {
@@ -236,7 +310,12 @@ fn Body.add_node(edit self, kind: Kind, arity: Size) -> List<End> {
 }
 
 // { a ~ b, c ~ d }
-fn read_body(edit input: Scanner, plain: PlainBoard, outside: [Name]) -> Diagram {
+fn read_body(
+  edit input: Scanner,
+  plain: PlainBoard,
+  outside: [Name],
+  blank_arity: Size? = none,
+) -> Diagram {
   var seen = Set<Text>()
   for name in outside {
     if seen.has(name.text) {
@@ -246,7 +325,12 @@ fn read_body(edit input: Scanner, plain: PlainBoard, outside: [Name]) -> Diagram
     seen.add(name.text)
   }
 
-  var body = Body { sketch: Sketch(seen.keys()), offsets: outside.map(name => name.at) }
+  var body = Body {
+    sketch: Sketch(seen.keys()),
+    offsets: outside.map(name => name.at),
+    blank_arity,
+  }
+
   input.expect_token("\{")
   while not input.eat_token("}") {
     left = read_term(edit input, plain, edit body)
@@ -295,7 +379,7 @@ fn read_term(edit input: Scanner, plain: PlainBoard, edit body: Body) -> End {
       body.offsets.push(name.at)
       end = body.sketch.mention(name.text)
       term.attach(edit body.sketch, end)
-    } else if not name.is_kind() {
+    } else if not name.is_kind() and (name.text != "_" or body.blank_arity is none) {
       fail input.error_at(name.at, "expected a wire or a node")
     } else if read_node(edit input, plain, name, edit body, edit term) {
       continue
@@ -320,6 +404,8 @@ fn read_node(
   (arity, description) = if diagram is some(used) {
     count = used.layout.outside - 1
     (count, "{name.text} takes {count.with_noun("argument", "arguments")}")
+  } else if name.text == "_" and body.blank_arity is some(count) {
+    (count, "_ has {count.with_noun("auxiliary port", "auxiliary ports")}")
   } else {
     kind = kind_named(input, plain.board, name)
     (plain.board.kinds[kind].arity, describe_arity(plain.board, kind))
@@ -341,6 +427,8 @@ fn read_node(
   for _ in 0..copies {
     ports = if diagram is some(used) {
       body.add_copy(used)
+    } else if name.text == "_" {
+      body.add_node(blank, arity)
     } else {
       body.add_node(kind_named(input, plain.board, name), arity)
     }

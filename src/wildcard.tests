@@ -1,7 +1,12 @@
+import random
 import server/scenarios { CommandResult, run_command }
-import ./helpers { kinds, parse }
+import ./helpers { diagram_of, expect_same_stuck_pairs, kinds, padding, parse, parse_heap }
 import ./input { ParseError }
+import ./machine { Machine, Order, Schedule }
 import ./main
+import ./plain_machine { PlainMachine }
+import ./plain_parser { PlainBoard }
+import ./random_bodies { Choice, outside_names, random_body }
 
 const general = """
   node Erase, Copy(a, b)
@@ -306,4 +311,73 @@ test "a body that no kind fits is measured, but never written out" {
   expect pairs("{start} \{ x ~ _^2147483646(Ring^4294967295(A)) }").is_empty()
   expect parse("{start} \{ x ~ _^2147483647(A) }") fails ParseError { .. }
   expect parse("{start} \{ x ~ _(Ring^4294967296(A)) }") fails ParseError { .. }
+}
+
+// Rules with and without `_`, among the declarations of the kinds, and then a net.
+fn random_file(seed: Int) -> Text {
+  var rng = random.new(seed), text = "node Z\n", headings = Set<List<Text>>()
+  var declared: List<Choice> = [Choice { name: "Z", arity: 0 }]
+  for at in 0..rng.between(5, 25) {
+    if rng.chance(0.2) {
+      kind = Choice { name: "N{at}", arity: rng.below(3) }
+      text.add("node {kind.name}({outside_names(0, kind.arity)})\n")
+      declared.push(kind)
+      continue
+    }
+
+    var choices = copy declared, pair = rng.sample(declared, 2)
+    if pair.size < 2 or rng.chance(0.7) {
+      choices.push(Choice { name: "_", arity: rng.below(3) })
+      pair = [pair[0], choices[declared.size]]
+      rng.shuffle(edit pair)
+    }
+
+    if not headings.add(pair.map(side => "{side.name}/{side.arity}").sorted()) { continue }
+    (middle, end) = (pair[0].arity, pair[0].arity + pair[1].arity)
+    text.add("rule {pair[0].name}({outside_names(0, middle)})")
+    text.add(" >< {pair[1].name}({outside_names(middle, end)})")
+    text.add(random_body(edit rng, choices, end, rng.below(2)))
+  }
+
+  text + "net(o0, o1) {random_body(edit rng, declared, 2, 12)}"
+}
+
+// Compares a random file's rules and results with those of typing its rules out. Returns how many
+// rewrites by a rule with `_` were compared.
+fn compare(seed: Int) -> i128 {
+  text = padding([0, 0, 0, 251][seed % 4]) + random_file(seed)
+  (board, heap) = parse_heap(text)
+  var plain = PlainBoard {}
+  plain_parser.read(edit plain, text)
+  typed_out = plain.typed_out()
+
+  // The machine has nothing else to go by, so the same rules are also as fast.
+  expect board.rules == typed_out.rules
+
+  net = plain.net else panic("the file has a net")
+  var by_hand = PlainMachine(typed_out, net.diagram)
+  if not by_hand.reduce(Schedule { limit: 100 }) { return 0 }
+  for order in Order.all {
+    var machine = Machine(board, heap)
+    expect machine.reduce(Schedule { order, seed })
+    expect machine.counts() == by_hand.counts
+    expect canonical.canonical(diagram_of(board, machine.heap))
+      == canonical.canonical(by_hand.diagram())
+    expect_same_stuck_pairs(board, machine.heap, by_hand.diagram())
+  }
+
+  var rewrites: i128 = 0
+  for at, rule in board.rules {
+    if plain.board.find_rule(rule.left, rule.right) is none { rewrites += by_hand.counts[at] }
+  }
+
+  rewrites
+}
+
+test "rules with _ are the rules typed out, and give one result in every order" (seed: u32) {
+  _ = compare(seed)
+}
+
+test "the random nets use rules with _ enough to be worth comparing" {
+  expect List.filled_by(100, compare).count(rewrites => rewrites >= 3) >= 25
 }
