@@ -69,8 +69,20 @@ fn pair_key(a: Kind, b: Kind) -> (Kind, Kind) { (min(a, b), max(a, b)) }
 // Returns the position of the rule for two kinds, in either order.
 pub fn Board.find_rule(self, a: Kind, b: Kind) -> Size? { try @rules_by_pair.get(pair_key(a, b)) }
 
+// Whether this is the rule that's found for its pair, whichever way round they meet.
+spec fn Board.applies(self, rule: Rule) -> Bool {
+  @find_rule(rule.left, rule.right) is some(at)
+    and @find_rule(rule.right, rule.left) == at
+    and @rules.get(at) is some(found)
+    and identical(found, rule)
+}
+
 pub fn Board.add_rule(edit self, take rule: Rule) {
   require @find_rule(rule.left, rule.right) is none
+  claim @applies(old rule)
+  claim every other in old @rules {
+    if (old self).applies(other) { @applies(other) }
+  }
 
   @rules_by_pair[pair_key(rule.left, rule.right)] = @rules.size
   @rules.push(rule)
@@ -86,6 +98,15 @@ pub fn Board.add_wildcard(edit self, take wildcard: Wildcard) {
 // Replaces each rule with `_` by a rule for each kind that it applies to. This has to wait for the
 // end of the input, which can still bring more kinds, or a pair's own rule.
 pub fn Board.expand_wildcards(edit self) {
+  claim @wildcards.is_empty()
+
+  // A pair's own rule always wins, and no other is even made for that pair.
+  claim every rule in old @rules {
+    if (old self).applies(rule) { @applies(rule) }
+  }
+
+  claim before Wildcard.fit(general, _, kind) { (old self).find_rule(kind, general.named) is none }
+
   if @wildcards.is_empty() { return }
   wildcards = replace(edit @wildcards, Map())
   own_rules = replace(edit @rules, [])
@@ -97,6 +118,7 @@ pub fn Board.expand_wildcards(edit self) {
     done = wildcard.rules_before
     kinds = kinds_by_arity.get(wildcard.arity) else continue
     for kind in kinds {
+      // The pair may have its own rule, or one from an earlier rule with `_`.
       if own_pairs.has(pair_key(kind, wildcard.named)) { continue }
       if @find_rule(kind, wildcard.named) is not none { continue }
       if wildcard.fit(self, kind) is some(rule) { @add_rule(rule) }

@@ -42,6 +42,9 @@ fn read_file(edit board: Board, name: Str, path: Path?) {
 }
 
 fn read_board(files: [cli.FileOrDash]) -> Board {
+  // No rule with `_` is left out, whatever is then done with the board.
+  claim if succeeds { result.wildcards.is_empty() }
+
   var board = Board()
   if files.is_empty() { read_file(edit board, "-", none) }
   for file in files { read_file(edit board, file.text(), file.path()) }

@@ -19,6 +19,8 @@ pub data Wildcard {
 // rule if it treats its two nodes alike, or else a net's result could depend on the order.
 pub fn Wildcard.fit(self, board: Board, kind: Kind) -> Rule? {
   require board.kinds[kind].arity == @arity
+  claim if result is some(rule) { rule.left != rule.right or canonical.is_symmetric(rule.body) }
+  claim result is not none or kind == @named
 
   body = @body.fill_wildcards(kind).to_diagram(board) catch _ {
     panic("the body's ports have been counted")
