@@ -104,3 +104,23 @@ awk 'BEGIN {
   for (i = 0; i < 5000; i++) print "equation e" i "(r) { S^" i "(Z) ~ Add(r, Z) } = { r ~ S^" i "(Z) }"
 }' | reduce --check - > answers
 [ "$(grep -c ' holds$' answers)" = 5000 ] || { echo "not every equation held"; exit 1; }
+
+# Rules with _ in place of those for erasing and copying, with and without shortcuts.
+cat > general <<'END'
+rule _ >< Erase {}
+rule _(x) >< Erase { x ~ Erase }
+rule _ >< Copy(a, b) { a ~ _, b ~ _ }
+rule _(x) >< Copy(a, b) { a ~ _(x1), b ~ _(x2), x ~ Copy(x1, x2) }
+END
+sed -e '/^rule .* >< \(Erase\|Copy\)/d' -e '/^node Erase/r general' "$examples/arithmetic.rules" > short
+"$PROGRAM" short "$examples/ackermann.net" | cmp - newest
+expect_speed fitted "$PROGRAM" --limit 1000000000 short "$examples/ackermann.net"
+cmp fitted newest
+
+# They fit 100,000 kinds that are declared later.
+awk 'BEGIN {
+  for (i = 0; i < 100000; i++) print "node K" i "(n)"
+  print "net(a, b) { K99999^1000(K0(Z)) ~ Copy(a, b) }"
+}' | "$PROGRAM" short - > kinds
+expect_line kinds '  b ~ K99999^1000(K0(Z))'
+expect_line kinds '#   1,000  K99999 >< Copy'
