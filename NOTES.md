@@ -21,7 +21,7 @@
 ## Other rules
 - Only the first mistake in the input is reported, as FILE:LINE:COLUMN on standard error. Standard input is named `-`.
 - The input is UTF-8, but a comment can hold any bytes, and a byte-order mark at the start is skipped.
-- The counts are in the order of the rules, and leave out any that weren't used. A rule with `_` has a line for each kind, in the order that they were declared, and so does `--programs`. Pairs with no rule are in the order that their kinds were declared.
+- The counts are in the order of the rules, and leave out any that weren't used. A rule with `_` lists its kinds in the order that they were declared, there and in `--programs`. Pairs with no rule are in the order that their kinds were declared.
 - Parts that have no outside connection are reduced and printed like the rest. A closed wire is printed as `w1 ~ w1`, and a circle of nodes that each face the next as `w1 ~ S(w1)`.
 - Outside connections keep their names, and other wires become w1, w2 and so on, with more w's if an outside name would clash.
 - A net that needs exactly as many rewrites as `--limit` allows has finished. One that's stopped by the limit can differ from one order to another.
