@@ -124,3 +124,22 @@ awk 'BEGIN {
 }' | "$PROGRAM" short - > kinds
 expect_line kinds '  b ~ K99999^1000(K0(Z))'
 expect_line kinds '#   1,000  K99999 >< Copy'
+
+# Erasing and copying long words of 250 letters that end in a wire. Each takes under a second.
+awk 'BEGIN {
+  print "node Erase, Copy(a, b)"
+  print "rule _(x) >< Erase { x ~ Erase }"
+  print "rule _(x) >< Copy(a, b) { a ~ _(p), b ~ _(q), x ~ Copy(p, q) }"
+  for (i = 0; i < 250; i++) { print "node L" i "(x)"; word = word "L" i "("; ends = ends ")" }
+  print "diagram w ~ Word(x) { w ~ " word "x" ends " }"
+  print "net(x) { Word^40000(x) ~ Erase }"
+  print "equation copied(a, b, x) { Word^8000(x) ~ Copy(a, b) }"
+  print "  = { a ~ Word^8000(p), b ~ Word^8000(q), x ~ Copy(p, q) }"
+}' > word
+expect_speed erased timeout 20 "$PROGRAM" word
+{
+  printf 'net(x) {\n  x ~ Erase\n}\n# 10,000,000 rewrites\n'
+  seq -f '#   40,000  L%g >< Erase' 0 249
+} | cmp - erased
+timeout 20 "$PROGRAM" --check word > answers
+echo 'copied holds' | cmp - answers
