@@ -5,6 +5,7 @@ import ./board { Board }
 import ./code { Code, Shortcut, not_in_table, table_width }
 import ./cycles { Cycles }
 import ./heap { Full, Heap, Pair }
+import ./pause { time_so_far }
 import ./sharing { is_box }
 import ./sweeps { Sweeps }
 
@@ -115,13 +116,14 @@ fn Machine.reduce_by(
       start,
       pair,
       (edit heap, shortcut, node, agent) => {
+        now = time_so_far(heap, rewrites)
         match shortcut {
           :repeat(site) => {
             (heap.run_length(node) > 1 or heap.is_continued(node))
               and @cycles[site].is_worth_trying()
               and repeat(@board, code, edit @cycles[site], edit heap, node, agent)
           }
-          :share(site) => @sweeps.share(@board, edit heap, site, node, agent)
+          :share(site) => @sweeps.share(@board, edit heap, now, site, node, agent)
         }
       },
     )

@@ -11,16 +11,21 @@ import ./heap { Full, Heap }
 // How many nodes of each kind a tree has, counting those in the boxes inside it.
 pub data Census { nodes: List<(Kind, Int)> = [], ports: Int = 0 }
 
-fn Census.add(edit self, board: Board, kind: Kind, count: Int) {
-  @ports += count * (board.kinds[kind].arity + 1)
-  for edit (known, total) in @nodes {
-    if known == kind {
-      total += count
-      return
-    }
-  }
+// This many kinds are quicker to search than to look up.
+const few_kinds = 4
 
-  @nodes.push((kind, count))
+// `places` says where each kind after the first few is in the list.
+inline fn Census.add(
+  edit self,
+  board: Board,
+  edit places: Map<Kind, Size>,
+  kind: Kind,
+  count: Int,
+) {
+  @ports += count * (board.kinds[kind].arity + 1)
+  at = @nodes.first_items(few_kinds).find_where(entry => entry.0 == kind)
+    else if @nodes.size < few_kinds { @nodes.size } else { places.get_or_insert(kind, @nodes.size) }
+  if at == @nodes.size { @nodes.push((kind, count)) } else { @nodes[at].1 += count }
 }
 
 pub inline fn is_box(heap: Heap, node: Block) -> Bool { heap.tags[node] == box }
@@ -66,29 +71,32 @@ pub inline fn walk(board: Board, heap: Heap, root: Block, visit: fn(Block) -> Bo
   true
 }
 
-// `census` is none unless the tree can be shared. `steps` is how much of it was looked at.
-pub data Survey { census: Census?, steps: Int }
+// `census` is none unless the tree can be shared. `steps` is how many of its nodes and boxes were
+// looked at, and `entries` is how many entries of those boxes' censuses.
+pub data Survey { census: Census?, steps: Int, entries: Int }
 
 // A tree can be shared if it's closed, `accepts` all its kinds, and isn't larger than a net can be.
 pub fn survey(board: Board, heap: Heap, root: Block, accepts: fn(Kind) -> Bool) -> Survey {
-  var census = Census {}, steps = 0
+  var census = Census {}, places = Map<Kind, Size>(), steps = 0, entries = 0
   can_share = walk(board, heap, root, node => {
     steps += 1
     if is_box(heap, node) {
       for (kind, count) in heap.censuses[node].nodes {
+        entries += 1
         if not accepts(kind) { return false }
-        census.add(board, kind, count)
+        census.add(board, edit places, kind, count)
       }
     } else {
       kind = heap.kind(node)
       if kind >= rare or not accepts(kind) { return false }
-      census.add(board, kind, if board.kinds[kind].arity == 1 { heap.run_length(node) } else { 1 })
+      count = if board.kinds[kind].arity == 1 { heap.run_length(node) } else { 1 }
+      census.add(board, edit places, kind, count)
     }
 
     census.ports <= u32.max_value()
   })
 
-  Survey { census: if can_share { census } else { none }, steps }
+  Survey { census: if can_share { census } else { none }, steps, entries }
 }
 
 // Puts a tree whose root is vacant in a box, as its only copy.

@@ -390,3 +390,19 @@ test "a list with an open end isn't surveyed again at every node" {
   expect machine.reduce()
   expect machine.counts() == [100_000, 100_000]
 }
+
+test "trees are still shared beside a long list with an open end" {
+  var rng = random.new(0), rules = ""
+  for other in [Shape.z, :q] { rules.add(sweeping_rule(edit rng, :e, other)) }
+  for rule in true_sweeps[2..] { rules.add("{rule} }\n") }
+  rules.add(
+    "diagram r ~ Twin(x) \{ x ~ P(a, b), r ~ Q(a, b) } diagram r ~ Item(x) \{ r ~ Q(Z, x) }"
+  )
+  (list, tree) = ("Item^10000(r) ~ E", "Twin^30(Z) ~ E")
+  (board, heap) =
+    parse_heap("{kinds} {rules} net(r) \{ {each("{list}, {tree}", "{tree}, {list}")} }")
+  var machine = Machine(board, heap)
+  machine.heap.capacity = 100_000
+  expect machine.reduce()
+  expect machine.counts()[0] == 10_000 + (1 << 30)
+}

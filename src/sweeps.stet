@@ -8,6 +8,7 @@ import ./board { Board, Rule }
 import ./diagram { Diagram, Kind, Port }
 import ./heap { Full, Heap, Pair }
 import ./netlist { Netlist }
+import ./pause { Pause }
 import ./sharing { Census, is_box }
 import ./soundness { link_in }
 
@@ -137,13 +138,14 @@ proof fn no_other_nodes(body: Diagram, count: Int) {
 // A smaller tree is quicker to rewrite than to share.
 const min_steps = 8
 
-// Surveys that fail are paid for by leaving the next pairs alone. Otherwise a long list with an
-// open end would be surveyed again at each of its nodes.
+// A site whose survey has failed leaves its next pairs alone, so that it doesn't keep the other
+// sites waiting for their turn.
 data Patience { failures: Int = 0, pairs_to_skip: Int = 0 }
 
 pub type Sweeps {
-  rules: List<List<u32?>>,        // By the agent's kind and then the other's. Most lists are empty.
-  patience: List<Patience>,       // By site.
+  rules: List<List<u32?>>,   // By the agent's kind and then the other's. Most lists are empty.
+  patience: List<Patience>,  // By site.
+  pause: Pause = Pause {},
   pub readonly uses: List<i128>,  // By rule.
 }
 
@@ -191,19 +193,24 @@ pub inline fn Sweeps.share(
   edit self,
   board: Board,
   edit heap: Heap,
+  now: Int,
   site: u32,
   root: Block,
   agent: Block,
 ) -> Bool fails Full {
-  if @patience[site].pairs_to_skip == 0 { return @try_sharing(board, edit heap, site, root, agent) }
-  @patience[site].pairs_to_skip -= 1
-  false
+  if @patience[site].pairs_to_skip > 0 {
+    @patience[site].pairs_to_skip -= 1
+    return false
+  }
+
+  @pause.is_over(now) and @try_sharing(board, edit heap, now, site, root, agent)
 }
 
 fn Sweeps.try_sharing(
   edit self,
   board: Board,
   edit heap: Heap,
+  now: Int,
   site: u32,
   root: Block,
   agent: Block,
@@ -217,6 +224,7 @@ fn Sweeps.try_sharing(
     return true
   }
 
+  @pause.begin(now, survey.steps + survey.entries)
   patience.failures += 1
   patience.pairs_to_skip = survey.steps + patience.failures
   false
