@@ -15,17 +15,19 @@ import ./soundness { length_at, link_in }
 // What one pass of a cycle does at an auxiliary port of the agent, the node that moves on the
 // chain.
 type Role =
-  | keep                // Nothing.
   | hold(Block)         // It needs this leaf there, and leaves another.
   | consume(Kind, u32)  // It uses up so many nodes of a chain that faces the agent.
   | wrap(Kind, u32)     // It adds so many nodes that face the agent.
   | emit(Kind, u32)     // It adds so many nodes that face away.
 
 data Cycle {
-  stride: u32,  // How many nodes of the main chain a pass uses up.
-  roles: List<Role>,
+  stride: u32,       // How many nodes of the main chain a pass uses up.
   rules: List<u32>,  // Those that a pass uses, once for each use.
-}
+
+  // By slot. The ports that a pass leaves alone aren't listed, since a rewrite spends no time on
+  // them.
+  roles: List<(Size, Role)>,
+} where every at in 1..roles.size { roles[at - 1].0 < roles[at].0 }
 
 // The cycles that start with one rule. They can differ by what's on the agent's ports.
 pub type Cycles {
@@ -64,22 +66,22 @@ pub inline fn Cycles.repeat(edit self, edit heap: Heap, chain: Block, agent: Blo
 }
 
 inline fn Cycle.gather_feeds(self, edit heap: Heap, agent: Block) {
-  for at, role in @roles {
+  for (slot, role) in @roles {
     :consume(kind, _) = role else continue
-    link = heap.cells[cell_of(agent, at + 1)]
+    link = heap.cells[cell_of(agent, slot)]
     if is_main(link) and heap.tags[link] == kind { heap.gather(link) }
   }
 }
 
 // Whether each of so many passes would find what the search found, and no run would overflow.
 spec fn Cycle.allows(self, heap: Heap, chain: Block, agent: Block, passes: Int) -> Bool {
-  passes * @stride <= length_at(heap, chain)
-    and every at, role in @roles { role.allows(heap, link_in(heap, 2 * agent + at), passes) }
+  passes * @stride <= length_at(heap, chain) and every (slot, role) in @roles {
+    role.allows(heap, link_in(heap, 2 * agent + slot - 1), passes)
+  }
 }
 
 spec fn Role.allows(self, heap: Heap, link: Int, passes: Int) -> Bool {
   match self {
-    :keep => true
     :hold(leaf) => link == leaf
     :consume(kind, stride) => {
       link < max_blocks
@@ -96,10 +98,9 @@ inline fn Cycle.count_passes(self, heap: Heap, chain: Block, agent: Block) -> u3
   claim not @allows(heap, chain, agent, result + 1)
 
   var passes = divide(heap.run_length(chain), @stride)
-  for at, role in @roles {
-    link = heap.cells[cell_of(agent, at + 1)]
+  for (slot, role) in @roles {
+    link = heap.cells[cell_of(agent, slot)]
     match role {
-      :keep => {}
       :hold(leaf) => if link != leaf { return 0 }
       :consume(kind, stride) => {
         if not is_main(link) or heap.tags[link] != kind { return 0 }
@@ -123,19 +124,27 @@ inline fn Cycle.apply(self, edit heap: Heap, chain: Block, agent: Block, passes:
 
   // Each chain changes by as many nodes as that many single passes would change it.
   claim before consume(_, cell, count) {
-    @roles.get(cell - 2 * agent) is some(:consume(_, stride)) and count == passes * stride
+    any (slot, role) in @roles {
+      cell == 2 * agent + slot - 1 and role is :consume(_, stride) and count == passes * stride
+    }
   }
 
   claim before wrap(_, cell, kind, count) {
-    @roles.get(cell - 2 * agent) is some(:wrap(added, stride))
-      and kind == added
-      and count == passes * stride
+    any (slot, role) in @roles {
+      cell == 2 * agent + slot - 1
+        and role is :wrap(added, stride)
+        and kind == added
+        and count == passes * stride
+    }
   }
 
   claim before emit(_, cell, kind, count) {
-    @roles.get(cell - 2 * agent) is some(:emit(added, stride))
-      and kind == added
-      and count == passes * stride
+    any (slot, role) in @roles {
+      cell == 2 * agent + slot - 1
+        and role is :emit(added, stride)
+        and kind == added
+        and count == passes * stride
+    }
   }
 
   claim before advance(_, run, node, count) {
@@ -144,15 +153,15 @@ inline fn Cycle.apply(self, edit heap: Heap, chain: Block, agent: Block, passes:
 
   claim if succeeds {
     advance.calls.size == 1
-      and consume.calls.size == @roles.count(role => role is :consume(_, _))
-      and wrap.calls.size == @roles.count(role => role is :wrap(_, _))
-      and emit.calls.size == @roles.count(role => role is :emit(_, _))
+      and consume.calls.size == @roles.count(entry => entry.1 is :consume(_, _))
+      and wrap.calls.size == @roles.count(entry => entry.1 is :wrap(_, _))
+      and emit.calls.size == @roles.count(entry => entry.1 is :emit(_, _))
   }
 
-  for at, role in @roles {
-    cell = cell_of(agent, at + 1)
+  for (slot, role) in @roles {
+    cell = cell_of(agent, slot)
     match role {
-      :keep | :hold(_) => {}
+      :hold(_) => {}
       :consume(_, stride) => consume(edit heap, cell, passes * stride)
       :wrap(kind, stride) => _ = wrap(edit heap, cell, kind, passes * stride)
       :emit(kind, stride) => _ = emit(edit heap, cell, kind, passes * stride)
@@ -368,16 +377,21 @@ fn Scrap.supply(edit self) -> Bool fails Full {
 }
 
 // Returns the roles of the agent's ports, if the scrap is back where it started but for chains.
-fn Scrap.roles(self) -> List<Role>? {
+fn Scrap.roles(self) -> List<(Size, Role)>? {
   agent = @heap.cells[first_outside_cell]
   if not @heap.pairs.is_empty() or @heap.loops > 0 { return none }
   if not is_main(agent) or @heap.kind(agent) != @agent { return none }
 
-  var roles = List<Role>(), blocks = blocks_for(@agent, @feeds.size - 1)
+  var roles = List<(Size, Role)>(), blocks = blocks_for(@agent, @feeds.size - 1)
   for slot in 1..@feeds.size {
-    role = try @role(slot, cell_of(agent, slot))
+    cell = cell_of(agent, slot)
+    if @feeds[slot].taken == 0 and @heap.cells[cell] == link_to(first_outside_cell + slot) {
+      continue
+    }
+
+    role = try @role(slot, cell)
     if role is :wrap(_, length) | :emit(_, length) { blocks += length }
-    roles.push(role)
+    roles.push((slot, role))
   }
 
   // Any other block would belong to an island, which a pass would leave behind.
@@ -386,17 +400,15 @@ fn Scrap.roles(self) -> List<Role>? {
 
 fn Scrap.role(self, slot: Size, cell: Int) -> Role? {
   beyond = first_outside_cell + slot
-  is_direct = @heap.cells[cell] == link_to(beyond)
   Feed { kind: fed, taken } = @feeds[slot]
   if taken > 0 and fed is some(kind) {
     if is_shared_leaf(kind, @board.kinds[kind].arity) {
       return if @heap.cells[cell] == kind { :hold(kind) } else { none }
     }
 
-    return if is_direct { :consume(kind, taken) } else { none }
+    return if @heap.cells[cell] == link_to(beyond) { :consume(kind, taken) } else { none }
   }
 
-  if is_direct { return :keep }
   if @chain_between(cell, beyond) is some((kind, length)) { return :wrap(kind, length) }
   (kind, length) = try @chain_between(beyond, cell)
   :emit(kind, length)

@@ -5,15 +5,15 @@ import ./board { Board }
 import ./code { Code, Shortcut, not_in_table, table_width }
 import ./cycles { Cycles }
 import ./heap { Full, Heap, Pair }
-import ./pause { time_so_far }
+import ./pause { Pause, time_so_far }
 import ./sharing { is_box }
 import ./sweeps { Sweeps }
 
 pub type Machine {
   board: read Board,
   pub heap: Heap,
-  uses: List<Int>,       // By rule, apart from the uses in shortcuts.
-  cycles: List<Cycles>,  // By site.
+  uses: List<Int>,  // By rule, apart from the uses in shortcuts.
+  pub repeats: Repeats,
   sweeps: Sweeps,
 }
 
@@ -22,7 +22,7 @@ pub fn Machine.new(board: Board, take heap: Heap) -> Machine {
     board,
     heap,
     uses: List.filled(board.rules.size, 0),
-    cycles: List.filled(2 * board.rules.size, Cycles()),
+    repeats: Repeats { cycles: List.filled(2 * board.rules.size, Cycles()) },
     sweeps: Sweeps(board),
   }
 }
@@ -120,8 +120,8 @@ fn Machine.reduce_by(
         match shortcut {
           :repeat(site) => {
             (heap.run_length(node) > 1 or heap.is_continued(node))
-              and @cycles[site].is_worth_trying()
-              and repeat(@board, code, edit @cycles[site], edit heap, node, agent)
+              and @repeats.cycles[site].is_worth_trying()
+              and @repeats.repeat(@board, code, edit heap, now, site, node, agent)
           }
           :share(site) => @sweeps.share(@board, edit heap, now, site, node, agent)
         }
@@ -143,21 +143,32 @@ fn Machine.open(edit self, node: Block) -> Block fails Full {
   if is_box(@heap, node) { sharing.open(@board, edit @heap, node) } else { node }
 }
 
+// The shortcuts along chains that a run has found.
+pub type Repeats {
+  cycles: List<Cycles>,  // By site.
+  pause: Pause = Pause {},
+  pub search_steps: Int = 256,  // A search for a cycle takes about as long as this many rewrites.
+}
+
 // Takes a shortcut along a chain if it can, and returns whether it did.
-fn repeat(
+fn Repeats.repeat(
+  edit self,
   board: Board,
   code: Code,
-  edit cycles: Cycles,
   edit heap: Heap,
+  now: Int,
+  site: u32,
   chain: Block,
   agent: Block,
 ) -> Bool fails Full {
   // A run of agents has to be taken apart one at a time.
   if board.kinds[heap.kind(agent)].arity == 1 and heap.run_length(agent) > 1 { return false }
   heap.gather(chain)
+  edit cycles = @cycles[site]
   if cycles.repeat(edit heap, chain, agent) { return true }
-  if not cycles.miss() { return false }
+  if not @pause.is_over(now) or not cycles.miss() { return false }
 
+  @pause.begin(now, @search_steps)
   var registers = code.new_registers()
   cycles.search(board, heap, chain, agent, (edit scrap, pair) => {
     start = try code.find_start(board, scrap.kind(pair.a), scrap.kind(pair.b))
@@ -197,6 +208,6 @@ inline fn run(
 // Returns how many times each of the board's rules has been used.
 pub fn Machine.counts(self) -> List<i128> {
   var counts = List.filled_by(@uses.size, rule => @sweeps.uses[rule] + @uses[rule])
-  for cycles in @cycles { cycles.add_uses(edit counts) }
+  for cycles in @repeats.cycles { cycles.add_uses(edit counts) }
   counts
 }

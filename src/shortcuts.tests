@@ -17,12 +17,18 @@ fn compare(text: Str, declarations: Str = kinds) -> i128 {
   var plain = PlainMachine(board, plain_net(declarations + text).diagram)
   if not plain.reduce(Schedule { limit: 1500 }) { return 0 }
 
-  var machine = Machine(board, net.draft.to_heap(board)), rewrites: i128 = 0
-  expect machine.reduce()
-  expect machine.counts() == plain.counts
-  expect canonical(diagram_of(board, machine.heap)) == canonical(plain.diagram())
-  expect_same_stuck_pairs(board, machine.heap, plain.diagram())
-  if audit.check(board, machine.heap) == :outside { expect_same_text(board, machine.heap) }
+  // A net this small would finish in the pause after its first search for a cycle.
+  for has_pauses in [true, false] {
+    var machine = Machine(board, net.draft.to_heap(board))
+    if not has_pauses { machine.repeats.search_steps = 0 }
+    expect machine.reduce()
+    expect machine.counts() == plain.counts
+    expect canonical(diagram_of(board, machine.heap)) == canonical(plain.diagram())
+    expect_same_stuck_pairs(board, machine.heap, plain.diagram())
+    if audit.check(board, machine.heap) == :outside { expect_same_text(board, machine.heap) }
+  }
+
+  var rewrites: i128 = 0
   for count in plain.counts { rewrites += count }
   rewrites
 }

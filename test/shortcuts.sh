@@ -57,6 +57,16 @@ for letters in 26 240 5000; do
   done
 done
 
+# Many trees that are only just large enough to share, on a list that has no sweep.
+for agent in Erase 'Copy(Erase, Erase)'; do
+  compare "small trees, and $agent" <<RULES
+node Each
+rule Fork(item, rest) >< Each { item ~ $agent, rest ~ Each }
+diagram xs ~ Item(rest) { xs ~ Fork($tree, rest) }
+net(x) { Item^500000(x) ~ Each }
+RULES
+done
+
 # Shared trees of many kinds, each inside the next, with Stop at the bottom. Only Twin sweeps them,
 # and then each of its 4,000 copies is erased.
 for letters in 240 2000; do
