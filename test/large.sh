@@ -143,3 +143,25 @@ expect_speed erased timeout 20 "$PROGRAM" word
 } | cmp - erased
 timeout 20 "$PROGRAM" --check word > answers
 echo 'copied holds' | cmp - answers
+
+# Two equations of one rewrite for each of a thousand tests, which make a million rules.
+awk 'BEGIN {
+  print "node True, False"
+  for (i = 0; i < 1000; i++) {
+    print "node K" i ", Is" i "(r)"
+    print "rule Is" i "(r) >< K" i " { r ~ True }  rule Is" i "(r) >< _ { r ~ False }"
+    print "equation yes" i "(r) { K" i " ~ Is" i "(r) } = { r ~ True }"
+    print "equation no" i "(r) { True ~ Is" i "(r) } = { r ~ False }"
+  }
+}' | timeout 20 "$PROGRAM" --check > answers
+seq 0 999 | sed 's/.*/yes& holds\nno& holds/' | cmp - answers
+
+# A group of 200 elements commutes, by its table.
+awk 'BEGIN {
+  for (i = 0; i < 200; i++) print "node G" i ", Times" i "(r)"
+  for (i = 0; i < 200; i++) for (j = 0; j < 200; j++) {
+    print "rule G" i " >< Times" j "(r) { r ~ G" (i + j) % 200 " }"
+    if (i < j) print "equation e" i "_" j "(r) { G" i " ~ Times" j "(r) } = { G" j " ~ Times" i "(r) }"
+  }
+}' | timeout 10 "$PROGRAM" --check > answers
+[ "$(grep -c ' holds$' answers)" = 19900 ] || { echo "the group doesn't commute"; exit 1; }
