@@ -14,14 +14,20 @@ measure() {
 failures=0
 trap '[ $failures = 0 ] || exit 1' EXIT
 
-# Usage: expect_as_fast NAME PERCENT 'ARGUMENTS' 'OTHER ARGUMENTS'
+# Usage: expect_as_fast NAME PERCENT 'ARGUMENTS' 'OTHER ARGUMENTS'...
 #
-# Checks that the program takes at most that percentage of its time with the other arguments, and
-# 50 ms more. The outputs are left in the files out and other. A busy computer gets three tries.
+# Checks that the program takes at most that percentage of the other runs' total time, and 50 ms
+# more. Its output is left in the file out, and the last run's in other. A busy computer gets three
+# tries.
 expect_as_fast() {
-  local name=$1 percent=$2 allowed taken other
+  local name=$1 percent=$2 allowed taken other arguments
   for _ in 1 2 3; do
-    other=$(measure other 60000 "$PROGRAM" $4)
+    other=0
+    for arguments in "${@:4}"; do
+      taken=$(measure other 60000 "$PROGRAM" $arguments)
+      other=$((other + taken))
+    done
+
     allowed=$((other * percent / 100 + 50))
     taken=$(measure out $((4 * allowed + 1000)) "$PROGRAM" $3) || taken=
     [ -z "${VERBOSE:-}" ] || echo "$name: $taken $other"
