@@ -291,17 +291,18 @@ spec fn Cycles.uses(self, rule: Int, cycles: Int) -> Int {
     + (@passes.get(cycles - 1) else 0) * cycle.rules.count(each => each == rule)
 }
 
-pub fn Cycles.add_uses(self, edit counts: [i128]) {
+pub fn Cycles.add_uses(self, edit counts: Map<u32, i128>) {
   // Each pass is counted once for each use that it makes of a rule.
-  claim counts.size == old counts.size
-  claim every rule in 0..counts.size {
-    counts[rule] == (old counts)[rule] + @uses(rule, @known.size)
+  claim every rule: u32 {
+    (counts.get(rule) else 0) == ((old counts).get(rule) else 0) + @uses(rule, @known.size)
   }
 
   for at, cycle in @known {
-    invariant every rule in 0..counts.size { counts[rule] == (old counts)[rule] + @uses(rule, at) }
+    invariant every rule: u32 {
+      (counts.get(rule) else 0) == ((old counts).get(rule) else 0) + @uses(rule, at)
+    }
 
-    for used in cycle.rules { counts[used] += @passes[at] }
+    for used in cycle.rules { counts.get_or_insert(used, 0) += @passes[at] }
   }
 }
 

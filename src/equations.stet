@@ -1,7 +1,7 @@
 // Checks an equation, by reducing both of its sides and comparing what's left.
 import ./board { Board }
-import ./code { Code }
-import ./machine { Machine, Schedule }
+import ./heap { Heap }
+import ./machine { Compiled, Machine, Schedule }
 import ./outcome { Outcome }
 import ./outline { Draft }
 
@@ -15,14 +15,15 @@ spec fn Verdict.is_printable(self, board: Board) -> Bool {
   }
 }
 
-// `code` is the board's rules, compiled for the schedule.
-pub fn decide(
-  board: Board,
-  code: Code,
-  schedule: Schedule,
-  take left: Draft,
-  take right: Draft,
-) -> Verdict {
+// What all the equations share, so that they only pay once for the rules.
+pub type Checker { schedule: Schedule, compiled: Compiled, machine: Machine }
+
+pub fn Checker.new(board: Board, schedule: Schedule) -> Checker {
+  empty = Heap(0) catch _ { panic("a net with no ports fits") }
+  Checker { schedule, compiled: machine.compile(board, schedule), machine: Machine(board, empty) }
+}
+
+pub fn decide(board: Board, edit checker: Checker, take left: Draft, take right: Draft) -> Verdict {
   claim result.is_printable(board)
   claim if result is :holds(_) { Outcome.has_same_net returned true }
   claim if result is :differs(_, _) { Outcome.has_same_net returned false }
@@ -31,8 +32,8 @@ pub fn decide(
   claim (result is :undecided) == (finish returned none)
   claim result is :undecided or (finish(side: left) called and finish(side: right) called)
 
-  left_outcome = finish(board, code, schedule, left) else return :undecided
-  right_outcome = finish(board, code, schedule, right) else return :undecided
+  left_outcome = finish(board, edit checker, left) else return :undecided
+  right_outcome = finish(board, edit checker, right) else return :undecided
   if left_outcome.has_same_net(board, right_outcome) {
     :holds(left_outcome)
   } else {
@@ -41,16 +42,16 @@ pub fn decide(
 }
 
 // Returns none if the side is stopped by the limit, or outgrows the machine's addresses.
-fn finish(board: Board, code: Code, schedule: Schedule, take side: Draft) -> Outcome? {
+fn finish(board: Board, edit checker: Checker, take side: Draft) -> Outcome? {
   claim if result is some(outcome) { outcome.is_printable(board) }
 
   // A net that was stopped is never compared.
   claim if result is not none { Machine.reduce_with returned true }
 
   {
-    var machine = Machine(board, side.to_heap(board))
-    if not machine.reduce_with(code, schedule) { return none }
-    Outcome(board, machine)
+    checker.machine.load(side.to_heap(board))
+    if not checker.machine.reduce_with(edit checker.compiled, checker.schedule) { return none }
+    Outcome(board, edit checker.machine)
   } catch _ {
     return none
   }

@@ -2,6 +2,7 @@ import ./board { Board }
 import ./chains { Folded, Runs }
 import ./diagram { Diagram, Layout, Node, Port }
 import ./heap { Heap }
+import ./machine { Machine }
 import ./parser
 import ./plain_parser { PlainBoard, PlainNet }
 import ./printer
@@ -90,6 +91,12 @@ fn unfold(form: Folded) -> Diagram {
 // Folds a diagram that has a node for each node of the net.
 pub fn folded(diagram: Diagram) -> Folded {
   chains.fold(Runs { diagram, lengths: List.filled(diagram.node_count(), u32(1)) })
+}
+
+// Returns a count for each of the board's rules.
+pub fn counts_of(board: Board, machine: Machine) -> List<i128> {
+  counts = machine.counts()
+  List.filled_by(board.rules.size, rule => counts.get(u32(rule)) else 0)
 }
 
 // Checks that the tree printer writes a heap just as the plain printer does.

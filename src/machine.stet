@@ -7,12 +7,13 @@ import ./cycles { Cycles }
 import ./heap { Full, Heap, Pair }
 import ./pause { Pause, time_so_far }
 import ./sharing { is_box }
+import ./sparse { Sparse }
 import ./sweeps { Sweeps }
 
 pub type Machine {
   board: read Board,
   pub heap: Heap,
-  uses: List<Int>,  // By rule, apart from the uses in shortcuts.
+  uses: Sparse<Int>,  // By rule, apart from the uses in shortcuts.
   pub repeats: Repeats,
   sweeps: Sweeps,
 }
@@ -21,10 +22,20 @@ pub fn Machine.new(board: Board, take heap: Heap) -> Machine {
   Machine {
     board,
     heap,
-    uses: List.filled(board.rules.size, 0),
-    repeats: Repeats { cycles: List.filled(2 * board.rules.size, Cycles()) },
+    uses: Sparse(board.rules.size, 0),
+    repeats: Repeats { cycles: Sparse(2 * board.rules.size, Cycles()) },
     sweeps: Sweeps(board),
   }
+}
+
+// Starts afresh on another net. Unlike making a machine, that takes no time for the rules that the
+// last net didn't use.
+pub fn Machine.load(edit self, take heap: Heap) {
+  @heap = heap
+  @uses.reset()
+  @repeats.cycles.reset()
+  @repeats.pause = Pause {}
+  @sweeps.reset()
 }
 
 // Which pair is rewritten next.
@@ -35,28 +46,43 @@ pub data Schedule { order: Order = :newest, seed: Int = 0, limit: Size? = none }
 // Shortcuts do rewrites out of turn, which would show in a net that's stopped by a limit.
 fn Schedule.takes_shortcuts(self) -> Bool { @order == :newest and @limit is none }
 
-pub fn compile(board: Board, schedule: Schedule) -> Code { Code(board, schedule.takes_shortcuts()) }
+// The rules' code, and the room that it needs to run. What one net leaves there can't affect
+// another.
+pub type Compiled {
+  code: Code,
+  registers: List<Block>,
+  guesses: List<Guess>,  // By the start of the program that came before.
+}
+
+pub fn compile(board: Board, schedule: Schedule) -> Compiled {
+  code = Code(board, schedule.takes_shortcuts())
+  guesses = List.filled(code.instructions.size, Guess { entry: 0, start: code.table[0] })
+  Compiled { registers: code.new_registers(), guesses, code }
+}
 
 // Rewrites pairs until there are none left that have a rule, and returns true. Returns false if
 // that would take more rewrites than the limit.
 pub fn Machine.reduce(edit self, schedule: Schedule = Schedule {}) -> Bool fails Full {
-  @reduce_with(compile(@board, schedule), schedule)
+  var compiled = compile(@board, schedule)
+  @reduce_with(edit compiled, schedule)
 }
 
 // The same, with rules that have already been compiled for this schedule.
-pub fn Machine.reduce_with(edit self, code: Code, schedule: Schedule) -> Bool fails Full {
+pub fn Machine.reduce_with(edit self, edit compiled: Compiled, schedule: Schedule) -> Bool
+    fails Full {
   // Each order gets its own copy of the loop.
   match schedule.order {
-    :newest => @reduce_by(code, schedule, (edit pairs) => pairs.pop())
+    :newest => @reduce_by(edit compiled, schedule, (edit pairs) => pairs.pop())
     :oldest => {
       var taken = 0
-      is_finished = @reduce_by(code, schedule, (edit pairs) => take_oldest(edit pairs, edit taken))
+      is_finished =
+        @reduce_by(edit compiled, schedule, (edit pairs) => take_oldest(edit pairs, edit taken))
       @heap.pairs.remove_range(0, taken)
       is_finished
     }
     :random => {
       var rng = random.new(schedule.seed)
-      @reduce_by(code, schedule, (edit pairs) => {
+      @reduce_by(edit compiled, schedule, (edit pairs) => {
         last = try pairs.pop()
         at = rng.below(pairs.size + 1)
         if at == pairs.size { last } else { replace(edit pairs[at], last) }
@@ -79,15 +105,16 @@ data Guess { entry: u16, start: u32 }
 
 fn Machine.reduce_by(
   edit self,
-  code: Code,
+  edit compiled: Compiled,
   schedule: Schedule,
   take_pair: fn(edit List<Pair>) -> Pair?,
 ) -> Bool fails Full {
   with_shortcuts = schedule.takes_shortcuts()
+  code = compiled.code
   table = code.table[..table_width * table_width]
-  var registers = code.new_registers(), rewrites = 0
-  var guesses = List.filled(code.instructions.size, Guess { entry: 0, start: table[0] })
-  var start = not_in_table
+  edit registers = compiled.registers[..]
+  edit guesses = compiled.guesses[..]
+  var start = not_in_table, rewrites = 0
   while take_pair(edit @heap.pairs) is some(taken) {
     var pair = taken
     entry = u16(Int(@heap.tags[pair.a]) * table_width + @heap.tags[pair.b])
@@ -120,15 +147,15 @@ fn Machine.reduce_by(
         match shortcut {
           :repeat(site) => {
             (heap.run_length(node) > 1 or heap.is_continued(node))
-              and @repeats.cycles[site].is_worth_trying()
-              and @repeats.repeat(@board, code, edit heap, now, site, node, agent)
+              and @repeats.cycles.change(site).is_worth_trying()
+              and @repeats.repeat(@board, code, @uses.items, edit heap, now, site, node, agent)
           }
           :share(site) => @sweeps.share(@board, edit heap, now, site, node, agent)
         }
       },
     )
 
-    if rule is some(used) { @uses[used] += 1 }
+    if rule is some(used) { @uses.change(used) += 1 }
   }
 
   true
@@ -143,9 +170,13 @@ fn Machine.open(edit self, node: Block) -> Block fails Full {
   if is_box(@heap, node) { sharing.open(@board, edit @heap, node) } else { node }
 }
 
+// The largest body of a rule that a search tries before the net has used it.
+const max_unused_ports = 256
+
 // The shortcuts along chains that a run has found.
 pub type Repeats {
-  cycles: List<Cycles>,  // By site.
+  cycles: Sparse<Cycles>,       // By site.
+  registers: List<Block> = [],  // For the searches. They're made for the first one.
   pause: Pause = Pause {},
   pub search_steps: Int = 256,  // A search for a cycle takes about as long as this many rewrites.
 }
@@ -155,6 +186,7 @@ fn Repeats.repeat(
   edit self,
   board: Board,
   code: Code,
+  uses: [Int],
   edit heap: Heap,
   now: Int,
   site: u32,
@@ -164,15 +196,21 @@ fn Repeats.repeat(
   // A run of agents has to be taken apart one at a time.
   if board.kinds[heap.kind(agent)].arity == 1 and heap.run_length(agent) > 1 { return false }
   heap.gather(chain)
-  edit cycles = @cycles[site]
+  edit cycles = @cycles.change(site)
   if cycles.repeat(edit heap, chain, agent) { return true }
   if not @pause.is_over(now) or not cycles.miss() { return false }
 
   @pause.begin(now, @search_steps)
-  var registers = code.new_registers()
+  if @registers.is_empty() { @registers = code.new_registers() }
   cycles.search(board, heap, chain, agent, (edit scrap, pair) => {
-    start = try code.find_start(board, scrap.kind(pair.a), scrap.kind(pair.b))
-    run(code, edit registers, edit scrap, start, pair, (edit _, _, _, _) => false)
+    (a, b) = (scrap.kind(pair.a), scrap.kind(pair.b))
+    rule = try board.find_rule(a, b)
+
+    // A search supposes that chains go on, so it can come to a large rule that the net never uses.
+    is_used = rule == site / 2 or uses[rule] > 0
+    if not is_used and board.rules[rule].body.peers.size > max_unused_ports { return none }
+    start = try code.find_start(board, a, b)
+    run(code, edit @registers, edit scrap, start, pair, (edit _, _, _, _) => false)
   })
 
   cycles.repeat(edit heap, chain, agent)
@@ -205,9 +243,10 @@ inline fn run(
   }
 }
 
-// Returns how many times each of the board's rules has been used.
-pub fn Machine.counts(self) -> List<i128> {
-  var counts = List.filled_by(@uses.size, rule => @sweeps.uses[rule] + @uses[rule])
-  for cycles in @repeats.cycles { cycles.add_uses(edit counts) }
+// Returns how many times each rule has been used, by its position. It leaves out most that haven't.
+pub fn Machine.counts(self) -> Map<u32, i128> {
+  var counts = Map.of(@uses.changed, rule => (rule, i128(@uses.items[rule])))
+  for rule in @sweeps.uses.changed { counts.get_or_insert(rule, 0) += @sweeps.uses.items[rule] }
+  for site in @repeats.cycles.changed { @repeats.cycles.items[site].add_uses(edit counts) }
   counts
 }

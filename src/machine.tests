@@ -1,5 +1,5 @@
 import ./canonical { canonical }
-import ./helpers { diagram_of, kinds, parse, parse_net }
+import ./helpers { counts_of, diagram_of, kinds, parse, parse_net }
 
 fn load(board: Board) -> Machine {
   net = board.net else panic("the test has no net")
@@ -50,7 +50,7 @@ test "a long run of a small net makes no new blocks" {
   var machine = load(board)
   machine.leave_room(2)
   expect machine.reduce()
-  expect machine.counts() == [1000, 1000]
+  expect counts_of(board, machine) == [1000, 1000]
 }
 
 const combinators: [u8] = embed "../examples/combinators.net"
@@ -76,7 +76,7 @@ test "kinds on both sides of the table's edge have their rules" {
   board = parse(text + "net(r) \{ Go(r) ~ K0 }")
   var machine = load(board)
   expect machine.reduce()
-  expect machine.counts() == List.filled(298, i128(1))
+  expect counts_of(board, machine) == List.filled(298, i128(1))
 }
 
 // Returns how many times each of two rules is used by a net's first rewrite.
@@ -84,7 +84,7 @@ fn first_rewrite(schedule: Schedule) -> List<i128> {
   board = parse(kinds + "rule Z >< Z \{} rule E >< E \{} net \{ Z ~ Z, E ~ E }")
   var machine = load(board)
   expect not machine.reduce(Schedule { ..schedule, limit: 1 })
-  machine.counts()
+  counts_of(board, machine)
 }
 
 test "the order decides which pair is first" {

@@ -3,7 +3,7 @@ import cli
 import io
 import system
 import ./board { Board, Equation }
-import ./equations
+import ./equations { Checker }
 import ./heap { Full }
 import ./input { ParseError }
 import ./machine { Machine, Order, Schedule }
@@ -64,7 +64,7 @@ fn reduce(board: Board, take draft: Draft, schedule: Schedule) -> (Outcome, Bool
 
   var machine = Machine(board, draft.to_heap(board))
   is_finished = machine.reduce(schedule)
-  (Outcome(board, machine), is_finished)
+  (Outcome(board, edit machine), is_finished)
 }
 
 fn reduce_net(take board: Board, schedule: Schedule) {
@@ -80,11 +80,10 @@ fn reduce_net(take board: Board, schedule: Schedule) {
 fn check_equations(take board: Board, schedule: Schedule) -> u8 {
   all = board.take_equations()
   if all.is_empty() { fail Failure.refused("there's no equation to check") }
-  code = machine.compile(board, schedule)
-  var exit_code: u8 = 0
+  var checker = Checker(board, schedule), exit_code: u8 = 0
   for name, equation in take all {
     Equation { outside_names, left, right } = take equation
-    verdict = equations.decide(board, code, schedule, left, right)
+    verdict = equations.decide(board, edit checker, left, right)
     print(add => verdict.write(board, name, outside_names, add))
     exit_code = max(exit_code, verdict.exit_code())
   }

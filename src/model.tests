@@ -6,7 +6,7 @@ import ./diagram { Diagram }
 import ./drawings { Cell, Drawing, Shape, draw, is_same_diagram, random_shapes, rule_text }
 import ./equations
 import ./helpers {
-  diagram_of, expect_same_stuck_pairs, kinds, padding, parse, parse_net, plain_net,
+  counts_of, diagram_of, expect_same_stuck_pairs, kinds, padding, parse, parse_net, plain_net,
 }
 import ./machine { Machine, Order, Schedule }
 import ./plain_machine { PlainMachine }
@@ -114,7 +114,7 @@ fn compare(seed: Int) -> Int {
     var machine = Machine(board, net.draft.to_heap(board))
     expect machine.reduce(Schedule { order, seed, limit: max_rewrites }) == finishes
     if finishes {
-      expect machine.counts() == model.counts.map(count => i128(count))
+      expect counts_of(board, machine) == model.counts.map(count => i128(count))
       expect canonical(diagram_of(board, machine.heap))
         == canonical(parse_net(model.net.net_text()))
     }
@@ -152,7 +152,7 @@ test "a run stops at the limit just where the plain machine's does" (seed: u32, 
     var machine = Machine(board, net.draft.to_heap(board)), plain = PlainMachine(board, diagram)
     schedule = Schedule { order, seed, limit }
     expect machine.reduce(schedule) == plain.reduce(schedule)
-    expect machine.counts() == plain.counts
+    expect counts_of(board, machine) == plain.counts
     expect canonical(diagram_of(board, machine.heap)) == canonical(plain.diagram())
     expect_same_stuck_pairs(board, machine.heap, plain.diagram())
   }
@@ -191,8 +191,8 @@ fn compare_equation(seed: Int) -> u8 {
   var schedules = Order.all.map(order => Schedule { order, seed, limit: max_rewrites })
   if expected != 3 { schedules.push(Schedule {}) }
   for schedule in schedules {
-    code = machine.compile(board, schedule)
-    verdict = equations.decide(board, code, schedule, equation.left, equation.right)
+    var checker = equations.Checker(board, schedule)
+    verdict = equations.decide(board, edit checker, equation.left, equation.right)
     expect verdict.exit_code() == expected
   }
 

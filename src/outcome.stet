@@ -24,12 +24,17 @@ pub type Outcome { form: Form, rewrites: Text, pub readonly pairs_with_no_rule: 
 
 pub spec fn Outcome.is_printable(self, board: Board) -> Bool { @form.is_printable(board) }
 
-pub fn Outcome.new(board: Board, take machine: Machine) -> Outcome {
+// It takes the net out of the machine.
+pub fn Outcome.new(board: Board, edit machine: Machine) -> Outcome {
   claim if succeeds { result.is_printable(board) }
 
   rewrites = summary.describe_rewrites(board, machine.counts())
   pairs_with_no_rule = summary.describe_pairs(board, machine.heap)
-  Outcome { form: form_of(board, take machine.heap), rewrites, pairs_with_no_rule }
+  Outcome {
+    form: form_of(board, replace(edit machine.heap, Heap(0))),
+    rewrites,
+    pairs_with_no_rule,
+  }
 }
 
 fn form_of(board: Board, take heap: Heap) -> Form {

@@ -4,7 +4,8 @@ import ./helpers { kinds, padding, parse_heap }
 
 fn outcome_of(text: Str) -> Outcome {
   (board, heap) = parse_heap(text)
-  Outcome(board, Machine(board, heap))
+  var machine = Machine(board, heap)
+  Outcome(board, edit machine)
 }
 
 test "two nets are the same just when their nodes can be matched up" {

@@ -1,6 +1,6 @@
 import random
 import ./canonical { canonical }
-import ./helpers { diagram_of, kinds, padding, parse_heap, parse, parse_net }
+import ./helpers { counts_of, diagram_of, kinds, padding, parse_heap, parse, parse_net }
 import ./input { ParseError }
 import ./machine { Machine, Order, Schedule }
 import ./plain_machine { PlainMachine }
@@ -165,7 +165,7 @@ test "diagrams give the net and counts that writing them out does" (seed: u32, o
     var machine = Machine(board, heap), by_hand = PlainMachine(board, net.diagram)
     schedule = Schedule { order, seed, limit }
     expect machine.reduce(schedule) == by_hand.reduce(schedule)
-    expect machine.counts() == by_hand.counts
+    expect counts_of(board, machine) == by_hand.counts
     expect canonical(diagram_of(board, machine.heap)) == canonical(by_hand.diagram())
   }
 }

@@ -226,3 +226,40 @@ test "--check with --programs is a bad option" with scenarios {
     expect result.stderr.contains("--check and --programs can't be used together")
   })
 }
+
+test "nothing that one side leaves changes a later one's answer, counts or limit" with scenarios {
+  input = """
+    node Z, S(n), Spin, Top, Add(r, y)
+    rule Z >< Add(r, y) \{ r ~ y }
+    rule S(x) >< Add(r, y) \{ r ~ S(rest), x ~ Add(rest, y) }
+    rule Spin >< Top \{ Spin ~ Top }
+    equation spins \{ Spin ~ Top, Z ~ Top, w ~ w } = \{}
+    equation stuck \{ Z ~ Z } = \{ Z ~ Z }
+    equation wrong(r) \{ S^2(Z) ~ Add(r, Z) } = \{ S(Z) ~ Add(r, Z) }
+    equation sum(r) \{ S^2(Z) ~ Add(r, S(Z)) } = \{ S^2(Z) ~ Add(r, S(Z)) }
+    """
+
+  stdout = """
+    spins is undecided
+    stuck holds
+    # 1 pair with no rule
+    #   1  Z >< Z
+    wrong fails
+    net(r) \{
+      r ~ S^2(Z)
+    }
+    # 3 rewrites
+    #   1  Z >< Add
+    #   2  S >< Add
+    net(r) \{
+      r ~ S(Z)
+    }
+    # 2 rewrites
+    #   1  Z >< Add
+    #   1  S >< Add
+    sum holds
+
+    """
+
+  expect_run("--check --limit 3", input, CommandResult { exit_code: 4, stdout })
+}

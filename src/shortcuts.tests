@@ -4,8 +4,8 @@ import ./audit
 import ./canonical { canonical }
 import ./drawings { Shape, draw, node_text, random_shapes, rule_text }
 import ./helpers {
-  diagram_of, expect_same_stuck_pairs, expect_same_text, kinds, padding, parse, parse_heap,
-  plain_net,
+  counts_of, diagram_of, expect_same_stuck_pairs, expect_same_text, kinds, padding, parse,
+  parse_heap, plain_net,
 }
 import ./machine { Machine, Order, Schedule }
 import ./plain_machine { PlainMachine }
@@ -22,7 +22,7 @@ fn compare(text: Str, declarations: Str = kinds) -> i128 {
     var machine = Machine(board, net.draft.to_heap(board))
     if not has_pauses { machine.repeats.search_steps = 0 }
     expect machine.reduce()
-    expect machine.counts() == plain.counts
+    expect counts_of(board, machine) == plain.counts
     expect canonical(diagram_of(board, machine.heap)) == canonical(plain.diagram())
     expect_same_stuck_pairs(board, machine.heap, plain.diagram())
     if audit.check(board, machine.heap) == :outside { expect_same_text(board, machine.heap) }
@@ -122,7 +122,7 @@ test "each sort of cycle is repeated along a whole run at once" {
     var machine = Machine(board, net.draft.to_heap(board)), total: i128 = 0
     machine.heap.set_run_length(machine.heap.pairs[0].a, 1_000_000_000)
     expect machine.reduce()
-    for count in machine.counts() { total += count }
+    for count in counts_of(board, machine) { total += count }
     expect total == rewrites * 1_000_000_000
   }
 }
@@ -383,7 +383,7 @@ test "a chain can be longer than one run holds" {
 
   var machine = Machine(board, heap)
   expect machine.reduce()
-  expect machine.counts() == [12_000_000_000, 2, 50_000_000_000, 1]
+  expect counts_of(board, machine) == [12_000_000_000, 2, 50_000_000_000, 1]
   expect machine.heap.used == 0
 }
 
@@ -394,7 +394,7 @@ test "a list with an open end isn't surveyed again at every node" {
   (board, heap) = parse_heap("{kinds} {rules} net(r) \{ E ~ {list} }")
   var machine = Machine(board, heap)
   expect machine.reduce()
-  expect machine.counts() == [100_000, 100_000]
+  expect counts_of(board, machine) == [100_000, 100_000]
 }
 
 test "trees are still shared beside a long list with an open end" {
@@ -410,5 +410,30 @@ test "trees are still shared beside a long list with an open end" {
   var machine = Machine(board, heap)
   machine.heap.capacity = 100_000
   expect machine.reduce()
-  expect machine.counts()[0] == 10_000 + (1 << 30)
+  expect counts_of(board, machine)[0] == 10_000 + (1 << 30)
+}
+
+test "a machine that's loaded again does just what a new one does" (seed: u32) {
+  text = if seed % 2 == 0 { random_chains(seed) } else { random_sweeps(seed) }
+  if compare(text) == 0 { return }
+  (board, heap) = parse_heap(kinds + text)
+  var fresh = Machine(board, heap), used = Machine(board, heap)
+  expect fresh.reduce()
+
+  // The last net may have finished, or outgrown the heap partway through a rewrite.
+  var compiled = machine.compile(board, Schedule {})
+  if seed % 4 >= 2 {
+    var free = 0
+    used.heap.each_free((_, size) => { free += size })
+    for _ in 0..free { _ = used.heap.allocate(1) }
+    used.heap.capacity = used.heap.tags.size + 3
+  }
+
+  _ = used.reduce_with(edit compiled, Schedule {}) catch _ { false }
+  used.load(heap)
+  expect used.reduce_with(edit compiled, Schedule {})
+  expect counts_of(board, used) == counts_of(board, fresh)
+
+  // The heaps are only laid out alike if both took the same shortcuts.
+  expect used.heap == fresh.heap
 }

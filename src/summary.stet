@@ -6,10 +6,11 @@ import ./sharing { unboxed }
 
 data Row { count: i128, pair: Text }
 
-// `counts` says how many times each of the board's rules was used.
-pub fn describe_rewrites(board: Board, counts: [i128]) -> Text {
+// `counts` says how many times the board's rules were used, by their positions.
+pub fn describe_rewrites(board: Board, counts: Map<u32, i128>) -> Text {
   var used = List<Row>()
-  for at, rule in board.rules {
+  for at in counts.keys().sorted() {
+    rule = board.rules[at]
     if counts[at] > 0 {
       used.push(Row { count: counts[at], pair: board.pair_name(rule.left, rule.right) })
     }

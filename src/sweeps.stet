@@ -11,6 +11,7 @@ import ./netlist { Netlist }
 import ./pause { Pause }
 import ./sharing { Census, is_box }
 import ./soundness { link_in }
+import ./sparse { Sparse }
 
 // Whether a port is the main port of a node of this kind.
 spec fn is_head(body: Diagram, port: Int, kind: Kind) -> Bool {
@@ -143,10 +144,10 @@ const min_steps = 8
 data Patience { failures: Int = 0, pairs_to_skip: Int = 0 }
 
 pub type Sweeps {
-  rules: List<List<u32?>>,   // By the agent's kind and then the other's. Most lists are empty.
-  patience: List<Patience>,  // By site.
+  rules: List<List<u32?>>,     // By the agent's kind and then the other's. Most lists are empty.
+  patience: Sparse<Patience>,  // By site.
   pause: Pause = Pause {},
-  pub readonly uses: List<i128>,  // By rule.
+  pub readonly uses: Sparse<i128>,  // By rule.
 }
 
 // Whether each entry is the rule for its two kinds, by which the first sweeps through the second.
@@ -182,9 +183,16 @@ pub fn Sweeps.new(board: Board) -> Sweeps {
 
   Sweeps {
     rules,
-    patience: List.filled(2 * board.rules.size, Patience {}),
-    uses: List.filled(board.rules.size, i128(0)),
+    patience: Sparse(2 * board.rules.size, Patience {}),
+    uses: Sparse(board.rules.size, i128(0)),
   }
+}
+
+// Forgets the net, and keeps what it knows of the rules.
+pub fn Sweeps.reset(edit self) {
+  @patience.reset()
+  @pause = Pause {}
+  @uses.reset()
 }
 
 // Shares the tree that an agent faces, if the agent can sweep all of it, and returns whether it
@@ -198,8 +206,8 @@ pub inline fn Sweeps.share(
   root: Block,
   agent: Block,
 ) -> Bool fails Full {
-  if @patience[site].pairs_to_skip > 0 {
-    @patience[site].pairs_to_skip -= 1
+  if @patience.items[site].pairs_to_skip > 0 {
+    @patience.change(site).pairs_to_skip -= 1
     return false
   }
 
@@ -217,7 +225,7 @@ fn Sweeps.try_sharing(
 ) -> Bool fails Full {
   rules = @rules[heap.kind(agent)]
   survey = sharing.survey(board, heap, root, kind => rules[kind] is not none)
-  edit patience = @patience[site]
+  edit patience = @patience.change(site)
   if survey.steps >= min_steps and survey.census is some(census) {
     patience.failures = 0
     heap.pairs.push(Pair { a: sharing.share(edit heap, root, census), b: agent })
@@ -248,9 +256,10 @@ pub fn Sweeps.sweep(edit self, board: Board, edit heap: Heap, tree: Block, agent
   claim if result {
     sweeper = (old heap).tags[agent]
     census = (old heap).censuses[tree].nodes
-    (every entry in census { @rule_for(sweeper, entry.0) >= 0 }) and every rule, total in @uses {
-      total == (old @uses)[rule] + (old self).rewrites(sweeper, census, rule)
-    }
+    (every entry in census { @rule_for(sweeper, entry.0) >= 0 })
+      and every rule, total in @uses.items {
+        total == (old @uses).items[rule] + (old self).rewrites(sweeper, census, rule)
+      }
   }
 
   // An eraser gives up the tree's copy, and a copier hands out two.
@@ -267,11 +276,11 @@ pub fn Sweeps.sweep(edit self, board: Board, edit heap: Heap, tree: Block, agent
   nodes = heap.censuses[tree].nodes
   if nodes.any(((other, _)) => @rules[kind][other] is none) { return false }
   for done, (other, count) in nodes {
-    invariant every rule, total in @uses {
-      total == (old @uses)[rule] + (old self).rewrites(kind, nodes[..done], rule)
+    invariant every rule, total in @uses.items {
+      total == (old @uses).items[rule] + (old self).rewrites(kind, nodes[..done], rule)
     }
 
-    if @rules[kind][other] is some(rule) { @uses[rule] += count }
+    if @rules[kind][other] is some(rule) { @uses.change(rule) += count }
   }
 
   if board.kinds[kind].arity == 0 {

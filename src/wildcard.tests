@@ -1,6 +1,8 @@
 import random
 import server/scenarios { CommandResult, run_command }
-import ./helpers { diagram_of, expect_same_stuck_pairs, kinds, padding, parse, parse_heap }
+import ./helpers {
+  counts_of, diagram_of, expect_same_stuck_pairs, kinds, padding, parse, parse_heap,
+}
 import ./input { ParseError }
 import ./machine { Machine, Order, Schedule }
 import ./main
@@ -360,7 +362,7 @@ fn compare(seed: Int) -> i128 {
   for order in Order.all {
     var machine = Machine(board, heap)
     expect machine.reduce(Schedule { order, seed })
-    expect machine.counts() == by_hand.counts
+    expect counts_of(board, machine) == by_hand.counts
     expect canonical.canonical(diagram_of(board, machine.heap))
       == canonical.canonical(by_hand.diagram())
     expect_same_stuck_pairs(board, machine.heap, by_hand.diagram())
