@@ -3,7 +3,7 @@ import random
 import tasks
 import server/scenarios { CommandResult, run_command, start_command }
 import ./drawings { draw, node_text, random_shapes }
-import ./helpers { kinds }
+import ./helpers { kinds, padding }
 
 const add_rules = """
   node Z, S(n), Add(sum, y)
@@ -242,4 +242,69 @@ test "longer chains only change the numbers in a printed net" (seed: u32) with s
     expect short.stdout.starts_with("net")
     expect CommandResult { ..long, stdout: long.stdout.replace("000000(", "(") } == short
   })
+}
+
+// Runs the command on so many unused kinds and then this input.
+fn expect_shortcuts(unused_kinds: Size, input: Str, stdout: Str) {
+  scenarios.run(main_in_little_memory, autostart: false, () => {
+    expect run_command("", input: padding(unused_kinds) + input) == CommandResult { stdout }
+  })
+}
+
+test "a product takes its shortcuts after 256 unused kinds" with scenarios {
+  input = """
+    node Z, S(n), Erase, Copy(a, b), Add(r, y), Mul(r, y)
+    rule Z >< Erase \{}
+    rule S(x) >< Erase \{ x ~ Erase }
+    rule Z >< Copy(a, b) \{ a ~ Z, b ~ Z }
+    rule S(x) >< Copy(a, b) \{ a ~ S(x1), b ~ S(x2), x ~ Copy(x1, x2) }
+    rule Z >< Add(r, y) \{ r ~ y }
+    rule S(x) >< Add(r, y) \{ r ~ S(rest), x ~ Add(rest, y) }
+    rule Z >< Mul(r, y) \{ r ~ Z, y ~ Erase }
+    rule S(x) >< Mul(r, y) \{ y ~ Copy(Add(r, rest), y2), x ~ Mul(rest, y2) }
+    net(r) \{ S^20000(Z) ~ Mul(r, S^50000(Z)) }
+    """
+
+  stdout = """
+    net(r) \{
+      r ~ S^1000000000(Z)
+    }
+    # 2,000,110,002 rewrites
+    #               1  Z >< Erase
+    #          50,000  S >< Erase
+    #          20,000  Z >< Copy
+    #   1,000,000,000  S >< Copy
+    #          20,000  Z >< Add
+    #   1,000,000,000  S >< Add
+    #               1  Z >< Mul
+    #          20,000  S >< Mul
+
+    """
+
+  expect_shortcuts(256, input, stdout)
+}
+
+test "a tree is shared after a thousand unused kinds" with scenarios {
+  input = """
+    node Leaf, Fork(l, r), Erase, Copy(a, b)
+    rule Leaf >< Erase \{}
+    rule Fork(l, r) >< Erase \{ l ~ Erase, r ~ Erase }
+    rule Leaf >< Copy(a, b) \{ a ~ Leaf, b ~ Leaf }
+    rule Fork(l, r) >< Copy(a, b) \{ a ~ Fork(l1, r1), b ~ Fork(l2, r2), l ~ Copy(l1, l2), r ~ Copy(r1, r2) }
+    diagram r ~ Twin(x) \{ x ~ Copy(a, b), r ~ Fork(a, b) }
+    net \{ Twin^30(Leaf) ~ Erase }
+    """
+
+  stdout = """
+    net \{
+    }
+    # 4,294,967,263 rewrites
+    #   1,073,741,824  Leaf >< Erase
+    #   1,073,741,823  Fork >< Erase
+    #   1,073,741,823  Leaf >< Copy
+    #   1,073,741,793  Fork >< Copy
+
+    """
+
+  expect_shortcuts(1000, input, stdout)
 }
