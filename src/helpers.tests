@@ -1,6 +1,8 @@
+import random
 import ./board { Board }
 import ./chains { Folded, Runs }
 import ./diagram { Diagram, Layout, Node, Port }
+import ./drawings { Shape, node_text }
 import ./heap { Heap }
 import ./machine { Machine }
 import ./parser
@@ -16,6 +18,17 @@ pub const kinds =
 
 // Declares so many kinds before the usual ones that some or all of those are rare.
 pub fn padding(count: Size) -> Text { List.filled_by(count, at => "node K{at}\n").join("") }
+
+// Declares the usual kinds with others among them, so that any of them may be the first rare one.
+pub fn scattered_kinds(seed: Int) -> Text {
+  var rng = random.new(seed), text = padding(rng.between(200, 260))
+  for shape in Shape.all {
+    text.add("node {node_text(shape, List.filled_by(shape.arity, at => "a{at}"))}\n")
+    for at in 0..rng.below(20) { text.add("node After{shape.label}{at}({"a".repeat(at % 2)})\n") }
+  }
+
+  text
+}
 
 pub type Chunks { rest: [u8], size: Size }
 

@@ -5,7 +5,7 @@ import ./canonical { canonical }
 import ./drawings { Shape, draw, node_text, random_shapes, rule_text }
 import ./helpers {
   counts_of, diagram_of, expect_same_stuck_pairs, expect_same_text, kinds, padding, parse,
-  parse_heap, plain_net,
+  parse_heap, plain_net, scattered_kinds,
 }
 import ./machine { Machine, Order, Schedule }
 import ./plain_machine { PlainMachine }
@@ -110,16 +110,23 @@ test "the random chains do enough rewriting to be worth comparing" {
 }
 
 // Each net here would take a plain machine over 100 million rewrites.
-test "each sort of cycle is repeated along a whole run at once" {
+test "each sort of cycle is repeated along a whole run at once, whatever its kinds" (seed: u32) {
+  declarations = each(kinds, scattered_kinds(seed))
   for (rules, start, rewrites) in [
     ("rule S(x) >< P(r, y) \{ r ~ S(n), x ~ P(n, y) }", "P(a, b)", 1),
     ("rule S(x) >< P(r, y) \{ x ~ P(r, T^2(y)) }", "P(a, b)", 1),
     ("rule S(x) >< P(r, y) \{ x ~ Q(y, r) } rule S(x) >< Q(r, y) \{ x ~ P(y, r) }", "P(a, b)", 1),
     ("rule S(x) >< W(r, s, y) \{ y ~ E, x ~ W(r, s, Z) } rule Z >< E \{}", "W(a, b, Z)", 2),
+    (
+      "rule S(x) >< P(r, y) \{ y ~ Q(r, x) } rule T(y) >< Q(r, x) \{ x ~ P(r, y) }",
+      "P(a, T^1000000001(b))",
+      2,
+    ),
   ] {
-    board = parse("{kinds} {rules} net(a, b) \{ S(Z) ~ {start} }")
+    board = parse("{declarations} {rules} net(a, b) \{ S(Z) ~ {start} }")
     net = board.net else panic("the test has no net")
     var machine = Machine(board, net.draft.to_heap(board)), total: i128 = 0
+    machine.heap.capacity = 100_000
     machine.heap.set_run_length(machine.heap.pairs[0].a, 1_000_000_000)
     expect machine.reduce()
     for count in counts_of(board, machine) { total += count }
@@ -397,7 +404,8 @@ test "a list with an open end isn't surveyed again at every node" {
   expect counts_of(board, machine) == [100_000, 100_000]
 }
 
-test "trees are still shared beside a long list with an open end" {
+test "trees of any kinds are shared, even beside a long list with an open end" (seed: u32) {
+  declarations = each(kinds, scattered_kinds(seed))
   var rng = random.new(0), rules = ""
   for other in [Shape.z, :q] { rules.add(sweeping_rule(edit rng, :e, other)) }
   for rule in true_sweeps[2..] { rules.add("{rule} }\n") }
@@ -406,7 +414,7 @@ test "trees are still shared beside a long list with an open end" {
   )
   (list, tree) = ("Item^10000(r) ~ E", "Twin^30(Z) ~ E")
   (board, heap) =
-    parse_heap("{kinds} {rules} net(r) \{ {each("{list}, {tree}", "{tree}, {list}")} }")
+    parse_heap("{declarations} {rules} net(r) \{ {each("{list}, {tree}", "{tree}, {list}")} }")
   var machine = Machine(board, heap)
   machine.heap.capacity = 100_000
   expect machine.reduce()

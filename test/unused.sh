@@ -38,3 +38,28 @@ for unused in many_kinds many_rules many_diagrams large_rule near_rule; do
     cmp out other
   done
 done
+
+# Kinds that come first. They may be in rules, and in a body that the run doesn't reduce.
+seq 300 | sed 's/.*/node K&(n)/' > first_kinds
+chain="$(seq -f 'K%g(' 300)Z$(yes ')' | head -n 300)"
+seq 300 | sed 's/.*/rule K&(n) >< Erase { n ~ Erase }/' > their_rules
+echo "diagram r ~ All { r ~ $chain } rule K1(n) >< Z { n ~ All }" >> their_rules
+echo "equation all(r) { r ~ $chain } = { r ~ All }" > their_equation
+echo "net(r) { r ~ $chain }" > their_net
+
+# The counter takes no shortcut, and the others do.
+"$(dirname "$0")/../bench/loads.sh" loads
+sed -i 's/S^20000000/S^5000000/' loads/counter.net
+for name in counter ackermann sort reverse; do
+  for options in '' '--limit 1000000000'; do
+    case $name$options in ackermann?* | sort?*) continue ;; esac
+    expect_as_fast "$name $options after unused kinds" 150 \
+      "$options first_kinds loads/$name.net their_rules their_equation" "$options loads/$name.net"
+    cmp out other
+  done
+done
+
+sed 's/^net(r) \(.*\)/equation count(r) \1 = \1/' loads/counter.net > counter_equation
+expect_as_fast 'an equation after unused kinds' 150 \
+  '--check first_kinds counter_equation their_rules their_net' '--check counter_equation'
+cmp out other
