@@ -188,7 +188,6 @@ pub fn encode(
 
 // Each shortcut can do this rewrite and many more, in place of the instructions that follow.
 fn Encoder.add_shortcuts(edit self, rule: u32, pair: [Kind; 2]) {
-  if max(pair[0], pair[1]) >= rare { return }
   for side, kind in pair {
     if @board.kinds[kind].arity == 1 {
       @instructions.push(:try_shortcut(:repeat(2 * rule + u32(side)), @sides[side]))

@@ -4,18 +4,17 @@
 //
 // Cycles are found by running the rules' own programs on a scrap of net, so no kind is special. A
 // shortcut only does rewrites that the net could have done next, which can't change the outcome.
-import ./blocks {
-  Block, Link, blocks_for, cell_of, is_main, is_shared_leaf, link_to, max_blocks, rare,
-}
+import ./blocks { Block, Link, blocks_for, cell_of, is_main, link_to, max_blocks, rare }
 import ./board { Board }
 import ./diagram { Kind }
 import ./heap { Full, Heap, Pair, first_outside_cell, max_run }
+import ./sharing { is_box }
 import ./soundness { length_at, link_in }
 
 // What one pass of a cycle does at an auxiliary port of the agent, the node that moves on the
 // chain.
 type Role =
-  | hold(Block)         // It needs this leaf there, and leaves another.
+  | hold(Kind)          // It needs this leaf there, and leaves another.
   | consume(Kind, u32)  // It uses up so many nodes of a chain that faces the agent.
   | wrap(Kind, u32)     // It adds so many nodes that face the agent.
   | emit(Kind, u32)     // It adds so many nodes that face away.
@@ -69,7 +68,7 @@ inline fn Cycle.gather_feeds(self, edit heap: Heap, agent: Block) {
   for (slot, role) in @roles {
     :consume(kind, _) = role else continue
     link = heap.cells[cell_of(agent, slot)]
-    if is_main(link) and heap.tags[link] == kind { heap.gather(link) }
+    if heap.leads_to(link, kind) { heap.gather(link) }
   }
 }
 
@@ -82,15 +81,14 @@ spec fn Cycle.allows(self, heap: Heap, chain: Block, agent: Block, passes: Int) 
 
 spec fn Role.allows(self, heap: Heap, link: Int, passes: Int) -> Bool {
   match self {
-    :hold(leaf) => link == leaf
-    :consume(kind, stride) => {
-      link < max_blocks
-        and heap.tags.get(link) is some(tag)
-        and tag == kind
-        and passes * stride <= length_at(heap, link)
-    }
+    :hold(kind) => faces(heap, link, kind)
+    :consume(kind, stride) => faces(heap, link, kind) and passes * stride <= length_at(heap, link)
     :wrap(_, stride) | :emit(_, stride) => passes * stride <= max_run
   }
+}
+
+spec fn faces(heap: Heap, link: Int, kind: Kind) -> Bool {
+  link < max_blocks and heap.tags.get(link) == min(kind, rare) and heap.kind_at(link) == kind
 }
 
 inline fn Cycle.count_passes(self, heap: Heap, chain: Block, agent: Block) -> u32 {
@@ -101,9 +99,9 @@ inline fn Cycle.count_passes(self, heap: Heap, chain: Block, agent: Block) -> u3
   for (slot, role) in @roles {
     link = heap.cells[cell_of(agent, slot)]
     match role {
-      :hold(leaf) => if link != leaf { return 0 }
+      :hold(kind) => if not heap.leads_to(link, kind) { return 0 }
       :consume(kind, stride) => {
-        if not is_main(link) or heap.tags[link] != kind { return 0 }
+        if not heap.leads_to(link, kind) { return 0 }
         passes = min(passes, divide(heap.run_length(link), stride))
       }
       :wrap(_, stride) | :emit(_, stride) => passes = min(passes, divide(max_run, stride))
@@ -351,7 +349,7 @@ pub fn Cycles.search(
 }
 
 fn feed(board: Board, heap: Heap, link: Link) -> Feed {
-  if not is_main(link) or heap.tags[link] >= rare { return Feed { kind: none } }
+  if not is_main(link) or is_box(heap, link) { return Feed { kind: none } }
   kind = heap.kind(link)
   Feed { kind: if board.kinds[kind].arity <= 1 { kind } else { none } }
 }
@@ -391,6 +389,7 @@ fn Scrap.roles(self) -> List<(Size, Role)>? {
     }
 
     role = try @role(slot, cell)
+    if role is :hold(leaf) { blocks += blocks_for(leaf, 0) }
     if role is :wrap(_, length) | :emit(_, length) { blocks += length }
     roles.push((slot, role))
   }
@@ -403,8 +402,8 @@ fn Scrap.role(self, slot: Size, cell: Int) -> Role? {
   beyond = first_outside_cell + slot
   Feed { kind: fed, taken } = @feeds[slot]
   if taken > 0 and fed is some(kind) {
-    if is_shared_leaf(kind, @board.kinds[kind].arity) {
-      return if @heap.cells[cell] == kind { :hold(kind) } else { none }
+    if @board.kinds[kind].arity == 0 {
+      return if @heap.leads_to(@heap.cells[cell], kind) { :hold(kind) } else { none }
     }
 
     return if @heap.cells[cell] == link_to(beyond) { :consume(kind, taken) } else { none }

@@ -77,6 +77,11 @@ pub spec fn Heap.kind_at(self, block: Int) -> Int {
   if @rare_kinds.get(block) is some(kind) { kind } else { -1 }
 }
 
+// Whether a link leads to the main port of a node of this kind, and not to a box.
+pub inline fn Heap.leads_to(self, link: Link, kind: Kind) -> Bool {
+  is_main(link) and @tags[link] == min(kind, rare) and (kind < rare or @rare_kinds[link] == kind)
+}
+
 // Whether every block that had a kind still has it, but for this one.
 pub spec fn Heap.keeps_kinds(self, before: Heap, changed: Int) -> Bool {
   every block in 0..before.tags.size {
@@ -313,8 +318,7 @@ pub inline fn Heap.peel(edit self, run: Block) -> Block fails Full {
 
 // Whether a run goes on in another block.
 pub inline fn Heap.is_continued(self, run: Block) -> Bool {
-  next = @cells[cell_of(run, 1)]
-  is_main(next) and @tags[next] == @tags[run] and @tags[run] != rare
+  @leads_to(@cells[cell_of(run, 1)], @kind(run))
 }
 
 // Merges into a run the ones that continue it. Nothing does that as they're made, since a link to a
@@ -328,7 +332,7 @@ inline fn Heap.absorb_next(edit self, run: Block) -> Bool {
   spec absorbed = old @cells.get(2 * run) else 0
   spec far = old @cells.get(2 * absorbed) else 0
   claim if result {
-    is_main(absorbed) and @tags[absorbed] == @tags[run] and @tags[run] != rare
+    is_main(absorbed) and @tags[absorbed] <= rare and @kind_at(absorbed) == @kind_at(run)
   } else {
     identical(self, old self)
   }

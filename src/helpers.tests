@@ -24,7 +24,9 @@ pub fn scattered_kinds(seed: Int) -> Text {
   var rng = random.new(seed), text = padding(rng.between(200, 260))
   for shape in Shape.all {
     text.add("node {node_text(shape, List.filled_by(shape.arity, at => "a{at}"))}\n")
-    for at in 0..rng.below(20) { text.add("node After{shape.label}{at}({"a".repeat(at % 2)})\n") }
+    for at in 0..rng.below(20) {
+      text.add("node After{shape.label}{at}({"a".repeat(at % 2)})\n")
+    }
   }
 
   text

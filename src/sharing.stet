@@ -14,18 +14,20 @@ pub data Census { nodes: List<(Kind, Int)> = [], ports: Int = 0 }
 // This many kinds are quicker to search than to look up.
 const few_kinds = 4
 
-// `places` says where each kind after the first few is in the list.
+// Returns whether the kind is new. `places` says where each after the first few is in the list.
 inline fn Census.add(
   edit self,
   board: Board,
   edit places: Map<Kind, Size>,
   kind: Kind,
   count: Int,
-) {
+) -> Bool {
   @ports += count * (board.kinds[kind].arity + 1)
   at = @nodes.first_items(few_kinds).find_where(entry => entry.0 == kind)
     else if @nodes.size < few_kinds { @nodes.size } else { places.get_or_insert(kind, @nodes.size) }
-  if at == @nodes.size { @nodes.push((kind, count)) } else { @nodes[at].1 += count }
+  is_new = at == @nodes.size
+  if is_new { @nodes.push((kind, count)) } else { @nodes[at].1 += count }
+  is_new
 }
 
 pub inline fn is_box(heap: Heap, node: Block) -> Bool { heap.tags[node] == box }
@@ -83,14 +85,12 @@ pub fn survey(board: Board, heap: Heap, root: Block, accepts: fn(Kind) -> Bool) 
     if is_box(heap, node) {
       for (kind, count) in heap.censuses[node].nodes {
         entries += 1
-        if not accepts(kind) { return false }
-        census.add(board, edit places, kind, count)
+        if census.add(board, edit places, kind, count) and not accepts(kind) { return false }
       }
     } else {
       kind = heap.kind(node)
-      if kind >= rare or not accepts(kind) { return false }
       count = if board.kinds[kind].arity == 1 { heap.run_length(node) } else { 1 }
-      census.add(board, edit places, kind, count)
+      if census.add(board, edit places, kind, count) and not accepts(kind) { return false }
     }
 
     census.ports <= u32.max_value()

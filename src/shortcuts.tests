@@ -142,11 +142,12 @@ const feeds: List<Text> = [
 
 // Has two P's pass along chains, so that the second meets the cycle that the first one found.
 fn compare_every_two_feeds(rules: Str) {
+  declarations = padding(each(0, 254)) + kinds
   for first in feeds {
     for second in feeds {
       pairs = "S^5(Z) ~ P(a, {first}), S^5(Z) ~ P(b, {second.replace("c", "d")})"
       outside = ["a", "b", "c", "d"].filter(name => pairs.contains(name))
-      expect compare("{rules} net({outside.join(", ")}) \{ {pairs} }") > 0
+      expect compare("{rules} net({outside.join(", ")}) \{ {pairs} }", declarations) > 0
     }
   }
 }
@@ -281,6 +282,11 @@ test "shortcuts are right when some of the kinds are rare" {
     _ = compare(random_chains(seed), declarations)
     _ = compare(random_sweeps(seed), declarations)
   }
+}
+
+test "shortcuts are right wherever their kinds are declared" (seed: u32) {
+  _ = compare(random_chains(seed), scattered_kinds(seed))
+  _ = compare(random_sweeps(seed), scattered_kinds(seed))
 }
 
 test "a chain or a tree can have rare kinds in it, which all have one tag" {

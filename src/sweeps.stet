@@ -3,13 +3,13 @@
 // has to change the number of copies, and count the rewrites from the tree's census.
 //
 // Erasers and copiers are known by the shape of their rules.
-import ./blocks { Block, cell_of, max_blocks, rare }
+import ./blocks { Block, cell_of, is_shared_leaf, max_blocks, rare }
 import ./board { Board, Rule }
 import ./diagram { Diagram, Kind, Port }
 import ./heap { Full, Heap, Pair }
 import ./netlist { Netlist }
 import ./pause { Pause }
-import ./sharing { Census, is_box }
+import ./sharing { Census, Survey, is_box }
 import ./soundness { link_in }
 import ./sparse { Sparse }
 
@@ -74,7 +74,7 @@ pub fn is_sweep(board: Board, rule: Rule, side: Size) -> Bool {
   claim if result { sweeps_through(board, rule, side) }
 
   (agent, other) = if side == 0 { (rule.left, rule.right) } else { (rule.right, rule.left) }
-  if max(agent, other) >= rare or rule.body.loops > 0 { return false }
+  if rule.body.loops > 0 { return false }
 
   // The outside connections are the left node's ports and then the right's.
   arity = board.kinds[other].arity
@@ -139,12 +139,22 @@ proof fn no_other_nodes(body: Diagram, count: Int) {
 // A smaller tree is quicker to rewrite than to share.
 const min_steps = 8
 
+// An agent may read a box's whole census and still have to open it, and then do the same with the
+// boxes inside. So a box around another needs some nodes of its own for each kind that it repeats,
+// which keeps all those censuses to at most four entries a node.
+fn is_worth_sharing(survey: Survey, census: Census) -> Bool {
+  survey.steps >= min_steps and 4 * survey.steps + survey.entries >= 2 * census.nodes.size
+}
+
 // A site whose survey has failed leaves its next pairs alone, so that it doesn't keep the other
 // sites waiting for their turn.
 data Patience { failures: Int = 0, pairs_to_skip: Int = 0 }
 
 pub type Sweeps {
-  rules: List<List<u32?>>,     // By the agent's kind and then the other's. Most lists are empty.
+  // The sweeps of the kinds that aren't rare, by the agent and then the other. Most lists are
+  // empty.
+  rules: List<List<u32?>>,
+
   patience: Sparse<Patience>,  // By site.
   pause: Pause = Pause {},
   pub readonly uses: Sparse<i128>,  // By rule.
@@ -174,6 +184,7 @@ pub fn Sweeps.new(board: Board) -> Sweeps {
   kinds = min(board.kinds.size, rare)
   var rules = List.filled(kinds, List<u32?>())
   for at, rule in board.rules {
+    if max(rule.left, rule.right) >= rare { continue }
     for side, (agent, other) in [(rule.left, rule.right), (rule.right, rule.left)] {
       if not is_sweep(board, rule, side) { continue }
       rules[agent].grow_to(kinds, none)
@@ -193,6 +204,24 @@ pub fn Sweeps.reset(edit self) {
   @patience.reset()
   @pause = Pause {}
   @uses.reset()
+}
+
+// Returns the rule by which an agent sweeps through a kind, if it does.
+inline fn Sweeps.find_rule(self, board: Board, agent: Kind, other: Kind) -> u32? {
+  if max(agent, other) >= rare { return find_rare_rule(board, agent, other) }
+  try (try @rules.get(agent)).get(other)
+}
+
+fn find_rare_rule(board: Board, agent: Kind, other: Kind) -> u32? {
+  claim if result is some(at) { is_sweep_by(board, board.rules[at], agent, other) }
+
+  at = try board.find_rule(agent, other)
+  rule = board.rules[at]
+  for side, pair in [(rule.left, rule.right), (rule.right, rule.left)] {
+    if pair == (agent, other) and is_sweep(board, rule, side) { return u32(at) }
+  }
+
+  none
 }
 
 // Shares the tree that an agent faces, if the agent can sweep all of it, and returns whether it
@@ -223,10 +252,10 @@ fn Sweeps.try_sharing(
   root: Block,
   agent: Block,
 ) -> Bool fails Full {
-  rules = @rules[heap.kind(agent)]
-  survey = sharing.survey(board, heap, root, kind => rules[kind] is not none)
+  sweeper = heap.kind(agent)
+  survey = sharing.survey(board, heap, root, kind => @find_rule(board, sweeper, kind) is not none)
   edit patience = @patience.change(site)
-  if survey.steps >= min_steps and survey.census is some(census) {
+  if survey.census is some(census) and is_worth_sharing(survey, census) {
     patience.failures = 0
     heap.pairs.push(Pair { a: sharing.share(edit heap, root, census), b: agent })
     return true
@@ -238,13 +267,13 @@ fn Sweeps.try_sharing(
   false
 }
 
-spec fn Sweeps.rule_for(self, agent: Int, other: Int) -> Int {
-  if @rules.get(agent) is some(row) and row.get(other) is some(some(rule)) { rule } else { -1 }
+spec fn Sweeps.rule_for(self, board: Board, agent: Kind, other: Kind) -> Int {
+  if @find_rule(board, agent, other) is some(rule) { rule } else { -1 }
 }
 
 // How many of a tree's nodes an agent would rewrite by one rule.
-spec fn Sweeps.rewrites(self, agent: Int, nodes: [(Kind, Int)], rule: Int) -> Int {
-  nodes.sum(entry => if @rule_for(agent, entry.0) == rule { entry.1 } else { 0 })
+spec fn Sweeps.rewrites(self, board: Board, agent: Kind, nodes: [(Kind, Int)], rule: Int) -> Int {
+  nodes.sum(entry => if @rule_for(board, agent, entry.0) == rule { entry.1 } else { 0 })
 }
 
 // Has a node sweep through a shared tree, if it has a rule for that with each of the tree's kinds.
@@ -254,11 +283,11 @@ pub fn Sweeps.sweep(edit self, board: Board, edit heap: Heap, tree: Block, agent
 
   // Each of the tree's nodes is counted once, under the rule that would have rewritten it.
   claim if result {
-    sweeper = (old heap).tags[agent]
+    sweeper = (old heap).kind(agent)
     census = (old heap).censuses[tree].nodes
-    (every entry in census { @rule_for(sweeper, entry.0) >= 0 })
+    (every entry in census { @rule_for(board, sweeper, entry.0) >= 0 })
       and every rule, total in @uses.items {
-        total == (old @uses).items[rule] + (old self).rewrites(sweeper, census, rule)
+        total == (old @uses).items[rule] + (old self).rewrites(board, sweeper, census, rule)
       }
   }
 
@@ -266,25 +295,26 @@ pub fn Sweeps.sweep(edit self, board: Board, edit heap: Heap, tree: Block, agent
   claim before sharing.release(_, _, erased) { erased == tree }
   claim before hand_out_copies(_, copied, copier) { copied == tree and copier == agent }
   claim if result {
-    is_eraser = board.kinds[(old heap).tags[agent]].arity == 0
+    is_eraser = board.kinds[(old heap).kind(agent)].arity == 0
     sharing.release.calls.size == Int(is_eraser)
       and hand_out_copies.calls.size == Int(not is_eraser)
   }
 
-  kind = heap.tags[agent]
-  if kind >= rare or @rules[kind].is_empty() { return false }
+  if is_box(heap, agent) { return false }
+  kind = heap.kind(agent)
   nodes = heap.censuses[tree].nodes
-  if nodes.any(((other, _)) => @rules[kind][other] is none) { return false }
+  if nodes.any(((other, _)) => @find_rule(board, kind, other) is none) { return false }
   for done, (other, count) in nodes {
     invariant every rule, total in @uses.items {
-      total == (old @uses).items[rule] + (old self).rewrites(kind, nodes[..done], rule)
+      total == (old @uses).items[rule] + (old self).rewrites(board, kind, nodes[..done], rule)
     }
 
-    if @rules[kind][other] is some(rule) { @uses.change(rule) += count }
+    if @find_rule(board, kind, other) is some(rule) { @uses.change(rule) += count }
   }
 
   if board.kinds[kind].arity == 0 {
     sharing.release(board, edit heap, tree)
+    if not is_shared_leaf(kind, 0) { heap.free(agent, 1) }
   } else {
     hand_out_copies(edit heap, tree, agent)
   }

@@ -68,7 +68,7 @@ RULES
 done
 
 # Shared trees of many kinds, each inside the next, with Stop at the bottom. Only Twin sweeps them,
-# and then each of its 4,000 copies is erased.
+# and then each of its 2,000 copies is erased.
 for letters in 240 2000; do
   compare "nested trees of $letters letters" < <(
     word $letters '(x)' '('
@@ -76,9 +76,9 @@ for letters in 240 2000; do
 node Twin(a, b)
 rule _ >< Twin(a, b) { a ~ _, b ~ _ }
 rule _(x) >< Twin(a, b) { a ~ _(p), b ~ _(q), x ~ Twin(p, q) }
-diagram x ~ Drop(r) { x ~ Twin(Erase, r) }
-diagram x ~ Grow(r) { L0(L1(L0(L1(L0(L1(L0(L1(x)))))))) ~ Drop(r) }
-net { Word(Stop) ~ Grow^200(Drop^4000(Erase)) }
+diagram r ~ Drop(x) { x ~ Twin(Erase, r) }
+diagram r ~ Grow(x) { r ~ Drop(L0(L1(L0(L1(L0(L1(L0(L1(x))))))))) }
+net { Erase ~ Drop^2000(Grow^200(Word(Stop))) }
 RULES
   )
 done
