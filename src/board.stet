@@ -2,6 +2,7 @@
 // net.
 import ./diagram { Diagram, Kind }
 import ./outline { Draft, Outline }
+import ./renumbering
 import ./wildcard { Wildcard }
 
 // `arity` counts the auxiliary ports, which are all but the main one.
@@ -126,6 +127,33 @@ pub fn Board.expand_wildcards(edit self) {
   }
 
   for rule in own_rules[done..] { @add_rule(rule) }
+}
+
+// Renumbers the kinds, so that those that the net and the equations can come to are the first.
+pub fn Board.put_reachable_kinds_first(edit self) {
+  require @wildcards.is_empty()
+
+  numbers = renumbering.new_numbers(self) else return
+  var net = @take_net(), equations = @take_equations()
+  if edit net is some(found) { found.draft.renumber_kinds(self, numbers) }
+  for _, edit equation in equations {
+    equation.left.renumber_kinds(self, numbers)
+    equation.right.renumber_kinds(self, numbers)
+  }
+
+  (@net, @equations) = (net, equations)
+  for edit definition in @definitions { definition.outline.renumber_kinds(numbers) }
+  for kind, declaration in copy @kinds {
+    @symbols[declaration.name] = :node(numbers[kind])
+    @kinds[numbers[kind]] = declaration
+  }
+
+  @rules_by_pair.clear()
+  for at, edit rule in @rules {
+    (rule.left, rule.right) = (numbers[rule.left], numbers[rule.right])
+    rule.body.renumber_kinds(numbers)
+    @rules_by_pair[pair_key(rule.left, rule.right)] = at
+  }
 }
 
 pub fn Board.set_net(edit self, take net: Net) { @net = net }

@@ -213,7 +213,7 @@ fn Body.learn(edit self, board: Board, text: [u8], size: Int, start: PhraseStart
   edit heap = @heap else panic("a net has a heap")
   if text.size < window or text.find(',') != size - 1 { return }
   node = heap.cells[cell_at(start.hole)]
-  if @hole != :cell(link_to(cell_of(node, 2))) or heap.tags[node] >= rare { return }
+  if @hole != :cell(link_to(cell_of(node, 2))) { return }
 
   key = key_of(text[..window], size)
   @phrases.grow_to(slot_count, Phrase {})
@@ -228,7 +228,7 @@ fn Body.learn(edit self, board: Board, text: [u8], size: Int, start: PhraseStart
 
   @phrases[slot_of(key)] = Phrase {
     key,
-    tag: heap.tags[node],
+    kind: heap.kind(node),
     item,
     ports: u32(@ports - start.ports),
   }
@@ -252,10 +252,10 @@ simd fn Body.read_known(edit self, piece: [u8], start: Size) -> Size fails Full 
     commas &= commas - 1
     key = key_of(piece[at..at + window], size)
     edit phrase = phrases[slot_of(key)]
-    if not phrase.matches(key) or phrase.tag != kind or phrase.ports > spare_ports { break }
+    if not phrase.matches(key) or phrase.kind != kind or phrase.ports > spare_ports { break }
 
     node = heap.allocate(1)
-    heap.tags[node] = phrase.tag
+    heap.label(node, kind)
     heap.hang(node, cell)
     heap.hang(phrase.item, cell_of(node, 1))
     cell = cell_of(node, 2)

@@ -83,6 +83,11 @@ pub fn Diagram.new(take layout: Layout, take peers: List<Port>, loops: Int) -> D
   Diagram { layout, peers, loops }
 }
 
+// `numbers` has each kind's new number.
+pub fn Diagram.renumber_kinds(edit self, numbers: [Kind]) {
+  for edit kind in @layout.kinds { kind = numbers[kind] }
+}
+
 // It's -1 if there's no such port.
 pub spec fn Diagram.peer_of(self, port: Int) -> Int {
   if @peers.get(port) is some(peer) { peer } else { -1 }

@@ -68,6 +68,8 @@ fn reduce(board: Board, take draft: Draft, schedule: Schedule) -> (Outcome, Bool
 }
 
 fn reduce_net(take board: Board, schedule: Schedule) {
+  _ = board.take_equations()
+  board.put_reachable_kinds_first()
   var net = board.take_net() else fail Failure.refused("there's no net to reduce")
   (outcome, is_finished) = reduce(board, take net.draft, schedule) catch _ { fail outgrown() }
   print(add => outcome.write(board, net.outside_names, add))
@@ -78,6 +80,8 @@ fn reduce_net(take board: Board, schedule: Schedule) {
 
 // Returns the exit code. Each answer is printed at once, since the next may never come.
 fn check_equations(take board: Board, schedule: Schedule) -> u8 {
+  _ = board.take_net()
+  board.put_reachable_kinds_first()
   all = board.take_equations()
   if all.is_empty() { fail Failure.refused("there's no equation to check") }
   var checker = Checker(board, schedule), exit_code: u8 = 0

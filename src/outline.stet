@@ -5,6 +5,7 @@ import ./blocks { Link, cell_of, is_main, link_to }
 import ./board { Board }
 import ./diagram { Diagram, Kind, Layout, Node, Port, TooLarge }
 import ./heap { Full, Heap, first_outside_cell }
+import ./renumbering { Found }
 import ./soundness { is_sound }
 
 // Several copies are nested, each in the one auxiliary port of the one before.
@@ -135,6 +136,24 @@ pub fn Outline.fill_wildcards(self, kind: Kind) -> Outline {
   parts =
     @parts.map(part => if part is :wildcards(copies) { Part.nodes(kind, copies) } else { part })
   Outline { ..self, parts }
+}
+
+pub fn Outline.find_symbols(self, edit found: Found) {
+  for part in @parts {
+    match part {
+      :nodes(kind, _) => found.kinds[kind] = true
+      :uses(definition, _) => found.definitions[definition] = true
+      :stub(link) => found.add_link(link)
+      :wildcards(_) => {}
+    }
+  }
+}
+
+// `numbers` has each kind's new number.
+pub fn Outline.renumber_kinds(edit self, numbers: [Kind]) {
+  for edit part in @parts {
+    if edit part is :nodes(kind, _) { kind = numbers[kind] }
+  }
 }
 
 // A port that has been made and has no wire yet. `at` is its number in a diagram, or its link in a
@@ -297,6 +316,23 @@ fn Outline.complete(self, board: Board, take heap: Heap) -> Heap fails Full {
 pub type Draft { heap: Heap, outline: Outline? }
 
 pub fn Draft.new(take heap: Heap, take outline: Outline?) -> Draft { Draft { heap, outline } }
+
+pub fn Draft.find_symbols(self, board: Board, edit found: Found) {
+  found.add_heap(board, @heap)
+  if @outline is some(outline) { outline.find_symbols(edit found) }
+}
+
+// The board still has the old numbers.
+pub fn Draft.renumber_kinds(edit self, board: Board, numbers: [Kind]) {
+  if edit @outline is some(outline) {
+    outline.renumber_kinds(numbers)
+    for edit part in outline.parts {
+      if edit part is :stub(link) { link = renumbering.new_link(board, numbers, @heap, link) }
+    }
+  }
+
+  renumbering.renumber_heap(board, numbers, edit @heap)
+}
 
 // Writes out the net.
 pub fn Draft.to_heap(take self, board: Board) -> Heap fails TooLarge | Full {

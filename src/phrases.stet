@@ -3,6 +3,7 @@
 // same text can be turned into the same node with one lookup. The nodes of one phrase share their
 // item.
 import ./blocks { Link }
+import ./diagram { Kind }
 
 // A phrase's text, padded with zeros.
 const key_words = 3
@@ -15,7 +16,7 @@ pub const window = 64
 // `uses` counts the lookups, which the item's box doesn't know about until the net has been read.
 pub data Phrase {
   key: Key = [0; key_words],
-  tag: u8 = 0,
+  kind: Kind = 0,
   item: Link = 0,
   ports: u32 = 0,
   uses: u32 = 0,

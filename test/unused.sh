@@ -53,7 +53,10 @@ sed -i 's/S^20000000/S^5000000/' loads/counter.net
 for name in counter ackermann sort reverse; do
   for options in '' '--limit 1000000000'; do
     case $name$options in ackermann?* | sort?*) continue ;; esac
-    expect_as_fast "$name $options after unused kinds" 150 \
+
+    # The list's time is nearly all setup, since it's read from 40 MB and then renumbered.
+    percent=$([ $name = reverse ] && echo 300 || echo 150)
+    expect_as_fast "$name $options after unused kinds" $percent \
       "$options first_kinds loads/$name.net their_rules their_equation" "$options loads/$name.net"
     cmp out other
   done
