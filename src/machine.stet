@@ -4,6 +4,7 @@ import ./blocks { Block, rare }
 import ./board { Board }
 import ./code { Code, Shortcut, not_in_table, table_width }
 import ./cycles { Cycles }
+import ./diagram { Kind }
 import ./heap { Full, Heap, Pair }
 import ./pause { Pause, time_so_far }
 import ./sharing { is_box }
@@ -51,13 +52,19 @@ fn Schedule.takes_shortcuts(self) -> Bool { @order == :newest and @limit is none
 pub type Compiled {
   code: Code,
   registers: List<Block>,
+  recent: List<Lookup>,  // By a hash of the two kinds.
   guesses: List<Guess>,  // By the start of the program that came before.
 }
 
 pub fn compile(board: Board, schedule: Schedule) -> Compiled {
   code = Code(board, schedule.takes_shortcuts())
   guesses = List.filled(code.instructions.size, Guess { entry: 0, start: code.table[0] })
-  Compiled { registers: code.new_registers(), guesses, code }
+  Compiled {
+    registers: code.new_registers(),
+    recent: List.filled(lookups, Lookup {}),
+    guesses,
+    code,
+  }
 }
 
 // Rewrites pairs until there are none left that have a rule, and returns true. Returns false if
@@ -103,6 +110,21 @@ inline fn take_oldest(edit pairs: List<Pair>, edit taken: Int) -> Pair? {
 // the processor can start on the instructions before it has loaded the pair's tags.
 data Guess { entry: u16, start: u32 }
 
+// A pair that wasn't in the table, and where its program starts.
+data Lookup { kinds: (Kind, Kind)? = none, start: u32? = none }
+
+const lookups = 1024
+
+// It's the same as `Code.find_start`, but quicker for a pair that has come recently.
+inline fn find_start(board: Board, code: Code, edit recent: [Lookup], a: Kind, b: Kind) -> u32? {
+  edit lookup = recent[(37 * Int(a) + b) % lookups]
+  if lookup.kinds != (a, b) {
+    lookup = Lookup { kinds: (a, b), start: code.find_start(board, a, b) }
+  }
+
+  lookup.start
+}
+
 fn Machine.reduce_by(
   edit self,
   edit compiled: Compiled,
@@ -124,7 +146,8 @@ fn Machine.reduce_by(
       if with_shortcuts and @sweep(pair) { continue }
       pair.a = @open(pair.a)
       pair.b = @open(pair.b)
-      start = code.find_start(@board, @heap.kind(pair.a), @heap.kind(pair.b)) else {
+      (a, b) = (@heap.kind(pair.a), @heap.kind(pair.b))
+      start = find_start(@board, code, edit compiled.recent, a, b) else {
         @heap.stuck.push(pair)
         continue
       }

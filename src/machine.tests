@@ -1,5 +1,5 @@
 import ./canonical { canonical }
-import ./helpers { counts_of, diagram_of, kinds, parse, parse_net }
+import ./helpers { counts_of, diagram_of, kinds, padding, parse, parse_net }
 
 fn load(board: Board) -> Machine {
   net = board.net else panic("the test has no net")
@@ -92,4 +92,23 @@ test "the order decides which pair is first" {
   expect first_rewrite(Schedule { order: :newest }) == [0, 1]
   expect Set.of(List.filled_by(20, seed => first_rewrite(Schedule { order: :random, seed }))).size
     == 2
+}
+
+test "more pairs of rare kinds meet than the machine remembers" {
+  var text = padding(254), net = "", expected = List<i128>()
+  for a in 0..50 { text.add("node A{a}, B{a}\n") }
+  for a in 0..50 {
+    for b in 0..50 {
+      times = (a + b) % 3 + 1
+      net.add("A{a} ~ B{b}\n".repeat(times))
+      if (a * b) % 7 == 1 { continue }
+      text.add("rule A{a} >< B{b} \{}\n")
+      expected.push(times)
+    }
+  }
+
+  board = parse("{text} net \{ {net} }")
+  var machine = load(board)
+  expect machine.reduce(Schedule { order: :random })
+  expect counts_of(board, machine) == expected
 }
