@@ -308,3 +308,14 @@ test "a tree is shared after a thousand unused kinds" with scenarios {
 
   expect_shortcuts(1000, input, stdout)
 }
+
+test "a mistake is reported while its input is still open" with scenarios {
+  with_tool(() => {
+    process = start_command("")
+    process.type_text("node Z\nnet(r) \{ r ~ Q }\n")
+    expect process.wait_for_exit(1m) == 1
+    expect process.stderr() == "rewire: -:2:14: Q isn't declared\n"
+    expect run_command("", input: "node Z\nnet(r) \{ r ~ Q }\nnode Q\ny\n")
+      == CommandResult { exit_code: 1, stderr: process.stderr() }
+  })
+}

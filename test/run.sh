@@ -44,6 +44,12 @@ echo 'node A(x), B  rule A(x) >< B {}' > lossy
 expect_exit 1 "$PROGRAM" lossy
 expect_text err 'lossy:1:22: the outside connection x is lost'
 
+# A mistake is reported though the input never ends, with or without a break between its tokens.
+for endless in 'yes' 'yes | tr -d "\n"'; do
+  expect_exit 1 sh -c "$endless"' | timeout 5 "$PROGRAM"'
+  expect_text err '-:1:1: expected node, diagram, rule, equation or net'
+done
+
 expect_exit 2 "$PROGRAM" missing
 expect_text err 'no such file or folder'
 
