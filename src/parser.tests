@@ -1,6 +1,6 @@
 import random { Rng }
 import ./drawings { Drawing, draw, is_same_diagram, random_shapes }
-import ./helpers { diagram_of, in_chunks, kinds, parse, parse_net }
+import ./helpers { Chunks, diagram_of, in_chunks, kinds, parse, parse_net }
 import ./plain_parser { PlainBoard, PlainNet }
 
 // Returns the column and message of the error in a line that follows the usual kinds.
@@ -272,4 +272,60 @@ test "a list's phrases count toward the limit on ports" {
   list = "P(S^500000000(Z), ".repeat(5)
   expect refusal("net(r) \{ r ~ {list}Z))))) }{" ".repeat(80)}")
     == "99: this diagram has more than 2^32 - 1 ports"
+}
+
+// An input that's still open, and has nothing more for now.
+type Stalling { chunks: Chunks }
+data Waiting {}
+
+Stalling is Iterator {
+  fn next(edit self) -> List<u8>? fails Waiting { @chunks.next() else fail Waiting {} }
+}
+
+fn is_waiting(start: [u8], chunk_size: Size) -> Bool {
+  var board = Board()
+  read(edit board, Stalling { chunks: in_chunks(start, chunk_size) }) catch failure {
+    return failure is Waiting(_)
+  }
+
+  false
+}
+
+// It's empty if the file is accepted.
+fn plain_error(file: [u8]) -> Text {
+  var plain = PlainBoard {}
+  plain_parser.read(edit plain, file) catch e { return "{e.line}:{e.column}: {e.message}" }
+  ""
+}
+
+// Finds the most of a file that the parser still waits after, and checks that what comes next could
+// change the message. It may wait for the rest of a character.
+fn expect_no_idle_wait(file: [u8], chunk_size: Size) {
+  sizes = List.filled_by(file.size + 1, size => size)
+  start = file[..sizes.partition_point(size => is_waiting(file[..size], chunk_size)) - 1]
+  if start.trim_partial_char() != start { return }
+
+  var endings: List<Text> = ["x", "0", "<", "(", ")", "(x)", "(X", "\n"]
+  for keyword in ["node", "diagram", "rule", "equation", "net"] {
+    for at in 1..keyword.size { endings.push(keyword[at..]) }
+  }
+
+  expect endings.any(ending => plain_error(concat([start, ending])) != plain_error(start))
+}
+
+test "the parser only waits for input that could change its message" (seed: u32) {
+  var rng = random.new(seed)
+  original = each(sample, sample_with_diagrams, sample_with_wildcards)
+  for _ in 0..5 {
+    var file = copy original.bytes
+    damage(edit rng, edit file)
+    expect_no_idle_wait(file, [1, 7, 4096][rng.below(3)])
+  }
+}
+
+test "it doesn't wait for the end of a name that can't be right" {
+  start =
+    each("", "node ", "node A(", "diagram ", "rule ", "equation ", "net \{ ", "rule _ >< Z \{ ")
+  name = each("yyy", "YYY", "nets", "_", "__", "_x", "000", "'''", "δδδ", ">>>", "Q\u{a0}")
+  expect_no_idle_wait("{kinds}{start}{name}", each(1, 4096))
 }
