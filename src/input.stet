@@ -12,12 +12,12 @@ pub type Input<S: Iterator of List<u8>> {
   source: S,
   has_ended: Bool = false,
 
-  // A piece ends between two tokens, or in a comment. Bytes that aren't UTF-8 become U+FFFD, which
-  // only a comment can hold.
+  // A piece can end inside a token. Bytes that aren't UTF-8 become U+FFFD, which only a comment can
+  // hold.
   pub readonly piece: Text = "",
   pub at: Size = 0,
   pub readonly piece_offset: Size = 0,  // How much text came before the piece.
-  held_back: List<u8> = [],             // What has arrived of the next piece.
+  held_back: List<u8> = [],             // What has arrived of the next character.
 
   // Lines and columns are only counted when they're asked for, or as a piece is dropped.
   counted: Size = 0,
@@ -28,47 +28,44 @@ pub type Input<S: Iterator of List<u8>> {
 
 pub fn Input.new<S: Iterator of List<u8>>(take source: S) -> Input<S> {
   var input = Input { source }
-  _ = input.next_piece()
+  _ = input.read_more(0)
   input.piece = copy input.piece.trim_prefix("\u{feff}")
   input
 }
 
-// Returns false at the end of the file.
-fn Input.next_piece(edit self) -> Bool {
-  if @has_ended { return false }
+// Drops the piece's text up to `keep`, and adds what comes next. Returns false at the end of the
+// file. It may have to wait, so it's only for when the piece leaves a question open.
+fn Input.read_more(edit self, keep: Size) -> Bool {
+  text = @next_text() else return false
   _ = @position_of_name()
-  @count_to(@piece.size)
-  @piece_offset += @piece.size
-
-  var bytes = replace(edit @piece, "").into_bytes()
-  bytes.clear()
-  bytes.append(@held_back.take())
-  loop {
-    chunk = @source.next() else {
-      @has_ended = true
-      break
-    }
-
-    end = chunk.find_last_where(can_end_piece) else {
-      bytes.extend(chunk)
-      continue
-    }
-
-    bytes.extend(chunk[..end + 1])
-    @held_back.extend(chunk[end + 1..])
-    break
+  @count_to(keep)
+  if keep == @piece.size {
+    @piece = text
+  } else {
+    if keep > 0 { @piece = copy @piece[keep..] }
+    @piece.add(text)
   }
 
-  @piece = bytes.into_text_lossy()
-  (@at, @counted) = (0, 0)
+  @piece_offset += keep
+  (@at, @counted, @name_start) = (@at - keep, 0, 0)
   true
 }
 
-fn can_end_piece(byte: u8) -> Bool { byte < 128 and byte != '>' and not name_bytes.has(byte) }
+// Returns at least one character, or none at the end of the file.
+fn Input.next_text(edit self) -> Text? {
+  var bytes = @held_back.take()
+  while not @has_ended {
+    chunk = @source.next() else break
+    if bytes.is_empty() { bytes = chunk } else { bytes.append(chunk) }
+    whole = bytes.trim_partial_char().size
+    if whole > 0 {
+      @held_back = bytes.split_off(whole)
+      return bytes.into_text_lossy()
+    }
+  }
 
-// Reads to the end of the file, so that whatever is writing it isn't cut off.
-pub fn Input.drain(edit self) {
-  while not @has_ended { @has_ended = @source.next() is none }
+  @has_ended = true
+  if bytes.is_empty() { none } else { bytes.into_text_lossy() }
 }
 
 fn Input.count_to(edit self, offset: Size) {
@@ -113,7 +110,7 @@ fn Input.skip_blanks(edit self) -> u8? {
   var is_in_comment = false
   loop {
     byte = @piece.get(@at) else {
-      if not @next_piece() { return none }
+      if not @read_more(@at) { return none }
       continue
     }
 
@@ -130,7 +127,12 @@ fn Input.skip_blanks(edit self) -> u8? {
 
 // Consumes a token if it comes next, and returns whether it did.
 pub inline fn Input.eat_token(edit self, token: Str) -> Bool {
-  if @skip_to_token() is none or not @piece.bytes[@at..].starts_with(token) { return false }
+  if @skip_to_token() != token[0] { return false }
+  while @at + token.size > @piece.size and token.bytes.starts_with(@piece.bytes[@at..]) {
+    if not @read_more(@at) { return false }
+  }
+
+  if not @piece.bytes[@at..].starts_with(token) { return false }
   @at += token.size
   true
 }
@@ -151,14 +153,25 @@ pub fn Input.expect_token(edit self, token: Str) {
 // The result is empty if there's no number here.
 pub fn Input.read_digits(edit self) -> Text {
   _ = @skip_to_token()
-  start = replace(edit @at, @piece.bytes.skip(@at, digits))
-  @piece[start..@at]
+  var number = ""
+  loop {
+    start = replace(edit @at, @piece.bytes.skip(@at, digits))
+    number.add(@piece[start..@at])
+    if @at < @piece.size or not @read_more(@at) { return number }
+  }
 }
 
-pub inline fn Input.read_name(edit self) {
+// If only the start of the name has arrived, and `is_promising` refuses that, it stops there. The
+// caller then has to refuse it too, as it would any name that begins that way.
+pub inline fn Input.read_name(edit self, is_promising: fn(Str) -> Bool) {
   _ = @skip_to_token()
   (@name_start, @name_position) = (@at, none)
-  while @piece.get(@at) is some(byte) {
+  loop {
+    byte = @piece.get(@at) else {
+      if is_promising(@name()) and @read_more(@name_start) { continue }
+      break
+    }
+
     if name_bytes.has(byte) {
       @at += 1
     } else if byte >= 128 and @piece.bytes.decode_char(@at) is some((c, size)) and is_name_char(c) {

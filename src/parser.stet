@@ -12,20 +12,16 @@ import ./wildcard { Wildcard }
 
 const too_many_ports = "this diagram has more than 2^32 - 1 ports"
 
+const keywords: List<Text> = ["node", "diagram", "rule", "equation", "net"]
+
 data Name { text: Text, at: Position }
 
-// Adds one file to the board. It can use the kinds and diagrams that earlier files declared.
+// Adds one file to the board. It can use the kinds and diagrams that earlier files declared. It
+// stops at the first mistake, and leaves the rest unread.
 pub fn read<S: Iterator of List<u8>>(edit board: Board, take chunks: S) {
   var input = Input(chunks)
-  read_statements(edit input, edit board) catch ParseError(error) {
-    input.drain()
-    fail error
-  }
-}
-
-fn read_statements<S: Iterator of List<u8>>(edit input: Input<S>, edit board: Board) {
   while input.skip_to_token() is not none {
-    keyword = read_name(edit input)
+    keyword = read_name(edit input, start => keywords.any(word => word.starts_with(start)))
     match keyword.text {
       "node" => read_declarations(edit input, edit board)
       "diagram" => read_definition(edit input, edit board)
@@ -43,8 +39,8 @@ fn read_statements<S: Iterator of List<u8>>(edit input: Input<S>, edit board: Bo
   }
 }
 
-fn read_name<S: Iterator of List<u8>>(edit input: Input<S>) -> Name {
-  input.read_name()
+fn read_name<S: Iterator of List<u8>>(edit input: Input<S>, is_promising: fn(Str) -> Bool) -> Name {
+  input.read_name(is_promising)
   text = copy input.name()
   Name { text, at: input.position_of_name() }
 }
@@ -54,7 +50,7 @@ fn is_wire(name: Str) -> Bool { name.get(0) is some('a'..='z') }
 fn is_kind(name: Str) -> Bool { name.get(0) is some('A'..='Z' | 128..=255) }
 
 fn read_wire_name<S: Iterator of List<u8>>(edit input: Input<S>) -> Name {
-  name = read_name(edit input)
+  name = read_name(edit input, is_wire)
   if not is_wire(name.text) {
     fail error_at(name.at, "expected a wire's name, which begins with a letter from a to z")
   }
@@ -64,7 +60,7 @@ fn read_wire_name<S: Iterator of List<u8>>(edit input: Input<S>) -> Name {
 
 // Reads the name of a new node or diagram.
 fn read_new_name<S: Iterator of List<u8>>(edit input: Input<S>, board: Board) -> Text {
-  name = read_name(edit input)
+  name = read_name(edit input, is_kind)
   if not is_kind(name.text) {
     fail error_at(name.at, "expected a node's name, such as Add or δ")
   }
@@ -139,7 +135,7 @@ fn read_pattern<S: Iterator of List<u8>>(
   board: Board,
   edit outside: List<Name>,
 ) -> Pattern {
-  name = read_name(edit input)
+  name = read_name(edit input, start => is_kind(start) or start == "_")
   if name.text == "_" {
     ports = read_wire_names(edit input)
     arity = u32.of(ports.size) else fail TooLarge {}
@@ -219,7 +215,7 @@ fn read_net<S: Iterator of List<u8>>(edit input: Input<S>, edit board: Board, at
 
 // equation twice(r) { … } = { … }
 fn read_equation<S: Iterator of List<u8>>(edit input: Input<S>, edit board: Board) {
-  name = read_name(edit input)
+  name = read_name(edit input, is_wire)
   if not is_wire(name.text) {
     fail error_at(name.at, "expected an equation's name, which begins with a letter from a to z")
   }
@@ -301,7 +297,10 @@ fn describe_miswired(wire: Miswired, name: Str, is_outside: Bool) -> Text {
 // of a million items is nested a million deep.
 fn read_term<S: Iterator of List<u8>>(edit input: Input<S>, board: Board, edit body: Body) -> End {
   loop {
-    input.read_name()
+    input.read_name(start => {
+      is_wire(start) or is_kind(start) or (start == "_" and body.wildcard is not none)
+    })
+
     if is_wire(input.name()) {
       at = input.position_of_name()
       body.add_wire(input.name(), at)

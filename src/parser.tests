@@ -305,7 +305,8 @@ fn expect_no_idle_wait(file: [u8], chunk_size: Size) {
   start = file[..sizes.partition_point(size => is_waiting(file[..size], chunk_size)) - 1]
   if start.trim_partial_char() != start { return }
 
-  var endings: List<Text> = ["x", "0", "<", "(", ")", "(x)", "(X", "\n"]
+  var endings: List<Text> = ["x", "0", "<", "(", ")", "(x)", "(X", ";"]
+  endings.append(endings.map(ending => "\n{ending}"))  // These get out of a comment.
   for keyword in ["node", "diagram", "rule", "equation", "net"] {
     for at in 1..keyword.size { endings.push(keyword[at..]) }
   }
