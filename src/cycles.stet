@@ -25,7 +25,7 @@ data Cycle {
 
   // By slot. The ports that a pass leaves alone aren't listed, since a rewrite spends no time on
   // them.
-  roles: List<(Size, Role)>,
+  roles: List<(u32, Role)>,
 } where every at in 1..roles.size { roles[at - 1].0 < roles[at].0 }
 
 // The cycles that start with one rule. They can differ by what's on the agent's ports.
@@ -376,12 +376,12 @@ fn Scrap.supply(edit self) -> Bool fails Full {
 }
 
 // Returns the roles of the agent's ports, if the scrap is back where it started but for chains.
-fn Scrap.roles(self) -> List<(Size, Role)>? {
+fn Scrap.roles(self) -> List<(u32, Role)>? {
   agent = @heap.cells[first_outside_cell]
   if not @heap.pairs.is_empty() or @heap.loops > 0 { return none }
   if not is_main(agent) or @heap.kind(agent) != @agent { return none }
 
-  var roles = List<(Size, Role)>(), blocks = blocks_for(@agent, @feeds.size - 1)
+  var roles = List<(u32, Role)>(), blocks = blocks_for(@agent, @feeds.size - 1)
   for slot in 1..@feeds.size {
     cell = cell_of(agent, slot)
     if @feeds[slot].taken == 0 and @heap.cells[cell] == link_to(first_outside_cell + slot) {
@@ -391,7 +391,7 @@ fn Scrap.roles(self) -> List<(Size, Role)>? {
     role = try @role(slot, cell)
     if role is :hold(leaf) { blocks += blocks_for(leaf, 0) }
     if role is :wrap(_, length) | :emit(_, length) { blocks += length }
-    roles.push((slot, role))
+    roles.push((u32(slot), role))
   }
 
   // Any other block would belong to an island, which a pass would leave behind.

@@ -79,7 +79,8 @@ pub spec fn Heap.kind_at(self, block: Int) -> Int {
 
 // Whether a link leads to the main port of a node of this kind, and not to a box.
 pub inline fn Heap.leads_to(self, link: Link, kind: Kind) -> Bool {
-  is_main(link) and @tags[link] == min(kind, rare) and (kind < rare or @rare_kinds[link] == kind)
+  if not is_main(link) { return false }
+  if kind < rare { @tags[link] == kind } else { @tags[link] == rare and @rare_kinds[link] == kind }
 }
 
 // Whether every block that had a kind still has it, but for this one.
@@ -318,12 +319,19 @@ pub inline fn Heap.peel(edit self, run: Block) -> Block fails Full {
 
 // Whether a run goes on in another block.
 pub inline fn Heap.is_continued(self, run: Block) -> Bool {
-  @leads_to(@cells[cell_of(run, 1)], @kind(run))
+  next = @cells[cell_of(run, 1)]
+  is_main(next)
+    and @tags[next] == @tags[run]
+    and (@tags[run] != rare or @rare_kinds[next] == @rare_kinds[run])
 }
 
 // Merges into a run the ones that continue it. Nothing does that as they're made, since a link to a
 // cell doesn't say whose cell it is.
 pub inline fn Heap.gather(edit self, run: Block) {
+  if @is_continued(run) { @absorb_all(run) }
+}
+
+fn Heap.absorb_all(edit self, run: Block) {
   while @absorb_next(run) {}
 }
 

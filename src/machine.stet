@@ -2,7 +2,7 @@
 import random
 import ./blocks { Block, rare }
 import ./board { Board }
-import ./code { Code, Shortcut, not_in_table, table_width }
+import ./code { Code, not_in_table, table_width }
 import ./cycles { Cycles }
 import ./diagram { Kind }
 import ./heap { Full, Heap, Pair }
@@ -14,8 +14,11 @@ import ./sweeps { Sweeps }
 pub type Machine {
   board: read Board,
   pub heap: Heap,
-  uses: Sparse<Int>,  // By rule, apart from the uses in shortcuts.
-  pub repeats: Repeats,
+  uses: Sparse<Int>,                   // By rule, apart from the uses in shortcuts.
+  cycles: Sparse<Cycles>,              // By site.
+  search_registers: List<Block> = [],  // They're made for the first search for a cycle.
+  search_pause: Pause = Pause {},
+  pub search_steps: Int = 256,  // A search takes about as long as this many rewrites.
   sweeps: Sweeps,
 }
 
@@ -24,7 +27,7 @@ pub fn Machine.new(board: Board, take heap: Heap) -> Machine {
     board,
     heap,
     uses: Sparse(board.rules.size, 0),
-    repeats: Repeats { cycles: Sparse(2 * board.rules.size, Cycles()) },
+    cycles: Sparse(2 * board.rules.size, Cycles()),
     sweeps: Sweeps(board),
   }
 }
@@ -34,8 +37,8 @@ pub fn Machine.new(board: Board, take heap: Heap) -> Machine {
 pub fn Machine.load(edit self, take heap: Heap) {
   @heap = heap
   @uses.reset()
-  @repeats.cycles.reset()
-  @repeats.pause = Pause {}
+  @cycles.reset()
+  @search_pause = Pause {}
   @sweeps.reset()
 }
 
@@ -77,19 +80,37 @@ pub fn Machine.reduce(edit self, schedule: Schedule = Schedule {}) -> Bool fails
 // The same, with rules that have already been compiled for this schedule.
 pub fn Machine.reduce_with(edit self, edit compiled: Compiled, schedule: Schedule) -> Bool
     fails Full {
+  code = compiled.code
+  edit registers = compiled.registers[..]
+  edit guesses = compiled.guesses[..]
+  edit recent = compiled.recent[..]
+
   // Each order gets its own copy of the loop.
   match schedule.order {
-    :newest => @reduce_by(edit compiled, schedule, (edit pairs) => pairs.pop())
+    :newest => @reduce_by(
+      code,
+      edit registers,
+      edit guesses,
+      edit recent,
+      schedule,
+      (edit pairs) => pairs.pop(),
+    )
     :oldest => {
       var taken = 0
-      is_finished =
-        @reduce_by(edit compiled, schedule, (edit pairs) => take_oldest(edit pairs, edit taken))
+      is_finished = @reduce_by(
+        code,
+        edit registers,
+        edit guesses,
+        edit recent,
+        schedule,
+        (edit pairs) => take_oldest(edit pairs, edit taken),
+      )
       @heap.pairs.remove_range(0, taken)
       is_finished
     }
     :random => {
       var rng = random.new(schedule.seed)
-      @reduce_by(edit compiled, schedule, (edit pairs) => {
+      @reduce_by(code, edit registers, edit guesses, edit recent, schedule, (edit pairs) => {
         last = try pairs.pop()
         at = rng.below(pairs.size + 1)
         if at == pairs.size { last } else { replace(edit pairs[at], last) }
@@ -127,15 +148,16 @@ inline fn find_start(board: Board, code: Code, edit recent: [Lookup], a: Kind, b
 
 fn Machine.reduce_by(
   edit self,
-  edit compiled: Compiled,
+  code: Code,
+  edit registers: [Block],
+  edit guesses: [Guess],
+  edit recent: [Lookup],
   schedule: Schedule,
   take_pair: fn(edit List<Pair>) -> Pair?,
 ) -> Bool fails Full {
   with_shortcuts = schedule.takes_shortcuts()
-  code = compiled.code
   table = code.table[..table_width * table_width]
-  edit registers = compiled.registers[..]
-  edit guesses = compiled.guesses[..]
+  limit = schedule.limit else -1
   var start = not_in_table, rewrites = 0
   while take_pair(edit @heap.pairs) is some(taken) {
     var pair = taken
@@ -147,41 +169,63 @@ fn Machine.reduce_by(
       pair.a = @open(pair.a)
       pair.b = @open(pair.b)
       (a, b) = (@heap.kind(pair.a), @heap.kind(pair.b))
-      start = find_start(@board, code, edit compiled.recent, a, b) else {
+      start = find_start(@board, code, edit recent, a, b) else {
         @heap.stuck.push(pair)
         continue
       }
     }
 
-    if rewrites == schedule.limit {
+    if rewrites == limit {
       @heap.pairs.push(pair)
       return false
     }
 
     rewrites += 1
-    rule = run(
-      code,
-      edit registers,
-      edit @heap,
-      start,
-      pair,
-      (edit heap, shortcut, node, agent) => {
-        now = time_so_far(heap, rewrites)
-        match shortcut {
-          :repeat(site) => {
-            (heap.run_length(node) > 1 or heap.is_continued(node))
-              and @repeats.cycles.change(site).is_worth_trying()
-              and @repeats.repeat(@board, code, @uses.items, edit heap, now, site, node, agent)
-          }
-          :share(site) => @sweeps.share(@board, edit heap, now, site, node, agent)
-        }
-      },
-    )
-
-    if rule is some(used) { @uses.change(used) += 1 }
+    @run(code, edit registers, start, pair, rewrites)
   }
 
   true
+}
+
+// Rewrites a pair, or takes a shortcut that does so.
+inline fn Machine.run(
+  edit self,
+  code: Code,
+  edit registers: [Block],
+  start: u32,
+  pair: Pair,
+  rewrites: Int,
+) fails Full {
+  registers[1] = pair.b
+  registers[0] = pair.a
+  instructions = code.instructions[..]
+  var at = Int(start)
+  loop {
+    instruction = instructions[at]
+    match instruction {
+      :try_shortcut(:repeat(site), side) => {
+        chain = registers[side]
+        if (@heap.run_length(chain) > 1 or @heap.is_continued(chain))
+            and @cycles.change(site).is_worth_trying()
+            and @repeat(code, rewrites, site, chain, registers[1 - side]) {
+          return
+        }
+      }
+      :try_shortcut(:share(site), side) => {
+        now = time_so_far(@heap, rewrites)
+        if @sweeps.share(@board, edit @heap, now, site, registers[side], registers[1 - side]) {
+          return
+        }
+      }
+      :finish(rule) => {
+        @uses.change(rule) += 1
+        return
+      }
+      else => instruction.execute(edit @heap, edit registers)
+    }
+
+    at += 1
+  }
 }
 
 fn Machine.sweep(edit self, pair: Pair) -> Bool {
@@ -193,83 +237,63 @@ fn Machine.open(edit self, node: Block) -> Block fails Full {
   if is_box(@heap, node) { sharing.open(@board, edit @heap, node) } else { node }
 }
 
-// The largest body of a rule that a search tries before the net has used it.
-const max_unused_ports = 256
-
-// The shortcuts along chains that a run has found.
-pub type Repeats {
-  cycles: Sparse<Cycles>,       // By site.
-  registers: List<Block> = [],  // For the searches. They're made for the first one.
-  pause: Pause = Pause {},
-  pub search_steps: Int = 256,  // A search for a cycle takes about as long as this many rewrites.
-}
-
 // Takes a shortcut along a chain if it can, and returns whether it did.
-fn Repeats.repeat(
+fn Machine.repeat(
   edit self,
-  board: Board,
   code: Code,
-  uses: [Int],
-  edit heap: Heap,
-  now: Int,
+  rewrites: Int,
   site: u32,
   chain: Block,
   agent: Block,
 ) -> Bool fails Full {
   // A run of agents has to be taken apart one at a time.
-  if board.kinds[heap.kind(agent)].arity == 1 and heap.run_length(agent) > 1 { return false }
-  heap.gather(chain)
-  edit cycles = @cycles.change(site)
-  if cycles.repeat(edit heap, chain, agent) { return true }
-  if not @pause.is_over(now) or not cycles.miss() { return false }
-
-  @pause.begin(now, @search_steps)
-  if @registers.is_empty() { @registers = code.new_registers() }
-  cycles.search(board, heap, chain, agent, (edit scrap, pair) => {
-    (a, b) = (scrap.kind(pair.a), scrap.kind(pair.b))
-    rule = try board.find_rule(a, b)
-
-    // A search supposes that chains go on, so it can come to a large rule that the net never uses.
-    is_used = rule == site / 2 or uses[rule] > 0
-    if not is_used and board.rules[rule].body.peers.size > max_unused_ports { return none }
-    start = try code.find_start(board, a, b)
-    run(code, edit @registers, edit scrap, start, pair, (edit _, _, _, _) => false)
-  })
-
-  cycles.repeat(edit heap, chain, agent)
+  if @board.kinds[@heap.kind(agent)].arity == 1 and @heap.run_length(agent) > 1 { return false }
+  @heap.gather(chain)
+  @cycles.change(site).repeat(edit @heap, chain, agent)
+    or @search(code, rewrites, site, chain, agent)
 }
 
-// Rewrites a pair and returns the rule, or returns none if it took a shortcut. `try_shortcut` is
-// given the chain or the tree, and then the agent that faces it.
-inline fn run(
+// The largest body of a rule that a search tries before the net has used it.
+const max_unused_ports = 256
+
+// Looks for a new cycle if that's due, and returns whether it could then take a shortcut.
+fn Machine.search(
+  edit self,
   code: Code,
-  edit registers: [Block],
-  edit heap: Heap,
-  start: u32,
-  pair: Pair,
-  try_shortcut: fn(edit Heap, Shortcut, Block, Block) -> Bool fails Full,
-) -> u32? fails Full {
-  registers[1] = pair.b
-  registers[0] = pair.a
-  var at = Int(start)
-  loop {
-    instruction = code.instructions[at]
-    match instruction {
-      :try_shortcut(shortcut, side) => {
-        if try_shortcut(edit heap, shortcut, registers[side], registers[1 - side]) { return none }
-      }
-      :finish(rule) => return rule
-      else => instruction.execute(edit heap, edit registers)
+  rewrites: Int,
+  site: u32,
+  chain: Block,
+  agent: Block,
+) -> Bool fails Full {
+  now = time_so_far(@heap, rewrites)
+  edit cycles = @cycles.change(site)
+  if not @search_pause.is_over(now) or not cycles.miss() { return false }
+
+  @search_pause.begin(now, @search_steps)
+  if @search_registers.is_empty() { @search_registers = code.new_registers() }
+  cycles.search(@board, @heap, chain, agent, (edit scrap, pair) => {
+    (a, b) = (scrap.kind(pair.a), scrap.kind(pair.b))
+    rule = try @board.find_rule(a, b)
+
+    // A search supposes that chains go on, so it can come to a large rule that the net never uses.
+    is_used = rule == site / 2 or @uses.item(rule) > 0
+    if not is_used and @board.rules[rule].body.peers.size > max_unused_ports { return none }
+    (@search_registers[0], @search_registers[1]) = (pair.a, pair.b)
+    for instruction in code.instructions[try code.find_start(@board, a, b)..] {
+      if instruction is :finish(_) { break }
+      instruction.execute(edit scrap, edit @search_registers)
     }
 
-    at += 1
-  }
+    u32(rule)
+  })
+
+  cycles.repeat(edit @heap, chain, agent)
 }
 
 // Returns how many times each rule has been used, by its position. It leaves out most that haven't.
 pub fn Machine.counts(self) -> Map<u32, i128> {
-  var counts = Map.of(@uses.changed, rule => (rule, i128(@uses.items[rule])))
-  for rule in @sweeps.uses.changed { counts.get_or_insert(rule, 0) += @sweeps.uses.items[rule] }
-  for site in @repeats.cycles.changed { @repeats.cycles.items[site].add_uses(edit counts) }
+  var counts = Map.of(@uses.changed, rule => (rule, i128(@uses.item(rule))))
+  for rule in @sweeps.uses.changed { counts.get_or_insert(rule, 0) += @sweeps.uses.item(rule) }
+  for site in @cycles.changed { @cycles.item(site).add_uses(edit counts) }
   counts
 }

@@ -20,7 +20,7 @@ fn compare(text: Str, declarations: Str = kinds) -> i128 {
   // A net this small would finish in the pause after its first search for a cycle.
   for has_pauses in [true, false] {
     var machine = Machine(board, net.draft.to_heap(board))
-    if not has_pauses { machine.repeats.search_steps = 0 }
+    if not has_pauses { machine.search_steps = 0 }
     expect machine.reduce()
     expect counts_of(board, machine) == plain.counts
     expect canonical(diagram_of(board, machine.heap)) == canonical(plain.diagram())

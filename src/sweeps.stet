@@ -235,7 +235,7 @@ pub inline fn Sweeps.share(
   root: Block,
   agent: Block,
 ) -> Bool fails Full {
-  if @patience.items[site].pairs_to_skip > 0 {
+  if @patience.item(site).pairs_to_skip > 0 {
     @patience.change(site).pairs_to_skip -= 1
     return false
   }
@@ -286,8 +286,9 @@ pub fn Sweeps.sweep(edit self, board: Board, edit heap: Heap, tree: Block, agent
     sweeper = (old heap).kind(agent)
     census = (old heap).censuses[tree].nodes
     (every entry in census { @rule_for(board, sweeper, entry.0) >= 0 })
-      and every rule, total in @uses.items {
-        total == (old @uses).items[rule] + (old self).rewrites(board, sweeper, census, rule)
+      and every rule in 0..@uses.size() {
+        @uses.item(rule)
+          == (old @uses).item(rule) + (old self).rewrites(board, sweeper, census, rule)
       }
   }
 
@@ -305,8 +306,9 @@ pub fn Sweeps.sweep(edit self, board: Board, edit heap: Heap, tree: Block, agent
   nodes = heap.censuses[tree].nodes
   if nodes.any(((other, _)) => @find_rule(board, kind, other) is none) { return false }
   for done, (other, count) in nodes {
-    invariant every rule, total in @uses.items {
-      total == (old @uses).items[rule] + (old self).rewrites(board, kind, nodes[..done], rule)
+    invariant every rule in 0..@uses.size() {
+      @uses.item(rule)
+        == (old @uses).item(rule) + (old self).rewrites(board, kind, nodes[..done], rule)
     }
 
     if @find_rule(board, kind, other) is some(rule) { @uses.change(rule) += count }
