@@ -300,7 +300,15 @@ pub fn Cycles.add_uses(self, edit counts: Map<u32, i128>) {
       (counts.get(rule) else 0) == ((old counts).get(rule) else 0) + @uses(rule, at)
     }
 
-    for used in cycle.rules { counts.get_or_insert(used, 0) += @passes[at] }
+    for done, used in cycle.rules {
+      invariant every rule: u32 {
+        so_far = @uses(rule, at)
+          + (@passes.get(at) else 0) * cycle.rules[..done].count(each => each == rule)
+        (counts.get(rule) else 0) == ((old counts).get(rule) else 0) + so_far
+      }
+
+      counts.get_or_insert(used, 0) += @passes[at]
+    }
   }
 }
 

@@ -322,7 +322,7 @@ pub inline fn Heap.is_continued(self, run: Block) -> Bool {
   next = @cells[cell_of(run, 1)]
   is_main(next)
     and @tags[next] == @tags[run]
-    and (@tags[run] != rare or @rare_kinds[next] == @rare_kinds[run])
+    and (@tags[run] < rare or @rare_kinds[next] == @rare_kinds[run])
 }
 
 // Merges into a run the ones that continue it. Nothing does that as they're made, since a link to a
@@ -340,7 +340,7 @@ inline fn Heap.absorb_next(edit self, run: Block) -> Bool {
   spec absorbed = old @cells.get(2 * run) else 0
   spec far = old @cells.get(2 * absorbed) else 0
   claim if result {
-    is_main(absorbed) and @tags[absorbed] <= rare and @kind_at(absorbed) == @kind_at(run)
+    is_main(absorbed) and @tags[absorbed] == @tags[run] and @kind_at(absorbed) == @kind_at(run)
   } else {
     identical(self, old self)
   }

@@ -8,6 +8,14 @@ pub type Sparse<T: Copy> {
   pub readonly changed: List<u32> = [],  // Each position is listed once.
   blank: T,
 }
+  // No change goes unnoted.
+  claim every at, slot in @slots {
+    if slot.is_changed {
+      any listed in @changed { listed == at }
+    } else {
+      identical(slot.item, @blank)
+    }
+  }
 
 pub fn Sparse.new<T: Copy>(size: Size, take blank: T) -> Sparse<T> {
   Sparse { slots: List.filled(size, Slot { item: blank }), blank }
@@ -29,5 +37,7 @@ pub inline fn Sparse.change(edit self, at: u32) -> edit T {
 
 // Makes every item blank again.
 pub fn Sparse.reset(edit self) {
+  claim @size() == old @size() and every at in 0..@size() { identical(@item(at), @blank) }
+
   while @changed.pop() is some(at) { @slots[at] = Slot { item: @blank } }
 }

@@ -208,6 +208,10 @@ pub fn Sweeps.reset(edit self) {
 
 // Returns the rule by which an agent sweeps through a kind, if it does.
 inline fn Sweeps.find_rule(self, board: Board, agent: Kind, other: Kind) -> u32? {
+  claim if lists_sweeps(board, @rules) and result is some(at) {
+    board.rules.get(at) is some(rule) and is_sweep_by(board, rule, agent, other)
+  }
+
   if max(agent, other) >= rare { return find_rare_rule(board, agent, other) }
   try (try @rules.get(agent)).get(other)
 }
