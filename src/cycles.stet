@@ -296,10 +296,6 @@ pub fn Cycles.add_uses(self, edit counts: Map<u32, i128>) {
   }
 
   for at, cycle in @known {
-    invariant every rule: u32 {
-      (counts.get(rule) else 0) == ((old counts).get(rule) else 0) + @uses(rule, at)
-    }
-
     for done, used in cycle.rules {
       invariant every rule: u32 {
         so_far = @uses(rule, at)
