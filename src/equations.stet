@@ -49,6 +49,7 @@ fn finish(board: Board, edit checker: Checker, take side: Draft) -> Outcome? {
   claim if result is not none { Machine.reduce_with returned true }
 
   {
+    checker.machine.heap = Heap(0)  // A side that was stopped may have left gigabytes there.
     checker.machine.load(side.to_heap(board))
     if not checker.machine.reduce_with(edit checker.compiled, checker.schedule) { return none }
     Outcome(board, edit checker.machine)
