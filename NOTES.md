@@ -1,7 +1,7 @@
 # Notes
 
 ## Open questions about the spec
-1. What should a rule with `_` do when `_` fits the rule's own named kind, and the result changes if the two nodes are swapped? `rule IsZero(r) >< _(x) { r ~ False, x ~ Erase }` fits `IsZero >< IsZero`, but nothing says which of them gets `False`, so applying it would break rule 3 below. For now it doesn't apply to that one pair, which is left and reported unless it has its own rule. Refusing the input instead would rule out most tests of this sort.
+None.
 
 ## Rules that must always hold
 1. Every port always has exactly one wire.

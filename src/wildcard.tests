@@ -223,6 +223,29 @@ test "a rule with _ leaves two nodes of its named kind alone, unless it treats t
   expect_run("", input, CommandResult { stdout })
 }
 
+test "such a pair is reported, and the same rule still applies to other kinds" with scenarios {
+  input = """
+    node False, Erase, S(n), IsZero(r)
+    rule IsZero(r) >< _(x) \{ r ~ False, x ~ Erase }
+    net(a, b, c, d) \{ IsZero(a) ~ IsZero(b), S(c) ~ IsZero(d) }
+    """
+
+  stdout = """
+    net(a, b, c, d) \{
+      c ~ Erase
+      d ~ False
+      IsZero(a) ~ IsZero(b)
+    }
+    # 1 rewrite
+    #   1  IsZero >< S
+    # 1 pair with no rule
+    #   1  IsZero >< IsZero
+
+    """
+
+  expect_run("", input, CommandResult { stdout })
+}
+
 fn pairs(rules: Str) -> List<Text> {
   board = parse(rules)
   board.rules.map(rule => board.pair_name(rule.left, rule.right))
