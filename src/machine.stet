@@ -1,4 +1,5 @@
 // Reduces a net: takes a pair, looks up the wiring program for its two kinds, and runs it.
+import hint
 import random
 import ./blocks { Block, rare }
 import ./board { Board }
@@ -246,6 +247,8 @@ fn Machine.repeat(
   chain: Block,
   agent: Block,
 ) -> Bool fails Full {
+  hint.no_inline()  // It would crowd the main loop out of the processor's registers.
+
   // A run of agents has to be taken apart one at a time.
   if @board.kinds[@heap.kind(agent)].arity == 1 and @heap.run_length(agent) > 1 { return false }
   @heap.gather(chain)
