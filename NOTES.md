@@ -17,9 +17,12 @@ None.
 11. An unused diagram costs no more than its text, and a body that's too large is refused without filling memory.
 12. A pair's own rule always wins over a rule with `_`.
 13. A rule with `_` rewrites as fast as the same rule typed out for that kind.
+14. Looking for a shortcut never makes a run much slower than the same run with `--limit`.
+15. Rules and kinds that a run never uses cost it no shortcut, and only a one-time setup, however many rewrites or equations it has. README.md says which kinds count as used for the speed of single rewrites.
+16. Each side of an equation starts afresh: nothing that an earlier one left changes its answer, its counts or its limit.
 
 ## Other rules
-- Only the first mistake in the input is reported, as FILE:LINE:COLUMN on standard error. Standard input is named `-`.
+- Only the first mistake in the input is reported, as FILE:LINE:COLUMN on standard error. Standard input is named `-`. Whatever was writing to the pipe may be cut off. If the input pauses inside a character, the rest of that character is waited for.
 - The input is UTF-8, but a comment can hold any bytes, and a byte-order mark at the start is skipped.
 - The counts are in the order of the rules, and leave out any that weren't used. A rule with `_` lists its kinds in the order that they were declared, there and in `--programs`. Pairs with no rule are in the order that their kinds were declared.
 - Parts that have no outside connection are reduced and printed like the rest. A closed wire is printed as `w1 ~ w1`, and a circle of nodes that each face the next as `w1 ~ S(w1)`.
