@@ -1,5 +1,4 @@
 // Reduces a net: takes a pair, looks up the wiring program for its two kinds, and runs it.
-import hint
 import random
 import ./blocks { Block, rare }
 import ./board { Board }
@@ -238,6 +237,9 @@ fn Machine.open(edit self, node: Block) -> Block fails Full {
   if is_box(@heap, node) { sharing.open(@board, edit @heap, node) } else { node }
 }
 
+// The largest body of a rule that a search tries before the net has used it.
+const max_unused_ports = 256
+
 // Takes a shortcut along a chain if it can, and returns whether it did.
 fn Machine.repeat(
   edit self,
@@ -247,29 +249,12 @@ fn Machine.repeat(
   chain: Block,
   agent: Block,
 ) -> Bool fails Full {
-  hint.no_inline()  // It would crowd the main loop out of the processor's registers.
-
   // A run of agents has to be taken apart one at a time.
   if @board.kinds[@heap.kind(agent)].arity == 1 and @heap.run_length(agent) > 1 { return false }
   @heap.gather(chain)
-  @cycles.change(site).repeat(edit @heap, chain, agent)
-    or @search(code, rewrites, site, chain, agent)
-}
-
-// The largest body of a rule that a search tries before the net has used it.
-const max_unused_ports = 256
-
-// Looks for a new cycle if that's due, and returns whether it could then take a shortcut.
-fn Machine.search(
-  edit self,
-  code: Code,
-  rewrites: Int,
-  site: u32,
-  chain: Block,
-  agent: Block,
-) -> Bool fails Full {
-  now = time_so_far(@heap, rewrites)
   edit cycles = @cycles.change(site)
+  if cycles.repeat(edit @heap, chain, agent) { return true }
+  now = time_so_far(@heap, rewrites)
   if not @search_pause.is_over(now) or not cycles.miss() { return false }
 
   @search_pause.begin(now, @search_steps)
