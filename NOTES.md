@@ -12,14 +12,11 @@ None.
 6. The printed net is the whole net, with nothing lost or added.
 7. A rewrite reuses the nodes that it consumes, so a long run of a small net needs little memory.
 8. Using a diagram gives the same result and counts as writing its body out by hand.
-9. An equation holds just when both sides finish as the same net, in any order.
-10. Input that was accepted before diagrams and equations gives the same output, as fast.
-11. An unused diagram costs no more than its text, and a body that's too large is refused without filling memory.
-12. A pair's own rule always wins over a rule with `_`.
-13. A rule with `_` rewrites as fast as the same rule typed out for that kind.
-14. Looking for a shortcut never makes a run much slower than the same run with `--limit`.
-15. Rules and kinds that a run never uses cost it no shortcut, and only a one-time setup, however many rewrites or equations it has. README.md says which kinds count as used for the speed of single rewrites.
-16. Each side of an equation starts afresh: nothing that an earlier one left changes its answer, its counts or its limit.
+9. A body that's too large is refused without filling memory.
+10. A pair's own rule always wins over a rule with `_`. Where a rule with `_` does apply, it rewrites as fast as the same rule typed out for that kind.
+11. An equation holds just when both sides finish as the same net. Each side starts afresh: nothing that an earlier one left changes its answer, its counts or its limit.
+12. Looking for a shortcut never makes a run much slower than the same run with `--limit`.
+13. Diagrams, rules and kinds that a run never uses cost it no shortcut, and only a one-time setup, however many rewrites or equations it has. For a diagram, that's no more than its text. README.md says which kinds count as used for the speed of single rewrites.
 
 ## Other rules
 - Only the first mistake in the input is reported, as FILE:LINE:COLUMN on standard error. Standard input is named `-`. Whatever was writing to the pipe may be cut off. If the input pauses inside a character, the rest of that character is waited for.
