@@ -1,21 +1,9 @@
-// These tests run the real main on a simulated machine.
+// These tests run the real main on a simulated machine, which gives it only 16 MB.
 import random
-import tasks
 import server/scenarios { CommandResult, run_command, start_command }
+import ./commands { expect_run, numbers, with_tool }
 import ./drawings { draw, node_text, random_shapes }
 import ./helpers { kinds, padding }
-
-const add_rules = """
-  node Z, S(n), Add(sum, y)
-  rule Z >< Add(sum, y) \{ sum ~ y }
-  rule S(x) >< Add(sum, y) \{ sum ~ S(rest), x ~ Add(rest, y) }
-  """
-
-// Runs a test's commands on a machine that starts with these files.
-fn with_tool(scene: fn()) {
-  files = [("add", add_rules), ("two", "net(n) \{ n ~ S(S(Z)) }")]
-  scenarios.run(main, autostart: false, files: files.map(x => (x.0, x.1.bytes)), scene)
-}
 
 test "the input can be several files, or standard input" with scenarios {
   with_tool(() => {
@@ -131,15 +119,10 @@ test "a reader that goes away ends the tool with 141" with scenarios {
   })
 }
 
-// Exits with 102, as it would on a computer that has run out of memory, if it needs over 16 MB.
-fn main_in_little_memory() -> u8 {
-  tasks.isolated(limits: tasks.Limits { memory: 16 << 20 }, main) catch _ { 102 }
-}
-
 test "a pair with no rule is reported beside a large number" with scenarios {
-  scenarios.run(main_in_little_memory, autostart: false, () => {
-    input = "{add_rules} net(n) \{ S^20000000(Z) ~ Add(n, Z), Z ~ Z }"
-    expect run_command("", input: input) == CommandResult {
+  with_tool(() => {
+    input = "net(n) \{ S^20000000(Z) ~ Add(n, Z), Z ~ Z }"
+    expect run_command("add -", input: input) == CommandResult {
       stdout: """
         net(n) \{
           n ~ S^20000000(Z)
@@ -157,7 +140,7 @@ test "a pair with no rule is reported beside a large number" with scenarios {
 }
 
 test "a rule that's too large is refused without filling memory" with scenarios {
-  scenarios.run(main_in_little_memory, autostart: false, () => {
+  with_tool(() => {
     input = "node Z, S(n)\nrule Z >< Z \{ S^2000000000(Z) ~ S^2000000000(Z) }"
     expect run_command("", input: input) == CommandResult {
       exit_code: 1,
@@ -177,7 +160,7 @@ fn doublings(name: Str, first_body: Str, last: Int) -> Text {
 }
 
 test "large diagrams cost nothing if they're unused, or only chains or wires" with scenarios {
-  scenarios.run(main_in_little_memory, autostart: false, () => {
+  with_tool(() => {
     library = "node Z, S(n), P(a, b)\n"
       + doublings("Unused", "a ~ P(Z, b)", 29)
       + doublings("Up", "b ~ S(a)", 29)
@@ -189,7 +172,7 @@ test "large diagrams cost nothing if they're unused, or only chains or wires" wi
 }
 
 test "an ordinary run neither reduces an equation nor writes it out" with scenarios {
-  scenarios.run(main_in_little_memory, autostart: false, () => {
+  with_tool(() => {
     input = "node Z, P(a, b) rule Z >< Z \{ Z ~ Z }\n"
       + doublings("D", "a ~ P(Z, b)", 29)
       + "equation e \{ Z ~ Z } = \{ x ~ D29(x) } net \{}"
@@ -198,7 +181,7 @@ test "an ordinary run neither reduces an equation nor writes it out" with scenar
 }
 
 test "a body whose diagrams are too large together is refused in little memory" with scenarios {
-  scenarios.run(main_in_little_memory, autostart: false, () => {
+  with_tool(() => {
     library = "node Z, P(a, b)\n" + doublings("D", "a ~ P(Z, b)", 29)
     heading = each("net", "rule Z >< Z", "equation e \{} =", "diagram x ~ Unused")
     expect run_command("", input: "{library}{heading} \{\nZ ~ D29(D29(Z))\n}") == CommandResult {
@@ -234,7 +217,7 @@ fn chains(edit rng: random.Rng, wire: Int, zeros: Str) -> Text {
 }
 
 test "longer chains only change the numbers in a printed net" (seed: u32) with scenarios {
-  scenarios.run(main_in_little_memory, autostart: false, () => {
+  with_tool(() => {
     // The limit leaves both sorts of pair in the net: those with a rule and those with none.
     rules = "{kinds} rule S(x) >< E \{ x ~ E } rule S(x) >< S(y) \{ x ~ y }"
     short = run_command("--limit 0", input: rules + net_of_chains(seed, ""))
@@ -244,27 +227,8 @@ test "longer chains only change the numbers in a printed net" (seed: u32) with s
   })
 }
 
-// Runs the command on so many unused kinds and then this input.
-fn expect_shortcuts(unused_kinds: Size, input: Str, stdout: Str) {
-  scenarios.run(main_in_little_memory, autostart: false, () => {
-    expect run_command("", input: padding(unused_kinds) + input) == CommandResult { stdout }
-  })
-}
-
 test "a product takes its shortcuts after 256 unused kinds" with scenarios {
-  input = """
-    node Z, S(n), Erase, Copy(a, b), Add(r, y), Mul(r, y)
-    rule Z >< Erase \{}
-    rule S(x) >< Erase \{ x ~ Erase }
-    rule Z >< Copy(a, b) \{ a ~ Z, b ~ Z }
-    rule S(x) >< Copy(a, b) \{ a ~ S(x1), b ~ S(x2), x ~ Copy(x1, x2) }
-    rule Z >< Add(r, y) \{ r ~ y }
-    rule S(x) >< Add(r, y) \{ r ~ S(rest), x ~ Add(rest, y) }
-    rule Z >< Mul(r, y) \{ r ~ Z, y ~ Erase }
-    rule S(x) >< Mul(r, y) \{ y ~ Copy(Add(r, rest), y2), x ~ Mul(rest, y2) }
-    net(r) \{ S^20000(Z) ~ Mul(r, S^50000(Z)) }
-    """
-
+  input = padding(256) + numbers + "net(r) \{ S^20000(Z) ~ Mul(r, S^50000(Z)) }"
   stdout = """
     net(r) \{
       r ~ S^1000000000(Z)
@@ -281,7 +245,7 @@ test "a product takes its shortcuts after 256 unused kinds" with scenarios {
 
     """
 
-  expect_shortcuts(256, input, stdout)
+  expect_run("", input, CommandResult { stdout })
 }
 
 test "a tree is shared after a thousand unused kinds" with scenarios {
@@ -306,7 +270,7 @@ test "a tree is shared after a thousand unused kinds" with scenarios {
 
     """
 
-  expect_shortcuts(1000, input, stdout)
+  expect_run("", padding(1000) + input, CommandResult { stdout })
 }
 
 test "a mistake is reported while its input is still open" with scenarios {

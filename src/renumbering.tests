@@ -1,7 +1,7 @@
 import random { Rng }
 import server/scenarios { run_command }
+import ./commands { with_tool }
 import ./helpers { kinds, padding, parse }
-import ./main
 import ./random_bodies { Choice, outside_names, random_body }
 
 fn first_names(text: Str) -> List<Text> {
@@ -58,7 +58,7 @@ test "unused kinds and rules don't change the output, wherever they are" (seed: 
     padded.add("node Unused{at} rule Unused{at} >< _ \{ _ ~ K{at} }\n")
   }
 
-  scenarios.run(main.main, autostart: false, () => {
+  with_tool(() => {
     for mode in ["", "--check"] {
       var has_finished = false
       for order in ["newest", "oldest", "random"] {

@@ -1,33 +1,14 @@
 import random
-import server/scenarios { CommandResult, run_command }
+import server/scenarios { CommandResult }
+import ./commands { adding, numerals, expect_run, multiplying }
 import ./helpers {
   counts_of, diagram_of, expect_same_stuck_pairs, kinds, padding, parse, parse_heap,
 }
 import ./input { ParseError }
 import ./machine { Machine, Order, Schedule }
-import ./main
 import ./plain_machine { PlainMachine }
 import ./plain_parser { PlainBoard }
 import ./random_bodies { Choice, outside_names, random_body }
-
-const general = """
-  node Erase, Copy(a, b)
-  rule _ >< Erase \{}
-  rule _(x) >< Erase \{ x ~ Erase }
-  rule _(x, y) >< Erase \{ x ~ Erase, y ~ Erase }
-  rule _ >< Copy(a, b) \{ a ~ _, b ~ _ }
-  rule _(x) >< Copy(a, b) \{ a ~ _(x1), b ~ _(x2), x ~ Copy(x1, x2) }
-  rule _(x, y) >< Copy(a, b) \{ a ~ _(x1, y1), b ~ _(x2, y2), x ~ Copy(x1, x2), y ~ Copy(y1, y2) }
-
-  """
-
-// Runs the command on this input, and compares all that it does. The options can name the file
-// general.
-fn expect_run(options: Str, input: Str, expected: CommandResult) {
-  scenarios.run(main.main, autostart: false, files: [("general", general.bytes)], () => {
-    expect run_command("{options} -", input: input) == expected
-  })
-}
 
 test "one set of rules erases and copies kinds that a later file declares" with scenarios {
   input = """
@@ -105,15 +86,7 @@ test "of two rules with _ that fit a pair, the first applies" with scenarios {
 }
 
 test "rules with _ take the shortcuts that typed rules do" with scenarios {
-  input = """
-    node Z, S(n), Add(r, y), Mul(r, y)
-    rule Z >< Add(r, y) \{ r ~ y }
-    rule S(x) >< Add(r, y) \{ r ~ S(rest), x ~ Add(rest, y) }
-    rule Z >< Mul(r, y) \{ r ~ Z, y ~ Erase }
-    rule S(x) >< Mul(r, y) \{ y ~ Copy(Add(r, rest), y2), x ~ Mul(rest, y2) }
-    net(r) \{ S^40000(Z) ~ Mul(r, S^50000(Z)) }
-    """
-
+  input = numerals + adding + multiplying + "net(r) \{ S^40000(Z) ~ Mul(r, S^50000(Z)) }"
   stdout = """
     net(r) \{
       r ~ S^2000000000(Z)

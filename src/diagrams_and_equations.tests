@@ -1,26 +1,6 @@
 // These tests run the real main on diagrams and equations.
 import server/scenarios { CommandResult, run_command }
-import ./main
-
-const numbers = """
-  node Z, S(n), Erase, Copy(a, b), Add(r, y), Mul(r, y)
-  rule Z >< Erase \{}
-  rule S(x) >< Erase \{ x ~ Erase }
-  rule Z >< Copy(a, b) \{ a ~ Z, b ~ Z }
-  rule S(x) >< Copy(a, b) \{ a ~ S(x1), b ~ S(x2), x ~ Copy(x1, x2) }
-  rule Z >< Add(r, y) \{ r ~ y }
-  rule S(x) >< Add(r, y) \{ r ~ S(rest), x ~ Add(rest, y) }
-  rule Z >< Mul(r, y) \{ r ~ Z, y ~ Erase }
-  rule S(x) >< Mul(r, y) \{ y ~ Copy(Add(r, rest), y2), x ~ Mul(rest, y2) }
-
-  """
-
-// Runs the command on the numbers' rules and then this input, and compares all that it does.
-fn expect_run(options: Str, input: Str, expected: CommandResult) {
-  scenarios.run(main.main, autostart: false, files: [("numbers", numbers.bytes)], () => {
-    expect run_command("{options} -", input: input) == expected
-  })
-}
+import ./commands { expect_run, with_tool }
 
 test "diagrams can use each other, and using one counts as no rewrite" with scenarios {
   input = """
@@ -220,7 +200,7 @@ test "--check prints nothing if the input has a mistake or no equation" with sce
 }
 
 test "--check with --programs is a bad option" with scenarios {
-  scenarios.run(main.main, autostart: false, () => {
+  with_tool(() => {
     result = run_command("--check --programs", input: "equation e \{} = \{}")
     expect result.exit_code == 2 and result.stdout.is_empty()
     expect result.stderr.contains("--check and --programs can't be used together")
@@ -229,9 +209,7 @@ test "--check with --programs is a bad option" with scenarios {
 
 test "nothing that one side leaves changes a later one's answer, counts or limit" with scenarios {
   input = """
-    node Z, S(n), Spin, Top, Add(r, y)
-    rule Z >< Add(r, y) \{ r ~ y }
-    rule S(x) >< Add(r, y) \{ r ~ S(rest), x ~ Add(rest, y) }
+    node Spin, Top
     rule Spin >< Top \{ Spin ~ Top }
     equation spins \{ Spin ~ Top, Z ~ Top, w ~ w } = \{}
     equation stuck \{ Z ~ Z } = \{ Z ~ Z }
@@ -261,5 +239,5 @@ test "nothing that one side leaves changes a later one's answer, counts or limit
 
     """
 
-  expect_run("--check --limit 3", input, CommandResult { exit_code: 4, stdout })
+  expect_run("--check --limit 3 add", input, CommandResult { exit_code: 4, stdout })
 }
