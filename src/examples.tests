@@ -1,9 +1,7 @@
 // Checks the rules in examples/ against ordinary arithmetic and lists.
-import ./board { Board }
 import ./chains
-import ./helpers { in_chunks }
+import ./helpers { parse_heap }
 import ./machine { Machine, Order, Schedule }
-import ./parser
 import ./printer
 import ./transfer
 
@@ -12,16 +10,12 @@ const lists: [u8] = embed "../examples/lists.rules"
 
 // Returns the final net of a body whose one outside connection is r.
 fn result_of(body: Str, order: Order = :newest) -> Text {
-  var board = Board()
-  for file in [arithmetic, lists, "net(r) \{ {body} }".bytes] {
-    parser.read(edit board, in_chunks(file))
-  }
-
-  net = board.net else panic("the test has no net")
-  var machine = Machine(board, net.draft.to_heap(board)), text = ""
+  rules = concat([arithmetic, lists]).utf8_lossy()
+  (board, heap) = parse_heap("{rules} net(r) \{ {body} }")
+  var machine = Machine(board, heap), text = ""
   expect machine.reduce(Schedule { order })
   form = chains.fold(transfer.read_back(board, machine.heap)).numbered()
-  printer.write_net(board, net.outside_names, form, piece => text.add(piece))
+  printer.write_net(board, ["r"], form, piece => text.add(piece))
   text
 }
 

@@ -1,11 +1,15 @@
 import random
+import ./audit
 import ./board { Board }
+import ./canonical { canonical }
 import ./chains { Folded, Runs }
 import ./diagram { Diagram, Layout, Node, Port }
 import ./drawings { Shape, node_text }
 import ./heap { Heap }
-import ./machine { Machine }
+import ./input { ParseError }
+import ./machine { Machine, Schedule }
 import ./parser
+import ./plain_machine { PlainMachine }
 import ./plain_parser { PlainBoard, PlainNet }
 import ./printer
 import ./summary
@@ -50,6 +54,12 @@ pub fn parse(text: Str) -> Board {
   parser.read(edit board, in_chunks(text))
   board.expand_wildcards()
   board
+}
+
+// Returns the column and message of the error in a text that follows the usual kinds.
+pub fn refusal(text: Str) -> Text {
+  _ = parse(kinds + text) catch ParseError(e) { return "{e.column}: {e.message}" }
+  "accepted"
 }
 
 // Returns the board with no net, and the net's heap.
@@ -108,10 +118,34 @@ pub fn folded(diagram: Diagram) -> Folded {
   chains.fold(Runs { diagram, lengths: List.filled(diagram.node_count(), u32(1)) })
 }
 
+// Leaves the heap just this many blocks for new nodes.
+pub fn leave_room(edit heap: Heap, blocks: Int) {
+  var free = 0
+  heap.each_free((_, size) => { free += size })
+  for _ in 0..free { _ = heap.allocate(1) }
+  heap.capacity = heap.tags.size + blocks
+}
+
 // Returns a count for each of the board's rules.
 pub fn counts_of(board: Board, machine: Machine) -> List<i128> {
   counts = machine.counts()
   List.filled_by(board.rules.size, rule => counts.get(u32(rule)) else 0)
+}
+
+// Checks that the machine has come to the plain one's net and counts, and would report them alike.
+pub fn expect_same_result(board: Board, machine: Machine, plain: PlainMachine) {
+  net = plain.diagram()
+  expect counts_of(board, machine) == plain.counts
+  expect canonical(diagram_of(board, machine.heap)) == canonical(net)
+  expect_same_stuck_pairs(board, machine.heap, net)
+  if audit.check(board, machine.heap) == :outside { expect_same_text(board, machine.heap) }
+}
+
+// Gives both machines the same net and schedule, and checks that they stop at the same point.
+pub fn expect_same_run(board: Board, heap: Heap, net: Diagram, schedule: Schedule) {
+  var machine = Machine(board, heap), plain = PlainMachine(board, net)
+  expect machine.reduce(schedule) == plain.reduce(schedule)
+  expect_same_result(board, machine, plain)
 }
 
 // Checks that the tree printer writes a heap just as the plain printer does.

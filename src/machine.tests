@@ -1,14 +1,9 @@
 import ./canonical { canonical }
-import ./helpers { counts_of, diagram_of, kinds, padding, parse, parse_net }
-
-fn load(board: Board) -> Machine {
-  net = board.net else panic("the test has no net")
-  Machine(board, net.draft.to_heap(board))
-}
+import ./helpers { counts_of, diagram_of, kinds, leave_room, padding, parse_heap, parse_net }
 
 fn reduces_to(text: Str, expected: Str) -> Bool {
-  board = parse(kinds + text)
-  var machine = load(board)
+  (board, heap) = parse_heap(kinds + text)
+  var machine = Machine(board, heap)
   expect machine.reduce()
   canonical(diagram_of(board, machine.heap)) == canonical(parse_net(expected))
 }
@@ -30,16 +25,8 @@ test "a pair can have wires between its own ports" {
   expect reduces_to("{turn} net(r) \{ Z ~ W(x, x, r) }", "net(r) \{ E ~ W(x, r, x) }")
 }
 
-// Leaves the heap just this many blocks for new nodes.
-fn Machine.leave_room(edit self, blocks: Int) {
-  var free = 0
-  @heap.each_free((_, size) => { free += size })
-  for _ in 0..free { _ = @heap.allocate(1) }
-  @heap.capacity = @heap.tags.size + blocks
-}
-
 test "a long run of a small net makes no new blocks" {
-  board = parse(
+  (board, heap) = parse_heap(
     kinds + """
       rule S(n) >< T(r) \{ n ~ T(r), E ~ Z }
       rule E >< Z \{}
@@ -47,8 +34,8 @@ test "a long run of a small net makes no new blocks" {
       """
   )
 
-  var machine = load(board)
-  machine.leave_room(2)
+  var machine = Machine(board, heap)
+  leave_room(edit machine.heap, 2)
   expect machine.reduce()
   expect counts_of(board, machine) == [1000, 1000]
 }
@@ -56,16 +43,16 @@ test "a long run of a small net makes no new blocks" {
 const combinators: [u8] = embed "../examples/combinators.net"
 
 test "a small net that runs forever stays small" {
-  board = parse(combinators.utf8_lossy())
-  var machine = load(board)
-  machine.leave_room(20)
+  (board, heap) = parse_heap(combinators.utf8_lossy())
+  var machine = Machine(board, heap)
+  leave_room(edit machine.heap, 20)
   expect not machine.reduce(Schedule { order: :oldest, limit: 100_000 })
 }
 
 test "a net that outgrows the heap fails" {
-  board = parse(kinds + "rule Z >< T(r) \{ r ~ S(x), Z ~ T(x) } net(r) \{ Z ~ T(r) }")
-  var machine = load(board)
-  machine.leave_room(100)
+  (board, heap) = parse_heap(kinds + "rule Z >< T(r) \{ r ~ S(x), Z ~ T(x) } net(r) \{ Z ~ T(r) }")
+  var machine = Machine(board, heap)
+  leave_room(edit machine.heap, 100)
   expect machine.reduce() fails Full {}
 }
 
@@ -73,16 +60,16 @@ test "kinds on both sides of the table's edge have their rules" {
   var text = "node Go(r)\n"
   for n in 0..300 { text.add("node K{n}\n") }
   for n in 0..298 { text.add("rule K{n} >< Go(r) \{ K{n + 1} ~ Go(r) }\n") }
-  board = parse(text + "net(r) \{ Go(r) ~ K0 }")
-  var machine = load(board)
+  (board, heap) = parse_heap(text + "net(r) \{ Go(r) ~ K0 }")
+  var machine = Machine(board, heap)
   expect machine.reduce()
   expect counts_of(board, machine) == List.filled(298, i128(1))
 }
 
 // Returns how many times each of two rules is used by a net's first rewrite.
 fn first_rewrite(schedule: Schedule) -> List<i128> {
-  board = parse(kinds + "rule Z >< Z \{} rule E >< E \{} net \{ Z ~ Z, E ~ E }")
-  var machine = load(board)
+  (board, heap) = parse_heap(kinds + "rule Z >< Z \{} rule E >< E \{} net \{ Z ~ Z, E ~ E }")
+  var machine = Machine(board, heap)
   expect not machine.reduce(Schedule { ..schedule, limit: 1 })
   counts_of(board, machine)
 }
@@ -107,8 +94,8 @@ test "more pairs of rare kinds meet than the machine remembers" {
     }
   }
 
-  board = parse("{text} net \{ {net} }")
-  var machine = load(board)
+  (board, heap) = parse_heap("{text} net \{ {net} }")
+  var machine = Machine(board, heap)
   expect machine.reduce(Schedule { order: :random })
   expect counts_of(board, machine) == expected
 }

@@ -6,10 +6,9 @@ import ./diagram { Diagram }
 import ./drawings { Cell, Drawing, Shape, draw, is_same_diagram, random_shapes, rule_text }
 import ./equations
 import ./helpers {
-  counts_of, diagram_of, expect_same_stuck_pairs, kinds, padding, parse, parse_net, plain_net,
+  counts_of, diagram_of, expect_same_run, kinds, padding, parse, parse_heap, parse_net, plain_net,
 }
 import ./machine { Machine, Order, Schedule }
-import ./plain_machine { PlainMachine }
 
 const max_rewrites = 60
 
@@ -107,11 +106,10 @@ fn Model.text(self) -> Text {
 // Returns how many rewrites were compared.
 fn compare(seed: Int) -> Int {
   var model = random_model(seed)
-  board = parse(model.text())
-  net = board.net else panic("the model has a net")
+  (board, heap) = parse_heap(model.text())
   finishes = model.reduce()
   for order in Order.all {
-    var machine = Machine(board, net.draft.to_heap(board))
+    var machine = Machine(board, heap)
     expect machine.reduce(Schedule { order, seed, limit: max_rewrites }) == finishes
     if finishes {
       expect counts_of(board, machine) == model.counts.map(count => i128(count))
@@ -131,9 +129,8 @@ test "the random nets do enough rewriting to be worth comparing" {
 }
 
 test "after each rewrite, every port has exactly one wire" (seed: u32, order: Order) {
-  board = parse(random_model(seed).text())
-  net = board.net else panic("the model has a net")
-  var machine = Machine(board, net.draft.to_heap(board))
+  (board, heap) = parse_heap(random_model(seed).text())
+  var machine = Machine(board, heap)
   for _ in 0..max_rewrites {
     is_finished = machine.reduce(Schedule { order, seed, limit: 1 })
     _ = audit.check(board, machine.heap)
@@ -145,16 +142,10 @@ test "after each rewrite, every port has exactly one wire" (seed: u32, order: Or
 
 test "a run stops at the limit just where the plain machine's does" (seed: u32, order: Order) {
   text = padding([0, 0, 250, 254][seed % 4]) + random_model(seed).text()
-  board = parse(text)
+  (board, heap) = parse_heap(text)
   diagram = plain_net(text).diagram
-  net = board.net else panic("the model has a net")
   for limit in [0, 1, 2, 5, 20, 200] {
-    var machine = Machine(board, net.draft.to_heap(board)), plain = PlainMachine(board, diagram)
-    schedule = Schedule { order, seed, limit }
-    expect machine.reduce(schedule) == plain.reduce(schedule)
-    expect counts_of(board, machine) == plain.counts
-    expect canonical(diagram_of(board, machine.heap)) == canonical(plain.diagram())
-    expect_same_stuck_pairs(board, machine.heap, plain.diagram())
+    expect_same_run(board, heap, diagram, Schedule { order, seed, limit })
   }
 }
 

@@ -1,9 +1,7 @@
 import random
 import ./canonical { canonical }
-import ./helpers { counts_of, diagram_of, kinds, padding, parse_heap, parse, parse_net }
-import ./input { ParseError }
-import ./machine { Machine, Order, Schedule }
-import ./plain_machine { PlainMachine }
+import ./helpers { expect_same_run, kinds, padding, parse, parse_heap, parse_net, refusal }
+import ./machine { Order, Schedule }
 import ./plain_parser { PlainBoard }
 import ./random_bodies { Choice, outside_names, random_body }
 
@@ -70,12 +68,6 @@ test "a rule's body has a diagram's nodes where the use is" {
   expect used.rules == by_hand.rules
 }
 
-// Returns the column and message of the error in a line that follows the library.
-fn refusal(line: Str) -> Text {
-  _ = parse(kinds + library + line) catch ParseError(e) { return "{e.column}: {e.message}" }
-  "accepted"
-}
-
 test "mistakes in diagrams are explained" {
   for (line, expected) in [
     (
@@ -97,14 +89,14 @@ test "mistakes in diagrams are explained" {
     ("net \{ Z ~ Id(Z, Z) }", "15: expected \")\", since Id takes 1 argument"),
     ("diagram diagram ~ D(node) \{ diagram ~ node }", "accepted"),
   ] {
-    expect refusal(line) == expected
+    expect refusal(library + line) == expected
   }
 }
 
 test "a rule's symmetry is judged with its diagrams written out" {
-  expect refusal("rule S(a) >< S(b) \{ a ~ Id(b) }") == "accepted"
-  expect refusal("rule S(a) >< S(b) \{ a ~ Two, b ~ S(S(Z)) }") == "accepted"
-  expect refusal("rule S(a) >< S(b) \{ a ~ Knot(b) }")
+  expect refusal(library + "rule S(a) >< S(b) \{ a ~ Id(b) }") == "accepted"
+  expect refusal(library + "rule S(a) >< S(b) \{ a ~ Two, b ~ S(S(Z)) }") == "accepted"
+  expect refusal(library + "rule S(a) >< S(b) \{ a ~ Knot(b) }")
     == "1: the rule for S >< S changes when its two nodes are swapped"
 }
 
@@ -122,7 +114,7 @@ test "a body can have just 2^32 - 1 ports, and as many closed wires" {
     ("r ~ Ring^4294967295(Z), x ~ x", "48: {loops}"),
     ("r ~ Ring^99999999999999999999(Z)", "51: {loops}"),
   ] {
-    expect refusal("{start}\{ {body} }") == expected
+    expect refusal(library + "{start}\{ {body} }") == expected
   }
 }
 
@@ -162,10 +154,6 @@ test "diagrams give the net and counts that writing them out does" (seed: u32, o
 
   // A net that's stopped also shows whether its pairs were in the order of the text.
   for limit in [0, 1, 3, 20] {
-    var machine = Machine(board, heap), by_hand = PlainMachine(board, net.diagram)
-    schedule = Schedule { order, seed, limit }
-    expect machine.reduce(schedule) == by_hand.reduce(schedule)
-    expect counts_of(board, machine) == by_hand.counts
-    expect canonical(diagram_of(board, machine.heap)) == canonical(by_hand.diagram())
+    expect_same_run(board, heap, net.diagram, Schedule { order, seed, limit })
   }
 }

@@ -1,13 +1,7 @@
 import random { Rng }
 import ./drawings { Drawing, draw, is_same_diagram, random_shapes }
-import ./helpers { Chunks, diagram_of, in_chunks, kinds, parse, parse_net }
+import ./helpers { Chunks, diagram_of, in_chunks, kinds, parse, parse_net, refusal }
 import ./plain_parser { PlainBoard, PlainNet }
-
-// Returns the column and message of the error in a line that follows the usual kinds.
-fn refusal(line: Str) -> Text {
-  _ = parse(kinds + line) catch ParseError(e) { return "{e.column}: {e.message}" }
-  "accepted"
-}
 
 test "a rule's outside connections are the left node's ports and then the right's" {
   board = parse(kinds + "rule S(x) >< P(a, b) \{ x ~ b  a ~ Z }")

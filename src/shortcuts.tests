@@ -1,31 +1,25 @@
 // Compares the machine's shortcuts with the plain machine, on rules that are made to have them.
 import random { Rng }
-import ./audit
-import ./canonical { canonical }
 import ./drawings { Shape, draw, node_text, random_shapes, rule_text }
 import ./helpers {
-  counts_of, diagram_of, expect_same_stuck_pairs, expect_same_text, kinds, padding, parse,
-  parse_heap, plain_net, scattered_kinds,
+  counts_of, diagram_of, expect_same_result, expect_same_run, expect_same_stuck_pairs, kinds,
+  leave_room, padding, parse_heap, plain_net, scattered_kinds,
 }
 import ./machine { Machine, Order, Schedule }
 import ./plain_machine { PlainMachine }
 
 // Returns how many rewrites were compared, which is 0 if the net takes too long.
 fn compare(text: Str, declarations: Str = kinds) -> i128 {
-  board = parse(declarations + text)
-  net = board.net else panic("the test has no net")
+  (board, heap) = parse_heap(declarations + text)
   var plain = PlainMachine(board, plain_net(declarations + text).diagram)
   if not plain.reduce(Schedule { limit: 1500 }) { return 0 }
 
   // A net this small would finish in the pause after its first search for a cycle.
   for has_pauses in [true, false] {
-    var machine = Machine(board, net.draft.to_heap(board))
+    var machine = Machine(board, heap)
     if not has_pauses { machine.search_steps = 0 }
     expect machine.reduce()
-    expect counts_of(board, machine) == plain.counts
-    expect canonical(diagram_of(board, machine.heap)) == canonical(plain.diagram())
-    expect_same_stuck_pairs(board, machine.heap, plain.diagram())
-    if audit.check(board, machine.heap) == :outside { expect_same_text(board, machine.heap) }
+    expect_same_result(board, machine, plain)
   }
 
   var rewrites: i128 = 0
@@ -123,9 +117,8 @@ test "each sort of cycle is repeated along a whole run at once, whatever its kin
       2,
     ),
   ] {
-    board = parse("{declarations} {rules} net(a, b) \{ S(Z) ~ {start} }")
-    net = board.net else panic("the test has no net")
-    var machine = Machine(board, net.draft.to_heap(board)), total: i128 = 0
+    (board, heap) = parse_heap("{declarations} {rules} net(a, b) \{ S(Z) ~ {start} }")
+    var machine = Machine(board, heap), total: i128 = 0
     machine.heap.capacity = 100_000
     machine.heap.set_run_length(machine.heap.pairs[0].a, 1_000_000_000)
     expect machine.reduce()
@@ -264,10 +257,9 @@ test "sweeps give the plain machine's net and counts" (seed: u32) {
 test "the random sweeps share enough trees to be worth comparing" {
   var shared = 0
   for seed in 0..100 {
-    board = parse(kinds + random_sweeps(seed))
-    net = board.net else panic("the test has no net")
+    (board, heap) = parse_heap(kinds + random_sweeps(seed))
     if compare(random_sweeps(seed)) == 0 { continue }
-    var machine = Machine(board, net.draft.to_heap(board))
+    var machine = Machine(board, heap)
     expect machine.reduce()
     shared += Int(machine.heap.censuses.size > 0)
   }
@@ -378,9 +370,7 @@ test "a list whose items are shared is reduced as a plain one is" (seed: u32, or
   (board, heap) = parse_heap(kinds + text)
   expect heap.censuses.size > 0
   schedule = Schedule { order, seed, limit: rng.below(100) }
-  var machine = Machine(board, heap), plain = PlainMachine(board, plain_net(kinds + text).diagram)
-  expect machine.reduce(schedule) == plain.reduce(schedule)
-  expect canonical(diagram_of(board, machine.heap)) == canonical(plain.diagram())
+  expect_same_run(board, heap, plain_net(kinds + text).diagram, schedule)
 }
 
 test "a chain can be longer than one run holds" {
@@ -436,13 +426,7 @@ test "a machine that's loaded again does just what a new one does" (seed: u32) {
 
   // The last net may have finished, or outgrown the heap partway through a rewrite.
   var compiled = machine.compile(board, Schedule {})
-  if seed % 4 >= 2 {
-    var free = 0
-    used.heap.each_free((_, size) => { free += size })
-    for _ in 0..free { _ = used.heap.allocate(1) }
-    used.heap.capacity = used.heap.tags.size + 3
-  }
-
+  if seed % 4 >= 2 { leave_room(edit used.heap, 3) }
   _ = used.reduce_with(edit compiled, Schedule {}) catch _ { false }
   used.load(heap)
   expect used.reduce_with(edit compiled, Schedule {})

@@ -1,7 +1,7 @@
 import random
 import ./audit
 import ./drawings { Drawing, Shape, draw, random_shapes }
-import ./helpers { expect_same_text, kinds, parse_heap }
+import ./helpers { expect_same_text, kinds, padding, parse_heap }
 
 // Returns false if the net isn't one for this printer.
 fn compare(text: Str) -> Bool {
@@ -36,6 +36,7 @@ test "a term can be nested deeper than the stack, on either side" {
 }
 
 test "rare kinds are printed too" {
-  padding = List.filled_by(each(250, 254), at => "node K{at}\n").join("")
-  expect compare(padding + kinds + "net(r) \{ r ~ P(S^2(T^3(Z)), W(E, x, Q(Z, Q(Z, x)))) }")
+  expect compare(
+    padding(each(250, 254)) + kinds + "net(r) \{ r ~ P(S^2(T^3(Z)), W(E, x, Q(Z, Q(Z, x)))) }"
+  )
 }

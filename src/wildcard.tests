@@ -1,9 +1,7 @@
 import random
 import server/scenarios { CommandResult }
 import ./commands { adding, numerals, expect_run, multiplying }
-import ./helpers {
-  counts_of, diagram_of, expect_same_stuck_pairs, kinds, padding, parse, parse_heap,
-}
+import ./helpers { expect_same_result, kinds, padding, parse, parse_heap, refusal }
 import ./input { ParseError }
 import ./machine { Machine, Order, Schedule }
 import ./plain_machine { PlainMachine }
@@ -256,12 +254,6 @@ test "a rule with _ is refused if it loses a wire, or repeats another" with scen
   }
 }
 
-// Returns the column and message of the error in a line that follows the usual kinds.
-fn refusal(line: Str) -> Text {
-  _ = parse(kinds + line) catch ParseError(e) { return "{e.column}: {e.message}" }
-  "accepted"
-}
-
 test "mistakes in a pair with _ are explained" {
   for (line, expected) in [
     ("rule _ >< _ \{}", "1: only one node of a rule's pair can be _"),
@@ -358,10 +350,7 @@ fn compare(seed: Int) -> i128 {
   for order in Order.all {
     var machine = Machine(board, heap)
     expect machine.reduce(Schedule { order, seed })
-    expect counts_of(board, machine) == by_hand.counts
-    expect canonical.canonical(diagram_of(board, machine.heap))
-      == canonical.canonical(by_hand.diagram())
-    expect_same_stuck_pairs(board, machine.heap, by_hand.diagram())
+    expect_same_result(board, machine, by_hand)
   }
 
   var rewrites: i128 = 0
