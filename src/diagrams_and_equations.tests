@@ -158,6 +158,41 @@ test "an equation that fails is followed by both results" with scenarios {
   })
 }
 
+test "the shortcuts that one side takes aren't counted for a later one" with scenarios {
+  input = """
+    node Fork(l, r)
+    rule Fork(l, r) >< Erase \{ l ~ Erase, r ~ Erase }
+    rule Fork(l, r) >< Copy(a, b) \{ a ~ Fork(l1, r1), b ~ Fork(l2, r2), l ~ Copy(l1, l2), r ~ Copy(r1, r2) }
+    diagram r ~ Twin(x) \{ x ~ Copy(a, b), r ~ Fork(a, b) }
+    equation sum(r) \{ S^1000000(Z) ~ Add(r, Z) } = \{ r ~ S^1000000(Z) }
+    equation tree \{ Twin^25(Z) ~ Erase } = \{}
+    equation wrong(r) \{ S^5000(Z) ~ Add(r, Z) } = \{ r ~ Z, Twin^20(Z) ~ Erase }
+    """
+
+  stdout = """
+    sum holds
+    tree holds
+    wrong fails
+    net(r) \{
+      r ~ S^5000(Z)
+    }
+    # 5,001 rewrites
+    #       1  Z >< Add
+    #   5,000  S >< Add
+    net(r) \{
+      r ~ Z
+    }
+    # 4,194,281 rewrites
+    #   1,048,576  Z >< Erase
+    #   1,048,575  Z >< Copy
+    #   1,048,575  Fork >< Erase
+    #   1,048,555  Fork >< Copy
+
+    """
+
+  expect_run("--check numbers", input, CommandResult { exit_code: 4, stdout })
+}
+
 test "the limit applies afresh to each side" with scenarios {
   input = """
     equation exact(r) \{ S^3(Z) ~ Add(r, S^3(Z)) } = \{ S^3(Z) ~ Add(r, S^3(Z)) }

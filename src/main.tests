@@ -74,6 +74,79 @@ test "--limit stops a net that needs more rewrites, and its output can be resume
   })
 }
 
+test "a limit can stop a net partway along a chain" with scenarios {
+  stdout = """
+    net(r) \{
+      r ~ S^2(w1)
+      Add(w1, S(Z)) ~ S^3(Z)
+    }
+    # 2 rewrites
+    #   2  S >< Add
+
+    """
+
+  expect_run("--limit 2 numbers", "net(r) \{ S^5(Z) ~ Add(r, S(Z)) }\n", CommandResult {
+    exit_code: 3,
+    stdout,
+    stderr: "rewire: the net hadn't finished at the limit\n",
+  })
+}
+
+test "a file from Windows is reduced in a random order, beside a circle" with scenarios {
+  input = """
+    \u{feff}# Three times four, beside a circle.
+    net(r) \{
+      S^3(Z) ~ Mul(r, S^4(Z))
+      x ~ S(y)
+      y ~ S(x)
+    }
+
+    """
+
+  stdout = """
+    net(r) \{
+      r ~ S^12(Z)
+      w1 ~ S^2(w1)
+    }
+    # 39 rewrites
+    #    1  Z >< Erase
+    #    4  S >< Erase
+    #    3  Z >< Copy
+    #   12  S >< Copy
+    #    3  Z >< Add
+    #   12  S >< Add
+    #    1  Z >< Mul
+    #    3  S >< Mul
+
+    """
+
+  file = input.replace("\n", "\r\n")
+  expect_run("--order random --seed 7 numbers", file, CommandResult { stdout })
+}
+
+test "beside a pair with no rule, each of many wires has a name of its own" with scenarios {
+  input = """
+    node Z, P(a, b)
+    diagram a ~ Knot(b) \{ a ~ P(w, P(w, b)) }
+    net(w1) \{ w1 ~ Knot^120(Z), Z ~ Z, x ~ x }
+    """
+
+  knots = List.filled_by(120, at => "P(ww{at + 1}, P(ww{at + 1}, ").join("")
+  stdout = """
+    net(w1) \{
+      w1 ~ {knots}Z{")".repeat(240)}
+      Z ~ Z
+      ww121 ~ ww121
+    }
+    # 0 rewrites
+    # 1 pair with no rule
+    #   1  Z >< Z
+
+    """
+
+  expect_run("", input, CommandResult { stdout })
+}
+
 test "--programs lists the wiring programs, and needs no net" with scenarios {
   with_tool(() => {
     expect run_command("--programs add").stdout == """
@@ -88,6 +161,37 @@ test "--programs lists the wiring programs, and needs no net" with scenarios {
 
       """
   })
+}
+
+test "--programs shows which sizes of node can take over from each other" with scenarios {
+  input = """
+    node Z, P(a, b), W(a, b, c), V(a, b, c, d, e)
+    rule Z >< P(a, b) \{ Z ~ P(b, a) }
+    rule Z >< W(a, b, c) \{ Z ~ V(a, b, c, x, x) }
+    rule Z >< Z \{ x ~ W(x, y, y), l ~ l }
+    """
+
+  stdout = """
+    Z >< P
+      move right.1 to spare.1
+      move right.2 to right.1
+      move spare.1 to right.2
+      join left.0 with right.0
+    Z >< W
+      relabel right as V
+      join left.0 with right.0
+      join right.4 with right.5
+    Z >< Z
+      create new1 as W
+      join new1.0 with new1.1
+      join new1.2 with new1.3
+      add a loop
+      free left
+      free right
+
+    """
+
+  expect_run("--programs", input, CommandResult { stdout })
 }
 
 test "a mistake in the input is reported with its place, and exits with 1" with scenarios {
@@ -271,6 +375,36 @@ test "a tree is shared after a thousand unused kinds" with scenarios {
     """
 
   expect_run("", padding(1000) + input, CommandResult { stdout })
+}
+
+test "two chains are matched at once, though a word has all the quick kinds" with scenarios {
+  letters = List.filled_by(260, at => "L{at}")
+  word = "{letters.join("(")}(Z{")".repeat(260)}"
+  input = """
+    node {letters.join("(x), ")}(x)
+    node Z, T(n), S(n), Left(r, y), Right(r, x)
+    rule S(x) >< Left(r, y) \{ y ~ Right(r, x) }
+    rule S(y) >< Right(r, x) \{ x ~ Left(r, y) }
+    net(word, r) \{
+      word ~ {word}
+      S^900000000(Z) ~ Left(r, S^800000000(T^5(Z)))
+    }
+    """
+
+  stdout = """
+    net(word, r) \{
+      word ~ {word}
+      Right(r, S^99999999(Z)) ~ T^5(Z)
+    }
+    # 1,600,000,001 rewrites
+    #   800,000,001  S >< Left
+    #   800,000,000  S >< Right
+    # 1 pair with no rule
+    #   1  T >< Right
+
+    """
+
+  expect_run("", input, CommandResult { stdout })
 }
 
 test "a mistake is reported while its input is still open" with scenarios {

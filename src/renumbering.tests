@@ -1,6 +1,6 @@
 import random { Rng }
-import server/scenarios { run_command }
-import ./commands { with_tool }
+import server/scenarios { CommandResult, run_command }
+import ./commands { expect_run, with_tool }
 import ./helpers { kinds, padding, parse }
 import ./random_bodies { Choice, outside_names, random_body }
 
@@ -20,6 +20,29 @@ test "the kinds of the nets, and of the rules that they can come to, go first in
 
   rules = "rule S(x) >< Z \{ x ~ T(Z) } rule K0 >< Z \{ Z ~ S(Z) } rule Z >< E \{ x ~ P(x, Z) }"
   expect first_names("{rules} net \{ K0 ~ Z }") == ["K0", "Z", "S", "T"]
+}
+
+test "a list's shared items are counted under their kinds' new numbers" with scenarios {
+  input = """
+    node Z, S(n), Nil, Cons(head, tail), Erase
+    rule _ >< Erase \{}
+    rule _(x) >< Erase \{ x ~ Erase }
+    rule _(x, y) >< Erase \{ x ~ Erase, y ~ Erase }
+    net \{ {"Cons(S^2(Z), ".repeat(40)}Nil{")".repeat(40)} ~ Erase }
+    """
+
+  stdout = """
+    net \{
+    }
+    # 161 rewrites
+    #   40  Z >< Erase
+    #    1  Nil >< Erase
+    #   80  S >< Erase
+    #   40  Cons >< Erase
+
+    """
+
+  expect_run("", padding(300) + input, CommandResult { stdout })
 }
 
 // Returns an input's lines. The net has a long list, since its items are stored in another way.

@@ -83,6 +83,28 @@ test "of two rules with _ that fit a pair, the first applies" with scenarios {
   expect_run("", input, CommandResult { stdout })
 }
 
+test "_ can have a high power" with scenarios {
+  input = """
+    node Z, S(n), T(n), Stretch(r, end)
+    rule _(x) >< Stretch(r, end) \{ r ~ _^1000(rest), x ~ Stretch(rest, end) }
+    rule Z >< Stretch(r, end) \{ r ~ end }
+    net(r) \{ S^3(T^2(Z)) ~ Stretch(r, Z) }
+    """
+
+  stdout = """
+    net(r) \{
+      r ~ S^3000(T^2000(Z))
+    }
+    # 6 rewrites
+    #   3  S >< Stretch
+    #   2  T >< Stretch
+    #   1  Z >< Stretch
+
+    """
+
+  expect_run("", input, CommandResult { stdout })
+}
+
 test "rules with _ take the shortcuts that typed rules do" with scenarios {
   input = numerals + adding + multiplying + "net(r) \{ S^40000(Z) ~ Mul(r, S^50000(Z)) }"
   stdout = """
