@@ -6,6 +6,7 @@ import ./board { Board }
 import ./diagram { Kind }
 import ./heap { Full, Heap, spare_block }
 import ./rehearsal { Program }
+import ./sites { Site }
 import ./sweeps
 import ./wiring { Place, Register, Step }
 
@@ -14,8 +15,8 @@ import ./wiring { Place, Register, Step }
 pub const first_leaf_register: Register = wiring.spare + 1
 pub const first_new_register: Register = first_leaf_register + rare
 
-// cycles.stet and sweeps.stet explain these. A site is one side of one rule.
-pub type Shortcut = repeat(site: u32) | share(site: u32)
+// cycles.stet and sweeps.stet explain these.
+pub type Shortcut = repeat(Site) | share(Site)
 
 // heap.stet says what most of these do. A size is in blocks.
 pub type Instruction =
@@ -190,13 +191,13 @@ pub fn encode(
 fn Encoder.add_shortcuts(edit self, rule: u32, pair: [Kind; 2]) {
   for side, kind in pair {
     if @board.kinds[kind].arity == 1 {
-      @instructions.push(:try_shortcut(:repeat(2 * rule + u32(side)), @sides[side]))
+      @instructions.push(:try_shortcut(:repeat(Site(rule, side)), @sides[side]))
     }
   }
 
   for side, kind in pair {
     if @board.kinds[kind].arity > 0 and sweeps.is_sweep(@board, @board.rules[rule], 1 - side) {
-      @instructions.push(:try_shortcut(:share(2 * rule + u32(side)), @sides[side]))
+      @instructions.push(:try_shortcut(:share(Site(rule, side)), @sides[side]))
     }
   }
 }

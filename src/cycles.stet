@@ -32,8 +32,6 @@ data Cycle {
 pub type Cycles {
   known: List<Cycle> = [],
   passes: List<i128> = [],  // By cycle. A long run of passes can outgrow 64 bits.
-  misses: Int = 0,
-  next_search: Int = 0,
 }
 
 pub fn Cycles.new() -> Cycles { Cycles {} }
@@ -41,12 +39,9 @@ pub fn Cycles.new() -> Cycles { Cycles {} }
 const max_known = 8
 const max_rewrites = 16
 
-// A rule that has no known cycle only has to be looked at when a search is due.
-pub inline fn Cycles.is_worth_trying(edit self) -> Bool {
-  if not @known.is_empty() or @misses >= @next_search { return true }
-  @misses += 1
-  false
-}
+pub inline fn Cycles.is_empty(self) -> Bool { @known.is_empty() }
+
+pub inline fn Cycles.is_full(self) -> Bool { @known.size >= max_known }
 
 // Takes as many passes of a known cycle as the chains allow. Returns false if none applies.
 pub inline fn Cycles.repeat(edit self, edit heap: Heap, chain: Block, agent: Block) -> Bool
@@ -271,15 +266,6 @@ spec fn has_wire(heap: Heap, a: Int, b: Int) -> Bool {
     and (a >= max_blocks
       or b >= max_blocks
       or heap.pairs.last() is some(pair) and pair.a == a and pair.b == b)
-}
-
-// Notes that no known cycle applied, and returns whether to search for one. The searches get
-// steadily rarer, so a rule that has no cycle spends little time on them.
-pub inline fn Cycles.miss(edit self) -> Bool {
-  @misses += 1
-  if @misses < @next_search { return false }
-  @next_search = @misses + @misses / 4
-  @known.size < max_known
 }
 
 // How many times the passes of the first cycles have used a rule.

@@ -6,8 +6,9 @@ import ./code { Code, not_in_table, table_width }
 import ./cycles { Cycles }
 import ./diagram { Kind }
 import ./heap { Full, Heap, Pair }
-import ./pause { Pause, time_so_far }
+import ./patience { Patience, time_so_far }
 import ./sharing { is_box }
+import ./sites { Site, site_count }
 import ./sparse { Sparse }
 import ./sweeps { Sweeps }
 
@@ -17,7 +18,7 @@ pub type Machine {
   uses: Sparse<Int>,                   // By rule, apart from the uses in shortcuts.
   cycles: Sparse<Cycles>,              // By site.
   search_registers: List<Block> = [],  // They're made for the first search for a cycle.
-  search_pause: Pause = Pause {},
+  patience: Patience,
   pub search_steps: Int = 256,  // A search takes about as long as this many rewrites.
   sweeps: Sweeps,
 }
@@ -27,7 +28,8 @@ pub fn Machine.new(board: Board, take heap: Heap) -> Machine {
     board,
     heap,
     uses: Sparse(board.rules.size, 0),
-    cycles: Sparse(2 * board.rules.size, Cycles()),
+    cycles: Sparse(site_count(board), Cycles()),
+    patience: Patience(board),
     sweeps: Sweeps(board),
   }
 }
@@ -38,7 +40,7 @@ pub fn Machine.load(edit self, take heap: Heap) {
   @heap = heap
   @uses.reset()
   @cycles.reset()
-  @search_pause = Pause {}
+  @patience.reset()
   @sweeps.reset()
 }
 
@@ -206,7 +208,7 @@ inline fn Machine.run(
       :try_shortcut(:repeat(site), side) => {
         chain = registers[side]
         if (@heap.run_length(chain) > 1 or @heap.is_continued(chain))
-            and @cycles.change(site).is_worth_trying()
+            and not (@cycles.item(site.number).is_empty() and @patience.skips(site))
             and @repeat(code, rewrites, site, chain, registers[1 - side]) {
           return
         }
@@ -245,26 +247,26 @@ fn Machine.repeat(
   edit self,
   code: Code,
   rewrites: Int,
-  site: u32,
+  site: Site,
   chain: Block,
   agent: Block,
 ) -> Bool fails Full {
   // A run of agents has to be taken apart one at a time.
   if @board.kinds[@heap.kind(agent)].arity == 1 and @heap.run_length(agent) > 1 { return false }
   @heap.gather(chain)
-  edit cycles = @cycles.change(site)
+  edit cycles = @cycles.change(site.number)
   if cycles.repeat(edit @heap, chain, agent) { return true }
   now = time_so_far(@heap, rewrites)
-  if not @search_pause.is_over(now) or not cycles.miss() { return false }
+  if cycles.is_full() or not @patience.is_due(site, now) { return false }
 
-  @search_pause.begin(now, @search_steps)
+  @patience.note_search(site, now + @search_steps)
   if @search_registers.is_empty() { @search_registers = code.new_registers() }
   cycles.search(@board, @heap, chain, agent, (edit scrap, pair) => {
     (a, b) = (scrap.kind(pair.a), scrap.kind(pair.b))
     rule = try @board.find_rule(a, b)
 
     // A search supposes that chains go on, so it can come to a large rule that the net never uses.
-    is_used = rule == site / 2 or @uses.item(rule) > 0
+    is_used = rule == site.rule() or @uses.item(rule) > 0
     if not is_used and @board.rules[rule].body.peers.size > max_unused_ports { return none }
     (@search_registers[0], @search_registers[1]) = (pair.a, pair.b)
     for instruction in code.instructions[try code.find_start(@board, a, b)..] {

@@ -8,8 +8,9 @@ import ./board { Board, Rule }
 import ./diagram { Diagram, Kind, Port }
 import ./heap { Full, Heap, Pair }
 import ./netlist { Netlist }
-import ./pause { Pause }
+import ./patience { Patience }
 import ./sharing { Census, Survey, is_box }
+import ./sites { Site }
 import ./soundness { link_in }
 import ./sparse { Sparse }
 
@@ -146,17 +147,12 @@ fn is_worth_sharing(survey: Survey, census: Census) -> Bool {
   survey.steps >= min_steps and 4 * survey.steps + survey.entries >= 2 * census.nodes.size
 }
 
-// A site whose survey has failed leaves its next pairs alone, so that it doesn't keep the other
-// sites waiting for their turn.
-data Patience { failures: Int = 0, pairs_to_skip: Int = 0 }
-
 pub type Sweeps {
   // The sweeps of the kinds that aren't rare, by the agent and then the other. Most lists are
   // empty.
   rules: List<List<u32?>>,
 
-  patience: Sparse<Patience>,  // By site.
-  pause: Pause = Pause {},
+  patience: Patience,
   pub readonly uses: Sparse<i128>,  // By rule.
 }
 
@@ -192,17 +188,12 @@ pub fn Sweeps.new(board: Board) -> Sweeps {
     }
   }
 
-  Sweeps {
-    rules,
-    patience: Sparse(2 * board.rules.size, Patience {}),
-    uses: Sparse(board.rules.size, i128(0)),
-  }
+  Sweeps { rules, patience: Patience(board), uses: Sparse(board.rules.size, i128(0)) }
 }
 
 // Forgets the net, and keeps what it knows of the rules.
 pub fn Sweeps.reset(edit self) {
   @patience.reset()
-  @pause = Pause {}
   @uses.reset()
 }
 
@@ -235,16 +226,11 @@ pub inline fn Sweeps.share(
   board: Board,
   edit heap: Heap,
   now: Int,
-  site: u32,
+  site: Site,
   root: Block,
   agent: Block,
 ) -> Bool fails Full {
-  if @patience.item(site).pairs_to_skip > 0 {
-    @patience.change(site).pairs_to_skip -= 1
-    return false
-  }
-
-  @pause.is_over(now) and @try_sharing(board, edit heap, now, site, root, agent)
+  @patience.is_due(site, now) and @try_sharing(board, edit heap, now, site, root, agent)
 }
 
 fn Sweeps.try_sharing(
@@ -252,22 +238,19 @@ fn Sweeps.try_sharing(
   board: Board,
   edit heap: Heap,
   now: Int,
-  site: u32,
+  site: Site,
   root: Block,
   agent: Block,
 ) -> Bool fails Full {
   sweeper = heap.kind(agent)
   survey = sharing.survey(board, heap, root, kind => @find_rule(board, sweeper, kind) is not none)
-  edit patience = @patience.change(site)
   if survey.census is some(census) and is_worth_sharing(survey, census) {
-    patience.failures = 0
+    @patience.note_shared(site)
     heap.pairs.push(Pair { a: sharing.share(edit heap, root, census), b: agent })
     return true
   }
 
-  @pause.begin(now, survey.steps + survey.entries)
-  patience.failures += 1
-  patience.pairs_to_skip = survey.steps + patience.failures
+  @patience.note_unshared(site, now + survey.steps + survey.entries, survey.steps)
   false
 }
 
