@@ -2,24 +2,28 @@
 // S of a number faces the next S, and only the lengths of some chains have changed. Such a cycle
 // can be repeated along a whole run at once, by changing those lengths.
 //
-// Cycles are found by running the rules' own programs on a scrap of net, so no kind is special. A
-// shortcut only does rewrites that the net could have done next, which can't change the outcome.
-import ./blocks { Block, Link, blocks_for, cell_of, is_main, link_to, max_blocks, rare }
+// A shortcut only does rewrites that the net could have done next, which can't change the outcome.
+// cycle_search.stet finds the cycles, and patience.stet says when to search.
+import ./blocks { Block, cell_of, max_blocks, rare }
 import ./board { Board }
+import ./code { Code }
+import ./cycle_search { find_cycle }
 import ./diagram { Kind }
-import ./heap { Full, Heap, Pair, first_outside_cell, max_run }
-import ./sharing { is_box }
+import ./heap { Full, Heap, Pair, max_run }
+import ./patience { Patience, time_so_far }
+import ./sites { Site, site_count }
 import ./soundness { length_at, link_in }
+import ./sparse { Sparse }
 
 // What one pass of a cycle does at an auxiliary port of the agent, the node that moves on the
 // chain.
-type Role =
+pub type Role =
   | hold(Kind)          // It needs this leaf there, and leaves another.
   | consume(Kind, u32)  // It uses up so many nodes of a chain that faces the agent.
   | wrap(Kind, u32)     // It adds so many nodes that face the agent.
   | emit(Kind, u32)     // It adds so many nodes that face away.
 
-data Cycle {
+pub data Cycle {
   stride: u32,       // How many nodes of the main chain a pass uses up.
   rules: List<u32>,  // Those that a pass uses, once for each use.
 
@@ -28,23 +32,107 @@ data Cycle {
   roles: List<(u32, Role)>,
 } where every at in 1..roles.size { roles[at - 1].0 < roles[at].0 }
 
-// The cycles that start with one rule. They can differ by what's on the agent's ports.
-pub type Cycles {
+// The cycles that start at one site. They can differ by what's on the agent's ports.
+type SiteCycles {
   known: List<Cycle> = [],
   passes: List<i128> = [],  // By cycle. A long run of passes can outgrow 64 bits.
 }
 
-pub fn Cycles.new() -> Cycles { Cycles {} }
-
 const max_known = 8
-const max_rewrites = 16
 
-pub inline fn Cycles.is_empty(self) -> Bool { @known.is_empty() }
+// The largest body of a rule that a search tries before the net has used it.
+const max_unused_ports = 256
 
-pub inline fn Cycles.is_full(self) -> Bool { @known.size >= max_known }
+pub type Cycles {
+  sites: Sparse<SiteCycles>,
+  patience: Patience,
+  pub search_steps: Int = 256,  // A search takes about as long as this many rewrites.
+  registers: List<Block> = [],  // They're made for the first search.
+}
+
+pub fn Cycles.new(board: Board) -> Cycles {
+  Cycles { sites: Sparse(site_count(board), SiteCycles {}), patience: Patience(board) }
+}
+
+// Forgets the net, and the cycles that were found in it.
+pub fn Cycles.reset(edit self) {
+  @sites.reset()
+  @patience.reset()
+}
+
+// Adds how many times the cycles have used each rule.
+pub fn Cycles.add_uses(self, edit counts: Map<u32, i128>) {
+  for site in @sites.changed { @sites.item(site).add_uses(edit counts) }
+}
+
+// A quick test that spares most pairs a call of `repeat`. A chain needs more than one node, and a
+// site with no known cycle only has to be tried when it's no longer skipping pairs.
+pub inline fn Cycles.is_worth_trying(edit self, heap: Heap, site: Site, chain: Block) -> Bool {
+  (heap.run_length(chain) > 1 or heap.is_continued(chain))
+    and not (@sites.item(site.number).known.is_empty() and @patience.skips(site))
+}
+
+// Takes a shortcut along a chain if it can, and returns whether it did. `uses` counts the net's
+// single rewrites by rule.
+//
+// If this is inlined, it crowds the machine's main loop out of the processor's registers. The
+// toolchain has no way to forbid that, so what it calls is `inline`, which makes it too large.
+pub fn Cycles.repeat(
+  edit self,
+  board: Board,
+  code: Code,
+  uses: Sparse<Int>,
+  edit heap: Heap,
+  rewrites: Int,
+  site: Site,
+  chain: Block,
+  agent: Block,
+) -> Bool fails Full {
+  // A run of agents has to be taken apart one at a time.
+  if board.kinds[heap.kind(agent)].arity == 1 and heap.run_length(agent) > 1 { return false }
+  heap.gather(chain)
+  edit cycles = @sites.change(site.number)
+  if cycles.repeat(edit heap, chain, agent) { return true }
+
+  now = time_so_far(heap, rewrites)
+  if cycles.known.size == max_known or not @patience.is_due(site, now) { return false }
+  @patience.note_search(site, now + @search_steps)
+  @search(board, code, uses, heap, site, chain, agent)
+  @sites.change(site.number).repeat(edit heap, chain, agent)
+}
+
+// Looks for a cycle that starts with this pair, and keeps it if it's new.
+inline fn Cycles.search(
+  edit self,
+  board: Board,
+  code: Code,
+  uses: Sparse<Int>,
+  heap: Heap,
+  site: Site,
+  chain: Block,
+  agent: Block,
+) fails Full {
+  if @registers.is_empty() { @registers = code.new_registers() }
+  found = find_cycle(board, heap, chain, agent, (edit scrap, pair) => {
+    (a, b) = (scrap.kind(pair.a), scrap.kind(pair.b))
+    rule = try board.find_rule(a, b)
+
+    // A search supposes that chains go on, so it can come to a large rule that the net never uses.
+    is_used = rule == site.rule() or uses.item(rule) > 0
+    if not is_used and board.rules[rule].body.peers.size > max_unused_ports { return none }
+    start = try code.find_start(board, a, b)
+    code.run(edit scrap, edit @registers, start, pair, (edit _heap, _, _, _) => false)
+  })
+
+  edit cycles = @sites.change(site.number)
+  if found is some(cycle) and not cycles.known.has(cycle) {
+    cycles.known.push(cycle)
+    cycles.passes.push(0)
+  }
+}
 
 // Takes as many passes of a known cycle as the chains allow. Returns false if none applies.
-pub inline fn Cycles.repeat(edit self, edit heap: Heap, chain: Block, agent: Block) -> Bool
+inline fn SiteCycles.repeat(edit self, edit heap: Heap, chain: Block, agent: Block) -> Bool
     fails Full {
   for at, cycle in @known {
     cycle.gather_feeds(edit heap, agent)
@@ -269,13 +357,13 @@ spec fn has_wire(heap: Heap, a: Int, b: Int) -> Bool {
 }
 
 // How many times the passes of the first cycles have used a rule.
-spec fn Cycles.uses(self, rule: Int, cycles: Int) -> Int {
+spec fn SiteCycles.uses(self, rule: Int, cycles: Int) -> Int {
   cycle = @known.get(cycles - 1) else return 0
   @uses(rule, cycles - 1)
     + (@passes.get(cycles - 1) else 0) * cycle.rules.count(each => each == rule)
 }
 
-pub fn Cycles.add_uses(self, edit counts: Map<u32, i128>) {
+fn SiteCycles.add_uses(self, edit counts: Map<u32, i128>) {
   // Each pass is counted once for each use that it makes of a rule.
   claim every rule: u32 {
     (counts.get(rule) else 0) == ((old counts).get(rule) else 0) + @uses(rule, @known.size)
@@ -292,128 +380,4 @@ pub fn Cycles.add_uses(self, edit counts: Map<u32, i128>) {
       counts.get_or_insert(used, 0) += @passes[at]
     }
   }
-}
-
-// What's beyond one of the agent's ports, as far as a search has looked.
-data Feed {
-  kind: Kind?,  // The leaf or the chain that's there in the real net, if either is.
-  taken: u32 = 0,
-}
-
-// A copy of the agent, alone in a net whose outside connections are its ports.
-type Scrap { board: read Board, agent: Kind, heap: Heap, feeds: List<Feed> }
-
-// Looks for a cycle that starts with this pair. `rewrite` does one rewrite in a heap and returns
-// its rule, or returns none if the pair has no rule.
-pub fn Cycles.search(
-  edit self,
-  board: Board,
-  heap: Heap,
-  chain: Block,
-  agent: Block,
-  rewrite: fn(edit Heap, Pair) -> u32? fails Full,
-) fails Full {
-  kind = heap.kind(agent)
-  arity = board.kinds[kind].arity
-  var scrap = Scrap { board, agent: kind, heap: Heap(arity + 1), feeds: [feed(board, heap, chain)] }
-  stand_in = scrap.heap.create(kind, arity)
-  scrap.heap.hang(stand_in, first_outside_cell)
-  for slot in 1..=arity {
-    scrap.heap.join_cells(cell_of(stand_in, slot), first_outside_cell + slot)
-    scrap.feeds.push(feed(board, heap, heap.cells[cell_of(agent, slot)]))
-  }
-
-  var rules = List<u32>()
-  while rules.size < max_rewrites and (not scrap.heap.pairs.is_empty() or scrap.supply()) {
-    pair = scrap.heap.pairs.pop() else panic("a node that's supplied makes a pair")
-    rules.push(rewrite(edit scrap.heap, pair) else return)
-    roles = scrap.roles() else continue
-    cycle = Cycle { stride: scrap.feeds[0].taken, roles, rules }
-    if not @known.has(cycle) {
-      @known.push(cycle)
-      @passes.push(0)
-    }
-
-    return
-  }
-}
-
-fn feed(board: Board, heap: Heap, link: Link) -> Feed {
-  if not is_main(link) or is_box(heap, link) { return Feed { kind: none } }
-  kind = heap.kind(link)
-  Feed { kind: if board.kinds[kind].arity <= 1 { kind } else { none } }
-}
-
-// Brings in the next node from beyond a port where something is waiting for it. The main chain is
-// the last choice. Returns false if there's no such port.
-fn Scrap.supply(edit self) -> Bool fails Full {
-  for port in reverse 0..@feeds.size {
-    cell = first_outside_cell + port
-    waiting = @heap.cells[cell]
-    kind = @feeds[port].kind else continue
-    arity = @board.kinds[kind].arity
-    if arity == 0 and @feeds[port].taken > 0 { continue }
-    if not is_main(waiting) or @board.find_rule(kind, @heap.kind(waiting)) is none { continue }
-
-    node = @heap.create(kind, arity)
-    @heap.plug(cell, node)
-    if arity == 1 { @heap.join_cells(cell_of(node, 1), cell) }
-    @feeds[port].taken += 1
-    return true
-  }
-
-  false
-}
-
-// Returns the roles of the agent's ports, if the scrap is back where it started but for chains.
-fn Scrap.roles(self) -> List<(u32, Role)>? {
-  agent = @heap.cells[first_outside_cell]
-  if not @heap.pairs.is_empty() or @heap.loops > 0 { return none }
-  if not is_main(agent) or @heap.kind(agent) != @agent { return none }
-
-  var roles = List<(u32, Role)>(), blocks = blocks_for(@agent, @feeds.size - 1)
-  for slot in 1..@feeds.size {
-    cell = cell_of(agent, slot)
-    if @feeds[slot].taken == 0 and @heap.cells[cell] == link_to(first_outside_cell + slot) {
-      continue
-    }
-
-    role = try @role(slot, cell)
-    if role is :hold(leaf) { blocks += blocks_for(leaf, 0) }
-    if role is :wrap(_, length) | :emit(_, length) { blocks += length }
-    roles.push((u32(slot), role))
-  }
-
-  // Any other block would belong to an island, which a pass would leave behind.
-  if blocks == @heap.used { roles } else { none }
-}
-
-fn Scrap.role(self, slot: Size, cell: Int) -> Role? {
-  beyond = first_outside_cell + slot
-  Feed { kind: fed, taken } = @feeds[slot]
-  if taken > 0 and fed is some(kind) {
-    if @board.kinds[kind].arity == 0 {
-      return if @heap.leads_to(@heap.cells[cell], kind) { :hold(kind) } else { none }
-    }
-
-    return if @heap.cells[cell] == link_to(beyond) { :consume(kind, taken) } else { none }
-  }
-
-  if @chain_between(cell, beyond) is some((kind, length)) { return :wrap(kind, length) }
-  (kind, length) = try @chain_between(beyond, cell)
-  :emit(kind, length)
-}
-
-// Returns the kind and length of a chain that faces one cell and ends at another.
-fn Scrap.chain_between(self, first: Int, last: Int) -> (Kind, u32)? {
-  var link = @heap.cells[first], length: u32 = 0
-  if not is_main(link) { return none }
-  kind = @heap.kind(link)
-  if @board.kinds[kind].arity != 1 { return none }
-  while is_main(link) and @heap.kind(link) == kind {
-    link = @heap.cells[cell_of(link, 1)]
-    length += 1
-  }
-
-  if link == link_to(last) { (kind, length) } else { none }
 }

@@ -6,20 +6,15 @@ import ./code { Code, not_in_table, table_width }
 import ./cycles { Cycles }
 import ./diagram { Kind }
 import ./heap { Full, Heap, Pair }
-import ./patience { Patience, time_so_far }
 import ./sharing { is_box }
-import ./sites { Site, site_count }
 import ./sparse { Sparse }
 import ./sweeps { Sweeps }
 
 pub type Machine {
   board: read Board,
   pub heap: Heap,
-  uses: Sparse<Int>,                   // By rule, apart from the uses in shortcuts.
-  cycles: Sparse<Cycles>,              // By site.
-  search_registers: List<Block> = [],  // They're made for the first search for a cycle.
-  patience: Patience,
-  pub search_steps: Int = 256,  // A search takes about as long as this many rewrites.
+  uses: Sparse<Int>,  // By rule, apart from the uses in shortcuts.
+  pub cycles: Cycles,
   sweeps: Sweeps,
 }
 
@@ -28,8 +23,7 @@ pub fn Machine.new(board: Board, take heap: Heap) -> Machine {
     board,
     heap,
     uses: Sparse(board.rules.size, 0),
-    cycles: Sparse(site_count(board), Cycles()),
-    patience: Patience(board),
+    cycles: Cycles(board),
     sweeps: Sweeps(board),
   }
 }
@@ -40,7 +34,6 @@ pub fn Machine.load(edit self, take heap: Heap) {
   @heap = heap
   @uses.reset()
   @cycles.reset()
-  @patience.reset()
   @sweeps.reset()
 }
 
@@ -183,51 +176,18 @@ fn Machine.reduce_by(
     }
 
     rewrites += 1
-    @run(code, edit registers, start, pair, rewrites)
+    rule = code.run(edit @heap, edit registers, start, pair, (edit heap, shortcut, node, agent) => {
+      match shortcut {
+        :repeat(site) => @cycles.is_worth_trying(heap, site, node)
+          and @cycles.repeat(@board, code, @uses, edit heap, rewrites, site, node, agent)
+        :share(site) => @sweeps.share(@board, edit heap, rewrites, site, node, agent)
+      }
+    })
+
+    if rule is some(used) { @uses.change(used) += 1 }
   }
 
   true
-}
-
-// Rewrites a pair, or takes a shortcut that does so.
-inline fn Machine.run(
-  edit self,
-  code: Code,
-  edit registers: [Block],
-  start: u32,
-  pair: Pair,
-  rewrites: Int,
-) fails Full {
-  registers[1] = pair.b
-  registers[0] = pair.a
-  instructions = code.instructions[..]
-  var at = Int(start)
-  loop {
-    instruction = instructions[at]
-    match instruction {
-      :try_shortcut(:repeat(site), side) => {
-        chain = registers[side]
-        if (@heap.run_length(chain) > 1 or @heap.is_continued(chain))
-            and not (@cycles.item(site.number).is_empty() and @patience.skips(site))
-            and @repeat(code, rewrites, site, chain, registers[1 - side]) {
-          return
-        }
-      }
-      :try_shortcut(:share(site), side) => {
-        now = time_so_far(@heap, rewrites)
-        if @sweeps.share(@board, edit @heap, now, site, registers[side], registers[1 - side]) {
-          return
-        }
-      }
-      :finish(rule) => {
-        @uses.change(rule) += 1
-        return
-      }
-      else => instruction.execute(edit @heap, edit registers)
-    }
-
-    at += 1
-  }
 }
 
 fn Machine.sweep(edit self, pair: Pair) -> Bool {
@@ -239,51 +199,10 @@ fn Machine.open(edit self, node: Block) -> Block fails Full {
   if is_box(@heap, node) { sharing.open(@board, edit @heap, node) } else { node }
 }
 
-// The largest body of a rule that a search tries before the net has used it.
-const max_unused_ports = 256
-
-// Takes a shortcut along a chain if it can, and returns whether it did.
-fn Machine.repeat(
-  edit self,
-  code: Code,
-  rewrites: Int,
-  site: Site,
-  chain: Block,
-  agent: Block,
-) -> Bool fails Full {
-  // A run of agents has to be taken apart one at a time.
-  if @board.kinds[@heap.kind(agent)].arity == 1 and @heap.run_length(agent) > 1 { return false }
-  @heap.gather(chain)
-  edit cycles = @cycles.change(site.number)
-  if cycles.repeat(edit @heap, chain, agent) { return true }
-  now = time_so_far(@heap, rewrites)
-  if cycles.is_full() or not @patience.is_due(site, now) { return false }
-
-  @patience.note_search(site, now + @search_steps)
-  if @search_registers.is_empty() { @search_registers = code.new_registers() }
-  cycles.search(@board, @heap, chain, agent, (edit scrap, pair) => {
-    (a, b) = (scrap.kind(pair.a), scrap.kind(pair.b))
-    rule = try @board.find_rule(a, b)
-
-    // A search supposes that chains go on, so it can come to a large rule that the net never uses.
-    is_used = rule == site.rule() or @uses.item(rule) > 0
-    if not is_used and @board.rules[rule].body.peers.size > max_unused_ports { return none }
-    (@search_registers[0], @search_registers[1]) = (pair.a, pair.b)
-    for instruction in code.instructions[try code.find_start(@board, a, b)..] {
-      if instruction is :finish(_) { break }
-      instruction.execute(edit scrap, edit @search_registers)
-    }
-
-    u32(rule)
-  })
-
-  cycles.repeat(edit @heap, chain, agent)
-}
-
 // Returns how many times each rule has been used, by its position. It leaves out most that haven't.
 pub fn Machine.counts(self) -> Map<u32, i128> {
   var counts = Map.of(@uses.changed, rule => (rule, i128(@uses.item(rule))))
   for rule in @sweeps.uses.changed { counts.get_or_insert(rule, 0) += @sweeps.uses.item(rule) }
-  for site in @cycles.changed { @cycles.item(site).add_uses(edit counts) }
+  @cycles.add_uses(edit counts)
   counts
 }

@@ -17,7 +17,7 @@ fn compare(text: Str, declarations: Str = kinds) -> i128 {
   // A net this small would finish in the pause after its first search for a cycle.
   for has_pauses in [true, false] {
     var machine = Machine(board, heap)
-    if not has_pauses { machine.search_steps = 0 }
+    if not has_pauses { machine.cycles.search_steps = 0 }
     expect machine.reduce()
     expect_same_result(board, machine, plain)
   }

@@ -8,7 +8,7 @@ import ./board { Board, Rule }
 import ./diagram { Diagram, Kind, Port }
 import ./heap { Full, Heap, Pair }
 import ./netlist { Netlist }
-import ./patience { Patience }
+import ./patience { Patience, time_so_far }
 import ./sharing { Census, Survey, is_box }
 import ./sites { Site }
 import ./soundness { link_in }
@@ -225,11 +225,12 @@ pub inline fn Sweeps.share(
   edit self,
   board: Board,
   edit heap: Heap,
-  now: Int,
+  rewrites: Int,
   site: Site,
   root: Block,
   agent: Block,
 ) -> Bool fails Full {
+  now = time_so_far(heap, rewrites)
   @patience.is_due(site, now) and @try_sharing(board, edit heap, now, site, root, agent)
 }
 
