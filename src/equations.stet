@@ -1,7 +1,6 @@
 // Checks an equation, by reducing both of its sides and comparing what's left.
 import ./board { Board }
-import ./heap { Heap }
-import ./machine { Compiled, Machine, Schedule }
+import ./machine { Machine }
 import ./outcome { Outcome }
 import ./outline { Draft }
 
@@ -15,15 +14,8 @@ spec fn Verdict.is_printable(self, board: Board) -> Bool {
   }
 }
 
-// What all the equations share, so that they only pay once for the rules.
-pub type Checker { schedule: Schedule, compiled: Compiled, machine: Machine }
-
-pub fn Checker.new(board: Board, schedule: Schedule) -> Checker {
-  empty = Heap(0) catch _ { panic("a net with no ports fits") }
-  Checker { schedule, compiled: machine.compile(board, schedule), machine: Machine(board, empty) }
-}
-
-pub fn decide(board: Board, edit checker: Checker, take left: Draft, take right: Draft) -> Verdict {
+// All the equations can share one machine, so that they only pay once for the rules.
+pub fn decide(board: Board, edit machine: Machine, take left: Draft, take right: Draft) -> Verdict {
   claim result.is_printable(board)
   claim if result is :holds(_) { Outcome.has_same_net returned true }
   claim if result is :differs(_, _) { Outcome.has_same_net returned false }
@@ -32,8 +24,8 @@ pub fn decide(board: Board, edit checker: Checker, take left: Draft, take right:
   claim (result is :undecided) == (finish returned none)
   claim result is :undecided or (finish(side: left) called and finish(side: right) called)
 
-  left_outcome = finish(board, edit checker, left) else return :undecided
-  right_outcome = finish(board, edit checker, right) else return :undecided
+  left_outcome = finish(board, edit machine, left) else return :undecided
+  right_outcome = finish(board, edit machine, right) else return :undecided
   if left_outcome.has_same_net(board, right_outcome) {
     :holds(left_outcome)
   } else {
@@ -42,17 +34,15 @@ pub fn decide(board: Board, edit checker: Checker, take left: Draft, take right:
 }
 
 // Returns none if the side is stopped by the limit, or outgrows the machine's addresses.
-fn finish(board: Board, edit checker: Checker, take side: Draft) -> Outcome? {
+fn finish(board: Board, edit machine: Machine, take side: Draft) -> Outcome? {
   claim if result is some(outcome) { outcome.is_printable(board) }
 
   // A net that was stopped is never compared.
-  claim if result is not none { Machine.reduce_with returned true }
+  claim if result is not none { Machine.run returned true }
 
   {
-    checker.machine.heap = Heap(0)  // A side that was stopped may have left gigabytes there.
-    checker.machine.load(side.to_heap(board))
-    if not checker.machine.reduce_with(edit checker.compiled, checker.schedule) { return none }
-    Outcome(board, edit checker.machine)
+    if not machine.run(side) { return none }
+    Outcome(board, edit machine)
   } catch _ {
     return none
   }

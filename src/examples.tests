@@ -1,7 +1,7 @@
 // Checks the rules in examples/ against ordinary arithmetic and lists.
 import ./chains
-import ./helpers { parse_heap }
-import ./machine { Machine, Order, Schedule }
+import ./helpers { machine_with, parse_heap }
+import ./machine { Order, Schedule }
 import ./printer
 import ./transfer
 
@@ -12,8 +12,8 @@ const lists: [u8] = embed "../examples/lists.rules"
 fn result_of(body: Str, order: Order = :newest) -> Text {
   rules = concat([arithmetic, lists]).utf8_lossy()
   (board, heap) = parse_heap("{rules} net(r) \{ {body} }")
-  var machine = Machine(board, heap), text = ""
-  expect machine.reduce(Schedule { order })
+  var machine = machine_with(board, heap, Schedule { order }), text = ""
+  expect machine.reduce()
   form = chains.fold(transfer.read_back(board, machine.heap)).numbered()
   printer.write_net(board, ["r"], form, piece => text.add(piece))
   text

@@ -65,6 +65,10 @@ pub fn Heap.new(outside: Size) -> Heap fails Full {
   }
 }
 
+pub fn Heap.empty() -> Heap {
+  Heap(0) catch _ { panic("a net with no ports fits") }
+}
+
 pub inline fn Heap.kind(self, node: Block) -> Kind {
   tag = @tags[node]
   if tag < rare { tag } else { @rare_kinds[node] }

@@ -118,6 +118,12 @@ pub fn folded(diagram: Diagram) -> Folded {
   chains.fold(Runs { diagram, lengths: List.filled(diagram.node_count(), u32(1)) })
 }
 
+pub fn machine_with(board: Board, take heap: Heap, schedule: Schedule = Schedule {}) -> Machine {
+  var machine = Machine(board, schedule)
+  machine.load(heap)
+  machine
+}
+
 // Leaves the heap just this many blocks for new nodes.
 pub fn leave_room(edit heap: Heap, blocks: Int) {
   var free = 0
@@ -143,8 +149,8 @@ pub fn expect_same_result(board: Board, machine: Machine, plain: PlainMachine) {
 
 // Gives both machines the same net and schedule, and checks that they stop at the same point.
 pub fn expect_same_run(board: Board, heap: Heap, net: Diagram, schedule: Schedule) {
-  var machine = Machine(board, heap), plain = PlainMachine(board, net)
-  expect machine.reduce(schedule) == plain.reduce(schedule)
+  var machine = machine_with(board, heap, schedule), plain = PlainMachine(board, net)
+  expect machine.reduce() == plain.reduce(schedule)
   expect_same_result(board, machine, plain)
 }
 

@@ -4,28 +4,63 @@ import ./blocks { Block, rare }
 import ./board { Board }
 import ./code { Code, not_in_table, table_width }
 import ./cycles { Cycles }
-import ./diagram { Kind }
+import ./diagram { Kind, TooLarge }
 import ./heap { Full, Heap, Pair }
-import ./sharing { is_box }
+import ./outline { Draft }
+import ./sharing { opened }
 import ./sparse { Sparse }
 import ./sweeps { Sweeps }
 
+// Which pair is rewritten next.
+pub type Order = newest | oldest | random
+
+pub data Schedule { order: Order = :newest, seed: Int = 0, limit: Size? = none }
+
+// Shortcuts do rewrites out of turn, which would show in a net that's stopped by a limit.
+fn Schedule.takes_shortcuts(self) -> Bool { @order == :newest and @limit is none }
+
+// A machine is set up once for a board's rules and a schedule, and can then reduce many nets.
 pub type Machine {
   board: read Board,
+  schedule: Schedule,
+  code: Code,  // It has shortcuts just if the schedule takes them.
+
+  // Scratch space. What one net leaves here can't affect another.
+  registers: List<Block>,
+  recent: List<Lookup>,  // By a hash of the two kinds.
+  guesses: List<Guess>,  // By the start of the program that came before.
+
+  // The net, and all that `load` has to reset.
   pub heap: Heap,
   uses: Sparse<Int>,  // By rule, apart from the uses in shortcuts.
   pub cycles: Cycles,
   sweeps: Sweeps,
 }
 
-pub fn Machine.new(board: Board, take heap: Heap) -> Machine {
+// Compiles the rules. The machine's net is empty.
+pub fn Machine.new(board: Board, schedule: Schedule) -> Machine {
+  code = Code(board, schedule.takes_shortcuts())
   Machine {
     board,
-    heap,
+    schedule,
+    registers: code.new_registers(),
+    recent: List.filled(lookups, Lookup {}),
+    guesses: List.filled(code.instructions.size, Guess { entry: 0, start: code.table[0] }),
+    code,
+    heap: Heap.empty(),
     uses: Sparse(board.rules.size, 0),
     cycles: Cycles(board),
     sweeps: Sweeps(board),
   }
+}
+
+// Writes out a net and reduces it. Returns whether it finished.
+pub fn Machine.run(edit self, take draft: Draft) -> Bool fails TooLarge | Full {
+  claim if succeeds and result { Machine.reduce returned true }
+
+  @heap = Heap.empty()  // A net that was stopped may have left gigabytes there.
+  @load(draft.to_heap(@board))
+  @reduce()
 }
 
 // Starts afresh on another net. Unlike making a machine, that takes no time for the rules that the
@@ -37,75 +72,21 @@ pub fn Machine.load(edit self, take heap: Heap) {
   @sweeps.reset()
 }
 
-// Which pair is rewritten next.
-pub type Order = newest | oldest | random
-
-pub data Schedule { order: Order = :newest, seed: Int = 0, limit: Size? = none }
-
-// Shortcuts do rewrites out of turn, which would show in a net that's stopped by a limit.
-fn Schedule.takes_shortcuts(self) -> Bool { @order == :newest and @limit is none }
-
-// The rules' code, and the room that it needs to run. What one net leaves there can't affect
-// another.
-pub type Compiled {
-  code: Code,
-  registers: List<Block>,
-  recent: List<Lookup>,  // By a hash of the two kinds.
-  guesses: List<Guess>,  // By the start of the program that came before.
-}
-
-pub fn compile(board: Board, schedule: Schedule) -> Compiled {
-  code = Code(board, schedule.takes_shortcuts())
-  guesses = List.filled(code.instructions.size, Guess { entry: 0, start: code.table[0] })
-  Compiled {
-    registers: code.new_registers(),
-    recent: List.filled(lookups, Lookup {}),
-    guesses,
-    code,
-  }
-}
-
 // Rewrites pairs until there are none left that have a rule, and returns true. Returns false if
 // that would take more rewrites than the limit.
-pub fn Machine.reduce(edit self, schedule: Schedule = Schedule {}) -> Bool fails Full {
-  var compiled = compile(@board, schedule)
-  @reduce_with(edit compiled, schedule)
-}
-
-// The same, with rules that have already been compiled for this schedule.
-pub fn Machine.reduce_with(edit self, edit compiled: Compiled, schedule: Schedule) -> Bool
-    fails Full {
-  code = compiled.code
-  edit registers = compiled.registers[..]
-  edit guesses = compiled.guesses[..]
-  edit recent = compiled.recent[..]
-
+pub fn Machine.reduce(edit self) -> Bool fails Full {
   // Each order gets its own copy of the loop.
-  match schedule.order {
-    :newest => @reduce_by(
-      code,
-      edit registers,
-      edit guesses,
-      edit recent,
-      schedule,
-      (edit pairs) => pairs.pop(),
-    )
+  match @schedule.order {
+    :newest => @reduce_by((edit pairs) => pairs.pop())
     :oldest => {
       var taken = 0
-      is_finished = @reduce_by(
-        code,
-        edit registers,
-        edit guesses,
-        edit recent,
-        schedule,
-        (edit pairs) => take_oldest(edit pairs, edit taken),
-      )
+      is_finished = @reduce_by((edit pairs) => take_oldest(edit pairs, edit taken))
       @heap.pairs.remove_range(0, taken)
       is_finished
     }
     :random => {
-      var rng = random.new(schedule.seed)
-      @reduce_by(code, edit registers, edit guesses, edit recent, schedule, (edit pairs) => {
+      var rng = random.new(@schedule.seed)
+      @reduce_by((edit pairs) => {
         last = try pairs.pop()
         at = rng.below(pairs.size + 1)
         if at == pairs.size { last } else { replace(edit pairs[at], last) }
@@ -141,18 +122,14 @@ inline fn find_start(board: Board, code: Code, edit recent: [Lookup], a: Kind, b
   lookup.start
 }
 
-fn Machine.reduce_by(
-  edit self,
-  code: Code,
-  edit registers: [Block],
-  edit guesses: [Guess],
-  edit recent: [Lookup],
-  schedule: Schedule,
-  take_pair: fn(edit List<Pair>) -> Pair?,
-) -> Bool fails Full {
-  with_shortcuts = schedule.takes_shortcuts()
-  table = code.table[..table_width * table_width]
-  limit = schedule.limit else -1
+fn Machine.reduce_by(edit self, take_pair: fn(edit List<Pair>) -> Pair?) -> Bool fails Full {
+  with_shortcuts = @schedule.takes_shortcuts()
+  limit = @schedule.limit else -1
+
+  // These are sliced once, so that the loop needn't fetch them from the machine for each pair.
+  table = @code.table[..table_width * table_width]
+  edit registers = @registers[..]
+  edit guesses = @guesses[..]
   var start = not_in_table, rewrites = 0
   while take_pair(edit @heap.pairs) is some(taken) {
     var pair = taken
@@ -160,11 +137,11 @@ fn Machine.reduce_by(
     if guesses[start].entry != entry { guesses[start] = Guess { entry, start: table[entry] } }
     start = guesses[start].start
     if start == not_in_table {
-      if with_shortcuts and @sweep(pair) { continue }
-      pair.a = @open(pair.a)
-      pair.b = @open(pair.b)
+      if with_shortcuts and @sweeps.sweep_pair(@board, edit @heap, pair) { continue }
+      pair.a = opened(@board, edit @heap, pair.a)
+      pair.b = opened(@board, edit @heap, pair.b)
       (a, b) = (@heap.kind(pair.a), @heap.kind(pair.b))
-      start = find_start(@board, code, edit recent, a, b) else {
+      start = find_start(@board, @code, edit @recent, a, b) else {
         @heap.stuck.push(pair)
         continue
       }
@@ -176,27 +153,24 @@ fn Machine.reduce_by(
     }
 
     rewrites += 1
-    rule = code.run(edit @heap, edit registers, start, pair, (edit heap, shortcut, node, agent) => {
-      match shortcut {
-        :repeat(site) => @cycles.is_worth_trying(heap, site, node)
-          and @cycles.repeat(@board, code, @uses, edit heap, rewrites, site, node, agent)
-        :share(site) => @sweeps.share(@board, edit heap, rewrites, site, node, agent)
-      }
-    })
+    rule = @code.run(
+      edit @heap,
+      edit registers,
+      start,
+      pair,
+      (edit heap, shortcut, node, agent) => {
+        match shortcut {
+          :repeat(site) => @cycles.is_worth_trying(heap, site, node)
+            and @cycles.repeat(@board, @code, @uses, edit heap, rewrites, site, node, agent)
+          :share(site) => @sweeps.share(@board, edit heap, rewrites, site, node, agent)
+        }
+      },
+    )
 
     if rule is some(used) { @uses.change(used) += 1 }
   }
 
   true
-}
-
-fn Machine.sweep(edit self, pair: Pair) -> Bool {
-  (tree, agent) = if is_box(@heap, pair.a) { (pair.a, pair.b) } else { (pair.b, pair.a) }
-  is_box(@heap, tree) and @sweeps.sweep(@board, edit @heap, tree, agent)
-}
-
-fn Machine.open(edit self, node: Block) -> Block fails Full {
-  if is_box(@heap, node) { sharing.open(@board, edit @heap, node) } else { node }
 }
 
 // Returns how many times each rule has been used, by its position. It leaves out most that haven't.

@@ -1,9 +1,11 @@
 import ./canonical { canonical }
-import ./helpers { counts_of, diagram_of, kinds, leave_room, padding, parse_heap, parse_net }
+import ./helpers {
+  counts_of, diagram_of, kinds, leave_room, machine_with, padding, parse_heap, parse_net,
+}
 
 fn reduces_to(text: Str, expected: Str) -> Bool {
   (board, heap) = parse_heap(kinds + text)
-  var machine = Machine(board, heap)
+  var machine = machine_with(board, heap)
   expect machine.reduce()
   canonical(diagram_of(board, machine.heap)) == canonical(parse_net(expected))
 }
@@ -34,7 +36,7 @@ test "a long run of a small net makes no new blocks" {
       """
   )
 
-  var machine = Machine(board, heap)
+  var machine = machine_with(board, heap)
   leave_room(edit machine.heap, 2)
   expect machine.reduce()
   expect counts_of(board, machine) == [1000, 1000]
@@ -44,14 +46,14 @@ const combinators: [u8] = embed "../examples/combinators.net"
 
 test "a small net that runs forever stays small" {
   (board, heap) = parse_heap(combinators.utf8_lossy())
-  var machine = Machine(board, heap)
+  var machine = machine_with(board, heap, Schedule { order: :oldest, limit: 100_000 })
   leave_room(edit machine.heap, 20)
-  expect not machine.reduce(Schedule { order: :oldest, limit: 100_000 })
+  expect not machine.reduce()
 }
 
 test "a net that outgrows the heap fails" {
   (board, heap) = parse_heap(kinds + "rule Z >< T(r) \{ r ~ S(x), Z ~ T(x) } net(r) \{ Z ~ T(r) }")
-  var machine = Machine(board, heap)
+  var machine = machine_with(board, heap)
   leave_room(edit machine.heap, 100)
   expect machine.reduce() fails Full {}
 }
@@ -61,7 +63,7 @@ test "kinds on both sides of the table's edge have their rules" {
   for n in 0..300 { text.add("node K{n}\n") }
   for n in 0..298 { text.add("rule K{n} >< Go(r) \{ K{n + 1} ~ Go(r) }\n") }
   (board, heap) = parse_heap(text + "net(r) \{ Go(r) ~ K0 }")
-  var machine = Machine(board, heap)
+  var machine = machine_with(board, heap)
   expect machine.reduce()
   expect counts_of(board, machine) == List.filled(298, i128(1))
 }
@@ -69,8 +71,8 @@ test "kinds on both sides of the table's edge have their rules" {
 // Returns how many times each of two rules is used by a net's first rewrite.
 fn first_rewrite(schedule: Schedule) -> List<i128> {
   (board, heap) = parse_heap(kinds + "rule Z >< Z \{} rule E >< E \{} net \{ Z ~ Z, E ~ E }")
-  var machine = Machine(board, heap)
-  expect not machine.reduce(Schedule { ..schedule, limit: 1 })
+  var machine = machine_with(board, heap, Schedule { ..schedule, limit: 1 })
+  expect not machine.reduce()
   counts_of(board, machine)
 }
 
@@ -95,7 +97,7 @@ test "more pairs of rare kinds meet than the machine remembers" {
   }
 
   (board, heap) = parse_heap("{text} net \{ {net} }")
-  var machine = Machine(board, heap)
-  expect machine.reduce(Schedule { order: :random })
+  var machine = machine_with(board, heap, Schedule { order: :random })
+  expect machine.reduce()
   expect counts_of(board, machine) == expected
 }

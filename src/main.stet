@@ -3,7 +3,7 @@ import cli
 import io
 import system
 import ./board { Board, Equation }
-import ./equations { Checker }
+import ./equations
 import ./heap { Full }
 import ./input { ParseError }
 import ./machine { Machine, Order, Schedule }
@@ -62,8 +62,8 @@ fn print(write: fn(fn([u8]) fails io.Error) fails io.Error) {
 fn reduce(board: Board, take draft: Draft, schedule: Schedule) -> (Outcome, Bool) {
   claim if succeeds { result.0.is_printable(board) }
 
-  var machine = Machine(board, draft.to_heap(board))
-  is_finished = machine.reduce(schedule)
+  var machine = Machine(board, schedule)
+  is_finished = machine.run(draft)
   (Outcome(board, edit machine), is_finished)
 }
 
@@ -84,10 +84,10 @@ fn check_equations(take board: Board, schedule: Schedule) -> u8 {
   board.put_reachable_kinds_first()
   all = board.take_equations()
   if all.is_empty() { fail Failure.refused("there's no equation to check") }
-  var checker = Checker(board, schedule), exit_code: u8 = 0
+  var machine = Machine(board, schedule), exit_code: u8 = 0
   for name, equation in take all {
     Equation { outside_names, left, right } = take equation
-    verdict = equations.decide(board, edit checker, left, right)
+    verdict = equations.decide(board, edit machine, left, right)
     print(add => verdict.write(board, name, outside_names, add))
     exit_code = max(exit_code, verdict.exit_code())
   }

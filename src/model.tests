@@ -6,7 +6,8 @@ import ./diagram { Diagram }
 import ./drawings { Cell, Drawing, Shape, draw, is_same_diagram, random_shapes, rule_text }
 import ./equations
 import ./helpers {
-  counts_of, diagram_of, expect_same_run, kinds, padding, parse, parse_heap, parse_net, plain_net,
+  counts_of, diagram_of, expect_same_run, kinds, machine_with, padding, parse, parse_heap,
+  parse_net, plain_net,
 }
 import ./machine { Machine, Order, Schedule }
 
@@ -109,8 +110,8 @@ fn compare(seed: Int) -> Int {
   (board, heap) = parse_heap(model.text())
   finishes = model.reduce()
   for order in Order.all {
-    var machine = Machine(board, heap)
-    expect machine.reduce(Schedule { order, seed, limit: max_rewrites }) == finishes
+    var machine = machine_with(board, heap, Schedule { order, seed, limit: max_rewrites })
+    expect machine.reduce() == finishes
     if finishes {
       expect counts_of(board, machine) == model.counts.map(count => i128(count))
       expect canonical(diagram_of(board, machine.heap))
@@ -130,9 +131,9 @@ test "the random nets do enough rewriting to be worth comparing" {
 
 test "after each rewrite, every port has exactly one wire" (seed: u32, order: Order) {
   (board, heap) = parse_heap(random_model(seed).text())
-  var machine = Machine(board, heap)
+  var machine = machine_with(board, heap, Schedule { order, seed, limit: 1 })
   for _ in 0..max_rewrites {
-    is_finished = machine.reduce(Schedule { order, seed, limit: 1 })
+    is_finished = machine.reduce()
     _ = audit.check(board, machine.heap)
     peers = diagram_of(board, machine.heap).peers
     for port, peer in peers { expect peer != port and peers[peer] == port }
@@ -182,8 +183,8 @@ fn compare_equation(seed: Int) -> u8 {
   var schedules = Order.all.map(order => Schedule { order, seed, limit: max_rewrites })
   if expected != 3 { schedules.push(Schedule {}) }
   for schedule in schedules {
-    var checker = equations.Checker(board, schedule)
-    verdict = equations.decide(board, edit checker, equation.left, equation.right)
+    var machine = Machine(board, schedule)
+    verdict = equations.decide(board, edit machine, equation.left, equation.right)
     expect verdict.exit_code() == expected
   }
 

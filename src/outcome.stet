@@ -31,7 +31,7 @@ pub fn Outcome.new(board: Board, edit machine: Machine) -> Outcome {
   rewrites = summary.describe_rewrites(board, machine.counts())
   pairs_with_no_rule = summary.describe_pairs(board, machine.heap)
   Outcome {
-    form: form_of(board, replace(edit machine.heap, Heap(0))),
+    form: form_of(board, replace(edit machine.heap, Heap.empty())),
     rewrites,
     pairs_with_no_rule,
   }
@@ -45,7 +45,7 @@ fn form_of(board: Board, take heap: Heap) -> Form {
 
   if audit.check(board, heap) == :outside { return :trees(heap) }
   runs = transfer.read_back(board, heap)
-  heap = Heap(0)  // Numbering a large net needs the memory.
+  heap = Heap.empty()  // Numbering a large net needs the memory.
   :numbered(chains.fold(runs).numbered())
 }
 

@@ -1,10 +1,10 @@
 import random
 import ./drawings { Drawing, Shape, draw, is_same_diagram }
-import ./helpers { kinds, padding, parse_heap }
+import ./helpers { kinds, machine_with, padding, parse_heap }
 
 fn outcome_of(text: Str) -> Outcome {
   (board, heap) = parse_heap(text)
-  var machine = Machine(board, heap)
+  var machine = machine_with(board, heap)
   Outcome(board, edit machine)
 }
 

@@ -134,8 +134,13 @@ pub fn release(board: Board, edit heap: Heap, tree: Block) {
   }
 }
 
+// Returns a node as it is, or opens a box and returns its root.
+pub fn opened(board: Board, edit heap: Heap, node: Block) -> Block fails Full {
+  if is_box(heap, node) { open(board, edit heap, node) } else { node }
+}
+
 // Turns one copy into nodes of its own, and returns their root. The boxes inside it stay shut.
-pub fn open(board: Board, edit heap: Heap, tree: Block) -> Block fails Full {
+fn open(board: Board, edit heap: Heap, tree: Block) -> Block fails Full {
   if remove_copy(edit heap, tree) is some(root) { return root }
   var unfinished = List<Int>()
   root = duplicate(board, edit heap, root_of(heap, tree), edit unfinished)

@@ -3,9 +3,9 @@ import random { Rng }
 import ./drawings { Shape, draw, node_text, random_shapes, rule_text }
 import ./helpers {
   counts_of, diagram_of, expect_same_result, expect_same_run, expect_same_stuck_pairs, kinds,
-  leave_room, padding, parse_heap, plain_net, scattered_kinds,
+  leave_room, machine_with, padding, parse_heap, plain_net, scattered_kinds,
 }
-import ./machine { Machine, Order, Schedule }
+import ./machine { Order, Schedule }
 import ./plain_machine { PlainMachine }
 
 // Returns how many rewrites were compared, which is 0 if the net takes too long.
@@ -16,7 +16,7 @@ fn compare(text: Str, declarations: Str = kinds) -> i128 {
 
   // A net this small would finish in the pause after its first search for a cycle.
   for has_pauses in [true, false] {
-    var machine = Machine(board, heap)
+    var machine = machine_with(board, heap)
     if not has_pauses { machine.cycles.search_steps = 0 }
     expect machine.reduce()
     expect_same_result(board, machine, plain)
@@ -118,7 +118,7 @@ test "each sort of cycle is repeated along a whole run at once, whatever its kin
     ),
   ] {
     (board, heap) = parse_heap("{declarations} {rules} net(a, b) \{ S(Z) ~ {start} }")
-    var machine = Machine(board, heap), total: i128 = 0
+    var machine = machine_with(board, heap), total: i128 = 0
     machine.heap.capacity = 100_000
     machine.heap.set_run_length(machine.heap.pairs[0].a, 1_000_000_000)
     expect machine.reduce()
@@ -259,7 +259,7 @@ test "the random sweeps share enough trees to be worth comparing" {
   for seed in 0..100 {
     (board, heap) = parse_heap(kinds + random_sweeps(seed))
     if compare(random_sweeps(seed)) == 0 { continue }
-    var machine = Machine(board, heap)
+    var machine = machine_with(board, heap)
     expect machine.reduce()
     shared += Int(machine.heap.censuses.size > 0)
   }
@@ -301,8 +301,8 @@ test "a pair with no rule is reported by its kinds, even while one of them is in
   rule = "rule {each("Q(x, xs) >< T(y)", "T(y) >< Q(x, xs)")} \{ x ~ y, xs ~ T(E) }"
   (board, heap) = parse_heap("{kinds} {rule} net \{ {list} ~ T(E) }")
   for order in Order.all {
-    var machine = Machine(board, heap)
-    expect not machine.reduce(Schedule { order, limit: 10 })
+    var machine = machine_with(board, heap, Schedule { order, limit: 10 })
+    expect not machine.reduce()
     expect_same_stuck_pairs(board, machine.heap, diagram_of(board, machine.heap))
   }
 }
@@ -384,7 +384,7 @@ test "a chain can be longer than one run holds" {
       """
   )
 
-  var machine = Machine(board, heap)
+  var machine = machine_with(board, heap)
   expect machine.reduce()
   expect counts_of(board, machine) == [12_000_000_000, 2, 50_000_000_000, 1]
   expect machine.heap.used == 0
@@ -395,7 +395,7 @@ test "a list with an open end isn't surveyed again at every node" {
   for other in [Shape.z, :q] { rules.add(sweeping_rule(edit rng, :e, other)) }
   list = "{"Q(Z, ".repeat(100_000)}r{")".repeat(100_000)}"
   (board, heap) = parse_heap("{kinds} {rules} net(r) \{ E ~ {list} }")
-  var machine = Machine(board, heap)
+  var machine = machine_with(board, heap)
   expect machine.reduce()
   expect counts_of(board, machine) == [100_000, 100_000]
 }
@@ -411,7 +411,7 @@ test "trees of any kinds are shared, even beside a long list with an open end" (
   (list, tree) = ("Item^10000(r) ~ E", "Twin^30(Z) ~ E")
   (board, heap) =
     parse_heap("{declarations} {rules} net(r) \{ {each("{list}, {tree}", "{tree}, {list}")} }")
-  var machine = Machine(board, heap)
+  var machine = machine_with(board, heap)
   machine.heap.capacity = 100_000
   expect machine.reduce()
   expect counts_of(board, machine)[0] == 10_000 + (1 << 30)
@@ -421,15 +421,14 @@ test "a machine that's loaded again does just what a new one does" (seed: u32) {
   text = if seed % 2 == 0 { random_chains(seed) } else { random_sweeps(seed) }
   if compare(text) == 0 { return }
   (board, heap) = parse_heap(kinds + text)
-  var fresh = Machine(board, heap), used = Machine(board, heap)
+  var fresh = machine_with(board, heap), used = machine_with(board, heap)
   expect fresh.reduce()
 
   // The last net may have finished, or outgrown the heap partway through a rewrite.
-  var compiled = machine.compile(board, Schedule {})
   if seed % 4 >= 2 { leave_room(edit used.heap, 3) }
-  _ = used.reduce_with(edit compiled, Schedule {}) catch _ { false }
+  _ = used.reduce() catch _ { false }
   used.load(heap)
-  expect used.reduce_with(edit compiled, Schedule {})
+  expect used.reduce()
   expect counts_of(board, used) == counts_of(board, fresh)
 
   // The heaps are only laid out alike if both took the same shortcuts.

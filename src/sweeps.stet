@@ -264,9 +264,15 @@ spec fn Sweeps.rewrites(self, board: Board, agent: Kind, nodes: [(Kind, Int)], r
   nodes.sum(entry => if @rule_for(board, agent, entry.0) == rule { entry.1 } else { 0 })
 }
 
+// Sweeps through whichever of a pair is a shared tree, if one is, and returns whether it did.
+pub fn Sweeps.sweep_pair(edit self, board: Board, edit heap: Heap, pair: Pair) -> Bool {
+  (tree, agent) = if is_box(heap, pair.a) { (pair.a, pair.b) } else { (pair.b, pair.a) }
+  is_box(heap, tree) and @sweep(board, edit heap, tree, agent)
+}
+
 // Has a node sweep through a shared tree, if it has a rule for that with each of the tree's kinds.
 // Returns whether it did.
-pub fn Sweeps.sweep(edit self, board: Board, edit heap: Heap, tree: Block, agent: Block) -> Bool {
+fn Sweeps.sweep(edit self, board: Board, edit heap: Heap, tree: Block, agent: Block) -> Bool {
   claim result or (identical(self, old self) and identical(heap, old heap))
 
   // Each of the tree's nodes is counted once, under the rule that would have rewritten it.

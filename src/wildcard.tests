@@ -1,9 +1,9 @@
 import random
 import server/scenarios { CommandResult }
 import ./commands { adding, numerals, expect_run, multiplying }
-import ./helpers { expect_same_result, kinds, padding, parse, parse_heap, refusal }
+import ./helpers { expect_same_result, kinds, machine_with, padding, parse, parse_heap, refusal }
 import ./input { ParseError }
-import ./machine { Machine, Order, Schedule }
+import ./machine { Order, Schedule }
 import ./plain_machine { PlainMachine }
 import ./plain_parser { PlainBoard }
 import ./random_bodies { Choice, outside_names, random_body }
@@ -370,8 +370,8 @@ fn compare(seed: Int) -> i128 {
   var by_hand = PlainMachine(typed_out, net.diagram)
   if not by_hand.reduce(Schedule { limit: 100 }) { return 0 }
   for order in Order.all {
-    var machine = Machine(board, heap)
-    expect machine.reduce(Schedule { order, seed })
+    var machine = machine_with(board, heap, Schedule { order, seed })
+    expect machine.reduce()
     expect_same_result(board, machine, by_hand)
   }
 
