@@ -35,7 +35,7 @@ pub type Instruction =
   | try_shortcut(Shortcut, Register)
   | finish(rule: u32)
 
-// `Code.run` sees to the shortcuts and to `finish`.
+// The caller sees to the shortcuts and to `finish`.
 pub inline fn Instruction.execute(self, edit heap: Heap, edit registers: [Block]) fails Full {
   claim if succeeds {
     rehearsal.is_effect(self, old heap, heap, old registers, registers)
@@ -104,32 +104,13 @@ pub fn Code.find_start(self, board: Board, a: Kind, b: Kind) -> u32? {
   @starts[rule][Int(board.rules[rule].left != a)]
 }
 
-// Rewrites a pair by the instructions that begin at `start`, and returns their rule. It first
-// offers each of the rule's shortcuts to `take_shortcut`, with the chain or tree and then the other
-// node. If that takes one, the pair has been dealt with, and this returns none.
-pub inline fn Code.run(
-  self,
-  edit heap: Heap,
-  edit registers: [Block],
-  start: u32,
-  pair: Pair,
-  take_shortcut: fn(edit Heap, Shortcut, Block, Block) -> Bool fails Full,
-) -> u32? fails Full {
-  registers[1] = pair.b
-  registers[0] = pair.a
-  instructions = @instructions[..]
-  var at = Int(start)
-  loop {
-    instruction = instructions[at]
-    match instruction {
-      :try_shortcut(shortcut, side) => {
-        if take_shortcut(edit heap, shortcut, registers[side], registers[1 - side]) { return none }
-      }
-      :finish(rule) => return rule
-      else => instruction.execute(edit heap, edit registers)
-    }
-
-    at += 1
+// Rewrites a pair by the instructions that begin at `start`, and takes no shortcut. This is for a
+// scrap of net. The machine's main loop is a tenth slower if it goes through a function here.
+pub fn Code.run(self, edit heap: Heap, edit registers: [Block], start: u32, pair: Pair) fails Full {
+  (registers[0], registers[1]) = (pair.a, pair.b)
+  for instruction in @instructions[start..] {
+    if instruction is :finish(_) { return }
+    instruction.execute(edit heap, edit registers)
   }
 }
 

@@ -20,7 +20,7 @@ type Scrap { board: read Board, agent: Kind, heap: Heap, feeds: List<Feed> }
 
 // Looks for a cycle that starts with this pair. `rewrite` does one rewrite in a heap and returns
 // its rule, or returns none to give up.
-pub inline fn find_cycle(
+pub fn find_cycle(
   board: Board,
   heap: Heap,
   chain: Block,

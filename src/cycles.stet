@@ -74,10 +74,7 @@ pub inline fn Cycles.is_worth_trying(edit self, heap: Heap, site: Site, chain: B
 
 // Takes a shortcut along a chain if it can, and returns whether it did. `uses` counts the net's
 // single rewrites by rule.
-//
-// If this is inlined, it crowds the machine's main loop out of the processor's registers. The
-// toolchain has no way to forbid that, so what it calls is `inline`, which makes it too large.
-pub fn Cycles.repeat(
+pub inline fn Cycles.repeat(
   edit self,
   board: Board,
   code: Code,
@@ -120,8 +117,8 @@ inline fn Cycles.search(
     // A search supposes that chains go on, so it can come to a large rule that the net never uses.
     is_used = rule == site.rule() or uses.item(rule) > 0
     if not is_used and board.rules[rule].body.peers.size > max_unused_ports { return none }
-    start = try code.find_start(board, a, b)
-    code.run(edit scrap, edit @registers, start, pair, (edit _heap, _, _, _) => false)
+    code.run(edit scrap, edit @registers, try code.find_start(board, a, b), pair)
+    u32(rule)
   })
 
   edit cycles = @sites.change(site.number)

@@ -8,6 +8,7 @@ import ./diagram { Kind, TooLarge }
 import ./heap { Full, Heap, Pair }
 import ./outline { Draft }
 import ./sharing { opened }
+import ./sites { Site }
 import ./sparse { Sparse }
 import ./sweeps { Sweeps }
 
@@ -21,36 +22,28 @@ fn Schedule.takes_shortcuts(self) -> Bool { @order == :newest and @limit is none
 
 // A machine is set up once for a board's rules and a schedule, and can then reduce many nets.
 pub type Machine {
-  board: read Board,
-  schedule: Schedule,
-  code: Code,  // It has shortcuts just if the schedule takes them.
-
-  // Scratch space. What one net leaves here can't affect another.
-  registers: List<Block>,
-  recent: List<Lookup>,  // By a hash of the two kinds.
-  guesses: List<Guess>,  // By the start of the program that came before.
-
-  // The net, and all that `load` has to reset.
+  // The net, and all that `load` has to reset. The main loop is quickest with the heap first.
   pub heap: Heap,
   uses: Sparse<Int>,  // By rule, apart from the uses in shortcuts.
   pub cycles: Cycles,
   sweeps: Sweeps,
+
+  board: read Board,
+  schedule: Schedule,
+  code: Frozen<Code>,  // It has shortcuts just if the schedule takes them.
+  scratch: Scratch? = none,
 }
 
 // Compiles the rules. The machine's net is empty.
 pub fn Machine.new(board: Board, schedule: Schedule) -> Machine {
-  code = Code(board, schedule.takes_shortcuts())
   Machine {
-    board,
-    schedule,
-    registers: code.new_registers(),
-    recent: List.filled(lookups, Lookup {}),
-    guesses: List.filled(code.instructions.size, Guess { entry: 0, start: code.table[0] }),
-    code,
     heap: Heap.empty(),
     uses: Sparse(board.rules.size, 0),
     cycles: Cycles(board),
     sweeps: Sweeps(board),
+    board,
+    schedule,
+    code: Frozen.of(Code(board, schedule.takes_shortcuts())),
   }
 }
 
@@ -105,16 +98,31 @@ inline fn take_oldest(edit pairs: List<Pair>, edit taken: Int) -> Pair? {
 
 // The table's entry for the pair that came after a program the last time. If it's the same again,
 // the processor can start on the instructions before it has loaded the pair's tags.
-data Guess { entry: u16, start: u32 }
+data Guess { entry: u32, start: u32 }
 
 // A pair that wasn't in the table, and where its program starts.
 data Lookup { kinds: (Kind, Kind)? = none, start: u32? = none }
 
 const lookups = 1024
 
+// The room that the main loop needs. What one net leaves here can't affect another.
+type Scratch {
+  registers: List<Block>,
+  recent: List<Lookup>,  // By a hash of the two kinds.
+  guesses: List<Guess>,  // By the start of the program that came before.
+}
+
+fn Scratch.new(code: Code) -> Scratch {
+  Scratch {
+    registers: code.new_registers(),
+    recent: List.filled(lookups, Lookup {}),
+    guesses: List.filled(code.instructions.size, Guess { entry: 0, start: code.table[0] }),
+  }
+}
+
 // It's the same as `Code.find_start`, but quicker for a pair that has come recently.
-inline fn find_start(board: Board, code: Code, edit recent: [Lookup], a: Kind, b: Kind) -> u32? {
-  edit lookup = recent[(37 * Int(a) + b) % lookups]
+inline fn Scratch.find_start(edit self, board: Board, code: Code, a: Kind, b: Kind) -> u32? {
+  edit lookup = @recent[(37 * Int(a) + b) % lookups]
   if lookup.kinds != (a, b) {
     lookup = Lookup { kinds: (a, b), start: code.find_start(board, a, b) }
   }
@@ -123,54 +131,102 @@ inline fn find_start(board: Board, code: Code, edit recent: [Lookup], a: Kind, b
 }
 
 fn Machine.reduce_by(edit self, take_pair: fn(edit List<Pair>) -> Pair?) -> Bool fails Full {
-  with_shortcuts = @schedule.takes_shortcuts()
-  limit = @schedule.limit else -1
+  // The loop is up to a quarter slower if it reaches these through the machine. A net that outgrows
+  // the heap loses the scratch space, and the next makes it again.
+  code = copy @code
+  var scratch = @scratch.take() else Scratch(code)
 
-  // These are sliced once, so that the loop needn't fetch them from the machine for each pair.
-  table = @code.table[..table_width * table_width]
-  edit registers = @registers[..]
-  edit guesses = @guesses[..]
+  with_shortcuts = @schedule.takes_shortcuts()
+  limit = @schedule.limit else Int.max_value()
+  table = code.table[..table_width * table_width]
   var start = not_in_table, rewrites = 0
   while take_pair(edit @heap.pairs) is some(taken) {
     var pair = taken
-    entry = u16(Int(@heap.tags[pair.a]) * table_width + @heap.tags[pair.b])
-    if guesses[start].entry != entry { guesses[start] = Guess { entry, start: table[entry] } }
-    start = guesses[start].start
+    entry = u32(Int(@heap.tags[pair.a]) * table_width + @heap.tags[pair.b])
+    guess = copy scratch.guesses[start]
+    if guess.entry == entry {
+      start = guess.start
+    } else {
+      scratch.guesses[start] = Guess { entry, start: table[entry] }
+      start = table[entry]
+    }
+
     if start == not_in_table {
       if with_shortcuts and @sweeps.sweep_pair(@board, edit @heap, pair) { continue }
       pair.a = opened(@board, edit @heap, pair.a)
       pair.b = opened(@board, edit @heap, pair.b)
       (a, b) = (@heap.kind(pair.a), @heap.kind(pair.b))
-      start = find_start(@board, @code, edit @recent, a, b) else {
+      start = scratch.find_start(@board, code, a, b) else {
         @heap.stuck.push(pair)
         continue
       }
     }
 
-    if rewrites == limit {
+    if rewrites >= limit {
       @heap.pairs.push(pair)
+      @scratch = scratch
       return false
     }
 
     rewrites += 1
-    rule = @code.run(
-      edit @heap,
-      edit registers,
-      start,
-      pair,
-      (edit heap, shortcut, node, agent) => {
-        match shortcut {
-          :repeat(site) => @cycles.is_worth_trying(heap, site, node)
-            and @cycles.repeat(@board, @code, @uses, edit heap, rewrites, site, node, agent)
-          :share(site) => @sweeps.share(@board, edit heap, rewrites, site, node, agent)
-        }
-      },
-    )
-
-    if rule is some(used) { @uses.change(used) += 1 }
+    @rewrite(code, edit scratch.registers, start, pair, rewrites)
   }
 
+  @scratch = scratch
   true
+}
+
+// Rewrites a pair, or takes a shortcut that does so.
+inline fn Machine.rewrite(
+  edit self,
+  code: Code,
+  edit registers: [Block],
+  start: u32,
+  pair: Pair,
+  rewrites: Int,
+) fails Full {
+  registers[1] = pair.b
+  registers[0] = pair.a
+  instructions = code.instructions[..]
+  var at = Int(start)
+  loop {
+    instruction = instructions[at]
+    match instruction {
+      :try_shortcut(:repeat(site), side) => {
+        chain = registers[side]
+        if @cycles.is_worth_trying(@heap, site, chain)
+            and @repeat(code, rewrites, site, chain, registers[1 - side]) {
+          return
+        }
+      }
+      :try_shortcut(:share(site), side) => {
+        if @sweeps.share(@board, edit @heap, rewrites, site, registers[side], registers[1 - side]) {
+          return
+        }
+      }
+      :finish(rule) => {
+        @uses.change(rule) += 1
+        return
+      }
+      else => instruction.execute(edit @heap, edit registers)
+    }
+
+    at += 1
+  }
+}
+
+// This call keeps the cycles' code out of the main loop, which it would crowd out of the
+// processor's registers. Nothing can forbid inlining, so it relies on `Cycles.repeat` being
+// `inline` and large.
+fn Machine.repeat(
+  edit self,
+  code: Code,
+  rewrites: Int,
+  site: Site,
+  chain: Block,
+  agent: Block,
+) -> Bool fails Full {
+  @cycles.repeat(@board, code, @uses, edit @heap, rewrites, site, chain, agent)
 }
 
 // Returns how many times each rule has been used, by its position. It leaves out most that haven't.
