@@ -4,7 +4,8 @@
 // connections, the pairs and the boxes, and has to come to each block once. Any nodes that it
 // doesn't come to are in vicious circles, or hang from one.
 import ./blocks {
-  Block, Link, blocks_for, box, cell_at, cell_of, is_main, link_to, max_blocks, rare,
+  Block, Link, blocks_for, box_tag, cell_at, cell_of, is_main, leads_to_shared_leaf, link_to,
+  max_blocks, quick_kinds,
 }
 import ./board { Board }
 import ./diagram { TooLarge }
@@ -131,7 +132,8 @@ spec fn Audit.is_in_order(self) -> Bool {
     and @block_count == total_size(@board.kinds, @heap, @nodes)
     and (every block, count in @shared_links { count == 0 or is_shared(@heap, block) })
     and every tag, has_two in @has_two_ports {
-      not has_two or (tag < rare and tag < @board.kinds.size and @board.kinds[tag].arity == 2)
+      not has_two
+        or (tag < quick_kinds and tag < @board.kinds.size and @board.kinds[tag].arity == 2)
     }
 }
 
@@ -210,8 +212,8 @@ fn Audit.new(board: Board, heap: Heap) -> Audit {
   claim every cell: Int { result.wire_balance(cell) == 0 }
   claim every block: Block { result.link_balance(block) == 0 }
 
-  var has_two_ports = [false; 256], shared_end: Size = rare
-  for tag, kind in board.kinds.first_items(rare) { has_two_ports[tag] = kind.arity == 2 }
+  var has_two_ports = [false; 256], shared_end: Size = quick_kinds
+  for tag, kind in board.kinds.first_items(quick_kinds) { has_two_ports[tag] = kind.arity == 2 }
   for tree, _ in heap.censuses { shared_end = max(shared_end, Int(tree) + 1) }
   Audit {
     board,
@@ -333,11 +335,15 @@ fn Audit.walk(edit self) {
 inline fn Audit.count_if_shared(edit self, link: Link) -> Bool {
   proved require @is_in_order()
   claim @is_in_order() and @keeps_blocks(old self) and @keeps_wires(old self)
-  claim if result { @gains_link(old self, link) } else { @keeps_links(old self) and link >= rare }
+  claim if result {
+    @gains_link(old self, link)
+  } else {
+    @keeps_links(old self) and link >= quick_kinds
+  }
 
-  if link >= rare and not is_box(@heap, link) { return false }
+  if not leads_to_shared_leaf(link) and not is_box(@heap, link) { return false }
   @shared_links[link] += 1
-  @ports += Int(link < rare)
+  @ports += Int(leads_to_shared_leaf(link))
   true
 }
 
@@ -352,7 +358,7 @@ inline fn Audit.check_node(edit self, node: Block) {
   arity = @board.kinds[kind].arity
   size = blocks_for(kind, arity)
   if size == 0
-      or node < rare
+      or leads_to_shared_leaf(node)
       or node + size > @heap.tags.size
       or is_box(@heap, node)
       or (arity == 1 and @heap.run_length(node) == 0) {
@@ -422,7 +428,9 @@ fn check_shared_links(board: Board, heap: Heap, shared_links: [u32]) {
 
   for block, count in shared_links {
     if count == 0 { continue }
-    is_leaf = block < rare and heap.tags[block] == block and board.kinds[block].arity == 0
+    is_leaf = leads_to_shared_leaf(Block(block))
+      and heap.tags[block] == block
+      and board.kinds[block].arity == 0
     if not is_leaf and not heap.censuses.has(Block(block)) {
       panic("a wire leads to something that isn't a leaf or a box")
     }
@@ -454,7 +462,7 @@ inline fn Audit.pass_items(edit self, first: Block) -> Block {
   // A list's nodes are mostly neighbors, so the word with their marks is kept out of memory.
   var place = node / 64, word = words[place]
   spec var nodes = @nodes
-  while node >= rare and @has_two_ports[tags[node]] {
+  while not leads_to_shared_leaf(node) and @has_two_ports[tags[node]] {
     invariant total_size(@board.kinds, @heap, nodes) == @block_count + count
     invariant every block: Int {
       Int(is_marked(words.with_item_at(place, word), block))
@@ -478,8 +486,8 @@ inline fn Audit.pass_items(edit self, first: Block) -> Block {
     if not is_main(item) or not is_main(rest) { break }
 
     // Which of the two an item is can be hard to predict, so they're told apart without a branch.
-    is_boxed = Int(tags[item] == box)
-    if is_boxed + Int(item < rare) == 0 { break }
+    is_boxed = Int(tags[item] == box_tag)
+    if is_boxed + Int(leads_to_shared_leaf(item)) == 0 { break }
     if node / 64 != place {
       words[place] = word
       place = node / 64

@@ -29,14 +29,19 @@ pub inline fn cell_of(node: Block, slot: Int) -> Int { 2 * Int(node) + slot - 1 
 
 pub inline fn length_cell(run: Block) -> Int { cell_of(run, 2) }
 
-// A kind's tag is its number. The kinds from this one on all have this tag.
-pub const rare = 254
+// The first kinds are the quick ones, whose tag is their number. The rest are rare.
+pub const quick_kinds = 254
+
+// The tag of every rare kind. The heap has another list that says which it is.
+pub const rare_tag = quick_kinds
 
 // The tag of a block that stands for a shared tree. See sharing.stet.
-pub const box = 255
+pub const box_tag = rare_tag + 1
 
-// The block that a kind's leaves share has the kind's number too.
-pub inline fn is_shared_leaf(kind: Kind, arity: Size) -> Bool { arity == 0 and kind < rare }
+// The leaves of a quick kind share the block that has the kind's number.
+pub inline fn is_shared_leaf(kind: Kind, arity: Size) -> Bool { arity == 0 and kind < quick_kinds }
+
+pub inline fn leads_to_shared_leaf(link: Link) -> Bool { link < quick_kinds }
 
 // Returns how many blocks a node has to itself.
 pub inline fn blocks_for(kind: Kind, arity: Size) -> Int {

@@ -4,7 +4,7 @@
 // equation can be large, so its nodes go straight into a heap, and the Sketch only joins its terms
 // and named wires. There it has a stub for each port that's on such a wire, whose kind is that
 // port's link.
-import ./blocks { Block, Link, cell_at, cell_of, is_main, link_to, rare }
+import ./blocks { Block, Link, cell_at, cell_of, is_main, leads_to_shared_leaf, link_to }
 import ./board { Board, Definition, Symbol }
 import ./diagram { Diagram, Kind, Port, TooLarge }
 import ./heap { Full, Heap, first_outside_cell }
@@ -219,7 +219,7 @@ fn Body.learn(edit self, board: Board, text: [u8], size: Int, start: PhraseStart
   @phrases.grow_to(slot_count, Phrase {})
   if not @phrases[slot_of(key)].is_unused() { return }
   var item = heap.cells[cell_of(node, 1)]
-  if item >= rare {
+  if not leads_to_shared_leaf(item) {
     census =
       sharing.survey(board, heap, item, kind => board.kinds[kind].arity <= 1).census else return
     item = sharing.share(edit heap, item, census)
@@ -286,7 +286,9 @@ pub fn Body.finish(edit self, board: Board, wires: Diagram) -> Outline fails Too
 pub fn Body.finish_net(edit self, board: Board, wires: Diagram) -> Draft fails TooManyLoops {
   var heap = @heap.take() else panic("a net has a heap")
   for phrase in @phrases {
-    if phrase.item >= rare { sharing.add_copies(edit heap, phrase.item, phrase.uses) }
+    if not leads_to_shared_leaf(phrase.item) {
+      sharing.add_copies(edit heap, phrase.item, phrase.uses)
+    }
   }
 
   if not @parts.is_empty() { return Draft(heap, @finish(board, wires)) }

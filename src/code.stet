@@ -1,7 +1,7 @@
 // Encodes a wiring program for the machine. Each step becomes the instruction for its sort of
 // ports, main or auxiliary, so that the machine needn't ask which they are. Without shortcuts the
 // steps stay in order, since that decides which new pair is the newest.
-import ./blocks { Block, blocks_for, cell_of, is_shared_leaf, rare }
+import ./blocks { Block, blocks_for, cell_of, is_shared_leaf, quick_kinds }
 import ./board { Board }
 import ./diagram { Kind }
 import ./heap { Full, Heap, Pair, spare_block }
@@ -13,7 +13,7 @@ import ./wiring { Place, Register, Step }
 // The machine's registers begin with the pair, in the order that it was joined, and the spare. Then
 // there's one for each shared leaf, which always holds its block, and the rest are for new nodes.
 pub const first_leaf_register: Register = wiring.spare + 1
-pub const first_new_register: Register = first_leaf_register + rare
+pub const first_new_register: Register = first_leaf_register + quick_kinds
 
 // cycles.stet and sweeps.stet explain these.
 pub type Shortcut = repeat(Site) | share(Site)
@@ -89,7 +89,7 @@ pub fn Code.new(board: Board, with_shortcuts: Bool) -> Code {
     forward = code.add(board, u32(at), encode(board, u32(at), steps, [0, 1], with_shortcuts))
     backward = code.add(board, u32(at), encode(board, u32(at), steps, [1, 0], with_shortcuts))
     code.starts.push([forward, backward])
-    if max(rule.left, rule.right) < rare {
+    if max(rule.left, rule.right) < quick_kinds {
       code.table[rule.right * table_width + rule.left] = backward
       code.table[rule.left * table_width + rule.right] = forward
     }
@@ -117,7 +117,7 @@ pub fn Code.run(self, edit heap: Heap, edit registers: [Block], start: u32, pair
 pub fn Code.new_registers(self) -> List<Block> {
   var registers = List.filled(@registers, Block(0))
   registers[wiring.spare] = spare_block
-  for kind in 0..Kind(rare) { registers[first_leaf_register + kind] = kind }
+  for kind in 0..Kind(quick_kinds) { registers[first_leaf_register + kind] = kind }
   registers
 }
 

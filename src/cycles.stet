@@ -4,7 +4,7 @@
 //
 // A shortcut only does rewrites that the net could have done next, which can't change the outcome.
 // cycle_search.stet finds the cycles, and patience.stet says when to search.
-import ./blocks { Block, cell_of, max_blocks, rare }
+import ./blocks { Block, cell_of, max_blocks, rare_tag }
 import ./board { Board }
 import ./code { Code }
 import ./cycle_search { find_cycle }
@@ -168,7 +168,7 @@ spec fn Role.allows(self, heap: Heap, link: Int, passes: Int) -> Bool {
 }
 
 spec fn faces(heap: Heap, link: Int, kind: Kind) -> Bool {
-  link < max_blocks and heap.tags.get(link) == min(kind, rare) and heap.kind_at(link) == kind
+  link < max_blocks and heap.tags.get(link) == min(kind, rare_tag) and heap.kind_at(link) == kind
 }
 
 inline fn Cycle.count_passes(self, heap: Heap, chain: Block, agent: Block) -> u32 {

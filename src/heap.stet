@@ -4,7 +4,8 @@
 // The first blocks are the shared leaves. Then come the wiring programs' spare cell, the cells of
 // the net's outside connections, and the nodes.
 import ./blocks {
-  Block, Link, blocks_for, cell_at, cell_of, is_main, length_cell, link_to, max_blocks, rare,
+  Block, Link, blocks_for, cell_at, cell_of, is_main, length_cell, link_to, max_blocks, quick_kinds,
+  rare_tag,
 }
 import ./diagram { Kind }
 import ./netlist { Netlist, adds_wire, moves_wire, splices_wires }
@@ -14,7 +15,7 @@ import ./soundness { length_at }
 // The net needs more memory than 32-bit links can address.
 pub data Full {}
 
-pub const spare_block: Block = rare
+pub const spare_block: Block = quick_kinds
 pub const first_outside_cell = cell_of(spare_block + 1, 1)
 
 // Ends a list of free blocks, in which each one's first cell has the next.
@@ -31,7 +32,7 @@ pub data Pair { a: Block, b: Block }
 pub type Heap {
   pub cells: List<Link>,
   pub tags: List<u8>,
-  rare_kinds: List<Kind> = [],  // By block, as far as the last one whose tag is `rare`.
+  rare_kinds: List<Kind> = [],  // By block, as far as the last one whose tag is `rare_tag`.
   pub readonly outside: Size,
   pub readonly first_node: Size,
   pub capacity: Int = max_blocks,
@@ -59,7 +60,7 @@ pub fn Heap.new(outside: Size) -> Heap fails Full {
   if first_node > max_blocks { fail Full {} }
   Heap {
     cells: List.filled(2 * first_node, Link(0)),
-    tags: List.filled_by(first_node, block => u8(min(block, rare))),
+    tags: List.filled_by(first_node, block => u8(min(block, rare_tag))),
     outside,
     first_node,
   }
@@ -71,20 +72,24 @@ pub fn Heap.empty() -> Heap {
 
 pub inline fn Heap.kind(self, node: Block) -> Kind {
   tag = @tags[node]
-  if tag < rare { tag } else { @rare_kinds[node] }
+  if tag < rare_tag { tag } else { @rare_kinds[node] }
 }
 
 // The same for claims, which need an answer for any block. It's -1 if there's no kind.
 pub spec fn Heap.kind_at(self, block: Int) -> Int {
   tag = @tags.get(block) else return -1
-  if tag < rare { return tag }
+  if tag < rare_tag { return tag }
   if @rare_kinds.get(block) is some(kind) { kind } else { -1 }
 }
 
 // Whether a link leads to the main port of a node of this kind, and not to a box.
 pub inline fn Heap.leads_to(self, link: Link, kind: Kind) -> Bool {
   if not is_main(link) { return false }
-  if kind < rare { @tags[link] == kind } else { @tags[link] == rare and @rare_kinds[link] == kind }
+  if kind < quick_kinds {
+    @tags[link] == kind
+  } else {
+    @tags[link] == rare_tag and @rare_kinds[link] == kind
+  }
 }
 
 // Whether every block that had a kind still has it, but for this one.
@@ -108,11 +113,11 @@ pub spec fn Heap.has_cells_for_blocks(self) -> Bool { @cells.size == 2 * @tags.s
 pub inline fn Heap.label(edit self, node: Block, kind: Kind) {
   claim @kind_at(node) == kind and @keeps_kinds(old self, node) and @tags.size == old @tags.size
 
-  if kind < rare { @tags[node] = u8(kind) } else { @label_rare(node, kind) }
+  if kind < quick_kinds { @tags[node] = u8(kind) } else { @label_rare(node, kind) }
 }
 
 fn Heap.label_rare(edit self, node: Block, kind: Kind) {
-  @tags[node] = rare
+  @tags[node] = rare_tag
   @rare_kinds.grow_to(Int(node) + 1, 0)
   @rare_kinds[node] = kind
 }
@@ -326,7 +331,7 @@ pub inline fn Heap.is_continued(self, run: Block) -> Bool {
   next = @cells[cell_of(run, 1)]
   is_main(next)
     and @tags[next] == @tags[run]
-    and (@tags[run] < rare or @rare_kinds[next] == @rare_kinds[run])
+    and (@tags[run] < rare_tag or @rare_kinds[next] == @rare_kinds[run])
 }
 
 // Merges into a run the ones that continue it. Nothing does that as they're made, since a link to a

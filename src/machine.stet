@@ -1,6 +1,6 @@
 // Reduces a net: takes a pair, looks up the wiring program for its two kinds, and runs it.
 import random
-import ./blocks { Block, rare }
+import ./blocks { Block }
 import ./board { Board }
 import ./code { Code, not_in_table, table_width }
 import ./cycles { Cycles }

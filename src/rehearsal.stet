@@ -3,7 +3,7 @@
 // trust from the compiler or the encoder. rewriting.stet proves that this check is enough.
 part rewriting, proofs/rehearsal
 
-import ./blocks { Block, blocks_for, is_shared_leaf, max_blocks, rare }
+import ./blocks { Block, blocks_for, is_shared_leaf, max_blocks, quick_kinds }
 import ./board { Board, Rule }
 import ./code { Instruction, first_leaf_register, first_new_register }
 import ./diagram { Diagram, Kind, Port }

@@ -1,7 +1,9 @@
 // The machine is quickest on the first kinds (see blocks.stet), and those may be ones that a run
 // never uses. So the kinds that it can come to are moved ahead of the rest. They keep their own
 // order, which is all that the output depends on, and none of them gets a higher number.
-import ./blocks { Block, Link, blocks_for, cell_of, is_main, is_shared_leaf, rare }
+import ./blocks {
+  Block, Link, blocks_for, cell_of, is_main, is_shared_leaf, leads_to_shared_leaf, quick_kinds,
+}
 import ./board { Board }
 import ./diagram { Kind }
 import ./heap { Heap, Pair, first_outside_cell }
@@ -10,10 +12,10 @@ import ./sharing { is_box }
 // Returns each kind's new number, or none if that would gain nothing. It goes by the board's net
 // and equations, so the board should only have those that are to be reduced.
 pub fn new_numbers(board: Board) -> List<Kind>? {
-  if board.kinds.size <= rare { return none }
+  if board.kinds.size <= quick_kinds { return none }
   is_reachable = reachable_kinds(board)
   order = List.filled_by(board.kinds.size, at => Kind(at)).sorted_by(kind => not is_reachable[kind])
-  if order[..rare].all(kind => kind < rare) { return none }
+  if order[..quick_kinds].all(kind => kind < quick_kinds) { return none }
 
   var numbers = List.filled(order.size, Kind(0))
   for number, kind in order { numbers[kind] = Kind(number) }
@@ -68,7 +70,7 @@ pub data Found { kinds: List<Bool>, definitions: List<Bool> }
 
 // Notes the kind of a shared leaf, if the link leads to one.
 pub inline fn Found.add_link(edit self, link: Link) {
-  if link < rare { @kinds[link] = true }
+  if leads_to_shared_leaf(link) { @kinds[link] = true }
 }
 
 // The heap may have vacant ports. A stale link there can add a kind, which does no harm.

@@ -80,7 +80,7 @@ spec fn is_ready(
   net.is_in(heap)
     and heap.has_cells_for_blocks()
     and body.peers.size <= net.links.size
-    and (every kind in 0..rare { block_in(registers, first_leaf_register + kind) == kind })
+    and (every kind in 0..quick_kinds { block_in(registers, first_leaf_register + kind) == kind })
     and is_one_node(board, heap, left_node, rule.left)
     and is_one_node(board, heap, right_node, rule.right)
     and every port in 0..body.peers.size {
@@ -161,7 +161,7 @@ spec fn arity_of(board: Board, kind: Kind) -> Int {
 // Whether a block is a node of this kind, and not a longer run.
 spec fn is_one_node(board: Board, heap: Heap, block: Int, kind: Kind) -> Bool {
   arity = arity_of(board, kind)
-  if arity == 0 and kind < rare {
+  if arity == 0 and kind < quick_kinds {
     block == kind
   } else {
     heap.kind_at(block) == kind and (arity != 1 or length_at(heap, block) == 1)

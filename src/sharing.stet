@@ -1,9 +1,9 @@
 // Shared trees. A tree is closed if every auxiliary port in it has a main port on its wire. No
 // rewrite can touch it but through its root, so all its copies can be one tree in the heap.
 //
-// Links to such a tree go to its box, which is a block with the tag `box`. The box's cells hold the
+// Links to such a tree go to its box, which is a block with `box_tag`. The box's cells hold the
 // root and the number of those links. A copy is opened when it meets a node that takes it apart.
-import ./blocks { Block, Link, blocks_for, box, cell_of, is_main, rare }
+import ./blocks { Block, Link, blocks_for, box_tag, cell_of, is_main, leads_to_shared_leaf }
 import ./board { Board }
 import ./diagram { Kind }
 import ./heap { Full, Heap }
@@ -30,7 +30,7 @@ inline fn Census.add(
   is_new
 }
 
-pub inline fn is_box(heap: Heap, node: Block) -> Bool { heap.tags[node] == box }
+pub inline fn is_box(heap: Heap, node: Block) -> Bool { heap.tags[node] == box_tag }
 
 pub inline fn root_of(heap: Heap, tree: Block) -> Block { heap.cells[cell_of(tree, 1)] }
 
@@ -102,7 +102,7 @@ pub fn survey(board: Board, heap: Heap, root: Block, accepts: fn(Kind) -> Bool) 
 // Puts a tree whose root is vacant in a box, as its only copy.
 pub fn share(edit heap: Heap, root: Block, take census: Census) -> Block fails Full {
   tree = heap.allocate(1)
-  heap.tags[tree] = box
+  heap.tags[tree] = box_tag
   heap.cells[cell_of(tree, 1)] = root
   heap.cells[cell_of(tree, 2)] = 1
   heap.censuses[tree] = census
@@ -125,7 +125,7 @@ pub fn release(board: Board, edit heap: Heap, tree: Block) {
   while pending.pop() is some(node) {
     if is_box(heap, node) {
       if remove_copy(edit heap, node) is some(root) { pending.push(root) }
-    } else if node >= rare {
+    } else if not leads_to_shared_leaf(node) {
       kind = heap.kind(node)
       arity = board.kinds[kind].arity
       for slot in 1..=arity { pending.push(heap.cells[cell_of(node, slot)]) }
@@ -166,7 +166,7 @@ inline fn duplicate(board: Board, edit heap: Heap, node: Block, edit unfinished:
   for slot in 1..=arity {
     child = heap.cells[cell_of(node, slot)]
     heap.hang(child, cell_of(twin, slot))
-    if child >= rare { unfinished.push(cell_of(twin, slot)) }
+    if not leads_to_shared_leaf(child) { unfinished.push(cell_of(twin, slot)) }
   }
 
   twin

@@ -1,6 +1,6 @@
 // What it means for every port in a heap to have exactly one wire. Nothing here is run: audit.stet
 // is proved to accept only the heaps that this describes.
-import ./blocks { Block, box, max_blocks, rare }
+import ./blocks { Block, box_tag, max_blocks, quick_kinds }
 import ./board { Declaration }
 import ./heap { Heap, Pair, first_outside_cell }
 
@@ -86,13 +86,15 @@ pub spec fn leads_back(heap: Heap, cell: Int) -> Bool {
   far != cell and 0 <= far < heap.cells.size and far_cell(heap, far) == cell
 }
 
-pub spec fn is_boxed(heap: Heap, block: Int) -> Bool { heap.tags.get(block) == box }
+pub spec fn is_boxed(heap: Heap, block: Int) -> Bool { heap.tags.get(block) == box_tag }
 
 // Whether many links may lead to a block.
-pub spec fn is_shared(heap: Heap, block: Int) -> Bool { block < rare or is_boxed(heap, block) }
+pub spec fn is_shared(heap: Heap, block: Int) -> Bool {
+  block < quick_kinds or is_boxed(heap, block)
+}
 
 pub spec fn is_leaf(kinds: [Declaration], heap: Heap, block: Int) -> Bool {
-  block < rare and heap.kind_at(block) == block and arity_at(kinds, heap, block) == 0
+  block < quick_kinds and heap.kind_at(block) == block and arity_at(kinds, heap, block) == 0
 }
 
 // It's -1 if the block's kind isn't declared.

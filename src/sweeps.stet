@@ -3,7 +3,7 @@
 // has to change the number of copies, and count the rewrites from the tree's census.
 //
 // Erasers and copiers are known by the shape of their rules.
-import ./blocks { Block, cell_of, is_shared_leaf, max_blocks, rare }
+import ./blocks { Block, cell_of, is_shared_leaf, max_blocks, quick_kinds }
 import ./board { Board, Rule }
 import ./diagram { Diagram, Kind, Port }
 import ./heap { Full, Heap, Pair }
@@ -177,10 +177,10 @@ spec fn is_sweep_by(board: Board, rule: Rule, agent: Int, other: Int) -> Bool {
 pub fn Sweeps.new(board: Board) -> Sweeps {
   claim lists_sweeps(board, result.rules)
 
-  kinds = min(board.kinds.size, rare)
+  kinds = min(board.kinds.size, quick_kinds)
   var rules = List.filled(kinds, List<u32?>())
   for at, rule in board.rules {
-    if max(rule.left, rule.right) >= rare { continue }
+    if max(rule.left, rule.right) >= quick_kinds { continue }
     for side, (agent, other) in [(rule.left, rule.right), (rule.right, rule.left)] {
       if not is_sweep(board, rule, side) { continue }
       rules[agent].grow_to(kinds, none)
@@ -203,7 +203,7 @@ inline fn Sweeps.find_rule(self, board: Board, agent: Kind, other: Kind) -> u32?
     board.rules.get(at) is some(rule) and is_sweep_by(board, rule, agent, other)
   }
 
-  if max(agent, other) >= rare { return find_rare_rule(board, agent, other) }
+  if max(agent, other) >= quick_kinds { return find_rare_rule(board, agent, other) }
   try (try @rules.get(agent)).get(other)
 }
 

@@ -1,7 +1,9 @@
 // Prints a net straight from the heap, if all its nodes hang from outside connections, as in most
 // results. Their order is then fixed, so they needn't be numbered first. The text is the same as
 // printer.stet's, which prints any net.
-import ./blocks { Block, Link, box, cell_at, cell_of, is_main, link_to, rare }
+import ./blocks {
+  Block, Link, box_tag, cell_at, cell_of, is_main, leads_to_shared_leaf, link_to, quick_kinds,
+}
 import ./board { Board }
 import ./heap { Heap, first_outside_cell }
 import ./printer
@@ -64,7 +66,7 @@ pub fn write_net<E>(board: Board, outside_names: [Text], heap: Heap, add: fn([u8
     wire_prefix: printer.unused_prefix(outside_names),
   }
 
-  for tag, kind in board.kinds.first_items(rare) {
+  for tag, kind in board.kinds.first_items(quick_kinds) {
     if kind.arity == 2 { out.pair_openers[tag] = Snippet("{kind.name}(") }
   }
 
@@ -189,7 +191,7 @@ inline fn Printer.write_items(edit self, edit cell: Int) -> Int {
 
 // Writes a leaf or a shared number, and returns true, if its text is short.
 fn Printer.write_memo<E>(edit self, link: Link, add: fn([u8]) fails E) -> Bool fails E {
-  if link >= rare and not is_box(@heap, link) { return false }
+  if not leads_to_shared_leaf(link) and not is_box(@heap, link) { return false }
   if @memos[link % memo_size].link != link {
     text = Snippet(@short_text(unboxed(@heap, link)) else return false)
     if text.size == 0 { return false }
@@ -206,7 +208,7 @@ fn Printer.short_text(self, node: Block) -> Text? {
   declaration = @board.kinds[@heap.kind(node)]
   if declaration.arity == 0 { return declaration.name }
   leaf = @heap.cells[cell_of(node, 1)]
-  if declaration.arity > 1 or leaf >= rare { return none }
+  if declaration.arity > 1 or not leads_to_shared_leaf(leaf) { return none }
   length = @heap.run_length(node)
   "{declaration.name}{if length > 1 { "^{length}" } else { "" }}({@board.kinds[leaf].name})"
 }

@@ -52,7 +52,7 @@ spec fn Rehearsal.is_start(self, board: Board, rule: Rule, sides: [Register; 2])
     })
     and (every register, node in @nodes {
       if node.kind is some(kind) {
-        (arity_of(board, kind) > 0 or kind >= rare)
+        (arity_of(board, kind) > 0 or kind >= quick_kinds)
           and ((register == sides[0] and kind == rule.left)
             or (register == sides[1] and kind == rule.right))
       }
@@ -186,7 +186,7 @@ spec fn Rehearsal.has_all_wires(self, body: Diagram, homes: [Register]) -> Bool 
 spec fn Rehearsal.has_all_nodes(self, board: Board, body: Diagram, homes: [Register]) -> Bool {
   every node, kind in body.layout.kinds {
     register = homes.get(node) else 0
-    if arity_of(board, kind) == 0 and kind < rare {
+    if arity_of(board, kind) == 0 and kind < quick_kinds {
       register == first_leaf_register + kind
     } else {
       @nodes.get(register) is some(held)
@@ -227,7 +227,7 @@ spec fn Rehearsal.has_room(self, body: Diagram, registers: [Block], net: Netlist
   @is_tidy(body)
     and @nodes_are_apart(body, registers, net)
     and body.peers.size <= net.links.size
-    and every kind in 0..rare { block_in(registers, first_leaf_register + kind) == kind }
+    and every kind in 0..quick_kinds { block_in(registers, first_leaf_register + kind) == kind }
 }
 
 spec fn Rehearsal.knows_the_nodes(self, heap: Heap, registers: [Block]) -> Bool {
