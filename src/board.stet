@@ -1,7 +1,8 @@
 // Everything that the input defines: the kinds of node, named diagrams, rules, equations and the
 // net.
 import ./diagram { Diagram, Kind }
-import ./outline { Draft, Outline }
+import ./draft { Draft }
+import ./outline { Outline }
 import ./renumbering
 import ./wildcard { Wildcard }
 

@@ -7,9 +7,10 @@
 import ./blocks { Block, Link, cell_at, cell_of, is_main, leads_to_shared_leaf, link_to }
 import ./board { Board, Definition, Symbol }
 import ./diagram { Diagram, Kind, Port, TooLarge }
+import ./draft { Draft }
 import ./heap { Full, Heap, first_outside_cell }
 import ./input { Position }
-import ./outline { Draft, Outline, Part, TooManyLoops }
+import ./outline { Outline, Part, TooManyLoops }
 import ./phrases { Phrase, find_commas, key_of, max_phrase, slot_count, slot_of, window }
 import ./sharing
 import ./sketch { End, Sketch }

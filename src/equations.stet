@@ -1,8 +1,8 @@
 // Checks an equation, by reducing both of its sides and comparing what's left.
 import ./board { Board }
+import ./draft { Draft }
 import ./machine { Machine }
 import ./outcome { Outcome }
-import ./outline { Draft }
 
 pub type Verdict = holds(Outcome) | differs(left: Outcome, right: Outcome) | undecided
 

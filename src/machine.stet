@@ -5,8 +5,8 @@ import ./board { Board }
 import ./code { Code, not_in_table, table_width }
 import ./cycles { Cycles }
 import ./diagram { Kind, TooLarge }
+import ./draft { Draft }
 import ./heap { Full, Heap, Pair }
-import ./outline { Draft }
 import ./sharing { opened }
 import ./sites { Site }
 import ./sparse { Sparse }

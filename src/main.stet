@@ -3,12 +3,12 @@ import cli
 import io
 import system
 import ./board { Board, Equation }
+import ./draft { Draft }
 import ./equations
 import ./heap { Full }
 import ./input { ParseError }
 import ./machine { Machine, Order, Schedule }
 import ./outcome { Outcome }
-import ./outline { Draft }
 import ./parser
 import ./wiring
 

@@ -3,10 +3,12 @@
 import ./board { Board, Definition, Equation, Net, Rule, Symbol }
 import ./body { Body }
 import ./canonical
+import ./canvas
 import ./diagram { Diagram, Kind, TooLarge }
+import ./draft { Draft }
 import ./heap { Heap }
 import ./input { Input, ParseError, Position, error_at }
-import ./outline { Draft, TooManyLoops }
+import ./outline { TooManyLoops }
 import ./sketch { End, Miswired }
 import ./wildcard { Wildcard }
 
@@ -194,7 +196,7 @@ fn read_own_rule<S: Iterator of List<u8>>(
   }
 
   var (typed, wires) = read_body(edit input, board, outside, none)
-  body = typed.finish(board, wires).to_diagram(board)
+  body = canvas.to_diagram(board, typed.finish(board, wires))
 
   // Nothing says which of two nodes of one kind is on the left, so the result mustn't depend on it.
   if left == right and not canonical.is_symmetric(body) {

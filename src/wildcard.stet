@@ -3,6 +3,7 @@
 // sees a `_`.
 import ./board { Board, Rule }
 import ./canonical
+import ./canvas
 import ./diagram { Kind }
 import ./outline { Outline }
 
@@ -22,7 +23,7 @@ pub fn Wildcard.fit(self, board: Board, kind: Kind) -> Rule? {
   claim if result is some(rule) { rule.left != rule.right or canonical.is_symmetric(rule.body) }
   claim result is not none or kind == @named
 
-  body = @body.fill_wildcards(kind).to_diagram(board) catch _ {
+  body = canvas.to_diagram(board, @body.fill_wildcards(kind)) catch _ {
     panic("the body's ports have been counted")
   }
 
