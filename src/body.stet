@@ -1,19 +1,18 @@
 // Builds what's between a body's braces, a term at a time.
 //
-// It's built in a Sketch, which has a node for each part of its Outline. A net or a side of an
+// It's built in a Sketch, which has the ports of each part of its Outline. A net or a side of an
 // equation can be large, so its nodes go straight into a heap, and the Sketch only joins its terms
-// and named wires. There it has a stub for each port that's on such a wire, whose kind is that
-// port's link.
+// and named wires. There it has a stub for each of the heap's ports that's on such a wire.
 import ./blocks { Block, Link, cell_at, cell_of, is_main, leads_to_shared_leaf, link_to }
 import ./board { Board, Definition, Symbol }
-import ./diagram { Diagram, Kind, Port, TooLarge }
+import ./diagram { Kind, Port, TooLarge }
 import ./draft { Draft }
 import ./heap { Full, Heap, first_outside_cell }
 import ./input { Position }
 import ./outline { Outline, Part, TooManyLoops }
 import ./phrases { Phrase, find_commas, key_of, max_phrase, slot_count, slot_of, window }
 import ./sharing
-import ./sketch { End, Sketch }
+import ./sketch { End, Sketch, Wires }
 
 // A port's number in the sketch, or its link in the heap. Either way a node's auxiliary ports are
 // in a row.
@@ -30,7 +29,8 @@ pub data Open { symbol: Symbol, ports_left: u32, next: Plug = 0, count: Int = 1 
 pub type Body {
   pub sketch: Sketch,
   pub readonly positions: List<Position>,  // Those of the sketch's mentions.
-  parts: List<Part> = [],                  // By the sketch's node, but for the latest stubs.
+  parts: List<Part> = [],
+  stubs: List<Link> = [],
   heap: Heap?,
   ports: Int,
   pub readonly wildcard: Symbol?,  // What `_` stands for, if the body can use it.
@@ -66,11 +66,11 @@ fn Body.current_hole(self) -> Link {
   link
 }
 
-fn Body.add_stub(edit self, link: Link) -> End fails TooLarge { :port(@sketch.add_node(link, 0)) }
-
-// Lists the stubs that have come since the last of the other parts.
-fn Body.list_stubs(edit self) {
-  for link in @sketch.layout.kinds[@parts.size..] { @parts.push(:stub(link)) }
+fn Body.add_stub(edit self, link: Link) -> End fails TooLarge {
+  port = @sketch.add_ports(1)
+  @stubs.push(link)
+  if edit @parts.last() is some(:stubs(count)) { count += 1 } else { @parts.push(:stubs(1)) }
+  :port(port)
 }
 
 pub fn Body.add_wire(edit self, name: Str, at: Position) fails TooLarge {
@@ -90,8 +90,7 @@ fn Body.attach(edit self, end: End) fails TooLarge {
 
 // Adds a part to the term, and moves the hole to its first auxiliary port.
 fn Body.add_to_sketch(edit self, part: Part, arity: Size) fails TooLarge {
-  @list_stubs()
-  main = @sketch.add_node(Kind(@parts.size), arity)
+  main = @sketch.add_ports(arity + 1)
   @parts.push(part)
   @attach(:port(main))
   if arity > 0 { @hole = :port(main + 1) }
@@ -132,7 +131,7 @@ pub inline fn Body.add_nodes(edit self, kind: Kind, arity: Size, copies: Size)
 pub fn Body.add_wildcards(edit self, arity: u32, copies: Size) fails TooLarge {
   if copies * (Int(arity) + 1) > @spare_ports() { fail TooLarge {} }
   @ports += copies * (Int(arity) + 1)
-  if copies > 0 { @add_to_sketch(:wildcards(u32(copies)), arity) }
+  if copies > 0 { @add_to_sketch(:wildcards(arity, u32(copies)), arity) }
   @expect_ports(:wildcard(arity), arity)
 }
 
@@ -279,12 +278,11 @@ pub fn Body.finish_term(edit self) -> End {
 }
 
 // `wires` is the finished sketch.
-pub fn Body.finish(edit self, board: Board, wires: Diagram) -> Outline fails TooManyLoops {
-  @list_stubs()
-  Outline(board, wires, @parts, u32(@ports - wires.layout.outside))
+pub fn Body.finish(self, board: Board, wires: Wires) -> Outline fails TooManyLoops {
+  Outline(board, wires, @parts, u32(@ports - wires.outside))
 }
 
-pub fn Body.finish_net(edit self, board: Board, wires: Diagram) -> Draft fails TooManyLoops {
+pub fn Body.finish_net(edit self, board: Board, wires: Wires) -> Draft fails TooManyLoops {
   var heap = @heap.take() else panic("a net has a heap")
   for phrase in @phrases {
     if not leads_to_shared_leaf(phrase.item) {
@@ -292,21 +290,26 @@ pub fn Body.finish_net(edit self, board: Board, wires: Diagram) -> Draft fails T
     }
   }
 
-  if not @parts.is_empty() { return Draft(heap, @finish(board, wires)) }
+  if @parts.any(part => part is :uses(_, _)) {
+    return Draft(heap, @finish(board, wires), replace(edit @stubs, []))
+  }
 
   // With no diagram to write out, it's quicker to join the stubs now. That's in the order of the
   // text, which decides which pair is the oldest.
   for port, peer in wires.peers {
     if port < peer {
-      heap.join(stub_link(wires, Port(port)), stub_link(wires, peer))
+      heap.join(@link_of(wires, Port(port)), @link_of(wires, peer))
     }
   }
 
   heap.loops = wires.loops
-  Draft(heap, none)
+  Draft(heap, none, [])
 }
 
-fn stub_link(wires: Diagram, port: Port) -> Link {
-  stub = wires.layout.owner(port) else return link_to(first_outside_cell + port)
-  wires.layout.kinds[stub]
+fn Body.link_of(self, wires: Wires, port: Port) -> Link {
+  if port < wires.outside {
+    link_to(first_outside_cell + port)
+  } else {
+    @stubs[port - wires.outside]
+  }
 }

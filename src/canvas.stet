@@ -23,9 +23,13 @@ data Frame { outline: read Outline, copies_left: Int, first: Size, done: Size = 
 
 // Makes the nodes and the wires between them, and returns a plug for each end. It doesn't recurse,
 // since each of a million diagrams can use the one before.
-fn write_parts<C: Canvas + Owned>(board: Board, outline: Outline, edit canvas: C) -> List<Plug>
-    fails Full {
-  var plugs = List<Plug>(), outer = List<Frame>(), rank: u32 = 0
+fn write_parts<C: Canvas + Owned>(
+  board: Board,
+  outline: Outline,
+  stubs: [Link],
+  edit canvas: C,
+) -> List<Plug> fails Full {
+  var plugs = List<Plug>(), outer = List<Frame>(), rank: u32 = 0, stubs_done = 0
   var frame = Frame { outline, copies_left: 1, first: 0, is_nested: false }
   loop {
     part = frame.outline.parts.get(frame.done) else {
@@ -48,11 +52,12 @@ fn write_parts<C: Canvas + Owned>(board: Board, outline: Outline, edit canvas: C
         inner = board.definitions[definition].outline
         frame = Frame { outline: inner, copies_left: copies, first: plugs.size, is_nested: false }
       }
-      :stub(link) => {
-        plugs.push(Plug { at: link, rank })
+      :stubs(count) => for _ in 0..count {
+        plugs.push(Plug { at: stubs[stubs_done], rank })
+        stubs_done += 1
         rank += 1
       }
-      :wildcards(_) => panic("a rule's _ is given a kind before its body is written out")
+      :wildcards(_, _) => panic("a rule's _ is given a kind before its body is written out")
     }
   }
 }
@@ -71,9 +76,14 @@ fn Frame.finish_copy<C: Canvas>(edit self, edit canvas: C, edit plugs: List<Plug
 }
 
 // `outside` is where the first outside connection is on the canvas.
-fn write_out<C: Canvas + Owned>(board: Board, outline: Outline, edit canvas: C, outside: u32)
-    fails Full {
-  plugs = write_parts(board, outline, edit canvas)
+fn write_out<C: Canvas + Owned>(
+  board: Board,
+  outline: Outline,
+  stubs: [Link],
+  edit canvas: C,
+  outside: u32,
+) fails Full {
+  plugs = write_parts(board, outline, stubs, edit canvas)
   var end = 0
   for port, through in outline.through {
     near = Plug { at: outside + u32(port), rank: 0 }
@@ -129,7 +139,7 @@ pub fn to_diagram(board: Board, outline: Outline) -> Diagram fails TooLarge | Fu
     peers: List.filled_by(outline.through.size, port => Port(port)),
   }
 
-  write_out(board, outline, edit canvas, 0)
+  write_out(board, outline, [], edit canvas, 0)
   Diagram(take canvas.layout, take canvas.peers, outline.loops)
 }
 
@@ -152,9 +162,10 @@ HeapCanvas is Canvas {
 }
 
 // Writes out the rest of a net, whose stubs lead into the heap.
-pub fn complete_heap(board: Board, outline: Outline, take heap: Heap) -> Heap fails Full {
+pub fn complete_heap(board: Board, outline: Outline, stubs: [Link], take heap: Heap) -> Heap
+    fails Full {
   var canvas = HeapCanvas { heap }
-  write_out(board, outline, edit canvas, link_to(first_outside_cell))
+  write_out(board, outline, stubs, edit canvas, link_to(first_outside_cell))
   canvas.pairs.sort_by_int(pair => pair.0.rank)
   for (earlier, later) in canvas.pairs { canvas.heap.join_mains(earlier.at, later) }
   canvas.heap.loops = outline.loops

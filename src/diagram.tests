@@ -14,3 +14,10 @@ test "a diagram can't be made with a loose, shared or stray wire" {
   expect not is_accepted([1, 0, 3, 4])
   expect not is_accepted([1, 0])
 }
+
+test "a node's ports come after the outside connections" {
+  var layout = Layout(2)
+  expect layout.add(7, 1) == 2
+  expect layout.owner(1) is none and layout.owner(3) == 0
+  expect layout.node_headed_by(2) == 0 and layout.node_headed_by(3) is none
+}

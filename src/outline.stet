@@ -1,16 +1,26 @@
 // A body as it was typed, in which a chain or a use of a named diagram is still one part. It takes
 // no more memory than its text, so it can be checked and measured before it's written out.
-import ./blocks { Link }
 import ./board { Board }
-import ./diagram { Diagram, Kind, Node, Port }
+import ./diagram { Kind, Port }
 import ./renumbering { Found }
+import ./sketch { Wires }
 
 // Several copies are nested, each in the one auxiliary port of the one before.
 pub type Part =
   | nodes(Kind, copies: u32)
   | uses(definition: u32, copies: Int)
-  | wildcards(copies: u32)  // Nodes of the kind that a rule's `_` fits.
-  | stub(Link)              // A port of a node that's already in the heap.
+  | wildcards(arity: u32, copies: u32)  // Nodes of the kind that a rule's `_` fits.
+  | stubs(count: u32)                   // Ports in a net's heap, whose links are in its Draft.
+
+// A use has a port for each of its outside connections.
+fn Part.port_count(self, board: Board) -> Int {
+  match self {
+    :nodes(kind, _) => board.kinds[kind].arity + 1
+    :uses(definition, _) => board.definitions[definition].arity + 1
+    :wildcards(arity, _) => Int(arity) + 1
+    :stubs(count) => count
+  }
+}
 
 // There are more than 2^32 - 1 closed wires.
 pub data TooManyLoops {}
@@ -31,27 +41,29 @@ pub type Outline {
   pub readonly loops: u32,
 }
 
-// `wires` has a node for each part. A use has a port there for each of its outside connections.
-pub fn Outline.new(board: Board, wires: Diagram, parts: [Part], node_ports: u32) -> Outline
+// After the outside connections, `wires` has each part's ports in turn.
+pub fn Outline.new(board: Board, wires: Wires, parts: [Part], node_ports: u32) -> Outline
     fails TooManyLoops {
-  layout = wires.layout
+  var starts: List<Port> = [Port(wires.outside)]
+  for at, part in parts { starts.push(Port(starts[at] + part.port_count(board))) }
+
   var spliced = copy wires.peers, loops = i128(wires.loops)
-  for node, part in parts {
+  for at, part in parts {
     :uses(definition, copies) = part else continue
     inner = board.definitions[definition].outline
     loops += i128(copies) * inner.loops
-    loops += inner.splice_through(edit spliced, layout.main_port(Node(node)))
+    loops += inner.splice_through(edit spliced, starts[at])
   }
 
-  through = spliced[..layout.outside].map(peer => if peer < layout.outside { peer } else { none })
+  through = spliced[..wires.outside].map(peer => if peer < wires.outside { peer } else { none })
   var old_ports = ends_at(through, 0)
   ends = old_ports.size
   var kept = List<Part>()
-  for node, part in parts {
-    main = layout.main_port(Node(node))
+  for at, part in parts {
+    main = starts[at]
     :uses(definition, copies) = part else {
       kept.push(part)
-      for port in main..layout.end_port(Node(node)) { old_ports.push(port) }
+      for port in main..starts[at + 1] { old_ports.push(port) }
       continue
     }
 
@@ -133,7 +145,7 @@ pub fn Outline.merge_chain(edit self, board: Board) {
 // Returns the outline with nodes of this kind in the place of `_`.
 pub fn Outline.fill_wildcards(self, kind: Kind) -> Outline {
   parts =
-    @parts.map(part => if part is :wildcards(copies) { Part.nodes(kind, copies) } else { part })
+    @parts.map(part => if part is :wildcards(_, copies) { Part.nodes(kind, copies) } else { part })
   Outline { ..self, parts }
 }
 
@@ -142,8 +154,7 @@ pub fn Outline.find_symbols(self, edit found: Found) {
     match part {
       :nodes(kind, _) => found.kinds[kind] = true
       :uses(definition, _) => found.definitions[definition] = true
-      :stub(link) => found.add_link(link)
-      :wildcards(_) => {}
+      :wildcards(_, _) | :stubs(_) => {}
     }
   }
 }
@@ -152,11 +163,5 @@ pub fn Outline.find_symbols(self, edit found: Found) {
 pub fn Outline.renumber_kinds(edit self, numbers: [Kind]) {
   for edit part in @parts {
     if edit part is :nodes(kind, _) { kind = numbers[kind] }
-  }
-}
-
-pub fn Outline.relink_stubs(edit self, new_link: fn(Link) -> Link) {
-  for edit part in @parts {
-    if edit part is :stub(link) { link = new_link(link) }
   }
 }

@@ -4,12 +4,12 @@ import ./board { Board, Definition, Equation, Net, Rule, Symbol }
 import ./body { Body }
 import ./canonical
 import ./canvas
-import ./diagram { Diagram, Kind, TooLarge }
+import ./diagram { Kind, TooLarge }
 import ./draft { Draft }
 import ./heap { Heap }
 import ./input { Input, ParseError, Position, error_at }
 import ./outline { TooManyLoops }
-import ./sketch { End, Miswired }
+import ./sketch { End, Miswired, Wires }
 import ./wildcard { Wildcard }
 
 const too_many_ports = "this diagram has more than 2^32 - 1 ports"
@@ -256,7 +256,7 @@ fn read_body<S: Iterator of List<u8>>(
   outside: [Name],
   take heap: Heap?,
   wildcard: Symbol? = none,
-) -> (Body, Diagram) {
+) -> (Body, Wires) {
   var seen = Set<Text>()
   for name in outside {
     if seen.has(name.text) {

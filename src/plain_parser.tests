@@ -268,7 +268,7 @@ fn read_equation(edit input: Scanner, edit plain: PlainBoard) {
 }
 
 // A body that's being read, with the offset of each of the sketch's mentions.
-type Body { sketch: Sketch, offsets: List<Size>, blank_arity: Size? }
+type Body { sketch: Sketch, layout: Layout, offsets: List<Size>, blank_arity: Size? }
 
 // Returns the two ends of a wire whose name can't be typed.
 fn Body.fresh_wire(edit self) -> (End, End) {
@@ -305,7 +305,8 @@ fn Body.add_copy(edit self, diagram: Diagram) -> List<End> {
 
 // Adds a node, and returns its ports.
 fn Body.add_node(edit self, kind: Kind, arity: Size) -> List<End> {
-  main = @sketch.add_node(kind, arity)
+  main = @layout.add(kind, arity)
+  _ = @sketch.add_ports(arity + 1)
   List.filled_by(arity + 1, slot => End.port(Port(main + slot)))
 }
 
@@ -327,6 +328,7 @@ fn read_body(
 
   var body = Body {
     sketch: Sketch(seen.keys()),
+    layout: Layout(outside.size),
     offsets: outside.map(name => name.at),
     blank_arity,
   }
@@ -340,11 +342,13 @@ fn read_body(
     _ = input.eat_token(",")
   }
 
-  body.sketch.finish() catch wire {
+  wires = body.sketch.finish() catch wire {
     name = body.sketch.mentions[wire.mention]
     message = describe_miswired(wire, name, wire.mention < outside.size)
     fail input.error_at(body.offsets[wire.mention], message)
   }
+
+  Diagram(body.layout, wires.peers, wires.loops)
 }
 
 fn describe_miswired(wire: Miswired, name: Str, is_outside: Bool) -> Text {
@@ -417,7 +421,7 @@ fn read_node(
     count = input.eat_word(digits)
     if count.is_empty() { fail input.error("expected a number") }
     copies = count.to_int() else fail TooLarge {}
-    if copies > (Int(u32.max_value()) - body.sketch.layout.port_count()) / 2 { fail TooLarge {} }
+    if copies > (Int(u32.max_value()) - body.layout.port_count()) / 2 { fail TooLarge {} }
   }
 
   has_ports = input.eat_token("(") and not input.eat_token(")")

@@ -1,6 +1,11 @@
-// Builds a diagram from nodes and named wires. A wire's name has to be mentioned exactly twice,
-// once for each end. An outside connection uses up one mention, which leaves one for the body.
-import ./diagram { Diagram, Kind, Layout, Port, TooLarge }
+// Joins ports by named wires. A wire's name has to be mentioned exactly twice, once for each end.
+// An outside connection uses up one mention, which leaves one for the body.
+import ./diagram { Port, TooLarge }
+
+// A finished sketch. The outside connections are its first ports, and `peers` has the port at the
+// other end of each port's wire.
+pub data Wires { outside: Size, peers: List<Port>, loops: Int }
+  where every port, peer in peers { peer < peers.size and peer != port and peers[peer] == port }
 
 // Something that can be connected, which has to happen exactly once.
 pub type End = port(Port) | mention(Size)
@@ -9,7 +14,7 @@ pub type End = port(Port) | mention(Size)
 pub data Miswired { mention: Size, ends: Int }
 
 pub type Sketch {
-  pub readonly layout: Layout,
+  outside: Size,
   peers: List<Port>,
   pub readonly mentions: List<Text>,
   neighbors: List<End>,  // What each mention is connected to.
@@ -17,22 +22,23 @@ pub type Sketch {
 
 // Starts a sketch whose outside connections have these names, which are its first mentions.
 pub fn Sketch.new(outside: [Text]) -> Sketch fails TooLarge {
-  layout = Layout(outside.size)
+  if outside.size > Port.max_value() { fail TooLarge {} }
   Sketch {
-    layout,
+    outside: outside.size,
     peers: List.filled_by(outside.size, port => Port(port)),
     mentions: copy outside,
     neighbors: List.filled_by(outside.size, port => End.port(Port(port))),
   }
 }
 
-// Adds a node, and returns its main port. Its auxiliary ports have the numbers that follow.
-pub fn Sketch.add_node(edit self, kind: Kind, arity: Size) -> Port fails TooLarge {
-  main = @layout.add(kind, arity)
+// Adds ports in a row, and returns the first.
+pub fn Sketch.add_ports(edit self, count: Int) -> Port fails TooLarge {
+  first = Port(@peers.size)
+  end = Port.of(first + count) else fail TooLarge {}
 
-  // Until it's connected, a port is its own peer, which no Diagram accepts.
-  for port in main..@layout.port_count() { @peers.push(Port(port)) }
-  main
+  // Until it's connected, a port is its own peer, which Wires doesn't accept.
+  for port in first..end { @peers.push(port) }
+  first
 }
 
 pub fn Sketch.mention(edit self, name: Str) -> End {
@@ -75,7 +81,7 @@ fn find_miswired(mentions: [Text]) -> Miswired? {
 }
 
 // Joins the two ends of each named wire.
-pub fn Sketch.finish(edit self) -> Diagram fails Miswired {
+pub fn Sketch.finish(edit self) -> Wires fails Miswired {
   // It's refused if a wire has a loose end or a third one, and for no other reason.
   claim succeeds
     == every name in old @mentions { (old @mentions).count(other => other == name) == 2 }
@@ -93,5 +99,5 @@ pub fn Sketch.finish(edit self) -> Diagram fails Miswired {
     }
   }
 
-  Diagram(@layout, replace(edit @peers, []), loops)
+  Wires { outside: @outside, peers: replace(edit @peers, []), loops }
 }

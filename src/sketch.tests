@@ -6,15 +6,13 @@ fn Sketch.connect_names(edit self, a: Str, b: Str) {
 
 test "a node's ports are wired to the outside by name" {
   var sketch = Sketch(["a", "b"])
-  main = sketch.add_node(7, 1)
+  main = sketch.add_ports(2)
   b = sketch.mention("b")
   a = sketch.mention("a")
   sketch.connect(:port(main), b)
   sketch.connect(:port(main + 1), a)
   net = sketch.finish()
   expect net.peers == [3, 2, 1, 0] and net.loops == 0
-  expect net.layout.owner(1) is none and net.layout.owner(3) == 0
-  expect net.layout.node_headed_by(2) == 0 and net.layout.node_headed_by(3) is none
 }
 
 test "a chain of names is one wire" {
