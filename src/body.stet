@@ -1,86 +1,96 @@
-// Builds what's between a body's braces, a term at a time.
-//
-// It's built in a Sketch, which has the ports of each part of its Outline. A net or a side of an
-// equation can be large, so its nodes go straight into a heap, and the Sketch only joins its terms
-// and named wires. There it has a stub for each of the heap's ports that's on such a wire.
-import ./blocks { Block, Link, cell_at, cell_of, is_main, leads_to_shared_leaf, link_to }
-import ./board { Board, Definition, Symbol }
+// Builds what's between a body's braces, a term at a time. Its parts are listed for an Outline, and
+// their ports are joined in a Sketch. Where its nodes go is left to a Store.
+import ./blocks { Link }
+import ./board { Board, Symbol }
 import ./diagram { Kind, Port, TooLarge }
-import ./draft { Draft }
-import ./heap { Full, Heap, first_outside_cell }
+import ./heap { Full }
 import ./input { Position }
 import ./outline { Outline, Part, TooManyLoops }
-import ./phrases { Phrase, find_commas, key_of, max_phrase, slot_count, slot_of, window }
-import ./sharing
 import ./sketch { End, Sketch, Wires }
 
-// A port's number in the sketch, or its link in the heap. Either way a node's auxiliary ports are
-// in a row.
-type Plug = u32
+// A rule's or a diagram's nodes go InOutline. A net's go to a Drafter, which puts them in a heap.
+pub trait Store {
+  // Fills the body's hole with a node, or with a chain if it has one auxiliary port, and moves the
+  // hole to the first of those ports.
+  add_nodes(edit self, edit body: Body, kind: Kind, arity: Size, copies: u32) fails TooLarge | Full
 
-// Where the next part of a term goes.
-type Hole = root | port(Port) | cell(Link)
+  // It's called after the comma in a node with two auxiliary ports, which may be in a list. It may
+  // read more of that list, and returns where it stopped. `piece` begins at `offset` in the file.
+  read_list(edit self, board: Board, edit body: Body, piece: [u8], offset: Size, at: Size) -> Size
+    fails Full
+}
 
-// Nodes or uses whose `)` is still to come. If `ports_left` is 0, there are `count` of them in a
-// row, so that a long list takes no memory here. Otherwise there's one, which is to go on at
-// `next`.
-pub data Open { symbol: Symbol, ports_left: u32, next: Plug = 0, count: Int = 1 }
+pub data InOutline {}
+
+pub InOutline is Store {
+  fn add_nodes(edit self, edit body: Body, kind: Kind, arity: Size, copies: u32)
+      fails TooLarge | Full {
+    body.add_part(:nodes(kind, copies), arity)
+  }
+
+  fn read_list(
+    edit self,
+    _board: Board,
+    edit _body: Body,
+    _piece: [u8],
+    _offset: Size,
+    at: Size,
+  ) -> Size fails Full {
+    at
+  }
+}
+
+// Where the next part of a term goes. That may be a port in the sketch, or a cell in a net's heap.
+pub type Hole = root | port(Port) | cell(Link)
+
+// Either way, a node's auxiliary ports are in a row.
+inline fn Hole.following(self) -> Hole {
+  match self {
+    :port(port) => :port(port + 1)
+    :cell(link) => :cell(link + 1)
+    :root => panic("a node is open")
+  }
+}
+
+// Nodes or uses whose `)` is still to come.
+pub type Open =
+  | ports(Symbol, next: Hole, left: u32)  // One that has more ports to fill.
+  | closers(Symbol, count: Int)  // So many that have none, so a long list takes no memory here.
 
 pub type Body {
   pub sketch: Sketch,
   pub readonly positions: List<Position>,  // Those of the sketch's mentions.
-  parts: List<Part> = [],
-  stubs: List<Link> = [],
-  heap: Heap?,
-  ports: Int,
+  pub readonly parts: List<Part> = [],
+  pub stubs: List<Link> = [],
+  pub readonly ports: Int,
   pub readonly wildcard: Symbol?,  // What `_` stands for, if the body can use it.
 
   // The term that's being read.
   root: End? = none,
-  hole: Hole = :root,
+  pub hole: Hole = :root,
   pub readonly open: List<Open> = [],
-  open_run: (Block, Kind)? = none,  // The run that the hole belongs to, if any.
 
-  phrases: List<Phrase> = [],  // By slot. It's empty until there's a phrase.
-  phrase_start: PhraseStart? = none,
+  // Counts what a Store isn't told of: wires, uses, powers of 0 and the ends of terms.
+  pub readonly interruptions: Int = 0,
 }
 
-// How things stood at the last comma, unless a wire or a use has come since. `offset` is from the
-// start of the file.
-data PhraseStart { offset: Size, hole: Link, ports: Int }
-
-pub fn Body.new(
-  outside: [Text],
-  take positions: List<Position>,
-  take heap: Heap?,
-  wildcard: Symbol?,
-) -> Body fails TooLarge {
-  Body { sketch: Sketch(outside), positions, heap, ports: outside.size, wildcard }
+pub fn Body.new(outside: [Text], take positions: List<Position>, wildcard: Symbol?) -> Body
+    fails TooLarge {
+  Body { sketch: Sketch(outside), positions, ports: outside.size, wildcard }
 }
 
 // Returns how many more ports can be added.
 pub fn Body.spare_ports(self) -> Int { Int(u32.max_value()) - @ports }
 
-fn Body.current_hole(self) -> Link {
-  :cell(link) = @hole else panic("a node in the heap is open")
-  link
-}
-
-fn Body.add_stub(edit self, link: Link) -> End fails TooLarge {
-  port = @sketch.add_ports(1)
-  @stubs.push(link)
-  if edit @parts.last() is some(:stubs(count)) { count += 1 } else { @parts.push(:stubs(1)) }
-  :port(port)
-}
-
 pub fn Body.add_wire(edit self, name: Str, at: Position) fails TooLarge {
   end = @sketch.mention(name)
-  @phrase_start = none
+  @interruptions += 1
   @positions.push(at)
   @attach(end)
 }
 
-fn Body.attach(edit self, end: End) fails TooLarge {
+// Fills the hole.
+pub fn Body.attach(edit self, end: End) fails TooLarge {
   match @hole {
     :root => @root = end
     :port(port) => @sketch.connect(:port(port), end)
@@ -88,228 +98,98 @@ fn Body.attach(edit self, end: End) fails TooLarge {
   }
 }
 
-// Adds a part to the term, and moves the hole to its first auxiliary port.
-fn Body.add_to_sketch(edit self, part: Part, arity: Size) fails TooLarge {
+// Returns a port of the sketch that stands for one in a net's heap.
+pub fn Body.add_stub(edit self, link: Link) -> End fails TooLarge {
+  port = @sketch.add_ports(1)
+  @stubs.push(link)
+  if edit @parts.last() is some(:stubs(count)) { count += 1 } else { @parts.push(:stubs(1)) }
+  :port(port)
+}
+
+// Fills the hole with a part, and moves the hole to its first auxiliary port.
+fn Body.add_part(edit self, part: Part, arity: Size) fails TooLarge {
   main = @sketch.add_ports(arity + 1)
   @parts.push(part)
   @attach(:port(main))
   if arity > 0 { @hole = :port(main + 1) }
 }
 
-// Adds a use of a named diagram, or any number of them if it takes one argument.
-pub fn Body.add_uses(edit self, board: Board, definition: u32, copies: Size) fails TooLarge {
-  Definition { arity, outline, .. } = board.definitions[definition]
-  if i128(copies) * outline.node_ports > @spare_ports() { fail TooLarge {} }
-  @ports += copies * outline.node_ports
-  @phrase_start = none
-  if copies > 0 {
-    @add_to_sketch(:uses(definition, copies), arity)
-    @open_run = none
-  }
-
-  @expect_ports(:diagram(definition), arity)
-}
-
-// Adds a node, or a chain of any length if it has one auxiliary port.
-pub inline fn Body.add_nodes(edit self, kind: Kind, arity: Size, copies: Size)
-    fails TooLarge | Full {
-  if copies * (arity + 1) > @spare_ports() { fail TooLarge {} }
-  @ports += copies * (arity + 1)
-  if copies == 0 {
-    // `S^0(` leaves no node, so a phrase couldn't tell that it needs a `)`.
-    @phrase_start = none
-  } else if @heap is none {
-    @add_to_sketch(:nodes(kind, u32(copies)), arity)
+// Adds a node, a `_` or a use of a diagram, or any number of them if `arity` is 1.
+pub inline fn Body.add<T: Store + Owned>(
+  edit self,
+  board: Board,
+  edit store: T,
+  symbol: Symbol,
+  arity: Size,
+  copies: Size,
+) fails TooLarge | Full {
+  ports_each = if symbol is :diagram(used) {
+    Int(board.definitions[used].outline.node_ports)
   } else {
-    @add_to_heap(kind, arity, u32(copies))
+    arity + 1
   }
 
-  @expect_ports(:node(kind), arity)
+  ports = ports_each.checked_mul(copies) else fail TooLarge {}
+  if ports > @spare_ports() { fail TooLarge {} }
+  @ports += ports
+  if copies == 0 or symbol is not :node(_) { @interruptions += 1 }
+  if copies > 0 {
+    match symbol {
+      :node(kind) => store.add_nodes(edit self, kind, arity, u32(copies))
+      :wildcard(_) => @add_part(:wildcards(u32(arity), u32(copies)), arity)
+      :diagram(definition) => @add_part(:uses(definition, copies), arity)
+    }
+  }
+
+  if arity > 0 { @expect_ports(symbol, u32(arity - 1)) }
 }
 
-// The same for a rule's `_`.
-pub fn Body.add_wildcards(edit self, arity: u32, copies: Size) fails TooLarge {
-  if copies * (Int(arity) + 1) > @spare_ports() { fail TooLarge {} }
-  @ports += copies * (Int(arity) + 1)
-  if copies > 0 { @add_to_sketch(:wildcards(arity, u32(copies)), arity) }
-  @expect_ports(:wildcard(arity), arity)
-}
-
-// The hole has to be at the first of them.
-inline fn Body.expect_ports(edit self, symbol: Symbol, arity: Size) {
-  if arity == 1 {
+// Notes how many of a node's ports come after the one that the hole is at.
+inline fn Body.expect_ports(edit self, symbol: Symbol, left: u32) {
+  if left == 0 {
     @expect_closers(symbol, 1)
-  } else if arity > 1 and @hole is :port(plug) | :cell(plug) {
-    @open.push(Open { symbol, ports_left: u32(arity - 1), next: plug + 1 })
+  } else {
+    @open.push(:ports(symbol, @hole.following(), left))
   }
-}
-
-inline fn Body.add_to_heap(edit self, kind: Kind, arity: Size, copies: u32) fails TooLarge | Full {
-  edit heap = @heap else panic("a net has a heap")
-  if @open_run is some((run, run_kind)) and run_kind == kind {
-    return heap.set_run_length(run, heap.run_length(run) + copies)
-  }
-
-  node = if arity == 1 { heap.create_run(kind, copies) } else { heap.create(kind, arity) }
-  if @hole is :cell(link) { heap.hang(node, cell_at(link)) } else { @attach(@add_stub(node)) }
-
-  if arity > 0 { @hole = :cell(link_to(cell_of(node, 1))) }
-  @open_run = if arity == 1 { (node, kind) } else { none }
 }
 
 inline fn Body.expect_closers(edit self, symbol: Symbol, count: Int) {
-  if edit @open.last() is some(last) and last.symbol == symbol and last.ports_left == 0 {
-    last.count += count
+  if edit @open.last() is some(:closers(last, total)) and last == symbol {
+    total += count
   } else {
-    @open.push(Open { symbol, ports_left: 0, count })
+    @open.push(:closers(symbol, count))
   }
+}
+
+// Takes account of a list's nodes that a Store has read by itself, each as far as its comma.
+pub inline fn Body.skip_list(edit self, kind: Kind, nodes: Int, ports: Int, hole: Hole) {
+  @hole = hole
+  @ports += ports
+  @expect_closers(:node(kind), nodes)
 }
 
 // Moves the hole to the next port of the innermost open node.
 pub inline fn Body.next_port(edit self) {
-  open = @open.pop() else panic("a node is open")
-  is_in_heap = @heap is not none and open.symbol is :node(_)
-  @hole = if is_in_heap { :cell(open.next) } else { :port(open.next) }
-  @open_run = none
-  if open.ports_left == 1 {
-    @expect_closers(open.symbol, 1)
-  } else {
-    @open.push(Open { ..open, ports_left: open.ports_left - 1, next: open.next + 1 })
-  }
+  some(:ports(symbol, next, left)) = @open.pop() else panic("an open node has a port left")
+  @hole = next
+  @expect_ports(symbol, left - 1)
 }
 
 // Closes the innermost open nodes, which have to be of one kind.
 pub inline fn Body.close(edit self, count: Int) {
-  edit open = @open.last() else panic("a node is open")
-  open.count -= count
-  if open.count == 0 { @open.pop() }
-}
-
-// Goes on from the comma in a node with two auxiliary ports, which may be in a list. It reads any
-// known phrases that follow, and returns where they end. `piece` begins at `piece_offset` in the
-// file.
-pub inline fn Body.read_phrases(
-  edit self,
-  board: Board,
-  piece: [u8],
-  piece_offset: Size,
-  at: Size,
-) -> Size fails Full {
-  if @heap is none { return at }
-  if @phrase_start is some(start)
-      and 0 <= start.offset - piece_offset
-      and piece_offset + at - start.offset <= max_phrase {
-    @learn(board, piece[start.offset - piece_offset..], piece_offset + at - start.offset, start)
-  }
-
-  end = if @phrases.is_empty() { at } else { @read_known(piece, at) }
-  @phrase_start = PhraseStart { offset: piece_offset + end, hole: @current_hole(), ports: @ports }
-  end
-}
-
-// Remembers the first `size` bytes of the text, if they made one node of a list, and its item is a
-// leaf or a number: a chain that ends in a leaf.
-fn Body.learn(edit self, board: Board, text: [u8], size: Int, start: PhraseStart) fails Full {
-  edit heap = @heap else panic("a net has a heap")
-  if text.size < window or text.find(',') != size - 1 { return }
-  node = heap.cells[cell_at(start.hole)]
-  if @hole != :cell(link_to(cell_of(node, 2))) { return }
-
-  key = key_of(text[..window], size)
-  @phrases.grow_to(slot_count, Phrase {})
-  if not @phrases[slot_of(key)].is_unused() { return }
-  var item = heap.cells[cell_of(node, 1)]
-  if not leads_to_shared_leaf(item) {
-    census =
-      sharing.survey(board, heap, item, kind => board.kinds[kind].arity <= 1).census else return
-    item = sharing.share(edit heap, item, census)
-    heap.hang(item, cell_of(node, 1))
-  }
-
-  @phrases[slot_of(key)] = Phrase {
-    key,
-    kind: heap.kind(node),
-    item,
-    ports: u32(@ports - start.ports),
-  }
-}
-
-// Returns where the known phrases of one kind of node end.
-simd fn Body.read_known(edit self, piece: [u8], start: Size) -> Size fails Full {
-  some(:node(kind)) = @open.last()?.symbol else panic("a node is open")
-  var at = start, cell = cell_at(@current_hole()), spare_ports = @spare_ports(), count = 0
-  edit heap = @heap else panic("a net has a heap")
-  edit phrases = @phrases[..slot_count]
-  var commas: u64 = 0, searched = at
-  while at + window <= piece.size {
-    // One search for commas serves two phrases, so the second needn't wait for it.
-    if count % 2 == 0 {
-      (commas, searched) = (find_commas(piece[at..at + window]), at)
-    }
-
-    size = searched + commas.trailing_zeros() + 1 - at
-    if size > max_phrase { break }
-    commas &= commas - 1
-    key = key_of(piece[at..at + window], size)
-    edit phrase = phrases[slot_of(key)]
-    if not phrase.matches(key) or phrase.kind != kind or phrase.ports > spare_ports { break }
-
-    node = heap.allocate(1)
-    heap.label(node, kind)
-    heap.hang(node, cell)
-    heap.hang(phrase.item, cell_of(node, 1))
-    cell = cell_of(node, 2)
-    phrase.uses += 1
-    spare_ports -= phrase.ports
-    count += 1
-    at += size
-  }
-
-  @hole = :cell(link_to(cell))
-  @ports = u32.max_value() - spare_ports
-  @expect_closers(:node(kind), count)
-  at
+  some(:closers(_, total)) = edit @open.last() else panic("an open node is complete")
+  total -= count
+  if total == 0 { @open.pop() }
 }
 
 // Returns the root of the term that has just been read.
 pub fn Body.finish_term(edit self) -> End {
-  (@hole, @open_run, @phrase_start) = (:root, none, none)
+  @hole = :root
+  @interruptions += 1
   @root.take() else panic("a term's first part is its root")
 }
 
 // `wires` is the finished sketch.
 pub fn Body.finish(self, board: Board, wires: Wires) -> Outline fails TooManyLoops {
   Outline(board, wires, @parts, u32(@ports - wires.outside))
-}
-
-pub fn Body.finish_net(edit self, board: Board, wires: Wires) -> Draft fails TooManyLoops {
-  var heap = @heap.take() else panic("a net has a heap")
-  for phrase in @phrases {
-    if not leads_to_shared_leaf(phrase.item) {
-      sharing.add_copies(edit heap, phrase.item, phrase.uses)
-    }
-  }
-
-  if @parts.any(part => part is :uses(_, _)) {
-    return Draft(heap, @finish(board, wires), replace(edit @stubs, []))
-  }
-
-  // With no diagram to write out, it's quicker to join the stubs now. That's in the order of the
-  // text, which decides which pair is the oldest.
-  for port, peer in wires.peers {
-    if port < peer {
-      heap.join(@link_of(wires, Port(port)), @link_of(wires, peer))
-    }
-  }
-
-  heap.loops = wires.loops
-  Draft(heap, none, [])
-}
-
-fn Body.link_of(self, wires: Wires, port: Port) -> Link {
-  if port < wires.outside {
-    link_to(first_outside_cell + port)
-  } else {
-    @stubs[port - wires.outside]
-  }
 }

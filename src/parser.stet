@@ -1,14 +1,14 @@
 // Reads declarations, diagrams, rules, equations and a net onto a board. README.md has the
 // notation.
 import ./board { Board, Definition, Equation, Net, Rule, Symbol }
-import ./body { Body }
+import ./body { Body, InOutline, Store }
 import ./canonical
 import ./canvas
 import ./diagram { Kind, TooLarge }
 import ./draft { Draft }
-import ./heap { Heap }
+import ./drafter { Drafter }
 import ./input { Input, ParseError, Position, error_at }
-import ./outline { TooManyLoops }
+import ./outline { Outline, TooManyLoops }
 import ./sketch { End, Miswired, Wires }
 import ./wildcard { Wildcard }
 
@@ -104,8 +104,7 @@ fn read_definition<S: Iterator of List<u8>>(edit input: Input<S>, edit board: Bo
   outside.append(read_wire_names(edit input))
 
   // The name is only declared after the body, so a diagram can't use itself.
-  var (body, wires) = read_body(edit input, board, outside, none)
-  var outline = body.finish(board, wires)
+  var outline = read_outline(edit input, board, outside, none)
   outline.merge_chain(board)
   board.define(Definition { name, arity: outside.size - 1, outline })
 }
@@ -169,12 +168,12 @@ fn read_rule<S: Iterator of List<u8>>(edit input: Input<S>, edit board: Board, a
         fail error_at(at, "{board.kinds[named].name} already has a rule for _ with {ports}")
       }
 
-      var (body, wires) = read_body(edit input, board, outside, none, :wildcard(arity))
+      body = read_outline(edit input, board, outside, :wildcard(arity))
       board.add_wildcard(Wildcard {
         named,
         arity,
         is_on_left: left is :wildcard(_),
-        body: body.finish(board, wires),
+        body,
         rules_before: board.rules.size,
       })
     }
@@ -195,8 +194,7 @@ fn read_own_rule<S: Iterator of List<u8>>(
     fail error_at(at, "{board.pair_name(left, right)} already has a rule")
   }
 
-  var (typed, wires) = read_body(edit input, board, outside, none)
-  body = canvas.to_diagram(board, typed.finish(board, wires))
+  body = canvas.to_diagram(board, read_outline(edit input, board, outside, none))
 
   // Nothing says which of two nodes of one kind is on the left, so the result mustn't depend on it.
   if left == right and not canonical.is_symmetric(body) {
@@ -243,19 +241,32 @@ fn read_draft<S: Iterator of List<u8>>(
   board: Board,
   outside: [Name],
 ) -> Draft {
-  var (body, wires) = read_body(edit input, board, outside, Heap(outside.size))
-  body.finish_net(board, wires)
+  var drafter = Drafter(outside.size)
+  (body, wires) = read_body(edit input, board, edit drafter, outside, none)
+  drafter.finish(board, body, wires)
+}
+
+// Reads the body of a rule or a diagram.
+fn read_outline<S: Iterator of List<u8>>(
+  edit input: Input<S>,
+  board: Board,
+  outside: [Name],
+  wildcard: Symbol?,
+) -> Outline {
+  var store = InOutline {}
+  (body, wires) = read_body(edit input, board, edit store, outside, wildcard)
+  body.finish(board, wires)
 }
 
 // { a ~ b, c ~ d }
 //
-// It's read into the heap, if there is one. It can only use `_` if there's a symbol for that.
-fn read_body<S: Iterator of List<u8>>(
+// It can only use `_` if there's a symbol for that.
+fn read_body<S: Iterator of List<u8>, T: Store + Owned>(
   edit input: Input<S>,
   board: Board,
+  edit store: T,
   outside: [Name],
-  take heap: Heap?,
-  wildcard: Symbol? = none,
+  wildcard: Symbol?,
 ) -> (Body, Wires) {
   var seen = Set<Text>()
   for name in outside {
@@ -266,12 +277,12 @@ fn read_body<S: Iterator of List<u8>>(
     seen.add(name.text)
   }
 
-  var body = Body(seen.keys(), outside.map(name => name.at), heap, wildcard)
+  var body = Body(seen.keys(), outside.map(name => name.at), wildcard)
   input.expect_token("\{")
   while not input.eat_token("}") {
-    left = read_term(edit input, board, edit body)
+    left = read_term(edit input, board, edit store, edit body)
     input.expect_token("~")
-    right = read_term(edit input, board, edit body)
+    right = read_term(edit input, board, edit store, edit body)
     body.sketch.connect(left, right)
     _ = input.eat_token(",")
   }
@@ -297,7 +308,12 @@ fn describe_miswired(wire: Miswired, name: Str, is_outside: Bool) -> Text {
 
 // Reads a wire, or a node or a use with a term for each argument. It doesn't recurse, since a list
 // of a million items is nested a million deep.
-fn read_term<S: Iterator of List<u8>>(edit input: Input<S>, board: Board, edit body: Body) -> End {
+fn read_term<S: Iterator of List<u8>, T: Store + Owned>(
+  edit input: Input<S>,
+  board: Board,
+  edit store: T,
+  edit body: Body,
+) -> End {
   loop {
     input.read_name(start => {
       is_wire(start) or is_kind(start) or (start == "_" and body.wildcard is not none)
@@ -306,18 +322,19 @@ fn read_term<S: Iterator of List<u8>>(edit input: Input<S>, board: Board, edit b
     if is_wire(input.name()) {
       at = input.position_of_name()
       body.add_wire(input.name(), at)
-    } else if read_node(edit input, board, edit body) {
+    } else if read_node(edit input, board, edit store, edit body) {
       continue
     }
 
-    if not find_next_hole(edit input, board, edit body) { return body.finish_term() }
+    if not find_next_hole(edit input, board, edit store, edit body) { return body.finish_term() }
   }
 }
 
 // Reads from a node's or a diagram's name up to its `(`. Returns whether it has ports to fill.
-inline fn read_node<S: Iterator of List<u8>>(
+inline fn read_node<S: Iterator of List<u8>, T: Store + Owned>(
   edit input: Input<S>,
   board: Board,
+  edit store: T,
   edit body: Body,
 ) -> Bool {
   symbol = board.find_symbol(input.name()) else expect_wildcard(edit input, body)
@@ -337,12 +354,9 @@ inline fn read_node<S: Iterator of List<u8>>(
     fail error_at(input.position_of_name(), describe_arity(board, symbol))
   }
 
-  match symbol {
-    :node(kind) => body.add_nodes(kind, arity, copies)
-    :wildcard(ports) => body.add_wildcards(ports, copies)
-    :diagram(definition) => body.add_uses(board, definition, copies) catch _ {
-      fail error_at(input.position_of_name(), too_many_ports)
-    }
+  body.add(board, edit store, symbol, arity, copies) catch TooLarge(failure) {
+    if symbol is not :diagram(_) { fail failure }
+    fail error_at(input.position_of_name(), too_many_ports)
   }
 
   has_ports
@@ -367,28 +381,41 @@ fn read_power<S: Iterator of List<u8>>(edit input: Input<S>) -> Size {
 }
 
 // Closes the nodes that are complete. Returns false if that ends the term.
-inline fn find_next_hole<S: Iterator of List<u8>>(
+inline fn find_next_hole<S: Iterator of List<u8>, T: Store + Owned>(
   edit input: Input<S>,
   board: Board,
+  edit store: T,
   edit body: Body,
 ) -> Bool {
   loop {
     open = copy body.open.last() else return false
-    token: u8 = if open.ports_left > 0 { ',' } else { ')' }
-    count = input.eat_repeated(token, open.count)
-    if count == 0 {
-      fail input.error("expected \"{Char(token)}\", since {describe_arity(board, open.symbol)}")
-    }
+    match open {
+      :closers(symbol, count) => body.close(expect_repeated(edit input, board, symbol, ')', count))
+      :ports(symbol, _, _) => {
+        _ = expect_repeated(edit input, board, symbol, ',', 1)
+        body.next_port()
+        if symbol is :node(kind) and board.kinds[kind].arity == 2 {
+          input.at = store.read_list(board, edit body, input.piece, input.piece_offset, input.at)
+        }
 
-    if open.ports_left > 0 {
-      body.next_port()
-      if open.symbol is :node(kind) and board.kinds[kind].arity == 2 {
-        input.at = body.read_phrases(board, input.piece, input.piece_offset, input.at)
+        return true
       }
-
-      return true
     }
-
-    body.close(count)
   }
+}
+
+// Reads a token that an open node needs, up to `most` times, and returns how many it read.
+inline fn expect_repeated<S: Iterator of List<u8>>(
+  edit input: Input<S>,
+  board: Board,
+  symbol: Symbol,
+  token: u8,
+  most: Int,
+) -> Int {
+  count = input.eat_repeated(token, most)
+  if count == 0 {
+    fail input.error("expected \"{Char(token)}\", since {describe_arity(board, symbol)}")
+  }
+
+  count
 }
