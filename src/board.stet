@@ -3,7 +3,6 @@
 import ./diagram { Diagram, Kind }
 import ./draft { Draft }
 import ./outline { Outline }
-import ./renumbering
 import ./wildcard { Wildcard }
 
 // `arity` counts the auxiliary ports, which are all but the main one.
@@ -130,19 +129,10 @@ pub fn Board.expand_wildcards(edit self) {
   for rule in own_rules[done..] { @add_rule(rule) }
 }
 
-// Renumbers the kinds, so that those that the net and the equations can come to are the first.
-pub fn Board.put_reachable_kinds_first(edit self) {
-  require @wildcards.is_empty()
+// `numbers` has each kind's new number. See renumbering.stet.
+pub fn Board.renumber_kinds(edit self, numbers: [Kind]) {
+  require @wildcards.is_empty() and @net is none and @equations.is_empty()
 
-  numbers = renumbering.new_numbers(self) else return
-  var net = @take_net(), equations = @take_equations()
-  if edit net is some(found) { found.draft.renumber_kinds(self, numbers) }
-  for _, edit equation in equations {
-    equation.left.renumber_kinds(self, numbers)
-    equation.right.renumber_kinds(self, numbers)
-  }
-
-  (@net, @equations) = (net, equations)
   for edit definition in @definitions { definition.outline.renumber_kinds(numbers) }
   for kind, declaration in copy @kinds {
     @symbols[declaration.name] = :node(numbers[kind])

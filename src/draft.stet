@@ -1,12 +1,17 @@
 // A net or a side of an equation, between being read and being reduced.
+//
+// Only this module can reach a draft's heap before it's audited. Renumbering has to, so it's a
+// part.
+part renumbering
+
 import ./audit
-import ./blocks { Link }
-import ./board { Board }
+import ./blocks { Block, Link, cell_of, is_main, is_shared_leaf, leads_to_shared_leaf, quick_kinds }
+import ./board { Board, Equation, Net }
 import ./canvas
 import ./diagram { Kind, TooLarge }
-import ./heap { Full, Heap }
+import ./heap { Full, Heap, Pair, first_outside_cell }
 import ./outline { Outline }
-import ./renumbering { Found }
+import ./sharing { each_node, is_box }
 import ./soundness { is_sound }
 
 // The nodes that were typed out are in the heap. If the net uses diagrams, the outline has those
@@ -15,19 +20,6 @@ pub type Draft { heap: Heap, outline: Outline?, stubs: List<Link> }
 
 pub fn Draft.new(take heap: Heap, take outline: Outline?, take stubs: List<Link>) -> Draft {
   Draft { heap, outline, stubs }
-}
-
-pub fn Draft.find_symbols(self, board: Board, edit found: Found) {
-  found.add_heap(board, @heap)
-  for link in @stubs { found.add_link(link) }
-  if @outline is some(outline) { outline.find_symbols(edit found) }
-}
-
-// The board still has the old numbers.
-pub fn Draft.renumber_kinds(edit self, board: Board, numbers: [Kind]) {
-  if edit @outline is some(outline) { outline.renumber_kinds(numbers) }
-  for edit link in @stubs { link = renumbering.new_link(board, numbers, @heap, link) }
-  renumbering.renumber_heap(board, numbers, edit @heap)
 }
 
 // Writes out the net.

@@ -3,7 +3,7 @@ import cli
 import io
 import system
 import ./board { Board, Equation }
-import ./draft { Draft }
+import ./draft { Draft, prepare_equations, prepare_net }
 import ./equations
 import ./heap { Full }
 import ./input { ParseError }
@@ -68,9 +68,7 @@ fn reduce(board: Board, take draft: Draft, schedule: Schedule) -> (Outcome, Bool
 }
 
 fn reduce_net(take board: Board, schedule: Schedule) {
-  _ = board.take_equations()
-  board.put_reachable_kinds_first()
-  var net = board.take_net() else fail Failure.refused("there's no net to reduce")
+  var net = prepare_net(edit board) else fail Failure.refused("there's no net to reduce")
   (outcome, is_finished) = reduce(board, take net.draft, schedule) catch _ { fail outgrown() }
   print(add => outcome.write(board, net.outside_names, add))
   if not is_finished {
@@ -80,9 +78,7 @@ fn reduce_net(take board: Board, schedule: Schedule) {
 
 // Returns the exit code. Each answer is printed at once, since the next may never come.
 fn check_equations(take board: Board, schedule: Schedule) -> u8 {
-  _ = board.take_net()
-  board.put_reachable_kinds_first()
-  all = board.take_equations()
+  all = prepare_equations(edit board)
   if all.is_empty() { fail Failure.refused("there's no equation to check") }
   var machine = Machine(board, schedule), exit_code: u8 = 0
   for name, equation in take all {

@@ -2,7 +2,6 @@
 // no more memory than its text, so it can be checked and measured before it's written out.
 import ./board { Board }
 import ./diagram { Kind, Port }
-import ./renumbering { Found }
 import ./sketch { Wires }
 
 // Several copies are nested, each in the one auxiliary port of the one before.
@@ -147,16 +146,6 @@ pub fn Outline.fill_wildcards(self, kind: Kind) -> Outline {
   parts =
     @parts.map(part => if part is :wildcards(_, copies) { Part.nodes(kind, copies) } else { part })
   Outline { ..self, parts }
-}
-
-pub fn Outline.find_symbols(self, edit found: Found) {
-  for part in @parts {
-    match part {
-      :nodes(kind, _) => found.kinds[kind] = true
-      :uses(definition, _) => found.definitions[definition] = true
-      :wildcards(_, _) | :stubs(_) => {}
-    }
-  }
 }
 
 // `numbers` has each kind's new number.

@@ -6,13 +6,14 @@ import ./random_bodies { Choice, outside_names, random_body }
 
 fn first_names(text: Str) -> List<Text> {
   var board = parse(padding(300) + kinds + text)
-  board.put_reachable_kinds_first()
+  if board.net is none { _ = prepare_equations(edit board) } else { _ = prepare_net(edit board) }
   board.kinds[..board.kinds.find_where(kind => kind.name == "K1") else 0].map(kind => kind.name)
 }
 
 test "the kinds of the nets, and of the rules that they can come to, go first in their order" {
   expect first_names("net(r) \{ r ~ P(K9, E), K0 ~ Z }") == ["K0", "K9", "Z", "E", "P"]
   expect first_names("equation e \{ K0 ~ E } = \{ x ~ T(x) }") == ["K0", "E", "T"]
+  expect first_names("net \{ K0 ~ Z } equation e \{ K0 ~ E } = \{}") == ["K0", "Z"]
 
   diagrams =
     "diagram r ~ A \{ r ~ S(T(E)) } diagram r ~ B \{ r ~ Z } diagram r ~ C \{ r ~ P(A, A) }"

@@ -73,6 +73,22 @@ pub inline fn walk(board: Board, heap: Heap, root: Block, visit: fn(Block) -> Bo
   true
 }
 
+// Passes `visit` each node that has blocks of its own, in their order, even if it's inside a box.
+pub inline fn each_node<E>(board: Board, heap: Heap, visit: fn(Block) fails E) fails E {
+  var is_free = List.filled(heap.tags.size, false)
+  heap.each_free((first, size) => is_free[first..first + size].fill(true))
+  var block = heap.first_node
+  while block < heap.tags.size {
+    node = Block(block)
+    if is_free[node] or is_box(heap, node) {
+      block += 1
+    } else {
+      visit(node)
+      block += max(blocks_for(heap.kind(node), board.kinds[heap.kind(node)].arity), 1)
+    }
+  }
+}
+
 // `census` is none unless the tree can be shared. `steps` is how many of its nodes and boxes were
 // looked at, and `entries` is how many entries of those boxes' censuses.
 pub data Survey { census: Census?, steps: Int, entries: Int }

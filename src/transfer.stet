@@ -1,6 +1,6 @@
 // Turns a heap into a diagram, with a node of its own for everything that the heap shares. A run
 // stays one node.
-import ./blocks { Block, Link, blocks_for, cell_at, cell_of, is_main, link_to }
+import ./blocks { Block, Link, cell_at, cell_of, is_main, link_to }
 import ./board { Board }
 import ./chains { Runs }
 import ./diagram { Diagram, Layout, Node, Port, TooLarge }
@@ -57,34 +57,22 @@ pub fn read_back(board: Board, heap: Heap) -> Runs fails TooLarge {
 
 // Adds the nodes that aren't shared.
 fn Reader.add_nodes(edit self) fails TooLarge {
-  var is_skipped = List.filled(@heap.tags.size, false)
-  @heap.each_free((first, size) => is_skipped[first..first + size].fill(true))
+  var is_shared = List.filled(@heap.tags.size, false)
   for tree, _ in @heap.censuses {
-    is_skipped[tree] = true
     _ = sharing.walk(@board, @heap, root_of(@heap, tree), node => {
-      size = if is_box(@heap, node) { 1 } else { @size(node) }
-      is_skipped[node..node + size].fill(true)
+      is_shared[node] = true
       true
     })
   }
 
-  var block = @heap.first_node
-  while block < is_skipped.size {
-    if is_skipped[block] {
-      block += 1
-      continue
-    }
-
-    node = Block(block)
+  sharing.each_node(@board, @heap, node => {
+    if is_shared[node] { return }
     @main_ports[node] = @add_node(node)
     for slot in 1..=@arity(node) { @cell_ports[cell_of(node, slot)] = @newest_port(node, slot) }
-    block += max(@size(node), 1)
-  }
+  })
 }
 
 fn Reader.arity(self, node: Block) -> Size { @board.kinds[@heap.kind(node)].arity }
-
-fn Reader.size(self, node: Block) -> Int { blocks_for(@heap.kind(node), @arity(node)) }
 
 // Returns an auxiliary port of the node that was just added.
 fn Reader.newest_port(self, node: Block, slot: Size) -> Port {
