@@ -4,7 +4,8 @@
 // A node has a cell for each auxiliary port, in as many blocks in a row as that takes. The cell
 // holds a link, which is the port at the other end of the wire. A main port has no cell, since the
 // machine only comes to a node through that port. So a leaf, which is a node with no other port,
-// has nothing to store, and all the leaves of one kind share a block.
+// has nothing to store, and all the leaves of one quick kind share a block. A leaf of a rare kind
+// has a block to itself.
 //
 // A node with one auxiliary port has a cell to spare, which holds a length. The block stands for a
 // run of that many nodes, each facing the one before, as `S^3(x)` does in the notation.

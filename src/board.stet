@@ -12,8 +12,8 @@ pub data Declaration { name: Text, arity: Size }
 // `arity` more for its arguments. It only uses the definitions that come before it.
 pub data Definition { name: Text, arity: Size, outline: Outline }
 
-// What a name such as `Add` stands for. Diagrams aren't numbered among the kinds, since the machine
-// is only fast for the first kinds. `_` is only a symbol in a rule that has it in its pair.
+// What a name such as `Add` stands for. Diagrams aren't numbered among the kinds, since only the
+// first kinds are quick. `_` is only a symbol in a rule that has it in its pair.
 pub type Symbol = node(Kind) | diagram(definition: u32) | wildcard(arity: u32)
 
 // The body's outside connections are the left node's auxiliary ports, and then the right node's.

@@ -2,7 +2,8 @@
 // puts in place of a pair. This form is for reading, comparing and printing, and the machine has a
 // tighter one for rewriting.
 
-// A kind of node, by its position among the declarations.
+// A kind of node, by its position in the board's list. That's the order of the declarations, until
+// renumbering.stet moves the kinds that a run can come to ahead of the rest.
 pub type Kind = u32
 
 // Nodes and ports are numbered from 0. The outside connections are the first ports. After them come

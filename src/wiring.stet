@@ -76,9 +76,12 @@ pub fn registers_for(board: Board, rule: Rule) -> List<Register> {
 fn place(register: Register, slot: Size) -> Place { Place { register, slot: u32(slot) } }
 
 // A node can only take over from one of its own class: 0 to 2 auxiliary ports, 3 to 5, and so on.
+// These were the sizes of an earlier heap's blocks, and they have to stay, since `--programs` shows
+// them. Today's blocks hold two ports (see `blocks_for`), so code.stet gives an heir new blocks if
+// it needs more or fewer.
 fn size_class(arity: Size) -> Int { arity / 3 }
 
-// Returns the nodes of the body that take over the left node's block and the right node's.
+// Returns the nodes of the body that take over from the left node and from the right.
 fn choose_heirs(board: Board, rule: Rule) -> [Node?; 2] {
   lefts = best_heirs(board, rule.body, rule.left, 0)
   rights = best_heirs(board, rule.body, rule.right, board.kinds[rule.left].arity)
@@ -95,8 +98,8 @@ fn choose_heirs(board: Board, rule: Rule) -> [Node?; 2] {
 
 data Heir { node: Node?, steps_saved: Int }
 
-// Returns the two best nodes to take over a block, since the other block may want one of them, and
-// also the choice of none. `first_outside` is the outside connection on the block's port 1.
+// Returns the two best nodes to take over from one of the pair, since the other may want one of
+// them, and also the choice of none. `first_outside` is the outside connection on its port 1.
 fn best_heirs(board: Board, body: Diagram, kind: Kind, first_outside: Size) -> List<Heir> {
   arity = board.kinds[kind].arity
   var heirs = List<Heir>()

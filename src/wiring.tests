@@ -27,7 +27,11 @@ test "wires that change places go through the spare port" {
       + "join left.0 with right.0"
 }
 
-test "a program only creates the nodes that can't reuse a block" (seed: u32, a: Shape, b: Shape) {
+test "a program only creates the nodes that can't take over from the pair" (
+  seed: u32,
+  a: Shape,
+  b: Shape,
+) {
   if a == b { return }
   var rng = random.new(seed)
   shapes = random_shapes(edit rng, rng.below(5), Shape.all)
