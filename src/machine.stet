@@ -143,14 +143,13 @@ fn Machine.reduce_by(edit self, take_pair: fn(edit List<Pair>) -> Pair?) -> Bool
   while take_pair(edit @heap.pairs) is some(taken) {
     var pair = taken
     entry = u32(Int(@heap.tags[pair.a]) * table_width + @heap.tags[pair.b])
-    guess = copy scratch.guesses[start]
-    if guess.entry == entry {
-      start = guess.start
-    } else {
-      scratch.guesses[start] = Guess { entry, start: table[entry] }
-      start = table[entry]
+    var guess = copy scratch.guesses[start]
+    if guess.entry != entry {
+      guess = Guess { entry, start: table[entry] }
+      scratch.guesses[start] = guess
     }
 
+    start = guess.start
     if start == not_in_table {
       if with_shortcuts and @sweeps.sweep_pair(@board, edit @heap, pair) { continue }
       pair.a = opened(@board, edit @heap, pair.a)
@@ -185,9 +184,9 @@ inline fn Machine.rewrite(
   pair: Pair,
   rewrites: Int,
 ) fails Full {
+  instructions = code.instructions[..]
   registers[1] = pair.b
   registers[0] = pair.a
-  instructions = code.instructions[..]
   var at = Int(start)
   loop {
     instruction = instructions[at]
