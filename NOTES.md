@@ -19,20 +19,17 @@ None.
 13. Diagrams, rules and kinds that a run never uses cost it no shortcut, and only a one-time setup, however many rewrites or equations it has. For a diagram, that's no more than its text. README.md says which kinds count as used for the speed of single rewrites.
 
 ## Other rules
-- Only the first mistake in the input is reported, as FILE:LINE:COLUMN on standard error. Standard input is named `-`. Whatever was writing to the pipe may be cut off. If the input pauses inside a character, the rest of that character is waited for.
+- A mistake in the input is reported as FILE:LINE:COLUMN on standard error, where standard input is named `-`. If the input pauses inside a character, the rest of that character is waited for.
 - The input is UTF-8, but a comment can hold any bytes, and a byte-order mark at the start is skipped.
 - The counts are in the order of the rules, and leave out any that weren't used. A rule with `_` lists its kinds in the order that they were declared, there and in `--programs`. Pairs with no rule are in the order that their kinds were declared.
 - Parts that have no outside connection are reduced and printed like the rest. A closed wire is printed as `w1 ~ w1`, and a circle of nodes that each face the next as `w1 ~ S(w1)`.
 - Outside connections keep their names, and other wires become w1, w2 and so on, with more w's if an outside name would clash.
 - A net that needs exactly as many rewrites as `--limit` allows has finished. One that's stopped by the limit can differ from one order to another.
-- There's no default limit. A net that never finishes runs until it's interrupted or memory runs out, and so does a side of an equation.
-- `S^0(x)` is just `x`, and so is `Double^0(x)`, however large the diagram is. A diagram that's only a wire can have any power.
+- `S^0(x)` is just `x`, and so is `Double^0(x)`, however large the diagram is. A diagram that's only a wire can have any power. One that's only wires or only a chain costs no more for a high power than for a low one, outside a rule.
 - A diagram's nodes come where its use does, before its arguments. That decides which pair is the oldest, and how `--programs` numbers new nodes, though a diagram that's just one chain is written from its main port on.
-- A wiring program has steps for each node and closed wire of the rule's body, with its diagrams written out. So `S^4000000(Z)` in a rule takes about 12 s and 1 GB before the first rewrite, and a far larger body runs out of memory.
-- `_` only fits kinds of node, and never a diagram. A diagram's body can't have `_`, even if a rule with `_` uses it.
-- A rule with `_` costs the time and memory of typing it out for each kind that it applies to, whether or not those pairs meet. One that fits no kind costs no more than its text.
-- With shortcuts, rewrites aren't done strictly newest first, which only shows in time and memory. A growing chain or a shared tree takes little memory, so a net that never finishes may run for much longer before memory runs out.
-- Ports and links have 32-bit numbers. A body's ports include its outside connections, and its ports and its closed wires each have the limit of 2^32 - 1 to themselves. Too many ports are reported at the node or the use that passes the limit, and too many closed wires at the body's `}`.
-- A result with more than 2^32 - 1 ports, or a net that outgrows 2^32 / 3 blocks (12 GiB), stops the run with nothing printed, not even the counts. In a side of an equation, either makes it undecided, unless the nodes that are typed out in the input fill those blocks by themselves, which stops the run. A smaller computer runs out of memory first.
+- `_` only fits kinds of node, and never a diagram. A rule whose `_` fits no kind costs no more than its text.
+- With shortcuts, rewrites aren't done strictly newest first, which only shows in time and memory.
+- A body's ports include its outside connections. Too many ports are reported at the node or the use that passes the limit, and too many closed wires at the body's `}`.
+- If the nodes that are typed out in a side of an equation pass the limit of 12 GiB by themselves, that stops the whole run, and doesn't just leave the equation undecided.
 - `--check` prints each equation's answer as soon as it has it, and nothing on standard error for one that fails or is undecided. If the left side is undecided, the right isn't reduced.
-- In a wiring program, a node takes over from one of its own class: 0 to 2 auxiliary ports, 3 to 5, and so on. In the heap it keeps the same blocks if it needs as many, and otherwise takes freed ones of its size first.
+- In `--programs`, a node only takes over from one of its own class: 0 to 2 auxiliary ports, 3 to 5, and so on.
